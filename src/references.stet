@@ -1,0 +1,170 @@
+// Reads a list of references in CSL-JSON.
+import json
+import unicode
+import ./work { DateField, Name, Value, Work }
+
+pub data DuplicateId { id: Text }
+
+type Date { year: Value, month: Value? = none, day: Value? = none }
+
+const month_names: List<Text> = [
+  "January", "February", "March", "April", "May", "June", "July", "August", "September", "October",
+  "November", "December",
+]
+
+const season_names: List<Text> = ["Spring", "Summer", "Autumn", "Winter"]
+
+// Returns the works by their ids.
+pub fn read(source: [u8]) -> Map<Text, Work> {
+  document = json.parse(source)
+  var works = Map<Text, Work>()
+  for entry in document.root().items() {
+    found = read_work(entry)
+    if works.has(found.id) { fail DuplicateId { id: found.id } }
+    works[found.id] = found
+  }
+
+  works
+}
+
+fn read_work(entry: json.Node) -> Work {
+  id = read_text(entry.at("id"))
+  if id.is_empty() { fail entry.error("needs an id") }
+
+  var found = Work { id, kind: read_text(entry.at("type")) }
+  for field in work.text_fields {
+    text = read_text(entry.at(field))
+    if text.is_empty() { continue }
+    found.values[field] = Value {
+      text: if field == "page" { work.with_range_dashes(text) } else { text },
+    }
+  }
+
+  for role in work.roles {
+    if not entry.at(role).has_value() { continue }
+    names = entry.at(role).items().map(name => read_name(name))
+    if not names.is_empty() { found.names[role] = names }
+  }
+
+  for field in DateField.all {
+    date = read_date(entry.at(field.key)) else continue
+    found.values["{field.prefix}year"] = date.year
+    if date.month is some(month) { found.values["{field.prefix}month"] = month }
+    if date.day is some(day) { found.values["{field.prefix}day"] = day }
+  }
+
+  found
+}
+
+// Reads a text or a whole number as one line. One that's missing or has nothing to see is empty.
+fn read_text(node: json.Node) -> Text {
+  if node.as_int() is some(number) { return "{number}" }
+
+  text = node.opt_text() else return ""
+  if text.chars.all(c => c.is_space() or unicode.is_default_ignorable(c)) { return "" }
+
+  text.words().list().join(" ")
+}
+
+fn read_name(node: json.Node) -> Name {
+  literal = read_text(node.at("literal"))
+  if not literal.is_empty() { return Name { family: literal } }
+
+  family = read_text(node.at("family"))
+  given = read_text(node.at("given"))
+  if family.is_empty() {
+    if given.is_empty() { fail node.error("needs a family, given or literal name") }
+    return Name { family: given }
+  }
+
+  particle = read_text(node.at("non-dropping-particle"))
+  is_attached = particle.is_empty() or ["'", "’", "-"].any(mark => particle.ends_with(mark))
+  Name {
+    family: if is_attached { "{particle}{family}" } else { "{particle} {family}" },
+    given,
+    particle: read_text(node.at("dropping-particle")),
+    suffix: read_text(node.at("suffix")),
+  }
+}
+
+fn read_date(node: json.Node) -> Date? {
+  if node.as_object() is none { return date_from_text(read_text(node)) }
+
+  start = node.at("date-parts").item(0)
+  year = read_number(start.item(0)) else {
+    return date_from_text(read_text(node.at("literal")))
+      else date_from_text(read_text(node.at("raw")))
+  }
+
+  end_year = read_number(node.at("date-parts").item(1).item(0))
+  var date = Date { year: year_value(year, end_year else year) }
+  if read_number(start.item(1)) is some(month) {
+    date.month = month_value(month) else fail start.item(1).error("isn't a month")
+  }
+
+  if read_number(start.item(2)) is some(day) {
+    date.day = day_value(day) else fail start.item(2).error("isn't a day of the month")
+  }
+
+  date
+}
+
+// A text that isn't a date, such as "forthcoming", is printed in place of the year.
+fn date_from_text(text: Str) -> Date? {
+  if text.is_empty() { return none }
+  parse_iso_date(text) else Date { year: Value { text } }
+}
+
+// Reads a date such as 2001-05-17 or 2001-05.
+fn parse_iso_date(text: Str) -> Date? {
+  var numbers = List<i32>()
+  for part in text.split('-') { numbers.push(try i32.of(try part.parse_digits(10))) }
+  [year, month, ..] = numbers else return none
+  if month > 12 or numbers.size > 3 { return none }
+
+  var date = Date { year: year_value(year, year), month: try month_value(month) }
+  if numbers.get(2) is some(day) { date.day = try day_value(day) }
+  date
+}
+
+// Reference managers write the parts of a date as numbers or as text.
+fn read_number(node: json.Node) -> i32? {
+  text = read_text(node)
+  if text.is_empty() { return none }
+
+  number = text.to_int() else fail node.error("isn't a number")
+  i32.of(number) else fail node.error("is too large for a date")
+}
+
+fn year_value(start: i32, end: i32) -> Value {
+  text = if start == end {
+    year_text(start)
+  } else if end == 0 {
+    "{year_text(start)}–"
+  } else {
+    "{year_text(start)}–{year_text(end)}"
+  }
+
+  // Signs don't count in sorting, so the years before 1 are filed under 0, earliest first.
+  Value { text, sort_text: if start < 0 { "0 {Int(start) - Int(i32.min_value())}" } else { none } }
+}
+
+fn year_text(year: Int) -> Text {
+  if year < 0 { "{-year} BCE" } else { "{year}" }
+}
+
+// CSL numbers the seasons from 13, or from 21.
+fn month_value(month: Int) -> Value? {
+  name = match month {
+    1..=12 => month_names[month - 1]
+    13..=16 => season_names[month - 13]
+    21..=24 => season_names[month - 21]
+    else => return none
+  }
+
+  Value { text: name, sort_text: "{month}" }
+}
+
+fn day_value(day: Int) -> Value? {
+  if 1 <= day <= 31 { Value { text: "{day}" } } else { none }
+}

@@ -1,0 +1,62 @@
+fn read_one(members: Str) -> Work {
+  works = read(`[{"id": "a", ` + members + `}]`)
+  works.get("a") else panic("the work is missing")
+}
+
+fn date_of(issued: Str) -> Text {
+  found = read_one(`"issued": ` + issued)
+  ["year", "month", "day"].filter_map(field => found.values.get(field)?.text).join("/")
+}
+
+test "texts are put on one line, and blank ones are left out" {
+  found = read_one(`
+    "type": "book", "title": " A\n  Title ", "volume": 3, "page": "1-9", "issue": "\u00a0\u200b",
+    "edition": null, "unheard-of": [1]
+    `)
+  expect found.kind == "book"
+  expect found.values.map((field, value) => "{field}={value.text}")
+    == ["title=A Title", "volume=3", "page=1–9"]
+}
+
+test "names keep their particles, and may be a single word" {
+  found = read_one(`
+    "editor": [],
+    "author": [{"family": "Gogh", "given": "Vincent", "non-dropping-particle": "van"},
+    {"family": "Alembert", "non-dropping-particle": "d'"}, {"literal": "WHO"}, {"given": "Plato"}]
+    `)
+  expect found.names.keys() == ["author"]
+  expect found.names["author"].map(name => name.family)
+    == ["van Gogh", "d'Alembert", "WHO", "Plato"]
+}
+
+test "dates come in parts, as ranges or as text" {
+  expect date_of(`{"date-parts": [[2001, "5", 17]]}`) == "2001/May/17"
+  expect date_of(`{"date-parts": [[2001, 21]]}`) == "2001/Spring"
+  expect date_of(`{"date-parts": [[1990], [1994]]}`) == "1990–1994"
+  expect date_of(`{"date-parts": [[1990], [0]]}`) == "1990–"
+  expect date_of(`{"date-parts": [[-380]]}`) == "380 BCE"
+  expect date_of(`{"date-parts": [[]]}`) == ""
+  expect date_of(`{"literal": "forthcoming"}`) == "forthcoming"
+  expect date_of(`{"raw": "2001-05-17"}`) == "2001/May/17"
+  expect date_of(`"1990-94"`) == "1990-94"
+  expect date_of("2001") == "2001"
+}
+
+test "a damaged reference is refused" {
+  expect read(`[{"id": "a"}, {"id": "a"}]`) fails DuplicateId { id: "a" }
+  expect read(each(`{}`, `[{}]`, `[1]`, `[`)) fails json.Error { .. }
+  expect read_one(
+    each(
+      `"title": ["A"]`,
+      `"author": "Smith"`,
+      `"author": [{}]`,
+      `"issued": [2001]`,
+      `"issued": {"date-parts": [2001]}`,
+      `"issued": {"date-parts": "2001"}`,
+      `"issued": {"date-parts": [["soon"]]}`,
+      `"issued": {"date-parts": [[2001, 17]]}`,
+      `"issued": {"date-parts": [[2001, 1, 32]]}`,
+      `"issued": {"date-parts": [[-9223372036854775808]]}`,
+    )
+  ) fails json.Error { .. }
+}

@@ -1,0 +1,61 @@
+// A work that can be cited, whatever file it came from.
+
+// An organization has only a family name. `particle` is one that goes with the given name, like the
+// "van" of Ludwig van Beethoven.
+pub data Name { family: Text, given: Text = "", particle: Text = "", suffix: Text = "" }
+
+// `sort_text` stands in for a text that wouldn't sort in the right place, such as a month's name.
+pub data Value { text: Text, sort_text: Text? = none }
+
+// A field that's empty is left out of its map.
+pub data Work {
+  id: Text,
+  kind: Text = "",
+  values: Map<Text, Value> = Map(),
+  names: Map<Text, List<Name>> = Map(),
+}
+
+pub const roles: List<Text> = [
+  "author", "editor", "translator", "container-author", "collection-editor", "compiler",
+  "composer", "director", "illustrator", "interviewer", "recipient", "reviewed-author",
+]
+
+pub const text_fields: List<Text> = [
+  "title", "title-short", "container-title", "container-title-short", "collection-title",
+  "collection-number", "volume", "volume-title", "number-of-volumes", "issue", "number", "edition",
+  "version", "page", "number-of-pages", "chapter-number", "section", "publisher",
+  "publisher-place", "original-title", "original-publisher", "original-publisher-place",
+  "reviewed-title", "event-title", "event-place", "archive", "archive_location", "archive-place",
+  "call-number", "authority", "jurisdiction", "genre", "medium", "status", "source", "language",
+  "note", "DOI", "URL", "ISBN", "ISSN", "PMID",
+]
+
+// Each date gives a style three fields, such as accessed-year, accessed-month and accessed-day.
+pub table DateField | key: Str        | prefix: Str {
+  issued            | "issued"        | ""
+  accessed          | "accessed"      | "accessed-"
+  original          | "original-date" | "original-"
+}
+
+pub fn is_value_field(name: Str) -> Bool {
+  text_fields.any(field => field == name)
+    or DateField.all.any(date => name.strip_prefix(date.prefix) is some("year" | "month" | "day"))
+}
+
+expect is_value_field("title") and is_value_field("year") and is_value_field("accessed-day")
+expect not is_value_field("author") and not is_value_field("accessed-")
+
+// Turns each hyphen between two digits into an en dash, as in 12–15.
+pub fn with_range_dashes(pages: Str) -> Text {
+  chars = pages.replace("--", "–").char_list()
+  var dashed = ""
+  for at, char in chars {
+    is_between_digits =
+      0 < at < chars.size - 1 and chars[at - 1].is_digit() and chars[at + 1].is_digit()
+    dashed.push_char(if char == '-' and is_between_digits { '–' } else { char })
+  }
+
+  dashed
+}
+
+expect with_range_dashes("1-5, 7--9, A-3, 4-") == "1–5, 7–9, A-3, 4-"
