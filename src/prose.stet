@@ -1,0 +1,111 @@
+// What a style prints: a list of pieces, each of which remembers where its text came from.
+import unicode
+
+pub type Origin =
+  | field          // a reference's data
+  | style          // a template's own words and punctuation
+  | closing_quote  // the style's, which a period or a comma may have to move past
+  | manuscript     // the author's Markdown, such as a locator
+
+pub data Piece { text: Text, origin: Origin, is_italic: Bool = false, is_bold: Bool = false }
+
+pub fn plain(pieces: [Piece]) -> Text { pieces.map(piece => piece.text).join("") }
+
+// Returns a key that two texts share if a reader couldn't be relied on to tell them apart: if they
+// differ only in case, emphasis, spacing, invisible characters or the shape of quotes and dashes.
+pub fn look(pieces: [Piece]) -> Text {
+  var visible = ""
+  for char in unicode.nfkc(plain(pieces)).chars {
+    match char {
+      '‘' | '’' | 'ʼ' => visible.push('\'')
+      '“' | '”' => visible.push('"')
+      '‐' | '–' | '—' | '−' => visible.push('-')
+      else => if not unicode.is_default_ignorable(char) { visible.push_char(char) }
+    }
+  }
+
+  unicode.name_key(unicode.words(visible).join(" "))
+}
+
+// Mends the joints where the style's punctuation meets what's before it. No period is added after
+// "J." or "Why?", and with `moves_into_quotes`, a period or a comma goes inside a closing quote.
+pub fn tidy(pieces: [Piece], moves_into_quotes: Bool) -> List<Piece> {
+  var tidied = List<Piece>()
+  for piece in pieces {
+    var rest = piece.text[..]
+    if piece.origin == :style and leading_mark(rest) is some(mark) {
+      rest = rest[mark.size..]
+      var before_quotes = tidied.size
+      while before_quotes > 0 and tidied[before_quotes - 1].origin == :closing_quote {
+        before_quotes -= 1
+      }
+
+      at = if moves_into_quotes { before_quotes } else { tidied.size }
+      is_redundant = before_quotes > 0 and makes_redundant(tidied[before_quotes - 1].text, mark)
+      if not is_redundant { tidied.insert(at, Piece { ..piece, text: mark }) }
+    }
+
+    if not rest.is_empty() { tidied.push(Piece { ..piece, text: rest }) }
+  }
+
+  tidied
+}
+
+// The dots of an ellipsis aren't periods.
+fn leading_mark(text: Str) -> Str? {
+  if text.starts_with(",") {
+    ","
+  } else if text.starts_with(".") and not text.starts_with("..") {
+    "."
+  } else {
+    none
+  }
+}
+
+fn makes_redundant(before: Str, mark: Str) -> Bool {
+  before.ends_with(mark) or (mark == "." and ["?", "!", "…"].any(end => before.ends_with(end)))
+}
+
+pub fn capitalize(text: Str) -> Text {
+  first = text.chars.first() else return ""
+  "{unicode.title_char(first)}{text[first.utf8_size()..]}"
+}
+
+pub fn markdown(pieces: [Piece]) -> Text {
+  var output = ""
+  for run in pieces.chunks_by(piece => (piece.is_italic, piece.is_bold)) {
+    text = run
+      .map(piece => if piece.origin == :manuscript { piece.text } else { escape(piece.text) })
+      .join("")
+    stars =
+      "*".repeat((if run[0].is_italic { 1 } else { 0 }) + (if run[0].is_bold { 2 } else { 0 }))
+
+    // Markdown ignores a star that has a space on its inner side.
+    (spaces, rest) = unicode.split_prefix_where(text, c => c.is_space())
+    words = unicode.trim(rest)
+    output.add(
+      if words.is_empty() { text } else { "{spaces}{stars}{words}{stars}{rest[words.size..]}" }
+    )
+  }
+
+  output
+}
+
+fn escape(text: Str) -> Text {
+  var escaped = ""
+  for char in text.chars {
+    if char is '\\' | '`' | '*' | '_' | '[' | ']' | '<' | '^' | '~' | '$' { escaped.push('\\') }
+    escaped.push_char(char)
+  }
+
+  escaped
+}
+
+const digits = ascii_set("0123456789")
+
+// Keeps Markdown from reading a paragraph such as "1984. London." as a list, a heading or a quote.
+pub fn as_paragraph(line: Str) -> Text {
+  at = line.skip(0, digits)
+  marks = if at > 0 { [". ", ") ", ".\t", ")\t"] } else { ["#", ">", "- ", "+ "] }
+  if marks.any(mark => line[at..].starts_with(mark)) { "{line[..at]}\\{line[at..]}" } else { line }
+}

@@ -1,0 +1,46 @@
+fn field(text: Str) -> Piece { Piece { text, origin: :field } }
+fn style(text: Str) -> Piece { Piece { text, origin: :style } }
+fn italic(text: Str) -> Piece { Piece { text, origin: :field, is_italic: true } }
+
+fn quoted(text: Str) -> List<Piece> {
+  [style("“"), field(text), Piece { text: "”", origin: :closing_quote }]
+}
+
+test "the style's period isn't added to one that's there" {
+  expect plain(tidy([field("Smith, J."), style(". "), field("Why?"), style(".")], false))
+    == "Smith, J. Why?"
+  expect plain(tidy([field("Smith, J."), style(", ed."), style(".")], false)) == "Smith, J., ed."
+  expect plain(tidy(quoted("Why?") + [style(". ")], each(false, true))) == "“Why?” "
+}
+
+test "the punctuation of a field and the dots of an ellipsis are left alone" {
+  expect plain(tidy([field("Inc."), field(".NET")], false)) == "Inc..NET"
+  expect plain(tidy([field("Inc."), style("...")], false)) == "Inc...."
+}
+
+test "a period or a comma moves inside quotes only if the style says so" {
+  expect plain(tidy(quoted("Tides") + [style(", in")], true)) == "“Tides,” in"
+  expect plain(tidy(quoted("Tides") + [style(", in")], false)) == "“Tides”, in"
+  expect plain(tidy(quoted("Tides") + [style("; in")], true)) == "“Tides”; in"
+}
+
+test "tidying touches nothing but periods and commas" (pieces: List<Piece>, moves: Bool) {
+  expect plain(tidy(pieces, moves)).replace(".", "").replace(",", "")
+    == plain(pieces).replace(".", "").replace(",", "")
+}
+
+test "texts look alike unless a reader would notice the difference" {
+  expect look([field("O'Néill-Roe 2001")]) == look([italic("o’ne\u{301}ill–roe\u{a0} 20\u{ad}01")])
+  expect look([field("Müller")]) != look([field("Muller")])
+}
+
+test "Markdown gets the emphasis, and data is escaped" {
+  expect markdown([italic(" A* "), italic("Search "), style("[1]")]) == ` *A\* Search* \[1\]`
+  expect markdown([Piece { ..italic("A"), is_bold: true }, italic(" ")]) == "***A*** "
+  expect markdown([Piece { text: "*passim*", origin: :manuscript }]) == "*passim*"
+  expect as_paragraph("1984. London.") == `1984\. London.`
+  expect as_paragraph("#MeToo") == `\#MeToo`
+  expect as_paragraph("1984, London.") == "1984, London."
+}
+
+expect capitalize("ibid.") == "Ibid." and capitalize("é") == "É" and capitalize("") == ""
