@@ -1,0 +1,95 @@
+// Prints a list of names.
+import unicode
+import ./prose { Piece }
+import ./work { Name }
+
+// How much of a name is printed, from least to most.
+pub type Form = family | initials | full
+
+// Which names have the family name first.
+pub type Inversion = no | first | all
+
+pub type Count = Int where it >= 1
+
+pub data Format {
+  form: Form = :full,
+  inverted: Inversion = :no,
+  max: Count? = none,  // A longer list is cut to `keep` names.
+  keep: Count = 1,
+  between: Text = ", ",
+  last: Text = " and ",
+  pair: Text? = none,  // This is used in place of `last` in a list of two.
+  et_al: Text = " et al.",
+  initial: Text = ". ",  // This follows each initial.
+  comma: Text = ", ",    // This follows the family name of an inverted name.
+}
+
+// What one work needs, beyond its format, to be told apart. `forms` goes by position in the list.
+pub data Detail { shown: Size = 0, forms: Map<Int, Form> = Map() }
+
+pub fn fuller(a: Form, b: Form) -> Form {
+  if Int(a) < Int(b) { b } else { a }
+}
+
+pub fn render(names: [Name], format: Format, detail: Detail) -> List<Piece> {
+  claim result.is_empty() == names.is_empty()
+
+  is_cut = format.max is some(limit) and names.size > limit
+  shown = if is_cut { min(names.size, max(format.keep, detail.shown)) } else { names.size }
+
+  var pieces = List<Piece>()
+  for at, name in names[..shown] {
+    if at > 0 {
+      pieces.push(Piece { text: format.separator(at, names.size), origin: :style })
+    }
+
+    form = fuller(format.form, detail.forms.get(at) else :family)
+    is_inverted = format.inverted == :all or (format.inverted == :first and at == 0)
+    pieces.push(Piece { text: format.spell(name, form, is_inverted), origin: :field })
+  }
+
+  if shown < names.size { pieces.push(Piece { text: format.et_al, origin: :style }) }
+
+  pieces
+}
+
+// Returns what goes before the name at position `at` of `count`.
+fn Format.separator(self, at: Size, count: Size) -> Text {
+  if at < count - 1 { @between } else if count == 2 { @pair else @last } else { @last }
+}
+
+fn Format.spell(self, name: Name, form: Form, is_inverted: Bool) -> Text {
+  given = match form {
+    :family => return name.family
+    :initials => @initials(name.given)
+    :full => name.given
+  }
+
+  before_family = join_present(given, " ", name.particle)
+  if is_inverted {
+    join_present(join_present(name.family, @comma, before_family), @comma, name.suffix)
+  } else {
+    join_present(join_present(before_family, " ", name.family), " ", name.suffix)
+  }
+}
+
+fn join_present(a: Str, separator: Str, b: Str) -> Text {
+  if a.is_empty() or b.is_empty() { "{a}{b}" } else { "{a}{separator}{b}" }
+}
+
+// Turns "Jean-Paul Charles" into "J.-P. C.".
+fn Format.initials(self, given: Str) -> Text {
+  mark = @initial.trim_end()
+  var text = ""
+  for word in unicode.words(given.replace(".-", "-").replace(".", " ")) {
+    letters = word.split('-').filter_map(part => first_letter(part))
+    if not letters.is_empty() { text.add(letters.join("{mark}-") + @initial) }
+  }
+
+  text.trim_end()
+}
+
+fn first_letter(word: Str) -> Str? {
+  (_, rest) = unicode.split_prefix_where(word, c => not unicode.is_letter(c))
+  if rest.is_empty() { none } else { unicode.first_graphemes(rest, 1) }
+}

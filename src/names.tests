@@ -1,0 +1,46 @@
+const trio: List<Name> = [
+  Name { family: "Okafor", given: "Ada" },
+  Name { family: "Berg", given: "Nils" },
+  Name { family: "WHO" },
+]
+
+fn show(names: [Name], format: Format, detail: Detail = Detail {}) -> Text {
+  prose.plain(render(names, format, detail))
+}
+
+test "names are joined as the format says" {
+  expect show([], Format {}) == ""
+  expect show(trio, Format {}) == "Ada Okafor, Nils Berg and WHO"
+  expect show(trio, Format { inverted: :first, last: ", and " })
+    == "Okafor, Ada, Nils Berg, and WHO"
+  expect show(trio, Format { inverted: :all, form: :initials }) == "Okafor, A., Berg, N. and WHO"
+  expect show(trio[..2], Format { form: :family, last: ", & ", pair: " & " }) == "Okafor & Berg"
+}
+
+test "a list is cut only if it's longer than max" {
+  expect show(trio, Format { form: :family, max: 3 }) == "Okafor, Berg and WHO"
+  expect show(trio, Format { form: :family, max: 2 }) == "Okafor et al."
+  expect show(trio, Format { form: :family, max: 2, keep: 2 }) == "Okafor, Berg et al."
+  expect show(trio, Format { form: :family, max: 1, keep: 9 }) == "Okafor, Berg and WHO"
+}
+
+test "detail adds to a format, and never takes away" {
+  detail = Detail { shown: 2, forms: Map.of_pairs([(1, Form.initials)]) }
+  expect show(trio, Format { form: :family, max: 1 }, detail) == "Okafor, N. Berg et al."
+  expect show(trio, Format {}, detail) == "Ada Okafor, Nils Berg and WHO"
+}
+
+test "initials" {
+  expect Format {}.initials("Jean-Paul Charles") == "J.-P. C."
+  expect Format {}.initials("J.-P.") == "J.-P."
+  expect Format {}.initials("J.R.R.") == "J. R. R."
+  expect Format {}.initials("E\u{301}mile (Bob) -") == "E\u{301}. B."
+  expect Format { initial: "" }.initials("Mary Ann") == "MA"
+}
+
+test "particles and suffixes go with the given name" {
+  names = [Name { family: "Berg", given: "Nils", particle: "van", suffix: "Jr." }]
+  expect show(names, Format { form: :family }) == "Berg"
+  expect show(names, Format { form: :initials }) == "N. van Berg Jr."
+  expect show(names, Format { inverted: :all }) == "Berg, Nils van, Jr."
+}
