@@ -1,0 +1,140 @@
+// Templates, and what they print for a work.
+import unicode
+import ./names
+import ./prose { Piece }
+import ./work { Value, Work }
+
+pub type Template =
+  | literal(Text)
+  | field(Field)
+  | sequence(List<Template>)
+  | join(separator: Text, parts: List<Template>)
+  | group(Template)
+  | fallback(preferred: Template, otherwise: Template)
+  | choice(condition: Condition, yes: Template, no: Template)
+  | styled(Effect, Template)
+
+pub type Field = value(Text) | names(role: Text, format: names.Format)
+
+pub type Condition = prints(Template) | kind_is(List<Text>) | several(role: Text)
+
+pub type Effect = italic | bold | upper | capital | quoted(open: Text, close: Text)
+
+// All that a template can see.
+pub data Context { work: read Work }
+
+pub fn render(template: Template, context: Context) -> List<Piece> {
+  // Only a field that has something in it can keep a group from vanishing.
+  claim if fields_are_empty(template, context) { not shows_field(result) }
+
+  // A group whose fields are all empty prints nothing, not even its punctuation.
+  claim if template is :group(inner) and fields_are_empty(inner, context) { result.is_empty() }
+
+  match template {
+    :literal(text) => if text.is_empty() { [] } else { [Piece { text, origin: :style }] }
+    :field(field) => render_field(field, context)
+    :sequence(parts) => render_all(parts, "", context)
+    :join(separator, parts) => render_all(parts, separator, context)
+    :group(inner) => {
+      pieces = render(inner, context)
+      if shows_field(pieces) { pieces } else { [] }
+    }
+    :fallback(preferred, otherwise) => {
+      pieces = render(preferred, context)
+      if shows_field(pieces) { pieces } else { render(otherwise, context) }
+    }
+    :choice(condition, yes, no) => if holds(condition, context) {
+      render(yes, context)
+    } else {
+      render(no, context)
+    }
+    :styled(effect, inner) => apply(effect, render(inner, context))
+  }
+}
+
+// Whether every field that the template could print is empty, on whichever branch it is.
+spec fn fields_are_empty(template: Template, context: Context) -> Bool {
+  match template {
+    :literal(_) => true
+    :field(field) => field_is_empty(field, context)
+    :sequence(parts) | :join(_, parts) => every part in parts { fields_are_empty(part, context) }
+    :group(inner) | :styled(_, inner) => fields_are_empty(inner, context)
+    :fallback(a, b) | :choice(_, a, b) =>
+      fields_are_empty(a, context) and fields_are_empty(b, context)
+  }
+}
+
+spec fn field_is_empty(field: Field, context: Context) -> Bool {
+  match field {
+    :value(name) => not context.work.values.has(name) or context.work.values[name].text.is_empty()
+    :names(role, _) => not context.work.names.has(role) or context.work.names[role].is_empty()
+  }
+}
+
+fn shows_field(pieces: [Piece]) -> Bool {
+  pieces.any(piece => piece.origin is :field | :manuscript)
+}
+
+// The separator goes only between parts that print something.
+fn render_all(parts: [Template], separator: Str, context: Context) -> List<Piece> {
+  claim if every part in parts { fields_are_empty(part, context) } { not shows_field(result) }
+
+  var pieces = List<Piece>()
+  for part in parts {
+    printed = render(part, context)
+    if not (pieces.is_empty() or printed.is_empty() or separator.is_empty()) {
+      pieces.push(Piece { text: separator, origin: :style })
+    }
+
+    pieces.append(printed)
+  }
+
+  pieces
+}
+
+fn render_field(field: Field, context: Context) -> List<Piece> {
+  claim result.is_empty() == field_is_empty(field, context)
+
+  match field {
+    :value(name) => {
+      value = context.work.values.get(name) else return []
+      data_pieces(value.text)
+    }
+    :names(role, format) => {
+      people = context.work.names.get(role) else return []
+      names.render(people, format, names.Detail {})
+    }
+  }
+}
+
+fn data_pieces(text: Str) -> List<Piece> {
+  if text.is_empty() { [] } else { [Piece { text, origin: :field }] }
+}
+
+fn holds(condition: Condition, context: Context) -> Bool {
+  match condition {
+    :prints(template) => shows_field(render(template, context))
+    :kind_is(kinds) => kinds.has(context.work.kind)
+    :several(role) => context.work.names.get(role) is some(people) and people.size > 1
+  }
+}
+
+fn apply(effect: Effect, take pieces: List<Piece>) -> List<Piece> {
+  claim if not shows_field(old pieces) { not shows_field(result) }
+
+  if pieces.is_empty() { return [] }
+
+  match effect {
+    // Italics within italics are upright.
+    :italic => for edit piece in pieces { piece.is_italic = not piece.is_italic }
+    :bold => for edit piece in pieces { piece.is_bold = true }
+    :upper => for edit piece in pieces { piece.text = unicode.upper(piece.text) }
+    :capital => pieces[0].text = prose.capitalize(pieces[0].text)
+    :quoted(open, close) => {
+      pieces.insert(0, Piece { text: open, origin: :style })
+      pieces.push(Piece { text: close, origin: :closing_quote })
+    }
+  }
+
+  pieces
+}
