@@ -11,9 +11,10 @@ fn show(names: [Name], format: Format, detail: Detail = Detail {}) -> Text {
 test "names are joined as the format says" {
   expect show([], Format {}) == ""
   expect show(trio, Format {}) == "Ada Okafor, Nils Berg and WHO"
-  expect show(trio, Format { inverted: :first, last: ", and " })
+  expect show(trio, Format { inverted: :first_name, last: ", and " })
     == "Okafor, Ada, Nils Berg, and WHO"
-  expect show(trio, Format { inverted: :all, form: :initials }) == "Okafor, A., Berg, N. and WHO"
+  expect show(trio, Format { inverted: :all_names, form: :initials })
+    == "Okafor, A., Berg, N. and WHO"
   expect show(trio[..2], Format { form: :family, last: ", & ", pair: " & " }) == "Okafor & Berg"
 }
 
@@ -42,5 +43,5 @@ test "particles and suffixes go with the given name" {
   names = [Name { family: "Berg", given: "Nils", particle: "van", suffix: "Jr." }]
   expect show(names, Format { form: :family }) == "Berg"
   expect show(names, Format { form: :initials }) == "N. van Berg Jr."
-  expect show(names, Format { inverted: :all }) == "Berg, Nils van, Jr."
+  expect show(names, Format { inverted: :all_names }) == "Berg, Nils van, Jr."
 }

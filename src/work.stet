@@ -15,6 +15,16 @@ pub data Work {
   names: Map<Text, List<Name>> = Map(),
 }
 
+pub const kinds: List<Text> = [
+  "article", "article-journal", "article-magazine", "article-newspaper", "bill", "book",
+  "broadcast", "chapter", "classic", "collection", "dataset", "document", "entry",
+  "entry-dictionary", "entry-encyclopedia", "event", "figure", "graphic", "hearing", "interview",
+  "legal_case", "legislation", "manuscript", "map", "motion_picture", "musical_score", "pamphlet",
+  "paper-conference", "patent", "performance", "periodical", "personal_communication", "post",
+  "post-weblog", "regulation", "report", "review", "review-book", "software", "song", "speech",
+  "standard", "thesis", "treaty", "webpage",
+]
+
 pub const roles: List<Text> = [
   "author", "editor", "translator", "container-author", "collection-editor", "compiler",
   "composer", "director", "illustrator", "interviewer", "recipient", "reviewed-author",
