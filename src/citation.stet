@@ -1,0 +1,79 @@
+// A citation, as an author writes it: [see @berg2001, pp. 3-5; @roe1999].
+import unicode
+import ./work
+
+// `label` is "p." or "pp." if the locator is a page or pages, and is empty otherwise.
+pub data Locator { label: Text = "", text: Text = "" }
+
+// One work's part in a citation.
+pub data Mention { key: Text, prefix: Text = "", locator: Locator = Locator {} }
+
+// `note` is the number of the note that it's printed in, or none if it's printed in the text.
+pub data Citation { mentions: List<Mention>, line: Int, note: Int? }
+
+pub table Mistake | message: Str {
+  no_key          | "each part of a citation needs an @key"
+  two_keys        | "put a semicolon between the works in a citation"
+  author_left_out | "a citation that leaves out the author, as in [-@key], isn't supported"
+}
+
+const key_ends = ascii_set(" \t\r\n,;[]")
+const trailing_marks = ascii_set(".:!?)-*'\"")
+const digits = ascii_set("0123456789")
+
+// Returns the key that `text` begins with, and the rest. An odd key can be written in braces.
+pub fn split_key(text: Str) -> (Str, Str) {
+  if text.strip_prefix("\{") is some(braced) and braced.cut('}') is (key, some(rest)) {
+    return (key, rest)
+  }
+
+  var end = text.find_in(key_ends) else text.size
+  while end > 0 and trailing_marks.has(text[end - 1]) { end -= 1 }
+  (text[..end], text[end..])
+}
+
+// Returns where the first @key is. The @ of an e-mail address doesn't begin one.
+fn find_key(text: Str) -> Size? {
+  for at, byte in text.bytes {
+    if byte != '@' or split_key(text[at + 1..]).0.is_empty() { continue }
+    if at == 0 or text[at - 1].is_space() or text[at - 1] is ';' | ',' | '-' { return at }
+  }
+
+  none
+}
+
+// Reads what's between a pair of brackets. Returns none if it isn't meant as a citation.
+pub fn parse(inside: Str) -> List<Mention>? {
+  if find_key(inside) is none { return none }
+  inside.split(';').map(part => parse_mention(part.words().list().join(" ")))
+}
+
+fn parse_mention(text: Str) -> Mention {
+  at = find_key(text) else fail Mistake.no_key
+  if text[..at].ends_with("-") { fail Mistake.author_left_out }
+
+  (key, rest) = split_key(text[at + 1..])
+  if find_key(rest) is not none { fail Mistake.two_keys }
+
+  locator = if rest.get(0) is some(',' | ':' | '.') { rest[1..] } else { rest }
+  Mention { key, prefix: text[..at].trim(), locator: parse_locator(locator.trim()) }
+}
+
+// Authors write "p. 3", "page 3" or just "3", and it's for the style to choose among them.
+fn parse_locator(text: Str) -> Locator {
+  for label in ["pp.", "p.", "pages ", "page "] {
+    if text.strip_prefix(label) is some(rest) and not rest.is_blank() {
+      return pages(unicode.trim(rest), is_plural: label is "pp." | "pages ")
+    }
+  }
+
+  if text.skip(0, digits) > 0 { pages(text, is_plural: false) } else { Locator { text } }
+}
+
+fn pages(text: Str, is_plural: Bool) -> Locator {
+  dashed = work.with_range_dashes(text)
+  after_first = dashed[dashed.skip(0, digits)..]
+  has_more = after_first.starts_with("–")
+    or (after_first.strip_prefix(", ") is some(next) and next.skip(0, digits) > 0)
+  Locator { label: if is_plural or has_more { "pp." } else { "p." }, text: dashed }
+}

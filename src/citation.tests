@@ -1,0 +1,27 @@
+test "a citation has mentions, each with a prefix, a key and a locator" {
+  expect parse("see\n  also @berg:2001, ch. 2;@roe.") == [
+    Mention { key: "berg:2001", prefix: "see also", locator: Locator { text: "ch. 2" } },
+    Mention { key: "roe" },
+  ]
+  expect parse("@\{a, b.} 4")
+    == [Mention { key: "a, b.", locator: Locator { label: "p.", text: "4" } }]
+}
+
+test "other things in brackets aren't citations" {
+  expect parse(each("sic", "", "ann@example.org", "5 @ 3", `\@berg`)) is none
+}
+
+test "pages are recognized however they're written" {
+  expect parse_locator(each("3", "p. 3", "p.3", "p.\u{a0}3", "page 3"))
+    == Locator { label: "p.", text: "3" }
+  expect parse_locator(each("3-5", "pp. 3--5", "p. 3–5")) == Locator { label: "pp.", text: "3–5" }
+  expect parse_locator("3, 9").label == "pp." and parse_locator("3, my italics").label == "p."
+  expect parse_locator("p. xii") == Locator { label: "p.", text: "xii" }
+  expect parse_locator("para. 3") == Locator { text: "para. 3" }
+}
+
+test "a malformed citation is refused" {
+  expect parse(each("@a; b", "@a;")) fails Mistake.no_key
+  expect parse(each("@a, @b", "@a,@b", "@a and @b")) fails Mistake.two_keys
+  expect parse("-@a") fails Mistake.author_left_out
+}
