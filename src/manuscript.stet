@@ -1,0 +1,207 @@
+// Finds the citations and the author's own notes in a Markdown manuscript.
+import scan
+import ./citation { Citation }
+
+// Where a style puts a citation that the author wrote in the running text.
+pub type Placement = notes | in_text
+
+pub type Part =
+  | text(Text)
+  | citation(Size)  // its position in `citations`
+  | note(number: Int, parts: List<Part>)
+
+// An @key that isn't in a citation, where the author may have forgotten the brackets.
+pub data LooseKey { key: Text, line: Int }
+
+pub data Manuscript {
+  parts: List<Part>,
+  citations: List<Citation>,  // in reading order
+  loose_keys: List<LooseKey>,
+}
+
+pub data Mistake { line: Int, message: Text }
+
+type Reader {
+  source: Str,
+  placement: Placement,
+  lines: scan.LineIndex,
+  at: Size = 0,
+  note_count: Int = 0,
+  citations: List<Citation> = [],
+  loose_keys: List<LooseKey> = [],
+}
+
+pub fn parse(source: Str, placement: Placement) -> Manuscript {
+  var reader = Reader { source, placement, lines: scan.LineIndex.new(source) }
+  parts = reader.read_parts(note: none)
+  Manuscript { parts, citations: reader.citations, loose_keys: reader.loose_keys }
+}
+
+// Reads to the end of the manuscript, or else past the bracket that closes the note.
+fn Reader.read_parts(edit self, note: Int?) -> List<Part> {
+  first = @at
+  var parts = List<Part>(), text_start = @at, open_brackets = 0
+  while @at < @source.size {
+    start = @at
+    if @read_part(note) is some(part) {
+      if text_start < start { parts.push(:text(@source[text_start..start])) }
+      parts.push(part)
+      text_start = @at
+      continue
+    }
+
+    match @source[start] {
+      '[' => open_brackets += 1
+      ']' if open_brackets > 0 => open_brackets -= 1
+      ']' if note is not none => {
+        if has_blank_line(@source[first..start]) { break }
+        if text_start < start { parts.push(:text(@source[text_start..start])) }
+        @at += 1
+        return parts
+      }
+      '@' => @record_loose_key()
+      else => {}
+    }
+
+    @at += opaque_size(@source, start)
+  }
+
+  if note is not none {
+    fail @mistake(first, "this note isn't closed in its paragraph")
+  }
+
+  if text_start < @source.size { parts.push(:text(@source[text_start..])) }
+
+  parts
+}
+
+// Reads a citation or a note, if one comes next.
+fn Reader.read_part(edit self, note: Int?) -> Part? {
+  rest = @source.bytes[@at..]
+  if rest.starts_with("^[") {
+    if note is not none { fail @mistake(@at, "a note can't have a note of its own") }
+    @at += 2
+    @note_count += 1
+    number = @note_count
+    return :note(number, @read_parts(number))
+  }
+
+  // Such a note's text stands apart from its marker, so its citations would be read out of order.
+  if rest.starts_with("[^") {
+    fail @mistake(@at, "write this note where it belongs, as ^[its text]")
+  }
+
+  if rest.starts_with("[") { @read_citation(note) } else { none }
+}
+
+fn Reader.read_citation(edit self, note: Int?) -> Part? {
+  end = next_bracket(@source, @at + 1)
+  inside = @source[@at + 1..end]
+  if not @source[end..].starts_with("]") or has_blank_line(inside) {
+    if inside.starts_with("@") {
+      fail @mistake(@at, "this citation isn't closed, or has a bracket in it")
+    }
+
+    return none
+  }
+
+  is_link = @source[end..].starts_with("](")
+  if is_link { return none }
+
+  parsed = citation.parse(inside) catch e { fail @mistake(@at, e.message) }
+  mentions = try parsed
+  makes_note = note is none and @placement == :notes
+  if makes_note { @note_count += 1 }
+  @citations.push(Citation {
+    mentions,
+    line: @lines.line_at(@at),
+    note: if makes_note { @note_count } else { note },
+  })
+
+  @at = end + 1
+  :citation(@citations.size - 1)
+}
+
+fn Reader.record_loose_key(edit self) {
+  if @at > 0 and (@source[@at - 1].is_letter() or @source[@at - 1].is_digit()) { return }
+
+  (key, _) = citation.split_key(@source[@at + 1..])
+  @loose_keys.push(LooseKey { key, line: @lines.line_at(@at) })
+}
+
+fn Reader.mistake(self, at: Size, message: Str) -> Mistake {
+  Mistake { line: @lines.line_at(at), message }
+}
+
+// Returns where the next bracket that isn't escaped is, or else the end of the source.
+fn next_bracket(source: Str, from: Size) -> Size {
+  var at = from
+  while at < source.size and source[at] is not '[' | ']' {
+    at += if source[at] == '\\' and at + 1 < source.size { 2 } else { 1 }
+  }
+
+  at
+}
+
+fn has_blank_line(text: [u8]) -> Bool {
+  lines = text.split('\n').list()
+  lines.size > 2 and lines[1..lines.size - 1].any(line => line.trim().is_empty())
+}
+
+// Returns the size of the escape, comment or code that begins at `at`, or 1 for any other byte.
+// Nothing inside one of those is a citation.
+fn opaque_size(source: [u8], at: Size) -> Size {
+  rest = source[at..]
+  match rest[0] {
+    '\\' => min(2, rest.size)
+    '<' if rest.starts_with("<!--") and rest.find_bytes("-->") is some(end) => end + 3
+    '`' | '~' => {
+      marks = rest[..run_size(rest)]
+      if is_fence(source, at, marks) {
+        fenced_size(rest, marks)
+      } else if rest[0] == '`' {
+        code_span_size(rest, marks)
+      } else {
+        marks.size
+      }
+    }
+    else => 1
+  }
+}
+
+// Counts the bytes at the start that are the same as the first.
+fn run_size(text: [u8]) -> Size { text.find_where(byte => byte != text[0]) else text.size }
+
+fn is_fence(source: [u8], at: Size, marks: [u8]) -> Bool {
+  if marks.size < 3 { return false }
+
+  before = source[..at].find_last_where(byte => byte is not ' ' | '\t')
+  (info, _) = source[at + marks.size..].cut('\n')
+  (before is none or (before is some(last) and source[last] == '\n')) and not info.has('`')
+}
+
+fn fenced_size(rest: [u8], marks: [u8]) -> Size {
+  var end = 0
+  for line in rest.split('\n') {
+    fence = line.trim()
+    is_closer = end > 0 and fence.starts_with(marks) and run_size(fence) == fence.size
+    if is_closer { return end + line.size }
+    end += line.size + 1
+  }
+
+  rest.size
+}
+
+// Backticks that aren't matched within their paragraph are ordinary text.
+fn code_span_size(rest: [u8], marks: [u8]) -> Size {
+  var at = marks.size
+  while rest[at..].find('`') is some(gap) {
+    size = run_size(rest[at + gap..])
+    at += gap + size
+    if size == marks.size {
+      return if has_blank_line(rest[..at]) { marks.size } else { at }
+    }
+  }
+
+  marks.size
+}

@@ -1,0 +1,79 @@
+// Shows each citation as <its keys@its note>, and each of the author's notes as (number: text).
+fn outline(source: Str, placement: Placement = :notes) -> Text {
+  parsed = parse(source, placement)
+  outline_parts(parsed.parts, parsed.citations)
+}
+
+fn outline_parts(parts: [Part], citations: [Citation]) -> Text {
+  var text = ""
+  for part in parts {
+    match part {
+      :text(words) => text.add(words)
+      :citation(at) => {
+        keys = citations[at].mentions.map(mention => mention.key).join("+")
+        text.add(if citations[at].note is some(note) { "<{keys}@{note}>" } else { "<{keys}>" })
+      }
+      :note(number, inner) => text.add("({number}: {outline_parts(inner, citations)})")
+    }
+  }
+
+  text
+}
+
+test "citations and the author's notes are numbered together" {
+  source = "É [@a; @b].^[See [sic] [@c] and\n[@a].] Z [@b]"
+  expect outline(source) == "É <a+b@1>.(2: See [sic] <c@2> and\n<a@2>.) Z <b@3>"
+  expect outline(source, :in_text) == "É <a+b>.(1: See [sic] <c@1> and\n<a@1>.) Z <b>"
+  expect parse(source, :notes).citations.map(found => found.line) == [1, 1, 2, 2]
+}
+
+test "code, comments, links and escapes hold no citations" {
+  source = each(
+    "`[@a]` ``x ` [@a]``",
+    "```\n[@a]\n\n[^1]\n````\n",
+    "  ~~~ text\r\n[@a]\r\n  ~~~\r\n",
+    "<!-- [@a] -->",
+    "[ask @a](https://example.org)",
+    `\[@a] \^[x] \é`,
+    "[see\n\n@a]",
+    "a ` b\n\n~~x~~ ] [",
+  )
+  expect outline("{source} [@b] `") == "{source} <b@1> `"
+}
+
+test "keys outside citations are recorded" {
+  expect parse("As\n@a says, to b@c or `@d`.^[@e]", :notes).loose_keys
+    == [LooseKey { key: "a", line: 2 }, LooseKey { key: "e", line: 2 }]
+}
+
+test "what can't be read is refused, with its line" {
+  source =
+    each("[@a", "[@a\n\n]", "[@a [sic]]", "[@a, @b]", "^[a", "^[a\r\n\r\nb]", "^[a^[b]]", "a[^1]")
+  expect parse("Title\n{source}", :notes) fails Mistake { line: 2, .. }
+}
+
+table Fragment | text: Str {
+  open         | "["
+  close        | "]"
+  caret        | "^"
+  key          | "@a"
+  at           | "@"
+  brace        | "\{"
+  tick         | "`"
+  fence        | "```"
+  backslash    | "\\"
+  newline      | "\n"
+  space        | " "
+  semicolon    | ";"
+  comment      | "<!--"
+  comment_end  | "-->"
+  accent       | "é"
+}
+
+test "a manuscript is refused or read, and what isn't marked up is kept" (
+  fragments: List<Fragment>,
+) {
+  source = fragments.map(fragment => fragment.text).join("")
+  parsed = parse(source, :notes) catch Mistake(_) { return }
+  if parsed.parts.all(part => part is :text(_)) { expect outline(source) == source }
+}
