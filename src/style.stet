@@ -1,0 +1,82 @@
+// A journal's style, and the reader for the file that it's written in.
+import ./manuscript { Placement }
+import ./syntax { Parser }
+import ./template { Template }
+
+// How citations and the bibliography are set into the manuscript.
+pub data Layout {
+  placement: Placement,
+  before: Text,
+  between: Text,
+  after: Text,
+  moves_into_quotes: Bool,
+  heading: Text,
+}
+
+pub data Style { layout: Layout, first: Template, bibliography: Template }
+
+// A style whose statements haven't all been read yet.
+type Draft {
+  placement: Placement = :notes,
+  before: Text? = none,
+  between: Text = "; ",
+  after: Text? = none,
+  moves_into_quotes: Bool = false,
+  heading: Text = "# Bibliography",
+  first: Template? = none,
+  bibliography: Template? = none,
+}
+
+pub fn parse(source: Str) -> Style {
+  var parser = Parser.new(source), draft = Draft {}, seen = Set<Text>()
+  while not parser.is_at_end() {
+    if not parser.is_at_statement() {
+      fail parser.error("expected a statement at the start of a line")
+    }
+
+    if parser.eat_keyword("let") {
+      parser.define()
+      continue
+    }
+
+    start = parser.position()
+    name = parser.word()
+    if not seen.add(name) { fail parser.error_at(start, "'{name}' is already set") }
+
+    parser.need("=")
+    match name {
+      "citations" => draft.placement = Placement.all[parser.one_of(["notes", "in-text"])]
+      "before" => draft.before = parser.text()
+      "between" => draft.between = parser.text()
+      "after" => draft.after = parser.text()
+      "punctuation" =>
+        draft.moves_into_quotes = parser.one_of(["inside-quotes", "outside-quotes"]) == 0
+      "heading" => draft.heading = parser.text()
+      "first" => draft.first = parser.template()
+      "bibliography" => draft.bibliography = parser.template()
+      else =>
+        fail parser.error_at(start, "'{name}' isn't a setting; to define it, put 'let' before it")
+    }
+  }
+
+  first = draft.first else fail parser.error("the style needs a template called 'first'")
+  bibliography =
+    draft.bibliography else fail parser.error("the style needs a template called 'bibliography'")
+  Style { layout: draft.layout(), first, bibliography }
+}
+
+fn Draft.layout(self) -> Layout {
+  (usual_before, usual_after) = match @placement {
+    :notes => ("", ".")
+    :in_text => ("(", ")")
+  }
+
+  Layout {
+    placement: @placement,
+    before: @before else usual_before,
+    between: @between,
+    after: @after else usual_after,
+    moves_into_quotes: @moves_into_quotes,
+    heading: @heading,
+  }
+}
