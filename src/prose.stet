@@ -52,7 +52,7 @@ pub fn tidy(pieces: [Piece], moves_into_quotes: Bool) -> List<Piece> {
 }
 
 // The dots of an ellipsis aren't periods.
-fn leading_mark(text: Str) -> Str? {
+pub fn leading_mark(text: Str) -> Str? {
   if text.starts_with(",") {
     ","
   } else if text.starts_with(".") and not text.starts_with("..") {

@@ -1,17 +1,8 @@
 // A journal's style, and the reader for the file that it's written in.
+import ./layout { Layout }
 import ./manuscript { Placement }
 import ./syntax { Parser }
 import ./template { Template }
-
-// How citations and the bibliography are set into the manuscript.
-pub data Layout {
-  placement: Placement,
-  before: Text,
-  between: Text,
-  after: Text,
-  moves_into_quotes: Bool,
-  heading: Text,
-}
 
 pub data Style { layout: Layout, first: Template, bibliography: Template }
 

@@ -1,0 +1,38 @@
+import ./style
+
+// Lays out a manuscript in which every citation prints as "ibid.".
+fn show(source: Str, settings: Str = "", bibliography: [Str] = []) -> Text {
+  layout = style.parse("first = title\nbibliography = title\n{settings}").layout
+  document = manuscript.parse(source, layout.placement)
+  citations: List<List<Piece>> = document.citations.map(_ => words("ibid."))
+  assemble(layout, document, citations, bibliography.map(entry => words(entry)))
+}
+
+fn words(text: Str) -> List<Piece> { [Piece { text, origin: :style }] }
+
+test "a marker closes up to its word, and goes after punctuation" {
+  expect show("One [@a], two\r\n[@a] [@b]?! Three [@a]")
+    == "One,[^1] two?![^2][^3] Three[^4]\n\n[^1]: Ibid.\n\n[^2]: Ibid.\n\n[^3]: Ibid.\n\n[^4]: Ibid.\n"
+}
+
+test "a marker isn't pulled into a heading or an earlier paragraph" {
+  before = each("# Title\n", "One.\n\n", "```\nx\n```\n")
+  expect show("{before}[@a] says") == "{before}[^1] says\n\n[^1]: Ibid.\n"
+}
+
+test "a citation in the author's note is part of its sentence" {
+  expect show("A.^[See [@a]. Or\nnot.] B^[[@a]]")
+    == "A.[^1] B[^2]\n\n[^1]: See ibid. Or\n    not.\n\n[^2]: Ibid.\n"
+}
+
+test "a citation in the text is wrapped where it stands" {
+  expect show("A [@a].^[So [@a].]\n", "citations = in-text")
+    == "A (ibid.).[^1]\n\n[^1]: So (ibid.).\n"
+}
+
+test "the bibliography comes last, under its heading" {
+  expect show("A\n", `heading = "## Works"`, ["1984. X", "B"])
+    == "A\n\n## Works\n\n1984\\. X\n\nB\n"
+  expect show("A\n", `heading = ""`, ["B"]) == "A\n\nB\n"
+  expect show("Nothing is cited.  ") == "Nothing is cited.  "
+}
