@@ -1,7 +1,7 @@
 // Parses templates, and the words and texts that a style is written in.
 import scan
 import ./names
-import ./template { Condition, Effect, Field, Template }
+import ./template { Condition, Effect, Fact, Field, Template }
 import ./work
 
 const word_chars = ascii_set_where(c => c is 'a'..='z' | 'A'..='Z' | '0'..='9' | '-' | '_')
@@ -268,6 +268,7 @@ fn Parser.count(edit self) -> names.Count {
 
 fn field_named(name: Str) -> Field? {
   if work.roles.any(role => role == name) { return :names(name, names.Format {}) }
+  if Fact.all.first_where(fact => fact.word == name) is some(fact) { return :fact(fact) }
   if work.is_value_field(name) { :value(name) } else { none }
 }
 

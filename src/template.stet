@@ -1,5 +1,6 @@
 // Templates, and what they print for a work.
 import unicode
+import ./citation { Locator }
 import ./names
 import ./prose { Piece }
 import ./work { Value, Work }
@@ -14,14 +15,20 @@ pub type Template =
   | choice(condition: Condition, yes: Template, no: Template)
   | styled(Effect, Template)
 
-pub type Field = value(Text) | names(role: Text, format: names.Format)
+pub type Field = value(Text) | names(role: Text, format: names.Format) | fact(Fact)
+
+// A field that comes from the manuscript, and not from the reference.
+pub table Fact  | word: Str {
+  locator       | "locator"
+  locator_label | "locator-label"
+}
 
 pub type Condition = prints(Template) | kind_is(List<Text>) | several(role: Text)
 
 pub type Effect = italic | bold | upper | capital | quoted(open: Text, close: Text)
 
 // All that a template can see.
-pub data Context { work: read Work }
+pub data Context { work: read Work, locator: Locator = Locator {} }
 
 pub fn render(template: Template, context: Context) -> List<Piece> {
   // Only a field that has something in it can keep a group from vanishing.
@@ -68,10 +75,11 @@ spec fn field_is_empty(field: Field, context: Context) -> Bool {
   match field {
     :value(name) => not context.work.values.has(name) or context.work.values[name].text.is_empty()
     :names(role, _) => not context.work.names.has(role) or context.work.names[role].is_empty()
+    :fact(fact) => fact_text(fact, context).is_empty()
   }
 }
 
-fn shows_field(pieces: [Piece]) -> Bool {
+pub fn shows_field(pieces: [Piece]) -> Bool {
   pieces.any(piece => piece.origin is :field | :manuscript)
 }
 
@@ -104,6 +112,21 @@ fn render_field(field: Field, context: Context) -> List<Piece> {
       people = context.work.names.get(role) else return []
       names.render(people, format, names.Detail {})
     }
+    :fact(fact) => {
+      text = fact_text(fact, context)
+      if text.is_empty() {
+        []
+      } else {
+        [Piece { text, origin: if fact == :locator { :manuscript } else { :field } }]
+      }
+    }
+  }
+}
+
+fn fact_text(fact: Fact, context: Context) -> Text {
+  match fact {
+    :locator => context.locator.text
+    :locator_label => context.locator.label
   }
 }
 
