@@ -1,0 +1,97 @@
+// The memory of earlier citations, which decides the form that each mention takes.
+import ./citation { Citation }
+
+pub type Form =
+  | first
+  | later
+  | same_work   // "same as above", with a new locator
+  | same_place  // "same as above", with nothing to add
+
+// Returns a form for each mention of each citation.
+pub fn forms(citations: [Citation]) -> List<List<Form>> {
+  claim result.size == citations.size
+  claim every at in 0..citations.size { result[at].size == citations[at].mentions.size }
+
+  // "Same as above" appears only when the preceding citation names that one work.
+  claim every at in 0..citations.size {
+    every index in 0..result[at].size {
+      if result[at][index] is :same_work | :same_place {
+        at > 0 and index == 0 and names_only(citations[at - 1], citations[at].mentions[0].key)
+      }
+    }
+  }
+
+  var seen = Set<Text>(), all_forms = List<List<Form>>()
+  for at, found in citations {
+    var row = List<Form>()
+    for index, mention in found.mentions {
+      is_new = seen.add(mention.key)
+      row.push(
+        if is_new { :first } else if index == 0 { repeat_form(citations, at) } else { :later }
+      )
+    }
+
+    all_forms.push(row)
+  }
+
+  all_forms
+}
+
+spec fn names_only(found: Citation, key: Text) -> Bool {
+  found.mentions.size > 0 and every mention in found.mentions { mention.key == key }
+}
+
+// Returns the form for the opening mention of a citation, when its work has been cited before.
+fn repeat_form(citations: [Citation], at: Size) -> Form {
+  require at < citations.size and citations[at].mentions.size > 0
+
+  spec opening = citations[at].mentions[0]
+  claim if result is :same_work | :same_place {
+    at > 0 and names_only(citations[at - 1], opening.key)
+  }
+
+  // A reader who carries the page down from above gets the page that the author cited.
+  claim if result == :same_place {
+    every above in citations[at - 1].mentions { above.locator == opening.locator }
+  }
+
+  claim if result == :same_work { not opening.locator.text.is_empty() }
+
+  // Repeating a note's one citation in the next note does give "same as above".
+  claim if at > 0
+      and citations[at - 1].mentions == [opening]
+      and citations[at - 1].note is some(above)
+      and citations[at].note is some(here)
+      and here == above + 1
+      and (at == 1 or citations[at - 2].note != citations[at - 1].note) {
+    result == :same_place
+  }
+
+  mention = citations[at].mentions[0]
+  above = visible_above(citations, at)
+  is_one_work = above.all(
+    found => not found.mentions.is_empty() and found.mentions.all(each => each.key == mention.key)
+  )
+  if above.is_empty() or not is_one_work { return :later }
+
+  if citations[at - 1].mentions.all(each => each.locator == mention.locator) { return :same_place }
+
+  // With no locator of its own, "same as above" would seem to repeat the one above.
+  if mention.locator.text.is_empty() { :later } else { :same_work }
+}
+
+// Returns the citations that a reader would take "above" to mean. That's the one before, in the
+// same note or in the running text. At the start of a note, it's all of those in the note before.
+fn visible_above(citations: [Citation], at: Size) -> [Citation] {
+  require at < citations.size
+
+  if at == 0 { return citations[..0] }
+  if citations[at - 1].note == citations[at].note { return citations[at - 1..at] }
+
+  (some(above), some(here)) =
+    (citations[at - 1].note, citations[at].note) else return citations[..0]
+  if here != above + 1 { return citations[..0] }
+
+  outside = citations[..at].find_last_where(found => found.note != citations[at - 1].note)
+  citations[(if outside is some(last) { last + 1 } else { 0 })..at]
+}

@@ -1,0 +1,36 @@
+import ./manuscript { Placement }
+
+fn show(source: Str, placement: Placement = :notes) -> Text {
+  rows = forms(manuscript.parse(source, placement).citations)
+  rows.map(row => row.map(form => form.name).join("+")).join(" ")
+}
+
+test "a work is new once, and then it's the same as above or a later mention" {
+  expect show("[@a] [@a] [@a] [@b] [@a]", each(Placement.all))
+    == "first same_place same_place first later"
+}
+
+test "a citation of several works can't be referred to as the same" {
+  expect show("[@a; @b] [@b]") == "first+first later"
+  expect show("[@a; @b] [@a]") == "first+first later"
+  expect show("[@a] [@a; @b; @b]") == "first same_place+first+later"
+  expect show("[@a] [@b; @a]") == "first first+later"
+}
+
+test "locators" {
+  expect show("[@a, 3] [@a, p. 3] [@a, 4] [@a]") == "first same_place same_work later"
+  expect show("[@a] [@a, 3]") == "first same_work"
+  expect show("[@a, 3; @a, 4] [@a, 4]") == "first+later same_work"
+}
+
+test "the whole of the note before has to name the one work" {
+  expect show("^[[@a] but [@b]] [@b]") == "first first later"
+  expect show("^[[@a] but [@b], and [@b]]") == "first first same_place"
+  expect show("^[[@a] and [@a]] [@a]") == "first same_place same_place"
+  expect show("[@a] ^[An aside.] [@a]") == "first later"
+}
+
+test "the text and the notes don't refer to each other" {
+  expect show("[@a] ^[[@a]] [@a]", :in_text) == "first later later"
+  expect show("[@a] ^[An aside.] [@a]", :in_text) == "first same_place"
+}
