@@ -4,7 +4,13 @@ import ./manuscript { Placement }
 import ./syntax { Parser }
 import ./template { Template }
 
-pub data Style { layout: Layout, first: Template, bibliography: Template }
+pub data Style {
+  layout: Layout,
+  first: Template,
+  later: Template,
+  same: Template?,
+  bibliography: Template,
+}
 
 // A style whose statements haven't all been read yet.
 type Draft {
@@ -15,6 +21,8 @@ type Draft {
   moves_into_quotes: Bool = false,
   heading: Text = "# Bibliography",
   first: Template? = none,
+  later: Template? = none,
+  same: Template? = none,
   bibliography: Template? = none,
 }
 
@@ -44,6 +52,8 @@ pub fn parse(source: Str) -> Style {
         draft.moves_into_quotes = parser.one_of(["inside-quotes", "outside-quotes"]) == 0
       "heading" => draft.heading = parser.text()
       "first" => draft.first = parser.template()
+      "later" => draft.later = parser.template()
+      "same" => draft.same = parser.template()
       "bibliography" => draft.bibliography = parser.template()
       else =>
         fail parser.error_at(start, "'{name}' isn't a setting; to define it, put 'let' before it")
@@ -53,7 +63,13 @@ pub fn parse(source: Str) -> Style {
   first = draft.first else fail parser.error("the style needs a template called 'first'")
   bibliography =
     draft.bibliography else fail parser.error("the style needs a template called 'bibliography'")
-  Style { layout: draft.layout(), first, bibliography }
+  Style {
+    layout: draft.layout(),
+    first,
+    later: draft.later else first,
+    same: draft.same,
+    bibliography,
+  }
 }
 
 fn Draft.layout(self) -> Layout {

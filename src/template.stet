@@ -21,6 +21,7 @@ pub type Field = value(Text) | names(role: Text, format: names.Format) | fact(Fa
 pub table Fact  | word: Str {
   locator       | "locator"
   locator_label | "locator-label"
+  first_note    | "first-note"
 }
 
 pub type Condition = prints(Template) | kind_is(List<Text>) | several(role: Text)
@@ -28,7 +29,7 @@ pub type Condition = prints(Template) | kind_is(List<Text>) | several(role: Text
 pub type Effect = italic | bold | upper | capital | quoted(open: Text, close: Text)
 
 // All that a template can see.
-pub data Context { work: read Work, locator: Locator = Locator {} }
+pub data Context { work: read Work, locator: Locator = Locator {}, first_note: Int? = none }
 
 pub fn render(template: Template, context: Context) -> List<Piece> {
   // Only a field that has something in it can keep a group from vanishing.
@@ -127,6 +128,7 @@ fn fact_text(fact: Fact, context: Context) -> Text {
   match fact {
     :locator => context.locator.text
     :locator_label => context.locator.label
+    :first_note => if context.first_note is some(number) { "{number}" } else { "" }
   }
 }
 

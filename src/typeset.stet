@@ -1,10 +1,12 @@
 // Runs a style over a manuscript's citations.
-import ./citation { Citation, Mention }
+import ./citation { Citation, Locator, Mention }
+import ./entry { Entry }
+import ./history { Form }
 import ./layout
 import ./manuscript
 import ./prose { Piece }
 import ./style { Style }
-import ./template { Context, Template }
+import ./template { Template }
 import ./work { Work }
 
 // Something to tell the editor about a line of the manuscript.
@@ -15,8 +17,8 @@ pub data Finished { markdown: Text, warnings: List<Remark> }
 // The manuscript can't be finished until these are put right.
 pub data Refusal { errors: List<Remark> }
 
-// A cited work, and the line that first cites it.
-type Entry { work: Work, line: Int }
+// What the style printed for one mention.
+type Printed { mention: Mention, line: Int, pieces: List<Piece>, is_same_as_above: Bool }
 
 pub fn run(style: Style, works: Map<Text, Work>, source: Str) -> Finished {
   document = manuscript.parse(source, style.layout.placement) catch e {
@@ -26,13 +28,13 @@ pub fn run(style: Style, works: Map<Text, Work>, source: Str) -> Finished {
   entries = cited_works(document.citations, works)
   refuse_blanks(style, entries)
 
-  citations = document.citations.map(found => print_citation(style, found, works))
-  bibliography =
-    entries.map(entry => template.render(style.bibliography, Context { work: entry.work }))
-  Finished {
-    markdown: layout.assemble(style.layout, document, citations, bibliography),
-    warnings: loose_key_warnings(document, works),
-  }
+  printed = print_citations(style, document.citations, entries)
+  citations = printed.map(mentions => join_mentions(mentions, style.layout.between))
+  bibliography = entries.map(cited => cited.print(style.bibliography))
+
+  var warnings = loose_key_warnings(document, works) + lost_locator_warnings(printed)
+  warnings.sort_by(warning => warning.line)
+  Finished { markdown: layout.assemble(style.layout, document, citations, bibliography), warnings }
 }
 
 // Returns each cited work once, in the order that they're first cited.
@@ -43,7 +45,7 @@ fn cited_works(citations: [Citation], works: Map<Text, Work>) -> List<Entry> {
       if not seen.add(mention.key) { continue }
 
       if works.get(mention.key) is some(cited) {
-        entries.push(Entry { work: cited, line: found.line })
+        entries.push(Entry { work: cited, line: found.line, first_note: found.note })
       } else {
         errors.push(Remark { line: found.line, message: "@{mention.key} isn't in the references" })
       }
@@ -57,39 +59,101 @@ fn cited_works(citations: [Citation], works: Map<Text, Work>) -> List<Entry> {
 
 // A work for which a template prints none of its fields would be a gap in the finished text.
 fn refuse_blanks(style: Style, entries: [Entry]) {
-  errors =
-    blanks("first", style.first, entries) + blanks("bibliography", style.bibliography, entries)
+  var errors = blanks("first", style.first, entries)
+  if style.later != style.first { errors.append(blanks("later", style.later, entries)) }
+  errors.append(blanks("bibliography", style.bibliography, entries))
   if not errors.is_empty() { fail Refusal { errors } }
 }
 
 fn blanks(name: Str, form: Template, entries: [Entry]) -> List<Remark> {
-  entries.filter_map(entry => {
-    if template.shows_field(template.render(form, Context { work: entry.work })) { return none }
+  entries.filter_map(cited => {
+    if template.shows_field(cited.print(form)) { return none }
     Remark {
-      line: entry.line,
-      message: "the template '{name}' prints no field of @{entry.work.id}",
+      line: cited.line,
+      message: "the template '{name}' prints no field of @{cited.work.id}",
     }
   })
 }
 
-fn print_citation(style: Style, found: Citation, works: Map<Text, Work>) -> List<Piece> {
+fn print_citations(style: Style, citations: [Citation], entries: [Entry]) -> List<List<Printed>> {
+  var positions = Map<Text, Size>()
+  for at, cited in entries { positions[cited.work.id] = at }
+
+  forms = history.forms(citations)
+  var printed = List<List<Printed>>()
+  for at, found in citations {
+    var row = List<Printed>()
+    for index, mention in found.mentions {
+      row.push(
+        print_mention(style, entries[positions[mention.key]], forms[at][index], mention, found.line)
+      )
+    }
+
+    printed.push(row)
+  }
+
+  printed
+}
+
+fn print_mention(style: Style, cited: Entry, form: Form, mention: Mention, line: Int) -> Printed {
+  claim if result.is_same_as_above { form is :same_work | :same_place }
+
+  same = match form {
+    :first | :later => none
+    :same_work => print_same(style, cited, mention.locator)
+    :same_place => print_same(style, cited, Locator {})
+  }
+
+  if same is some(pieces) {
+    return Printed { mention, line, pieces, is_same_as_above: true }
+  }
+
+  named = if form == :first {
+    cited.print(style.first, mention.locator)
+  } else {
+    cited.print(style.later, mention.locator)
+  }
+
+  Printed { mention, line, pieces: named, is_same_as_above: false }
+}
+
+// Returns none if the style has no such form for this work, or has one that would lose the locator
+// and so point to the page above.
+fn print_same(style: Style, cited: Entry, locator: Locator) -> List<Piece>? {
+  pieces = cited.print(try style.same, locator)
+  if pieces.is_empty() or loses_locator(pieces, locator) { none } else { pieces }
+}
+
+fn loses_locator(pieces: [Piece], locator: Locator) -> Bool {
+  not locator.text.is_empty() and not pieces.any(piece => piece.origin == :manuscript)
+}
+
+fn join_mentions(mentions: [Printed], between: Str) -> List<Piece> {
   var pieces = List<Piece>()
-  for at, mention in found.mentions {
-    if at > 0 {
-      pieces.push(Piece { text: style.layout.between, origin: :style })
+  for at, printed in mentions {
+    prefix = printed.mention.prefix
+    if at > 0 { pieces.push(Piece { text: between, origin: :style }) }
+    if not prefix.is_empty() {
+      pieces.push(Piece { text: "{prefix} ", origin: :manuscript })
     }
 
-    if not mention.prefix.is_empty() {
-      pieces.push(Piece { text: "{mention.prefix} ", origin: :manuscript })
-    }
-
-    pieces.append(template.render(style.first, Context {
-      work: works[mention.key],
-      locator: mention.locator,
-    }))
+    pieces.extend(printed.pieces)
   }
 
   pieces
+}
+
+fn lost_locator_warnings(citations: [List<Printed>]) -> List<Remark> {
+  citations.flat_map(mentions => mentions.filter_map(printed => {
+    if printed.is_same_as_above or not loses_locator(printed.pieces, printed.mention.locator) {
+      return none
+    }
+
+    Remark {
+      line: printed.line,
+      message: "the style doesn't print the locator of @{printed.mention.key}",
+    }
+  }))
 }
 
 fn loose_key_warnings(document: manuscript.Manuscript, works: Map<Text, Work>) -> List<Remark> {

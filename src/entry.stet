@@ -1,0 +1,12 @@
+// A work that the manuscript cites, with what has been worked out about it.
+import ./citation { Locator }
+import ./prose { Piece }
+import ./template { Context, Template }
+import ./work { Work }
+
+// `line` and `first_note` say where it's first cited.
+pub data Entry { work: Work, line: Int, first_note: Int? = none }
+
+pub fn Entry.print(self, form: Template, locator: Locator = Locator {}) -> List<Piece> {
+  template.render(form, Context { work: @work, locator, first_note: @first_note })
+}

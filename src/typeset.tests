@@ -1,0 +1,55 @@
+import ./references
+import ./style as styles
+
+const library = `
+  [{"id": "a", "title": "Tides"}, {"id": "b", "title": "Waves", "type": "interview"}]
+  `
+
+fn finish(templates: Str, source: Str) -> Finished {
+  run(styles.parse("bibliography = title\n{templates}"), references.read(library), source)
+}
+
+fn notes_of(finished: Finished) -> List<Text> {
+  finished.markdown.lines().filter_map(line => line.cut_text("]: ").1.map(note => "{note}"))
+}
+
+const with_memory = `
+  first = "Full " title [", " locator]
+  later = title " (n " first-note ")" [" " locator]
+  `
+
+test "later mentions remember the note of the first" {
+  finished = finish(
+    with_memory + "\nsame = \"ibid.\" [\", \" locator]",
+    "^[Hi.] [@a, 3] [@a, 3] [@a, 4] [@b; @a] [see @b]",
+  )
+  expect notes_of(finished) == [
+    "Hi.",
+    "Full Tides, 3.",
+    "Ibid.",
+    "Ibid., 4.",
+    "Full Waves; Tides (n 2).",
+    "See Waves (n 5).",
+  ]
+  expect finished.warnings == []
+}
+
+test "a style without 'same' or 'later' uses the form before it" {
+  expect notes_of(finish(with_memory, "[@a, 3] [@a, 3]")) == ["Full Tides, 3.", "Tides (n 1) 3."]
+  expect notes_of(finish("first = title", "[@a] [@a]")) == ["Tides.", "Tides."]
+}
+
+test "'same' isn't used where it would print nothing or lose a new page" {
+  finished = finish(
+    with_memory + "\nsame = if type is interview \{ \"id.\" }",
+    "[@a] [@a] [@b, 1] [@b, 1] [@b, 2]",
+  )
+  expect notes_of(finished)
+    == ["Full Tides.", "Tides (n 1).", "Full Waves, 1.", "Id.", "Waves (n 3) 2."]
+  expect finished.warnings == []
+}
+
+test "a locator that the style doesn't print gets a warning" {
+  expect finish("first = title", "[@a]\n[@b, 3]").warnings
+    == [Remark { line: 2, message: "the style doesn't print the locator of @b" }]
+}
