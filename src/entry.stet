@@ -4,9 +4,15 @@ import ./prose { Piece }
 import ./template { Context, Template }
 import ./work { Work }
 
-// `line` and `first_note` say where it's first cited.
-pub data Entry { work: Work, line: Int, first_note: Int? = none }
+// `line` and `first_note` say where it's first cited, and `number` is its place in the
+// bibliography.
+pub data Entry { work: Work, line: Int, first_note: Int? = none, number: Int? = none }
 
 pub fn Entry.print(self, form: Template, locator: Locator = Locator {}) -> List<Piece> {
-  template.render(form, Context { work: @work, locator, first_note: @first_note })
+  template.render(form, Context {
+    work: @work,
+    locator,
+    first_note: @first_note,
+    entry_number: @number,
+  })
 }

@@ -1,6 +1,7 @@
 // A journal's style, and the reader for the file that it's written in.
 import ./layout { Layout }
 import ./manuscript { Placement }
+import ./order { SortKey }
 import ./syntax { Parser }
 import ./template { Template }
 
@@ -10,6 +11,7 @@ pub data Style {
   later: Template,
   same: Template?,
   bibliography: Template,
+  sort: List<SortKey>,
 }
 
 // A style whose statements haven't all been read yet.
@@ -24,6 +26,7 @@ type Draft {
   later: Template? = none,
   same: Template? = none,
   bibliography: Template? = none,
+  sort: List<SortKey> = [],
 }
 
 pub fn parse(source: Str) -> Style {
@@ -51,6 +54,7 @@ pub fn parse(source: Str) -> Style {
       "punctuation" =>
         draft.moves_into_quotes = parser.one_of(["inside-quotes", "outside-quotes"]) == 0
       "heading" => draft.heading = parser.text()
+      "sort" => draft.sort = parse_sort_keys(edit parser)
       "first" => draft.first = parser.template()
       "later" => draft.later = parser.template()
       "same" => draft.same = parser.template()
@@ -69,6 +73,16 @@ pub fn parse(source: Str) -> Style {
     later: draft.later else first,
     same: draft.same,
     bibliography,
+    sort: draft.sort,
+  }
+}
+
+fn parse_sort_keys(edit parser: Parser) -> List<SortKey> {
+  var keys = List<SortKey>()
+  loop {
+    is_descending = parser.eat_keyword("descending")
+    keys.push(SortKey { template: parser.template(), is_descending })
+    if not parser.eat(",") { return keys }
   }
 }
 

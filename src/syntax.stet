@@ -8,7 +8,7 @@ const word_chars = ascii_set_where(c => c is 'a'..='z' | 'A'..='Z' | '0'..='9' |
 
 const keywords: List<Text> = [
   "if", "else", "type", "is", "several", "names", "join", "italic", "bold", "upper", "capital",
-  "quoted",
+  "quoted", "descending",
 ]
 
 pub type Parser { input: scan.Scanner, definitions: Map<Text, Template> = Map() }

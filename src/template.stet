@@ -22,6 +22,7 @@ pub table Fact  | word: Str {
   locator       | "locator"
   locator_label | "locator-label"
   first_note    | "first-note"
+  entry_number  | "entry-number"
 }
 
 pub type Condition = prints(Template) | kind_is(List<Text>) | several(role: Text)
@@ -29,7 +30,13 @@ pub type Condition = prints(Template) | kind_is(List<Text>) | several(role: Text
 pub type Effect = italic | bold | upper | capital | quoted(open: Text, close: Text)
 
 // All that a template can see.
-pub data Context { work: read Work, locator: Locator = Locator {}, first_note: Int? = none }
+pub data Context {
+  work: read Work,
+  locator: Locator = Locator {},
+  first_note: Int? = none,
+  entry_number: Int? = none,
+  is_sorting: Bool = false,  // If it's set, fields are printed as they should be sorted.
+}
 
 pub fn render(template: Template, context: Context) -> List<Piece> {
   // Only a field that has something in it can keep a group from vanishing.
@@ -107,10 +114,20 @@ fn render_field(field: Field, context: Context) -> List<Piece> {
   match field {
     :value(name) => {
       value = context.work.values.get(name) else return []
-      data_pieces(value.text)
+      if value.text.is_empty() { return [] }
+      [
+        Piece {
+          text: if context.is_sorting { value.sort_text else value.text } else { value.text },
+          origin: :field,
+        },
+      ]
     }
     :names(role, format) => {
       people = context.work.names.get(role) else return []
+      if context.is_sorting {
+        return names.render(people, names.Format { inverted: :all_names }, names.Detail {})
+      }
+
       names.render(people, format, names.Detail {})
     }
     :fact(fact) => {
@@ -128,12 +145,13 @@ fn fact_text(fact: Fact, context: Context) -> Text {
   match fact {
     :locator => context.locator.text
     :locator_label => context.locator.label
-    :first_note => if context.first_note is some(number) { "{number}" } else { "" }
+    :first_note => number_text(context.first_note)
+    :entry_number => number_text(context.entry_number)
   }
 }
 
-fn data_pieces(text: Str) -> List<Piece> {
-  if text.is_empty() { [] } else { [Piece { text, origin: :field }] }
+fn number_text(number: Int?) -> Text {
+  if number is some(known) { "{known}" } else { "" }
 }
 
 fn holds(condition: Condition, context: Context) -> Bool {

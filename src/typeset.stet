@@ -4,6 +4,7 @@ import ./entry { Entry }
 import ./history { Form }
 import ./layout
 import ./manuscript
+import ./order
 import ./prose { Piece }
 import ./style { Style }
 import ./template { Template }
@@ -25,7 +26,7 @@ pub fn run(style: Style, works: Map<Text, Work>, source: Str) -> Finished {
     fail Refusal { errors: [Remark { line: e.line, message: e.message }] }
   }
 
-  entries = cited_works(document.citations, works)
+  entries = order.sorted(cited_works(document.citations, works), style.sort)
   refuse_blanks(style, entries)
 
   printed = print_citations(style, document.citations, entries)

@@ -53,3 +53,9 @@ test "a locator that the style doesn't print gets a warning" {
   expect finish("first = title", "[@a]\n[@b, 3]").warnings
     == [Remark { line: 2, message: "the style doesn't print the locator of @b" }]
 }
+
+test "an entry's number is its place in the sorted bibliography" {
+  templates = "first = entry-number\n"
+  expect notes_of(finish(templates, "[@b] [@a; @b]")) == ["1.", "2; 1."]
+  expect notes_of(finish(templates + "sort = title", "[@b] [@a; @b]")) == ["2.", "1; 2."]
+}

@@ -1,0 +1,65 @@
+import ./references
+import ./style
+
+// Sorts works that have these JSON members, and returns their positions in the list as it was.
+fn sort(keys: Str, members: [Text]) -> Text {
+  entries = List.filled_by(members.size, at => {
+    works = references.read("[\{\"id\": \"{at}\", {members[at]}}]")
+    Entry { work: works["{at}"], line: 1 }
+  })
+
+  parsed = style.parse("first = title\nbibliography = title\nsort = {keys}")
+  sorted(entries, parsed.sort).map(cited => cited.work.id).join("")
+}
+
+fn by(people: [Str]) -> Text {
+  objects = people.map(person => {
+    (family, given) = person.cut('/')
+    "\{\"family\": \"{family}\", \"given\": \"{given else ""}\"}"
+  })
+
+  "\"author\": [{objects.join(", ")}]"
+}
+
+fn dated(parts: Str) -> Text { "\"issued\": \{\"date-parts\": [[{parts}]]}" }
+
+fn titled(title: Str) -> Text { "\"title\": \"{title}\"" }
+
+test "names sort by family name, then given name, then coauthors, whatever their format" {
+  members = [
+    by(["Berg Olsen/Ann"]),
+    by(["Berg/Ulla K."]),
+    by(["Berg/Ulla", "Zorn/Al"]),
+    by(["Berg/Ulla", "Lund/Bo"]),
+    by(["Berg/Ulla"]),
+    by(["Berg/Nils", "Zorn/Al"]),
+  ]
+  expect sort(each("author", "names(author, form: family, max: 1)"), members) == "543210"
+}
+
+test "case, accents and punctuation don't count, and numbers go by their value" {
+  titles = ["Zoo", "Øst", "O'Neill", "Oak", "Łódź", "“émile”", "Eel", "Book 10", "book 9", "007"]
+  expect sort("title", titles.map(title => titled(title))) == "9876543210"
+}
+
+test "dates go in the order of time, and a missing one goes last either way" {
+  members = [
+    titled("x"),
+    dated("2001, 4"),
+    dated("2001, 1"),
+    dated("987"),
+    dated("-44"),
+    dated("-380"),
+  ]
+  expect sort("year, month", members) == "543210"
+  expect sort("descending year, descending month", members) == "123450"
+}
+
+test "a fallback sorts in place of what's missing" {
+  members = [by(["Berg"]), titled("Atlas"), dated("2001"), titled("Coast")]
+  expect sort(`author | title | "Anonymous"`, members) == "2103"
+}
+
+test "ties keep their order" {
+  expect sort("title", [titled("a"), titled("A"), titled("á")]) == "012"
+}
