@@ -1,6 +1,6 @@
 // A citation, as an author writes it: [see @berg2001, pp. 3-5; @roe1999].
 import unicode
-import ./work
+import ./prose
 
 // `label` is "p." or "pp." if the locator is a page or pages, and is empty otherwise.
 pub data Locator { label: Text = "", text: Text = "" }
@@ -71,7 +71,7 @@ fn parse_locator(text: Str) -> Locator {
 }
 
 fn pages(text: Str, is_plural: Bool) -> Locator {
-  dashed = work.with_range_dashes(text)
+  dashed = prose.with_range_dashes(text)
   after_first = dashed[dashed.skip(0, digits)..]
   has_more = after_first.starts_with("–")
     or (after_first.strip_prefix(", ") is some(next) and next.skip(0, digits) > 0)

@@ -5,9 +5,10 @@ import cli
 import io
 import json
 import scan
+import ./audit { Remark }
 import ./references
 import ./style
-import ./typeset { Finished, Remark }
+import ./typeset { Finished }
 
 // Prints a Markdown manuscript with its citations finished, followed by its notes and bibliography.
 data Options {

@@ -13,10 +13,13 @@ pub fn plain(pieces: [Piece]) -> Text { pieces.map(piece => piece.text).join("")
 
 // Returns a key that two texts share if a reader couldn't be relied on to tell them apart: if they
 // differ only in case, emphasis, spacing, invisible characters or the shape of quotes and dashes.
+// Periods and commas only count inside a number, since `tidy` may yet drop them or move them.
 pub fn look(pieces: [Piece]) -> Text {
+  chars = unicode.nfkc(plain(pieces)).char_list()
   var visible = ""
-  for char in unicode.nfkc(plain(pieces)).chars {
+  for at, char in chars {
     match char {
+      '.' | ',' => if is_between_digits(chars, at) { visible.push_char(char) }
       '‘' | '’' | 'ʼ' => visible.push('\'')
       '“' | '”' => visible.push('"')
       '‐' | '–' | '—' | '−' => visible.push('-')
@@ -25,6 +28,21 @@ pub fn look(pieces: [Piece]) -> Text {
   }
 
   unicode.name_key(unicode.words(visible).join(" "))
+}
+
+fn is_between_digits(chars: [Char], at: Size) -> Bool {
+  0 < at < chars.size - 1 and chars[at - 1].is_digit() and chars[at + 1].is_digit()
+}
+
+// Turns each hyphen between two digits into an en dash, as in 12–15.
+pub fn with_range_dashes(pages: Str) -> Text {
+  chars = pages.replace("--", "–").char_list()
+  var dashed = ""
+  for at, char in chars {
+    dashed.push_char(if char == '-' and is_between_digits(chars, at) { '–' } else { char })
+  }
+
+  dashed
 }
 
 // Mends the joints where the style's punctuation meets what's before it. No period is added after

@@ -31,6 +31,8 @@ test "tidying touches nothing but periods and commas" (pieces: List<Piece>, move
 
 test "texts look alike unless a reader would notice the difference" {
   expect look([field("O'Néill-Roe 2001")]) == look([italic("o’ne\u{301}ill–roe\u{a0} 20\u{ad}01")])
+  expect look(quoted("Why.")) == look(quoted("Why"))
+  expect look([field("Part 1.2")]) != look([field("Part 12")])
   expect look([field("Müller")]) != look([field("Muller")])
 }
 
@@ -44,3 +46,5 @@ test "Markdown gets the emphasis, and data is escaped" {
 }
 
 expect capitalize("ibid.") == "Ibid." and capitalize("é") == "É" and capitalize("") == ""
+
+expect with_range_dashes("1-5, 7--9, A-3, 4-") == "1–5, 7–9, A-3, 4-"

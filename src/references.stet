@@ -1,6 +1,7 @@
 // Reads a list of references in CSL-JSON.
 import json
 import unicode
+import ./prose
 import ./work { DateField, Name, Value, Work }
 
 pub data DuplicateId { id: Text }
@@ -36,7 +37,7 @@ fn read_work(entry: json.Node) -> Work {
     text = read_text(entry.at(field))
     if text.is_empty() { continue }
     found.values[field] = Value {
-      text: if field == "page" { work.with_range_dashes(text) } else { text },
+      text: if field == "page" { prose.with_range_dashes(text) } else { text },
     }
   }
 

@@ -1,4 +1,5 @@
 // Runs a style over a manuscript's citations.
+import ./audit { Printed, Remark }
 import ./citation { Citation, Locator, Mention }
 import ./entry { Entry }
 import ./history { Form }
@@ -10,16 +11,10 @@ import ./style { Style }
 import ./template { Template }
 import ./work { Work }
 
-// Something to tell the editor about a line of the manuscript.
-pub data Remark { line: Int, message: Text }
-
 pub data Finished { markdown: Text, warnings: List<Remark> }
 
 // The manuscript can't be finished until these are put right.
 pub data Refusal { errors: List<Remark> }
-
-// What the style printed for one mention.
-type Printed { mention: Mention, line: Int, pieces: List<Piece>, is_same_as_above: Bool }
 
 pub fn run(style: Style, works: Map<Text, Work>, source: Str) -> Finished {
   document = manuscript.parse(source, style.layout.placement) catch e {
@@ -33,7 +28,10 @@ pub fn run(style: Style, works: Map<Text, Work>, source: Str) -> Finished {
   citations = printed.map(mentions => join_mentions(mentions, style.layout.between))
   bibliography = entries.map(cited => cited.print(style.bibliography))
 
-  var warnings = loose_key_warnings(document, works) + lost_locator_warnings(printed)
+  var warnings = audit.look_alikes(entries, style.later, printed)
+  warnings.append(audit.duplicates(entries, style.bibliography))
+  warnings.append(audit.lost_locators(printed))
+  warnings.append(audit.loose_keys(document.loose_keys, works))
   warnings.sort_by(warning => warning.line)
   Finished { markdown: layout.assemble(style.layout, document, citations, bibliography), warnings }
 }
@@ -122,11 +120,7 @@ fn print_mention(style: Style, cited: Entry, form: Form, mention: Mention, line:
 // and so point to the page above.
 fn print_same(style: Style, cited: Entry, locator: Locator) -> List<Piece>? {
   pieces = cited.print(try style.same, locator)
-  if pieces.is_empty() or loses_locator(pieces, locator) { none } else { pieces }
-}
-
-fn loses_locator(pieces: [Piece], locator: Locator) -> Bool {
-  not locator.text.is_empty() and not pieces.any(piece => piece.origin == :manuscript)
+  if pieces.is_empty() or audit.loses_locator(pieces, locator) { none } else { pieces }
 }
 
 fn join_mentions(mentions: [Printed], between: Str) -> List<Piece> {
@@ -142,24 +136,4 @@ fn join_mentions(mentions: [Printed], between: Str) -> List<Piece> {
   }
 
   pieces
-}
-
-fn lost_locator_warnings(citations: [List<Printed>]) -> List<Remark> {
-  citations.flat_map(mentions => mentions.filter_map(printed => {
-    if printed.is_same_as_above or not loses_locator(printed.pieces, printed.mention.locator) {
-      return none
-    }
-
-    Remark {
-      line: printed.line,
-      message: "the style doesn't print the locator of @{printed.mention.key}",
-    }
-  }))
-}
-
-fn loose_key_warnings(document: manuscript.Manuscript, works: Map<Text, Work>) -> List<Remark> {
-  document.loose_keys.filter(loose => works.has(loose.key)).map(loose => Remark {
-    line: loose.line,
-    message: "@{loose.key} isn't in a citation, so it's left as it is",
-  })
 }

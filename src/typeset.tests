@@ -2,7 +2,10 @@ import ./references
 import ./style as styles
 
 const library = `
-  [{"id": "a", "title": "Tides"}, {"id": "b", "title": "Waves", "type": "interview"}]
+  [{"id": "a", "title": "Tides", "publisher": "Sea Press"},
+   {"id": "b", "title": "Waves", "publisher": "SEA PRESS", "type": "interview"},
+   {"id": "c", "title": "Tides 2"},
+   {"id": "d", "title": "tides."}]
   `
 
 fn finish(templates: Str, source: Str) -> Finished {
@@ -58,4 +61,34 @@ test "an entry's number is its place in the sorted bibliography" {
   templates = "first = entry-number\n"
   expect notes_of(finish(templates, "[@b] [@a; @b]")) == ["1.", "2; 1."]
   expect notes_of(finish(templates + "sort = title", "[@b] [@a; @b]")) == ["2.", "1; 2."]
+}
+
+fn messages(templates: Str, source: Str) -> List<Text> {
+  finish(templates, source).warnings.map(warning => "{warning.line}: {warning.message}")
+}
+
+test "works that share a short citation get one warning, even if it's never printed" {
+  expect messages(
+    "first = title [\", \" locator]\nlater = publisher [\", \" locator]",
+    each("[@a]\n[@b]", "[@a]\n[@b] [@a, 1] [@b, 1]"),
+  ) == ["2: @a and @b can't be told apart: each is cited as \"Sea Press\""]
+}
+
+test "a work that's never cited is in nobody's way" {
+  expect messages("first = publisher", "[@a] [@a]") == []
+}
+
+test "a locator or a first form that makes two works look alike gets a warning" {
+  expect messages("first = title [\" \" locator]", "[@a, 2] [@c]")
+    == ["1: @a and @c can't be told apart: each is cited as \"Tides 2\""]
+  expect messages("first = publisher\nlater = title", "[@a] [@b]").size == 1
+}
+
+test "the same as above isn't a look that works share" {
+  expect messages("first = title\nsame = \"ibid.\"", "[@a] [@a] [@b] [@b]") == []
+}
+
+test "a reference that seems to be entered twice gets a warning" {
+  expect messages("first = entry-number", "[@a]\n[@d]")
+    == ["2: @a and @d may be one work: each is listed as \"Tides\""]
 }

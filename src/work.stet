@@ -54,18 +54,3 @@ pub fn is_value_field(name: Str) -> Bool {
 
 expect is_value_field("title") and is_value_field("year") and is_value_field("accessed-day")
 expect not is_value_field("author") and not is_value_field("accessed-")
-
-// Turns each hyphen between two digits into an en dash, as in 12–15.
-pub fn with_range_dashes(pages: Str) -> Text {
-  chars = pages.replace("--", "–").char_list()
-  var dashed = ""
-  for at, char in chars {
-    is_between_digits =
-      0 < at < chars.size - 1 and chars[at - 1].is_digit() and chars[at + 1].is_digit()
-    dashed.push_char(if char == '-' and is_between_digits { '–' } else { char })
-  }
-
-  dashed
-}
-
-expect with_range_dashes("1-5, 7--9, A-3, 4-") == "1–5, 7–9, A-3, 4-"
