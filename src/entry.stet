@@ -1,12 +1,18 @@
 // A work that the manuscript cites, with what has been worked out about it.
 import ./citation { Locator }
 import ./prose { Piece }
-import ./template { Context, Template }
+import ./template { Context, Detail, Template }
 import ./work { Work }
 
 // `line` and `first_note` say where it's first cited, and `number` is its place in the
 // bibliography.
-pub data Entry { work: Work, line: Int, first_note: Int? = none, number: Int? = none }
+pub data Entry {
+  work: Work,
+  line: Int,
+  first_note: Int? = none,
+  number: Int? = none,
+  detail: Detail = Detail {},
+}
 
 pub fn Entry.print(self, form: Template, locator: Locator = Locator {}) -> List<Piece> {
   template.render(form, Context {
@@ -14,5 +20,6 @@ pub fn Entry.print(self, form: Template, locator: Locator = Locator {}) -> List<
     locator,
     first_note: @first_note,
     entry_number: @number,
+    detail: @detail,
   })
 }

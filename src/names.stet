@@ -27,7 +27,11 @@ pub data Format {
 // What one work needs, beyond its format, to be told apart. `forms` goes by position in the list.
 pub data Detail { shown: Size = 0, forms: Map<Int, Form> = Map() }
 
-pub fn fuller(a: Form, b: Form) -> Form {
+pub fn Detail.spell_out(edit self, position: Size, form: Form) {
+  @forms[position] = fuller(form, @forms.get(position) else :family)
+}
+
+fn fuller(a: Form, b: Form) -> Form {
   if Int(a) < Int(b) { b } else { a }
 }
 

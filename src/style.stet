@@ -1,4 +1,5 @@
 // A journal's style, and the reader for the file that it's written in.
+import ./distinguish { Step }
 import ./layout { Layout }
 import ./manuscript { Placement }
 import ./order { SortKey }
@@ -12,6 +13,7 @@ pub data Style {
   same: Template?,
   bibliography: Template,
   sort: List<SortKey>,
+  steps: List<Step>,  // the ways to tell works apart, in the order to try them
 }
 
 // A style whose statements haven't all been read yet.
@@ -27,6 +29,7 @@ type Draft {
   same: Template? = none,
   bibliography: Template? = none,
   sort: List<SortKey> = [],
+  steps: List<Step> = [],
 }
 
 pub fn parse(source: Str) -> Style {
@@ -55,6 +58,7 @@ pub fn parse(source: Str) -> Style {
         draft.moves_into_quotes = parser.one_of(["inside-quotes", "outside-quotes"]) == 0
       "heading" => draft.heading = parser.text()
       "sort" => draft.sort = parse_sort_keys(edit parser)
+      "tell-apart" => draft.steps = parse_steps(edit parser)
       "first" => draft.first = parser.template()
       "later" => draft.later = parser.template()
       "same" => draft.same = parser.template()
@@ -74,6 +78,7 @@ pub fn parse(source: Str) -> Style {
     same: draft.same,
     bibliography,
     sort: draft.sort,
+    steps: draft.steps,
   }
 }
 
@@ -83,6 +88,20 @@ fn parse_sort_keys(edit parser: Parser) -> List<SortKey> {
     is_descending = parser.eat_keyword("descending")
     keys.push(SortKey { template: parser.template(), is_descending })
     if not parser.eat(",") { return keys }
+  }
+}
+
+fn parse_steps(edit parser: Parser) -> List<Step> {
+  var steps = List<Step>()
+  loop {
+    start = parser.position()
+    step = Step.all[parser.one_of(Step.all.map(known => known.word))]
+    if steps.has(step) {
+      fail parser.error_at(start, "'{step.word}' is already listed")
+    }
+
+    steps.push(step)
+    if not parser.eat(",") { return steps }
   }
 }
 

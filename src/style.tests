@@ -27,6 +27,7 @@ test "mistakes are reported where they are" {
   expect mistake_in("frist = title")
     == "1:1: 'frist' isn't a setting; to define it, put 'let' before it"
   expect mistake_in("first = title]") == "1:14: expected a statement at the start of a line"
+  expect mistake_in("tell-apart = authors, authors") == "1:23: 'authors' is already listed"
   expect mistake_in("let title = year") == "1:5: 'title' already has a meaning"
   expect mistake_in("let a = a") == "1:9: 'a' isn't a field or an earlier definition"
   expect mistake_in("first =\nbibliography = title") == "2:1: expected a field, a text or a group"

@@ -1,14 +1,14 @@
 // Parses templates, and the words and texts that a style is written in.
 import scan
 import ./names
-import ./template { Condition, Effect, Fact, Field, Template }
+import ./template { Condition, Fact, Field, Template }
 import ./work
 
 const word_chars = ascii_set_where(c => c is 'a'..='z' | 'A'..='Z' | '0'..='9' | '-' | '_')
 
 const keywords: List<Text> = [
   "if", "else", "type", "is", "several", "names", "join", "italic", "bold", "upper", "capital",
-  "quoted", "descending",
+  "quoted", "extra", "descending",
 ]
 
 pub type Parser { input: scan.Scanner, definitions: Map<Text, Template> = Map() }
@@ -146,11 +146,12 @@ fn Parser.term(edit self) -> Template {
     "if" => @choice()
     "names" => @name_list()
     "join" => @join()
-    "italic" => @styled(:italic)
-    "bold" => @styled(:bold)
-    "upper" => @styled(:upper)
-    "capital" => @styled(:capital)
+    "italic" => :styled(:italic, @argument())
+    "bold" => :styled(:bold, @argument())
+    "upper" => :styled(:upper, @argument())
+    "capital" => :styled(:capital, @argument())
     "quoted" => @quoted()
+    "extra" => :extra(@argument())
     else => {
       if field_named(word) is some(field) { return :field(field) }
       @definitions.get(word)
@@ -214,9 +215,9 @@ fn Parser.join(edit self) -> Template {
   :join(separator, parts)
 }
 
-fn Parser.styled(edit self, effect: Effect) -> Template {
+fn Parser.argument(edit self) -> Template {
   @need("(")
-  :styled(effect, @template_until(")"))
+  @template_until(")")
 }
 
 fn Parser.quoted(edit self) -> Template {
@@ -277,7 +278,7 @@ fn has_field(tested: Template) -> Bool {
     :literal(_) => false
     :field(_) => true
     :sequence(parts) | :join(_, parts) => parts.any(part => has_field(part))
-    :group(inner) | :styled(_, inner) => has_field(inner)
+    :group(inner) | :styled(_, inner) | :extra(inner) => has_field(inner)
     :fallback(a, b) | :choice(_, a, b) => has_field(a) or has_field(b)
   }
 }

@@ -14,6 +14,7 @@ pub type Template =
   | fallback(preferred: Template, otherwise: Template)
   | choice(condition: Condition, yes: Template, no: Template)
   | styled(Effect, Template)
+  | extra(Template)  // prints only for a work that needs it to be told apart
 
 pub type Field = value(Text) | names(role: Text, format: names.Format) | fact(Fact)
 
@@ -29,12 +30,16 @@ pub type Condition = prints(Template) | kind_is(List<Text>) | several(role: Text
 
 pub type Effect = italic | bold | upper | capital | quoted(open: Text, close: Text)
 
+// What has been added to a work's citations, to tell it from another.
+pub data Detail { names: names.Detail = names.Detail {}, has_extras: Bool = false }
+
 // All that a template can see.
 pub data Context {
   work: read Work,
   locator: Locator = Locator {},
   first_note: Int? = none,
   entry_number: Int? = none,
+  detail: Detail = Detail {},
   is_sorting: Bool = false,  // If it's set, fields are printed as they should be sorted.
 }
 
@@ -64,6 +69,7 @@ pub fn render(template: Template, context: Context) -> List<Piece> {
       render(no, context)
     }
     :styled(effect, inner) => apply(effect, render(inner, context))
+    :extra(inner) => if context.detail.has_extras { render(inner, context) } else { [] }
   }
 }
 
@@ -73,7 +79,7 @@ spec fn fields_are_empty(template: Template, context: Context) -> Bool {
     :literal(_) => true
     :field(field) => field_is_empty(field, context)
     :sequence(parts) | :join(_, parts) => every part in parts { fields_are_empty(part, context) }
-    :group(inner) | :styled(_, inner) => fields_are_empty(inner, context)
+    :group(inner) | :styled(_, inner) | :extra(inner) => fields_are_empty(inner, context)
     :fallback(a, b) | :choice(_, a, b) =>
       fields_are_empty(a, context) and fields_are_empty(b, context)
   }
@@ -128,7 +134,7 @@ fn render_field(field: Field, context: Context) -> List<Piece> {
         return names.render(people, names.Format { inverted: :all_names }, names.Detail {})
       }
 
-      names.render(people, format, names.Detail {})
+      names.render(people, format, context.detail.names)
     }
     :fact(fact) => {
       text = fact_text(fact, context)

@@ -1,6 +1,7 @@
 // Runs a style over a manuscript's citations.
 import ./audit { Printed, Remark }
 import ./citation { Citation, Locator, Mention }
+import ./distinguish
 import ./entry { Entry }
 import ./history { Form }
 import ./layout
@@ -21,8 +22,9 @@ pub fn run(style: Style, works: Map<Text, Work>, source: Str) -> Finished {
     fail Refusal { errors: [Remark { line: e.line, message: e.message }] }
   }
 
-  entries = order.sorted(cited_works(document.citations, works), style.sort)
+  var entries = order.sorted(cited_works(document.citations, works), style.sort)
   refuse_blanks(style, entries)
+  distinguish.tell_apart(edit entries, style.later, style.steps)
 
   printed = print_citations(style, document.citations, entries)
   citations = printed.map(mentions => join_mentions(mentions, style.layout.between))

@@ -1,0 +1,128 @@
+// Reruns a style's short citation with more and more detail, until different works look different.
+import ./entry { Entry }
+import ./names
+import ./prose
+import ./template { Detail, Template }
+import ./work { Work }
+
+pub table Step | word: Str {
+  initials     | "initials"
+  given_names  | "given-names"
+  authors      | "authors"
+  extras       | "extras"
+}
+
+// One piece of detail to try. A position counts from the start of a list of names.
+type Move =
+  | spell_out(position: Size, form: names.Form)
+  | show_through(position: Size, form: names.Form)  // and spell out that name
+  | show_extras
+
+// The positions of some entries that look the same.
+type Group = List<Size>
+
+pub fn tell_apart(edit entries: List<Entry>, short: Template, steps: [Step]) {
+  for at, step in steps {
+    // Each step starts from all the works, in case the last one made a new pair look alike.
+    everything: Group = List.filled_by(entries.size, position => position)
+    for group in split(entries, everything, short) {
+      if group.size < 2 { continue }
+
+      name_count = group.map(position => longest_list(entries[position])).max() else 0
+      refine(edit entries, group, moves(step, steps[..at], name_count), short)
+    }
+  }
+}
+
+fn longest_list(cited: Entry) -> Size {
+  cited.work.names.map((_, people) => people.size).max() else 0
+}
+
+// Returns what a step may try, least first. Once the style has allowed both more authors and fuller
+// names, a hidden name can be shown and spelled out in one move, since neither might help alone.
+fn moves(step: Step, earlier: [Step], name_count: Size) -> List<Move> {
+  var found = List<Move>()
+  match step {
+    :extras => found.push(:show_extras)
+    :initials | :given_names => {
+      form: names.Form = if step == :initials { :initials } else { :full }
+      for position in 0..name_count {
+        found.push(
+          if earlier.has(:authors) {
+            :show_through(position, form)
+          } else {
+            :spell_out(position, form)
+          }
+        )
+      }
+    }
+    :authors => for position in 0..name_count {
+      found.push(:show_through(position, :family))
+      if earlier.has(:initials) { found.push(:show_through(position, :initials)) }
+      if earlier.has(:given_names) { found.push(:show_through(position, :full)) }
+    }
+  }
+
+  found
+}
+
+// Tries each move on the works that still look alike.
+fn refine(edit entries: List<Entry>, group: Group, moves_to_try: [Move], short: Template) {
+  var unresolved: List<Group> = [group]
+  for move in moves_to_try {
+    unresolved = unresolved.flat_map(alike => try_move(edit entries, alike, move, short))
+  }
+}
+
+// Keeps the move only if it splits the group. Returns the groups that are left.
+fn try_move(edit entries: List<Entry>, group: Group, move: Move, short: Template) -> List<Group> {
+  if not could_help(entries, group, move) { return [group] }
+
+  before = group.map(position => entries[position].detail)
+  for position in group { apply(move, edit entries[position].detail) }
+
+  parts = split(entries, group, short)
+  if parts.size == 1 {
+    for at, position in group { entries[position].detail = before[at] }
+  }
+
+  parts.filter(part => part.size > 1)
+}
+
+// Passes over the names that the works have in common, of which a large collaboration has
+// thousands.
+fn could_help(entries: [Entry], group: Group, move: Move) -> Bool {
+  at = match move {
+    :spell_out(position, _) | :show_through(position, _) => position
+    :show_extras => return true
+  }
+
+  leader = entries[group[0]].work
+  group.any(
+    position => differs_at(leader, entries[position].work, at)
+      or differs_at(entries[position].work, leader, at)
+  )
+}
+
+fn differs_at(a: Work, b: Work, at: Size) -> Bool {
+  a.names.any((role, people) => {
+    name = people.get(at) else return false
+    others = b.names.get(role) else return true
+    at >= others.size or others[at] != name
+  })
+}
+
+fn apply(move: Move, edit detail: Detail) {
+  match move {
+    :spell_out(position, form) => detail.names.spell_out(position, form)
+    :show_through(position, form) => {
+      detail.names.shown = max(detail.names.shown, position + 1)
+      detail.names.spell_out(position, form)
+    }
+    :show_extras => detail.has_extras = true
+  }
+}
+
+fn split(entries: [Entry], group: Group, short: Template) -> List<Group> {
+  group.group_by(position => prose.look(entries[position].print(short))).values()
+}

@@ -1,0 +1,70 @@
+import ./style
+import ./work { Name, Value }
+
+// Makes an entry from a line such as "Ann Berg, Bo Lund/2001/Tides".
+fn entry_of(line: Str) -> Entry {
+  parts = line.split('/').list()
+  var made = Work { id: line }
+  made.names["author"] = parts[0].split(',').map(person => {
+    words = person.words().list()
+    Name { given: words[0], family: words[1] }
+  })
+
+  for at, field in ["year", "title"] {
+    if parts.get(at + 1) is some(text) and not text.is_empty() {
+      made.values[field] = Value { text }
+    }
+  }
+
+  Entry { work: made, line: 1 }
+}
+
+const templates = `
+  first = join(" ", names(author, form: family, max: 2), extra(title), year)
+  bibliography = title
+  `
+
+fn shorts(steps: Str, lines: [Str]) -> List<Text> {
+  parsed = style.parse("{templates}\ntell-apart = {steps}")
+  var entries = lines.map(line => entry_of(line))
+  tell_apart(edit entries, parsed.later, parsed.steps)
+  entries.map(cited => prose.plain(cited.print(parsed.later)))
+}
+
+test "each work gets only the detail that it needs" {
+  expect shorts("initials, given-names", ["Ann Berg/1", "Alf Berg/1", "Bo Berg/1", "Cy Berg/2"])
+    == ["Ann Berg 1", "Alf Berg 1", "B. Berg 1", "Berg 2"]
+}
+
+test "only the name that differs is spelled out" {
+  expect shorts("initials", ["Ann Berg, Bo Lund", "Ann Berg, Cy Lund"])
+    == ["Berg and B. Lund", "Berg and C. Lund"]
+}
+
+test "authors are added until the lists differ" {
+  expect shorts("authors", [
+    "A A, B B, C C, D D", "A A, B B, E E, D D", "A A, F F, C C", "A A, B B, C C",
+  ]) == ["A, B, C et al.", "A, B, E et al.", "A, F et al.", "A, B and C"]
+}
+
+test "the style's order decides what's tried first" {
+  lines = ["Ann Berg, B Lund, C Roe/1/Tides", "Bo Berg, D Moe, C Roe/1/Waves"]
+  expect shorts("initials, authors, extras", lines) == ["A. Berg et al. 1", "B. Berg et al. 1"]
+  expect shorts("authors, initials, extras", lines) == ["Berg, Lund et al. 1", "Berg, Moe et al. 1"]
+  expect shorts("extras, authors, initials", lines)
+    == ["Berg et al. Tides 1", "Berg et al. Waves 1"]
+}
+
+test "a hidden name is spelled out only if the style allows both" {
+  lines = ["A Berg, Bo Lund, C Roe", "A Berg, Cy Lund, C Roe"]
+  expect shorts(each("initials, authors", "authors, initials"), lines)
+    == ["Berg, B. Lund et al.", "Berg, C. Lund et al."]
+  expect shorts(each("initials", "authors"), lines) == ["Berg et al.", "Berg et al."]
+}
+
+test "detail that doesn't help isn't added" {
+  expect shorts("initials, given-names, authors, extras", [
+    "A Berg, B Lund, C Roe/1/X",
+    "A BERG, B Lund, C Roe/1/x",
+  ]) == ["Berg et al. 1", "BERG et al. 1"]
+}
