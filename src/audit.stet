@@ -74,6 +74,21 @@ fn list_keys(keys: [Text]) -> Text {
   "@{keys[..keys.size - 1].join(", @")} and @{keys[keys.size - 1]}"
 }
 
+// A reader who meets "2001b" has to be able to find it in the bibliography.
+pub fn unlisted_letters(entries: [Entry], bibliography: Template) -> List<Remark> {
+  entries.filter_map(cited => {
+    if cited.detail.letter.is_empty() { return none }
+
+    unlettered = Entry { ..cited, detail: template.Detail { ..cited.detail, letter: "" } }
+    if cited.print(bibliography) != unlettered.print(bibliography) { return none }
+
+    Remark {
+      line: cited.line,
+      message: "the bibliography doesn't print the year letter of @{cited.work.id}",
+    }
+  })
+}
+
 pub fn loses_locator(pieces: [Piece], locator: Locator) -> Bool {
   not locator.text.is_empty() and not pieces.any(piece => piece.origin == :manuscript)
 }

@@ -1,5 +1,6 @@
 // Reruns a style's short citation with more and more detail, until different works look different.
 import ./entry { Entry }
+import ./letters
 import ./names
 import ./prose
 import ./template { Detail, Template }
@@ -10,6 +11,7 @@ pub table Step | word: Str {
   given_names  | "given-names"
   authors      | "authors"
   extras       | "extras"
+  year_letters | "year-letters"
 }
 
 // One piece of detail to try. A position counts from the start of a list of names.
@@ -21,8 +23,14 @@ type Move =
 // The positions of some entries that look the same.
 type Group = List<Size>
 
+// The entries have to be in bibliography order, which their year letters follow.
 pub fn tell_apart(edit entries: List<Entry>, short: Template, steps: [Step]) {
   for at, step in steps {
+    if step == :year_letters {
+      add_letters(edit entries, short)
+      continue
+    }
+
     // Each step starts from all the works, in case the last one made a new pair look alike.
     everything: Group = List.filled_by(entries.size, position => position)
     for group in split(entries, everything, short) {
@@ -31,6 +39,18 @@ pub fn tell_apart(edit entries: List<Entry>, short: Template, steps: [Step]) {
       name_count = group.map(position => longest_list(entries[position])).max() else 0
       refine(edit entries, group, moves(step, steps[..at], name_count), short)
     }
+  }
+}
+
+fn add_letters(edit entries: List<Entry>, short: Template) {
+  looks = entries.map(cited => prose.look(cited.print(short)))
+  for at, rank in letters.ranks(looks) {
+    if rank == 0 { continue }
+
+    // A letter that the short citation has no place for would only clutter the bibliography.
+    edit cited = entries[at]
+    cited.detail.letter = letters.spell(rank)
+    if prose.look(cited.print(short)) == looks[at] { cited.detail.letter = "" }
   }
 }
 
@@ -43,6 +63,7 @@ fn longest_list(cited: Entry) -> Size {
 fn moves(step: Step, earlier: [Step], name_count: Size) -> List<Move> {
   var found = List<Move>()
   match step {
+    :year_letters => panic("letters are given out in order, and aren't tried as moves")
     :extras => found.push(:show_extras)
     :initials | :given_names => {
       form: names.Form = if step == :initials { :initials } else { :full }

@@ -68,3 +68,21 @@ test "detail that doesn't help isn't added" {
     "A BERG, B Lund, C Roe/1/x",
   ]) == ["Berg et al. 1", "BERG et al. 1"]
 }
+
+test "letters go only to the works that still look alike" {
+  lines = ["Ann Berg/2001", "Bo Berg/2001", "Ann Berg/2002", "Ann Berg/2001"]
+  expect shorts("initials, year-letters", lines)
+    == ["A. Berg 2001a", "B. Berg 2001", "Berg 2002", "A. Berg 2001b"]
+  expect shorts("year-letters, initials", lines)
+    == ["Berg 2001a", "Berg 2001b", "Berg 2002", "Berg 2001c"]
+}
+
+test "a letter is set off from a year that's a word" {
+  expect shorts("year-letters", ["A Berg/in press", "A Berg/in press"])
+    == ["Berg in press-a", "Berg in press-b"]
+}
+
+test "works that have no year are left to the next step" {
+  expect shorts("year-letters, extras", ["A Berg//Tides", "A Berg//Waves"])
+    == ["Berg Tides", "Berg Waves"]
+}

@@ -24,6 +24,7 @@ pub table Fact  | word: Str {
   locator_label | "locator-label"
   first_note    | "first-note"
   entry_number  | "entry-number"
+  letter        | "letter"
 }
 
 pub type Condition = prints(Template) | kind_is(List<Text>) | several(role: Text)
@@ -31,7 +32,11 @@ pub type Condition = prints(Template) | kind_is(List<Text>) | several(role: Text
 pub type Effect = italic | bold | upper | capital | quoted(open: Text, close: Text)
 
 // What has been added to a work's citations, to tell it from another.
-pub data Detail { names: names.Detail = names.Detail {}, has_extras: Bool = false }
+pub data Detail {
+  names: names.Detail = names.Detail {},
+  has_extras: Bool = false,
+  letter: Text = "",
+}
 
 // All that a template can see.
 pub data Context {
@@ -121,12 +126,7 @@ fn render_field(field: Field, context: Context) -> List<Piece> {
     :value(name) => {
       value = context.work.values.get(name) else return []
       if value.text.is_empty() { return [] }
-      [
-        Piece {
-          text: if context.is_sorting { value.sort_text else value.text } else { value.text },
-          origin: :field,
-        },
-      ]
+      [Piece { text: value_text(name, value, context), origin: :field }]
     }
     :names(role, format) => {
       people = context.work.names.get(role) else return []
@@ -147,12 +147,24 @@ fn render_field(field: Field, context: Context) -> List<Piece> {
   }
 }
 
+fn value_text(name: Str, value: Value, context: Context) -> Text {
+  if context.is_sorting { return value.sort_text else value.text }
+
+  letter = context.detail.letter
+  if name != "year" or letter.is_empty() { return value.text }
+
+  // A letter would run into a year such as "forthcoming".
+  ends_in_digit = value.text.bytes.last() is some('0'..='9')
+  if ends_in_digit { "{value.text}{letter}" } else { "{value.text}-{letter}" }
+}
+
 fn fact_text(fact: Fact, context: Context) -> Text {
   match fact {
     :locator => context.locator.text
     :locator_label => context.locator.label
     :first_note => number_text(context.first_note)
     :entry_number => number_text(context.entry_number)
+    :letter => context.detail.letter
   }
 }
 

@@ -32,6 +32,7 @@ pub fn run(style: Style, works: Map<Text, Work>, source: Str) -> Finished {
 
   var warnings = audit.look_alikes(entries, style.later, printed)
   warnings.append(audit.duplicates(entries, style.bibliography))
+  warnings.append(audit.unlisted_letters(entries, style.bibliography))
   warnings.append(audit.lost_locators(printed))
   warnings.append(audit.loose_keys(document.loose_keys, works))
   warnings.sort_by(warning => warning.line)

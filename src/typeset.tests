@@ -92,3 +92,20 @@ test "a reference that seems to be entered twice gets a warning" {
   expect messages("first = entry-number", "[@a]\n[@d]")
     == ["2: @a and @d may be one work: each is listed as \"Tides\""]
 }
+
+const lettered = `
+  first = publisher " n.d." ["-" letter]
+  tell-apart = year-letters
+  `
+
+test "letters follow the bibliography, and not the order of citation" {
+  expect notes_of(finish("{lettered}\nsort = title", "[@b] [@a]"))
+    == ["SEA PRESS n.d.-b.", "Sea Press n.d.-a."]
+}
+
+test "a letter that the bibliography doesn't print gets a warning" {
+  expect messages(lettered, "[@b] [@a]") == [
+    "1: the bibliography doesn't print the year letter of @b",
+    "1: the bibliography doesn't print the year letter of @a",
+  ]
+}
