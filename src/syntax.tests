@@ -26,6 +26,14 @@ test "sequences, groups, fallbacks and effects" {
   expect show(`join(", ", author, quoted(title), quoted(year, "<", "\""))`) == `“Tides”, \<2001"`
 }
 
+test "the last option of a fallback leaves no punctuation for an empty field" {
+  expect show(`author | translator ", trans."`) == ""
+  expect show(`author | (translator | compiler) ", ed."`) == ""
+  expect show(`author | translator | "n.d." ["-" letter]`) == "n.d."
+  expect show(`author | "(" (page | "n.p.") ")"`) == "(n.p.)"
+  expect show(`author | if page { page } else { "n.p." }`) == "n.p."
+}
+
 test "choices" {
   expect show(`if type is report, book { "a" } else { "b" }`) == "a"
   expect show(`if author { "a" } else if several editor { "b" } else { "c" }`) == "b"
