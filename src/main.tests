@@ -90,3 +90,31 @@ test "a missing file or operand ends with 2" with scenarios {
     expect run_command("--help").stdout.contains("usage")
   })
 }
+
+const examples = embed "../examples/"
+
+fn example(name: Str) -> Text {
+  (_, contents) = examples.first_where(((file, _)) => file == name) else panic("no such example")
+  contents.utf8() else panic("an example isn't UTF-8")
+}
+
+test "the example styles print what the examples show" with scenarios {
+  name = each("notes", "author-date")
+  expect cite(example("paper.md"), example("{name}.style"), example("references.json"))
+    == CommandResult { stdout: example("{name}.out.md") }
+}
+
+test "a damaged file is reported or used, and never crashes the program" (
+  which: u8,
+  position: u16,
+  byte: u8?,
+) {
+  var files = ["notes.style", "references.json", "paper.md"].map(name => example(name).into_bytes())
+  edit damaged = files[Int(which) % 3]
+  at = Int(position) % damaged.size
+  if byte is some(new_byte) { damaged[at] = new_byte } else { damaged.truncate(at) }
+
+  parsed = style.parse(files[0].utf8_lossy()) catch _ { return }
+  works = references.read(files[1]) catch _ { return }
+  _ = typeset.run(parsed, works, files[2].utf8_lossy()) catch _ { return }
+}

@@ -1,0 +1,40 @@
+# Footnotes in the manner of a history journal: a full note first, and a short one after that.
+citations = notes
+punctuation = inside-quotes
+sort = author | editor | title, title, year
+tell-apart = initials, given-names, authors, extras, year-letters
+
+let date = year | "n.d." ["-" letter]
+let editors = if several editor { ", eds." } else { ", ed." }
+let imprint = join(", ", join(": ", publisher-place, publisher), date)
+let issue-details = join(", ", join(" ", italic(container-title), volume), ["no. " issue])
+let short-title = title-short | title
+
+let full-title =
+  if type is book, report { italic(title) } else { quoted(title) }
+
+first = join(", ",
+  names(author, max: 3, last: ", and ", pair: " and ") | editor editors,
+  if type is article-journal {
+    join(", ", full-title, issue-details) " (" date ")" [": " locator]
+  } else {
+    join(", ", full-title, ["in " italic(container-title) [", ed. " editor]])
+    " (" imprint ")" [", " locator]
+  })
+
+later = join(", ",
+  names(author, form: family, max: 2) | names(editor, form: family, max: 2),
+  if type is book, report { italic(short-title) } else { quoted(short-title) }
+    extra(" (" date ")"),
+  locator)
+
+same = "ibid." [", " locator]
+
+bibliography = join(". ",
+  names(author, inverted: first, last: ", and ") | names(editor, inverted: first, last: ", and ") editors,
+  full-title,
+  if type is article-journal {
+    issue-details " (" date ")" [": " page]
+  } else {
+    join(". ", ["In " italic(container-title) [", edited by " editor] [", " page]], imprint)
+  }) "."
