@@ -13,6 +13,7 @@ pub data Layout {
 }
 
 const marks_before_marker = ascii_set(".,;:!?")
+const block_marks = ascii_set(" \t-*+>#.)0123456789")
 
 // `citations` has what the style printed for each of the manuscript's citations.
 pub fn assemble(
@@ -70,7 +71,18 @@ pub fn assemble(
 fn close_up(edit body: Text) {
   kept = body.trim_end().size
   breaks = body[kept..].count("\n")
-  if breaks == 0 or (breaks == 1 and ends_in_prose(body[..kept])) { body.truncate(kept) }
+  is_one_line = breaks == 0 or (breaks == 1 and ends_in_prose(body[..kept]))
+  if is_one_line and not needs_its_space(body[..kept]) { body.truncate(kept) }
+}
+
+// Whether the text ends in a backslash, or in the marks that open a list item, heading or quote.
+fn needs_its_space(text: [u8]) -> Bool {
+  last = text.last() else return false
+  if last == '\\' { return true }
+
+  before_marks =
+    text.find_last_where(byte => not block_marks.has(byte)) else return not last.is_digit()
+  text[before_marks] == '\n' and not last.is_digit()
 }
 
 fn ends_in_prose(text: Str) -> Bool {

@@ -15,8 +15,8 @@ test "a marker closes up to its word, and goes after punctuation" {
     == "One,[^1] two?![^2][^3] Three[^4]\n\n[^1]: Ibid.\n\n[^2]: Ibid.\n\n[^3]: Ibid.\n\n[^4]: Ibid.\n"
 }
 
-test "a marker isn't pulled into a heading or an earlier paragraph" {
-  before = each("# Title\n", "One.\n\n", "```\nx\n```\n")
+test "a marker isn't closed up where that would change the Markdown" {
+  before = each("# Title\n", "One.\n\n", "- ", "A\n  1. ", "> ", "A\\\n", "```\nx\n```\n")
   expect show("{before}[@a] says") == "{before}[^1] says\n\n[^1]: Ibid.\n"
 }
 
