@@ -67,7 +67,9 @@ fn parse_locator(text: Str) -> Locator {
     }
   }
 
-  if text.skip(0, digits) > 0 { pages(text, is_plural: false) } else { Locator { text } }
+  number_end = text.skip(0, digits)
+  is_ordinal = ["st", "nd", "rd", "th"].any(ending => text[number_end..].starts_with(ending))
+  if number_end > 0 and not is_ordinal { pages(text, is_plural: false) } else { Locator { text } }
 }
 
 fn pages(text: Str, is_plural: Bool) -> Locator {

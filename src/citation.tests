@@ -17,6 +17,7 @@ test "pages are recognized however they're written" {
   expect parse_locator(each("3-5", "pp. 3--5", "p. 3–5")) == Locator { label: "pp.", text: "3–5" }
   expect parse_locator("3, 9").label == "pp." and parse_locator("3, my italics").label == "p."
   expect parse_locator("p. xii") == Locator { label: "p.", text: "xii" }
+  expect parse_locator("2nd ed.") == Locator { text: "2nd ed." }
   expect parse_locator("para. 3") == Locator { text: "para. 3" }
 }
 
