@@ -63,8 +63,8 @@ test "every unknown key is reported, and nothing is printed" with scenarios {
 }
 
 test "a work that would print as nothing is refused" with scenarios {
-  expect cite("[@bare, 3]", "first = title locator\nbibliography = title") == refusal(
-    "m:1: error: the template 'first' prints no field of @bare\nm:1: error: the template 'bibliography' prints no field of @bare\n"
+  expect cite("[@bare, 3]", "first = title \", \" locator\nbibliography = title") == refusal(
+    "m:1: error: the template 'first' prints nothing for @bare\nm:1: error: the template 'bibliography' prints nothing for @bare\n"
   )
 }
 

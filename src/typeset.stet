@@ -1,4 +1,5 @@
 // Runs a style over a manuscript's citations.
+import unicode
 import ./audit { Printed, Remark }
 import ./citation { Citation, Locator, Mention }
 import ./distinguish
@@ -59,7 +60,7 @@ fn cited_works(citations: [Citation], works: Map<Text, Work>) -> List<Entry> {
   entries
 }
 
-// A work for which a template prints none of its fields would be a gap in the finished text.
+// A work for which a template prints only punctuation would be a gap in the finished text.
 fn refuse_blanks(style: Style, entries: [Entry]) {
   var errors = blanks("first", style.first, entries)
   if style.later != style.first { errors.append(blanks("later", style.later, entries)) }
@@ -69,10 +70,13 @@ fn refuse_blanks(style: Style, entries: [Entry]) {
 
 fn blanks(name: Str, form: Template, entries: [Entry]) -> List<Remark> {
   entries.filter_map(cited => {
-    if template.shows_field(cited.print(form)) { return none }
+    pieces = cited.print(form)
+    has_words = prose.plain(pieces).chars.any(char => unicode.is_letter(char))
+    if has_words or template.shows_field(pieces) { return none }
+
     Remark {
       line: cited.line,
-      message: "the template '{name}' prints no field of @{cited.work.id}",
+      message: "the template '{name}' prints nothing for @{cited.work.id}",
     }
   })
 }

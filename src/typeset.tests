@@ -109,3 +109,9 @@ test "a letter that the bibliography doesn't print gets a warning" {
     "1: the bibliography doesn't print the year letter of @a",
   ]
 }
+
+test "a work can be cited by the style's fallbacks alone" {
+  templates =
+    "first = (author | \"Anon.\") \" \" (year | \"n.d.\" [\"-\" letter])\ntell-apart = year-letters"
+  expect notes_of(finish(templates, "[@a] [@b]")) == ["Anon. n.d.-a.", "Anon. n.d.-b."]
+}
