@@ -63,3 +63,7 @@ test "a fallback sorts in place of what's missing" {
 test "ties keep their order" {
   expect sort("title", [titled("a"), titled("A"), titled("á")]) == "012"
 }
+
+test "tags don't count" {
+  expect sort("title", [titled("<i>Ab</i>c"), titled("Ab z"), titled("B")]) == "102"
+}

@@ -7,7 +7,56 @@ pub type Origin =
   | closing_quote  // the style's, which a period or a comma may have to move past
   | manuscript     // the author's Markdown, such as a locator
 
-pub data Piece { text: Text, origin: Origin, is_italic: Bool = false, is_bold: Bool = false }
+pub table Level | open: Str | close: Str {
+  baseline      | ""        | ""
+  subscript     | "<sub>"   | "</sub>"
+  superscript   | "<sup>"   | "</sup>"
+}
+
+pub data Piece {
+  text: Text,
+  origin: Origin,
+  is_italic: Bool = false,
+  is_bold: Bool = false,
+  level: Level = :baseline,
+}
+
+// Splits a field at the tags that CSL-JSON allows in it, as in "CO<sub>2</sub> and <i>Fucus</i>".
+// Anything else in angle brackets is text, and so is a field that has nothing but tags.
+pub fn from_field(text: Str) -> List<Piece> {
+  claim not result.is_empty()
+
+  var pieces = List<Piece>(), next = Piece { text: "", origin: :field }
+  for at, part in text.split('<').list() {
+    var rest = part
+    if at > 0 {
+      if part.cut('>') is (tag, some(after)) and next.obey(tag) {
+        rest = after
+      } else {
+        pieces.push(Piece { ..next, text: "<" })
+      }
+    }
+
+    if not rest.is_empty() { pieces.push(Piece { ..next, text: rest }) }
+  }
+
+  if pieces.is_empty() { [Piece { text, origin: :field }] } else { pieces }
+}
+
+// Returns false if the tag isn't known.
+fn Piece.obey(edit self, tag: Str) -> Bool {
+  match tag {
+    "i" | "/i" => @is_italic = tag == "i"
+    "b" | "/b" => @is_bold = tag == "b"
+    "sub" => @level = :subscript
+    "sup" => @level = :superscript
+    "/sub" | "/sup" => @level = :baseline
+    `span class="nocase"` | `span style="font-variant:small-caps;"` | "/span" | "sc" | "/sc" => {}
+    else => return false
+  }
+
+  true
+}
 
 pub fn plain(pieces: [Piece]) -> Text { pieces.map(piece => piece.text).join("") }
 
@@ -92,9 +141,7 @@ pub fn capitalize(text: Str) -> Text {
 pub fn markdown(pieces: [Piece]) -> Text {
   var output = ""
   for run in pieces.chunks_by(piece => (piece.is_italic, piece.is_bold)) {
-    text = run
-      .map(piece => if piece.origin == :manuscript { piece.text } else { escape(piece.text) })
-      .join("")
+    text = run.map(piece => piece.markdown()).join("")
     stars =
       "*".repeat((if run[0].is_italic { 1 } else { 0 }) + (if run[0].is_bold { 2 } else { 0 }))
 
@@ -107,6 +154,10 @@ pub fn markdown(pieces: [Piece]) -> Text {
   }
 
   output
+}
+
+fn Piece.markdown(self) -> Text {
+  if @origin == :manuscript { @text } else { "{@level.open}{escape(@text)}{@level.close}" }
 }
 
 fn escape(text: Str) -> Text {

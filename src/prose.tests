@@ -48,3 +48,10 @@ test "Markdown gets the emphasis, and data is escaped" {
 expect capitalize("ibid.") == "Ibid." and capitalize("é") == "É" and capitalize("") == ""
 
 expect with_range_dashes("1-5, 7--9, A-3, 4-") == "1–5, 7–9, A-3, 4-"
+
+test "a field's own tags are obeyed, and other angle brackets are text" {
+  expect markdown(from_field(`CO<sub>2</sub> in <i>Fucus</i> <span class="nocase">pH</span>`))
+    == "CO<sub>2</sub> in *Fucus* pH"
+  expect markdown(from_field("1 < 2 <script>")) == `1 \< 2 \<script>`
+  expect look(from_field("<i>Fucus</i>")) == look(from_field("Fucus"))
+}

@@ -126,7 +126,12 @@ fn render_field(field: Field, context: Context) -> List<Piece> {
     :value(name) => {
       value = context.work.values.get(name) else return []
       if value.text.is_empty() { return [] }
-      [Piece { text: value_text(name, value, context), origin: :field }]
+      pieces = prose.from_field(value_text(name, value, context))
+      if context.is_sorting {
+        [Piece { text: prose.plain(pieces), origin: :field }]
+      } else {
+        pieces
+      }
     }
     :names(role, format) => {
       people = context.work.names.get(role) else return []

@@ -3,7 +3,11 @@ import ./work { Name }
 const book = Work {
   id: "tides",
   kind: "book",
-  values: Map.of_pairs([("title", Value { text: "tides" }), ("volume", Value { text: "2" })]),
+  values: Map.of_pairs([
+    ("title", Value { text: "tides" }),
+    ("volume", Value { text: "2" }),
+    ("note", Value { text: "On <i>Fucus</i>" }),
+  ]),
   names: Map.of_pairs([("editor", [Name { family: "Berg" }, Name { family: "Roe" }])]),
 }
 
@@ -44,6 +48,7 @@ test "conditions" {
 
 test "effects change what's printed, and add nothing to what isn't" {
   expect show(:styled(:italic, :styled(:capital, value("title")))) == "*Tides*"
+  expect show(:styled(:italic, value("note"))) == "*On* Fucus"
   expect show(:styled(:bold, :styled(:upper, value("title")))) == "**TIDES**"
   expect show(:styled(:quoted("«", "»"), value("title"))) == "«tides»"
   expect show(:styled(:quoted("«", "»"), value("issue"))) == ""
