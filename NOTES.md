@@ -16,3 +16,42 @@
    the reader to a page that the author didn't cite.
 5. Every cited work is in the bibliography exactly once, in the style's order, and no other is.
 6. The author's own words come through unchanged.
+
+## Other rules that a user would notice
+- Two texts look alike if they differ only in case, emphasis, spacing, invisible characters, the shape
+  of quotes and dashes, or periods and commas outside a number. Accents count.
+- Only cited works are compared. A short citation counts even if the manuscript never uses it.
+- Detail is added by comparing short citations. Works that look alike only in their first forms, or
+  only with a locator, get a warning and no detail.
+- A detail is kept only if it separates some works, and a name is spelled out only at the position that
+  does so. What a work is given also shows in its first mention and its bibliography entry.
+- Letters start from a in each set of works that look alike, and go on from z to aa. A year that's a
+  word gets a hyphen, as in "forthcoming-a". A letter that the short citation can't print isn't given.
+- "Same as above" is only for the first work in a citation. It doesn't reach across a note with no
+  citations, or between the text and a note. The short citation is used instead if the one above has
+  a locator and this one has none, or if `same` would print nothing or drop a new locator.
+- There are also warnings for two entries that look the same (probably one work entered twice), a year
+  letter that the bibliography doesn't print, a locator that the style doesn't print, and a known
+  @key outside a citation.
+- Nothing is printed if a key is unknown, an id is repeated, a citation is malformed, or a template
+  prints only punctuation for a cited work. `[-@key]` and `[^label]` notes are refused, and so is a
+  template that's nested some 200 deep.
+- Escapes, code spans, fenced code, HTML comments and links hold no citations. Indented code isn't
+  recognized.
+- The works in one citation stay in the author's order.
+- A locator is pages if it begins with p., pp., page, pages or a number that isn't an ordinal. In pages,
+  a hyphen between digits becomes an en dash.
+- The author's text changes in three ways only. A note's marker closes up to the word before it, and
+  moves after any of `.,;:!?` that follow. A note that a citation opens begins with a capital, unless it
+  begins with a field. In the author's own note, a period or a comma after a citation is tidied as
+  the style's would be.
+- In a style with notes, a citation inside the author's own note has no `before`, and has `after` only
+  if it ends the note.
+- The style's period is dropped after `.`, `?`, `!` or `…`, and its comma after a comma.
+- Sorting goes word by word and ignores case, accents and punctuation other than commas. Numbers go by
+  value, names by family name and then given name, and empty keys go last. "The" counts as a word, and
+  "van Gogh" is under V. The style's own words count only in a key that prints no field.
+- Months and seasons are printed in English, and a year before 1 as "380 BCE". A date that's given as
+  free text is printed as the year.
+- In a field, `<i>`, `<b>`, `<sub>` and `<sup>` are obeyed, and the tags for small capitals and protected
+  case are dropped. Italics inside italics are upright.
