@@ -21,6 +21,15 @@ pub fn forms(citations: [Citation]) -> List<List<Form>> {
     }
   }
 
+  // It leaves out the locator only when that's the same as above too.
+  claim every at in 1..citations.size {
+    if result[at].first() is some(:same_place) {
+      every above in citations[at - 1].mentions {
+        above.locator == citations[at].mentions[0].locator
+      }
+    }
+  }
+
   var seen = Set<Text>(), all_forms = List<List<Form>>()
   for at, found in citations {
     var row = List<Form>()
