@@ -61,8 +61,10 @@ fn parse_mention(text: Str) -> Mention {
 
 // Authors write "p. 3", "page 3" or just "3", and it's for the style to choose among them.
 fn parse_locator(text: Str) -> Locator {
+  if not prose.is_visible(text) { return Locator {} }
+
   for label in ["pp.", "p.", "pages ", "page "] {
-    if text.strip_prefix(label) is some(rest) and not rest.is_blank() {
+    if text.strip_prefix(label) is some(rest) and prose.is_visible(rest) {
       return pages(unicode.trim(rest), is_plural: label is "pp." | "pages ")
     }
   }

@@ -21,13 +21,25 @@ pub data Piece {
   level: Level = :baseline,
 }
 
+// Whether a reader would see anything of this text.
+pub fn is_visible(text: Str) -> Bool {
+  claim if every c in text.chars { c.is_space() } { not result }
+
+  text.chars.any(
+    c => not (c.is_space() or c.is_unsafe_to_print() or unicode.is_default_ignorable(c))
+  )
+}
+
 // Splits a field at the tags that CSL-JSON allows in it, as in "CO<sub>2</sub> and <i>Fucus</i>".
-// Anything else in angle brackets is text, and so is a field that has nothing but tags.
+// Anything else in angle brackets is text. A field with nothing to see, like "<i> </i>", has no
+// pieces.
 pub fn from_field(text: Str) -> List<Piece> {
-  claim not result.is_empty()
+  claim result.is_empty() or has_visible_field(result)
 
   var pieces = List<Piece>(), next = Piece { text: "", origin: :field }
   for at, part in text.split('<').list() {
+    invariant next.origin == :field and every piece in pieces { piece.origin == :field }
+
     var rest = part
     if at > 0 {
       if part.cut('>') is (tag, some(after)) and next.obey(tag) {
@@ -40,7 +52,13 @@ pub fn from_field(text: Str) -> List<Piece> {
     if not rest.is_empty() { pieces.push(Piece { ..next, text: rest }) }
   }
 
-  if pieces.is_empty() { [Piece { text, origin: :field }] } else { pieces }
+  if pieces.any(piece => is_visible(piece.text)) { pieces } else { [] }
+}
+
+pub spec fn has_visible_field(pieces: [Piece]) -> Bool {
+  any piece in pieces {
+    piece.origin is :field | :manuscript and is_visible(piece.text)
+  }
 }
 
 // Returns false if the tag isn't known.

@@ -53,5 +53,7 @@ test "a field's own tags are obeyed, and other angle brackets are text" {
   expect markdown(from_field(`CO<sub>2</sub> in <i>Fucus</i> <span class="nocase">pH</span>`))
     == "CO<sub>2</sub> in *Fucus* pH"
   expect markdown(from_field("1 < 2 <script>")) == `1 \< 2 \<script>`
+  expect markdown(from_field("<b>E</b> = mc<sup>2</sup>")) == "**E** = mc<sup>2</sup>"
+  expect from_field("<i> </i>") == [] and plain(from_field("<u> </u>")) == "<u> </u>"
   expect look(from_field("<i>Fucus</i>")) == look(from_field("Fucus"))
 }

@@ -1,6 +1,5 @@
 // Reads a list of references in CSL-JSON.
 import json
-import unicode
 import ./prose
 import ./work { DateField, Name, Value, Work }
 
@@ -62,9 +61,8 @@ fn read_text(node: json.Node) -> Text {
   if node.as_int() is some(number) { return "{number}" }
 
   text = node.opt_text() else return ""
-  if text.chars.all(c => c.is_space() or unicode.is_default_ignorable(c)) { return "" }
-
-  text.words().list().join(" ")
+  line = text.words().list().join(" ")
+  if prose.from_field(line).is_empty() { "" } else { line }
 }
 
 fn read_name(node: json.Node) -> Name {

@@ -50,10 +50,13 @@ pub data Context {
 
 pub fn render(template: Template, context: Context) -> List<Piece> {
   // Only a field that has something in it can keep a group from vanishing.
-  claim if fields_are_empty(template, context) { not shows_field(result) }
+  claim if fields_are_empty(template, context) { is_all_style(result) }
 
   // A group whose fields are all empty prints nothing, not even its punctuation.
   claim if template is :group(inner) and fields_are_empty(inner, context) { result.is_empty() }
+
+  // Whatever the data, a reader never finds a group's punctuation around nothing.
+  claim if template is :group(_) { result.is_empty() or prose.has_visible_field(result) }
 
   match template {
     :literal(text) => if text.is_empty() { [] } else { [Piece { text, origin: :style }] }
@@ -92,19 +95,24 @@ spec fn fields_are_empty(template: Template, context: Context) -> Bool {
 
 spec fn field_is_empty(field: Field, context: Context) -> Bool {
   match field {
-    :value(name) => not context.work.values.has(name) or context.work.values[name].text.is_empty()
+    :value(name) => not context.work.values.has(name)
+      or prose.from_field(context.work.values[name].text).is_empty()
     :names(role, _) => not context.work.names.has(role) or context.work.names[role].is_empty()
     :fact(fact) => fact_text(fact, context).is_empty()
   }
 }
 
+spec fn is_all_style(pieces: [Piece]) -> Bool {
+  every piece in pieces { piece.origin is :style | :closing_quote }
+}
+
 pub fn shows_field(pieces: [Piece]) -> Bool {
-  pieces.any(piece => piece.origin is :field | :manuscript)
+  pieces.any(piece => piece.origin is :field | :manuscript and prose.is_visible(piece.text))
 }
 
 // The separator goes only between parts that print something.
 fn render_all(parts: [Template], separator: Str, context: Context) -> List<Piece> {
-  claim if every part in parts { fields_are_empty(part, context) } { not shows_field(result) }
+  claim if every part in parts { fields_are_empty(part, context) } { is_all_style(result) }
 
   var pieces = List<Piece>()
   for part in parts {
@@ -125,13 +133,7 @@ fn render_field(field: Field, context: Context) -> List<Piece> {
   match field {
     :value(name) => {
       value = context.work.values.get(name) else return []
-      if value.text.is_empty() { return [] }
-      pieces = prose.from_field(value_text(name, value, context))
-      if context.is_sorting {
-        [Piece { text: prose.plain(pieces), origin: :field }]
-      } else {
-        pieces
-      }
+      render_value(name, value, context)
     }
     :names(role, format) => {
       people = context.work.names.get(role) else return []
@@ -152,15 +154,21 @@ fn render_field(field: Field, context: Context) -> List<Piece> {
   }
 }
 
-fn value_text(name: Str, value: Value, context: Context) -> Text {
-  if context.is_sorting { return value.sort_text else value.text }
+fn render_value(name: Str, value: Value, context: Context) -> List<Piece> {
+  var pieces = prose.from_field(value.text)
+  if pieces.is_empty() { return [] }
+  if context.is_sorting {
+    return [Piece { text: value.sort_text else prose.plain(pieces), origin: :field }]
+  }
 
   letter = context.detail.letter
-  if name != "year" or letter.is_empty() { return value.text }
+  if name == "year" and not letter.is_empty() {
+    // A letter would run into a year such as "forthcoming".
+    ends_in_digit = value.text.bytes.last() is some('0'..='9')
+    pieces.push(Piece { text: if ends_in_digit { letter } else { "-{letter}" }, origin: :field })
+  }
 
-  // A letter would run into a year such as "forthcoming".
-  ends_in_digit = value.text.bytes.last() is some('0'..='9')
-  if ends_in_digit { "{value.text}{letter}" } else { "{value.text}-{letter}" }
+  pieces
 }
 
 fn fact_text(fact: Fact, context: Context) -> Text {
@@ -186,7 +194,7 @@ fn holds(condition: Condition, context: Context) -> Bool {
 }
 
 fn apply(effect: Effect, take pieces: List<Piece>) -> List<Piece> {
-  claim if not shows_field(old pieces) { not shows_field(result) }
+  claim if is_all_style(old pieces) { is_all_style(result) }
 
   if pieces.is_empty() { return [] }
 

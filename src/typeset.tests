@@ -115,3 +115,26 @@ test "a work can be cited by the style's fallbacks alone" {
     "first = (author | \"Anon.\") \" \" (year | \"n.d.\" [\"-\" letter])\ntell-apart = year-letters"
   expect notes_of(finish(templates, "[@a] [@b]")) == ["Anon. n.d.-a.", "Anon. n.d.-b."]
 }
+
+test "a field with nothing to see leaves no punctuation" {
+  blank = each("<i> </i>", "<i></i>", `<b><sup>\u00a0</sup></b>\u200b`, `\u0001`, " ")
+  form = each(
+    `title [" (" publisher ")"]`,
+    `title [" (" year ")"]`,
+    `join(", ", title, publisher, year)`,
+    `title quoted(publisher)`,
+    `publisher ": " | title`,
+  )
+
+  works = references.read(
+    "[\{\"id\": \"u\", \"title\": \"U\", \"publisher\": \"{blank}\", \"issued\": \"{blank}\"}]"
+  )
+  finished = run(styles.parse("first = {form}\nbibliography = {form}"), works, "[@u]")
+  expect finished.markdown == "[^1]\n\n[^1]: U.\n\n# Bibliography\n\nU\n"
+}
+
+test "a locator with nothing to see is no locator" {
+  blank = each("\u{a0}", "\u{ad}", "\u{200b} \u{2003}")
+  templates = "first = title [\" (\" locator \")\"]\nsame = \"ibid.\" [\", \" locator]"
+  expect notes_of(finish(templates, "[@a, 3] [@a,{blank}]")) == ["Tides (3).", "Tides."]
+}
