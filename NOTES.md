@@ -18,8 +18,10 @@
 6. The author's own words come through unchanged.
 
 ## Other rules that a user would notice
-- Two texts look alike if they differ only in case, emphasis, spacing, invisible characters, the shape
-  of quotes and dashes, or periods and commas outside a number. Accents count.
+- Two texts look alike if they differ only in case, emphasis, invisible characters, the shape of
+  quotes and dashes, or spaces, periods and commas that aren't between digits. Accents count.
+- A field or a locator is empty if it has nothing to see: only spaces, invisible characters and, in a
+  field, tags such as `<i>`.
 - Only cited works are compared. A short citation counts even if the manuscript never uses it.
 - Detail is added by comparing short citations. Works that look alike only in their first forms, or
   only with a locator, get a warning and no detail.

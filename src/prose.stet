@@ -25,9 +25,11 @@ pub data Piece {
 pub fn is_visible(text: Str) -> Bool {
   claim if every c in text.chars { c.is_space() } { not result }
 
-  text.chars.any(
-    c => not (c.is_space() or c.is_unsafe_to_print() or unicode.is_default_ignorable(c))
-  )
+  text.chars.any(c => can_be_seen(c))
+}
+
+fn can_be_seen(c: Char) -> Bool {
+  not (c.is_space() or c.is_unsafe_to_print() or unicode.is_default_ignorable(c))
 }
 
 // Splits a field at the tags that CSL-JSON allows in it, as in "CO<sub>2</sub> and <i>Fucus</i>".
@@ -80,21 +82,32 @@ pub fn plain(pieces: [Piece]) -> Text { pieces.map(piece => piece.text).join("")
 
 // Returns a key that two texts share if a reader couldn't be relied on to tell them apart: if they
 // differ only in case, emphasis, spacing, invisible characters or the shape of quotes and dashes.
-// Periods and commas only count inside a number, since `tidy` may yet drop them or move them.
+// Periods, commas and spaces count only between digits. A run of them counts as one, since `tidy`
+// may yet drop some.
 pub fn look(pieces: [Piece]) -> Text {
-  chars = unicode.nfkc(plain(pieces)).char_list()
-  var visible = ""
-  for at, char in chars {
-    match char {
-      '.' | ',' => if is_between_digits(chars, at) { visible.push_char(char) }
-      '‘' | '’' | 'ʼ' => visible.push('\'')
-      '“' | '”' => visible.push('"')
-      '‐' | '–' | '—' | '−' => visible.push('-')
-      else => if not unicode.is_default_ignorable(char) { visible.push_char(char) }
+  var visible = "", gap: Char? = none
+  for char in unicode.nfkc(plain(pieces)).chars {
+    if char.is_space() {
+      gap = ' '
+    } else if char is '.' | ',' {
+      gap = gap else char
+    } else if can_be_seen(char) {
+      is_in_number = char.is_digit() and visible.bytes.last() is some('0'..='9')
+      if gap.take() is some(mark) and is_in_number { visible.push_char(mark) }
+      visible.push_char(plainest_shape(char))
     }
   }
 
-  unicode.name_key(unicode.words(visible).join(" "))
+  unicode.name_key(visible)
+}
+
+fn plainest_shape(char: Char) -> Char {
+  match char {
+    '‘' | '’' | 'ʼ' => '\''
+    '“' | '”' => '"'
+    '‐' | '–' | '—' | '−' => '-'
+    else => char
+  }
 }
 
 fn is_between_digits(chars: [Char], at: Size) -> Bool {

@@ -57,3 +57,32 @@ test "a field's own tags are obeyed, and other angle brackets are text" {
   expect from_field("<i> </i>") == [] and plain(from_field("<u> </u>")) == "<u> </u>"
   expect look(from_field("<i>Fucus</i>")) == look(from_field("Fucus"))
 }
+
+test "spaces, periods and commas count only between digits" {
+  expect look([field(each("J.R. Berg", "JR Berg", "J R  Berg"))]) == look([field("J. R. Berg")])
+  expect look([field(each("1..2", "1.\u{ad}2", "1\u{1}.2"))]) == look([field("1.2")])
+  expect look([field(each("1, 2", "1 ,2", "1.\u{a0}2"))]) == look([field("1 2")])
+  expect Set.of(["12", "1 2", "1.2", "1,2"].map(text => look([field(text)]))).size == 4
+}
+
+table Scrap   | text: Str {
+  digit       | "1"
+  letter      | "a"
+  period      | "."
+  comma       | ","
+  space       | " "
+  question    | "?"
+  ellipsis    | "…"
+  soft_hyphen | "\u{ad}"
+}
+
+// Looks are compared before tidying, so two that differ mustn't come to be printed the same.
+test "tidying doesn't change how a text looks" (scraps: List<(Scrap, Origin)>, moves: Bool) {
+  middle = scraps.map(((scrap, origin)) => Piece {
+    text: if origin == :closing_quote { "”" } else { scrap.text },
+    origin,
+  })
+
+  pieces = [field("1")] + middle + [field("2")]
+  expect look(tidy(pieces, moves)) == look(pieces)
+}

@@ -138,3 +138,14 @@ test "a locator with nothing to see is no locator" {
   templates = "first = title [\" (\" locator \")\"]\nsame = \"ibid.\" [\", \" locator]"
   expect notes_of(finish(templates, "[@a, 3] [@a,{blank}]")) == ["Tides (3).", "Tides."]
 }
+
+test "works that look alike once their periods are tidied get a warning" {
+  works = references.read(`
+    [{"id": "a", "title": "U", "volume": "1.", "issue": 2}, {"id": "b", "title": "V", "volume": 1, "issue": 2}]
+    `)
+  finished =
+    run(styles.parse("first = volume \".\" issue\nbibliography = title"), works, "[@a] [@b]")
+  expect notes_of(finished) == ["1.2.", "1.2."]
+  expect finished.warnings
+    == [Remark { line: 1, message: "@a and @b can't be told apart: each is cited as \"1.2\"" }]
+}
