@@ -42,11 +42,12 @@
   recognized.
 - The works in one citation stay in the author's order.
 - A locator is pages if it begins with p., pp., page, pages or a number that isn't an ordinal. In pages,
-  a hyphen between digits becomes an en dash.
-- The author's text changes in three ways only. A note's marker closes up to the word before it, and
-  moves after any of `.,;:!?` that follow. A note that a citation opens begins with a capital, unless it
-  begins with a field. In the author's own note, a period or a comma after a citation is tidied as
-  the style's would be.
+  a hyphen between digits, or two between letters or digits, becomes an en dash.
+- The author's text changes in three ways only. A citation's marker closes up to the word before it,
+  and moves after any of `.,;:!?` that follow, as does the marker of an author's note that begins a line.
+  A note that a citation opens begins with a capital, unless it begins with a field. The author's own
+  note is trimmed and indented, and a period or a comma after a citation in it is tidied as the
+  style's would be.
 - In a style with notes, a citation inside the author's own note has no `before`, and has `after` only
   if it ends the note.
 - The style's period is dropped after `.`, `?`, `!` or `…`, and its comma after a comma.

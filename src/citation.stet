@@ -55,7 +55,8 @@ fn parse_mention(text: Str) -> Mention {
   (key, rest) = split_key(text[at + 1..])
   if find_key(rest) is not none { fail Mistake.two_keys }
 
-  locator = if rest.get(0) is some(',' | ':' | '.') { rest[1..] } else { rest }
+  is_set_off = rest.starts_with(":") or prose.leading_mark(rest) is not none
+  locator = if is_set_off { rest[1..] } else { rest }
   Mention { key, prefix: text[..at].trim(), locator: parse_locator(locator.trim()) }
 }
 

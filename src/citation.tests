@@ -26,3 +26,10 @@ test "a malformed citation is refused" {
   expect parse(each("@a, @b", "@a,@b", "@a and @b")) fails Mistake.two_keys
   expect parse("-@a") fails Mistake.author_left_out
 }
+
+test "the author's dashes and dots in a locator are left alone" {
+  text = each("3---a slip", "3 -- or so", "3, on `--force`")
+  expect parse_locator(text) == Locator { label: "p.", text }
+  expect parse_locator("pp. xii--xv").text == "xii–xv"
+  expect parse("@a... or so") == [Mention { key: "a", locator: Locator { text: "... or so" } }]
+}

@@ -29,14 +29,11 @@ pub fn assemble(
   for position, part in document.parts {
     match part {
       :text(text) => {
-        is_gap = text.is_blank() and text.count("\n") < 2
-        if is_gap
-            and not markers.is_empty()
-            and document.parts.get(position + 1) is some(:citation(_)) {
-          continue
-        }
+        is_between_markers =
+          not markers.is_empty() and document.parts.get(position + 1) is some(:citation(_))
+        if is_between_markers and text.trim_end().is_empty() and can_close(body, text) { continue }
 
-        marks_end = text.skip(0, marks_before_marker)
+        marks_end = leading_marks_size(text)
         body.add(text[..marks_end] + replace(edit markers, "") + text[marks_end..])
       }
       :citation(at) => {
@@ -50,7 +47,10 @@ pub fn assemble(
         }
       }
       :note(number, parts) => {
-        body.add(replace(edit markers, "") + "[^{number}]")
+        // At the start of a line it waits too, or a colon after it would make it a note's
+        // definition.
+        markers.add("[^{number}]")
+        if not is_at_line_start(body) { body.add(replace(edit markers, "")) }
         notes.push("[^{number}]: {layout.authors_note(parts, citations)}")
       }
     }
@@ -67,12 +67,29 @@ pub fn assemble(
   if paragraphs.is_empty() { body } else { "{body.trim_end()}\n\n{paragraphs.join("\n\n")}\n" }
 }
 
-// Removes the space before a note's marker. That may be a line break, if the line before is prose.
+// Returns the size of the punctuation that a marker moves after. An image's "!" isn't punctuation.
+fn leading_marks_size(text: Str) -> Size {
+  end = text.skip(0, marks_before_marker)
+  if end > 0 and text.bytes[end - 1..].starts_with("![") { end - 1 } else { end }
+}
+
+fn is_at_line_start(body: [u8]) -> Bool {
+  last = body.find_last_where(byte => byte is not ' ' | '\t') else return true
+  body[last] == '\n'
+}
+
+// Removes the space before a note's marker.
 fn close_up(edit body: Text) {
   kept = body.trim_end().size
-  breaks = body[kept..].count("\n")
-  is_one_line = breaks == 0 or (breaks == 1 and ends_in_prose(body[..kept]))
-  if is_one_line and not needs_its_space(body[..kept]) { body.truncate(kept) }
+  if can_close(body[..kept], body[kept..]) and not needs_its_space(body[..kept]) {
+    body.truncate(kept)
+  }
+}
+
+// The space may have a line break in it, if the line before is prose.
+fn can_close(before: Str, space: Str) -> Bool {
+  breaks = space.count("\n")
+  breaks == 0 or (breaks == 1 and ends_in_prose(before))
 }
 
 // Whether the text ends in a backslash, or in the marks that open a list item, heading or quote.

@@ -20,6 +20,14 @@ test "a marker isn't closed up where that would change the Markdown" {
   expect show("{before}[@a] says") == "{before}[^1] says\n\n[^1]: Ibid.\n"
 }
 
+fn body_of(source: Str) -> Text { show(source).cut_text("\n\n[^1]: ").0 }
+
+test "a marker doesn't change what the author's text means in Markdown" {
+  expect body_of("# Title [@a]\n[@b] says") == "# Title[^1]\n[^2] says"
+  expect body_of("See [@a].![map](x.png)") == "See.[^1]![map](x.png)"
+  expect body_of("One\n^[Or two.]: three") == "One\n:[^1] three"
+}
+
 test "a citation in the author's note is part of its sentence" {
   expect show("A.^[See [@a]. Or\nnot.] B^[[@a]]")
     == "A.[^1] B[^2]\n\n[^1]: See ibid. Or\n    not.\n\n[^2]: Ibid.\n"

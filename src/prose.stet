@@ -114,15 +114,25 @@ fn is_between_digits(chars: [Char], at: Size) -> Bool {
   0 < at < chars.size - 1 and chars[at - 1].is_digit() and chars[at + 1].is_digit()
 }
 
-// Turns each hyphen between two digits into an en dash, as in 12–15.
+// Turns a hyphen between two digits into an en dash, as in 12–15, and so too a pair of hyphens
+// between letters or digits, as in xii--xv.
 pub fn with_range_dashes(pages: Str) -> Text {
-  chars = pages.replace("--", "–").char_list()
+  chars = pages.char_list()
   var dashed = ""
   for at, char in chars {
-    dashed.push_char(if char == '-' and is_between_digits(chars, at) { '–' } else { char })
+    if at > 0 and begins_hyphen_pair(chars, at - 1) { continue }
+
+    is_dash = begins_hyphen_pair(chars, at) or (char == '-' and is_between_digits(chars, at))
+    dashed.push_char(if is_dash { '–' } else { char })
   }
 
   dashed
+}
+
+fn begins_hyphen_pair(chars: [Char], at: Size) -> Bool {
+  at > 0
+    and chars[at - 1..] is [before, '-', '-', after, ..]
+    and [before, after].all(c => c.is_digit() or unicode.is_letter(c))
 }
 
 // Mends the joints where the style's punctuation meets what's before it. No period is added after

@@ -36,7 +36,7 @@ fn read_work(entry: json.Node) -> Work {
     text = read_text(entry.at(field))
     if text.is_empty() { continue }
     found.values[field] = Value {
-      text: if field == "page" { prose.with_range_dashes(text) } else { text },
+      text: if field == "page" { prose.with_range_dashes(text.replace("--", "–")) } else { text },
     }
   }
 
