@@ -25,7 +25,11 @@ type Group = List<Size>
 
 // The entries have to be in bibliography order, which their year letters follow.
 pub fn tell_apart(edit entries: List<Entry>, short: Template, steps: [Step]) {
+  claim differ_only_in_detail(entries, old entries)
+
   for at, step in steps {
+    invariant differ_only_in_detail(entries, old entries)
+
     if step == :year_letters {
       add_letters(edit entries, short)
       continue
@@ -34,6 +38,8 @@ pub fn tell_apart(edit entries: List<Entry>, short: Template, steps: [Step]) {
     // Each step starts from all the works, in case the last one made a new pair look alike.
     everything: Group = List.filled_by(entries.size, position => position)
     for group in split(entries, everything, short) {
+      invariant differ_only_in_detail(entries, old entries)
+
       if group.size < 2 { continue }
 
       name_count = group.map(position => longest_list(entries[position])).max() else 0
@@ -42,7 +48,17 @@ pub fn tell_apart(edit entries: List<Entry>, short: Template, steps: [Step]) {
   }
 }
 
+spec fn differ_only_in_detail(now: [Entry], was: [Entry]) -> Bool {
+  now.size == was.size and every at in 0..now.size {
+    identical(now[at].work, was[at].work)
+      and now[at].first_note == was[at].first_note
+      and now[at].number == was[at].number
+  }
+}
+
 fn add_letters(edit entries: List<Entry>, short: Template) {
+  claim differ_only_in_detail(entries, old entries)
+
   looks = entries.map(cited => prose.look(cited.print(short)))
   for at, rank in letters.ranks(looks) {
     if rank == 0 { continue }
@@ -89,6 +105,8 @@ fn moves(step: Step, earlier: [Step], name_count: Size) -> List<Move> {
 
 // Tries each move on the works that still look alike.
 fn refine(edit entries: List<Entry>, group: Group, moves_to_try: [Move], short: Template) {
+  claim differ_only_in_detail(entries, old entries)
+
   var unresolved: List<Group> = [group]
   for move in moves_to_try {
     unresolved = unresolved.flat_map(alike => try_move(edit entries, alike, move, short))
@@ -97,6 +115,8 @@ fn refine(edit entries: List<Entry>, group: Group, moves_to_try: [Move], short: 
 
 // Keeps the move only if it splits the group. Returns the groups that are left.
 fn try_move(edit entries: List<Entry>, group: Group, move: Move, short: Template) -> List<Group> {
+  claim differ_only_in_detail(entries, old entries)
+
   if not could_help(entries, group, move) { return [group] }
 
   before = group.map(position => entries[position].detail)

@@ -16,6 +16,8 @@ const season_names: List<Text> = ["Spring", "Summer", "Autumn", "Winter"]
 
 // Returns the works by their ids.
 pub fn read(source: [u8]) -> Map<Text, Work> {
+  claim if succeeds { work.is_keyed_by_id(result) }
+
   document = json.parse(source)
   var works = Map<Text, Work>()
   for entry in document.root().items() {

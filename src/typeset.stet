@@ -19,14 +19,13 @@ pub data Finished { markdown: Text, warnings: List<Remark> }
 pub data Refusal { errors: List<Remark> }
 
 pub fn run(style: Style, works: Map<Text, Work>, source: Str) -> Finished {
+  proved require work.is_keyed_by_id(works)
+
   document = manuscript.parse(source, style.layout.placement) catch e {
     fail Refusal { errors: [Remark { line: e.line, message: e.message }] }
   }
 
-  var entries = order.sorted(cited_works(document.citations, works), style.sort)
-  refuse_blanks(style, entries)
-  distinguish.tell_apart(edit entries, style.later, style.steps)
-
+  entries = list_entries(style, works, document.citations)
   printed = print_citations(style, document.citations, entries)
   citations = printed.map(mentions => join_mentions(mentions, style.layout.between))
   bibliography = entries.map(cited => cited.print(style.bibliography))
@@ -40,11 +39,98 @@ pub fn run(style: Style, works: Map<Text, Work>, source: Str) -> Finished {
   Finished { markdown: layout.assemble(style.layout, document, citations, bibliography), warnings }
 }
 
+// Returns the bibliography's entries, with the detail that tells them apart.
+fn list_entries(style: Style, works: Map<Text, Work>, citations: [Citation]) -> List<Entry> {
+  proved require work.is_keyed_by_id(works)
+  claim if succeeds {
+    lists_what_is_cited(result.map(cited => cited.work), works, citations)
+  }
+
+  claim if succeeds { order.is_in_order(result, style.sort) }
+
+  unsorted = cited_works(citations, works)
+  spec by_first_mention = unsorted.map(cited => cited.work)
+  var entries = order.sorted(unsorted, style.sort)
+  spec listed = entries.map(cited => cited.work)
+  proof any_order_lists_the_same(listed, by_first_mention, works, citations)
+
+  refuse_blanks(style, entries)
+  distinguish.tell_apart(edit entries, style.later, style.steps)
+  prove identical(entries.map(cited => cited.work), listed)
+  entries
+}
+
+// Whether each cited work is listed exactly once, just as the references have it, and no other is.
+spec fn lists_what_is_cited(listed: [Work], works: Map<Text, Work>, citations: [Citation]) -> Bool {
+  (every key: Text {
+    listed.count(each => each.id == key) == if is_cited(key, citations) { 1 } else { 0 }
+  }) and every each in listed { works.has(each.id) and identical(works[each.id], each) }
+}
+
+spec fn is_cited(key: Text, citations: [Citation]) -> Bool {
+  any found in citations {
+    any mention in found.mentions { mention.key == key }
+  }
+}
+
+proof fn any_order_lists_the_same(
+  a: [Work],
+  b: [Work],
+  works: Map<Text, Work>,
+  citations: [Citation],
+) {
+  require is_permutation(a, b), lists_what_is_cited(b, works, citations)
+  claim lists_what_is_cited(a, works, citations)
+}
+
 // Returns each cited work once, in the order that they're first cited.
 fn cited_works(citations: [Citation], works: Map<Text, Work>) -> List<Entry> {
+  proved require work.is_keyed_by_id(works)
+  claim if succeeds {
+    lists_what_is_cited(result.map(cited => cited.work), works, citations)
+  }
+
+  // Only an unknown key is refused.
+  spec are_all_known = every found in citations {
+    every mention in found.mentions { works.has(mention.key) }
+  }
+
+  claim if are_all_known { succeeds }
+
   var entries = List<Entry>(), errors = List<Remark>(), seen = Set<Text>()
-  for found in citations {
-    for mention in found.mentions {
+  for at, found in citations {
+    invariant every key: Text { seen.has(key) == is_cited(key, citations[..at]) }
+    invariant if errors.is_empty() {
+      every key: Text {
+        entries.count(cited => cited.work.id == key) == if seen.has(key) { 1 } else { 0 }
+      }
+    }
+
+    invariant every cited in entries {
+      works.has(cited.work.id) and identical(works[cited.work.id], cited.work)
+    }
+
+    invariant if are_all_known { errors.is_empty() }
+
+    for index, mention in found.mentions {
+      invariant every key: Text {
+        seen.has(key)
+          == (is_cited(key, citations[..at])
+            or any done in found.mentions[..index] { done.key == key })
+      }
+
+      invariant if errors.is_empty() {
+        every key: Text {
+          entries.count(cited => cited.work.id == key) == if seen.has(key) { 1 } else { 0 }
+        }
+      }
+
+      invariant every cited in entries {
+        works.has(cited.work.id) and identical(works[cited.work.id], cited.work)
+      }
+
+      invariant if are_all_known { errors.is_empty() }
+
       if not seen.add(mention.key) { continue }
 
       if works.get(mention.key) is some(cited) {

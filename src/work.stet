@@ -15,6 +15,10 @@ pub data Work {
   names: Map<Text, List<Name>> = Map(),
 }
 
+pub spec fn is_keyed_by_id(works: Map<Text, Work>) -> Bool {
+  every id, found in works { found.id == id }
+}
+
 pub const kinds: List<Text> = [
   "article", "article-journal", "article-magazine", "article-newspaper", "bill", "book",
   "broadcast", "chapter", "classic", "collection", "dataset", "document", "entry",
