@@ -78,9 +78,7 @@ fn list_keys(keys: [Text]) -> Text {
 pub fn unlisted_letters(entries: [Entry], bibliography: Template) -> List<Remark> {
   entries.filter_map(cited => {
     if cited.detail.letter.is_empty() { return none }
-
-    unlettered = Entry { ..cited, detail: template.Detail { ..cited.detail, letter: "" } }
-    if cited.print(bibliography) != unlettered.print(bibliography) { return none }
+    if cited.print(bibliography) != cited.print_with_letter(bibliography, "") { return none }
 
     Remark {
       line: cited.line,

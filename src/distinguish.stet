@@ -26,24 +26,30 @@ type Group = List<Size>
 // The entries have to be in bibliography order, which their year letters follow.
 pub fn tell_apart(edit entries: List<Entry>, short: Template, steps: [Step]) {
   claim differ_only_in_detail(entries, old entries)
+  claim if not steps.has(:year_letters) { differ_only_in_wording(entries, old entries) }
+  claim if ends_with_letters(steps) { letters_follow_order(entries, short) }
 
-  for at, step in steps {
-    invariant differ_only_in_detail(entries, old entries)
+  letters_at = steps.find(:year_letters) else steps.size
+  add_wording(edit entries, short, steps[..letters_at], from: 0)
+  if letters_at == steps.size { return }
 
-    if step == :year_letters {
-      add_letters(edit entries, short)
-      continue
-    }
+  add_letters(edit entries, short)
+  add_wording(edit entries, short, steps, from: letters_at + 1)
+}
 
-    // Each step starts from all the works, in case the last one made a new pair look alike.
-    everything: Group = List.filled_by(entries.size, position => position)
-    for group in split(entries, everything, short) {
-      invariant differ_only_in_detail(entries, old entries)
+pub spec fn ends_with_letters(steps: [Step]) -> Bool {
+  steps.find(:year_letters) is some(at) and at == steps.size - 1
+}
 
-      if group.size < 2 { continue }
-
-      name_count = group.map(position => longest_list(entries[position])).max() else 0
-      refine(edit entries, group, moves(step, steps[..at], name_count), short)
+// Of two works that only their letters tell apart, the one that's listed first has the earlier.
+pub spec fn letters_follow_order(entries: [Entry], short: Template) -> Bool {
+  every at, late in entries {
+    every early in entries[..at] {
+      if not late.detail.letter.is_empty()
+          and look_with(early, "", short) == look_with(late, "", short) {
+        letters.place_in_alphabet(early.detail.letter)
+          < letters.place_in_alphabet(late.detail.letter)
+      }
     }
   }
 }
@@ -56,18 +62,77 @@ spec fn differ_only_in_detail(now: [Entry], was: [Entry]) -> Bool {
   }
 }
 
+spec fn differ_only_in_wording(now: [Entry], was: [Entry]) -> Bool {
+  differ_only_in_detail(now, was)
+    and every at in 0..now.size { now[at].detail.letter == was[at].detail.letter }
+}
+
+// Takes the steps from position `from` on, which add names and extras.
+fn add_wording(edit entries: List<Entry>, short: Template, steps: [Step], from: Size) {
+  claim differ_only_in_wording(entries, old entries)
+  claim if from >= steps.size { identical(entries, old entries) }
+
+  for at in from..steps.size {
+    invariant differ_only_in_wording(entries, old entries)
+
+    // Each step starts from all the works, in case the last one made a new pair look alike.
+    everything: Group = List.filled_by(entries.size, position => position)
+    for group in split(entries, everything, short) {
+      invariant differ_only_in_wording(entries, old entries)
+
+      if group.size < 2 { continue }
+
+      name_count = group.map(position => longest_list(entries[position])).max() else 0
+      refine(edit entries, group, moves(steps[at], steps[..at], name_count), short)
+    }
+  }
+}
+
 fn add_letters(edit entries: List<Entry>, short: Template) {
   claim differ_only_in_detail(entries, old entries)
+  claim letters_follow_order(entries, short)
 
-  looks = entries.map(cited => prose.look(cited.print(short)))
-  for at, rank in letters.ranks(looks) {
-    if rank == 0 { continue }
+  // Works that look alike get a, b, c as they're listed, except for a letter that wouldn't be seen.
+  spec unlettered = (old entries).map(cited => look_with(cited, "", short))
+  claim every at, rank in letters.ranks(unlettered) {
+    if rank > 0 and look_with((old entries)[at], letters.spell(rank), short) != unlettered[at] {
+      letters.place_in_alphabet(entries[at].detail.letter) == rank
+    } else {
+      entries[at].detail.letter.is_empty()
+    }
+  }
+
+  looks = entries.map(cited => look_with(cited, "", short))
+  ranks = letters.ranks(looks)
+  for at, rank in ranks {
+    invariant differ_only_in_detail(entries, old entries)
+    invariant every i in 0..entries.size {
+      identical(without_letter(entries[i]), without_letter((old entries)[i]))
+    }
+
+    invariant every done in 0..at {
+      if ranks[done] > 0
+          and look_with((old entries)[done], letters.spell(ranks[done]), short) != looks[done] {
+        letters.place_in_alphabet(entries[done].detail.letter) == ranks[done]
+      } else {
+        entries[done].detail.letter.is_empty()
+      }
+    }
 
     // A letter that the short citation has no place for would only clutter the bibliography.
-    edit cited = entries[at]
-    cited.detail.letter = letters.spell(rank)
-    if prose.look(cited.print(short)) == looks[at] { cited.detail.letter = "" }
+    letter = letters.spell(rank)
+    is_shown = rank > 0 and look_with(entries[at], letter, short) != looks[at]
+    entries[at].detail.letter = if is_shown { letter } else { "" }
   }
+}
+
+// Returns how the entry's short citation would look if it had this letter.
+fn look_with(cited: Entry, letter: Str, short: Template) -> Text {
+  prose.look(cited.print_with_letter(short, letter))
+}
+
+spec fn without_letter(cited: Entry) -> Entry {
+  Entry { ..cited, detail: Detail { ..cited.detail, letter: "" } }
 }
 
 fn longest_list(cited: Entry) -> Size {
@@ -105,7 +170,7 @@ fn moves(step: Step, earlier: [Step], name_count: Size) -> List<Move> {
 
 // Tries each move on the works that still look alike.
 fn refine(edit entries: List<Entry>, group: Group, moves_to_try: [Move], short: Template) {
-  claim differ_only_in_detail(entries, old entries)
+  claim differ_only_in_wording(entries, old entries)
 
   var unresolved: List<Group> = [group]
   for move in moves_to_try {
@@ -115,7 +180,7 @@ fn refine(edit entries: List<Entry>, group: Group, moves_to_try: [Move], short: 
 
 // Keeps the move only if it splits the group. Returns the groups that are left.
 fn try_move(edit entries: List<Entry>, group: Group, move: Move, short: Template) -> List<Group> {
-  claim differ_only_in_detail(entries, old entries)
+  claim differ_only_in_wording(entries, old entries)
 
   if not could_help(entries, group, move) { return [group] }
 

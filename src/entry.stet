@@ -15,11 +15,21 @@ pub data Entry {
 }
 
 pub fn Entry.print(self, form: Template, locator: Locator = Locator {}) -> List<Piece> {
+  @print_with_letter(form, @detail.letter, locator)
+}
+
+// Prints the entry as if it had this year letter.
+pub fn Entry.print_with_letter(
+  self,
+  form: Template,
+  letter: Str,
+  locator: Locator = Locator {},
+) -> List<Piece> {
   template.render(form, Context {
     work: @work,
     locator,
     first_note: @first_note,
     entry_number: @number,
-    detail: @detail,
+    detail: Detail { ..@detail, letter },
   })
 }

@@ -40,8 +40,18 @@ pub fn ranks(looks: [Text]) -> List<Size> {
 
 // Counts a to z, and then aa, ab and so on. Rank 0 has no letter.
 pub fn spell(rank: Size) -> Text {
+  claim place_in_alphabet(result) == rank
+  claim every byte in result.bytes { byte is 'a'..='z' }
+  claim result.is_empty() == (rank == 0)
+
   if rank == 0 { return "" }
   "{spell((rank - 1) / 26)}{Char(u8('a') + u8((rank - 1) % 26))}"
+}
+
+// Reads a letter back, so that a is 1, z is 26 and aa is 27.
+pub spec fn place_in_alphabet(letter: [u8]) -> Int {
+  last = letter.last() else return 0
+  26 * place_in_alphabet(letter[..letter.size - 1]) + Int(last) - Int('a') + 1
 }
 
 expect ranks(["x", "y", "x", "z", "y", "x"]) == [1, 1, 2, 0, 2, 3]

@@ -47,6 +47,9 @@ fn list_entries(style: Style, works: Map<Text, Work>, citations: [Citation]) -> 
   }
 
   claim if succeeds { order.is_in_order(result, style.sort) }
+  claim if succeeds and distinguish.ends_with_letters(style.steps) {
+    distinguish.letters_follow_order(result, style.later)
+  }
 
   unsorted = cited_works(citations, works)
   spec by_first_mention = unsorted.map(cited => cited.work)
