@@ -16,7 +16,7 @@ pub fn forms(citations: [Citation]) -> List<List<Form>> {
   claim every at in 0..citations.size {
     every index in 0..result[at].size {
       if result[at][index] is :same_work | :same_place {
-        at > 0 and index == 0 and names_only(citations[at - 1], citations[at].mentions[0].key)
+        index == 0 and above_names_only(citations, at, citations[at].mentions[0].key)
       }
     }
   }
@@ -27,6 +27,13 @@ pub fn forms(citations: [Citation]) -> List<List<Form>> {
       every above in citations[at - 1].mentions {
         above.locator == citations[at].mentions[0].locator
       }
+    }
+  }
+
+  // Otherwise it has a locator of its own.
+  claim every at in 0..citations.size {
+    if result[at].first() is some(:same_work) {
+      not citations[at].mentions[0].locator.text.is_empty()
     }
   }
 
@@ -46,6 +53,26 @@ pub fn forms(citations: [Citation]) -> List<List<Form>> {
   all_forms
 }
 
+// Whether the citation before this one names just that work. If it's not in the same note, or in
+// the text with this one, it has to be in the note just before, all of which has to name just that
+// work.
+pub spec fn above_names_only(citations: [Citation], at: Int, key: Text) -> Bool {
+  if not 0 < at < citations.size { return false }
+
+  above = citations[at - 1]
+  if not names_only(above, key) { return false }
+  if above.note == citations[at].note { return true }
+
+  above.note is some(number)
+    and citations[at].note is some(next)
+    and next == number + 1
+    and every start in 0..at {
+      if every between in start..at { citations[between].note == above.note } {
+        names_only(citations[start], key)
+      }
+    }
+}
+
 spec fn names_only(found: Citation, key: Text) -> Bool {
   found.mentions.size > 0 and every mention in found.mentions { mention.key == key }
 }
@@ -55,9 +82,7 @@ fn repeat_form(citations: [Citation], at: Size) -> Form {
   require at < citations.size and citations[at].mentions.size > 0
 
   spec opening = citations[at].mentions[0]
-  claim if result is :same_work | :same_place {
-    at > 0 and names_only(citations[at - 1], opening.key)
-  }
+  claim if result is :same_work | :same_place { above_names_only(citations, at, opening.key) }
 
   // A reader who carries the page down from above gets the page that the author cited.
   claim if result == :same_place {

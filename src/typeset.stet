@@ -171,8 +171,28 @@ fn blanks(name: Str, form: Template, entries: [Entry]) -> List<Remark> {
 }
 
 fn print_citations(style: Style, citations: [Citation], entries: [Entry]) -> List<List<Printed>> {
+  claim result.size == citations.size
+  claim every at, row in result {
+    row.size == citations[at].mentions.size and every index, printed in row {
+      printed.mention == citations[at].mentions[index]
+        and if printed.is_same_as_above {
+          index == 0 and leads_to_what_was_cited(printed, citations, at)
+        } else {
+          any cited in entries {
+            cited.work.id == printed.mention.key and names_the_work(printed, cited, style)
+          }
+        }
+    }
+  }
+
   var positions = Map<Text, Size>()
-  for at, cited in entries { positions[cited.work.id] = at }
+  for at, cited in entries {
+    invariant every id, position in positions {
+      position < entries.size and entries[position].work.id == id
+    }
+
+    positions[cited.work.id] = at
+  }
 
   forms = history.forms(citations)
   var printed = List<List<Printed>>()
@@ -190,8 +210,37 @@ fn print_citations(style: Style, citations: [Citation], entries: [Entry]) -> Lis
   printed
 }
 
+// Whether a reader who looks above finds the work that the author cited, and either the same page
+// there or a locator here.
+spec fn leads_to_what_was_cited(same: Printed, citations: [Citation], at: Int) -> Bool {
+  history.above_names_only(citations, at, same.mention.key)
+    and (shows_locator(same)
+      or every above in citations[at - 1].mentions { above.locator == same.mention.locator })
+}
+
+spec fn shows_locator(printed: Printed) -> Bool {
+  any piece in printed.pieces { piece.origin == :manuscript }
+}
+
+spec fn names_the_work(printed: Printed, cited: Entry, style: Style) -> Bool {
+  printed.pieces == cited.print(style.first, printed.mention.locator)
+    or printed.pieces == cited.print(style.later, printed.mention.locator)
+}
+
 fn print_mention(style: Style, cited: Entry, form: Form, mention: Mention, line: Int) -> Printed {
+  claim result.mention == mention
   claim if result.is_same_as_above { form is :same_work | :same_place }
+  claim if not result.is_same_as_above { names_the_work(result, cited, style) }
+  claim if result.is_same_as_above and form == :same_work and not mention.locator.text.is_empty() {
+    shows_locator(result)
+  }
+
+  // The only locator that "same as above" can print is this mention's own.
+  claim if result.is_same_as_above {
+    style.same is some(same)
+      and result.pieces
+        == cited.print(same, if form == :same_work { mention.locator } else { Locator {} })
+  }
 
   same = match form {
     :first | :later => none
