@@ -19,20 +19,86 @@ type Sample { key: Text, line: Int, pieces: List<Piece> }
 // Compares every work's short citation, and every mention as it was printed, with all the others.
 // A short citation counts even if it's never used, since a reader may take another's to mean it.
 pub fn look_alikes(entries: [Entry], short: Template, citations: [List<Printed>]) -> List<Remark> {
-  var samples = entries.map(cited => Sample {
+  claim warns_of_look_alikes(result, entries, short, citations)
+
+  shorts = entries.map(cited => Sample {
     key: cited.work.id,
     line: cited.line,
     pieces: cited.print(short),
   })
 
-  for mentions in citations {
-    for printed in mentions {
-      if printed.is_same_as_above { continue }
-      samples.push(Sample { key: printed.mention.key, line: printed.line, pieces: printed.pieces })
+  named = citations.flat_map(mentions => mentions.filter_map(printed => {
+    if printed.is_same_as_above { return none }
+    Sample { key: printed.mention.key, line: printed.line, pieces: printed.pieces }
+  }))
+
+  samples = shorts + named
+  prove every cited in entries {
+    any sample in samples {
+      sample.key == cited.work.id and sample.pieces == cited.print(short)
+    }
+  }
+
+  prove every mentions in citations {
+    every printed in mentions {
+      printed.is_same_as_above or any sample in samples {
+        sample.key == printed.mention.key and sample.pieces == printed.pieces
+      }
     }
   }
 
   report_clashes(samples, "can't be told apart: each is cited as")
+}
+
+// Whether any two different works that appear the same are named together in a warning.
+pub spec fn warns_of_look_alikes(
+  warnings: [Remark],
+  entries: [Entry],
+  short: Template,
+  citations: [List<Printed>],
+) -> Bool {
+  every a: Sighting {
+    every b: Sighting {
+      if a.key != b.key
+          and a.look == b.look
+          and appears_as(a.key, a.look, entries, short, citations)
+          and appears_as(b.key, b.look, entries, short, citations) {
+        names_both(warnings, a.key, b.key)
+      }
+    }
+  }
+}
+
+// Whether the work's short citation has this look, or any mention that names the work does.
+spec fn appears_as(
+  key: Text,
+  look: Text,
+  entries: [Entry],
+  short: Template,
+  citations: [List<Printed>],
+) -> Bool {
+  (any cited in entries {
+    cited.work.id == key and prose.look(cited.print(short)) == look
+  })
+    or any mentions in citations {
+      any printed in mentions {
+        not printed.is_same_as_above
+          and printed.mention.key == key
+          and prose.look(printed.pieces) == look
+      }
+    }
+}
+
+spec fn names_both(warnings: [Remark], a: Text, b: Text) -> Bool {
+  any warning in warnings {
+    names_key(warning.message, a) and names_key(warning.message, b)
+  }
+}
+
+spec fn names_key(message: [u8], key: [u8]) -> Bool {
+  opaque
+
+  message.contains(['@'] + key + [',']) or message.contains(['@'] + key + [' '])
 }
 
 // Finds works whose entries differ only in what the program has added, such as their numbers.
@@ -48,12 +114,55 @@ pub fn duplicates(entries: [Entry], bibliography: Template) -> List<Remark> {
 // Makes one remark for each set of works, however many looks they share. It's on the line where
 // the last of them takes that look.
 fn report_clashes(samples: [Sample], complaint: Str) -> List<Remark> {
+  claim every a in samples {
+    every b in samples {
+      if a.key != b.key and prose.look(a.pieces) == prose.look(b.pieces) {
+        names_both(result, a.key, b.key)
+      }
+    }
+  }
+
+  // There's no warning unless there's a clash.
+  claim result.is_empty() or any a in samples {
+    any b in samples {
+      a.key != b.key and prose.look(a.pieces) == prose.look(b.pieces)
+    }
+  }
+
   sightings = samples.map(sample => Sighting { key: sample.key, look: prose.look(sample.pieces) })
   positions = List.filled_by(samples.size, at => at).group_by(at => sightings[at].look)
 
   var remarks = List<Remark>(), reported = Set<List<Text>>()
-  for look, keys in clash.find(sightings) {
+  clashes = clash.find(sightings)
+  prove every look, keys in clashes {
+    keys.keys()[0] != keys.keys()[1]
+      and sightings.has(Sighting { key: keys.keys()[0], look })
+      and sightings.has(Sighting { key: keys.keys()[1], look })
+  }
+
+  for look, keys in clashes {
+    invariant every listed in reported {
+      any remark in remarks {
+        every key in listed { names_key(remark.message, key) }
+      }
+    }
+
+    invariant every done, shared_by in clashes {
+      _rest.has(done) or any remark in remarks {
+        every key in shared_by { names_key(remark.message, key) }
+      }
+    }
+
+    invariant remarks.is_empty() or not clashes.is_empty()
+
     sorted_keys = keys.keys().sorted()
+    prove every key in keys { sorted_keys.has(key) }
+    prove if reported.has(sorted_keys) {
+      any remark in remarks {
+        every key in keys { names_key(remark.message, key) }
+      }
+    }
+
     if not reported.add(sorted_keys) { continue }
 
     var line = 0, seen = Set<Text>()
@@ -62,16 +171,50 @@ fn report_clashes(samples: [Sample], complaint: Str) -> List<Remark> {
     }
 
     text = prose.plain(prose.tidy(samples[positions[look][0]].pieces, false))
-    remarks.push(Remark { line, message: "{list_keys(sorted_keys)} {complaint} \"{text}\"" })
+    message = about_keys(sorted_keys, "{complaint} \"{text}\"")
+    remarks.push(Remark { line, message })
+    prove every key in keys { names_key(remarks[remarks.size - 1].message, key) }
   }
 
   remarks
 }
 
-fn list_keys(keys: [Text]) -> Text {
-  require keys.size > 1
+// Returns a sentence such as "@a, @b and @c may be one work".
+fn about_keys(keys: [Text], predicate: Str) -> Text {
+  claim every key in keys { names_key(result, key) }
 
-  "@{keys[..keys.size - 1].join(", @")} and @{keys[keys.size - 1]}"
+  var sentence = ""
+  for at, key in keys {
+    invariant every done in keys[..at] { names_key(sentence, done) }
+
+    after = match keys.size - at {
+      1 => " {predicate}"
+      2 => " and "
+      else => ", "
+    }
+
+    prove every done in keys[..at] {
+      names_key(sentence.bytes + (['@'] + key.bytes + after.bytes), done)
+    } by {
+      stays_named(sentence, done, ['@'] + key.bytes + after.bytes)
+    }
+
+    proof is_named(sentence, key, after)
+    sentence.add("@{key}{after}")
+  }
+
+  sentence
+}
+
+proof fn is_named(before: [u8], key: [u8], after: [u8]) {
+  require after.size > 0 and after[0] is ',' | ' '
+  claim names_key(before + (['@'] + key + after), key)
+
+  prove appears_at(before + (['@'] + key + after), ['@'] + key + [after[0]], before.size)
+}
+
+proof fn stays_named(message: [u8], key: [u8], more: [u8]) {
+  claim if names_key(message, key) { names_key(message + more, key) }
 }
 
 // A reader who meets "2001b" has to be able to find it in the bibliography.

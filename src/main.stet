@@ -60,6 +60,15 @@ fn finish(options: Options) -> Finished {
 }
 
 fn main() -> u8 {
+  // The manuscript goes out as it was finished, and only after every warning about it has.
+  claim before io.write_stdout(output) {
+    last typeset.run returned done
+      and output == done.markdown.bytes
+      and every warning in done.warnings {
+        any io.print_error(line) returned _ { line.ends_with(warning.message) }
+      }
+  }
+
   options = cli.read<Options>("cite") catch e { return cli.report(e) }
   finished = finish(options) catch e {
     match e {

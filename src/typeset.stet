@@ -21,6 +21,19 @@ pub data Refusal { errors: List<Remark> }
 pub fn run(style: Style, works: Map<Text, Work>, source: Str) -> Finished {
   proved require work.is_keyed_by_id(works)
 
+  spec found = manuscript.parse(source, style.layout.placement).citations
+  spec listed = list_entries(style, works, found)
+
+  // Two different works never share a short citation, or a printed one, without a warning.
+  claim if succeeds {
+    audit.warns_of_look_alikes(
+      result.warnings,
+      listed,
+      style.later,
+      print_citations(style, found, listed),
+    )
+  }
+
   document = manuscript.parse(source, style.layout.placement) catch e {
     fail Refusal { errors: [Remark { line: e.line, message: e.message }] }
   }
