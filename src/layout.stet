@@ -30,13 +30,13 @@ pub fn assemble(
     match part {
       :text(text) => {
         is_between_markers =
-          not markers.is_empty() and document.parts.get(position + 1) is some(:citation(_))
+          not markers.is_empty() and document.parts.get(position + 1) is some(:citation(_, _))
         if is_between_markers and text.trim_end().is_empty() and can_close(body, text) { continue }
 
         marks_end = leading_marks_size(text)
         body.add(text[..marks_end] + replace(edit markers, "") + text[marks_end..])
       }
-      :citation(at) => {
+      :citation(at, _) => {
         pieces = layout.wrap(citations[at])
         if document.citations[at].note is some(number) {
           close_up(edit body)
@@ -119,7 +119,7 @@ fn Layout.authors_note(self, parts: [Part], citations: [List<Piece>]) -> Text {
         pieces.push(Piece { text: text[mark.size..], origin: :manuscript })
       }
       // In a style with notes, the author's own sentence takes the place of the wrapping.
-      :citation(index) => match @placement {
+      :citation(index, _) => match @placement {
         :in_text => pieces.append(@wrap(citations[index]))
         :notes => pieces.append(
           if begins_note(parts[..at]) { as_sentence(citations[index]) } else { citations[index] }
@@ -129,7 +129,7 @@ fn Layout.authors_note(self, parts: [Part], citations: [List<Piece>]) -> Text {
     }
   }
 
-  if @placement == :notes and parts.last() is some(:citation(_)) {
+  if @placement == :notes and parts.last() is some(:citation(_, _)) {
     pieces.push(Piece { text: @after, origin: :style })
   }
 

@@ -7,7 +7,7 @@ pub type Placement = notes | in_text
 
 pub type Part =
   | text(Text)
-  | citation(Size)  // its position in `citations`
+  | citation(at: Size, inside: ProofOnly<List<u8>>)  // its position in `citations`, and its source
   | note(number: Int, parts: List<Part>)
 
 // An @key that isn't in a citation, where the author may have forgotten the brackets.
@@ -32,16 +32,39 @@ type Reader {
 }
 
 pub fn parse(source: Str, placement: Placement) -> Manuscript {
+  // Every byte that the author wrote is in just one part, and the parts are in order.
+  claim if succeeds { as_written(result.parts) == source.bytes }
+
   var reader = Reader { source, placement, lines: scan.LineIndex.new(source) }
   parts = reader.read_parts(note: none)
   Manuscript { parts, citations: reader.citations, loose_keys: reader.loose_keys }
 }
 
+spec fn as_written(parts: [Part]) -> [u8] { parts.flat_map(part => source_of(part)) }
+
+spec fn source_of(part: Part) -> [u8] {
+  match part {
+    :text(text) => text.bytes
+    :citation(_, inside) => ['['] + inside + [']']
+    :note(_, inner) => ['^', '['] + as_written(inner) + [']']
+  }
+}
+
 // Reads to the end of the manuscript, or else past the bracket that closes the note.
 fn Reader.read_parts(edit self, note: Int?) -> List<Part> {
+  proved require @at <= @source.size
+  claim @source == old @source
+  claim if succeeds and note is none { as_written(result) == @source.bytes[old @at..] }
+  claim if succeeds and note is not none {
+    old @at < @at <= @source.size and as_written(result) + [']'] == @source.bytes[old @at..@at]
+  }
+
   first = @at
   var parts = List<Part>(), text_start = @at, open_brackets = 0
   while @at < @source.size {
+    invariant @source == old @source and first <= text_start <= @at <= @source.size
+    invariant as_written(parts) == @source.bytes[first..text_start]
+
     start = @at
     if @read_part(note) is some(part) {
       if text_start < start { parts.push(:text(@source[text_start..start])) }
@@ -77,6 +100,9 @@ fn Reader.read_parts(edit self, note: Int?) -> List<Part> {
 
 // Reads a citation or a note, if one comes next.
 fn Reader.read_part(edit self, note: Int?) -> Part? {
+  claim @source == old @source
+  claim if succeeds { was_read(result, @source, old @at, @at) }
+
   rest = @source.bytes[@at..]
   if rest.starts_with("^[") {
     if note is not none { fail @mistake(@at, "a note can't have a note of its own") }
@@ -94,7 +120,23 @@ fn Reader.read_part(edit self, note: Int?) -> Part? {
   if rest.starts_with("[") { @read_citation(note) } else { none }
 }
 
+spec fn was_read(found: Part?, source: [u8], from: Int, to: Int) -> Bool {
+  part = found else return to == from
+  from < to <= source.size and source_of(part) == source[from..to]
+}
+
 fn Reader.read_citation(edit self, note: Int?) -> Part? {
+  proved require @source.get(@at) is some('[')
+  claim @source == old @source
+  claim if succeeds { was_read(result, @source, old @at, @at) }
+
+  // Brackets are only taken out of the text to become the citation that they spell.
+  claim if succeeds and result is some(part) {
+    part is :citation(at, _)
+      and at < @citations.size
+      and citation.parse(@source[old @at + 1..@at - 1]) == @citations[at].mentions
+  }
+
   end = next_bracket(@source, @at + 1)
   inside = @source[@at + 1..end]
   if not @source[end..].starts_with("]") or has_blank_line(inside) {
@@ -119,7 +161,7 @@ fn Reader.read_citation(edit self, note: Int?) -> Part? {
   })
 
   @at = end + 1
-  :citation(@citations.size - 1)
+  :citation(@citations.size - 1, proof_only(inside.bytes))
 }
 
 fn Reader.record_loose_key(edit self) {
@@ -151,6 +193,8 @@ fn has_blank_line(text: [u8]) -> Bool {
 // Returns the size of the escape, comment or code that begins at `at`, or 1 for any other byte.
 // Nothing inside one of those is a citation.
 fn opaque_size(source: [u8], at: Size) -> Size {
+  claim at + result <= source.size
+
   rest = source[at..]
   match rest[0] {
     '\\' => min(2, rest.size)
@@ -181,8 +225,11 @@ fn is_fence(source: [u8], at: Size, marks: [u8]) -> Bool {
 }
 
 fn fenced_size(rest: [u8], marks: [u8]) -> Size {
+  claim result <= rest.size
+
   var end = 0
-  for line in rest.split('\n') {
+  while end < rest.size {
+    (line, _) = rest[end..].cut('\n')
     fence = line.trim()
     is_closer = end > 0 and fence.starts_with(marks) and run_size(fence) == fence.size
     if is_closer { return end + line.size }

@@ -9,7 +9,7 @@ fn outline_parts(parts: [Part], citations: [Citation]) -> Text {
   for part in parts {
     match part {
       :text(words) => text.add(words)
-      :citation(at) => {
+      :citation(at, _) => {
         keys = citations[at].mentions.map(mention => mention.key).join("+")
         text.add(if citations[at].note is some(note) { "<{keys}@{note}>" } else { "<{keys}>" })
       }
@@ -68,12 +68,41 @@ table Fragment | text: Str {
   comment      | "<!--"
   comment_end  | "-->"
   accent       | "é"
+  citation     | "[@a]"
+  note         | "^[b [@a].]"
+}
+
+// Checks the parts against the start of the source, and returns what's left of it.
+fn after_parts(parts: [Part], source: Str) -> Text {
+  var rest: Text = source
+  for part in parts {
+    rest = match part {
+      :text(words) => after_prefix(words, rest)
+      :note(_, inner) => after_prefix("]", after_parts(inner, after_prefix("^[", rest)))
+      :citation(_, _) => {
+        unescaped = after_prefix("[", rest).replace(`\\`, "..").replace(`\]`, "..")
+        (inside, _) = unescaped.cut(']')
+        expect inside.has('@')
+        "{rest[inside.size + 2..]}"
+      }
+    }
+  }
+
+  rest
+}
+
+fn after_prefix(prefix: Str, text: Str) -> Text {
+  expect text.starts_with(prefix)
+  text[prefix.size..]
 }
 
 test "a manuscript is refused or read, and what isn't marked up is kept" (
   fragments: List<Fragment>,
+  placement: Placement,
 ) {
-  source = fragments.map(fragment => fragment.text).join("")
-  parsed = parse(source, :notes) catch Mistake(_) { return }
-  if parsed.parts.all(part => part is :text(_)) { expect outline(source) == source }
+  text = fragments.map(fragment => fragment.text).join("")
+  for source in [text, "^[{text}] [@a]"] {
+    parsed = parse(source, placement) catch Mistake(_) { continue }
+    expect after_parts(parsed.parts, source) == ""
+  }
 }
