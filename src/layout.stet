@@ -1,4 +1,5 @@
 // Sets finished citations and the bibliography into the manuscript, as Markdown.
+import ./body { Body }
 import ./manuscript { Manuscript, Part, Placement }
 import ./prose { Piece }
 
@@ -12,9 +13,6 @@ pub data Layout {
   heading: Text,
 }
 
-const marks_before_marker = ascii_set(".,;:!?")
-const block_marks = ascii_set(" \t-*+>#.)0123456789")
-
 // `citations` has what the style printed for each of the manuscript's citations.
 pub fn assemble(
   layout: Layout,
@@ -24,89 +22,93 @@ pub fn assemble(
 ) -> Text {
   require citations.size == document.citations.size
 
-  var body = "", notes = List<Text>()
-  var markers = ""  // These wait until the punctuation after their citations has been written.
-  for position, part in document.parts {
-    match part {
-      :text(text) => {
-        is_between_markers =
-          not markers.is_empty() and document.parts.get(position + 1) is some(:citation(_, _))
-        if is_between_markers and text.trim_end().is_empty() and can_close(body, text) { continue }
+  // The author's text comes first, and the entries come last, each once and in the order given.
+  claim result.starts_with(layout.running_text(document, citations).trim_end())
+  claim if not bibliography.is_empty() {
+    result.bytes.ends_with(layout.list(bibliography).bytes + ['\n'])
+  }
 
-        marks_end = leading_marks_size(text)
-        body.add(text[..marks_end] + replace(edit markers, "") + text[marks_end..])
-      }
-      :citation(at, _) => {
-        pieces = layout.wrap(citations[at])
-        if document.citations[at].note is some(number) {
-          close_up(edit body)
-          markers.add("[^{number}]")
-          notes.push("[^{number}]: {layout.finish(as_sentence(pieces))}")
-        } else {
-          body.add(layout.finish(pieces))
-        }
-      }
-      :note(number, parts) => {
-        // At the start of a line it waits too, or a colon after it would make it a note's
-        // definition.
-        markers.add("[^{number}]")
-        if not is_at_line_start(body) { body.add(replace(edit markers, "")) }
-        notes.push("[^{number}]: {layout.authors_note(parts, citations)}")
-      }
+  text = layout.running_text(document, citations)
+  var back_matter = ""
+  for part in document.parts {
+    if layout.note_for(part, document, citations) is some(note) { back_matter.add("\n\n{note}") }
+  }
+
+  if bibliography.is_empty() and back_matter.is_empty() { return text }
+  if not (bibliography.is_empty() or layout.heading.is_empty()) {
+    back_matter.add("\n\n{layout.heading}")
+  }
+
+  "{text.trim_end()}{back_matter}{layout.list(bibliography)}\n"
+}
+
+fn Layout.running_text(self, document: Manuscript, citations: [List<Piece>]) -> Text {
+  // Nothing but a space is lost, and nothing is added but a marker or a citation in its place.
+  claim body.read_the_same(
+    result,
+    document.parts.flat_map(part => @in_place(part, document, citations).bytes),
+  )
+
+  var running = Body.new()
+  for position, part in document.parts {
+    invariant body.read_the_same(
+      running.so_far(),
+      document.parts[..position].flat_map(done => @in_place(done, document, citations).bytes),
+    )
+
+    text = @in_place(part, document, citations)
+    spec before = running.so_far()
+    match part {
+      :note(number, _) => running.add_note_marker(number)
+      :citation(at, _) if document.citations[at].note is some(number) =>
+        running.add_citation_marker(number)
+      :text(_)
+        if @placement == :notes and document.parts.get(position + 1) is some(:citation(_, _)) =>
+          running.add_text_before_citation(text)
+      else => running.add_text(text)
+    }
+
+    prove body.read_the_same(running.so_far(), before + text.bytes)
+  }
+
+  running.into_text()
+}
+
+// Returns what stands for a part in the running text.
+fn Layout.in_place(self, part: Part, document: Manuscript, citations: [List<Piece>]) -> Text {
+  claim if part is :text(text) { result == text }
+
+  match part {
+    :text(text) => text
+    :note(number, _) => body.marker(number)
+    :citation(at, _) => match document.citations[at].note {
+      some(number) => body.marker(number)
+      none => @finish(@wrap(citations[at]))
     }
   }
+}
 
-  body.add(markers)
-
-  var paragraphs = notes
-  if not (bibliography.is_empty() or layout.heading.is_empty()) { paragraphs.push(layout.heading) }
-  for entry in bibliography {
-    paragraphs.push(prose.as_paragraph(layout.finish(entry).trim()))
+fn Layout.note_for(self, part: Part, document: Manuscript, citations: [List<Piece>]) -> Text? {
+  (number, text) = match part {
+    :text(_) => return none
+    :note(number, parts) => (number, @authors_note(parts, citations))
+    :citation(at, _) =>
+      (try document.citations[at].note, @finish(as_sentence(@wrap(citations[at]))))
   }
 
-  if paragraphs.is_empty() { body } else { "{body.trim_end()}\n\n{paragraphs.join("\n\n")}\n" }
+  "{body.marker(number)}: {text}"
 }
 
-// Returns the size of the punctuation that a marker moves after. An image's "!" isn't punctuation.
-fn leading_marks_size(text: Str) -> Size {
-  end = text.skip(0, marks_before_marker)
-  if end > 0 and text.bytes[end - 1..].starts_with("![") { end - 1 } else { end }
+// Returns a paragraph for each entry, with a blank line before it.
+pub fn Layout.list(self, bibliography: [List<Piece>]) -> Text {
+  claim result.bytes == bibliography.flat_map(entry => ['\n', '\n'] + @paragraph(entry).bytes)
+
+  var text = ""
+  for entry in bibliography { text.add("\n\n{@paragraph(entry)}") }
+  text
 }
 
-fn is_at_line_start(body: [u8]) -> Bool {
-  last = body.find_last_where(byte => byte is not ' ' | '\t') else return true
-  body[last] == '\n'
-}
-
-// Removes the space before a note's marker.
-fn close_up(edit body: Text) {
-  kept = body.trim_end().size
-  if can_close(body[..kept], body[kept..]) and not needs_its_space(body[..kept]) {
-    body.truncate(kept)
-  }
-}
-
-// The space may have a line break in it, if the line before is prose.
-fn can_close(before: Str, space: Str) -> Bool {
-  breaks = space.count("\n")
-  breaks == 0 or (breaks == 1 and ends_in_prose(before))
-}
-
-// Whether the text ends in a backslash, or in the marks that open a list item, heading or quote.
-fn needs_its_space(text: [u8]) -> Bool {
-  last = text.last() else return false
-  if last == '\\' { return true }
-
-  before_marks =
-    text.find_last_where(byte => not block_marks.has(byte)) else return not last.is_digit()
-  text[before_marks] == '\n' and not last.is_digit()
-}
-
-fn ends_in_prose(text: Str) -> Bool {
-  line_start = if text.find_last('\n') is some(at) { at + 1 } else { 0 }
-  line = text[line_start..].trim()
-  not ["#", "```", "~~~", "|", "---", "==="].any(start => line.starts_with(start))
-}
+fn Layout.paragraph(self, entry: [Piece]) -> Text { prose.as_paragraph(@finish(entry).trim()) }
 
 fn Layout.authors_note(self, parts: [Part], citations: [List<Piece>]) -> Text {
   var pieces = List<Piece>()

@@ -36,6 +36,9 @@ test "a citation in the author's note is part of its sentence" {
 test "a citation in the text is wrapped where it stands" {
   expect show("A [@a].^[So [@a].]\n", "citations = in-text")
     == "A (ibid.).[^1]\n\n[^1]: So (ibid.).\n"
+
+  space = each("", " ")
+  expect show("^[So.]{space}[@a]", "citations = in-text") == "[^1]{space}(ibid.)\n\n[^1]: So.\n"
 }
 
 test "the bibliography comes last, under its heading" {

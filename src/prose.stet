@@ -138,8 +138,14 @@ fn begins_hyphen_pair(chars: [Char], at: Size) -> Bool {
 // Mends the joints where the style's punctuation meets what's before it. No period is added after
 // "J." or "Why?", and with `moves_into_quotes`, a period or a comma goes inside a closing quote.
 pub fn tidy(pieces: [Piece], moves_into_quotes: Bool) -> List<Piece> {
+  // Only the style's own punctuation is touched, and never a field or the author's words.
+  claim result.filter(piece => is_fixed(piece)) == pieces.filter(piece => is_fixed(piece))
+
   var tidied = List<Piece>()
-  for piece in pieces {
+  for position, piece in pieces {
+    invariant tidied.filter(done => is_fixed(done))
+      == pieces[..position].filter(done => is_fixed(done))
+
     var rest = piece.text[..]
     if piece.origin == :style and leading_mark(rest) is some(mark) {
       rest = rest[mark.size..]
@@ -158,6 +164,8 @@ pub fn tidy(pieces: [Piece], moves_into_quotes: Bool) -> List<Piece> {
 
   tidied
 }
+
+spec fn is_fixed(piece: Piece) -> Bool { piece.origin != :style and not piece.text.is_empty() }
 
 // The dots of an ellipsis aren't periods.
 pub fn leading_mark(text: Str) -> Str? {

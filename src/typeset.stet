@@ -6,7 +6,7 @@ import ./distinguish
 import ./entry { Entry }
 import ./history { Form }
 import ./layout
-import ./manuscript
+import ./manuscript { Manuscript }
 import ./order
 import ./prose { Piece }
 import ./style { Style }
@@ -21,18 +21,17 @@ pub data Refusal { errors: List<Remark> }
 pub fn run(style: Style, works: Map<Text, Work>, source: Str) -> Finished {
   proved require work.is_keyed_by_id(works)
 
-  spec found = manuscript.parse(source, style.layout.placement).citations
-  spec listed = list_entries(style, works, found)
+  spec parsed = manuscript.parse(source, style.layout.placement)
+  spec listed = list_entries(style, works, parsed.citations)
+  spec mentioned = print_citations(style, parsed.citations, listed)
 
   // Two different works never share a short citation, or a printed one, without a warning.
   claim if succeeds {
-    audit.warns_of_look_alikes(
-      result.warnings,
-      listed,
-      style.later,
-      print_citations(style, found, listed),
-    )
+    audit.warns_of_look_alikes(result.warnings, listed, style.later, mentioned)
   }
+
+  // What's laid out is just what the claims of those three functions are about.
+  claim if succeeds { result.markdown == lay_out(style, parsed, mentioned, listed) }
 
   document = manuscript.parse(source, style.layout.placement) catch e {
     fail Refusal { errors: [Remark { line: e.line, message: e.message }] }
@@ -40,8 +39,6 @@ pub fn run(style: Style, works: Map<Text, Work>, source: Str) -> Finished {
 
   entries = list_entries(style, works, document.citations)
   printed = print_citations(style, document.citations, entries)
-  citations = printed.map(mentions => join_mentions(mentions, style.layout.between))
-  bibliography = entries.map(cited => cited.print(style.bibliography))
 
   var warnings = audit.look_alikes(entries, style.later, printed)
   warnings.append(audit.duplicates(entries, style.bibliography))
@@ -49,7 +46,19 @@ pub fn run(style: Style, works: Map<Text, Work>, source: Str) -> Finished {
   warnings.append(audit.lost_locators(printed))
   warnings.append(audit.loose_keys(document.loose_keys, works))
   warnings.sort_by(warning => warning.line)
-  Finished { markdown: layout.assemble(style.layout, document, citations, bibliography), warnings }
+  Finished { markdown: lay_out(style, document, printed, entries), warnings }
+}
+
+fn lay_out(style: Style, document: Manuscript, printed: [List<Printed>], entries: [Entry]) -> Text {
+  claim if not entries.is_empty() {
+    result.bytes.ends_with(
+      style.layout.list(entries.map(cited => cited.print(style.bibliography))).bytes + ['\n']
+    )
+  }
+
+  citations = printed.map(mentions => join_mentions(mentions, style.layout.between))
+  bibliography = entries.map(cited => cited.print(style.bibliography))
+  layout.assemble(style.layout, document, citations, bibliography)
 }
 
 // Returns the bibliography's entries, with the detail that tells them apart.
