@@ -11,20 +11,46 @@ type Year = undated | early | late
 type Index = Int where 0 <= it < 6
 type Page = Int where 1 <= it <= 2
 type Person { family: Family, given: Given }
-type Source { lead: Person, second: Person?, third: Person?, year: Year, shelf: u8 }
-type Mention { source: Index, page: Page? }
+type Source { lead: Person, second: Person?, third: Person?, year: Year, press: Press, shelf: u8 }
+type Mention { source: Index, page: Page?, has_prefix: Bool }
 type Citation { opening: Mention, second: Mention? }
+type Aside = List<Citation> where it.size <= 3
+
+// What follows a word of the manuscript.
+type Passage = citation(Citation) | note(Aside)
+
+table Press | json: Str    | printed: Str {
+  missing   | "null"       | ""
+  blank     | `"<i> </i>"` | ""
+  north     | `"north"`    | "north"
+  south     | `"south"`    | "south"
+}
 
 table Way     | word: Str {
   initials    | "initials"
   given_names | "given-names"
   authors     | "authors"
+  extras      | "extras"
   letters     | "year-letters"
 }
 
-// A mention as it was printed: "berg et al#2001a@2" has the stem "berg et al#2001" and the letter
-// "a".
-type Seen { source: Index, is_same: Bool, stem: Text, letter: Text, page: Text }
+type SortField = author | year | publisher | title
+type SortKey { field: SortField, is_descending: Bool }
+
+type House {
+  is_in_text: Bool,
+  has_long_first: Bool,
+  has_same: Bool,
+  sort: List<SortKey>,
+  ways: List<Way>,
+}
+
+// A citation, with the number of the note that it should be printed in.
+type Placed { mentions: List<Mention>, note: Int? }
+
+// A mention as it was printed: "007 3=berg et al/north#2001a@2" has the title "007 3", the stem
+// "berg et al/north#2001" and the letter "a".
+type Seen { source: Index, is_same: Bool, title: Text, stem: Text, letter: Text, page: Text }
 
 fn Citation.mentions(self) -> List<Mention> {
   if @second is some(second) { [@opening, second] } else { [@opening] }
@@ -36,66 +62,232 @@ fn page_text(mention: Mention) -> Text {
 
 fn title(sources: [Source], at: Index) -> Text { "{sources[at].shelf.zero_pad(3)} {at}" }
 
+fn Source.people(self) -> List<Person> {
+  [some(@lead), @second, @third].filter_map(person => person)
+}
+
+fn Source.year_text(self) -> Str? {
+  match @year {
+    :undated => none
+    :early => "2001"
+    :late => "2002"
+  }
+}
+
 fn library(sources: [Source]) -> Text {
   objects = List.filled_by(sources.size, at => {
     source = sources[at]
-    people = [some(source.lead), source.second, source.third].filter_map(person => person)
-    authors = people.map(
-      person => "\{\"family\": \"{person.family.name}\", \"given\": \"{person.given.name}\"}"
-    )
-    issued = match source.year {
-      :undated => "null"
-      :early => "2001"
-      :late => "2002"
-    }
+    authors = source.people()
+      .map(person => "\{\"family\": \"{person.family.name}\", \"given\": \"{person.given.name}\"}")
 
-    "\{\"id\": \"w{at}\", \"title\": \"{title(sources, at)}\", \"issued\": {issued}, \"author\": [{authors.join(",")}]}"
+    "\{\"id\": \"w{at}\", \"title\": \"{title(sources, at)}\", \"author\": [{authors.join(",")}], "
+      + "\"issued\": {source.year_text() else "null"}, \"publisher\": {source.press.json}}"
   })
 
   "[{objects.join(",")}]"
 }
 
-fn paper(citations: [Citation]) -> Text {
-  citations
-      .map(
-        citation => "Word [{citation.mentions().map(mention => "@w{mention.source} {page_text(mention)}").join(";")}] "
-      )
-      .join("")
-    + "End"
+fn Citation.written(self) -> Text {
+  parts = @mentions().map(mention => {
+    prefix = if mention.has_prefix { "See *also* " } else { "" }
+    "{prefix}@w{mention.source} {page_text(mention)}"
+  })
+
+  "[{parts.join(";")}]"
+}
+
+// The bars are the author's, and let the test find the citations again.
+fn aside(citations: [Text]) -> Text {
+  "an *aside*.. [sic]{citations.map(text => " |{text}|, é").join("")}"
+}
+
+fn paper(passages: [Passage]) -> Text {
+  sentences = passages.map(passage => match passage {
+    :citation(citation) => "Word {citation.written()}, "
+    :note(citations) => "Word^[{aside(citations.map(citation => citation.written()))}], "
+  })
+
+  sentences.join("") + "End"
 }
 
 const templates = `
-  after = ""
   between = ";"
-  sort = title
   let date = year | "0000" [letter]
-  first = names(author, form: family, max: 1) "#" date ["@" locator]
-  same = "Ibid" ["@" locator]
-  bibliography = "T" title "#" date
+  let short = names(author, form: family, max: 1) extra(["/" publisher]) "#" date ["@" locator]
+  bibliography = "T" title "#" date "=" entry-number
   `
 
-fn read_mention(text: Str, source: Index) -> Seen {
-  (form, page) = text.cut('@')
+fn House.steps(self) -> List<Way> { Set.of(@ways).keys() }
+
+fn House.source(self) -> Text {
+  var lines: List<Text> = [templates]
+  lines.push(if @is_in_text { "citations = in-text" } else { `after = ""` })
+  lines.push(
+    if @has_long_first { "first = title \"=\" short\nlater = short" } else { "first = short" }
+  )
+  if @has_same { lines.push(`same = "Ibid" ["@" locator]`) }
+
+  keys = @sort.map(key => "{if key.is_descending { "descending " } else { "" }}{key.field.name}")
+  if not keys.is_empty() { lines.push("sort = {keys.join(", ")}") }
+  if not @ways.is_empty() {
+    lines.push("tell-apart = {@steps().map(way => way.word).join(", ")}")
+  }
+
+  lines.join("\n")
+}
+
+// Returns each citation with what was printed for it, and checks every word around them.
+fn find_citations(house: House, passages: [Passage], output: Str) -> List<(Placed, Text)> {
+  paragraphs = output.trim_end().split_text("\n\n").list()
+  var in_text = paragraphs[0].split('(').map(rest => "{rest.cut(')').0}")[1..].reversed()
+  var found = List<(Placed, Text)>(), body = "", notes = List<Text>()
+  for passage in passages {
+    number = notes.size + 1
+    match passage {
+      :citation(citation) if house.is_in_text => {
+        text = in_text.pop() else panic("a citation is missing")
+        found.push((Placed { mentions: citation.mentions(), note: none }, text))
+        body.add("Word ({text}), ")
+      }
+      :citation(citation) => {
+        text: Text = paragraphs[number].cut(' ').1 else panic("a note is missing")
+        found.push((Placed { mentions: citation.mentions(), note: number }, text))
+        body.add("Word,[^{number}] ")
+        notes.push("\n\n[^{number}]: {text}")
+      }
+      :note(citations) => {
+        between_bars = paragraphs[number].split('|').list()
+        var texts = List<Text>()
+        for at, citation in citations {
+          text: Text = between_bars[2 * at + 1].trim_prefix("(").trim_suffix(")")
+          found.push((Placed { mentions: citation.mentions(), note: number }, text))
+          texts.push(if house.is_in_text { "({text})" } else { text })
+        }
+
+        body.add("Word[^{number}], ")
+        notes.push("\n\n[^{number}]: {aside(texts)}")
+      }
+    }
+  }
+
+  expect output.trim_end() == "{body}End{notes.join("")}"
+  found
+}
+
+fn read_mention(text: Str, cited: Mention) -> Seen {
+  expect text.starts_with("See *also* ") == cited.has_prefix
+  (long, page) = text.trim_prefix("See *also* ").cut('@')
+  (title, form) = if long.cut('=') is (before, some(after)) { (before, after) } else { ("", long) }
   stem_end = if form.find('#') is some(at) { at + 5 } else { form.size }
   Seen {
-    source,
+    source: cited.source,
     is_same: form == "Ibid",
+    title,
     stem: form[..stem_end],
     letter: form[stem_end..],
     page: page else "",
   }
 }
 
+// Returns the mentions that a reader could take "above" to mean.
+fn mentions_above(earlier: [Placed], note: Int?) -> List<Mention> {
+  last = earlier.last() else return []
+  if last.note == note { return last.mentions }
+
+  number = note else return []
+  if last.note is none { return [] }
+  earlier.filter(placed => placed.note == number - 1).flat_map(placed => placed.mentions)
+}
+
 // The reader carries the work and the page down from above, and has to get what the author cited.
-fn check_same_as_above(citations: [Citation], notes: [List<Seen>]) {
-  for at, note in notes {
-    for index, seen in note {
-      cited = citations[at].mentions()[index]
-      above = if at > 0 and index == 0 { citations[at - 1].mentions() } else { [] }
+fn check_same_as_above(house: House, citations: [Placed], printed: [List<Seen>]) {
+  for at, row in printed {
+    for index, seen in row {
+      cited = citations[at].mentions[index]
+      above = if index == 0 { mentions_above(citations[..at], citations[at].note) } else { [] }
       is_one_work = not above.is_empty() and above.all(mention => mention.source == cited.source)
-      is_one_page = above.all(mention => mention.page == cited.page)
-      expect seen.is_same == (is_one_work and (is_one_page or cited.page is not none))
+      is_one_page = at > 0 and citations[at - 1].mentions.all(mention => mention.page == cited.page)
+      expect seen.is_same
+        == (house.has_same and is_one_work and (is_one_page or cited.page is not none))
       expect seen.page == if seen.is_same and is_one_page { "" } else { page_text(cited) }
+    }
+  }
+}
+
+// Returns the first mention of each work, which is the only one that may be long.
+fn first_mentions(house: House, sources: [Source], mentions: [Seen]) -> List<Seen> {
+  var firsts = List<Seen>()
+  for seen in mentions {
+    is_first = firsts.all(first => first.source != seen.source)
+    expect seen.title
+      == if is_first and house.has_long_first { title(sources, seen.source) } else { "" }
+    if is_first { firsts.push(seen) }
+  }
+
+  firsts
+}
+
+fn sort_text(sources: [Source], at: Index, field: SortField) -> Text {
+  match field {
+    :author =>
+      sources[at].people().map(person => "{person.family.name} {person.given.name}").join(" ")
+    :year => sources[at].year_text() else ""
+    :publisher => sources[at].press.printed
+    :title => title(sources, at)
+  }
+}
+
+// Deals the works into piles by each key in turn, from the last key to the first.
+fn in_listed_order(house: House, sources: [Source], firsts: [Seen]) -> List<Seen> {
+  var listed = copy firsts
+  for key in house.sort.reversed() {
+    piles = listed.group_by(seen => sort_text(sources, seen.source, key.field))
+    var labels = piles.keys().filter(label => label != "").sorted()
+    if key.is_descending { labels.reverse() }
+    if piles.has("") { labels.push("") }
+    listed = labels.flat_map(label => piles[label])
+  }
+
+  listed
+}
+
+// What the short citation shows of a work before any detail is added.
+fn Source.bare_stem(self) -> Text {
+  "{@lead.family.name}{if @people().size > 1 { " et al." } else { "" }}#{@year_text() else "0000"}"
+}
+
+fn can_tell_apart(way: Way, a: Source, b: Source) -> Bool {
+  match way {
+    :initials => a.lead.given.name[0] != b.lead.given.name[0]
+    :given_names => a.lead.given != b.lead.given
+    :authors => a.people().map(person => person.family) != b.people().map(person => person.family)
+    :extras => a.press.printed != b.press.printed
+    :letters => false
+  }
+}
+
+// Each step before the letters separates all that it can, and no work gets detail for nothing.
+fn check_detail(house: House, sources: [Source], listed: [Seen]) {
+  steps = house.steps()
+  before_letters = steps[..steps.find(:letters) else steps.size]
+  for seen in listed {
+    source = sources[seen.source]
+    rivals = listed.filter(
+      other => other.source != seen.source
+        and sources[other.source].bare_stem() == source.bare_stem()
+    )
+    if rivals.is_empty() or before_letters.is_empty() { expect seen.stem == source.bare_stem() }
+
+    for rival in rivals {
+      if before_letters.any(way => can_tell_apart(way, source, sources[rival.source])) {
+        expect rival.stem != seen.stem
+      }
+    }
+
+    if seen.stem.cut('/').1 is some(extra) {
+      expect before_letters.has(:extras)
+      expect source.press.printed != "" and extra.cut('#').0 == source.press.printed
+      expect rivals.any(rival => can_tell_apart(:extras, source, sources[rival.source]))
     }
   }
 }
@@ -129,36 +321,75 @@ fn check_letters(listed: [Seen], has_letters: Bool) {
   }
 }
 
-test "the rules hold for any manuscript" (
-  sources: [Source; 6],
-  citations: List<Citation>,
-  ways: List<Way>,
-) {
-  steps = Set.of(ways).keys().map(way => way.word).join(", ")
-  parsed =
-    style.parse(if ways.is_empty() { templates } else { "{templates}\ntell-apart = {steps}" })
-  finished = typeset.run(parsed, references.read(library(sources)), paper(citations))
-  lines = finished.markdown.lines()
-  expect lines[0] == List.filled_by(citations.size, at => "Word[^{at + 1}] ").join("") + "End"
-
-  notes = List.filled_by(citations.size, at => {
-    text = lines[2 + 2 * at].strip_prefix("[^{at + 1}]: ") else panic("a note is missing")
+fn check_rules(house: House, sources: [Source], passages: [Passage]) {
+  finished =
+    typeset.run(style.parse(house.source()), references.read(library(sources)), paper(passages))
+  (output, bibliography) = finished.markdown.cut_text("\n\n# Bibliography\n")
+  citations = find_citations(house, passages, output)
+  printed = citations.map(((placed, text)) => {
     texts = text.split(';').list()
-    mentions = citations[at].mentions()
-    expect texts.size == mentions.size
-    List.filled_by(texts.size, index => read_mention(texts[index], mentions[index].source))
+    expect texts.size == placed.mentions.size
+    List.filled_by(texts.size, index => read_mention(texts[index], placed.mentions[index]))
   })
 
-  check_same_as_above(citations, notes)
+  check_same_as_above(house, citations.map(((placed, _)) => placed), printed)
 
-  named = notes.flat_map(note => note.filter(seen => not seen.is_same))
-  check_look_alikes(named, finished.warnings.map(warning => warning.message), ways.has(:letters))
+  named = printed.flat_map(row => row.filter(seen => not seen.is_same))
+  has_letters = house.ways.has(:letters)
+  check_look_alikes(named, finished.warnings.map(warning => warning.message), has_letters)
 
-  var listed = named.sorted_by(seen => title(sources, seen.source))
-  listed.dedup_by(seen => seen.source)
-  expect lines.filter(line => line.starts_with("T")).map(line => "{line}")
-    == listed.map(seen => "T{title(sources, seen.source)}{seen.stem.last_bytes(5)}{seen.letter}")
+  listed = in_listed_order(house, sources, first_mentions(house, sources, named))
+  entries = List.filled_by(listed.size, at => {
+    seen = listed[at]
+    "\nT{title(sources, seen.source)}{seen.stem.last_bytes(5)}{seen.letter}={at + 1}\n"
+  })
+
+  expect (bibliography else "") == entries.join("")
 
   // A step that comes after the letters has nothing left to do, so the stems are what was lettered.
-  check_letters(listed, ways.has(:letters))
+  check_letters(listed, has_letters)
+  check_detail(house, sources, listed)
+}
+
+test "the rules hold for any manuscript" (
+  house: House,
+  sources: [Source; 6],
+  passages: List<Passage>,
+) {
+  check_rules(house, sources, passages)
+}
+
+test "the rules hold when every work is cited, and all are by one family in one year" (
+  house: House,
+  sources: [Source; 6],
+  passages: List<Passage>,
+) {
+  alike = sources.map(source => Source {
+    ..source,
+    lead: Person { ..source.lead, family: :berg },
+    year: sources[0].year,
+  })
+
+  each_once = List.filled_by(sources.size, source => Passage.citation(Citation {
+    opening: Mention { source, page: none, has_prefix: false },
+    second: none,
+  }))
+
+  check_rules(house, alike, passages + each_once)
+}
+
+fn Citation.of_two_works(self) -> Citation {
+  mentions = @mentions().map(mention => Mention { ..mention, source: mention.source % 2 })
+  Citation { opening: mentions[0], second: mentions.get(1) }
+}
+
+test "the rules hold when two works are cited again and again" (
+  house: House,
+  sources: [Source; 2],
+  passages: List<Passage>,
+) {
+  check_rules(House { ..house, has_same: true }, sources, passages.map(passage => match passage {
+    :citation(citation) => Passage.citation(citation.of_two_works())
+    :note(citations) => Passage.note(citations.map(citation => citation.of_two_works()))
+  }))
 }
