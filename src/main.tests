@@ -57,6 +57,13 @@ test "a known key outside brackets gets a warning" with scenarios {
   }
 }
 
+test "works that look alike get a warning, and the manuscript is still printed" with scenarios {
+  result = cite("[@berg]\n[@anon; @bare]", "first = \"Op. cit.\"\nbibliography = title | \"None\"")
+  expect result.exit_code == 0 and result.stdout.ends_with("Tides\n\nWhy?\n\nNone\n")
+  expect result.stderr
+    == "m:2: warning: @anon, @bare and @berg can't be told apart: each is cited as \"Op. cit.\"\n"
+}
+
 test "every unknown key is reported, and nothing is printed" with scenarios {
   expect cite("[@x]\n[@berg; @y; @x]")
     == refusal("m:1: error: @x isn't in the references\nm:2: error: @y isn't in the references\n")

@@ -62,6 +62,13 @@ test "a fallback sorts in place of what's missing" {
 
 test "ties keep their order" {
   expect sort("title", [titled("a"), titled("A"), titled("á")]) == "012"
+
+  // A short list and a long one may be sorted in different ways.
+  members = List.filled_by(60, at => titled(if at % 2 == 0 { "b" } else { "a" }))
+  evens = List.filled_by(30, at => "{2 * at}").join("")
+  odds = List.filled_by(30, at => "{2 * at + 1}").join("")
+  expect sort("title", members) == odds + evens
+  expect sort("descending title", members) == evens + odds
 }
 
 test "tags don't count" {

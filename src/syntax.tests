@@ -7,6 +7,7 @@ const book = Work {
   values: Map.of_pairs([("title", Value { text: "Tides" }), ("year", Value { text: "2001" })]),
   names: Map.of_pairs([
     ("editor", [Name { family: "Berg", given: "Nils" }, Name { family: "Roe", given: "Ann" }]),
+    ("director", [Name { family: "Lund" }, Name { family: "Moe" }, Name { family: "Zorn" }]),
   ]),
 }
 
@@ -24,6 +25,7 @@ test "sequences, groups, fallbacks and effects" {
   expect show(`author ", " | editor ", " | "Anon."`) == "Nils Berg and Ann Roe, "
   expect show(`"(" (page | "n.p.") ")"`) == "(n.p.)"
   expect show(`join(", ", author, quoted(title), quoted(year, "<", "\""))`) == `“Tides”, \<2001"`
+  expect show(`bold(title) " " upper(title) " " capital("in " year)`) == "**Tides** TIDES In 2001"
 }
 
 test "the last option of a fallback leaves no punctuation for an empty field" {
@@ -32,6 +34,12 @@ test "the last option of a fallback leaves no punctuation for an empty field" {
   expect show(`author | translator | "n.d." ["-" letter]`) == "n.d."
   expect show(`author | "(" (page | "n.p.") ")"`) == "(n.p.)"
   expect show(`author | if page { page } else { "n.p." }`) == "n.p."
+}
+
+test "a group of empty fields vanishes along with the fallbacks and choices in it" {
+  expect show(`["(" (page | "n.p.") ")"]`) == ""
+  expect show(`["(" if title { page } else { year } ")"]`) == ""
+  expect show(`["(" (page | year) ")"]`) == "(2001)"
 }
 
 test "choices" {
@@ -44,6 +52,7 @@ test "the options of names" {
   expect show(`names(editor, form: family, max: 1, et-al: " u. a.")`) == "Berg u. a."
   expect show(`names(editor, form: initials, inverted: all, initial: "", comma: " ", pair: ", ")`)
     == "Berg N, Roe A"
+  expect show(`names(director, max: 2, keep: 2, between: "; ")`) == "Lund; Moe et al."
 }
 
 test "mistakes are reported where they are" {
@@ -53,6 +62,7 @@ test "mistakes are reported where they are" {
   expect show(`title |`) == "8: expected a field, a text or a group"
   expect show(`["a"]`) == "1: this group has no field, so it would never print"
   expect show(`"a" | title`) == "1: this has no field, so it would never be chosen"
+  expect show(`if "a" { title }`) == "4: this has no field, so it would never hold"
   expect show(`if type is novel { "a" }`) == "12: 'novel' isn't a type of work"
   expect show(`names(title)`) == "7: 'title' isn't a list of names"
   expect show(`names(author, max: 0)`) == "20: expected at least 1"
