@@ -95,10 +95,11 @@ pub fn Body.add_note_marker(edit self, number: Int) {
   if not is_at_line_start(@written) { @written.add(replace(edit @markers, "")) }
 }
 
-// Returns the size of the punctuation that a marker moves after. An image's "!" isn't punctuation.
+// Returns the size of the punctuation that a marker moves after. It stops one short where it would
+// split an image's "![", or meet a parenthesis and be read as a link.
 fn leading_marks_size(text: Str) -> Size {
   end = text.skip(0, marks_before_marker)
-  if end > 0 and text.bytes[end - 1..].starts_with("![") { end - 1 } else { end }
+  if end > 0 and text.bytes[end - 1..] is ['!', '[', ..] | [_, '(', ..] { end - 1 } else { end }
 }
 
 fn is_at_line_start(body: [u8]) -> Bool {

@@ -64,6 +64,9 @@ fn parse_mention(text: Str) -> Mention {
 fn parse_locator(text: Str) -> Locator {
   if not prose.is_visible(text) { return Locator {} }
 
+  // An abbreviation such as p.c. or p.m. isn't a page.
+  if text.bytes is ['p', '.', 'a'..='z', '.', ..] { return Locator { text } }
+
   for label in ["pp.", "p.", "pages ", "page "] {
     if text.strip_prefix(label) is some(rest) and prose.is_visible(rest) {
       return pages(unicode.trim(rest), is_plural: label is "pp." | "pages ")

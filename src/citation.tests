@@ -18,6 +18,7 @@ test "pages are recognized however they're written" {
   expect parse_locator("3, 9").label == "pp." and parse_locator("3, my italics").label == "p."
   expect parse_locator("p. xii") == Locator { label: "p.", text: "xii" }
   expect parse_locator("2nd ed.") == Locator { text: "2nd ed." }
+  expect parse_locator("p.m. edition") == Locator { text: "p.m. edition" }
   expect parse_locator("para. 3") == Locator { text: "para. 3" }
 }
 

@@ -25,6 +25,7 @@ fn body_of(source: Str) -> Text { show(source).cut_text("\n\n[^1]: ").0 }
 test "a marker doesn't change what the author's text means in Markdown" {
   expect body_of("# Title [@a]\n[@b] says") == "# Title[^1]\n[^2] says"
   expect body_of("See [@a].![map](x.png)") == "See.[^1]![map](x.png)"
+  expect body_of("One [@a];(b) two") == "One[^1];(b) two"
   expect body_of("One\n^[Or two.]: three") == "One\n:[^1] three"
 }
 
