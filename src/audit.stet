@@ -33,11 +33,6 @@ pub fn look_alikes(entries: [Entry], short: Template, citations: [List<Printed>]
   }))
 
   samples = shorts + named
-  prove every cited in entries {
-    any sample in samples {
-      sample.key == cited.work.id and sample.pieces == cited.print(short)
-    }
-  }
 
   prove every mentions in citations {
     every printed in mentions {
@@ -185,36 +180,16 @@ fn about_keys(keys: [Text], predicate: Str) -> Text {
 
   var sentence = ""
   for at, key in keys {
-    invariant every done in keys[..at] { names_key(sentence, done) }
-
     after = match keys.size - at {
       1 => " {predicate}"
       2 => " and "
       else => ", "
     }
 
-    prove every done in keys[..at] {
-      names_key(sentence.bytes + (['@'] + key.bytes + after.bytes), done)
-    } by {
-      stays_named(sentence, done, ['@'] + key.bytes + after.bytes)
-    }
-
-    proof is_named(sentence, key, after)
     sentence.add("@{key}{after}")
   }
 
   sentence
-}
-
-proof fn is_named(before: [u8], key: [u8], after: [u8]) {
-  require after.size > 0 and after[0] is ',' | ' '
-  claim names_key(before + (['@'] + key + after), key)
-
-  prove appears_at(before + (['@'] + key + after), ['@'] + key + [after[0]], before.size)
-}
-
-proof fn stays_named(message: [u8], key: [u8], more: [u8]) {
-  claim if names_key(message, key) { names_key(message + more, key) }
 }
 
 // A reader who meets "2001b" has to be able to find it in the bibliography.

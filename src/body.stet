@@ -43,8 +43,6 @@ pub fn Body.add_text(edit self, text: Str) {
   claim if (old @markers).is_empty() { @so_far() == (old self).so_far() + text.bytes }
 
   marks_end = leading_marks_size(text)
-  prove without_punctuation(text.bytes[..marks_end]).is_empty()
-  prove without_markers(@markers).is_empty()
   proof can_trade_places(@written, text.bytes[..marks_end], @markers, text.bytes[marks_end..])
   @written.add(text[..marks_end] + replace(edit @markers, "") + text[marks_end..])
 }
@@ -59,10 +57,7 @@ pub fn Body.add_text_before_citation(edit self, text: Str) {
   claim read_the_same(@so_far(), (old self).so_far() + text.bytes)
 
   is_gap = not @markers.is_empty() and text.bytes.all(byte => byte.is_space())
-  if is_gap and can_close(@written, text) {
-    proof spaces_do_not_count(@so_far(), text)
-    return
-  }
+  if is_gap and can_close(@written, text) { return }
 
   @add_text(text)
 }

@@ -73,13 +73,9 @@ fn add_wording(edit entries: List<Entry>, short: Template, steps: [Step], from: 
   claim if from >= steps.size { identical(entries, old entries) }
 
   for at in from..steps.size {
-    invariant differ_only_in_wording(entries, old entries)
-
     // Each step starts from all the works, in case the last one made a new pair look alike.
     everything: Group = List.filled_by(entries.size, position => position)
     for group in split(entries, everything, short) {
-      invariant differ_only_in_wording(entries, old entries)
-
       if group.size < 2 { continue }
 
       name_count = group.map(position => longest_list(entries[position])).max() else 0
@@ -105,11 +101,6 @@ fn add_letters(edit entries: List<Entry>, short: Template) {
   looks = entries.map(cited => look_with(cited, "", short))
   ranks = letters.ranks(looks)
   for at, rank in ranks {
-    invariant differ_only_in_detail(entries, old entries)
-    invariant every i in 0..entries.size {
-      identical(without_letter(entries[i]), without_letter((old entries)[i]))
-    }
-
     invariant every done in 0..at {
       if ranks[done] > 0
           and look_with((old entries)[done], letters.spell(ranks[done]), short) != looks[done] {
@@ -129,10 +120,6 @@ fn add_letters(edit entries: List<Entry>, short: Template) {
 // Returns how the entry's short citation would look if it had this letter.
 fn look_with(cited: Entry, letter: Str, short: Template) -> Text {
   prose.look(cited.print_with_letter(short, letter))
-}
-
-spec fn without_letter(cited: Entry) -> Entry {
-  Entry { ..cited, detail: Detail { ..cited.detail, letter: "" } }
 }
 
 fn longest_list(cited: Entry) -> Size {

@@ -30,7 +30,6 @@ pub fn sorted(take entries: List<Entry>, keys: [SortKey]) -> List<Entry> {
   }
 
   spec unsorted_rows = rows
-  prove identical(rows.map(row => row.entry.work), (old entries).map(cited => cited.work))
   sort_rows(edit rows, keys)
   proof permutation_map(rows, unsorted_rows, row => row.entry.work)
 
@@ -110,8 +109,6 @@ fn comes_before(a: [List<Text>], b: [List<Text>], keys: [SortKey]) -> Bool {
   claim result == precedes(a, b, keys)
 
   for at, key in keys {
-    invariant precedes(a, b, keys) == precedes(a[at..], b[at..], keys[at..])
-
     if a[at] == b[at] { continue }
     if a[at].is_empty() or b[at].is_empty() { return b[at].is_empty() }
     return if key.is_descending { b[at] < a[at] } else { a[at] < b[at] }

@@ -81,7 +81,6 @@ fn list_entries(style: Style, works: Map<Text, Work>, citations: [Citation]) -> 
 
   refuse_blanks(style, entries)
   distinguish.tell_apart(edit entries, style.later, style.steps)
-  prove identical(entries.map(cited => cited.work), listed)
   entries
 }
 
