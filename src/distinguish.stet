@@ -29,6 +29,12 @@ pub fn tell_apart(edit entries: List<Entry>, short: Template, steps: [Step]) {
   claim if not steps.has(:year_letters) { differ_only_in_wording(entries, old entries) }
   claim if ends_with_letters(steps) { letters_follow_order(entries, short) }
 
+  // Wherever the letters come among the steps, they're given to the entries in this order.
+  claim if steps.has(:year_letters) { add_letters called }
+  claim before add_letters(given, form) {
+    differ_only_in_detail(given, old entries) and identical(form, short)
+  }
+
   letters_at = steps.find(:year_letters) else steps.size
   add_wording(edit entries, short, steps[..letters_at], from: 0)
   if letters_at == steps.size { return }
