@@ -7,6 +7,8 @@
   used: "same as above" at the start of a note needs the whole note before it to name that one work.
 - Is `["(" (year | "n.d.") ")"]` a group whose fields are all empty when there's no year? It's taken
   to be one, so it vanishes, fallback and all.
+- Should a missing space tell two works apart? It's taken not to, so that "J.R. Berg" and "J. R. Berg"
+  look alike. The price is that "A. Berg" and "Aberg" do too.
 
 ## Rules that must always hold
 1. Two different works never share a short citation without a warning.
@@ -22,16 +24,18 @@
   quotes and dashes, or spaces, periods and commas that aren't between digits. Accents count.
 - A field or a locator is empty if it has nothing to see: only spaces, invisible characters and, in a
   field, tags such as `<i>`.
-- Only cited works are compared. A short citation counts even if the manuscript never uses it.
+- Only cited works are compared. A short citation counts even if the manuscript never uses it. The
+  author's prefix isn't part of what's compared.
 - Detail is added by comparing short citations. Works that look alike only in their first forms, or
   only with a locator, get a warning and no detail.
 - A detail is kept only if it separates some works, and a name is spelled out only at the position that
   does so. What a work is given also shows in its first mention and its bibliography entry.
 - Letters start from a in each set of works that look alike, and go on from z to aa. A year that's a
   word gets a hyphen, as in "forthcoming-a". A letter that the short citation can't print isn't given.
-- "Same as above" is only for the first work in a citation. It doesn't reach across a note with no
-  citations, or between the text and a note. The short citation is used instead if the one above has
-  a locator and this one has none, or if `same` would print nothing or drop a new locator.
+- "Same as above" is only for the first work in a citation. In the notes, it doesn't reach across one
+  with no citations, and it never reaches between the text and a note. The short citation is used
+  instead if the one above has a locator and this one has none, or if `same` would print nothing or
+  drop a new locator.
 - There are also warnings for two entries that look the same (probably one work entered twice), a year
   letter that the bibliography doesn't print, a locator that the style doesn't print, and a known
   @key outside a citation.
@@ -41,10 +45,12 @@
 - Escapes, code spans, fenced code, HTML comments and links hold no citations. Indented code isn't
   recognized.
 - The works in one citation stay in the author's order.
-- A locator is pages if it begins with p., pp., page, pages or a number that isn't an ordinal. In pages,
-  a hyphen between digits, or two between letters or digits, becomes an en dash.
+- A locator is pages if it begins with p., pp., page, pages or a number that isn't an ordinal, but not
+  with an abbreviation such as p.m. Anywhere in such a locator, a hyphen between digits, or two between
+  letters or digits, becomes an en dash.
 - The author's text changes in three ways only. A citation's marker closes up to the word before it,
   and moves after any of `.,;:!?` that follow, as does the marker of an author's note that begins a line.
+  It stops one mark short where it would break an image or make a link.
   A note that a citation opens begins with a capital, unless it begins with a field. The author's own
   note is trimmed and indented, and a period or a comma after a citation in it is tidied as the
   style's would be.

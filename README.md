@@ -84,21 +84,38 @@ The fields are CSL's, such as `author`, `editor`, `title`, `title-short`, `conta
 
 ## What's proved, and what's tested
 
-Proved, for every input:
+These are proved for every run that finishes. The numbers are those of the rules in [NOTES.md](NOTES.md).
 
-- A group whose fields are all empty prints nothing. That a blank or missing value in the references
-  counts as empty is only tested.
-- The check for look-alikes reports every pair of different works that it's given with the same look,
-  and no others. Collecting the citations for it, working out their looks and wording the warning are
-  only tested.
-- Among works that look alike, each gets the next rank in the order that they're listed, from 1, and a
-  work that looks like no other gets none. That they're listed in bibliography order, and that ranks
-  are printed as a, b, c, is only tested.
-- "Same as above" is chosen only when the preceding citation names that one work. It's chosen with no
-  locator only when the locators match. The stricter rule about whole notes, and the printing of the
-  form that was chosen, are only tested.
+1. **Look-alikes.** If two cited works have the same look, in their short citations or in any mention
+   other than "same as above", a warning names both keys, and it's printed before the manuscript is.
+   Which texts have the same look is only tested, and so is that tidying their punctuation can't make
+   two looks into one.
+2. **Year letters.** The step that gives letters gets the works in bibliography order. Those that look
+   alike get a, b, c in that order, except for a letter that wouldn't show in the short citation, and
+   the other steps change no letter. If it's the style's last step, then of two lettered works that are
+   otherwise alike in the end, the one listed first has the earlier letter. How a template prints the
+   letter is only tested.
+3. **Groups.** A group whose fields are all empty prints nothing, and one that prints anything has a
+   visible character from a field or the locator. It's only tested which tags and invisible characters
+   don't count, and that a group prints when it should.
+4. **"Same as above"** is printed only when the preceding citation names that one work. At the start of
+   a note, the whole of the note just before has to. It then has the same locator as the citation above,
+   or prints its own. The numbering of the notes is only tested, and so is that the form is used
+   wherever it may be.
+5. **The bibliography** has each cited work once and no other, numbered from 1, and the output ends
+   with a paragraph for each in that order. No work comes after one that it should precede by the
+   style's sort keys. Turning a name, a title or a date into a value to sort by is only tested, and so
+   are the order of ties and the words of an entry.
+6. **The author's words.** Splitting the manuscript into text, citations and notes loses nothing. The
+   running text is printed with all of its words and punctuation in order, and with nothing added but
+   spaces, and the citations and markers in their places. It's only tested that no space is added and
+   that only those before a marker or at the end are lost, and that a marker moves only past the
+   punctuation after it. Telling a citation from other brackets is only tested too, as is printing the
+   author's own notes, prefixes and locators.
 
-Everything else is only tested: the readers, names, sorting, the search for the detail that tells
-works apart, punctuation and layout. [src/rules.tests](src/rules.tests) checks the finished text of
-generated manuscripts against the rules, and [test/large.py](test/large.py) runs 20,000 works and
-100,000 citations, which take about a second.
+Everything else is only tested: the readers of styles and references, names, the search for the detail
+that tells works apart, the other warnings, and the Markdown for emphasis.
+[src/rules.tests](src/rules.tests) generates styles, references and manuscripts, and checks the finished
+text against all six rules. Its styles vary in where citations go, in their first and later forms, and
+in their steps and sort keys. [test/large.py](test/large.py) runs 20,000 works and 100,000 citations,
+which take about a second.
