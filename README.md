@@ -107,11 +107,11 @@ These are proved for every run that finishes. The numbers are those of the rules
    style's sort keys. Turning a name, a title or a date into a value to sort by is only tested, and so
    are the order of ties and the words of an entry.
 6. **The author's words.** Splitting the manuscript into text, citations and notes loses nothing. The
-   running text is printed with all of its words and punctuation in order, and with nothing added but
-   spaces, and the citations and markers in their places. It's only tested that no space is added and
-   that only those before a marker or at the end are lost, and that a marker moves only past the
-   punctuation after it. Telling a citation from other brackets is only tested too, as is printing the
-   author's own notes, prefixes and locators.
+   running text keeps all of its words in order, and all of its punctuation in order, and gains nothing
+   but spaces, and the citations and markers in their places. It's only tested that spaces change just
+   before a marker and at the end, and that punctuation trades places with nothing but a marker.
+   Telling a citation from other brackets is only tested too, as is printing the author's own notes,
+   prefixes and locators.
 
 Everything else is only tested: the readers of styles and references, names, the search for the detail
 that tells works apart, the other warnings, and the Markdown for emphasis.

@@ -9,7 +9,8 @@ pub type Body { written: Text, markers: Text }
 
 pub spec fn Body.so_far(self) -> [u8] { @written.bytes + @markers.bytes }
 
-// Whether two texts differ only in their spaces, and in where markers stand among punctuation.
+// Spaces aside, whether two texts have the same words and markers in order, and the same words and
+// punctuation in order. The second takes any digit, hyphen or bracket for part of a marker.
 pub spec fn read_the_same(a: [u8], b: [u8]) -> Bool {
   without_punctuation(a) == without_punctuation(b) and without_markers(a) == without_markers(b)
 }
