@@ -106,3 +106,23 @@ test "a manuscript is refused or read, and what isn't marked up is kept" (
     expect after_parts(parsed.parts, source) == ""
   }
 }
+
+test "a fence in a list or a quote hides its own lines, and no others" {
+  code = each(
+    "1. ```\n   x\n\n   [@a]\n   ```",
+    "- ~~~\n  [@a]\n  ~~~",
+    "> ~~~\n> x^[2] [@a]\n> ~~~",
+    "```\nx\n    ```\n[@a]\n```",
+  )
+  expect outline("{code}\n\nB [@b].") == "{code}\n\nB <b@1>."
+}
+
+test "a fence that isn't closed is refused" {
+  source = each("A\n~~~\n\nB [@b].", "A\n> ```\n> x\n\n[@b]\n\n> ```")
+  expect parse(source, :notes) fails Mistake { line: 2, .. }
+}
+
+test "a stray backtick doesn't pair with one in the next list item, or below a heading" {
+  expect outline("- the `80s [@a]\n- the `90s") == "- the `80s <a@1>\n- the `90s"
+  expect outline("# O`Neill\nSo [@a] says O`Neill.") == "# O`Neill\nSo <a@1> says O`Neill."
+}
