@@ -126,3 +126,40 @@ test "a stray backtick doesn't pair with one in the next list item, or below a h
   expect outline("- the `80s [@a]\n- the `90s") == "- the `80s <a@1>\n- the `90s"
   expect outline("# O`Neill\nSo [@a] says O`Neill.") == "# O`Neill\nSo <a@1> says O`Neill."
 }
+
+// What a block is inside: the marks on its first line, and on each line after that.
+table Container | opening: Str | continuing: Str {
+  quote         | "> "         | "> "
+  bullet        | "- "         | "  "
+  numbered      | "12. "       | "    "
+}
+
+// Prose cites @a, and code only seems to cite @b.
+table Block      | text: Str {
+  prose          | "one\n[@a] two"
+  stray_tick     | "[@a] O`Neill [@a]"
+  heading        | "# O`Neill [@a]\n[@a] O`Neill"
+  table_rows     | "| ` | [@a] |\n|-|-|\n| [@a] | ` |"
+  span           | "`x\n[@b]` [@a]"
+  ticks          | "```\n[@b]\n\nx^[2]\n```"
+  tildes         | "~~~ text\n[@b]\n~~~~"
+  fence_in_fence | "````\n```\n[@b]\n    ````\n> ````\n[@b]\n````"
+}
+
+type Nesting = List<Container> where it.size <= 3
+
+test "prose has citations and code has none, in any list or quote" (
+  blocks: List<(Block, Nesting)>,
+  is_tight: Bool,
+) {
+  var source = ""
+  for (block, nesting) in blocks {
+    opening = nesting.map(container => container.opening).join("")
+    continuing = nesting.map(container => container.continuing).join("")
+    needs_gap = not (is_tight and nesting.first() is some(:bullet))
+    source.add(if needs_gap { "\n\n" } else { "\n" })
+    source.add(opening + block.text.replace("\n", "\n{continuing}"))
+  }
+
+  expect outline(source, :in_text) == source.replace("[@a]", "<a>")
+}
