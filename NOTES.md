@@ -43,7 +43,7 @@
   prints only punctuation for a cited work. `[-@key]` and `[^label]` notes are refused, and so is a
   template that's nested some 200 deep.
 - Escapes, code spans, fenced code, HTML comments and links hold no citations. Indented code isn't
-  recognized.
+  recognized. A fence may be in a list or a quote, and one that isn't closed is refused.
 - The works in one citation stay in the author's order.
 - A locator is pages if it begins with p., pp., page, pages or a number that isn't an ordinal, but not
   with an abbreviation such as p.m. Anywhere in such a locator, a hyphen between digits, or two between

@@ -1,6 +1,7 @@
 // Finds the citations and the author's own notes in a Markdown manuscript.
 import scan
 import ./citation { Citation }
+import ./margin
 
 // Where a style puts a citation that the author wrote in the running text.
 pub type Placement = notes | in_text
@@ -86,7 +87,8 @@ fn Reader.read_parts(edit self, note: Int?) -> List<Part> {
       else => {}
     }
 
-    @at += opaque_size(@source, start)
+    size = opaque_size(@source, start) else fail @mistake(start, "this code fence isn't closed")
+    @at += size
   }
 
   if note is not none {
@@ -187,13 +189,15 @@ fn next_bracket(source: Str, from: Size) -> Size {
 
 fn has_blank_line(text: [u8]) -> Bool {
   lines = text.split('\n').list()
-  lines.size > 2 and lines[1..lines.size - 1].any(line => line.trim().is_empty())
+  lines.size > 2 and lines[1..lines.size - 1].any(line => is_blank(line))
 }
 
+fn is_blank(line: [u8]) -> Bool { line[margin.quotes(line).size..].trim().is_empty() }
+
 // Returns the size of the escape, comment or code that begins at `at`, or 1 for any other byte.
-// Nothing inside one of those is a citation.
-fn opaque_size(source: [u8], at: Size) -> Size {
-  claim at + result <= source.size
+// Nothing inside one of those is a citation. Returns none for a fence that's never closed.
+fn opaque_size(source: [u8], at: Size) -> Size? {
+  claim if result is some(size) { at + size <= source.size }
 
   rest = source[at..]
   match rest[0] {
@@ -202,9 +206,9 @@ fn opaque_size(source: [u8], at: Size) -> Size {
     '`' | '~' => {
       marks = rest[..run_size(rest)]
       if is_fence(source, at, marks) {
-        fenced_size(rest, marks)
+        fenced_size(rest, marks, line_before(source, at))
       } else if rest[0] == '`' {
-        code_span_size(rest, marks)
+        code_span_size(source, at, marks)
       } else {
         marks.size
       }
@@ -216,39 +220,66 @@ fn opaque_size(source: [u8], at: Size) -> Size {
 // Counts the bytes at the start that are the same as the first.
 fn run_size(text: [u8]) -> Size { text.find_where(byte => byte != text[0]) else text.size }
 
+// Returns the part of its line that comes before `at`.
+fn line_before(source: [u8], at: Size) -> [u8] {
+  source[(if source[..at].find_last('\n') is some(end) { end + 1 } else { 0 })..at]
+}
+
 fn is_fence(source: [u8], at: Size, marks: [u8]) -> Bool {
   if marks.size < 3 { return false }
 
-  before = source[..at].find_last_where(byte => byte is not ' ' | '\t')
+  before = line_before(source, at)
   (info, _) = source[at + marks.size..].cut('\n')
-  (before is none or (before is some(last) and source[last] == '\n')) and not info.has('`')
+  margin.whole(before) == before and not info.has('`')
 }
 
-fn fenced_size(rest: [u8], marks: [u8]) -> Size {
-  claim result <= rest.size
+// `opening` is the margin of the fence's first line. The fence has to be closed in the same quote,
+// by a line that isn't indented so far as to be part of the code.
+fn fenced_size(rest: [u8], marks: [u8], opening: [u8]) -> Size? {
+  claim if result is some(size) { size <= rest.size }
 
-  var end = 0
+  var end = (try rest.find('\n')) + 1
   while end < rest.size {
     (line, _) = rest[end..].cut('\n')
-    fence = line.trim()
-    is_closer = end > 0 and fence.starts_with(marks) and run_size(fence) == fence.size
+    lead = margin.quotes(line)
+    if margin.quote_depth(lead) < margin.quote_depth(opening) { return none }
+
+    fence = line[lead.size..].trim()
+    is_closer = fence.starts_with(marks)
+      and run_size(fence) == fence.size
+      and margin.quote_depth(lead) == margin.quote_depth(opening)
+      and margin.width(lead) < margin.width(opening) + 4
     if is_closer { return end + line.size }
     end += line.size + 1
   }
 
-  rest.size
+  none
 }
 
-// Backticks that aren't matched within their paragraph are ordinary text.
-fn code_span_size(rest: [u8], marks: [u8]) -> Size {
-  var at = marks.size
-  while rest[at..].find('`') is some(gap) {
-    size = run_size(rest[at + gap..])
+// Backticks that aren't matched within their block are ordinary text.
+fn code_span_size(source: [u8], start: Size, marks: [u8]) -> Size {
+  var at = start + marks.size
+  while source[at..].find('`') is some(gap) {
+    size = run_size(source[at + gap..])
     at += gap + size
     if size == marks.size {
-      return if has_blank_line(rest[..at]) { marks.size } else { at }
+      return if leaves_its_block(source, start, at) { marks.size } else { at - start }
     }
   }
 
   marks.size
+}
+
+// Whether the text runs on past the end of a paragraph, a list item, a heading or a table's row.
+fn leaves_its_block(source: [u8], start: Size, end: Size) -> Bool {
+  (_, some(below)) = source[start..end].cut('\n') else return false
+  is_one_line_block(line_before(source, start))
+    or below.split('\n').any(
+      line => is_blank(line) or is_one_line_block(line) or margin.whole(line) != margin.quotes(line)
+    )
+}
+
+fn is_one_line_block(line: [u8]) -> Bool {
+  text = line[margin.whole(line).size..]
+  ["# ", "##", "|"].any(start => text.starts_with(start))
 }

@@ -1,0 +1,28 @@
+// The marks at the start of a line of Markdown, which put it in quotes and lists.
+
+const quote_marks = ascii_set(" \t>")
+const digits = ascii_set("0123456789")
+
+// Returns the line's indentation and the marks of its quotes.
+pub fn quotes(line: [u8]) -> [u8] { line[..line.skip(0, quote_marks)] }
+
+// Returns all that comes before the line's own text, with the marks that open list items too.
+pub fn whole(line: [u8]) -> [u8] {
+  var end = line.skip(0, quote_marks)
+  while list_mark_size(line[end..]) is some(size) { end = line.skip(end + size, quote_marks) }
+  line[..end]
+}
+
+fn list_mark_size(text: [u8]) -> Size? {
+  if text is ['-' | '*' | '+', ' ' | '\t', ..] { return 1 }
+
+  end = text.skip(0, digits)
+  if end > 0 and text[end..] is ['.' | ')', ' ' | '\t', ..] { end + 1 } else { none }
+}
+
+pub fn quote_depth(margin: [u8]) -> Size { margin.count(byte => byte == '>') }
+
+pub fn width(margin: [u8]) -> Int { margin.size + 3 * margin.count(byte => byte == '\t') }
+
+expect whole("> 1. - x - y") == "> 1. - ".bytes and quotes("> 1. - x") == "> ".bytes
+expect whole("-x").is_empty() and whole("1.5 m").is_empty()
