@@ -149,3 +149,9 @@ test "works that look alike once their periods are tidied get a warning" {
   expect finished.warnings
     == [Remark { line: 1, message: "@a and @b can't be told apart: each is cited as \"1.2\"" }]
 }
+
+test "a citation or a note may be wrapped inside a quote" {
+  source = "> Seas rise [see @a,\n> p. 3;\n> @b]. So^[one\n> two]."
+  expect notes_of(finish(with_memory, source)) == ["See Full Tides, 3; Full Waves.", "one"]
+  expect finish(with_memory, source).markdown.contains("[^2]: one\n    two\n")
+}
