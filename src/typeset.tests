@@ -155,3 +155,22 @@ test "a citation or a note may be wrapped inside a quote" {
   expect notes_of(finish(with_memory, source)) == ["See Full Tides, 3; Full Waves.", "one"]
   expect finish(with_memory, source).markdown.contains("[^2]: one\n    two\n")
 }
+
+// Returns the notes and the bibliography, on one line.
+fn back_matter(source: Str) -> Text {
+  markdown = finish(with_memory + "\nsame = \"ibid.\"", source).markdown
+  notes = markdown.cut_text("\n\n[^1]: ").1 else panic("there are no notes")
+  notes.words().list().join(" ")
+}
+
+test "where a paragraph is wrapped makes no difference to its notes" (is_break: [Bool; 19]) {
+  lead = each("", "  ", "> ", ">", "> > ")
+  words =
+    "So [see also @a, p. 3; @b, ch. 2] and^[as in [@a, p. 3] or in [@c] there].".words().list()
+  var wrapped = "{lead}Seas"
+  for at, word in words {
+    wrapped.add(if is_break[at] { "\n{lead}{word}" } else { " {word}" })
+  }
+
+  expect back_matter(wrapped) == back_matter(words.join(" "))
+}
