@@ -52,7 +52,7 @@
   and moves after any of `.,;:!?` that follow, as does the marker of an author's note that begins a line.
   It stops one mark short where it would break an image or make a link.
   A note that a citation opens begins with a capital, unless it begins with a field. The author's own
-  note is trimmed and indented, and a period or a comma after a citation in it is tidied as the
+  note is trimmed, indented and taken out of any block quote, and a period or a comma after a citation in it is tidied as the
   style's would be.
 - In a style with notes, a citation inside the author's own note has no `before`, and has `after` only
   if it ends the note.

@@ -1,5 +1,6 @@
 // A citation, as an author writes it: [see @berg2001, pp. 3-5; @roe1999].
 import unicode
+import ./margin
 import ./prose
 
 // `label` is "p." or "pp." if the locator is a page or pages, and is empty otherwise.
@@ -44,8 +45,9 @@ fn find_key(text: Str) -> Size? {
 
 // Reads what's between a pair of brackets. Returns none if it isn't meant as a citation.
 pub fn parse(inside: Str) -> List<Mention>? {
-  if find_key(inside) is none { return none }
-  inside.split(';').map(part => parse_mention(part.words().list().join(" ")))
+  line = margin.unquote(inside, depth: inside.size).words().list().join(" ")
+  if find_key(line) is none { return none }
+  line.split(';').map(part => parse_mention(part.trim()))
 }
 
 fn parse_mention(text: Str) -> Mention {

@@ -1,6 +1,7 @@
 // Sets finished citations and the bibliography into the manuscript, as Markdown.
 import ./body { Body }
 import ./manuscript { Manuscript, Part, Placement }
+import ./margin
 import ./prose { Piece }
 
 // How citations and the bibliography are set into the manuscript.
@@ -59,7 +60,7 @@ fn Layout.running_text(self, document: Manuscript, citations: [List<Piece>]) -> 
     text = @in_place(part, document, citations)
     spec before = running.so_far()
     match part {
-      :note(number, _) => running.add_note_marker(number)
+      :note(number, _, _) => running.add_note_marker(number)
       :citation(at, _) if document.citations[at].note is some(number) =>
         running.add_citation_marker(number)
       :text(_)
@@ -80,7 +81,7 @@ fn Layout.in_place(self, part: Part, document: Manuscript, citations: [List<Piec
 
   match part {
     :text(text) => text
-    :note(number, _) => body.marker(number)
+    :note(number, _, _) => body.marker(number)
     :citation(at, _) => match document.citations[at].note {
       some(number) => body.marker(number)
       none => @finish(@wrap(citations[at]))
@@ -91,7 +92,7 @@ fn Layout.in_place(self, part: Part, document: Manuscript, citations: [List<Piec
 fn Layout.note_for(self, part: Part, document: Manuscript, citations: [List<Piece>]) -> Text? {
   (number, text) = match part {
     :text(_) => return none
-    :note(number, parts) => (number, @authors_note(parts, citations))
+    :note(number, parts, quote_depth) => (number, @authors_note(parts, quote_depth, citations))
     :citation(at, _) =>
       (try document.citations[at].note, @finish(as_sentence(@wrap(citations[at]))))
   }
@@ -110,7 +111,7 @@ pub fn Layout.list(self, bibliography: [List<Piece>]) -> Text {
 
 fn Layout.paragraph(self, entry: [Piece]) -> Text { prose.as_paragraph(@finish(entry).trim()) }
 
-fn Layout.authors_note(self, parts: [Part], citations: [List<Piece>]) -> Text {
+fn Layout.authors_note(self, parts: [Part], quote_depth: Size, citations: [List<Piece>]) -> Text {
   var pieces = List<Piece>()
   for at, part in parts {
     match part {
@@ -127,7 +128,7 @@ fn Layout.authors_note(self, parts: [Part], citations: [List<Piece>]) -> Text {
           if begins_note(parts[..at]) { as_sentence(citations[index]) } else { citations[index] }
         )
       }
-      :note(_, _) => panic("the manuscript's reader refuses a note inside a note")
+      :note(_, _, _) => panic("the manuscript's reader refuses a note inside a note")
     }
   }
 
@@ -135,7 +136,7 @@ fn Layout.authors_note(self, parts: [Part], citations: [List<Piece>]) -> Text {
     pieces.push(Piece { text: @after, origin: :style })
   }
 
-  @finish(pieces).trim().replace("\n", "\n    ")
+  margin.unquote(@finish(pieces), quote_depth).trim().replace("\n", "\n    ")
 }
 
 fn begins_note(before: [Part]) -> Bool {

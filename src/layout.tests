@@ -48,3 +48,7 @@ test "the bibliography comes last, under its heading" {
   expect show("A\n", `heading = ""`, ["B"]) == "A\n\nB\n"
   expect show("Nothing is cited.  ") == "Nothing is cited.  "
 }
+
+test "a note loses only the marks of the quotes that it's in" {
+  expect show("> A.^[So:\n> > b]").ends_with("[^1]: So:\n    > b\n")
+}

@@ -9,7 +9,7 @@ pub type Placement = notes | in_text
 pub type Part =
   | text(Text)
   | citation(at: Size, inside: ProofOnly<List<u8>>)  // its position in `citations`, and its source
-  | note(number: Int, parts: List<Part>)
+  | note(number: Int, parts: List<Part>, quote_depth: Size)  // how many quotes its lines are in
 
 // An @key that isn't in a citation, where the author may have forgotten the brackets.
 pub data LooseKey { key: Text, line: Int }
@@ -47,7 +47,7 @@ spec fn source_of(part: Part) -> [u8] {
   match part {
     :text(text) => text.bytes
     :citation(_, inside) => ['['] + inside + [']']
-    :note(_, inner) => ['^', '['] + as_written(inner) + [']']
+    :note(_, inner, _) => ['^', '['] + as_written(inner) + [']']
   }
 }
 
@@ -108,10 +108,15 @@ fn Reader.read_part(edit self, note: Int?) -> Part? {
   rest = @source.bytes[@at..]
   if rest.starts_with("^[") {
     if note is not none { fail @mistake(@at, "a note can't have a note of its own") }
+    start = @at
     @at += 2
     @note_count += 1
     number = @note_count
-    return :note(number, @read_parts(number))
+    parts = @read_parts(number)
+
+    // A note on one line has no marks of a quote in it.
+    first_line = if @source[start..@at].has('\n') { line_before(@source, start) } else { "".bytes }
+    return :note(number, parts, margin.quote_depth(margin.whole(first_line)))
   }
 
   // Such a note's text stands apart from its marker, so its citations would be read out of order.

@@ -13,7 +13,7 @@ fn outline_parts(parts: [Part], citations: [Citation]) -> Text {
         keys = citations[at].mentions.map(mention => mention.key).join("+")
         text.add(if citations[at].note is some(note) { "<{keys}@{note}>" } else { "<{keys}>" })
       }
-      :note(number, inner) => text.add("({number}: {outline_parts(inner, citations)})")
+      :note(number, inner, _) => text.add("({number}: {outline_parts(inner, citations)})")
     }
   }
 
@@ -78,7 +78,7 @@ fn after_parts(parts: [Part], source: Str) -> Text {
   for part in parts {
     rest = match part {
       :text(words) => after_prefix(words, rest)
-      :note(_, inner) => after_prefix("]", after_parts(inner, after_prefix("^[", rest)))
+      :note(_, inner, _) => after_prefix("]", after_parts(inner, after_prefix("^[", rest)))
       :citation(_, _) => {
         unescaped = after_prefix("[", rest).replace(`\\`, "..").replace(`\]`, "..")
         (inside, _) = unescaped.cut(']')

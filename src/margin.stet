@@ -22,6 +22,19 @@ fn list_mark_size(text: [u8]) -> Size? {
 
 pub fn quote_depth(margin: [u8]) -> Size { margin.count(byte => byte == '>') }
 
+// Takes the marks of up to `depth` quotes off each line but the first.
+pub fn unquote(text: Str, depth: Size) -> Text {
+  var lines = text.split('\n').list()
+  for at in 1..lines.size {
+    for _ in 0..depth {
+      rest = lines[at].trim_start().strip_prefix(">") else break
+      lines[at] = rest.trim_prefix(" ")
+    }
+  }
+
+  lines.join("\n")
+}
+
 pub fn width(margin: [u8]) -> Int { margin.size + 3 * margin.count(byte => byte == '\t') }
 
 expect whole("> 1. - x - y") == "> 1. - ".bytes and quotes("> 1. - x") == "> ".bytes
