@@ -174,3 +174,8 @@ test "where a paragraph is wrapped makes no difference to its notes" (is_break: 
 
   expect back_matter(wrapped) == back_matter(words.join(" "))
 }
+
+test "a key that's left in a locator, or has an ending, gets a warning" {
+  source = each("[@a, p. 3 (@b)]", "[@a,\u{a0}@b]", "[cf.@b and @a]", "As @b's book says [@a]")
+  expect messages(with_memory, source).map(message => "{message.first_bytes(6)}") == ["1: @b "]
+}
