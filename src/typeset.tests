@@ -179,3 +179,17 @@ test "a key that's left in a locator, or has an ending, gets a warning" {
   source = each("[@a, p. 3 (@b)]", "[@a,\u{a0}@b]", "[cf.@b and @a]", "As @b's book says [@a]")
   expect messages(with_memory, source).map(message => "{message.first_bytes(6)}") == ["1: @b "]
 }
+
+test "a known key is either cited, refused or warned of, wherever it's written" {
+  before = each(" ", "\u{a0}", " (", " “", " *", " _", "/", " cf.", "—")
+  after = each("", " ", "'s", "’s", ")", "”", "_", "—so", "/x", "\u{a0}3", ".^[So.]")
+  source = each("So X", "So^[see X]", "[see X and @a]", "[@a, p. 3 X]", "[see X]")
+    .replace(" X", "{before}@b{after}")
+  finished = finish(with_memory, source) catch Refusal(_) { return }
+  expect finished.markdown.contains("@b")
+    == finished.warnings.any(warning => warning.message.starts_with("@b "))
+}
+
+test "an escaped key, an address and a longer key get no warning" {
+  expect messages(with_memory, each(`[@a, \@b]`, "[@a, to ann@b.org]", "@bb and @b2")) == []
+}
