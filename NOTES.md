@@ -38,7 +38,7 @@
   drop a new locator.
 - There are also warnings for two entries that look the same (probably one work entered twice), a year
   letter that the bibliography doesn't print, a locator that the style doesn't print, and a known
-  @key outside a citation.
+  @key that isn't read as a citation, in the text, a prefix or a locator.
 - Nothing is printed if a key is unknown, an id is repeated, a citation is malformed, or a template
   prints only punctuation for a cited work. `[-@key]` and `[^label]` notes are refused, and so is a
   template that's nested some 200 deep.

@@ -1,4 +1,5 @@
 // Looks over what was printed, for anything that an editor should be warned of.
+import unicode
 import ./citation { Locator, Mention }
 import ./clash { Sighting }
 import ./entry { Entry }
@@ -223,8 +224,20 @@ pub fn lost_locators(citations: [List<Printed>]) -> List<Remark> {
 }
 
 pub fn loose_keys(found: [LooseKey], works: Map<Text, Work>) -> List<Remark> {
-  found.filter(loose => works.has(loose.key)).map(loose => Remark {
-    line: loose.line,
-    message: "@{loose.key} isn't in a citation, so it's left as it is",
+  found.filter_map(loose => {
+    key = try known_start(loose.key, works)
+    Remark { line: loose.line, message: "@{key} isn't read as a citation, so it's left as it is" }
   })
+}
+
+// Returns the longest known key that the text begins with, if it doesn't end inside a word.
+fn known_start(written: Str, works: Map<Text, Work>) -> Text? {
+  if works.has(written) { return written }
+
+  for (at, char) in unicode.char_indices(written).list().reversed() {
+    is_in_word = unicode.is_letter(char) or char.is_digit()
+    if not is_in_word and works.has(written[..at]) { return written[..at] }
+  }
+
+  none
 }

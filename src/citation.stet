@@ -23,7 +23,7 @@ const trailing_marks = ascii_set(".:!?)-*'\"")
 const digits = ascii_set("0123456789")
 
 // Returns the key that `text` begins with, and the rest. An odd key can be written in braces.
-pub fn split_key(text: Str) -> (Str, Str) {
+fn split_key(text: Str) -> (Str, Str) {
   if text.strip_prefix("\{") is some(braced) and braced.cut('}') is (key, some(rest)) {
     return (key, rest)
   }
@@ -41,6 +41,26 @@ fn find_key(text: Str) -> Size? {
   }
 
   none
+}
+
+// Returns what may be a key, if there's an @ here that isn't part of an e-mail address.
+pub fn loose_key_at(text: Str, at: Size) -> Text? {
+  if text[at] != '@' { return none }
+  if at > 0 and (text[at - 1].is_letter() or text[at - 1].is_digit()) { return none }
+  split_key(text[at + 1..]).0
+}
+
+// Returns what may be keys in the prefixes and locators, as in [@berg, p. 3 (@roe)].
+pub fn loose_keys(mentions: [Mention]) -> List<Text> {
+  var keys = List<Text>()
+  for mention in mentions {
+    words = "{mention.prefix} {mention.locator.text}".replace(`\@`, "")
+    for at in 0..words.size {
+      if loose_key_at(words, at) is some(key) { keys.push(key) }
+    }
+  }
+
+  keys
 }
 
 // Reads what's between a pair of brackets. Returns none if it isn't meant as a citation.

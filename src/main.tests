@@ -53,7 +53,7 @@ test "a manuscript gets notes, and a bibliography of the works that it cites" wi
 test "a known key outside brackets gets a warning" with scenarios {
   expect cite("@berg and @someone\n") == CommandResult {
     stdout: "@berg and @someone\n",
-    stderr: "m:1: warning: @berg isn't in a citation, so it's left as it is\n",
+    stderr: "m:1: warning: @berg isn't read as a citation, so it's left as it is\n",
   }
 }
 

@@ -11,7 +11,8 @@ pub type Part =
   | citation(at: Size, inside: ProofOnly<List<u8>>)  // its position in `citations`, and its source
   | note(number: Int, parts: List<Part>, quote_depth: Size)  // how many quotes its lines are in
 
-// An @key that isn't in a citation, where the author may have forgotten the brackets.
+// An @key that's left as it was written, where the author may have forgotten the brackets or a
+// semicolon. `key` includes any ending, such as the 's of @berg's.
 pub data LooseKey { key: Text, line: Int }
 
 pub data Manuscript {
@@ -83,7 +84,9 @@ fn Reader.read_parts(edit self, note: Int?) -> List<Part> {
         @at += 1
         return parts
       }
-      '@' => @record_loose_key()
+      '@' => if citation.loose_key_at(@source, start) is some(key) {
+        @loose_keys.push(LooseKey { key, line: @lines.line_at(start) })
+      }
       else => {}
     }
 
@@ -159,23 +162,15 @@ fn Reader.read_citation(edit self, note: Int?) -> Part? {
 
   parsed = citation.parse(inside) catch e { fail @mistake(@at, e.message) }
   mentions = try parsed
+  line = @lines.line_at(@at)
+  @loose_keys.append(citation.loose_keys(mentions).map(key => LooseKey { key, line }))
+
   makes_note = note is none and @placement == :notes
   if makes_note { @note_count += 1 }
-  @citations.push(Citation {
-    mentions,
-    line: @lines.line_at(@at),
-    note: if makes_note { @note_count } else { note },
-  })
+  @citations.push(Citation { mentions, line, note: if makes_note { @note_count } else { note } })
 
   @at = end + 1
   :citation(@citations.size - 1, proof_only(inside.bytes))
-}
-
-fn Reader.record_loose_key(edit self) {
-  if @at > 0 and (@source[@at - 1].is_letter() or @source[@at - 1].is_digit()) { return }
-
-  (key, _) = citation.split_key(@source[@at + 1..])
-  @loose_keys.push(LooseKey { key, line: @lines.line_at(@at) })
 }
 
 fn Reader.mistake(self, at: Size, message: Str) -> Mistake {
