@@ -34,3 +34,8 @@ test "the author's dashes and dots in a locator are left alone" {
   expect parse_locator("pp. xii--xv").text == "xii–xv"
   expect parse("@a... or so") == [Mention { key: "a", locator: Locator { text: "... or so" } }]
 }
+
+test "a key in braces may have a semicolon, as some DOIs do" {
+  expect parse("@\{10.1002/3.0.CO;2-0}; @b")
+    == [Mention { key: "10.1002/3.0.CO;2-0" }, Mention { key: "b" }]
+}
