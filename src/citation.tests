@@ -39,3 +39,11 @@ test "a key in braces may have a semicolon, as some DOIs do" {
   expect parse("@\{10.1002/3.0.CO;2-0}; @b")
     == [Mention { key: "10.1002/3.0.CO;2-0" }, Mention { key: "b" }]
 }
+
+test "braces hold any key that doesn't have a closing brace" (codes: List<u8>) {
+  characters = `a1;,.:-@{\/<>é `.char_list()
+  middle = codes.map(code => "{characters[Int(code) % characters.size]}").join("")
+  key = "x{middle}x".words().list().join(" ")
+  expect parse("see @\{{key}}, ch. 2; @\{{key}}")
+    == [Mention { key, prefix: "see", locator: Locator { text: "ch. 2" } }, Mention { key }]
+}
