@@ -44,6 +44,7 @@
   template that's nested some 200 deep.
 - Escapes, code spans, fenced code, HTML comments and links hold no citations. Indented code isn't
   recognized. A fence may be in a list or a quote, and one that isn't closed is refused.
+- A key in braces may have anything in it but a square bracket or a closing brace.
 - The works in one citation stay in the author's order.
 - A locator is pages if it begins with p., pp., page, pages or a number that isn't an ordinal, but not
   with an abbreviation such as p.m. Anywhere in such a locator, a hyphen between digits, or two between

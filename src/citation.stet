@@ -67,7 +67,25 @@ pub fn loose_keys(mentions: [Mention]) -> List<Text> {
 pub fn parse(inside: Str) -> List<Mention>? {
   line = margin.unquote(inside, depth: inside.size).words().list().join(" ")
   if find_key(line) is none { return none }
-  line.split(';').map(part => parse_mention(part.trim()))
+  split_mentions(line).map(part => parse_mention(part.trim()))
+}
+
+// Splits at each semicolon that isn't in the braces of a key.
+fn split_mentions(line: Str) -> List<Str> {
+  var parts = List<Str>(), start = 0, at = 0
+  while at < line.size {
+    rest = line.bytes[at..]
+    if rest.starts_with("@\{") and rest.find('}') is some(end) { at += end }
+    if line[at] == ';' {
+      parts.push(line[start..at])
+      start = at + 1
+    }
+
+    at += 1
+  }
+
+  parts.push(line[start..])
+  parts
 }
 
 fn parse_mention(text: Str) -> Mention {
