@@ -47,3 +47,14 @@ test "braces hold any key that doesn't have a closing brace" (codes: List<u8>) {
   expect parse("see @\{{key}}, ch. 2; @\{{key}}")
     == [Mention { key, prefix: "see", locator: Locator { text: "ch. 2" } }, Mention { key }]
 }
+
+test "what follows the pages isn't taken for more pages" {
+  text =
+    each("3, https://x.org/2020-01-02/a--b", "3, ISBN 0-19-852663-6", "3, table 2-1", "3, 2nd ed.")
+  expect parse_locator("p. {text}") == Locator { label: "p.", text }
+}
+
+test "the word 'page' is a label only before a page's number" {
+  text = each("page proofs", "pages unnumbered")
+  expect parse_locator(text) == Locator { text }
+}
