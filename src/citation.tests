@@ -58,3 +58,31 @@ test "the word 'page' is a label only before a page's number" {
   text = each("page proofs", "pages unnumbered")
   expect parse_locator(text) == Locator { text }
 }
+
+table Pages | written: Str             | label: Str | printed: Str {
+  one       | "3"                      | "p."       | "3"
+  range     | "page 3-5"               | "pp."      | "3–5"
+  roman     | "pages xii--xv"          | "pp."      | "xii–xv"
+  several   | "3, 7-9 and 11-12n2"     | "pp."      | "3, 7–9 and 11–12n2"
+  spaced    | "pp.\u{a0}3-5,\u{a0}7-9" | "pp."      | "3–5,\u{a0}7–9"
+}
+
+table Aside | text: Str {
+  link      | "https://x.org/1-2/a--b"
+  isbn      | "0-19-852663-6"
+  date      | "2020-01-02"
+  figure    | "fig. 2-1"
+  edition   | "2nd ed."
+  code      | "`1-2`"
+  words     | "page proofs"
+}
+
+test "pages are tidied, and whatever follows them is the author's" (
+  cited: Pages,
+  asides: List<(Aside, Bool)>,
+) {
+  rest =
+    asides.map(((aside, has_comma)) => "{if has_comma { "," } else { "" }} {aside.text}").join("")
+  expect parse_locator("{cited.written}{rest}")
+    == Locator { label: cited.label, text: "{cited.printed}{rest}" }
+}
