@@ -46,9 +46,9 @@
   recognized. A fence may be in a list or a quote, and one that isn't closed is refused.
 - A key in braces may have anything in it but a square bracket or a closing brace.
 - The works in one citation stay in the author's order.
-- A locator is pages if it begins with p., pp., page, pages or a number that isn't an ordinal, but not
-  with an abbreviation such as p.m. Anywhere in such a locator, a hyphen between digits, or two between
-  letters or digits, becomes an en dash.
+- A locator is pages if it begins with p., pp., a number that isn't an ordinal, or page or pages and a
+  page's number, but not with an abbreviation such as p.m. In the pages and ranges that it begins with,
+  a hyphen between digits, or two between letters or digits, becomes an en dash. The rest is left alone.
 - The author's text changes in three ways only. A citation's marker closes up to the word before it,
   and moves after any of `.,;:!?` that follow, as does the marker of an author's note that begins a line.
   It stops one mark short where it would break an image or make a link.

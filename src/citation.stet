@@ -21,6 +21,7 @@ pub table Mistake | message: Str {
 const key_ends = ascii_set(" \t\r\n,;[]")
 const trailing_marks = ascii_set(".:!?)-*'\"")
 const digits = ascii_set("0123456789")
+const roman_digits = ascii_set("ivxlcdmIVXLCDM.")
 
 // Returns the key that `text` begins with, and the rest. An odd key can be written in braces.
 fn split_key(text: Str) -> (Str, Str) {
@@ -108,20 +109,47 @@ fn parse_locator(text: Str) -> Locator {
   if text.bytes is ['p', '.', 'a'..='z', '.', ..] { return Locator { text } }
 
   for label in ["pp.", "p.", "pages ", "page "] {
-    if text.strip_prefix(label) is some(rest) and prose.is_visible(rest) {
-      return pages(unicode.trim(rest), is_plural: label is "pp." | "pages ")
-    }
+    rest = unicode.trim(text.strip_prefix(label) else continue)
+    is_label = if label.ends_with(".") { prose.is_visible(rest) } else { page_list_size(rest) > 0 }
+    if is_label { return pages(rest, is_plural: label is "pp." | "pages ") }
   }
 
-  number_end = text.skip(0, digits)
-  is_ordinal = ["st", "nd", "rd", "th"].any(ending => text[number_end..].starts_with(ending))
-  if number_end > 0 and not is_ordinal { pages(text, is_plural: false) } else { Locator { text } }
+  is_number = text.skip(0, digits) > 0 and not is_ordinal(text)
+  if is_number { pages(text, is_plural: false) } else { Locator { text } }
 }
 
+fn is_ordinal(text: Str) -> Bool {
+  end = text.skip(0, digits)
+  end > 0 and ["st", "nd", "rd", "th"].any(ending => text[end..].starts_with(ending))
+}
+
+// Only the pages themselves get dashes. What follows may be a link or a figure's number.
 fn pages(text: Str, is_plural: Bool) -> Locator {
-  dashed = prose.with_range_dashes(text)
+  end = page_list_size(text)
+  dashed = prose.with_range_dashes(text[..end])
   after_first = dashed[dashed.skip(0, digits)..]
   has_more = after_first.starts_with("–")
     or (after_first.strip_prefix(", ") is some(next) and next.skip(0, digits) > 0)
-  Locator { label: if is_plural or has_more { "pp." } else { "p." }, text: dashed }
+  Locator { label: if is_plural or has_more { "pp." } else { "p." }, text: dashed + text[end..] }
+}
+
+// Returns the size of the pages that the text begins with, such as "xii, 3-5 and 9".
+fn page_list_size(text: Str) -> Size {
+  var rest = text, end = 0
+  loop {
+    (word, after) = unicode.split_prefix_where(
+      rest,
+      c => c is 'a'..='z' | 'A'..='Z' | '0'..='9' | '.' | ':' | '-' | '–',
+    )
+    if is_page_or_range(word) { end = text.size - after.size } else if word != "and" { return end }
+    rest = unicode.split_prefix_where(after, c => c.is_space() or c is ',' | '&').1
+  }
+}
+
+fn is_page_or_range(word: Str) -> Bool {
+  hyphenated = word.replace("--", "-").replace("–", "-")
+  (first, last) = hyphenated.cut('-')
+  is_page = first.find_in(digits) is not none
+    or (not first.is_empty() and first.skip(0, roman_digits) == first.size)
+  is_page and not is_ordinal(first) and not (last else "").has('-')
 }
