@@ -34,3 +34,9 @@ test "the text and the notes don't refer to each other" {
   expect show("[@a] ^[[@a]] [@a]", :in_text) == "first later later"
   expect show("[@a] ^[An aside.] [@a]", :in_text) == "first same_place"
 }
+
+test "a remark isn't a new place, so it can't follow 'same as above' and a page" {
+  expect show("[@a, 3] [@a, emphasis added]") == "first later"
+  expect show("[@a] [@a, emphasis added]") == "first same_work"
+  expect show(each("[@a, 3] [@a, ch. 2]", "[@a, 3] [@a, p. xii]")) == "first same_work"
+}
