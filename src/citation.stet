@@ -6,6 +6,11 @@ import ./prose
 // `label` is "p." or "pp." if the locator is a page or pages, and is empty otherwise.
 pub data Locator { label: Text = "", text: Text = "" }
 
+// Whether it says where to look, as "ch. 2" does, and isn't just a remark such as "my italics".
+pub fn Locator.names_a_place(self) -> Bool {
+  not @label.is_empty() or @text.chars.any(char => char.is_digit())
+}
+
 // One work's part in a citation.
 pub data Mention { key: Text, prefix: Text = "", locator: Locator = Locator {} }
 

@@ -37,6 +37,14 @@ pub fn forms(citations: [Citation]) -> List<List<Form>> {
     }
   }
 
+  // That locator has to name a place, if the reader could otherwise carry one down from above.
+  claim every at in 1..citations.size {
+    if result[at].first() is some(:same_work) {
+      citations[at].mentions[0].locator.names_a_place()
+        or every above in citations[at - 1].mentions { above.locator.text.is_empty() }
+    }
+  }
+
   var seen = Set<Text>(), all_forms = List<List<Form>>()
   for at, found in citations {
     var row = List<Form>()
