@@ -34,8 +34,8 @@
   word gets a hyphen, as in "forthcoming-a". A letter that the short citation can't print isn't given.
 - "Same as above" is only for the first work in a citation. In the notes, it doesn't reach across one
   with no citations, and it never reaches between the text and a note. The short citation is used
-  instead if the one above has a locator and this one has none, or if `same` would print nothing or
-  drop a new locator.
+  instead if the one above has a locator and this one has none, or a different one with no page or
+  number in it, such as "my italics". It's also used if `same` would print nothing or drop a new locator.
 - There are also warnings for two entries that look the same (probably one work entered twice), a year
   letter that the bibliography doesn't print, a locator that the style doesn't print, and a known
   @key that isn't read as a citation, in the text, a prefix or a locator.

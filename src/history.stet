@@ -118,8 +118,10 @@ fn repeat_form(citations: [Citation], at: Size) -> Form {
 
   if citations[at - 1].mentions.all(each => each.locator == mention.locator) { return :same_place }
 
-  // With no locator of its own, "same as above" would seem to repeat the one above.
-  if mention.locator.text.is_empty() { :later } else { :same_work }
+  // With no place of its own, "same as above" would seem to repeat the one above.
+  would_mislead = not mention.locator.names_a_place()
+    and citations[at - 1].mentions.any(each => not each.locator.text.is_empty())
+  if mention.locator.text.is_empty() or would_mislead { :later } else { :same_work }
 }
 
 // Returns the citations that a reader would take "above" to mean. That's the one before, in the
