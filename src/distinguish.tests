@@ -24,8 +24,8 @@ const templates = `
   bibliography = title
   `
 
-fn shorts(steps: Str, lines: [Str]) -> List<Text> {
-  parsed = style.parse("{templates}\ntell-apart = {steps}")
+fn shorts(steps: Str, lines: [Str], source: Str = templates) -> List<Text> {
+  parsed = style.parse("{source}\ntell-apart = {steps}")
   var entries = lines.map(line => entry_of(line))
   tell_apart(edit entries, parsed.later, parsed.steps)
   entries.map(cited => prose.plain(cited.print(parsed.later)))
@@ -85,4 +85,14 @@ test "a letter is set off from a year that's a word" {
 test "works that have no year are left to the next step" {
   expect shorts("year-letters, extras", ["A Berg//Tides", "A Berg//Waves"])
     == ["Berg Tides", "Berg Waves"]
+}
+
+const year_as_extra = `
+  first = join(" ", names(author, form: family), title, extra(year))
+  bibliography = title
+  `
+
+test "a year that's an extra is shown so that it can take a letter" {
+  expect shorts("extras, year-letters", ["A Berg/2001/Tides", "A Berg/2001/Tides"], year_as_extra)
+    == ["Berg Tides 2001a", "Berg Tides 2001b"]
 }
