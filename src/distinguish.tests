@@ -96,3 +96,26 @@ test "a year that's an extra is shown so that it can take a letter" {
   expect shorts("extras, year-letters", ["A Berg/2001/Tides", "A Berg/2001/Tides"], year_as_extra)
     == ["Berg Tides 2001a", "Berg Tides 2001b"]
 }
+
+type Bit = Int where 0 <= it <= 1
+
+test "extras and then letters tell any works apart, wherever the year is" (
+  works: List<(Bit, Bit, Bit)>,
+) {
+  date =
+    each("year", "extra(year)", `extra(year | "n.d." ["-" letter])`, "extra(title) extra(year)")
+  steps =
+    each("extras, year-letters", "extras, initials, year-letters", "extras, year-letters, initials")
+  lines = works.map(((name, year, title)) => "{["A", "B"][name]} Berg/200{year}/T{title}")
+  printed = shorts(steps, lines, "first = names(author, form: family) {date}\nbibliography = title")
+  expect Set.of(printed).size == works.size
+
+  // A work gets a letter only if another has the same year, and no year if it has no rival.
+  for at, short in printed {
+    if works.count(other => other.1 == works[at].1) == 1 {
+      expect short.ends_with("g") or short[short.size - 1].is_digit()
+    }
+  }
+
+  if works.size == 1 and date != "year" { expect printed == ["Berg"] }
+}
