@@ -32,6 +32,7 @@
   does so. What a work is given also shows in its first mention and its bibliography entry.
 - Letters start from a in each set of works that look alike, and go on from z to aa. A year that's a
   word gets a hyphen, as in "forthcoming-a". A letter that the short citation can't print isn't given.
+  If the year is an extra, and `extras` comes before `year-letters`, it's shown for the letter's sake.
 - "Same as above" is only for the first work in a citation. In the notes, it doesn't reach across one
   with no citations, and it never reaches between the text and a note. The short citation is used
   instead if the one above has a locator and this one has none, or a different one with no page or

@@ -39,6 +39,7 @@ pub fn tell_apart(edit entries: List<Entry>, short: Template, steps: [Step]) {
   add_wording(edit entries, short, steps[..letters_at], from: 0)
   if letters_at == steps.size { return }
 
+  if steps[..letters_at].has(:extras) { show_years(edit entries, short) }
   add_letters(edit entries, short)
   add_wording(edit entries, short, steps, from: letters_at + 1)
 }
@@ -80,14 +81,34 @@ fn add_wording(edit entries: List<Entry>, short: Template, steps: [Step], from: 
 
   for at in from..steps.size {
     // Each step starts from all the works, in case the last one made a new pair look alike.
-    everything: Group = List.filled_by(entries.size, position => position)
-    for group in split(entries, everything, short) {
-      if group.size < 2 { continue }
-
+    for group in look_alikes(entries, short) {
       name_count = group.map(position => longest_list(entries[position])).max() else 0
       refine(edit entries, group, moves(steps[at], steps[..at], name_count), short)
     }
   }
+}
+
+// A year that's an extra doesn't help works of the same year until it has a letter. This shows the
+// extras of those that still look alike, if that's the only way for a letter to be seen.
+fn show_years(edit entries: List<Entry>, short: Template) {
+  claim differ_only_in_wording(entries, old entries)
+
+  for group in look_alikes(entries, short) {
+    for position in group {
+      if entries[position].detail.has_extras or can_show_letter(entries[position], short) {
+        continue
+      }
+
+      entries[position].detail.has_extras = true
+      if not can_show_letter(entries[position], short) {
+        entries[position].detail.has_extras = false
+      }
+    }
+  }
+}
+
+fn can_show_letter(cited: Entry, short: Template) -> Bool {
+  look_with(cited, "a", short) != look_with(cited, "", short)
 }
 
 fn add_letters(edit entries: List<Entry>, short: Template) {
@@ -220,6 +241,11 @@ fn apply(move: Move, edit detail: Detail) {
     }
     :show_extras => detail.has_extras = true
   }
+}
+
+fn look_alikes(entries: [Entry], short: Template) -> List<Group> {
+  everything: Group = List.filled_by(entries.size, position => position)
+  split(entries, everything, short).filter(group => group.size > 1)
 }
 
 fn split(entries: [Entry], group: Group, short: Template) -> List<Group> {
