@@ -69,3 +69,7 @@ test "mistakes are reported where they are" {
   expect show(`names(author, form: short)`) == "21: expected one of: family, initials, full"
   expect show("(".repeat(1000)) fails TooDeep {}
 }
+
+test "a choice in the last option of a fallback leaves no punctuation either" {
+  expect show(`author | if type is book { translator ", trans." }`) == ""
+}
