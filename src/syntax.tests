@@ -73,3 +73,31 @@ test "mistakes are reported where they are" {
 test "a choice in the last option of a fallback leaves no punctuation either" {
   expect show(`author | if type is book { translator ", trans." }`) == ""
 }
+
+// Ways to wrap a template, each of which prints it for the book.
+table Wrapper | open: Str                   | close: Str {
+  italic      | "italic("                   | ")"
+  brackets    | `"(" (`                     | `) ")"`
+  joined      | `join(", ", `               | ")"
+  if_alone    | "if type is book \{"        | "}"
+  if_branch   | "if title \{"               | `} else { "none" }`
+  else_branch | `if page { "none" } else {` | "}"
+  else_field  | "if page \{ page } else \{" | "}"
+  fallback    | "(page | "                  | ")"
+}
+
+type Wrappers = List<Wrapper> where it.size <= 5
+
+fn wrapped(core: Str, wrappers: [Wrapper]) -> Text {
+  var source: Text = core
+  for wrapper in wrappers { source = "{wrapper.open}{source}{wrapper.close}" }
+  source
+}
+
+test "a last option prints just when it can do without its fields, however deep they are" (
+  wrappers: Wrappers,
+) {
+  expect show("author | " + wrapped(`translator ", trans."`, wrappers)) == ""
+  expect show("author | " + wrapped(`"n.d." ["-" letter]`, wrappers)).contains("n.d.")
+  expect show("author | " + wrapped(`year ", or so"`, wrappers)).contains("2001, or so")
+}
