@@ -108,10 +108,7 @@ pub fn Parser.template(edit self) -> Template {
     fail @error_at(start, "this has no field, so it would never be chosen")
   }
 
-  // The last option vanishes like the others, so that `author | editor ", ed."` can't leave ",
-  // ed.".
-  otherwise = @template()
-  :fallback(preferred, if leans_on_field(otherwise) { :group(otherwise) } else { otherwise })
+  :fallback(preferred, @template())
 }
 
 fn Parser.sequence(edit self) -> Template {
@@ -283,18 +280,5 @@ fn has_field(tested: Template) -> Bool {
     :sequence(parts) | :join(_, parts) => parts.any(part => has_field(part))
     :group(inner) | :styled(_, inner) | :extra(inner) => has_field(inner)
     :fallback(a, b) | :choice(_, a, b) => has_field(a) or has_field(b)
-  }
-}
-
-// Whether a template has a field that it makes no provision for being empty. `"n.d." ["-" letter]`
-// doesn't, since its only field is in a group of its own.
-fn leans_on_field(tested: Template) -> Bool {
-  match tested {
-    :literal(_) | :group(_) | :extra(_) => false
-    :field(_) => true
-    :sequence(parts) | :join(_, parts) => parts.any(part => leans_on_field(part))
-    :styled(_, inner) => leans_on_field(inner)
-    :fallback(_, otherwise) => otherwise is :group(_) or leans_on_field(otherwise)
-    :choice(_, yes, no) => leans_on_field(yes) and leans_on_field(no)
   }
 }

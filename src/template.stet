@@ -69,7 +69,11 @@ pub fn render(template: Template, context: Context) -> List<Piece> {
     }
     :fallback(preferred, otherwise) => {
       pieces = render(preferred, context)
-      if shows_field(pieces) { pieces } else { render(otherwise, context) }
+      if shows_field(pieces) { return pieces }
+
+      // The last option vanishes like the others, or `author | editor ", ed."` could leave ", ed.".
+      last = render(otherwise, context)
+      if shows_field(last) or not leans_on_field(otherwise, context) { last } else { [] }
     }
     :choice(condition, yes, no) => if holds(condition, context) {
       render(yes, context)
@@ -108,6 +112,24 @@ spec fn is_all_style(pieces: [Piece]) -> Bool {
 
 pub fn shows_field(pieces: [Piece]) -> Bool {
   pieces.any(piece => piece.origin is :field | :manuscript and prose.is_visible(piece.text))
+}
+
+// Whether, for this work, a template has a field that it makes no provision for being empty.
+// `"n.d." ["-" letter]` doesn't, since its only field is in a group of its own.
+fn leans_on_field(template: Template, context: Context) -> Bool {
+  match template {
+    :literal(_) | :group(_) => false
+    :field(_) => true
+    :sequence(parts) | :join(_, parts) => parts.any(part => leans_on_field(part, context))
+    :styled(_, inner) => leans_on_field(inner, context)
+    :extra(inner) => context.detail.has_extras and leans_on_field(inner, context)
+    :fallback(_, otherwise) => otherwise is :group(_) or leans_on_field(otherwise, context)
+    :choice(condition, yes, no) => if holds(condition, context) {
+      leans_on_field(yes, context)
+    } else {
+      leans_on_field(no, context)
+    }
+  }
 }
 
 // The separator goes only between parts that print something.

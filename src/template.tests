@@ -53,3 +53,9 @@ test "effects change what's printed, and add nothing to what isn't" {
   expect show(:styled(:quoted("«", "»"), value("title"))) == "«tides»"
   expect show(:styled(:quoted("«", "»"), value("issue"))) == ""
 }
+
+test "an extra in the last option of a fallback leaves no punctuation for an empty field" {
+  template: Template =
+    :fallback(value("page"), :extra(:sequence([value("issue"), :literal(", ed.")])))
+  expect render(template, Context { work: book, detail: Detail { has_extras: true } }) == []
+}
