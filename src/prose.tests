@@ -86,3 +86,16 @@ test "tidying doesn't change how a text looks" (scraps: List<(Scrap, Origin)>, m
   pieces = [field("1")] + middle + [field("2")]
   expect look(tidy(pieces, moves)) == look(pieces)
 }
+
+test "texts look alike whichever quotes, dashes or Turkish case they were typed with" {
+  (a, b) = each(
+    ("1914–18", "1914‒18"),
+    ("1914–18", "1914--18"),
+    ("„Tides“", "“Tides”"),
+    ("``Tides''", "«Tides»"),
+    ("O'Neill", "O´Neill"),
+    ("Yılmaz", "YILMAZ"),
+    ("İpek", "ipek"),
+  )
+  expect look([field(a)]) == look([field(b)])
+}
