@@ -99,3 +99,27 @@ test "texts look alike whichever quotes, dashes or Turkish case they were typed 
   )
   expect look([field(a)]) == look([field(b)])
 }
+
+fn chars_with(property: Str) -> List<Char> {
+  ranges = unicode.property_ranges(property) else panic("Unicode has this property")
+  var found = List<Char>()
+  for pair in ranges.chunks(2) {
+    for code in pair[0]..=pair[1] {
+      found.push(Char.of(u32(code)) else panic("it's a character"))
+    }
+  }
+
+  found
+}
+
+test "all that Unicode calls quotes look alike, and so do its dashes, and a letter and its capital" {
+  for (property, usual) in [("Quotation_Mark", "'"), ("Dash", "-")] {
+    unlike =
+      chars_with(property).filter(char => look([field("a{char}b")]) != look([field("a{usual}b")]))
+    expect unlike == []
+  }
+
+  expect chars_with("Lowercase_Letter")
+      .filter(char => look([field("{char}")]) != look([field(unicode.upper("{char}"))]))
+    == []
+}
