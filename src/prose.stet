@@ -86,7 +86,7 @@ pub fn plain(pieces: [Piece]) -> Text { pieces.map(piece => piece.text).join("")
 // may yet drop some.
 pub fn look(pieces: [Piece]) -> Text {
   var visible = "", gap: Char? = none
-  for char in unicode.nfkc(plain(pieces)).chars {
+  for char in unicode.nfkc(plain(pieces).replace("´", "'")).chars {
     if char.is_space() {
       gap = ' '
     } else if char is '.' | ',' {
@@ -94,20 +94,39 @@ pub fn look(pieces: [Piece]) -> Text {
     } else if can_be_seen(char) {
       is_in_number = char.is_digit() and visible.bytes.last() is some('0'..='9')
       if gap.take() is some(mark) and is_in_number { visible.push_char(mark) }
-      visible.push_char(plainest_shape(char))
+
+      // Two hyphens stand for a dash, and two apostrophes for a quote.
+      shape = plainest_shape(char)
+      is_doubled =
+        (shape == '-' and visible.ends_with("-")) or (shape == '\'' and visible.ends_with("'"))
+      if not is_doubled { visible.push_char(shape) }
     }
   }
 
   unicode.name_key(visible)
 }
 
+// Turkish has two letters i, whose capitals can't be told from other languages'.
 fn plainest_shape(char: Char) -> Char {
-  match char {
-    '‘' | '’' | 'ʼ' => '\''
-    '“' | '”' => '"'
-    '‐' | '–' | '—' | '−' => '-'
-    else => char
+  if is_quote(char) {
+    '\''
+  } else if is_dash(char) {
+    '-'
+  } else if char is 'ı' | 'İ' {
+    'i'
+  } else {
+    char
   }
+}
+
+// This includes apostrophes, and the accents, primes and half rings that are typed for them.
+fn is_quote(char: Char) -> Bool {
+  char is '\'' | '"' | '`' | '´' | '′' | 'ʹ'..='ʿ' | '‘'..='\u{201f}' | '«' | '»' | '‹' | '›' | '⹂'
+    | '「'..='』' | '\u{301d}'..='\u{301f}'
+}
+
+fn is_dash(char: Char) -> Bool {
+  char is '−' | '⁓' or unicode.category(char) == :dash_punctuation
 }
 
 fn is_between_digits(chars: [Char], at: Size) -> Bool {
@@ -122,8 +141,8 @@ pub fn with_range_dashes(pages: Str) -> Text {
   for at, char in chars {
     if at > 0 and begins_hyphen_pair(chars, at - 1) { continue }
 
-    is_dash = begins_hyphen_pair(chars, at) or (char == '-' and is_between_digits(chars, at))
-    dashed.push_char(if is_dash { '–' } else { char })
+    is_range = begins_hyphen_pair(chars, at) or (char == '-' and is_between_digits(chars, at))
+    dashed.push_char(if is_range { '–' } else { char })
   }
 
   dashed
