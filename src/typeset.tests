@@ -193,3 +193,18 @@ test "a known key is either cited, refused or warned of, wherever it's written" 
 test "an escaped key, an address and a longer key get no warning" {
   expect messages(with_memory, each(`[@a, \@b]`, "[@a, to ann@b.org]", "@bb and @b2")) == []
 }
+
+// Cites two works by their authors, which are given as JSON.
+fn cite_authors(a: Str, b: Str) -> Finished {
+  works = references.read(
+    "[\{\"id\": \"a\", \"title\": \"A\", \"author\": [{a}]}, \{\"id\": \"b\", \"title\": \"B\", \"author\": [{b}]}]"
+  )
+  run(styles.parse("first = author\nbibliography = title"), works, "[@a] [@b]")
+}
+
+test "an entity or a tag in a name doesn't hide a look-alike" {
+  written = each("Ernst &amp; Young", "<span class=\\\"nocase\\\">Ernst</span> & Young")
+  finished = cite_authors("\{\"literal\": \"{written}\"}", `{"literal": "Ernst & Young"}`)
+  expect notes_of(finished) == ["Ernst & Young.", "Ernst & Young."]
+  expect finished.warnings.size == 1
+}
