@@ -60,3 +60,35 @@ test "a damaged reference is refused" {
     )
   ) fails json.Error { .. }
 }
+
+// One piece of a text, as a reference manager may write it and as a reader should see it.
+table Spelling | json: Str              | seen: Str {
+  letter       | "a"                    | "a"
+  ampersand    | "& "                   | "& "
+  named        | "&amp; "               | "& "
+  twice        | "&amp;amp; "           | "& "
+  decimal      | "&#233;"               | "é"
+  hexadecimal  | "&#xE9;"               | "é"
+  query        | "&copy=2"              | "&copy=2"
+  unknown      | "&nosuch;"             | "&nosuch;"
+  tag          | "<i>b</i>"             | "b"
+  escaped_tag  | "&lt;b&gt;c&lt;/b&gt;" | "c"
+}
+
+test "every field and every part of a name reads as it's meant to be seen" (
+  spellings: List<Spelling>,
+) {
+  written = "\"x{spellings.map(spelling => spelling.json).join("")}x\""
+  seen = "x{spellings.map(spelling => spelling.seen).join("")}x"
+  parts = ["family", "given", "dropping-particle", "suffix"].map(part => "\"{part}\": {written}")
+  found =
+    read_one("\"title\": {written}, \"author\": [\{{parts.join(",")}}, \{\"literal\": {written}}]")
+  expect prose.plain(prose.from_field(found.values["title"].text)) == seen
+  expect found.names["author"]
+    == [Name { family: seen, given: seen, particle: seen, suffix: seen }, Name { family: seen }]
+}
+
+test "an id is kept as it's written, and an entity with nothing to see is empty" {
+  expect read(`[{"id": "a&amp;b"}]`).keys() == ["a&amp;b"]
+  expect read_one(`"publisher": "&nbsp;"`).values.is_empty()
+}
