@@ -65,4 +65,5 @@
 - Months and seasons are printed in English, and a year before 1 as "380 BCE". A date that's given as
   free text is printed as the year.
 - In a field, `<i>`, `<b>`, `<sub>` and `<sup>` are obeyed, and the tags for small capitals and protected
-  case are dropped. Italics inside italics are upright.
+  case are dropped. Italics inside italics are upright. In a name, all of those tags are dropped.
+  Entities such as `&amp;` are decoded, except in an id.

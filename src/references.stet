@@ -1,4 +1,5 @@
 // Reads a list of references in CSL-JSON.
+import html
 import json
 import ./prose
 import ./work { DateField, Name, Value, Work }
@@ -30,7 +31,7 @@ pub fn read(source: [u8]) -> Map<Text, Work> {
 }
 
 fn read_work(entry: json.Node) -> Work {
-  id = read_text(entry.at("id"))
+  id = as_line(read_raw(entry.at("id")))
   if id.is_empty() { fail entry.error("needs an id") }
 
   var found = Work { id, kind: read_text(entry.at("type")) }
@@ -58,33 +59,63 @@ fn read_work(entry: json.Node) -> Work {
   found
 }
 
-// Reads a text or a whole number as one line. One that's missing or has nothing to see is empty.
-fn read_text(node: json.Node) -> Text {
-  if node.as_int() is some(number) { return "{number}" }
+// Reads a text or a whole number. One that's missing is empty.
+fn read_raw(node: json.Node) -> Text {
+  if node.as_int() is some(number) { "{number}" } else { node.opt_text() else "" }
+}
 
-  text = node.opt_text() else return ""
+// A text that has nothing to see becomes empty.
+fn as_line(text: Str) -> Text {
   line = text.words().list().join(" ")
   if prose.from_field(line).is_empty() { "" } else { line }
 }
 
+// Markdown would decode any entity that was left, and some publishers encode theirs twice.
+fn read_text(node: json.Node) -> Text {
+  var text = read_raw(node)
+  while text.has('&') {
+    decoded = decode_entities(text)
+    if decoded == text { break }
+    text = decoded
+  }
+
+  as_line(text)
+}
+
+// An entity needs its semicolon here, unlike in HTML, so that a link's "&copy=2" is left alone.
+fn decode_entities(text: Str) -> Text {
+  parts = text.split('&').list()
+  parts[0]
+    + parts[1..]
+      .map(part => {
+        (name, some(rest)) = part.cut(';') else return "&{part}"
+        is_entity = name.starts_with("#") or html.entity(name) is not none
+        if is_entity { html.unescape("&{name};") + rest } else { "&{part}" }
+      })
+      .join("")
+}
+
+// A name is printed in parts and initials, which have no place for its tags.
+fn read_name_part(node: json.Node) -> Text { prose.plain(prose.from_field(read_text(node))).trim() }
+
 fn read_name(node: json.Node) -> Name {
-  literal = read_text(node.at("literal"))
+  literal = read_name_part(node.at("literal"))
   if not literal.is_empty() { return Name { family: literal } }
 
-  family = read_text(node.at("family"))
-  given = read_text(node.at("given"))
+  family = read_name_part(node.at("family"))
+  given = read_name_part(node.at("given"))
   if family.is_empty() {
     if given.is_empty() { fail node.error("needs a family, given or literal name") }
     return Name { family: given }
   }
 
-  particle = read_text(node.at("non-dropping-particle"))
+  particle = read_name_part(node.at("non-dropping-particle"))
   is_attached = particle.is_empty() or ["'", "’", "-"].any(mark => particle.ends_with(mark))
   Name {
     family: if is_attached { "{particle}{family}" } else { "{particle} {family}" },
     given,
-    particle: read_text(node.at("dropping-particle")),
-    suffix: read_text(node.at("suffix")),
+    particle: read_name_part(node.at("dropping-particle")),
+    suffix: read_name_part(node.at("suffix")),
   }
 }
 
