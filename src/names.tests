@@ -45,3 +45,12 @@ test "particles and suffixes go with the given name" {
   expect show(names, Format { form: :initials }) == "N. van Berg Jr."
   expect show(names, Format { inverted: :all_names }) == "Berg, Nils van, Jr."
 }
+
+test "a typographic hyphen joins two given names" {
+  expect Format {}.initials("Jean\u{2010}Paul") == "J.-P."
+}
+
+test "a particle with an apostrophe is joined to the family name" {
+  expect show([Name { family: "Alembert", given: "Jean", particle: "d'" }], Format {})
+    == "Jean d'Alembert"
+}
