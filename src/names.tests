@@ -54,3 +54,13 @@ test "a particle with an apostrophe is joined to the family name" {
   expect show([Name { family: "Alembert", given: "Jean", particle: "d'" }], Format {})
     == "Jean d'Alembert"
 }
+
+test "each part of a given name has an initial, and any particle is joined as it's written" {
+  hyphen = each("-", "\u{2010}", "\u{2011}", "–")
+  given = each("Jean{hyphen}Paul", "J.{hyphen}P.")
+  (particle, joined) = each(("de", "de Roe"), ("d'", "d'Roe"), ("d’", "d’Roe"), ("al-", "al-Roe"))
+  names = [Name { family: "Roe", given, particle }]
+  expect show(names, Format {}) == "{given} {joined}"
+  expect show(names, Format { form: :initials }) == "J.-P. {joined}"
+  expect show(names, Format { form: :initials, inverted: :all_names }) == "Roe, J.-P. {particle}"
+}
