@@ -69,11 +69,12 @@ fn Format.spell(self, name: Name, form: Form, is_inverted: Bool) -> Text {
     :full => name.given
   }
 
-  before_family = join_present(given, " ", name.particle)
   if is_inverted {
+    before_family = join_present(given, " ", name.particle)
     join_present(join_present(name.family, @comma, before_family), @comma, name.suffix)
   } else {
-    join_present(join_present(before_family, " ", name.family), " ", name.suffix)
+    family = work.with_particle(name.particle, name.family)
+    join_present(join_present(given, " ", family), " ", name.suffix)
   }
 }
 
@@ -85,7 +86,8 @@ fn join_present(a: Str, separator: Str, b: Str) -> Text {
 fn Format.initials(self, given: Str) -> Text {
   mark = @initial.trim_end()
   var text = ""
-  for word in unicode.words(given.replace(".-", "-").replace(".", " ")) {
+  hyphenated = unicode.split_where(given, c => prose.is_dash(c)).join("-")
+  for word in unicode.words(hyphenated.replace(".-", "-").replace(".", " ")) {
     letters = word.split('-').filter_map(part => first_letter(part))
     if not letters.is_empty() { text.add(letters.join("{mark}-") + @initial) }
   }

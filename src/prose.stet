@@ -125,7 +125,7 @@ fn is_quote(char: Char) -> Bool {
     | '「'..='』' | '\u{301d}'..='\u{301f}'
 }
 
-fn is_dash(char: Char) -> Bool {
+pub fn is_dash(char: Char) -> Bool {
   char is '−' | '⁓' or unicode.category(char) == :dash_punctuation
 }
 

@@ -109,10 +109,8 @@ fn read_name(node: json.Node) -> Name {
     return Name { family: given }
   }
 
-  particle = read_name_part(node.at("non-dropping-particle"))
-  is_attached = particle.is_empty() or ["'", "’", "-"].any(mark => particle.ends_with(mark))
   Name {
-    family: if is_attached { "{particle}{family}" } else { "{particle} {family}" },
+    family: work.with_particle(read_name_part(node.at("non-dropping-particle")), family),
     given,
     particle: read_name_part(node.at("dropping-particle")),
     suffix: read_name_part(node.at("suffix")),

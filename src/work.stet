@@ -4,6 +4,12 @@
 // "van" of Ludwig van Beethoven.
 pub data Name { family: Text, given: Text = "", particle: Text = "", suffix: Text = "" }
 
+// Gives "van Gogh", but "d'Alembert".
+pub fn with_particle(particle: Str, family: Str) -> Text {
+  is_attached = particle.is_empty() or ["'", "’", "-"].any(mark => particle.ends_with(mark))
+  if is_attached { "{particle}{family}" } else { "{particle} {family}" }
+}
+
 // `sort_text` stands in for a text that wouldn't sort in the right place, such as a month's name.
 pub data Value { text: Text, sort_text: Text? = none }
 
