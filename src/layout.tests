@@ -52,3 +52,24 @@ test "the bibliography comes last, under its heading" {
 test "a note loses only the marks of the quotes that it's in" {
   expect show("> A.^[So:\n> > b]").ends_with("[^1]: So:\n    > b\n")
 }
+
+// Lays out a manuscript in which every citation and the one entry print as this field.
+fn show_field(text: Str, source: Str, settings: Str = "") -> Text {
+  layout = style.parse("first = title\nbibliography = title\n{settings}").layout
+  document = manuscript.parse(source, layout.placement)
+  pieces = prose.from_field(text)
+  assemble(layout, document, document.citations.map(_ => copy pieces), [pieces])
+}
+
+test "a bar in a citation doesn't end its table's cell" {
+  expect show_field("Home | WHO", "| [@a] |", "citations = in-text")
+    .starts_with(`| (Home \| WHO) |`)
+}
+
+test "a citation after a bracket doesn't become a link" {
+  expect show_field("Berg", "So [sic][@a]", "citations = in-text").starts_with("So [sic] (Berg)")
+}
+
+test "a note that's a number doesn't become a list" {
+  expect show_field("1984", "[@a]").contains(`[^1]: 1984\.`)
+}
