@@ -73,3 +73,36 @@ test "a citation after a bracket doesn't become a link" {
 test "a note that's a number doesn't become a list" {
   expect show_field("1984", "[@a]").contains(`[^1]: 1984\.`)
 }
+
+table Scrap | text: Str {
+  word      | "a"
+  number    | "1"
+  period    | "."
+  closer    | ")"
+  opener    | "("
+  bracket   | "]"
+  bar       | "|"
+  quote     | ">"
+  hash      | "#"
+  hyphen    | "-"
+  plus      | "+"
+  star      | "*"
+  space     | " "
+}
+
+test "no field can make a link, a cell, a list, a quote or a heading" (
+  opening: Scrap,
+  scraps: List<Scrap>,
+) {
+  text = (opening.text + scraps.map(scrap => scrap.text).join("")).trim()
+  if text.is_empty() { return }
+
+  source = "| [sic][@a] | b^[c][@a] |"
+  output = show_field(text, source, each("citations = in-text", "", `after = ""`))
+  unescaped = output.replace(`\|`, "x").replace(`\]`, "x")
+  expect unescaped.lines()[0].count("|") == 3 and not unescaped.contains("](")
+  for line in output.lines()[1..].filter(line => line != "# Bibliography") {
+    block = if line.starts_with("[^") { line.cut(' ').1 else "" } else { line }
+    expect block.is_empty() or (margin.whole(block + " ").is_empty() and not block.starts_with("#"))
+  }
+}
