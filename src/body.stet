@@ -63,6 +63,22 @@ pub fn Body.add_text_before_citation(edit self, text: Str) {
   @add_text(text)
 }
 
+// Adds a citation that's printed in the text.
+pub fn Body.add_citation_text(edit self, text: Str) {
+  claim read_the_same(@so_far(), (old self).so_far() + text.bytes)
+
+  if would_link(@written, text) or would_link(@markers, text) {
+    @add_text(" " + text)
+  } else {
+    @add_text(text)
+  }
+}
+
+// Whether Markdown would read the two as a link if they met, as in "[sic](Berg)".
+pub fn would_link(before: Str, after: Str) -> Bool {
+  before.ends_with("]") and after.starts_with("(")
+}
+
 proof fn spaces_do_not_count(text: [u8], spaces: [u8]) {
   require every byte in spaces { byte.is_space() }
   claim read_the_same(text, text + spaces)

@@ -63,10 +63,11 @@ fn Layout.running_text(self, document: Manuscript, citations: [List<Piece>]) -> 
       :note(number, _, _) => running.add_note_marker(number)
       :citation(at, _) if document.citations[at].note is some(number) =>
         running.add_citation_marker(number)
+      :citation(_, _) => running.add_citation_text(text)
       :text(_)
         if @placement == :notes and document.parts.get(position + 1) is some(:citation(_, _)) =>
           running.add_text_before_citation(text)
-      else => running.add_text(text)
+      :text(_) => running.add_text(text)
     }
 
     prove body.read_the_same(running.so_far(), before + text.bytes)
@@ -94,7 +95,7 @@ fn Layout.note_for(self, part: Part, document: Manuscript, citations: [List<Piec
     :text(_) => return none
     :note(number, parts, quote_depth) => (number, @authors_note(parts, quote_depth, citations))
     :citation(at, _) =>
-      (try document.citations[at].note, @finish(as_sentence(@wrap(citations[at]))))
+      (try document.citations[at].note, @paragraph(as_sentence(@wrap(citations[at]))))
   }
 
   "{body.marker(number)}: {text}"
@@ -109,7 +110,7 @@ pub fn Layout.list(self, bibliography: [List<Piece>]) -> Text {
   text
 }
 
-fn Layout.paragraph(self, entry: [Piece]) -> Text { prose.as_paragraph(@finish(entry).trim()) }
+fn Layout.paragraph(self, pieces: [Piece]) -> Text { prose.as_paragraph(@finish(pieces).trim()) }
 
 fn Layout.authors_note(self, parts: [Part], quote_depth: Size, citations: [List<Piece>]) -> Text {
   var pieces = List<Piece>()
@@ -123,7 +124,13 @@ fn Layout.authors_note(self, parts: [Part], quote_depth: Size, citations: [List<
       }
       // In a style with notes, the author's own sentence takes the place of the wrapping.
       :citation(index, _) => match @placement {
-        :in_text => pieces.append(@wrap(citations[index]))
+        :in_text => {
+          if pieces.last() is some(last) and body.would_link(last.text, @before) {
+            pieces.push(Piece { text: " ", origin: :style })
+          }
+
+          pieces.append(@wrap(citations[index]))
+        }
         :notes => pieces.append(
           if begins_note(parts[..at]) { as_sentence(citations[index]) } else { citations[index] }
         )

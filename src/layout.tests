@@ -39,7 +39,7 @@ test "a citation in the text is wrapped where it stands" {
     == "A (ibid.).[^1]\n\n[^1]: So (ibid.).\n"
 
   space = each("", " ")
-  expect show("^[So.]{space}[@a]", "citations = in-text") == "[^1]{space}(ibid.)\n\n[^1]: So.\n"
+  expect show("^[So.]{space}[@a]", "citations = in-text") == "[^1] (ibid.)\n\n[^1]: So.\n"
 }
 
 test "the bibliography comes last, under its heading" {
@@ -68,6 +68,7 @@ test "a bar in a citation doesn't end its table's cell" {
 
 test "a citation after a bracket doesn't become a link" {
   expect show_field("Berg", "So [sic][@a]", "citations = in-text").starts_with("So [sic] (Berg)")
+  expect show_field("Berg", "^[So [sic][@a]]", "citations = in-text").contains("So [sic] (Berg)")
 }
 
 test "a note that's a number doesn't become a list" {

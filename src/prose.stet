@@ -231,7 +231,10 @@ fn Piece.markdown(self) -> Text {
 fn escape(text: Str) -> Text {
   var escaped = ""
   for char in text.chars {
-    if char is '\\' | '`' | '*' | '_' | '[' | ']' | '<' | '^' | '~' | '$' { escaped.push('\\') }
+    if char is '\\' | '`' | '*' | '_' | '[' | ']' | '<' | '^' | '~' | '$' | '|' {
+      escaped.push('\\')
+    }
+
     escaped.push_char(char)
   }
 
@@ -244,5 +247,6 @@ const digits = ascii_set("0123456789")
 pub fn as_paragraph(line: Str) -> Text {
   at = line.skip(0, digits)
   marks = if at > 0 { [". ", ") ", ".\t", ")\t"] } else { ["#", ">", "- ", "+ "] }
-  if marks.any(mark => line[at..].starts_with(mark)) { "{line[..at]}\\{line[at..]}" } else { line }
+  rest = "{line[at..]} "
+  if marks.any(mark => rest.starts_with(mark)) { "{line[..at]}\\{line[at..]}" } else { line }
 }

@@ -59,8 +59,8 @@ test "a locator that the style doesn't print gets a warning" {
 
 test "an entry's number is its place in the sorted bibliography" {
   templates = "first = entry-number\n"
-  expect notes_of(finish(templates, "[@b] [@a; @b]")) == ["1.", "2; 1."]
-  expect notes_of(finish(templates + "sort = title", "[@b] [@a; @b]")) == ["2.", "1; 2."]
+  expect notes_of(finish(templates, "[@b] [@a; @b]")) == [`1\.`, "2; 1."]
+  expect notes_of(finish(templates + "sort = title", "[@b] [@a; @b]")) == [`2\.`, "1; 2."]
 }
 
 fn messages(templates: Str, source: Str) -> List<Text> {
