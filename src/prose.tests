@@ -123,3 +123,9 @@ test "all that Unicode calls quotes look alike, and so do its dashes, and a lett
       .filter(char => look([field("{char}")]) != look([field(unicode.upper("{char}"))]))
     == []
 }
+
+test "emphasis is written with tags where Markdown would ignore its stars" {
+  expect markdown([italic("Kelp ("), field("Fucus"), italic(") beds")])
+    == "<em>Kelp (</em>Fucus<em>) beds</em>"
+  expect markdown(from_field("K<i><sub>m</sub></i>")) == "K<em><sub>m</sub></em>"
+}
