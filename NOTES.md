@@ -68,3 +68,4 @@
 - In a field, `<i>`, `<b>`, `<sub>` and `<sup>` are obeyed, and the tags for small capitals and protected
   case are dropped. Italics inside italics are upright. In a name, all of those tags are dropped.
   Entities such as `&amp;` are decoded, except in an id.
+- Emphasis is written with stars, or with `<em>` and `<strong>` where Markdown would misread those.

@@ -207,22 +207,53 @@ pub fn capitalize(text: Str) -> Text {
 }
 
 pub fn markdown(pieces: [Piece]) -> Text {
-  var output = ""
-  for run in pieces.chunks_by(piece => (piece.is_italic, piece.is_bold)) {
-    text = run.map(piece => piece.markdown()).join("")
-    stars =
-      "*".repeat((if run[0].is_italic { 1 } else { 0 }) + (if run[0].is_bold { 2 } else { 0 }))
+  runs = pieces
+    .filter(piece => not piece.text.is_empty())
+    .chunks_by(piece => (piece.is_italic, piece.is_bold))
+    .map(run => (run[0].is_italic, run[0].is_bold, run.map(piece => piece.markdown()).join("")))
 
+  var output = ""
+  for at, (is_italic, is_bold, text) in runs {
     // Markdown ignores a star that has a space on its inner side.
     (spaces, rest) = unicode.split_prefix_where(text, c => c.is_space())
     words = unicode.trim(rest)
-    output.add(
-      if words.is_empty() { text } else { "{spaces}{stars}{words}{stars}{rest[words.size..]}" }
-    )
+    output.add(spaces)
+    if words.is_empty() { continue }
+
+    after = if rest.size > words.size or at + 1 == runs.size {
+      ' '
+    } else {
+      first_char(runs[at + 1].2)
+    }
+
+    can_use_stars =
+      can_have_star(last_char(output), first_char(words)) and can_have_star(after, last_char(words))
+    var marked: Text = words
+    if is_italic {
+      marked = if can_use_stars { "*{marked}*" } else { "<em>{marked}</em>" }
+    }
+
+    if is_bold {
+      marked = if can_use_stars { "**{marked}**" } else { "<strong>{marked}</strong>" }
+    }
+
+    output.add(marked + rest[words.size..])
   }
 
   output
 }
+
+// It also ignores one that has punctuation on its inner side and a letter on its outer.
+fn can_have_star(outer: Char, inner: Char) -> Bool {
+  outer != '*'
+    and (outer.is_space()
+      or unicode.is_punctuation_or_symbol(outer)
+      or not unicode.is_punctuation_or_symbol(inner))
+}
+
+// Markdown counts the ends of a text as spaces.
+fn first_char(text: Str) -> Char { text.chars.first() else ' ' }
+fn last_char(text: Str) -> Char { text.last_bytes(4).char_list().last() else ' ' }
 
 fn Piece.markdown(self) -> Text {
   if @origin == :manuscript { @text } else { "{@level.open}{escape(@text)}{@level.close}" }
