@@ -74,3 +74,17 @@ test "ties keep their order" {
 test "tags don't count" {
   expect sort("title", [titled("<i>Ab</i>c"), titled("Ab z"), titled("B")]) == "102"
 }
+
+test "a number goes by its value inside a word, or with commas" {
+  expect sort("title", [titled("H10N8"), titled("H5N1")]) == "10"
+  expect sort("title", [titled("10,000 Years"), titled("20 Years")]) == "10"
+}
+
+test "a half ring doesn't put a name after Z" {
+  expect sort("author", [by(["Zorn"]), by(["ʿAli"])]) == "10"
+}
+
+test "a date in words goes by its year, and seasons by their order" {
+  expect sort("year", [dated("2001"), `"issued": {"raw": "May 1999"}`]) == "10"
+  expect sort("month", [dated("2001, 14"), dated("2001, 21")]) == "10"
+}
