@@ -88,3 +88,39 @@ test "a date in words goes by its year, and seasons by their order" {
   expect sort("year", [dated("2001"), `"issued": {"raw": "May 1999"}`]) == "10"
   expect sort("month", [dated("2001, 14"), dated("2001, 21")]) == "10"
 }
+
+fn expected_order(a: Int, b: Int) -> Text {
+  if b < a { "10" } else { "01" }
+}
+
+test "numbers go by their values, however and wherever they're written" (a: u32, b: u32) {
+  place = each("N", "Book N", "HNx1", "COVID-N", "(N)")
+  (first, second) = each(
+    ("{a}", "{b}"),
+    (Int(a).with_commas(), "{b}"),
+    (Int(a).with_commas(), Int(b).with_commas()),
+  )
+  expect sort("title", [titled(place.replace("N", first)), titled(place.replace("N", second))])
+    == expected_order(a, b)
+}
+
+type Year = Int where 1000 <= it <= 2100
+type Season = Int where 0 <= it < 4
+
+test "years go by their values, whatever words are around them" (a: Year, b: Year) {
+  if a == b { return }
+
+  written = each("{a}", "c. {a}", "17 May {a}", "[{a}?]", "{a}/12")
+  expect sort("year", ["\"issued\": \"{written}\"", dated("{b}")]) == expected_order(a, b)
+}
+
+test "seasons go in order, whichever way they're numbered" (a: Season, b: Season) {
+  members = [dated("2001, {a + each(13, 21)}"), dated("2001, {b + each(13, 21)}")]
+  expect sort("month", members) == expected_order(a, b)
+}
+
+test "no kind of apostrophe counts" {
+  mark = each("'ʼ’‘ʻʿʾ`´".char_list())
+  expect sort("title", [titled("Oz"), titled("O{mark}b"), titled("Oa"), titled("{mark}A")])
+    == "3210"
+}
