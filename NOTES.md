@@ -64,7 +64,7 @@
   value, names by family name and then given name, and empty keys go last. "The" counts as a word, and
   "van Gogh" is under V. The style's own words count only in a key that prints no field.
 - Months and seasons are printed in English, and a year before 1 as "380 BCE". A date that's given as
-  free text is printed as the year.
+  free text is printed as the year, and sorted by its first four-digit number, if it has one.
 - In a field, `<i>`, `<b>`, `<sub>` and `<sup>` are obeyed, and the tags for small capitals and protected
   case are dropped. Italics inside italics are upright. In a name, all of those tags are dropped.
   Entities such as `&amp;` are decoded, except in an id.

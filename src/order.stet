@@ -2,6 +2,7 @@
 import text_search
 import unicode
 import ./entry { Entry }
+import ./prose
 import ./template { Context, Template }
 import ./work { Work }
 
@@ -137,8 +138,14 @@ fn sort_value(key: Template, context: Context) -> List<Text> {
 // sorts before a space, so that "Berg, Ulla" comes before "Berg Olsen, Ann".
 fn collation_key(text: Str) -> Text {
   var spaced = ""
-  for char in text_search.fold(text).chars {
-    if char is '\'' | '’' or unicode.is_default_ignorable(char) { continue }
+  folded = text_search.fold(text)
+  for (at, char) in unicode.char_indices(folded) {
+    if prose.is_quote(char)
+        or unicode.is_default_ignorable(char)
+        or is_thousands_comma(folded, at) {
+      continue
+    }
+
     spaced.push_char(
       if char != ',' and unicode.is_punctuation_or_symbol(char) { ' ' } else { char }
     )
@@ -149,12 +156,20 @@ fn collation_key(text: Str) -> Text {
   clauses.filter(clause => not clause.is_empty()).join("\t")
 }
 
-// Puts a number's length before it, so that 9 sorts before 10.
-fn number_key(word: Str) -> Text {
-  end = word.skip(0, digits)
-  if end == 0 { return word }
+fn is_thousands_comma(text: Str, at: Size) -> Bool {
+  text[at] == ',' and at > 0 and text[at - 1].is_digit() and text.skip(at + 1, digits) == at + 4
+}
 
-  significant = word[word.skip(0, "0")..end]
-  length = "{significant.size}"
-  "{length.size}{length}{significant}{word[end..]}"
+// Puts each number's length before it, so that 9 sorts before 10.
+fn number_key(word: Str) -> Text {
+  var key = "", rest = word
+  while rest.find_in(digits) is some(start) {
+    end = rest.skip(start, digits)
+    significant = rest[rest.skip(start, "0")..end]
+    length = "{significant.size}"
+    key.add("{rest[..start]}{length.size}{length}{significant}")
+    rest = rest[end..]
+  }
+
+  key + rest
 }

@@ -120,7 +120,7 @@ fn plainest_shape(char: Char) -> Char {
 }
 
 // This includes apostrophes, and the accents, primes and half rings that are typed for them.
-fn is_quote(char: Char) -> Bool {
+pub fn is_quote(char: Char) -> Bool {
   char is '\'' | '"' | '`' | '´' | '′' | 'ʹ'..='ʿ' | '‘'..='\u{201f}' | '«' | '»' | '‹' | '›' | '⹂'
     | '「'..='』' | '\u{301d}'..='\u{301f}'
 }

@@ -1,6 +1,7 @@
 // Reads a list of references in CSL-JSON.
 import html
 import json
+import unicode
 import ./prose
 import ./work { DateField, Name, Value, Work }
 
@@ -142,7 +143,11 @@ fn read_date(node: json.Node) -> Date? {
 // A text that isn't a date, such as "forthcoming", is printed in place of the year.
 fn date_from_text(text: Str) -> Date? {
   if text.is_empty() { return none }
-  parse_iso_date(text) else Date { year: Value { text } }
+  if parse_iso_date(text) is some(date) { return date }
+
+  // One such as "c. 1850" is sorted by its year.
+  year = unicode.split_where(text, c => not c.is_digit()).first_where(number => number.size == 4)
+  Date { year: Value { text, sort_text: year.map(found => "{found} {text}") } }
 }
 
 // Reads a date such as 2001-05-17 or 2001-05.
@@ -188,7 +193,7 @@ fn month_value(month: Int) -> Value? {
   name = match month {
     1..=12 => month_names[month - 1]
     13..=16 => season_names[month - 13]
-    21..=24 => season_names[month - 21]
+    21..=24 => return month_value(month - 8)
     else => return none
   }
 
