@@ -92,3 +92,7 @@ test "an id is kept as it's written, and an entity with nothing to see is empty"
   expect read(`[{"id": "a&amp;b"}]`).keys() == ["a&amp;b"]
   expect read_one(`"publisher": "&nbsp;"`).values.is_empty()
 }
+
+test "a season may be given beside the date's parts" {
+  expect date_of(`{"date-parts": [[2001]], "season": 1}`) == "2001/Spring"
+}
