@@ -96,3 +96,13 @@ test "an id is kept as it's written, and an entity with nothing to see is empty"
 test "a season may be given beside the date's parts" {
   expect date_of(`{"date-parts": [[2001]], "season": 1}`) == "2001/Spring"
 }
+
+test "a season reads the same however it's written, and never replaces a month" {
+  at = each(0..4)
+  name = ["Spring", "Summer", "Autumn", "Winter"][at]
+  season = each("{at + 1}", "\"{at + 1}\"", "\"{name}\"", "\"{name.lower_ascii()}\"")
+  expect read_one("\"issued\": \{\"date-parts\": [[2001]], \"season\": {season}}").values
+    == read_one("\"issued\": \{\"date-parts\": [[2001, {at + each(13, 21)}]]}").values
+  expect date_of("\{\"date-parts\": [[2001, 5]], \"season\": {season}}") == "2001/May"
+  expect date_of(`{"date-parts": [[2001]], "season": "Michaelmas"}`) == "2001/Michaelmas"
+}
