@@ -131,6 +131,8 @@ fn read_date(node: json.Node) -> Date? {
   var date = Date { year: year_value(year, end_year else year) }
   if read_number(start.item(1)) is some(month) {
     date.month = month_value(month) else fail start.item(1).error("isn't a month")
+  } else {
+    date.month = season_value(read_text(node.at("season")))
   }
 
   if read_number(start.item(2)) is some(day) {
@@ -198,6 +200,17 @@ fn month_value(month: Int) -> Value? {
   }
 
   Value { text: name, sort_text: "{month}" }
+}
+
+// A season is a number from 1 to 4, or else a name, which may be the publisher's own.
+fn season_value(text: Str) -> Value? {
+  if text.is_empty() { return none }
+
+  for at, name in season_names {
+    if text == "{at + 1}" or text.equals_no_case_ascii(name) { return month_value(13 + at) }
+  }
+
+  Value { text }
 }
 
 fn day_value(day: Int) -> Value? {
