@@ -107,3 +107,7 @@ test "no field can make a link, a cell, a list, a quote or a heading" (
     expect block.is_empty() or (margin.whole(block + " ").is_empty() and not block.starts_with("#"))
   }
 }
+
+test "a space before the end of the author's note doesn't cost it its period" {
+  expect show_field("Berg", "^[See [@a] ]").contains("[^1]: See Berg.\n")
+}

@@ -208,3 +208,7 @@ test "an entity or a tag in a name doesn't hide a look-alike" {
   expect notes_of(finished) == ["Ernst & Young.", "Ernst & Young."]
   expect finished.warnings.size == 1
 }
+
+test "a prefix in italics gets the note's capital" {
+  expect notes_of(finish("first = title", "[*see* @a]")) == ["*See* Tides."]
+}
