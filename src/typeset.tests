@@ -212,3 +212,15 @@ test "an entity or a tag in a name doesn't hide a look-alike" {
 test "a prefix in italics gets the note's capital" {
   expect notes_of(finish("first = title", "[*see* @a]")) == ["*See* Tides."]
 }
+
+test "a note is a sentence, whatever marks and spaces are around it" {
+  (open, close) = each(("", ""), ("*", "*"), ("_", "_"), ("**", "**"), ("(", ")"), ("“", "”"))
+  space = each("", " ", "\n", " \n> ")
+  citation = "[{open}see{close} @a]"
+  source = each("> A {citation}", "> A^[{space}{citation}{space}]")
+  expect notes_of(finish("first = title", source)) == ["{open}See{close} Tides."]
+}
+
+test "capital reaches the first word inside quotes" {
+  expect notes_of(finish("first = capital(quoted(title))", "[@d]")) == ["“Tides.”"]
+}
