@@ -113,8 +113,18 @@ pub fn Layout.list(self, bibliography: [List<Piece>]) -> Text {
 fn Layout.paragraph(self, pieces: [Piece]) -> Text { prose.as_paragraph(@finish(pieces).trim()) }
 
 fn Layout.authors_note(self, parts: [Part], quote_depth: Size, citations: [List<Piece>]) -> Text {
+  // The note is trimmed first, since a citation that opens or ends it is printed as a sentence.
+  start = if parts.first() is some(first) and is_gap(first, quote_depth) { 1 } else { 0 }
+  end = if parts[start..].last() is some(last) and is_gap(last, quote_depth) {
+    parts.size - 1
+  } else {
+    parts.size
+  }
+
+  trimmed = parts[start..end]
+
   var pieces = List<Piece>()
-  for at, part in parts {
+  for at, part in trimmed {
     match part {
       // The first mark is offered to `tidy`, so that "see ibid." doesn't get a second period.
       :text(text) => {
@@ -131,23 +141,22 @@ fn Layout.authors_note(self, parts: [Part], quote_depth: Size, citations: [List<
 
           pieces.append(@wrap(citations[index]))
         }
-        :notes => pieces.append(
-          if begins_note(parts[..at]) { as_sentence(citations[index]) } else { citations[index] }
-        )
+        :notes =>
+          pieces.append(if at == 0 { as_sentence(citations[index]) } else { citations[index] })
       }
       :note(_, _, _) => panic("the manuscript's reader refuses a note inside a note")
     }
   }
 
-  if @placement == :notes and parts.last() is some(:citation(_, _)) {
+  if @placement == :notes and trimmed.last() is some(:citation(_, _)) {
     pieces.push(Piece { text: @after, origin: :style })
   }
 
   margin.unquote(@finish(pieces), quote_depth).trim().replace("\n", "\n    ")
 }
 
-fn begins_note(before: [Part]) -> Bool {
-  before.all(part => part is :text(text) and text.is_blank())
+fn is_gap(part: Part, quote_depth: Size) -> Bool {
+  part is :text(text) and margin.unquote(text, quote_depth).is_blank()
 }
 
 fn Layout.wrap(self, pieces: [Piece]) -> List<Piece> {
@@ -159,7 +168,7 @@ fn Layout.wrap(self, pieces: [Piece]) -> List<Piece> {
 
 // A field keeps its own case, since it may be a name such as bell hooks.
 fn as_sentence(take pieces: List<Piece>) -> List<Piece> {
-  if edit pieces.first_where(piece => not piece.text.is_empty()) is some(first)
+  if edit pieces.first_where(piece => prose.begins_sentence(piece.text)) is some(first)
       and first.origin != :field {
     first.text = prose.capitalize(first.text)
   }

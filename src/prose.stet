@@ -201,9 +201,17 @@ fn makes_redundant(before: Str, mark: Str) -> Bool {
   before.ends_with(mark) or (mark == "." and ["?", "!", "…"].any(end => before.ends_with(end)))
 }
 
+// Whether the text has more than the marks that may come before a sentence's first word.
+pub fn begins_sentence(text: Str) -> Bool { text.chars.any(char => not is_opener(char)) }
+
+fn is_opener(char: Char) -> Bool {
+  char.is_space() or char is '*' | '_' | '(' | '[' | '"' | '“' | '‘' | '„' | '«'
+}
+
 pub fn capitalize(text: Str) -> Text {
-  first = text.chars.first() else return ""
-  "{unicode.title_char(first)}{text[first.utf8_size()..]}"
+  (openers, rest) = unicode.split_prefix_where(text, char => is_opener(char))
+  first = rest.chars.first() else return text
+  "{openers}{unicode.title_char(first)}{rest[first.utf8_size()..]}"
 }
 
 pub fn markdown(pieces: [Piece]) -> Text {

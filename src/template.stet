@@ -225,7 +225,9 @@ fn apply(effect: Effect, take pieces: List<Piece>) -> List<Piece> {
     :italic => for edit piece in pieces { piece.is_italic = not piece.is_italic }
     :bold => for edit piece in pieces { piece.is_bold = true }
     :upper => for edit piece in pieces { piece.text = unicode.upper(piece.text) }
-    :capital => pieces[0].text = prose.capitalize(pieces[0].text)
+    :capital => if pieces.find_where(piece => prose.begins_sentence(piece.text)) is some(at) {
+      pieces[at].text = prose.capitalize(pieces[at].text)
+    }
     :quoted(open, close) => {
       pieces.insert(0, Piece { text: open, origin: :style })
       pieces.push(Piece { text: close, origin: :closing_quote })
