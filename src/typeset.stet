@@ -232,11 +232,15 @@ fn print_citations(style: Style, citations: [Citation], entries: [Entry]) -> Lis
 }
 
 // Whether a reader who looks above finds the work that the author cited, and either the same page
-// there or a locator here.
+// there or a locator here. That has to name a place, if the one above has a locator at all.
 spec fn leads_to_what_was_cited(same: Printed, citations: [Citation], at: Int) -> Bool {
-  history.above_names_only(citations, at, same.mention.key)
-    and (shows_locator(same)
-      or every above in citations[at - 1].mentions { above.locator == same.mention.locator })
+  if not history.above_names_only(citations, at, same.mention.key) { return false }
+
+  above = citations[at - 1].mentions
+  locator = same.mention.locator
+  (every each in above { each.locator == locator })
+    or (shows_locator(same)
+      and (locator.names_a_place() or every each in above { each.locator.text.is_empty() }))
 }
 
 spec fn shows_locator(printed: Printed) -> Bool {
