@@ -9,6 +9,20 @@
   to be one, so it vanishes, fallback and all.
 - Should a missing space tell two works apart? It's taken not to, so that "J.R. Berg" and "J. R. Berg"
   look alike. The price is that "A. Berg" and "Aberg" do too.
+- Should a Latin "Berg" look like one typed with a Cyrillic "В"? It doesn't, so two such works get no
+  letters and no warning. Matching them would take a table of confusable letters.
+- Should works get detail when only their first forms look alike? They get just a warning.
+- Should indented code and `$math$` be passed over? They aren't, so `x^[2]` in either becomes a note
+  with no warning, and an indented line of `~~~` is refused as an open fence. But an indented paragraph
+  may belong to a list, and dollars may be prices, so passing over them could hide real citations.
+- Is `[ask @berg][1]`, or `[@berg]: https://…`, a link? Both are read as citations, and so is a `[@key]`
+  inside an address. That's refused if the key is unknown, but spoils the link if it's known.
+- Is a bare number always a page? It's taken to be, so "12:30" and "1999 edition" get "p.". And any
+  locator with a number counts as a new place, so "Ibid., 2nd ed." may follow a citation of page 3.
+- Is the given name "JR" two initials? It's taken as one name in capitals, and printed as "J.".
+- Should a date's "circa", and the month and day at which a range ends, be printed? They're dropped.
+- May a marker take a quote's `>` away to reach its word? It doesn't, so a citation that begins a line
+  of a block quote leaves a space before its marker and period.
 
 ## Rules that must always hold
 1. Two different works never share a short citation without a warning.
@@ -21,15 +35,16 @@
 
 ## Other rules that a user would notice
 - Two texts look alike if they differ only in case, emphasis, invisible characters, the shape of
-  quotes and dashes, or spaces, periods and commas that aren't between digits. Accents count.
+  quotes and dashes, or spaces, periods and commas that aren't between digits. Accents count, but the
+  dot of a Turkish i doesn't.
 - A field or a locator is empty if it has nothing to see: only spaces, invisible characters and, in a
   field, tags such as `<i>`.
 - Only cited works are compared. A short citation counts even if the manuscript never uses it. The
   author's prefix isn't part of what's compared.
 - Detail is added by comparing short citations. Works that look alike only in their first forms, or
   only with a locator, get a warning and no detail.
-- A detail is kept only if it separates some works, and a name is spelled out only at the position that
-  does so. What a work is given also shows in its first mention and its bibliography entry.
+- A detail is kept only if it helps to separate some works, and a name is spelled out only at the
+  position that does so. What a work is given also shows in its first mention and its bibliography entry.
 - Letters start from a in each set of works that look alike, and go on from z to aa. A year that's a
   word gets a hyphen, as in "forthcoming-a". A letter that the short citation can't print isn't given.
   If the year is an extra, and `extras` comes before `year-letters`, it's shown for the letter's sake.
@@ -43,8 +58,8 @@
 - Nothing is printed if a key is unknown, an id is repeated, a citation is malformed, or a template
   prints only punctuation for a cited work. `[-@key]` and `[^label]` notes are refused, and so is a
   template that's nested some 200 deep.
-- Escapes, code spans, fenced code, HTML comments and links hold no citations. Indented code isn't
-  recognized. A fence may be in a list or a quote, and one that isn't closed is refused.
+- Escapes, code spans, fenced code and HTML comments hold no citations, and `[@key](address)` is a
+  link. A fence may be in a list or a quote, and one that isn't closed is refused.
 - A key in braces may have anything in it but a square bracket or a closing brace.
 - The works in one citation stay in the author's order.
 - A locator is pages if it begins with p., pp., a number that isn't an ordinal, or page or pages and a
@@ -54,15 +69,15 @@
   and moves after any of `.,;:!?` that follow, as does the marker of an author's note that begins a line.
   It stops one mark short where it would break an image or make a link.
   A note that a citation opens begins with a capital, unless it begins with a field. The author's own
-  note is trimmed, indented and taken out of any block quote, and a period or a comma after a citation in it is tidied as the
-  style's would be.
+  note is trimmed, indented and taken out of any block quote, and a period or a comma after a citation
+  in it is tidied as the style's would be.
 - A citation in parentheses gets a space before it where it would meet a `]` and make a link.
 - In a style with notes, a citation inside the author's own note has no `before`, and has `after` only
   if it ends the note.
 - The style's period is dropped after `.`, `?`, `!` or `…`, and its comma after a comma.
-- Sorting goes word by word and ignores case, accents and punctuation other than commas. Numbers go by
-  value, names by family name and then given name, and empty keys go last. "The" counts as a word, and
-  "van Gogh" is under V. The style's own words count only in a key that prints no field.
+- Sorting goes word by word and ignores case, accents and punctuation other than commas. Whole numbers
+  go by value, names by family name and then given name, and empty keys go last. "The" counts as a
+  word, and "van Gogh" is under V. The style's own words count only in a key that prints no field.
 - Months and seasons are printed in English, and a year before 1 as "380 BCE". A date that's given as
   free text is printed as the year, and sorted by its first four-digit number, if it has one.
 - In a field, `<i>`, `<b>`, `<sub>` and `<sup>` are obeyed, and the tags for small capitals and protected
