@@ -85,6 +85,8 @@ The fields are CSL's, such as `author`, `editor`, `title`, `title-short`, `conta
 ## What's proved, and what's tested
 
 These are proved for every run that finishes. The numbers are those of the rules in [NOTES.md](NOTES.md).
+Rules 1 and 4 are proved of what the style prints for each citation. Setting that into the text or a
+note is only tested, and so is printing the notes below the text.
 
 1. **Look-alikes.** If two cited works have the same look, in their short citations or in any mention
    other than "same as above", a warning names both keys, and it's printed before the manuscript is.
@@ -97,11 +99,11 @@ These are proved for every run that finishes. The numbers are those of the rules
    letter is only tested.
 3. **Groups.** A group whose fields are all empty prints nothing, and one that prints anything has a
    visible character from a field or the locator. It's only tested which tags and invisible characters
-   don't count, and that a group prints when it should.
+   don't count, that a group prints when it should, and that a fallback's last option vanishes too.
 4. **"Same as above"** is printed only when the preceding citation names that one work. At the start of
    a note, the whole of the note just before has to. It then has the same locator as the citation above,
-   or prints its own. The numbering of the notes is only tested, and so is that the form is used
-   wherever it may be.
+   or prints its own, which has a page or a number in it if the one above has any locator. The numbering
+   of the notes is only tested, and so is that the form is used wherever it may be.
 5. **The bibliography** has each cited work once and no other, numbered from 1, and the output ends
    with a paragraph for each in that order. No work comes after one that it should precede by the
    style's sort keys. Turning a name, a title or a date into a value to sort by is only tested, and so
@@ -110,8 +112,8 @@ These are proved for every run that finishes. The numbers are those of the rules
    running text keeps all of its words in order, and all of its punctuation in order, and gains nothing
    but spaces, and the citations and markers in their places. It's only tested that spaces change just
    before a marker and at the end, and that punctuation trades places with nothing but a marker.
-   Telling a citation from other brackets is only tested too, as is printing the author's own notes,
-   prefixes and locators.
+   Finding the citations, among other brackets and code, is only tested too, as is printing the author's
+   own notes, prefixes and locators.
 
 Everything else is only tested: the readers of styles and references, names, the search for the detail
 that tells works apart, the other warnings, and the Markdown for emphasis.
