@@ -163,3 +163,9 @@ test "prose has citations and code has none, in any list or quote" (
 
   expect outline(source, :in_text) == source.replace("[@a]", "<a>")
 }
+
+test "a fence that's left open in a list or a quote isn't closed by code that's outside it" {
+  container = each(Container.all)
+  source = "A\n\n{container.opening}```\n{container.continuing}x\n\nSo [@a].\n\n```text\ny\n```"
+  expect parse(source, :notes) fails Mistake { line: 3, .. }
+}
