@@ -234,15 +234,20 @@ fn is_fence(source: [u8], at: Size, marks: [u8]) -> Bool {
 }
 
 // `opening` is the margin of the fence's first line. The fence has to be closed in the same quote,
-// by a line that isn't indented so far as to be part of the code.
+// and in any list item that it opens, by a line that isn't indented so far as to be part of the
+// code.
 fn fenced_size(rest: [u8], marks: [u8], opening: [u8]) -> Size? {
   claim if result is some(size) { size <= rest.size }
 
+  opens_item = margin.quotes(opening) != opening
   var end = (try rest.find('\n')) + 1
   while end < rest.size {
     (line, _) = rest[end..].cut('\n')
     lead = margin.quotes(line)
     if margin.quote_depth(lead) < margin.quote_depth(opening) { return none }
+    if opens_item and not is_blank(line) and margin.width(lead) < margin.width(opening) {
+      return none
+    }
 
     fence = line[lead.size..].trim()
     is_closer = fence.starts_with(marks)
