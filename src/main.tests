@@ -125,3 +125,33 @@ test "a damaged file is reported or used, and never crashes the program" (
   works = references.read(files[1]) catch _ { return }
   _ = typeset.run(parsed, works, files[2].utf8_lossy()) catch _ { return }
 }
+
+const notes_style = `
+  sort = author
+  first = join(", ", author, title, locator)
+  later = join(", ", names(author, form: family), locator)
+  bibliography = author ". " title "."
+  `
+
+const berg_and_roe = `
+  [{"id": "a", "title": "Kelp", "author": [{"family": "Berg", "given": "Ann"}], "issued": {"date-parts": [[2001]]}},
+   {"id": "b", "title": "Tides", "author": [{"family": "Roe", "given": "Bo"}], "issued": {"date-parts": [[1999]]}}]
+  `
+
+test "indented code is printed as written, with a warning for a known key" with scenarios {
+  code = "    grep \"^[A-Z]\" names | sed \"s/[^a-z]//\"\n    ~~~~\n\n\tx = y[@b]"
+  expect cite(
+    "1. We sampled kelp.\n\n    It was dried [@a].\n\nThen we ran:\n\n{code}\n\nIt worked [@a, p. 3].\n",
+    notes_style,
+    berg_and_roe,
+  )
+    == CommandResult {
+      stdout: "1. We sampled kelp.\n\n    It was dried.[^1]\n\nThen we ran:\n\n{code}\n\nIt worked.[^2]\n\n"
+        + "[^1]: Ann Berg, Kelp.\n\n[^2]: Berg, 3.\n\n# Bibliography\n\nAnn Berg. Kelp.\n",
+      stderr: "m:10: warning: @b isn't read as a citation, so it's left as it is\n",
+    }
+}
+
+test "a pattern in indented code doesn't become a note" with scenarios {
+  expect cite("    grep \"^[A-Z]\"\n") == CommandResult { stdout: "    grep \"^[A-Z]\"\n" }
+}
