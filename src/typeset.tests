@@ -224,3 +224,75 @@ test "a note is a sentence, whatever marks and spaces are around it" {
 test "capital reaches the first word inside quotes" {
   expect notes_of(finish("first = capital(quoted(title))", "[@d]")) == ["“Tides.”"]
 }
+
+table Indent | text: Str | is_deep: Bool {
+  flush      | ""        | false
+  three      | "   "     | false
+  four       | "    "    | true
+  tab        | "\t"      | true
+  mixed      | " \t "    | true
+}
+
+table Opening | text: Str {
+  blank       | ""
+  words       | "So "
+  citation    | "[@a] "
+  bullet      | "- "
+  number      | "12. "
+  quote       | "> "
+}
+
+// What would be rewritten or refused in prose, or would hide what follows it.
+table Snippet | text: Str {
+  note        | "x^[2]"
+  label       | "[^a-z]"
+  tildes      | "~~~~"
+  ticks       | "```"
+  comment     | "<!--"
+  unclosed    | "[@x"
+}
+
+type Line { indent: Indent, opening: Opening, snippet: Snippet }
+
+// These two follow the words of README.md, and look back from the line in question.
+fn is_in_list(lines: [Line], at: Size) -> Bool {
+  line = lines[at]
+  if line.opening is :bullet | :number and not line.indent.is_deep { return true }
+  if at == 0 { return false }
+
+  is_after_blank = lines[at - 1].opening == :blank
+  if is_after_blank and line.opening != :blank and line.indent == :flush { return false }
+  is_in_list(lines, at - 1) or (line.opening is :bullet | :number and not is_code(lines, at))
+}
+
+fn is_code(lines: [Line], at: Size) -> Bool {
+  if lines[at].opening == :blank or not lines[at].indent.is_deep { return false }
+  at == 0
+    or (lines[at - 1].opening == :blank and not is_in_list(lines, at - 1))
+    or is_code(lines, at - 1)
+}
+
+type Lines = List<Line> where it.size <= 12
+
+test "indented code comes through whole with its warnings, and all else is read" (
+  lines: Lines,
+  has_returns: Bool,
+) {
+  var written = List<Text>(), code = List<Text>(), warnings = List<Text>()
+  for at, line in lines {
+    lead = line.indent.text + line.opening.text
+    if is_code(lines, at) {
+      written.push("{lead}{line.snippet.text} [@b] ")
+      code.push(written[at])
+      warnings.push("{at + 1}: @b isn't read as a citation, so it's left as it is")
+    } else {
+      written.push(if line.opening == :blank { lead } else { "{lead}[@a] so" })
+    }
+  }
+
+  source = written.join(if has_returns { "\r\n" } else { "\n" })
+  templates = "first = title\ncitations = {each("notes", "in-text")}"
+  output = finish(templates, source).markdown
+  expect output.lines().filter(line => line.has('@')).join("\n") == code.join("\n")
+  expect messages(templates, source) == warnings
+}
