@@ -12,9 +12,7 @@
 - Should a Latin "Berg" look like one typed with a Cyrillic "В"? It doesn't, so two such works get no
   letters and no warning. Matching them would take a table of confusable letters.
 - Should works get detail when only their first forms look alike? They get just a warning.
-- Should indented code and `$math$` be passed over? They aren't, so `x^[2]` in either becomes a note
-  with no warning, and an indented line of `~~~` is refused as an open fence. But an indented paragraph
-  may belong to a list, and dollars may be prices, so passing over them could hide real citations.
+- Should `$math$` be passed over? It isn't, so `x^[2]` in it becomes a note with no warning.
 - Is `[ask @berg][1]`, or `[@berg]: https://…`, a link? Both are read as citations, and so is a `[@key]`
   inside an address. That's refused if the key is unknown, but spoils the link if it's known.
 - Is a bare number always a page? It's taken to be, so "12:30" and "1999 edition" get "p.". And any
@@ -31,7 +29,8 @@
 4. "Same as above" appears only when the preceding citation names that one work, and never points
    the reader to a page that the author didn't cite.
 5. Every cited work is in the bibliography exactly once, in the style's order, and no other is.
-6. The author's own words come through unchanged.
+6. The author's own words, and whatever is read as code, come through unchanged, and no known key is
+   left in prose or indented code without a warning.
 
 ## Other rules that a user would notice
 - Two texts look alike if they differ only in case, emphasis, invisible characters, the shape of
@@ -60,6 +59,9 @@
   template that's nested some 200 deep.
 - Escapes, code spans, fenced code and HTML comments hold no citations, and `[@key](address)` is a
   link. A fence may be in a list or a quote, and one that isn't closed is refused.
+- For indented code, no list is opened by a rule such as `* * *`, or by an item's mark in a quote, a
+  note, a comment or code. A line with just a quote's `>` isn't blank. A known key in that code gets its
+  warning even after a backslash or in backticks, and no marker closes up to the code.
 - A key in braces may have anything in it but a square bracket or a closing brace.
 - The works in one citation stay in the author's order.
 - A locator is pages if it begins with p., pp., a number that isn't an ordinal, or page or pages and a

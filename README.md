@@ -21,6 +21,12 @@ The manuscript is Markdown. A citation is `[@key]`, or with a prefix, a locator 
 `[see @berg, pp. 3-5; @roe, ch. 2]`. An odd key goes in braces, as in `@{a b}`, and `\@` is a plain @.
 The author's own notes are written `^[like this, with [@berg] inside]`.
 
+Code is printed as written, whether it's in backticks, fenced or indented. Outside a list, a line that's
+indented by four spaces or a tab is code if it starts the manuscript, or follows a blank line or another
+line of such code. So a paragraph that's indented like that has no citations, though a known `@key` in it
+gets a warning. A list runs from an item's mark until a blank line is followed by an unindented line that
+isn't an item. Indented lines in lists and block quotes are read as prose, so put a fence around code there.
+
 The references are a list in CSL-JSON, which Zotero and other reference managers export. A work's
 `id` is its key.
 

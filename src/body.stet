@@ -3,8 +3,9 @@
 const marks_before_marker = ascii_set(".,;:!?")
 const block_marks = ascii_set(" \t-*+>#.)0123456789")
 
-// `markers` wait until the punctuation after their citations has been written.
-pub type Body { written: Text, markers: Text }
+// `markers` wait until the punctuation after their citations has been written. `code_end` is where
+// the last indented code in `written` ends.
+pub type Body { written: Text, markers: Text, code_end: Size = 0 }
   claim every byte in @markers.bytes { is_in_marker(byte) }
 
 pub spec fn Body.so_far(self) -> [u8] { @written.bytes + @markers.bytes }
@@ -53,6 +54,13 @@ proof fn can_trade_places(before: [u8], marks: [u8], markers: [u8], after: [u8])
   claim read_the_same(before + (marks + markers + after), before + markers + (marks + after))
 }
 
+pub fn Body.add_code(edit self, code: Str) {
+  claim @so_far() == (old self).so_far() + code.bytes
+
+  @written.add(replace(edit @markers, "") + code)
+  @code_end = @written.size
+}
+
 // Adds the text before a citation. If that's only a space after another one, their markers meet.
 pub fn Body.add_text_before_citation(edit self, text: Str) {
   claim read_the_same(@so_far(), (old self).so_far() + text.bytes)
@@ -89,7 +97,10 @@ pub fn Body.add_citation_marker(edit self, number: Int) {
   claim read_the_same(@so_far(), (old self).so_far() + marker(number).bytes)
 
   kept = @written.trim_end().size
-  if can_close(@written[..kept], @written[kept..]) and not needs_its_space(@written[..kept]) {
+  follows_code = @code_end > 0 and kept <= @code_end
+  if not follows_code
+      and can_close(@written[..kept], @written[kept..])
+      and not needs_its_space(@written[..kept]) {
     proof spaces_do_not_count(@written.bytes[..kept], @written.bytes[kept..])
     @written.truncate(kept)
   }

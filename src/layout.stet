@@ -40,7 +40,13 @@ pub fn assemble(
     back_matter.add("\n\n{layout.heading}")
   }
 
-  "{text.trim_end()}{back_matter}{layout.list(bibliography)}\n"
+  "{text.trim_end()}{spaces_of_last_code(document.parts)}{back_matter}{layout.list(bibliography)}\n"
+}
+
+// If the manuscript ends in code, the spaces at the end of that are part of it.
+fn spaces_of_last_code(parts: [Part]) -> Text {
+  some(:code(code)) = parts.last_where(part => not is_gap(part, 0)) else return ""
+  code[code.trim_end().size..]
 }
 
 fn Layout.running_text(self, document: Manuscript, citations: [List<Piece>]) -> Text {
@@ -68,6 +74,7 @@ fn Layout.running_text(self, document: Manuscript, citations: [List<Piece>]) -> 
         if @placement == :notes and document.parts.get(position + 1) is some(:citation(_, _)) =>
           running.add_text_before_citation(text)
       :text(_) => running.add_text(text)
+      :code(_) => running.add_code(text)
     }
 
     prove body.read_the_same(running.so_far(), before + text.bytes)
@@ -78,10 +85,10 @@ fn Layout.running_text(self, document: Manuscript, citations: [List<Piece>]) -> 
 
 // Returns what stands for a part in the running text.
 fn Layout.in_place(self, part: Part, document: Manuscript, citations: [List<Piece>]) -> Text {
-  claim if part is :text(text) { result == text }
+  claim if part is :text(text) | :code(text) { result == text }
 
   match part {
-    :text(text) => text
+    :text(text) | :code(text) => text
     :note(number, _, _) => body.marker(number)
     :citation(at, _) => match document.citations[at].note {
       some(number) => body.marker(number)
@@ -92,7 +99,7 @@ fn Layout.in_place(self, part: Part, document: Manuscript, citations: [List<Piec
 
 fn Layout.note_for(self, part: Part, document: Manuscript, citations: [List<Piece>]) -> Text? {
   (number, text) = match part {
-    :text(_) => return none
+    :text(_) | :code(_) => return none
     :note(number, parts, quote_depth) => (number, @authors_note(parts, quote_depth, citations))
     :citation(at, _) =>
       (try document.citations[at].note, @paragraph(as_sentence(@wrap(citations[at]))))
@@ -144,7 +151,7 @@ fn Layout.authors_note(self, parts: [Part], quote_depth: Size, citations: [List<
         :notes =>
           pieces.append(if at == 0 { as_sentence(citations[index]) } else { citations[index] })
       }
-      :note(_, _, _) => panic("the manuscript's reader refuses a note inside a note")
+      :note(_, _, _) | :code(_) => panic("the manuscript's reader puts no note or code in a note")
     }
   }
 

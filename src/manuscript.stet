@@ -8,6 +8,7 @@ pub type Placement = notes | in_text
 
 pub type Part =
   | text(Text)
+  | code(Text)  // indented lines, without the last one's line break
   | citation(at: Size, inside: ProofOnly<List<u8>>)  // its position in `citations`, and its source
   | note(number: Int, parts: List<Part>, quote_depth: Size)  // how many quotes its lines are in
 
@@ -28,6 +29,7 @@ type Reader {
   placement: Placement,
   lines: scan.LineIndex,
   at: Size = 0,
+  is_in_list: Bool = false,
   note_count: Int = 0,
   citations: List<Citation> = [],
   loose_keys: List<LooseKey> = [],
@@ -46,7 +48,7 @@ spec fn as_written(parts: [Part]) -> [u8] { parts.flat_map(part => source_of(par
 
 spec fn source_of(part: Part) -> [u8] {
   match part {
-    :text(text) => text.bytes
+    :text(text) | :code(text) => text.bytes
     :citation(_, inside) => ['['] + inside + [']']
     :note(_, inner, _) => ['^', '['] + as_written(inner) + [']']
   }
@@ -84,9 +86,7 @@ fn Reader.read_parts(edit self, note: Int?) -> List<Part> {
         @at += 1
         return parts
       }
-      '@' => if citation.loose_key_at(@source, start) is some(key) {
-        @loose_keys.push(LooseKey { key, line: @lines.line_at(start) })
-      }
+      '@' => @record_loose_key(start)
       else => {}
     }
 
@@ -103,10 +103,21 @@ fn Reader.read_parts(edit self, note: Int?) -> List<Part> {
   parts
 }
 
-// Reads a citation or a note, if one comes next.
+fn Reader.record_loose_key(edit self, at: Size) {
+  if citation.loose_key_at(@source, at) is some(key) {
+    @loose_keys.push(LooseKey { key, line: @lines.line_at(at) })
+  }
+}
+
+// Reads a citation, a note or indented code, if one comes next.
 fn Reader.read_part(edit self, note: Int?) -> Part? {
   claim @source == old @source
   claim if succeeds { was_read(result, @source, old @at, @at) }
+
+  if note is none and (@at == 0 or @source[@at - 1] == '\n') {
+    if @begins_code() { return @read_code() }
+    @follow_lists()
+  }
 
   rest = @source.bytes[@at..]
   if rest.starts_with("^[") {
@@ -133,6 +144,37 @@ fn Reader.read_part(edit self, note: Int?) -> Part? {
 spec fn was_read(found: Part?, source: [u8], from: Int, to: Int) -> Bool {
   part = found else return to == from
   from < to <= source.size and source_of(part) == source[from..to]
+}
+
+fn Reader.begins_code(self) -> Bool {
+  not @is_in_list and margin.is_deep(line_from(@source, @at)) and follows_blank_line(@source, @at)
+}
+
+// A list runs from an item's mark until a blank line is followed by an unindented line that isn't
+// an item.
+fn Reader.follow_lists(edit self) {
+  if margin.is_item(line_from(@source, @at)) {
+    @is_in_list = true
+  } else if @is_in_list and not @source[@at].is_space() and follows_blank_line(@source, @at) {
+    @is_in_list = false
+  }
+}
+
+// Its keys are recorded, since an author may have indented a paragraph without meaning it as code.
+fn Reader.read_code(edit self) -> Part {
+  claim @source == old @source
+  claim was_read(result, @source, old @at, @at)
+
+  start = @at
+  var end = start
+  for line in @source[start..].split('\n') {
+    if not margin.is_deep(line) { break }
+    @at = end + line.trim_suffix("\r").size
+    end += line.size + 1
+  }
+
+  for at in start..@at { @record_loose_key(at) }
+  :code(@source[start..@at])
 }
 
 fn Reader.read_citation(edit self, note: Int?) -> Part? {
@@ -223,6 +265,14 @@ fn run_size(text: [u8]) -> Size { text.find_where(byte => byte != text[0]) else 
 // Returns the part of its line that comes before `at`.
 fn line_before(source: [u8], at: Size) -> [u8] {
   source[(if source[..at].find_last('\n') is some(end) { end + 1 } else { 0 })..at]
+}
+
+// Returns the rest of the line.
+fn line_from(source: [u8], at: Size) -> [u8] { source[at..].cut('\n').0 }
+
+// The first line counts as following one.
+fn follows_blank_line(source: [u8], line_start: Size) -> Bool {
+  line_start == 0 or line_before(source, line_start - 1).trim().is_empty()
 }
 
 fn is_fence(source: [u8], at: Size, marks: [u8]) -> Bool {

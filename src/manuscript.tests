@@ -8,7 +8,7 @@ fn outline_parts(parts: [Part], citations: [Citation]) -> Text {
   var text = ""
   for part in parts {
     match part {
-      :text(words) => text.add(words)
+      :text(words) | :code(words) => text.add(words)
       :citation(at, _) => {
         keys = citations[at].mentions.map(mention => mention.key).join("+")
         text.add(if citations[at].note is some(note) { "<{keys}@{note}>" } else { "<{keys}>" })
@@ -64,6 +64,7 @@ table Fragment | text: Str {
   backslash    | "\\"
   newline      | "\n"
   space        | " "
+  tab          | "\t"
   semicolon    | ";"
   comment      | "<!--"
   comment_end  | "-->"
@@ -77,7 +78,7 @@ fn after_parts(parts: [Part], source: Str) -> Text {
   var rest: Text = source
   for part in parts {
     rest = match part {
-      :text(words) => after_prefix(words, rest)
+      :text(words) | :code(words) => after_prefix(words, rest)
       :note(_, inner, _) => after_prefix("]", after_parts(inner, after_prefix("^[", rest)))
       :citation(_, _) => {
         unescaped = after_prefix("[", rest).replace(`\\`, "..").replace(`\]`, "..")
@@ -168,4 +169,22 @@ test "a fence that's left open in a list or a quote isn't closed by code that's 
   container = each(Container.all)
   source = "A\n\n{container.opening}```\n{container.continuing}x\n\nSo [@a].\n\n```text\ny\n```"
   expect parse(source, :notes) fails Mistake { line: 3, .. }
+}
+
+test "only a list item's mark keeps the indented lines below it from being code" {
+  above = each(
+    "* * *",
+    "- - -",
+    "```\n- x\n```",
+    "<!--\n- x\n-->",
+    "    - x",
+    "> - x",
+    "- x\n\n```\nx\n```",
+  )
+  expect outline("{above}\n\n    x^[2] [@a]") == "{above}\n\n    x^[2] [@a]"
+}
+
+test "a line that's indented below prose, a heading or a quote's blank line is read" {
+  above = each("So", "# So", "> So\n>", "So\n    so")
+  expect outline("{above}\n    [@a]") == "{above}\n    <a@1>"
 }

@@ -1,6 +1,7 @@
 // The marks at the start of a line of Markdown, which put it in quotes and lists.
 
 const quote_marks = ascii_set(" \t>")
+const indent_marks = ascii_set(" \t")
 const digits = ascii_set("0123456789")
 
 // Returns the line's indentation and the marks of its quotes.
@@ -18,6 +19,23 @@ fn list_mark_size(text: [u8]) -> Size? {
 
   end = text.skip(0, digits)
   if end > 0 and text[end..] is ['.' | ')', ' ' | '\t', ..] { end + 1 } else { none }
+}
+
+// Whether the line opens a list item that isn't in a quote. A rule such as "* * *" doesn't.
+pub fn is_item(line: [u8]) -> Bool {
+  text = line.trim_start()
+  if list_mark_size(text) is none { return false }
+
+  is_rule = text[0] is '-' | '*'
+    and text.all(byte => byte == text[0] or byte.is_space())
+    and text.count(byte => byte == text[0]) >= 3
+  not is_rule
+}
+
+// Whether the line has text that's indented by four spaces or a tab.
+pub fn is_deep(line: [u8]) -> Bool {
+  end = line.skip(0, indent_marks)
+  width(line[..end]) >= 4 and not line[end..].trim().is_empty()
 }
 
 pub fn quote_depth(margin: [u8]) -> Size { margin.count(byte => byte == '>') }

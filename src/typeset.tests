@@ -284,7 +284,9 @@ test "indented code comes through whole with its warnings, and all else is read"
     if is_code(lines, at) {
       written.push("{lead}{line.snippet.text} [@b] ")
       code.push(written[at])
-      warnings.push("{at + 1}: @b isn't read as a citation, so it's left as it is")
+      for key in ["@a", "@b"].filter(key => written[at].contains(key)) {
+        warnings.push("{at + 1}: {key} isn't read as a citation, so it's left as it is")
+      }
     } else {
       written.push(if line.opening == :blank { lead } else { "{lead}[@a] so" })
     }
