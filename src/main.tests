@@ -155,3 +155,20 @@ test "indented code is printed as written, with a warning for a known key" with 
 test "a pattern in indented code doesn't become a note" with scenarios {
   expect cite("    grep \"^[A-Z]\"\n") == CommandResult { stdout: "    grep \"^[A-Z]\"\n" }
 }
+
+const author_date_style = `
+  citations = in-text
+  sort = author, year, title
+  tell-apart = initials, year-letters
+  first = join(", ", names(author, form: family), year, [[locator-label " "] locator])
+  bibliography = names(author, form: initials, inverted: all) " (" year "). " title "."
+  `
+
+test "a name that's typed with a Cyrillic letter gets a year letter" with scenarios {
+  works =
+    berg_and_roe.replace("Roe", "\u{412}erg").replace("Bo", "Ann").replace("1999", "2001")
+  expect cite("One [@b]. Two [@a].\n", author_date_style, works) == CommandResult {
+    stdout: "One (\u{412}erg, 2001b). Two (Berg, 2001a).\n\n# Bibliography\n\n"
+      + "Berg, A. (2001a). Kelp.\n\n\u{412}erg, A. (2001b). Tides.\n",
+  }
+}
