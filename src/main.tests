@@ -165,8 +165,7 @@ const author_date_style = `
   `
 
 test "a name that's typed with a Cyrillic letter gets a year letter" with scenarios {
-  works =
-    berg_and_roe.replace("Roe", "\u{412}erg").replace("Bo", "Ann").replace("1999", "2001")
+  works = berg_and_roe.replace("Roe", "\u{412}erg").replace("Bo", "Ann").replace("1999", "2001")
   expect cite("One [@b]. Two [@a].\n", author_date_style, works) == CommandResult {
     stdout: "One (\u{412}erg, 2001b). Two (Berg, 2001a).\n\n# Bibliography\n\n"
       + "Berg, A. (2001a). Kelp.\n\n\u{412}erg, A. (2001b). Tides.\n",

@@ -178,3 +178,42 @@ test "a renderer finds the emphasis that was meant" (signs: List<(Sign, Bool, Bo
       .map(((sign, is_italic, is_bold)) => (sign.char, is_italic, is_bold))
       .filter(each => each.0 != ' ')
 }
+
+// Each Cyrillic capital, by its code, with the Latin one that it looks like.
+const twins: List<(Char, Char)> = [
+  ('\u{410}', 'A'),
+  ('\u{412}', 'B'),
+  ('\u{415}', 'E'),
+  ('\u{41a}', 'K'),
+  ('\u{41c}', 'M'),
+  ('\u{41d}', 'H'),
+  ('\u{41e}', 'O'),
+  ('\u{420}', 'P'),
+  ('\u{421}', 'C'),
+  ('\u{422}', 'T'),
+  ('\u{423}', 'Y'),
+  ('\u{425}', 'X'),
+  ('\u{406}', 'I'),
+  ('\u{408}', 'J'),
+  ('\u{405}', 'S'),
+]
+
+fn look_of(text: Str) -> Text { look([field(text)]) }
+
+test "a Cyrillic letter looks like its Latin twin, in either case and with any accent" {
+  (cyrillic, latin) = each(twins)
+  accents = chars_with("Nonspacing_Mark").filter(char => char < '\u{340}')
+  for accent in accents.map(char => "{char}") + [""] {
+    for (a, b) in [(cyrillic, latin), (unicode.lower_char(cyrillic), unicode.lower_char(latin))] {
+      expect look_of("{a}{accent}") == look_of("{b}{accent}")
+      expect look_of(unicode.nfc("{a}{accent}")) == look_of(unicode.nfc("{b}{accent}"))
+    }
+  }
+}
+
+test "no other letter of another script looks like a Latin one, and accents still count" {
+  matched = chars_with("Uppercase_Letter")
+    .filter(char => unicode.script(char) is not :latin | :common and look_of("{char}").is_ascii())
+  expect matched == twins.map(pair => pair.0).sorted()
+  expect look_of("\u{451}") == look_of("ë") and look_of("\u{451}") != look_of("e")
+}
