@@ -9,8 +9,6 @@
   to be one, so it vanishes, fallback and all.
 - Should a missing space tell two works apart? It's taken not to, so that "J.R. Berg" and "J. R. Berg"
   look alike. The price is that "A. Berg" and "Aberg" do too.
-- Should a Latin "Berg" look like one typed with a Cyrillic "В"? It doesn't, so two such works get no
-  letters and no warning. Matching them would take a table of confusable letters.
 - Should works get detail when only their first forms look alike? They get just a warning.
 - Should `$math$` be passed over? It isn't, so `x^[2]` in it becomes a note with no warning.
 - Is `[ask @berg][1]`, or `[@berg]: https://…`, a link? Both are read as citations, and so is a `[@key]`
@@ -35,7 +33,7 @@
 ## Other rules that a user would notice
 - Two texts look alike if they differ only in case, emphasis, invisible characters, the shape of
   quotes and dashes, or spaces, periods and commas that aren't between digits. Accents count, but the
-  dot of a Turkish i doesn't.
+  dot of a Turkish i doesn't. The Cyrillic letters that README.md lists look like their Latin twins.
 - A field or a locator is empty if it has nothing to see: only spaces, invisible characters and, in a
   field, tags such as `<i>`.
 - Only cited works are compared. A short citation counts even if the manuscript never uses it. The

@@ -30,6 +30,10 @@ isn't an item. Indented lines in lists and block quotes are read as prose, so pu
 The references are a list in CSL-JSON, which Zotero and other reference managers export. A work's
 `id` is its key.
 
+In telling works apart, Cyrillic АВЕКМНОРСТУХІЈЅ look like Latin ABEKMHOPCTYXIJS, in either case and
+with accents. They're printed and sorted as they were typed. No other script is matched, so a name with a
+Greek Β in place of a B gets no letters and no warning.
+
 ## Styles
 
 ```

@@ -81,12 +81,12 @@ fn Piece.obey(edit self, tag: Str) -> Bool {
 pub fn plain(pieces: [Piece]) -> Text { pieces.map(piece => piece.text).join("") }
 
 // Returns a key that two texts share if a reader couldn't be relied on to tell them apart: if they
-// differ only in case, emphasis, spacing, invisible characters or the shape of quotes and dashes.
-// Periods, commas and spaces count only between digits. A run of them counts as one, since `tidy`
-// may yet drop some.
+// differ only in case, emphasis, spacing, invisible characters, the shape of quotes and dashes, or
+// Cyrillic letters that look Latin. Periods, commas and spaces count only between digits. A run of
+// them counts as one, since `tidy` may yet drop some.
 pub fn look(pieces: [Piece]) -> Text {
   var visible = "", gap: Char? = none
-  for char in unicode.nfkc(plain(pieces).replace("´", "'")).chars {
+  for char in unicode.nfkc(with_latin_twins(plain(pieces).replace("´", "'"))).chars {
     if char.is_space() {
       gap = ' '
     } else if char is '.' | ',' {
@@ -104,6 +104,30 @@ pub fn look(pieces: [Piece]) -> Text {
   }
 
   unicode.name_key(visible)
+}
+
+const cyrillic_twins: List<Char> = "АВЕКМНОРСТУХІЈЅ".char_list()
+const latin_twins: List<Char> = "ABEKMHOPCTYXIJS".char_list()
+
+// A Cyrillic letter is parted from its accents first, so that ё becomes ë.
+fn with_latin_twins(take text: Text) -> Text {
+  if text.is_ascii() { return text }
+
+  var latin = ""
+  for char in text.chars {
+    if unicode.script(char) == :cyrillic {
+      for part in unicode.nfkd("{char}").chars { latin.push_char(latin_twin(part) else part) }
+    } else {
+      latin.push_char(char)
+    }
+  }
+
+  latin
+}
+
+fn latin_twin(char: Char) -> Char? {
+  capital = latin_twins[try cyrillic_twins.find(unicode.upper_char(char))]
+  if unicode.is_upper(char) { capital } else { capital.lower_ascii() }
 }
 
 // Turkish has two letters i, whose capitals can't be told from other languages'.
