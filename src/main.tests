@@ -171,3 +171,15 @@ test "a name that's typed with a Cyrillic letter gets a year letter" with scenar
       + "Berg, A. (2001a). Kelp.\n\n\u{412}erg, A. (2001b). Tides.\n",
   }
 }
+
+test "a marker closes up over a quote's line break, but not over its blank line" with scenarios {
+  expect cite(
+    "> The sea is deep\n> [@a]. It is cold.\n>\n> [@b] says so too.\n",
+    notes_style,
+    berg_and_roe,
+  )
+    == CommandResult {
+      stdout: "> The sea is deep.[^1] It is cold.\n>\n> [^2] says so too.\n\n"
+        + "[^1]: Ann Berg, Kelp.\n\n[^2]: Bo Roe, Tides.\n\n# Bibliography\n\nAnn Berg. Kelp.\n\nBo Roe. Tides.\n",
+    }
+}
