@@ -111,3 +111,59 @@ test "no field can make a link, a cell, a list, a quote or a heading" (
 test "a space before the end of the author's note doesn't cost it its period" {
   expect show_field("Berg", "^[See [@a] ]").contains("[^1]: See Berg.\n")
 }
+
+table Token | text: Str {
+  word      | "a"
+  citation  | "[@a]"
+  wrapped   | "\n[@a]"
+  period    | "."
+  space     | " "
+  newline   | "\n"
+  crlf      | "\r\n"
+  backslash | "\\\n"
+  heading   | "\n# a"
+  item      | "\n- "
+  fence     | "\n```\nx\n```\n"
+  angle     | ">"
+}
+
+test "markers close up inside a quote just as they do outside one" (tokens: List<Token>) {
+  lead = each("> ", ">", "> > ", "  > ")
+  source = "So\n\n{tokens.map(token => token.text).join("")} end"
+  expect body_of(lead + source.replace("\n", "\n{lead}"))
+    == lead + body_of(source).replace("\n", "\n{lead}")
+}
+
+type Depth = Int where 0 <= it <= 2
+type Content = words | citation | blank | item
+
+// As in Markdown, a line goes on with the paragraph above unless it's in more quotes than that is.
+test "a marker closes up within a paragraph, and never into another" (
+  lines: List<(Depth, Content)>,
+) {
+  var source = "So", expected = "So", paragraph: Int? = 0, count = 0
+  for (depth, content) in lines {
+    lead = "\n{"> ".repeat(depth)}"
+    goes_on = content is :words | :citation and paragraph is some(above) and depth <= above
+    if not goes_on {
+      paragraph = if content == :blank { none } else { depth }
+    }
+
+    if content == :citation {
+      count += 1
+      source.add("{lead}[@a] so")
+      expected.add("{if goes_on { "" } else { lead }}[^{count}] so")
+    } else {
+      line = lead + match content {
+        :words => "so"
+        :item => "- so"
+        else => ""
+      }
+
+      source.add(line)
+      expected.add(line)
+    }
+  }
+
+  expect body_of(source).trim_end() == expected.trim_end()
+}
