@@ -17,8 +17,6 @@
   locator with a number counts as a new place, so "Ibid., 2nd ed." may follow a citation of page 3.
 - Is the given name "JR" two initials? It's taken as one name in capitals, and printed as "J.".
 - Should a date's "circa", and the month and day at which a range ends, be printed? They're dropped.
-- May a marker take a quote's `>` away to reach its word? It doesn't, so a citation that begins a line
-  of a block quote leaves a space before its marker and period.
 
 ## Rules that must always hold
 1. Two different works never share a short citation without a warning.
@@ -67,7 +65,9 @@
   a hyphen between digits, or two between letters or digits, becomes an en dash. The rest is left alone.
 - The author's text changes in three ways only. A citation's marker closes up to the word before it,
   and moves after any of `.,;:!?` that follow, as does the marker of an author's note that begins a line.
-  It stops one mark short where it would break an image or make a link.
+  It stops one mark short where it would break an image or make a link. Within one paragraph of a quote,
+  it closes up over a line break and that line's `>` marks, which count as space. A citation that begins
+  a paragraph or a deeper quote stays put.
   A note that a citation opens begins with a capital, unless it begins with a field. The author's own
   note is trimmed, indented and taken out of any block quote, and a period or a comma after a citation
   in it is tidied as the style's would be.

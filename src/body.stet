@@ -1,4 +1,5 @@
 // The running text of a manuscript, as the markers of its notes are set into it.
+import ./margin
 
 const marks_before_marker = ascii_set(".,;:!?")
 const block_marks = ascii_set(" \t-*+>#.)0123456789")
@@ -11,18 +12,28 @@ pub type Body { written: Text, markers: Text, code_end: Size = 0 }
 pub spec fn Body.so_far(self) -> [u8] { @written.bytes + @markers.bytes }
 
 // Spaces aside, whether two texts have the same words and markers in order, and the same words and
-// punctuation in order. The second takes any digit, hyphen or bracket for part of a marker.
+// punctuation in order. The second takes any digit, hyphen or bracket for part of a marker. A
+// quote's `>` may count as space, so each method below says which of those it keeps.
 pub spec fn read_the_same(a: [u8], b: [u8]) -> Bool {
   without_punctuation(a) == without_punctuation(b) and without_markers(a) == without_markers(b)
 }
 
 spec fn without_punctuation(text: [u8]) -> [u8] {
-  text.filter(byte => not byte.is_space() and byte is not '.' | ',' | ';' | ':' | '!' | '?')
+  text.filter(byte => not may_be_space(byte) and byte is not '.' | ',' | ';' | ':' | '!' | '?')
 }
 
 spec fn without_markers(text: [u8]) -> [u8] {
-  text.filter(byte => not byte.is_space() and not is_in_marker(byte))
+  text.filter(byte => not may_be_space(byte) and not is_in_marker(byte))
 }
+
+spec fn may_be_space(byte: u8) -> Bool { byte.is_space() or byte == '>' }
+
+// Whether the text has only spaces, and the marks of quotes at the start of a line.
+spec fn is_all_space(text: [u8]) -> Bool {
+  every at, byte in text { byte.is_space() or (byte == '>' and text[..at].has('\n')) }
+}
+
+spec fn count_angles(text: [u8]) -> Int { text.count(byte => byte == '>') }
 
 spec fn is_in_marker(byte: u8) -> Bool { byte is '[' | '^' | ']' | '-' | '0'..='9' }
 
@@ -42,6 +53,7 @@ pub fn Body.into_text(take self) -> Text {
 
 pub fn Body.add_text(edit self, text: Str) {
   claim read_the_same(@so_far(), (old self).so_far() + text.bytes)
+  claim count_angles(@written) == count_angles(old @written) + count_angles(text)
   claim if (old @markers).is_empty() { @so_far() == (old self).so_far() + text.bytes }
 
   marks_end = leading_marks_size(text)
@@ -64,8 +76,10 @@ pub fn Body.add_code(edit self, code: Str) {
 // Adds the text before a citation. If that's only a space after another one, their markers meet.
 pub fn Body.add_text_before_citation(edit self, text: Str) {
   claim read_the_same(@so_far(), (old self).so_far() + text.bytes)
+  claim is_all_space(text)
+    or count_angles(@written) == count_angles(old @written) + count_angles(text)
 
-  is_gap = not @markers.is_empty() and text.bytes.all(byte => byte.is_space())
+  is_gap = not @markers.is_empty() and space_start(text) == 0
   if is_gap and can_close(@written, text) { return }
 
   @add_text(text)
@@ -74,6 +88,7 @@ pub fn Body.add_text_before_citation(edit self, text: Str) {
 // Adds a citation that's printed in the text.
 pub fn Body.add_citation_text(edit self, text: Str) {
   claim read_the_same(@so_far(), (old self).so_far() + text.bytes)
+  claim count_angles(@written) == count_angles(old @written) + count_angles(text)
 
   if would_link(@written, text) or would_link(@markers, text) {
     @add_text(" " + text)
@@ -88,15 +103,16 @@ pub fn would_link(before: Str, after: Str) -> Bool {
 }
 
 proof fn spaces_do_not_count(text: [u8], spaces: [u8]) {
-  require every byte in spaces { byte.is_space() }
+  require is_all_space(spaces)
   claim read_the_same(text, text + spaces)
 }
 
 // A citation's marker closes up to the word before it.
 pub fn Body.add_citation_marker(edit self, number: Int) {
   claim read_the_same(@so_far(), (old self).so_far() + marker(number).bytes)
+  claim (old @written).starts_with(@written) and is_all_space((old @written).bytes[@written.size..])
 
-  kept = @written.trim_end().size
+  kept = space_start(@written)
   follows_code = @code_end > 0 and kept <= @code_end
   if not follows_code
       and can_close(@written[..kept], @written[kept..])
@@ -130,10 +146,20 @@ fn is_at_line_start(body: [u8]) -> Bool {
   body[last] == '\n'
 }
 
-// The space may have a line break in it, if the line before is prose.
+// Returns where the space at the end of the text begins. If the last line has nothing but the marks
+// of quotes, they count as space.
+fn space_start(text: Str) -> Size {
+  claim result <= text.size and is_all_space(text.bytes[result..])
+
+  last = text.bytes.find_last_where(byte => byte is not ' ' | '\t' | '>')
+  end = if last is some(at) and text[at] == '\n' { at } else { text.size }
+  text[..end].trim_end().size
+}
+
+// The space may have a line break in it, if that's within a paragraph.
 fn can_close(before: Str, space: Str) -> Bool {
-  breaks = space.count("\n")
-  breaks == 0 or (breaks == 1 and ends_in_prose(before))
+  (_, some(lead)) = space.cut('\n') else return true
+  not lead.has('\n') and ends_in_paragraph(before, margin.quote_depth(lead))
 }
 
 // Whether the text ends in a backslash, or in the marks that open a list item, heading or quote.
@@ -146,8 +172,28 @@ fn needs_its_space(text: [u8]) -> Bool {
   text[before_marks] == '\n' and not last.is_digit()
 }
 
-fn ends_in_prose(text: Str) -> Bool {
-  line_start = if text.find_last('\n') is some(at) { at + 1 } else { 0 }
-  line = text[line_start..].trim()
-  not ["#", "```", "~~~", "|", "---", "==="].any(start => line.starts_with(start))
+// Whether the text ends in a paragraph that's in `depth` quotes or more. Only its first line has to
+// show them all.
+fn ends_in_paragraph(text: Str, depth: Size) -> Bool {
+  var start = line_start(text), line = text.bytes[start..]
+  while is_prose(line) {
+    if margin.quote_depth(margin.whole(line)) >= depth { return true }
+    if start == 0 or margin.whole(line) != margin.quotes(line) { return false }
+
+    end = start - 1
+    start = line_start(text[..end])
+    line = text.bytes[start..end]
+    if margin.is_blank(line) { return false }
+  }
+
+  false
+}
+
+fn line_start(text: Str) -> Size {
+  if text.find_last('\n') is some(at) { at + 1 } else { 0 }
+}
+
+fn is_prose(line: [u8]) -> Bool {
+  text = line[margin.quotes(line).size..].trim()
+  not ["#", "```", "~~~", "|", "---", "==="].any(start => text.starts_with(start))
 }

@@ -167,3 +167,10 @@ test "a marker closes up within a paragraph, and never into another" (
 
   expect body_of(source).trim_end() == expected.trim_end()
 }
+
+test "a marker closes up in a quote that's in a list, and never to a quote's fence or heading" {
+  expect body_of("- > One\n  > [@a]\n  > [@b].") == "- > One.[^1][^2]"
+
+  before = each("> ```\n> x\n> ```\n", "> # Title\n") + each("", "> ")
+  expect body_of("{before}[@a] says") == "{before}[^1] says"
+}

@@ -231,10 +231,8 @@ fn next_bracket(source: Str, from: Size) -> Size {
 
 fn has_blank_line(text: [u8]) -> Bool {
   lines = text.split('\n').list()
-  lines.size > 2 and lines[1..lines.size - 1].any(line => is_blank(line))
+  lines.size > 2 and lines[1..lines.size - 1].any(line => margin.is_blank(line))
 }
-
-fn is_blank(line: [u8]) -> Bool { line[margin.quotes(line).size..].trim().is_empty() }
 
 // Returns the size of the escape, comment or code that begins at `at`, or 1 for any other byte.
 // Nothing inside one of those is a citation. Returns none for a fence that's never closed.
@@ -295,7 +293,7 @@ fn fenced_size(rest: [u8], marks: [u8], opening: [u8]) -> Size? {
     (line, _) = rest[end..].cut('\n')
     lead = margin.quotes(line)
     if margin.quote_depth(lead) < margin.quote_depth(opening) { return none }
-    if opens_item and not is_blank(line) and margin.width(lead) < margin.width(opening) {
+    if opens_item and not margin.is_blank(line) and margin.width(lead) < margin.width(opening) {
       return none
     }
 
@@ -330,7 +328,9 @@ fn leaves_its_block(source: [u8], start: Size, end: Size) -> Bool {
   (_, some(below)) = source[start..end].cut('\n') else return false
   is_one_line_block(line_before(source, start))
     or below.split('\n').any(
-      line => is_blank(line) or is_one_line_block(line) or margin.whole(line) != margin.quotes(line)
+      line => margin.is_blank(line)
+        or is_one_line_block(line)
+        or margin.whole(line) != margin.quotes(line)
     )
 }
 

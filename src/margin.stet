@@ -38,6 +38,9 @@ pub fn is_deep(line: [u8]) -> Bool {
   width(line[..end]) >= 4 and not line[end..].trim().is_empty()
 }
 
+// Whether the line has nothing but the marks of quotes.
+pub fn is_blank(line: [u8]) -> Bool { line[quotes(line).size..].trim().is_empty() }
+
 pub fn quote_depth(margin: [u8]) -> Size { margin.count(byte => byte == '>') }
 
 // Takes the marks of up to `depth` quotes off each line but the first.
