@@ -115,7 +115,7 @@ fn Reader.read_part(edit self, note: Int?) -> Part? {
   claim if succeeds { was_read(result, @source, old @at, @at) }
 
   if note is none and (@at == 0 or @source[@at - 1] == '\n') {
-    if @begins_code() { return @read_code() }
+    if @read_code() is some(code) { return code }
     @follow_lists()
   }
 
@@ -146,10 +146,6 @@ spec fn was_read(found: Part?, source: [u8], from: Int, to: Int) -> Bool {
   from < to <= source.size and source_of(part) == source[from..to]
 }
 
-fn Reader.begins_code(self) -> Bool {
-  not @is_in_list and margin.is_deep(line_from(@source, @at)) and follows_blank_line(@source, @at)
-}
-
 // A list runs from an item's mark until a blank line is followed by an unindented line that isn't
 // an item.
 fn Reader.follow_lists(edit self) {
@@ -160,21 +156,30 @@ fn Reader.follow_lists(edit self) {
   }
 }
 
-// Its keys are recorded, since an author may have indented a paragraph without meaning it as code.
-fn Reader.read_code(edit self) -> Part {
+// Reads indented code, if this line begins any. Its keys are recorded, since an author may have
+// indented a paragraph without meaning it as code.
+fn Reader.read_code(edit self) -> Part? {
   claim @source == old @source
   claim was_read(result, @source, old @at, @at)
 
+  if @is_in_list or not follows_blank_line(@source, @at) { return none }
+
   start = @at
-  var end = start
-  for line in @source[start..].split('\n') {
+  @at += indented_size(@source[start..])
+  for at in start..@at { @record_loose_key(at) }
+  if @at > start { :code(@source[start..@at]) } else { none }
+}
+
+// Returns the size of the indented lines that the text begins with, up to the last one's break.
+fn indented_size(text: Str) -> Size {
+  var size = 0, line_start = 0
+  for line in text.split('\n') {
     if not margin.is_deep(line) { break }
-    @at = end + line.trim_suffix("\r").size
-    end += line.size + 1
+    size = line_start + line.trim_suffix("\r").size
+    line_start += line.size + 1
   }
 
-  for at in start..@at { @record_loose_key(at) }
-  :code(@source[start..@at])
+  size
 }
 
 fn Reader.read_citation(edit self, note: Int?) -> Part? {
