@@ -91,10 +91,15 @@ pub fn Body.add_citation_text(edit self, text: Str) {
   claim count_angles(@written) == count_angles(old @written) + count_angles(text)
 
   if would_link(@written, text) or would_link(@markers, text) {
+    proof a_space_between_does_not_count(@so_far(), text.bytes)
     @add_text(" " + text)
   } else {
     @add_text(text)
   }
+}
+
+proof fn a_space_between_does_not_count(before: [u8], after: [u8]) {
+  claim read_the_same(before + ([' '] + after), before + after)
 }
 
 // Whether Markdown would read the two as a link if they met, as in "[sic](Berg)".
