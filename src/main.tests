@@ -183,3 +183,15 @@ test "a marker closes up over a quote's line break, but not over its blank line"
         + "[^1]: Ann Berg, Kelp.\n\n[^2]: Bo Roe, Tides.\n\n# Bibliography\n\nAnn Berg. Kelp.\n\nBo Roe. Tides.\n",
     }
 }
+
+test "a given name of two or three capitals is that many initials" with scenarios {
+  works = `
+    [{"id": "a", "title": "Kelp", "author": [{"family": "Smith", "given": "JR"}], "issued": {"date-parts": [[2001]]}},
+     {"id": "b", "title": "Tides", "author": [{"family": "Smith", "given": "JA"}], "issued": {"date-parts": [[2001]]}},
+     {"id": "c", "title": "Reefs", "author": [{"family": "WEBB", "given": "IAN"}], "issued": {"date-parts": [[1999]]}}]
+    `
+  expect cite("One [@a]. Two [@b]. Three [@c].\n", author_date_style, works) == CommandResult {
+    stdout: "One (J. R. Smith, 2001). Two (J. A. Smith, 2001). Three (WEBB, 1999).\n\n# Bibliography\n\n"
+      + "Smith, J. A. (2001). Tides.\n\nSmith, J. R. (2001). Kelp.\n\nWEBB, I. (1999). Reefs.\n",
+  }
+}
