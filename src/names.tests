@@ -64,3 +64,42 @@ test "each part of a given name has an initial, and any particle is joined as it
   expect show(names, Format { form: :initials }) == "J.-P. {joined}"
   expect show(names, Format { form: :initials, inverted: :all_names }) == "Roe, J.-P. {particle}"
 }
+
+table Capital | text: Str {
+  plain       | "J"
+  accented    | "É"
+  combining   | "E\u{301}"
+  cyrillic    | "Ж"
+}
+
+table Family | text: Str | is_all_capitals: Bool {
+  ordinary   | "Smith"   | false
+  mixed      | "McKAY"   | false
+  caseless   | "李"      | false
+  capitals   | "WEBB"    | true
+  marked     | "O'NÉILL" | true
+}
+
+type Capitals = List<Capital> where 1 <= it.size <= 5
+
+test "no initial is lost and none is made up, however they're written" (
+  capitals: Capitals,
+  family: Family,
+) {
+  letters = capitals.map(capital => capital.text)
+  between = each("", ".", ". ", " ", "o ")
+  given = letters.join(between)
+  is_one_name = between.is_empty() and (letters.size > 3 or family.is_all_capitals)
+  initials = if is_one_name { "{letters[0]}." } else { letters.join(". ") + "." }
+
+  names = [Name { family: family.text, given }]
+  expect show(names, Format { form: :initials }) == "{initials} {family.text}"
+  expect show(names, Format { form: :initials, inverted: :all_names })
+    == "{family.text}, {initials}"
+  expect show(names, Format {}) == "{given} {family.text}"
+}
+
+test "a given name that has more than capitals in it isn't split" {
+  given = each("Jo", "JRr", "JR.", "J2", "J'R")
+  expect show([Name { family: "Smith", given }], Format { form: :initials }) == "J. Smith"
+}
