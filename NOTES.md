@@ -15,7 +15,6 @@
   inside an address. That's refused if the key is unknown, but spoils the link if it's known.
 - Is a bare number always a page? It's taken to be, so "12:30" and "1999 edition" get "p.". And any
   locator with a number counts as a new place, so "Ibid., 2nd ed." may follow a citation of page 3.
-- Is the given name "JR" two initials? It's taken as one name in capitals, and printed as "J.".
 - Should a date's "circa", and the month and day at which a range ends, be printed? They're dropped.
 
 ## Rules that must always hold
@@ -78,6 +77,8 @@
 - Sorting goes word by word and ignores case, accents and punctuation other than commas. Whole numbers
   go by value, names by family name and then given name, and empty keys go last. "The" counts as a
   word, and "van Gogh" is under V. The style's own words count only in a key that prints no field.
+- In deciding whether "JR" is two initials, a family name is all capitals if it has a capital and no
+  small letter, even in a particle that's printed with it, as in "van BERG".
 - Months and seasons are printed in English, and a year before 1 as "380 BCE". A date that's given as
   free text is printed as the year, and sorted by its first four-digit number, if it has one.
 - In a field, `<i>`, `<b>`, `<sub>` and `<sup>` are obeyed, and the tags for small capitals and protected

@@ -82,6 +82,10 @@ The options of `names`, with the default first where there's a choice:
 - `between: ", "` and `last: " and "` go between names, and `pair:` replaces `last` in a list of two.
 - `initial: ". "` follows each initial, and `comma: ", "` an inverted family name.
 
+A given name that's just two or three capitals is that many initials, so "JR" gives "J. R.", unless the
+family name is all capitals too. So IAN Webb becomes "I. A. N. Webb", and JR WEBB "J. WEBB". The full form
+stays as it was typed.
+
 The fields are CSL's, such as `author`, `editor`, `title`, `title-short`, `container-title`, `volume`,
 `page` and `DOI`. [src/work.stet](src/work.stet) lists them all. There are also:
 

@@ -65,7 +65,7 @@ fn Format.separator(self, at: Size, count: Size) -> Text {
 fn Format.spell(self, name: Name, form: Form, is_inverted: Bool) -> Text {
   given = match form {
     :family => return name.family
-    :initials => @initials(name.given)
+    :initials => @initials(given_in_words(name))
     :full => name.given
   }
 
@@ -80,6 +80,23 @@ fn Format.spell(self, name: Name, form: Form, is_inverted: Bool) -> Text {
 
 fn join_present(a: Str, separator: Str, b: Str) -> Text {
   if a.is_empty() or b.is_empty() { "{a}{b}" } else { "{a}{separator}{b}" }
+}
+
+// Medical databases write "J R" as "JR". But the "IAN" of IAN WEBB is one name.
+fn given_in_words(name: Name) -> Text {
+  if not unicode.graphemes(name.given).all(letter => is_all_capitals(letter)) { return name.given }
+
+  letters = unicode.graphemes(name.given).list()
+  if letters.size <= 3 and not is_all_capitals(name.family) {
+    letters.join(" ")
+  } else {
+    name.given
+  }
+}
+
+fn is_all_capitals(text: Str) -> Bool {
+  text.chars.any(char => unicode.is_upper(char))
+    and not text.chars.any(char => unicode.is_lower(char))
 }
 
 // Turns "Jean-Paul Charles" into "J.-P. C.".
