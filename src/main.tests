@@ -195,3 +195,11 @@ test "a given name of two or three capitals is that many initials" with scenario
       + "Smith, J. A. (2001). Tides.\n\nSmith, J. R. (2001). Kelp.\n\nWEBB, I. (1999). Reefs.\n",
   }
 }
+
+test "a volume and page gets no p. unless the author wrote one" with scenarios {
+  source = "One [@a, 2:45]. Two [@b, 2:45-47]. Three [@a, p. 2:45]. Four [@b, 45].\n"
+  expect cite(source, author_date_style, berg_and_roe) == CommandResult {
+    stdout: "One (Berg, 2001, 2:45). Two (Roe, 1999, 2:45–47). Three (Berg, 2001, p. 2:45). Four (Roe, 1999, p. 45).\n\n"
+      + "# Bibliography\n\nBerg, A. (2001). Kelp.\n\nRoe, B. (1999). Tides.\n",
+  }
+}
