@@ -86,3 +86,31 @@ test "pages are tidied, and whatever follows them is the author's" (
   expect parse_locator("{cited.written}{rest}")
     == Locator { label: cited.label, text: "{cited.printed}{rest}" }
 }
+
+// What may follow a locator's first number, and the label that it gets if the author wrote none.
+table Sequel | written: Str    | label: Str | printed: Str {
+  nothing    | ""              | "p."       | ""
+  range      | "-99"           | "pp."      | "–99"
+  remark     | ": see there"   | "p."       | ": see there"
+  letter     | ":a"            | "p."       | ":a"
+  then_verse | ", 2:45"        | "pp."      | ", 2:45"
+  verse      | ":4"            | ""         | ":4"
+  verses     | ":45-47, 3:1-2" | ""         | ":45–47, 3:1–2"
+  times      | ":02:10--1:03"  | ""         | ":02:10–1:03"
+}
+
+test "a number is called a page only if it could be one, or the author says so" (
+  number: u16,
+  sequel: Sequel,
+  aside: Aside?,
+) {
+  rest = if aside is some(added) { " {added.text}" } else { "" }
+  written = "{number}{sequel.written}{rest}"
+  text = "{number}{sequel.printed}{rest}"
+  expect parse_locator(written) == Locator { label: sequel.label, text }
+  expect parse_locator(written).names_a_place()
+  expect parse_locator("pp. {written}") == Locator { label: "pp.", text }
+  if sequel.label.is_empty() {
+    expect parse_locator("{each("p.", "page")} {written}") == Locator { label: "p.", text }
+  }
+}
