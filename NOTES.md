@@ -13,7 +13,7 @@
 - Should `$math$` be passed over? It isn't, so `x^[2]` in it becomes a note with no warning.
 - Is `[ask @berg][1]`, or `[@berg]: https://…`, a link? Both are read as citations, and so is a `[@key]`
   inside an address. That's refused if the key is unknown, but spoils the link if it's known.
-- Is a bare number always a page? It's taken to be, so "12:30" and "1999 edition" get "p.". And any
+- Is a bare number always a page? It's taken to be, so "1999 edition" gets "p.". And any
   locator with a number counts as a new place, so "Ibid., 2nd ed." may follow a citation of page 3.
 - Should a date's "circa", and the month and day at which a range ends, be printed? They're dropped.
 
@@ -62,6 +62,8 @@
 - A locator is pages if it begins with p., pp., a number that isn't an ordinal, or page or pages and a
   page's number, but not with an abbreviation such as p.m. In the pages and ranges that it begins with,
   a hyphen between digits, or two between letters or digits, becomes an en dash. The rest is left alone.
+  One that begins with digits, a colon and a digit, as in 2:45, gets those dashes too, but no "p." or
+  "pp." unless the author wrote one.
 - The author's text changes in three ways only. A citation's marker closes up to the word before it,
   and moves after any of `.,;:!?` that follow, as does the marker of an author's note that begins a line.
   It stops one mark short where it would break an image or make a link. Within one paragraph of a quote,

@@ -119,8 +119,12 @@ fn parse_locator(text: Str) -> Locator {
     if is_label { return pages(rest, is_plural: label is "pp." | "pages ") }
   }
 
-  is_number = text.skip(0, digits) > 0 and not is_ordinal(text)
-  if is_number { pages(text, is_plural: false) } else { Locator { text } }
+  end = text.skip(0, digits)
+  if end == 0 or is_ordinal(text) { return Locator { text } }
+
+  // 2:45 is a volume and page, a verse or a time.
+  numbers = pages(text, is_plural: false)
+  if text.bytes[end..] is [':', '0'..='9', ..] { Locator { text: numbers.text } } else { numbers }
 }
 
 fn is_ordinal(text: Str) -> Bool {
