@@ -203,3 +203,9 @@ test "a volume and page gets no p. unless the author wrote one" with scenarios {
       + "# Bibliography\n\nBerg, A. (2001). Kelp.\n\nRoe, B. (1999). Tides.\n",
   }
 }
+
+test "a paragraph that begins with a citation and a colon doesn't define its note" with scenarios {
+  expect cite("One.\n\n[@a]:(b) two.\n", notes_style, berg_and_roe) == CommandResult {
+    stdout: "One.\n\n:[^1] (b) two.\n\n[^1]: Ann Berg, Kelp.\n\n# Bibliography\n\nAnn Berg. Kelp.\n",
+  }
+}
