@@ -174,3 +174,36 @@ test "a marker closes up in a quote that's in a list, and never to a quote's fen
   before = each("> ```\n> x\n> ```\n", "> # Title\n") + each("", "> ")
   expect body_of("{before}[@a] says") == "{before}[^1] says"
 }
+
+table Mark | text: Str {
+  colon    | ":"
+  period   | "."
+  bang     | "!"
+}
+
+test "no marker becomes a note's definition or a link, whatever is around it" (
+  marks: List<Mark>,
+  is_first: Bool,
+) {
+  above = if is_first { "" } else { each("So\n", "So\n\n", "# So\n", "> So\\\n") }
+  lead = each("", "  ", "> ", ">", "- ", "> 1. ", "So ")
+  noted = each("[@a]", "^[b]", "[@a] [@a]")
+  after = ":" + marks.map(mark => mark.text).join("") + each("", " b", "(b)", "![b](c)")
+  text = body_of("{above}{lead}{noted}{after}")
+  for line in text.lines() {
+    expect not line[margin.whole(line).size..].starts_with("[^1]:")
+  }
+
+  expect not text.contains("[^1](") and not text.contains("[^2](")
+  expect text
+    .replace("[^1]", "")
+    .replace("[^2]", "")
+    .replace(" ", "")
+    .ends_with(after.replace(" ", ""))
+}
+
+test "a marker moves after a colon only where it would otherwise define its note" {
+  expect body_of("> ^[b]: c") == "> :[^1] c" and body_of("- [@a]:(b)") == "- :[^1] (b)"
+  expect body_of("> ^[b]. c") == "> [^1]. c" and body_of("So ^[b]: c") == "So [^1]: c"
+  expect body_of("So\n[@a]:(b)") == "So[^1]:(b)" and body_of("[@a] [@a]:(b)") == "[^1][^2]:(b)"
+}
