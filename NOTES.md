@@ -72,6 +72,8 @@
   A note that a citation opens begins with a capital, unless it begins with a field. The author's own
   note is trimmed, indented and taken out of any block quote, and a period or a comma after a citation
   in it is tidied as the style's would be.
+- No marker becomes a note's definition. One that would, at the start of a line or after the marks of a
+  quote or a list, moves after its colon, and gets a space if a parenthesis is next: `:[^1] (b)`.
 - A citation in parentheses gets a space before it where it would meet a `]` and make a link.
 - In a style with notes, a citation inside the author's own note has no `before`, and has `after` only
   if it ends the note.

@@ -126,7 +126,7 @@ note is only tested, and so is printing the notes below the text.
    running text keeps all of its words in order, and all of its punctuation in order, and gains nothing
    but spaces, and the citations and markers in their places. A `>` counts as a space in that, and
    it's proved of each step that it drops one only from the start of a line, just before a marker. It's
-   only tested that this stays within one paragraph, that spaces change just before a marker and at the
+   only tested that this stays within one paragraph, that spaces change just beside a marker and at the
    end, and that punctuation trades places with nothing but a marker.
    Finding the citations, among other brackets and code, is only tested too, as is printing the author's
    own notes, prefixes and locators.

@@ -56,9 +56,41 @@ pub fn Body.add_text(edit self, text: Str) {
   claim count_angles(@written) == count_angles(old @written) + count_angles(text)
   claim if (old @markers).is_empty() { @so_far() == (old self).so_far() + text.bytes }
 
-  marks_end = leading_marks_size(text)
-  proof can_trade_places(@written, text.bytes[..marks_end], @markers, text.bytes[marks_end..])
-  @written.add(text[..marks_end] + replace(edit @markers, "") + text[marks_end..])
+  // Before this colon the marker would define its note, and just after it would make a link.
+  if text.starts_with(":(") and @is_marker_first_in_line() {
+    proof a_space_between_does_not_count(@so_far() + text.bytes[..1], text.bytes[1..])
+    @add_around_markers(text[..1], " " + text[1..])
+  } else {
+    marks_end = leading_marks_size(text)
+    @add_around_markers(text[..marks_end], text[marks_end..])
+  }
+}
+
+fn Body.add_around_markers(edit self, marks: Str, after: Str) {
+  proved require without_punctuation(marks).is_empty()
+  claim read_the_same(@so_far(), (old self).so_far() + (marks.bytes + after.bytes))
+  claim count_angles(@written)
+    == count_angles(old @written) + count_angles(marks) + count_angles(after)
+  claim if (old @markers).is_empty() {
+    @so_far() == (old self).so_far() + (marks.bytes + after.bytes)
+  }
+
+  proof can_trade_places(@written, marks, @markers, after)
+  @written.add(marks + replace(edit @markers, "") + after)
+}
+
+// Whether one marker is waiting, with nothing before it in its line but the marks of quotes and
+// lists. Markdown would take it for its note's definition if a colon came next.
+fn Body.is_marker_first_in_line(self) -> Bool {
+  claim if result { not @markers.is_empty() }
+
+  if @markers.count("[") != 1 { return false }
+
+  last = @written.bytes.find_last_where(byte => not block_marks.has(byte))
+  if last is some(at) and @written[at] != '\n' { return false }
+
+  line = @written.bytes[line_start(@written)..]
+  margin.whole(line) == line
 }
 
 proof fn can_trade_places(before: [u8], marks: [u8], markers: [u8], after: [u8]) {
@@ -131,12 +163,14 @@ pub fn Body.add_citation_marker(edit self, number: Int) {
 }
 
 // The marker of the author's own note stays where it is. But at the start of a line it waits, or a
-// colon after it would make it a note's definition.
-pub fn Body.add_note_marker(edit self, number: Int) {
+// colon after it would make it a note's definition. After the marks of a quote or a list, it waits
+// only if there is a colon.
+pub fn Body.add_note_marker(edit self, number: Int, is_before_colon: Bool) {
   claim @so_far() == (old self).so_far() + marker(number).bytes
 
   @markers.add(marker(number))
-  if not is_at_line_start(@written) { @written.add(replace(edit @markers, "")) }
+  waits = is_at_line_start(@written) or (is_before_colon and @is_marker_first_in_line())
+  if not waits { @written.add(replace(edit @markers, "")) }
 }
 
 // Returns the size of the punctuation that a marker moves after. It stops one short where it would

@@ -64,15 +64,18 @@ fn Layout.running_text(self, document: Manuscript, citations: [List<Piece>]) -> 
     )
 
     text = @in_place(part, document, citations)
+    next = document.parts.get(position + 1)
     spec before = running.so_far()
     match part {
-      :note(number, _, _) => running.add_note_marker(number)
+      :note(number, _, _) => running.add_note_marker(
+        number,
+        is_before_colon: next is some(:text(after)) and after.starts_with(":"),
+      )
       :citation(at, _) if document.citations[at].note is some(number) =>
         running.add_citation_marker(number)
       :citation(_, _) => running.add_citation_text(text)
-      :text(_)
-        if @placement == :notes and document.parts.get(position + 1) is some(:citation(_, _)) =>
-          running.add_text_before_citation(text)
+      :text(_) if @placement == :notes and next is some(:citation(_, _)) =>
+        running.add_text_before_citation(text)
       :text(_) => running.add_text(text)
       :code(_) => running.add_code(text)
     }
