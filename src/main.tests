@@ -209,3 +209,19 @@ test "a paragraph that begins with a citation and a colon doesn't define its not
     stdout: "One.\n\n:[^1] (b) two.\n\n[^1]: Ann Berg, Kelp.\n\n# Bibliography\n\nAnn Berg. Kelp.\n",
   }
 }
+
+test "a note that opens with a citation names that work" with scenarios {
+  expect cite("One [@a]. Two.^[[@b] disagrees with [@a, p. 3].]\n", notes_style, berg_and_roe)
+    == CommandResult {
+      stdout: "One.[^1] Two.[^2]\n\n[^1]: Ann Berg, Kelp.\n\n[^2]: Bo Roe, Tides disagrees with Berg, 3.\n\n"
+        + "# Bibliography\n\nAnn Berg. Kelp.\n\nBo Roe. Tides.\n",
+    }
+}
+
+test "a note that ends in an in-text citation gains nothing after it" with scenarios {
+  expect cite("One [@a]. Two.^[Others disagree [@b]]\n", author_date_style, berg_and_roe)
+    == CommandResult {
+      stdout: "One (Berg, 2001). Two.[^1]\n\n[^1]: Others disagree (Roe, 1999)\n\n"
+        + "# Bibliography\n\nBerg, A. (2001). Kelp.\n\nRoe, B. (1999). Tides.\n",
+    }
+}
