@@ -26,6 +26,7 @@
 5. Every cited work is in the bibliography exactly once, in the style's order, and no other is.
 6. The author's own words, and whatever is read as code, come through unchanged, and no known key is
    left in prose or indented code without a warning.
+7. Every note prints just the works that were cited in it, in their places.
 
 ## Other rules that a user would notice
 - Two texts look alike if they differ only in case, emphasis, invisible characters, the shape of

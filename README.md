@@ -133,7 +133,9 @@ note is only tested, and so is printing the notes below the text.
 
 Everything else is only tested: the readers of styles and references, names, the search for the detail
 that tells works apart, the other warnings, and the Markdown for emphasis.
+So is rule 7, that a note prints just the works that were cited in it: [src/typeset.tests](src/typeset.tests)
+compares notes, in both kinds of style, with what their author wrote.
 [src/rules.tests](src/rules.tests) generates styles, references and manuscripts, and checks the finished
-text against all six rules. Its styles vary in where citations go, in their first and later forms, and
+text against rules 1 to 6. Its styles vary in where citations go, in their first and later forms, and
 in their steps and sort keys. [test/large.py](test/large.py) runs 20,000 works and 100,000 citations,
 which take about a second.

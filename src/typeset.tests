@@ -298,3 +298,94 @@ test "indented code comes through whole with its warnings, and all else is read"
   expect output.lines().filter(line => line.has('@')).join("\n") == code.join("\n")
   expect messages(templates, source) == warnings
 }
+
+table Book | key: Str | title: Str {
+  tides    | "a"      | "Tides"
+  waves    | "b"      | "Waves"
+  sequel   | "c"      | "Tides 2"
+}
+
+type Books = List<Book> where 1 <= it.size <= 2
+type Phrase = remark | sentence | cites(Books)
+type Phrases = List<Phrase> where it.size <= 4
+type Passage = in_the_text(Books) | in_a_note(Phrases)
+
+// Returns a citation as it's written and as it's printed. No two have the same page.
+fn cite_books(books: Books, edit page: Int) -> (Text, Text) {
+  page += 1
+  written = books.map(book => "@{book.key}, {page}").join("; ")
+  ("[{written}]", books.map(book => "in {book.title} {page}").join("; "))
+}
+
+// Each note has its author's words and citations, in their places, and nothing else.
+fn check_notes(passages: [Passage]) {
+  is_in_text = each(false, true)
+  (gap, printed_gap) = each(("", ""), (" ", " "), ("\n> ", "\n    "))
+  padding = each("", gap)
+
+  var source = "> So", notes = List<Text>(), page = 0
+  for passage in passages {
+    match passage {
+      :in_the_text(books) => {
+        (written, printed) = cite_books(books, edit page)
+        source.add(" so {written}")
+        if not is_in_text { notes.push("«I{printed[1..]}»") }
+      }
+      :in_a_note(phrases) => {
+        var sources = List<Text>(), texts = List<Text>()
+        for at, phrase in phrases {
+          (written, printed): (Text, Text) = match phrase {
+            :remark => ("or *so*", "or *so*")
+            :sentence => ("So.", "So.")
+            :cites(books) => cite_books(books, edit page)
+          }
+
+          sources.push(written)
+          texts.push(
+            if phrase is not :cites(_) {
+              printed
+            } else if is_in_text {
+              "«{printed}»"
+            } else {
+              (if at == 0 { "I" } else { "i" })
+                + printed[1..]
+                + (if at == phrases.size - 1 { "»" } else { "" })
+            }
+          )
+        }
+
+        source.add(
+          " so^[{padding}{sources.join(gap)}{if phrases.is_empty() { "" } else { padding }}]"
+        )
+        notes.push(texts.join(printed_gap))
+      }
+    }
+  }
+
+  placement = if is_in_text { "in-text" } else { "notes" }
+  templates =
+    "first = \"in \" title \" \" locator\nbefore = \"«\"\nafter = \"»\"\ncitations = {placement}"
+  (output, _) = finish(templates, source).markdown.cut_text("\n\n# Bibliography")
+  expect output.trim_suffix("\n").split_text("\n\n").list()[1..].join("\n\n")
+    == List.filled_by(notes.size, at => "[^{at + 1}]: {notes[at]}").join("\n\n")
+}
+
+test "every note of up to three phrases has just what its author wrote and cited" {
+  choices: List<Phrase> = [:remark, :sentence, :cites([:tides]), :cites([:waves, :sequel])]
+  var passages: List<Passage> = [:in_the_text([:sequel]), :in_a_note([])]
+  for a in choices {
+    passages.push(:in_a_note([a]))
+    for b in choices {
+      passages.push(:in_a_note([a, b]))
+      for c in choices { passages.push(:in_a_note([a, b, c])) }
+    }
+
+    passages.push(:in_the_text([:waves]))
+  }
+
+  check_notes(passages)
+}
+
+test "any note has just what its author wrote and cited" (passages: List<Passage>) {
+  check_notes(passages)
+}
