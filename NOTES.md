@@ -1,21 +1,10 @@
 # Notes
 
 ## Open questions
-- The office "receives references in every style". This is taken to mean that the data has been
-  captured already, as CSL-JSON, which reference managers export. Typed-out references aren't parsed.
-- "The preceding citation" could be one pair of brackets or a whole note. The stricter reading is
-  used: "same as above" at the start of a note needs the whole note before it to name that one work.
-- Is `["(" (year | "n.d.") ")"]` a group whose fields are all empty when there's no year? It's taken
-  to be one, so it vanishes, fallback and all.
-- Should a missing space tell two works apart? It's taken not to, so that "J.R. Berg" and "J. R. Berg"
-  look alike. The price is that "A. Berg" and "Aberg" do too.
-- Should works get detail when only their first forms look alike? They get just a warning.
-- Should `$math$` be passed over? It isn't, so `x^[2]` in it becomes a note with no warning.
-- Is `[ask @berg][1]`, or `[@berg]: https://…`, a link? Both are read as citations, and so is a `[@key]`
-  inside an address. That's refused if the key is unknown, but spoils the link if it's known.
-- Is a bare number always a page? It's taken to be, so "1999 edition" gets "p.". And any
-  locator with a number counts as a new place, so "Ibid., 2nd ed." may follow a citation of page 3.
-- Should a date's "circa", and the month and day at which a range ends, be printed? They're dropped.
+- Does an item's mark inside a block quote open a list, for the rule about indented code? It's taken not
+  to, as in Markdown, so an indented line after `> - item` and a blank line is code.
+- Is "van BERG" a family name that's all capitals? It's taken not to be, even if the reference gives "van"
+  as a non-dropping particle, so the given name "IAN" beside it is three initials.
 
 ## Rules that must always hold
 1. Two different works never share a short citation without a warning.
@@ -53,11 +42,11 @@
 - Nothing is printed if a key is unknown, an id is repeated, a citation is malformed, or a template
   prints only punctuation for a cited work. `[-@key]` and `[^label]` notes are refused, and so is a
   template that's nested some 200 deep.
-- Escapes, code spans, fenced code and HTML comments hold no citations, and `[@key](address)` is a
-  link. A fence may be in a list or a quote, and one that isn't closed is refused.
-- For indented code, no list is opened by a rule such as `* * *`, or by an item's mark in a quote, a
-  note, a comment or code. A line with just a quote's `>` isn't blank. A known key in that code gets its
-  warning even after a backslash or in backticks, and no marker closes up to the code.
+- Escapes, code and HTML comments hold no citations. A fence may be in a list or a quote, and one that
+  isn't closed is refused.
+- For indented code, no list is opened by a rule such as `* * *`, or by an item's mark in a note, a
+  comment or code. A line with just a quote's `>` isn't blank. A known key in that code gets its warning
+  even after a backslash or in backticks, and no marker closes up to the code.
 - A key in braces may have anything in it but a square bracket or a closing brace.
 - The works in one citation stay in the author's order.
 - A locator is pages if it begins with p., pp., a number that isn't an ordinal, or page or pages and a
@@ -83,7 +72,7 @@
   go by value, names by family name and then given name, and empty keys go last. "The" counts as a
   word, and "van Gogh" is under V. The style's own words count only in a key that prints no field.
 - In deciding whether "JR" is two initials, a family name is all capitals if it has a capital and no
-  small letter, even in a particle that's printed with it, as in "van BERG".
+  small letter.
 - Months and seasons are printed in English, and a year before 1 as "380 BCE". A date that's given as
   free text is printed as the year, and sorted by its first four-digit number, if it has one.
 - In a field, `<i>`, `<b>`, `<sub>` and `<sup>` are obeyed, and the tags for small capitals and protected

@@ -23,16 +23,14 @@ The author's own notes are written `^[like this, with [@berg] inside]`.
 
 Code is printed as written, whether it's in backticks, fenced or indented. Outside a list, a line that's
 indented by four spaces or a tab is code if it starts the manuscript, or follows a blank line or another
-line of such code. So a paragraph that's indented like that has no citations, though a known `@key` in it
-gets a warning. A list runs from an item's mark until a blank line is followed by an unindented line that
-isn't an item. Indented lines in lists and block quotes are read as prose, so put a fence around code there.
+line of such code. A list runs from an item's mark until a blank line is followed by an unindented line
+that isn't an item.
 
 The references are a list in CSL-JSON, which Zotero and other reference managers export. A work's
 `id` is its key.
 
 In telling works apart, Cyrillic АВЕКМНОРСТУХІЈЅ look like Latin ABEKMHOPCTYXIJS, in either case and
-with accents. They're printed and sorted as they were typed. No other script is matched, so a name with a
-Greek Β in place of a B gets no letters and no warning.
+with accents. They're printed and sorted as they were typed.
 
 ## Styles
 
@@ -83,8 +81,7 @@ The options of `names`, with the default first where there's a choice:
 - `initial: ". "` follows each initial, and `comma: ", "` an inverted family name.
 
 A given name that's just two or three capitals is that many initials, so "JR" gives "J. R.", unless the
-family name is all capitals too. So IAN Webb becomes "I. A. N. Webb", and JR WEBB "J. WEBB". The full form
-stays as it was typed.
+family name is all capitals too. The full form stays as it was typed.
 
 The fields are CSL's, such as `author`, `editor`, `title`, `title-short`, `container-title`, `volume`,
 `page` and `DOI`. [src/work.stet](src/work.stet) lists them all. There are also:
@@ -95,6 +92,37 @@ The fields are CSL's, such as `author`, `editor`, `title`, `title-short`, `conta
   locator is pages.
 - `first-note`, the number of the note that first cites the work, and `entry-number`, its place in
   the bibliography.
+
+## Limits
+
+In the manuscript:
+
+- A paragraph that's indented like code is taken for code. Its citations are left as they are, and each
+  known key gets a warning.
+- Indented lines in a list or a block quote, or just below a heading or a line of prose, are read as prose.
+  So is `$math$`. There `x^[2]` becomes a note with no warning, so fence such code, and write `x^{[2]}`.
+- Only `[@key](address)` is a link. `[ask @key][1]`, `[@key]: address` and a `[@key]` inside an address
+  are read as citations.
+- A locator that begins with a bare number is a page, unless it's an ordinal or is like `2:45`. So
+  "1999 edition" gets "p.". Any locator with a number is a new place, so "Ibid., 2nd ed." may follow a
+  citation of page 3.
+- A marker closes up to a bare URL, and some renderers take it for part of that. Write `<address>`.
+
+In the references:
+
+- Only CSL-JSON is read, and not references that are typed out. A date's "circa" is dropped, and so are
+  the month and day that end a range.
+- Capitals are taken for initials by the rule above alone, so IAN Webb is "I. A. N. Webb", and JR WEBB is
+  "J. WEBB".
+- No script but Cyrillic is matched with Latin, so a name with a Greek Β for its B isn't seen to look
+  like the other, and gets no letters and no warning.
+
+In what a style prints:
+
+- At the start of a note, "same as above" needs the whole note before to name that one work.
+- A group vanishes with its fallback, so `["(" (year | "n.d.") ")"]` prints nothing if there's no year.
+- A missing space tells nothing apart, so "J.R. Berg" looks like "J. R. Berg", and "A. Berg" like "Aberg".
+- Works that look alike only in their first forms get a warning, and no detail.
 
 ## What's proved, and what's tested
 
