@@ -58,7 +58,8 @@
   and moves after any of `.,;:!?` that follow, as does the marker of an author's note that begins a line.
   It stops one mark short where it would break an image or make a link. Within one paragraph of a quote,
   it closes up over a line break and that line's `>` marks, which count as space. A citation that begins
-  a paragraph or a deeper quote stays put.
+  a paragraph or a deeper quote stays put. A `>` that's two columns left of the one above is taken to
+  end a list item, and so to begin a paragraph.
   A note that a citation opens begins with a capital, unless it begins with a field. The author's own
   note is trimmed, indented and taken out of any block quote, and a period or a comma after a citation
   in it is tidied as the style's would be.

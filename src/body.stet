@@ -198,7 +198,7 @@ fn space_start(text: Str) -> Size {
 // The space may have a line break in it, if that's within a paragraph.
 fn can_close(before: Str, space: Str) -> Bool {
   (_, some(lead)) = space.cut('\n') else return true
-  not lead.has('\n') and ends_in_paragraph(before, margin.quote_depth(lead))
+  not lead.has('\n') and goes_on_with_paragraph(before, lead)
 }
 
 // Whether the text ends in a backslash, or in the marks that open a list item, heading or quote.
@@ -211,12 +211,12 @@ fn needs_its_space(text: [u8]) -> Bool {
   text[before_marks] == '\n' and not last.is_digit()
 }
 
-// Whether the text ends in a paragraph that's in `depth` quotes or more. Only its first line has to
-// show them all.
-fn ends_in_paragraph(text: Str, depth: Size) -> Bool {
+// Whether a line with the margin `lead` would go on with a paragraph that the text ends in. Only a
+// paragraph's first line has to have the marks of all its quotes.
+fn goes_on_with_paragraph(text: Str, lead: [u8]) -> Bool {
   var start = line_start(text), line = text.bytes[start..]
   while is_prose(line) {
-    if margin.quote_depth(margin.whole(line)) >= depth { return true }
+    if margin.is_in_quotes_of(lead, margin.whole(line)) { return true }
     if start == 0 or margin.whole(line) != margin.quotes(line) { return false }
 
     end = start - 1

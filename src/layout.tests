@@ -207,3 +207,9 @@ test "a marker moves after a colon only where it would otherwise define its note
   expect body_of("> ^[b]. c") == "> [^1]. c" and body_of("So ^[b]: c") == "So [^1]: c"
   expect body_of("So\n[@a]:(b)") == "So[^1]:(b)" and body_of("[@a] [@a]:(b)") == "[^1][^2]:(b)"
 }
+
+test "a citation that begins a quote below a list's own quote stays put" {
+  above = each("- > One", "1. > One\n   > two", "- One\n\n  > two")
+  expect body_of("{above}\n> [@a] says") == "{above}\n> [^1] says"
+  expect body_of("> - > One\n> > [@a] says") == "> - > One\n> > [^1] says"
+}

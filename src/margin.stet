@@ -43,6 +43,20 @@ pub fn is_blank(line: [u8]) -> Bool { line[quotes(line).size..].trim().is_empty(
 
 pub fn quote_depth(margin: [u8]) -> Size { margin.count(byte => byte == '>') }
 
+// Whether `margin` opens no quote that the margin above isn't in. One that begins two columns
+// further left has come out of a list item, and so is another quote.
+pub fn is_in_quotes_of(margin: [u8], above: [u8]) -> Bool {
+  indents = margin.split('>').list()
+  indents_above = above.split('>').list()
+  if indents.size > indents_above.size { return false }
+
+  for at in 0..indents.size - 1 {
+    if width(indents_above[at]) >= width(indents[at]) + 2 { return false }
+  }
+
+  true
+}
+
 // Takes the marks of up to `depth` quotes off each line but the first.
 pub fn unquote(text: Str, depth: Size) -> Text {
   var lines = text.split('\n').list()
