@@ -175,20 +175,11 @@ test "a marker closes up in a quote that's in a list, and never to a quote's fen
   expect body_of("{before}[@a] says") == "{before}[^1] says"
 }
 
-table Mark | text: Str {
-  colon    | ":"
-  period   | "."
-  bang     | "!"
-}
-
-test "no marker becomes a note's definition or a link, whatever is around it" (
-  marks: List<Mark>,
-  is_first: Bool,
-) {
-  above = if is_first { "" } else { each("So\n", "So\n\n", "# So\n", "> So\\\n") }
+test "no marker becomes a note's definition or a link, whatever is around it" {
+  above = each("", "So\n", "So\n\n", "# So\n", "> So\\\n")
   lead = each("", "  ", "> ", ">", "- ", "> 1. ", "So ")
   noted = each("[@a]", "^[b]", "[@a] [@a]")
-  after = ":" + marks.map(mark => mark.text).join("") + each("", " b", "(b)", "![b](c)")
+  after = ":" + each("", ":", ".", "!") + each("", ":", ".", "!") + each("", " b", "(b)", "![b](c)")
   text = body_of("{above}{lead}{noted}{after}")
   for line in text.lines() {
     expect not line[margin.whole(line).size..].starts_with("[^1]:")
