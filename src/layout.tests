@@ -130,8 +130,17 @@ table Token | text: Str {
 test "markers close up inside a quote just as they do outside one" (tokens: List<Token>) {
   lead = each("> ", ">", "> > ", "  > ")
   source = "So\n\n{tokens.map(token => token.text).join("")} end"
+
+  // Indented lines are code only outside a quote.
+  if manuscript.parse(source, :notes).parts.any(part => part is :code(_)) { return }
+
   expect body_of(lead + source.replace("\n", "\n{lead}"))
     == lead + body_of(source).replace("\n", "\n{lead}")
+}
+
+test "an indented line is code outside a quote, and is read inside one" {
+  expect body_of("So\n\n    [@a] end") == "So\n\n    [@a] end"
+  expect body_of("> So\n> \n>     [@a] end") == "> So\n> \n>     [^1] end"
 }
 
 type Depth = Int where 0 <= it <= 2
