@@ -21,8 +21,8 @@ def work(number, authors, year=2001):
     }
 
 
-def check(name, works, rounds, separator):
-    manuscript = separator.join(f"Words [@{each['id']}]." for _ in range(rounds) for each in works)
+def check(name, works, rounds, separator, sentence="Words [@{}]."):
+    manuscript = separator.join(sentence.format(each["id"]) for _ in range(rounds) for each in works)
     for path, text in [("style", STYLE), ("works", json.dumps(works)), ("paper", manuscript)]:
         with open(path, "w") as file:
             file.write(text)
@@ -46,6 +46,9 @@ mixed = [
 ]
 check("20,000 works, cited 100,000 times", mixed, 5, "\n")
 check("all in one line", mixed, 5, " ")
+check("all in one line, before colons", mixed, 5, " ", "Words [@{}]:(b)")
+check("all in one paragraph of a quote", mixed, 5, "\n", "> Words\n> [@{}].")
+check("between lines of indented code", mixed, 5, "\n\n    x^[2] @y\n")
 check("20,000 works of one author and year", [work(n, [("Berg", "Nils")]) for n in range(20_000)], 1, "\n")
 
 collaboration = [(f"Member{n}", "Ann") for n in range(3_000)]
