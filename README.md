@@ -150,14 +150,15 @@ note is only tested, and so is printing the notes below the text.
    with a paragraph for each in that order. No work comes after one that it should precede by the
    style's sort keys. Turning a name, a title or a date into a value to sort by is only tested, and so
    are the order of ties and the words of an entry.
-6. **The author's words.** Splitting the manuscript into text, citations and notes loses nothing. The
+6. **The author's words.** Splitting the manuscript into text, code, citations and notes loses nothing. The
    running text keeps all of its words in order, and all of its punctuation in order, and gains nothing
-   but spaces, and the citations and markers in their places. A `>` counts as a space in that, and
-   it's proved of each step that it drops one only from the start of a line, just before a marker. It's
-   only tested that this stays within one paragraph, that spaces change just beside a marker and at the
-   end, and that punctuation trades places with nothing but a marker.
-   Finding the citations, among other brackets and code, is only tested too, as is printing the author's
-   own notes, prefixes and locators.
+   but spaces, and the citations and markers in their places. A `>` counts as a space in that, but
+   the steps that add a text or a marker are each proved to drop one only from the start of a line. It's
+   only tested that this is a line whose marker closes up within its paragraph, that spaces change just
+   beside a marker and at the end and never in code, and that punctuation trades places with nothing but
+   a marker.
+   Finding the citations, among other brackets and code, is only tested too, as are the warning for a key
+   that's left, and printing the author's own notes, prefixes and locators.
 
 Everything else is only tested: the readers of styles and references, names, the search for the detail
 that tells works apart, the other warnings, and the Markdown for emphasis.
