@@ -1,17 +1,20 @@
 # Notes
 
 ## Open questions
-- Does an item's mark inside a block quote open a list, for the rule about indented code? It's taken not
-  to, as in Markdown, so an indented line after `> - item` and a blank line is code.
-- Is "van BERG" a family name that's all capitals? It's taken not to be, even if the reference gives "van"
-  as a non-dropping particle, so the given name "IAN" beside it is three initials.
+- Does the @ of `>@berg` begin its line, and is `---` an em dash? Both are taken not to, so the key is
+  left as written, with a warning. `> @berg` is a narrative citation.
+- Are the brackets of `@berg [posted it][1]` a link? They're taken to be, so they aren't a locator. Nor
+  are brackets that have others inside them, as in `@berg [p. 3 [sic]]`. Both stay in the text.
+- Is `[anti-@berg]` a `-@key`? That would drop the author's hyphen, so it's refused. The `-` has to begin
+  its part of the citation, or follow a space or a comma.
 
 ## Rules that must always hold
-1. Two different works never share a short citation without a warning.
+1. Two different works never share a short citation without a warning. A narrative citation or a `-@key`
+   never fits two cited works without a warning that names both.
 2. Year letters follow the order of the bibliography.
 3. A group whose fields are all empty prints nothing, not even its punctuation.
-4. "Same as above" appears only when the preceding citation names that one work, and never points
-   the reader to a page that the author didn't cite.
+4. "Same as above" appears only when the preceding citation, of any form, names that one work, and never
+   points the reader to a page that the author didn't cite.
 5. Every cited work is in the bibliography exactly once, in the style's order, and no other is.
 6. The author's own words, and whatever is read as code, come through unchanged, and no known key is
    left in prose or indented code without a warning.
@@ -27,6 +30,10 @@
   author's prefix isn't part of what's compared.
 - Detail is added by comparing short citations. Works that look alike only in their first forms, or
   only with a locator, get a warning and no detail.
+- A name and remainder are compared as a narrative citation prints them, and also with the other works'
+  short citations. Where `first` or `later` is printed in place of the remainder, or the citation gets a
+  note of its own, that's compared like any other mention, and the name isn't.
+- `narrative` is never given the locator. A remainder prints nothing if it has nothing to see.
 - A detail is kept only if it helps to separate some works, and a name is spelled out only at the
   position that does so. What a work is given also shows in its first mention and its bibliography entry.
 - Letters start from a in each set of works that look alike, and go on from z to aa. A year that's a
@@ -39,15 +46,20 @@
 - There are also warnings for two entries that look the same (probably one work entered twice), a year
   letter that the bibliography doesn't print, a locator that the style doesn't print, and a known
   @key that isn't read as a citation, in the text, a prefix or a locator.
-- Nothing is printed if a key is unknown, an id is repeated, a citation is malformed, or a template
-  prints only punctuation for a cited work. `[-@key]` and `[^label]` notes are refused, and so is a
-  template that's nested some 200 deep.
+- Nothing is printed if a key in brackets is unknown, an id is repeated, a citation is malformed, or
+  `first`, `later` or `bibliography` prints only punctuation for a cited work. `[^label]` notes are
+  refused, and so is a template that's nested some 200 deep.
 - Escapes, code and HTML comments hold no citations. A fence may be in a list or a quote, and one that
   isn't closed is refused.
 - For indented code, no list is opened by a rule such as `* * *`, or by an item's mark in a note, a
-  comment or code. A line with just a quote's `>` isn't blank. A known key in that code gets its warning
+  comment, code or a block quote. So an indented line after `> - item` and a blank line is code.
+  A line with just a quote's `>` isn't blank. A known key in that code gets its warning
   even after a backslash or in backticks, and no marker closes up to the code.
-- A key in braces may have anything in it but a square bracket or a closing brace.
+- A key in braces may have anything in it but a square bracket or a closing brace. A bare key's
+  letters and digits may be of any script. A backtick or a prime before it isn't a quotation mark, and an
+  `'s` after it is a possessive only if it ends the word.
+- A narrative citation's locator may be on the next line of a quote, but not below a heading or a table's
+  row, or in a deeper quote.
 - The works in one citation stay in the author's order.
 - A locator is pages if it begins with p., pp., a number that isn't an ordinal, or page or pages and a
   page's number, but not with an abbreviation such as p.m. In the pages and ranges that it begins with,
@@ -65,7 +77,11 @@
   in it is tidied as the style's would be.
 - No marker becomes a note's definition. One that would, at the start of a line or after the marks of a
   quote or a list, moves after its colon, and gets a space if a parenthesis is next: `:[^1] (b)`.
-- A citation in parentheses gets a space before it where it would meet a `]` and make a link.
+- A citation in parentheses gets a space before it where it would meet a `]` and make a link, and so
+  does the author's `(` straight after a name's marker. A name that begins a line is escaped where it
+  would open a list, a heading or a quote.
+- A name also loses its last period where the author's reaches it past other markers, as in `@a [@b].`
+  The dots of an ellipsis aren't periods.
 - In a style with notes, a citation inside the author's own note has no `before`, and has `after` only
   if it ends the note.
 - The style's period is dropped after `.`, `?`, `!` or `…`, and its comma after a comma.
@@ -73,7 +89,8 @@
   go by value, names by family name and then given name, and empty keys go last. "The" counts as a
   word, and "van Gogh" is under V. The style's own words count only in a key that prints no field.
 - In deciding whether "JR" is two initials, a family name is all capitals if it has a capital and no
-  small letter.
+  small letter. So "van BERG" isn't, even if the reference gives "van" as a non-dropping particle, and
+  the given name "IAN" beside it is three initials.
 - Months and seasons are printed in English, and a year before 1 as "380 BCE". A date that's given as
   free text is printed as the year, and sorted by its first four-digit number, if it has one.
 - In a field, `<i>`, `<b>`, `<sub>` and `<sup>` are obeyed, and the tags for small capitals and protected
