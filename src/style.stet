@@ -6,11 +6,15 @@ import ./order { SortKey }
 import ./syntax { Parser }
 import ./template { Template }
 
+// `name` is a work's name in the author's sentence, and `remainder` is its citation without that.
+pub data Narrative { name: Template, remainder: Template }
+
 pub data Style {
   layout: Layout,
   first: Template,
   later: Template,
   same: Template?,
+  narrative: Narrative?,
   bibliography: Template,
   sort: List<SortKey>,
   steps: List<Step>,  // the ways to tell works apart, in the order to try them
@@ -27,6 +31,8 @@ type Draft {
   first: Template? = none,
   later: Template? = none,
   same: Template? = none,
+  narrative: Template? = none,
+  remainder: Template? = none,
   bibliography: Template? = none,
   sort: List<SortKey> = [],
   steps: List<Step> = [],
@@ -62,6 +68,8 @@ pub fn parse(source: Str) -> Style {
       "first" => draft.first = parser.template()
       "later" => draft.later = parser.template()
       "same" => draft.same = parser.template()
+      "narrative" => draft.narrative = parser.template()
+      "remainder" => draft.remainder = parser.template()
       "bibliography" => draft.bibliography = parser.template()
       else =>
         fail parser.error_at(start, "'{name}' isn't a setting; to define it, put 'let' before it")
@@ -71,11 +79,19 @@ pub fn parse(source: Str) -> Style {
   first = draft.first else fail parser.error("the style needs a template called 'first'")
   bibliography =
     draft.bibliography else fail parser.error("the style needs a template called 'bibliography'")
+  narrative: Narrative? = match (draft.narrative, draft.remainder) {
+    (some(name), some(remainder)) => Narrative { name, remainder }
+    (none, none) => none
+    (some(_), none) => fail parser.error("a style with 'narrative' needs 'remainder' too")
+    (none, some(_)) => fail parser.error("a style with 'remainder' needs 'narrative' too")
+  }
+
   Style {
     layout: draft.layout(),
     first,
     later: draft.later else first,
     same: draft.same,
+    narrative,
     bibliography,
     sort: draft.sort,
     steps: draft.steps,

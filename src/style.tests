@@ -32,3 +32,14 @@ test "mistakes are reported where they are" {
   expect mistake_in("let a = a") == "1:9: 'a' isn't a field or an earlier definition"
   expect mistake_in("first =\nbibliography = title") == "2:1: expected a field, a text or a group"
 }
+
+test "a style has both 'narrative' and 'remainder', or neither" {
+  expect parse(minimal).narrative is none
+
+  style = parse("first = author\nbibliography = year\nremainder = year\nnarrative = author")
+  expect style.narrative == Narrative { name: style.first, remainder: style.bibliography }
+  expect mistake_in(minimal + "narrative = author")
+    == "3:19: a style with 'narrative' needs 'remainder' too"
+  expect mistake_in(minimal + "remainder = year")
+    == "3:17: a style with 'remainder' needs 'narrative' too"
+}
