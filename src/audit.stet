@@ -11,8 +11,13 @@ import ./work { Work }
 // Something to tell the editor about a line of the manuscript.
 pub data Remark { line: Int, message: Text }
 
+pub type Wording =
+  | whole  // `first` or `later`, which says by itself what's cited
+  | same_as_above
+  | remainder
+
 // What the style printed for one mention.
-pub data Printed { mention: Mention, line: Int, pieces: List<Piece>, is_same_as_above: Bool }
+pub data Printed { mention: Mention, line: Int, pieces: List<Piece>, wording: Wording }
 
 // A text that stands for the work with this key.
 type Sample { key: Text, line: Int, pieces: List<Piece> }
@@ -29,7 +34,7 @@ pub fn look_alikes(entries: [Entry], short: Template, citations: [List<Printed>]
   })
 
   named = citations.flat_map(mentions => mentions.filter_map(printed => {
-    if printed.is_same_as_above { return none }
+    if printed.wording != :whole { return none }
     Sample { key: printed.mention.key, line: printed.line, pieces: printed.pieces }
   }))
 
@@ -37,7 +42,7 @@ pub fn look_alikes(entries: [Entry], short: Template, citations: [List<Printed>]
 
   prove every mentions in citations {
     every printed in mentions {
-      printed.is_same_as_above or any sample in samples {
+      printed.wording != :whole or any sample in samples {
         sample.key == printed.mention.key and sample.pieces == printed.pieces
       }
     }
@@ -78,7 +83,7 @@ spec fn appears_as(
   })
     or any mentions in citations {
       any printed in mentions {
-        not printed.is_same_as_above
+        printed.wording == :whole
           and printed.mention.key == key
           and prose.look(printed.pieces) == look
       }
@@ -212,7 +217,8 @@ pub fn loses_locator(pieces: [Piece], locator: Locator) -> Bool {
 
 pub fn lost_locators(citations: [List<Printed>]) -> List<Remark> {
   citations.flat_map(mentions => mentions.filter_map(printed => {
-    if printed.is_same_as_above or not loses_locator(printed.pieces, printed.mention.locator) {
+    if printed.wording == :same_as_above
+        or not loses_locator(printed.pieces, printed.mention.locator) {
       return none
     }
 

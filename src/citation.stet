@@ -11,16 +11,28 @@ pub fn Locator.names_a_place(self) -> Bool {
   not @label.is_empty() or @text.chars.any(char => char.is_digit())
 }
 
+// How a mention gives the work's name.
+pub type Naming =
+  | bracketed  // [@berg]
+  | typed      // Berg [-@berg]
+
 // One work's part in a citation.
-pub data Mention { key: Text, prefix: Text = "", locator: Locator = Locator {} }
+pub data Mention {
+  key: Text,
+  prefix: Text = "",
+  locator: Locator = Locator {},
+  naming: Naming = :bracketed,
+}
 
 // `note` is the number of the note that it's printed in, or none if it's printed in the text.
-pub data Citation { mentions: List<Mention>, line: Int, note: Int? }
+// `makes_note` says that the note is the citation's own, and not the author's.
+pub data Citation { mentions: List<Mention>, line: Int, note: Int?, makes_note: Bool }
 
 pub table Mistake | message: Str {
   no_key          | "each part of a citation needs an @key"
   two_keys        | "put a semicolon between the works in a citation"
   author_left_out | "a citation that leaves out the author, as in [-@key], isn't supported"
+  joined_hyphen   | "put a space between a prefix and its -@key"
 }
 
 const key_ends = ascii_set(" \t\r\n,;[]")
@@ -70,10 +82,10 @@ pub fn loose_keys(mentions: [Mention]) -> List<Text> {
 }
 
 // Reads what's between a pair of brackets. Returns none if it isn't meant as a citation.
-pub fn parse(inside: Str) -> List<Mention>? {
+pub fn parse(inside: Str, allows_typed_names: Bool = false) -> List<Mention>? {
   line = margin.unquote(inside, depth: inside.size).words().list().join(" ")
   if find_key(line) is none { return none }
-  split_mentions(line).map(part => parse_mention(part.trim()))
+  split_mentions(line).map(part => parse_mention(part.trim(), allows_typed_names))
 }
 
 // Splits at each semicolon that isn't in the braces of a key.
@@ -94,16 +106,23 @@ fn split_mentions(line: Str) -> List<Str> {
   parts
 }
 
-fn parse_mention(text: Str) -> Mention {
+fn parse_mention(text: Str, allows_typed_names: Bool) -> Mention {
   at = find_key(text) else fail Mistake.no_key
-  if text[..at].ends_with("-") { fail Mistake.author_left_out }
+  prefix = text[..at].trim_suffix("-")
+  naming: Naming = if prefix.size < at { :typed } else { :bracketed }
+  if naming == :typed {
+    if not allows_typed_names { fail Mistake.author_left_out }
+    if not (prose.last_char(prefix).is_space() or prefix.ends_with(",")) {
+      fail Mistake.joined_hyphen
+    }
+  }
 
   (key, rest) = split_key(text[at + 1..])
   if find_key(rest) is not none { fail Mistake.two_keys }
 
   is_set_off = rest.starts_with(":") or prose.leading_mark(rest) is not none
   locator = if is_set_off { rest[1..] } else { rest }
-  Mention { key, prefix: text[..at].trim(), locator: parse_locator(locator.trim()) }
+  Mention { key, prefix: prefix.trim(), locator: parse_locator(locator.trim()), naming }
 }
 
 // Authors write "p. 3", "page 3" or just "3", and it's for the style to choose among them.

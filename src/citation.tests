@@ -114,3 +114,19 @@ test "a number is called a page only if it could be one, or the author says so" 
     expect parse_locator("{each("p.", "page")} {written}") == Locator { label: "p.", text }
   }
 }
+
+test "-@key is a mention whose name the author has typed" {
+  expect parse("-@a;-@b; see -@c, ch. 2; @d", allows_typed_names: true) == [
+    Mention { key: "a", naming: :typed },
+    Mention { key: "b", naming: :typed },
+    Mention { key: "c", prefix: "see", locator: Locator { text: "ch. 2" }, naming: :typed },
+    Mention { key: "d" },
+  ]
+}
+
+test "a hyphen that ends a prefix isn't taken from it" {
+  expect parse(
+    each("anti-@a", "see---@a", `\-@a`),
+    allows_typed_names: true,
+  ) fails Mistake.joined_hyphen
+}

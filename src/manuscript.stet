@@ -27,6 +27,7 @@ pub data Mistake { line: Int, message: Text }
 type Reader {
   source: Str,
   placement: Placement,
+  narrative_keys: Set<Text>?,
   lines: scan.LineIndex,
   at: Size = 0,
   is_in_list: Bool = false,
@@ -35,11 +36,12 @@ type Reader {
   loose_keys: List<LooseKey> = [],
 }
 
-pub fn parse(source: Str, placement: Placement) -> Manuscript {
+// `narrative_keys` has the keys of the references, or is none if the style has no narrative forms.
+pub fn parse(source: Str, placement: Placement, narrative_keys: Set<Text>? = none) -> Manuscript {
   // Every byte that the author wrote is in just one part, and the parts are in order.
   claim if succeeds { as_written(result.parts) == source.bytes }
 
-  var reader = Reader { source, placement, lines: scan.LineIndex.new(source) }
+  var reader = Reader { source, placement, narrative_keys, lines: scan.LineIndex.new(source) }
   parts = reader.read_parts(note: none)
   Manuscript { parts, citations: reader.citations, loose_keys: reader.loose_keys }
 }
@@ -191,13 +193,13 @@ fn Reader.read_citation(edit self, note: Int?) -> Part? {
   claim if succeeds and result is some(part) {
     part is :citation(at, _)
       and at < @citations.size
-      and citation.parse(@source[old @at + 1..@at - 1]) == @citations[at].mentions
+      and citation.parse(@source[old @at + 1..@at - 1], @has_narrative()) == @citations[at].mentions
   }
 
   end = next_bracket(@source, @at + 1)
   inside = @source[@at + 1..end]
   if not @source[end..].starts_with("]") or has_blank_line(inside) {
-    if inside.starts_with("@") {
+    if inside.starts_with("@") or (@has_narrative() and inside.starts_with("-@")) {
       fail @mistake(@at, "this citation isn't closed, or has a bracket in it")
     }
 
@@ -207,18 +209,25 @@ fn Reader.read_citation(edit self, note: Int?) -> Part? {
   is_link = @source[end..].starts_with("](")
   if is_link { return none }
 
-  parsed = citation.parse(inside) catch e { fail @mistake(@at, e.message) }
+  parsed = citation.parse(inside, @has_narrative()) catch e { fail @mistake(@at, e.message) }
   mentions = try parsed
   line = @lines.line_at(@at)
   @loose_keys.append(citation.loose_keys(mentions).map(key => LooseKey { key, line }))
 
   makes_note = note is none and @placement == :notes
   if makes_note { @note_count += 1 }
-  @citations.push(Citation { mentions, line, note: if makes_note { @note_count } else { note } })
+  @citations.push(Citation {
+    mentions,
+    line,
+    note: if makes_note { @note_count } else { note },
+    makes_note,
+  })
 
   @at = end + 1
   :citation(@citations.size - 1, proof_only(inside.bytes))
 }
+
+fn Reader.has_narrative(self) -> Bool { @narrative_keys is not none }
 
 fn Reader.mistake(self, at: Size, message: Str) -> Mistake {
   Mistake { line: @lines.line_at(at), message }

@@ -28,6 +28,8 @@ pub fn is_visible(text: Str) -> Bool {
   text.chars.any(c => can_be_seen(c))
 }
 
+pub fn shows_nothing(pieces: [Piece]) -> Bool { not pieces.any(piece => is_visible(piece.text)) }
+
 fn can_be_seen(c: Char) -> Bool {
   not (c.is_space() or c.is_unsafe_to_print() or unicode.is_default_ignorable(c))
 }
@@ -285,7 +287,7 @@ fn can_have_star(outer: Char, inner: Char) -> Bool {
 
 // Markdown counts the ends of a text as spaces.
 fn first_char(text: Str) -> Char { text.chars.first() else ' ' }
-fn last_char(text: Str) -> Char { text.last_bytes(4).char_list().last() else ' ' }
+pub fn last_char(text: Str) -> Char { text.last_bytes(4).char_list().last() else ' ' }
 
 fn Piece.markdown(self) -> Text {
   if @origin == :manuscript { @text } else { "{@level.open}{escape(@text)}{@level.close}" }

@@ -20,6 +20,10 @@ pub data Style {
   steps: List<Step>,  // the ways to tell works apart, in the order to try them
 }
 
+pub fn Style.narrative_forms(self) -> read Narrative {
+  @narrative else panic("without these templates, no narrative citation or -@key is read")
+}
+
 // A style whose statements haven't all been read yet.
 type Draft {
   placement: Placement = :notes,

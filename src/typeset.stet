@@ -21,7 +21,7 @@ pub data Refusal { errors: List<Remark> }
 pub fn run(style: Style, works: Map<Text, Work>, source: Str) -> Finished {
   proved require work.is_keyed_by_id(works)
 
-  spec parsed = manuscript.parse(source, style.layout.placement)
+  spec parsed = manuscript.parse(source, style.layout.placement, narrative_keys(style, works))
   spec listed = list_entries(style, works, parsed.citations)
   spec mentioned = print_citations(style, parsed.citations, listed)
 
@@ -33,7 +33,11 @@ pub fn run(style: Style, works: Map<Text, Work>, source: Str) -> Finished {
   // What's laid out is just what the claims of those three functions are about.
   claim if succeeds { result.markdown == lay_out(style, parsed, mentioned, listed) }
 
-  document = manuscript.parse(source, style.layout.placement) catch e {
+  document = manuscript.parse(
+    source,
+    style.layout.placement,
+    narrative_keys(style, works),
+  ) catch e {
     fail Refusal { errors: [Remark { line: e.line, message: e.message }] }
   }
 
@@ -47,6 +51,10 @@ pub fn run(style: Style, works: Map<Text, Work>, source: Str) -> Finished {
   warnings.append(audit.loose_keys(document.loose_keys, works))
   warnings.sort_by(warning => warning.line)
   Finished { markdown: lay_out(style, document, printed, entries), warnings }
+}
+
+fn narrative_keys(style: Style, works: Map<Text, Work>) -> Set<Text>? {
+  if style.narrative is none { none } else { Set.of(works.keys()) }
 }
 
 fn lay_out(style: Style, document: Manuscript, printed: [List<Printed>], entries: [Entry]) -> Text {
@@ -196,11 +204,19 @@ fn print_citations(style: Style, citations: [Citation], entries: [Entry]) -> Lis
   claim every at, row in result {
     row.size == citations[at].mentions.size and every index, printed in row {
       printed.mention == citations[at].mentions[index]
-        and if printed.is_same_as_above {
-          index == 0 and leads_to_what_was_cited(printed, citations, at)
+        and if printed.wording == :same_as_above {
+          index == 0
+            and not follows_name(printed.mention, citations[at])
+            and leads_to_what_was_cited(printed, citations, at)
         } else {
           any cited in entries {
-            cited.work.id == printed.mention.key and names_the_work(printed, cited, style)
+            cited.work.id == printed.mention.key
+              and if printed.wording == :whole {
+                names_the_work(printed, cited, style)
+              } else {
+                follows_name(printed.mention, citations[at])
+                  and is_remainder_of(printed, cited, style)
+              }
           }
         }
     }
@@ -220,8 +236,13 @@ fn print_citations(style: Style, citations: [Citation], entries: [Entry]) -> Lis
   for at, found in citations {
     var row = List<Printed>()
     for index, mention in found.mentions {
+      cited = entries[positions[mention.key]]
       row.push(
-        print_mention(style, entries[positions[mention.key]], forms[at][index], mention, found.line)
+        if follows_name(mention, found) {
+          print_after_name(style, cited, forms[at][index], mention, found.line)
+        } else {
+          print_mention(style, cited, forms[at][index], mention, found.line)
+        }
       )
     }
 
@@ -252,16 +273,51 @@ spec fn names_the_work(printed: Printed, cited: Entry, style: Style) -> Bool {
     or printed.pieces == cited.print(style.later, printed.mention.locator)
 }
 
+spec fn is_remainder_of(printed: Printed, cited: Entry, style: Style) -> Bool {
+  style.narrative is some(narrative)
+    and printed.pieces == cited.print(narrative.remainder, printed.mention.locator)
+}
+
+// Whether the mention is printed in a sentence that has the work's name already.
+fn follows_name(mention: Mention, found: Citation) -> Bool {
+  mention.naming != :bracketed and not found.makes_note
+}
+
+fn print_after_name(
+  style: Style,
+  cited: Entry,
+  form: Form,
+  mention: Mention,
+  line: Int,
+) -> Printed {
+  claim result.mention == mention and result.wording != :same_as_above
+  claim if result.wording == :whole { names_the_work(result, cited, style) }
+  claim if result.wording == :remainder { is_remainder_of(result, cited, style) }
+
+  if form == :first and style.layout.placement == :notes {
+    return print_mention(style, cited, :first, mention, line)
+  }
+
+  pieces = cited.print(style.narrative_forms().remainder, mention.locator)
+  if mention.naming == :typed and prose.shows_nothing(pieces) {
+    return print_mention(style, cited, :later, mention, line)
+  }
+
+  Printed { mention, line, pieces, wording: :remainder }
+}
+
 fn print_mention(style: Style, cited: Entry, form: Form, mention: Mention, line: Int) -> Printed {
-  claim result.mention == mention
-  claim if result.is_same_as_above { form is :same_work | :same_place }
-  claim if not result.is_same_as_above { names_the_work(result, cited, style) }
-  claim if result.is_same_as_above and form == :same_work and not mention.locator.text.is_empty() {
+  claim result.mention == mention and result.wording != :remainder
+  claim if result.wording == :same_as_above { form is :same_work | :same_place }
+  claim if result.wording == :whole { names_the_work(result, cited, style) }
+  claim if result.wording == :same_as_above
+      and form == :same_work
+      and not mention.locator.text.is_empty() {
     shows_locator(result)
   }
 
   // The only locator that "same as above" can print is this mention's own.
-  claim if result.is_same_as_above {
+  claim if result.wording == :same_as_above {
     style.same is some(same)
       and result.pieces
         == cited.print(same, if form == :same_work { mention.locator } else { Locator {} })
@@ -274,7 +330,7 @@ fn print_mention(style: Style, cited: Entry, form: Form, mention: Mention, line:
   }
 
   if same is some(pieces) {
-    return Printed { mention, line, pieces, is_same_as_above: true }
+    return Printed { mention, line, pieces, wording: :same_as_above }
   }
 
   named = if form == :first {
@@ -283,7 +339,7 @@ fn print_mention(style: Style, cited: Entry, form: Form, mention: Mention, line:
     cited.print(style.later, mention.locator)
   }
 
-  Printed { mention, line, pieces: named, is_same_as_above: false }
+  Printed { mention, line, pieces: named, wording: :whole }
 }
 
 // Returns none if the style has no such form for this work, or has one that would lose the locator
