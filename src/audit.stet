@@ -16,8 +16,14 @@ pub type Wording =
   | same_as_above
   | remainder
 
-// What the style printed for one mention.
-pub data Printed { mention: Mention, line: Int, pieces: List<Piece>, wording: Wording }
+// What the style printed for one mention. Only a narrative citation has a `name`.
+pub data Printed {
+  mention: Mention,
+  line: Int,
+  pieces: List<Piece>,
+  wording: Wording,
+  name: List<Piece> = [],
+}
 
 // A text that stands for the work with this key.
 type Sample { key: Text, line: Int, pieces: List<Piece> }
@@ -231,7 +237,16 @@ pub fn lost_locators(citations: [List<Printed>]) -> List<Remark> {
 
 pub fn loose_keys(found: [LooseKey], works: Map<Text, Work>) -> List<Remark> {
   found.filter_map(loose => {
-    key = try known_start(loose.key, works)
+    // A known key such as a&b is longer than what a narrative citation would read of it.
+    known = known_start(loose.key, works)
+    if loose.unknown is some(key) and not (known is some(longer) and longer.size > key.size) {
+      return Remark {
+        line: loose.line,
+        message: "@{key} isn't in the references, so it's left as it is",
+      }
+    }
+
+    key = try known
     Remark { line: loose.line, message: "@{key} isn't read as a citation, so it's left as it is" }
   })
 }

@@ -15,6 +15,7 @@ pub fn Locator.names_a_place(self) -> Bool {
 pub type Naming =
   | bracketed  // [@berg]
   | typed      // Berg [-@berg]
+  | narrative  // @berg
 
 // One work's part in a citation.
 pub data Mention {
@@ -83,7 +84,7 @@ pub fn loose_keys(mentions: [Mention]) -> List<Text> {
 
 // Reads what's between a pair of brackets. Returns none if it isn't meant as a citation.
 pub fn parse(inside: Str, allows_typed_names: Bool = false) -> List<Mention>? {
-  line = margin.unquote(inside, depth: inside.size).words().list().join(" ")
+  line = margin.as_one_line(inside)
   if find_key(line) is none { return none }
   split_mentions(line).map(part => parse_mention(part.trim(), allows_typed_names))
 }

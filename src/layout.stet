@@ -14,11 +14,13 @@ pub data Layout {
   heading: Text,
 }
 
-// `citations` has what the style printed for each of the manuscript's citations.
+// What the style printed for one of the manuscript's citations. Only a narrative one has a `name`.
+pub data Rendered { name: List<Piece> = [], pieces: List<Piece> }
+
 pub fn assemble(
   layout: Layout,
   document: Manuscript,
-  citations: [List<Piece>],
+  citations: [Rendered],
   bibliography: [List<Piece>],
 ) -> Text {
   require citations.size == document.citations.size
@@ -49,7 +51,7 @@ fn spaces_of_last_code(parts: [Part]) -> Text {
   code[code.trim_end().size..]
 }
 
-fn Layout.running_text(self, document: Manuscript, citations: [List<Piece>]) -> Text {
+fn Layout.running_text(self, document: Manuscript, citations: [Rendered]) -> Text {
   // Nothing but a space is lost, and nothing is added but a marker or a citation in its place.
   claim body.read_the_same(
     result,
@@ -74,6 +76,10 @@ fn Layout.running_text(self, document: Manuscript, citations: [List<Piece>]) -> 
       :citation(at, _) if document.citations[at].note is some(number) =>
         running.add_citation_marker(number)
       :citation(_, _) => running.add_citation_text(text)
+      :narrative(at, possessive, _) => {
+        running.add_text(@finish(@in_sentence(citations[at], possessive, is_in_note: false)))
+        if document.citations[at].note is some(number) { running.add_citation_marker(number) }
+      }
       :text(_) if @placement == :notes and next is some(:citation(_, _)) =>
         running.add_text_before_citation(text)
       :text(_) => running.add_text(text)
@@ -87,7 +93,7 @@ fn Layout.running_text(self, document: Manuscript, citations: [List<Piece>]) -> 
 }
 
 // Returns what stands for a part in the running text.
-fn Layout.in_place(self, part: Part, document: Manuscript, citations: [List<Piece>]) -> Text {
+fn Layout.in_place(self, part: Part, document: Manuscript, citations: [Rendered]) -> Text {
   claim if part is :text(text) | :code(text) { result == text }
 
   match part {
@@ -95,17 +101,38 @@ fn Layout.in_place(self, part: Part, document: Manuscript, citations: [List<Piec
     :note(number, _, _) => body.marker(number)
     :citation(at, _) => match document.citations[at].note {
       some(number) => body.marker(number)
-      none => @finish(@wrap(citations[at]))
+      none => @finish(@wrap(citations[at].pieces))
+    }
+    :narrative(at, possessive, _) => {
+      words = @finish(@in_sentence(citations[at], possessive, is_in_note: false))
+      if document.citations[at].note is some(number) { words + body.marker(number) } else { words }
     }
   }
 }
 
-fn Layout.note_for(self, part: Part, document: Manuscript, citations: [List<Piece>]) -> Text? {
+// Returns what a narrative citation puts in the author's sentence, apart from any marker.
+fn Layout.in_sentence(self, cited: Rendered, possessive: Str, is_in_note: Bool) -> List<Piece> {
+  name = cited.name + [Piece { text: possessive, origin: :manuscript }]
+  has_marker = @placement == :notes and not is_in_note
+  if has_marker { name } else { @with_remainder(name, cited.pieces) }
+}
+
+pub fn Layout.with_remainder(self, take name: List<Piece>, remainder: [Piece]) -> List<Piece> {
+  if prose.shows_nothing(remainder) { return name }
+
+  (before, after): (Str, Str) = if @placement == :notes { ("(", ")") } else { (@before, @after) }
+  name.push(Piece { text: " {before}", origin: :style })
+  name.extend(remainder)
+  name.push(Piece { text: after, origin: :style })
+  name
+}
+
+fn Layout.note_for(self, part: Part, document: Manuscript, citations: [Rendered]) -> Text? {
   (number, text) = match part {
     :text(_) | :code(_) => return none
     :note(number, parts, quote_depth) => (number, @authors_note(parts, quote_depth, citations))
-    :citation(at, _) =>
-      (try document.citations[at].note, @paragraph(as_sentence(@wrap(citations[at]))))
+    :citation(at, _) | :narrative(at, _, _) =>
+      (try document.citations[at].note, @paragraph(as_sentence(@wrap(citations[at].pieces))))
   }
 
   "{body.marker(number)}: {text}"
@@ -122,7 +149,7 @@ pub fn Layout.list(self, bibliography: [List<Piece>]) -> Text {
 
 fn Layout.paragraph(self, pieces: [Piece]) -> Text { prose.as_paragraph(@finish(pieces).trim()) }
 
-fn Layout.authors_note(self, parts: [Part], quote_depth: Size, citations: [List<Piece>]) -> Text {
+fn Layout.authors_note(self, parts: [Part], quote_depth: Size, citations: [Rendered]) -> Text {
   // The note is trimmed first, since a citation that opens or ends it is printed as a sentence.
   start = if parts.first() is some(first) and is_gap(first, quote_depth) { 1 } else { 0 }
   end = if parts[start..].last() is some(last) and is_gap(last, quote_depth) {
@@ -149,10 +176,15 @@ fn Layout.authors_note(self, parts: [Part], quote_depth: Size, citations: [List<
             pieces.push(Piece { text: " ", origin: :style })
           }
 
-          pieces.append(@wrap(citations[index]))
+          pieces.append(@wrap(citations[index].pieces))
         }
-        :notes =>
-          pieces.append(if at == 0 { as_sentence(citations[index]) } else { citations[index] })
+        :notes => pieces.append(
+          if at == 0 { as_sentence(citations[index].pieces) } else { citations[index].pieces }
+        )
+      }
+      :narrative(index, possessive, _) => {
+        words = @in_sentence(citations[index], possessive, is_in_note: true)
+        pieces.append(if at == 0 { as_sentence(words) } else { words })
       }
       :note(_, _, _) | :code(_) => panic("the manuscript's reader puts no note or code in a note")
     }

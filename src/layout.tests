@@ -4,7 +4,7 @@ import ./style
 fn show(source: Str, settings: Str = "", bibliography: [Str] = []) -> Text {
   layout = style.parse("first = title\nbibliography = title\n{settings}").layout
   document = manuscript.parse(source, layout.placement)
-  citations: List<List<Piece>> = document.citations.map(_ => words("ibid."))
+  citations = document.citations.map(_ => Rendered { pieces: words("ibid.") })
   assemble(layout, document, citations, bibliography.map(entry => words(entry)))
 }
 
@@ -58,7 +58,7 @@ fn show_field(text: Str, source: Str, settings: Str = "") -> Text {
   layout = style.parse("first = title\nbibliography = title\n{settings}").layout
   document = manuscript.parse(source, layout.placement)
   pieces = prose.from_field(text)
-  assemble(layout, document, document.citations.map(_ => copy pieces), [pieces])
+  assemble(layout, document, document.citations.map(_ => Rendered { pieces }), [pieces])
 }
 
 test "a bar in a citation doesn't end its table's cell" {

@@ -1,7 +1,8 @@
 // Finds the citations and the author's own notes in a Markdown manuscript.
 import scan
-import ./citation { Citation }
+import ./citation { Citation, Mention }
 import ./margin
+import ./narrative
 
 // Where a style puts a citation that the author wrote in the running text.
 pub type Placement = notes | in_text
@@ -10,11 +11,13 @@ pub type Part =
   | text(Text)
   | code(Text)  // indented lines, without the last one's line break
   | citation(at: Size, inside: ProofOnly<List<u8>>)  // its position in `citations`, and its source
+  | narrative(at: Size, possessive: Text, written: ProofOnly<List<u8>>)
   | note(number: Int, parts: List<Part>, quote_depth: Size)  // how many quotes its lines are in
 
 // An @key that's left as it was written, where the author may have forgotten the brackets or a
-// semicolon. `key` includes any ending, such as the 's of @berg's.
-pub data LooseKey { key: Text, line: Int }
+// semicolon. `key` includes any ending, such as the 's of @berg's. If it's written as a narrative
+// citation, `unknown` is the key of that, which isn't in the references.
+pub data LooseKey { key: Text, line: Int, unknown: Text? = none }
 
 pub data Manuscript {
   parts: List<Part>,
@@ -52,6 +55,7 @@ spec fn source_of(part: Part) -> [u8] {
   match part {
     :text(text) | :code(text) => text.bytes
     :citation(_, inside) => ['['] + inside + [']']
+    :narrative(_, _, written) => written
     :note(_, inner, _) => ['^', '['] + as_written(inner) + [']']
   }
 }
@@ -83,12 +87,12 @@ fn Reader.read_parts(edit self, note: Int?) -> List<Part> {
       '[' => open_brackets += 1
       ']' if open_brackets > 0 => open_brackets -= 1
       ']' if note is not none => {
-        if has_blank_line(@source[first..start]) { break }
+        if margin.has_blank_line(@source[first..start]) { break }
         if text_start < start { parts.push(:text(@source[text_start..start])) }
         @at += 1
         return parts
       }
-      '@' => @record_loose_key(start)
+      '@' => @record_loose_key(start, unknown: @narrative_key(note).map(((key, _)) => key))
       else => {}
     }
 
@@ -105,9 +109,9 @@ fn Reader.read_parts(edit self, note: Int?) -> List<Part> {
   parts
 }
 
-fn Reader.record_loose_key(edit self, at: Size) {
+fn Reader.record_loose_key(edit self, at: Size, unknown: Text? = none) {
   if citation.loose_key_at(@source, at) is some(key) {
-    @loose_keys.push(LooseKey { key, line: @lines.line_at(at) })
+    @loose_keys.push(LooseKey { key, line: @lines.line_at(at), unknown })
   }
 }
 
@@ -140,6 +144,7 @@ fn Reader.read_part(edit self, note: Int?) -> Part? {
     fail @mistake(@at, "write this note where it belongs, as ^[its text]")
   }
 
+  if rest.starts_with("@") { return @read_narrative(note) }
   if rest.starts_with("[") { @read_citation(note) } else { none }
 }
 
@@ -198,7 +203,7 @@ fn Reader.read_citation(edit self, note: Int?) -> Part? {
 
   end = next_bracket(@source, @at + 1)
   inside = @source[@at + 1..end]
-  if not @source[end..].starts_with("]") or has_blank_line(inside) {
+  if not @source[end..].starts_with("]") or margin.has_blank_line(inside) {
     if inside.starts_with("@") or (@has_narrative() and inside.starts_with("-@")) {
       fail @mistake(@at, "this citation isn't closed, or has a bracket in it")
     }
@@ -210,21 +215,45 @@ fn Reader.read_citation(edit self, note: Int?) -> Part? {
   if is_link { return none }
 
   parsed = citation.parse(inside, @has_narrative()) catch e { fail @mistake(@at, e.message) }
-  mentions = try parsed
+  @record_citation(try parsed, note)
+  @at = end + 1
+  :citation(@citations.size - 1, proof_only(inside.bytes))
+}
+
+fn Reader.read_narrative(edit self, note: Int?) -> Part? {
+  proved require @at < @source.size
+  claim @source == old @source
+  claim was_read(result, @source, old @at, @at)
+
+  (key, key_size) = try @narrative_key(note)
+  if not (@narrative_keys is some(known) and known.has(key)) { return none }
+
+  start = @at
+  key_end = start + 1 + key_size
+  possessive = narrative.leading_possessive(@source[key_end..])
+  @record_citation([Mention { key, naming: :narrative }], note)
+  @at = key_end + possessive.size
+  :narrative(@citations.size - 1, possessive, proof_only(@source.bytes[start..@at]))
+}
+
+// Returns the key after the @ that comes next, and its size, if that may be a narrative citation.
+fn Reader.narrative_key(self, note: Int?) -> (Text, Size)? {
+  if not @has_narrative() { return none }
+
+  begins_note = note is not none and @source[..@at].ends_with("^[")
+  if not (begins_note or narrative.may_follow(@source[..@at])) { return none }
+  narrative.leading_key(@source[@at + 1..])
+}
+
+// Records the citation that comes next.
+fn Reader.record_citation(edit self, take mentions: List<Mention>, note: Int?) {
   line = @lines.line_at(@at)
   @loose_keys.append(citation.loose_keys(mentions).map(key => LooseKey { key, line }))
 
   makes_note = note is none and @placement == :notes
   if makes_note { @note_count += 1 }
-  @citations.push(Citation {
-    mentions,
-    line,
-    note: if makes_note { @note_count } else { note },
-    makes_note,
-  })
-
-  @at = end + 1
-  :citation(@citations.size - 1, proof_only(inside.bytes))
+  number: Int? = if makes_note { @note_count } else { note }
+  @citations.push(Citation { mentions, line, note: number, makes_note })
 }
 
 fn Reader.has_narrative(self) -> Bool { @narrative_keys is not none }
@@ -241,11 +270,6 @@ fn next_bracket(source: Str, from: Size) -> Size {
   }
 
   at
-}
-
-fn has_blank_line(text: [u8]) -> Bool {
-  lines = text.split('\n').list()
-  lines.size > 2 and lines[1..lines.size - 1].any(line => margin.is_blank(line))
 }
 
 // Returns the size of the escape, comment or code that begins at `at`, or 1 for any other byte.

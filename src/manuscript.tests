@@ -9,7 +9,7 @@ fn outline_parts(parts: [Part], citations: [Citation]) -> Text {
   for part in parts {
     match part {
       :text(words) | :code(words) => text.add(words)
-      :citation(at, _) => {
+      :citation(at, _) | :narrative(at, _, _) => {
         keys = citations[at].mentions.map(mention => mention.key).join("+")
         text.add(if citations[at].note is some(note) { "<{keys}@{note}>" } else { "<{keys}>" })
       }
@@ -80,6 +80,7 @@ fn after_parts(parts: [Part], source: Str) -> Text {
     rest = match part {
       :text(words) | :code(words) => after_prefix(words, rest)
       :note(_, inner, _) => after_prefix("]", after_parts(inner, after_prefix("^[", rest)))
+      :narrative(_, _, _) => panic("a narrative citation was read with no keys")
       :citation(_, _) => {
         unescaped = after_prefix("[", rest).replace(`\\`, "..").replace(`\]`, "..")
         (inside, _) = unescaped.cut(']')

@@ -1,4 +1,5 @@
 // Tests narrative citations and -@key, from the manuscript to the finished text.
+import ./audit
 import ./references
 import ./style
 import ./typeset { Finished, Refusal }
@@ -67,4 +68,117 @@ test "a -@key that's unknown or isn't closed is refused" {
 test "a locator that the remainder doesn't print gets a warning" {
   expect warnings(setting(in_text, "remainder", "year"), "[-@a, 3]")
     == ["1: the style doesn't print the locator of @a"]
+}
+
+test "in the text, a narrative citation is the name and then any remainder" {
+  expect show(in_text, "@a and @undated agree.^[@b too, says @a]")
+    == "Berg (2001) and Ng agree.[^1]\n\n[^1]: Roe (1999) too, says Berg (2001)"
+  expect show("{in_text}\nbefore = \"«\"\nafter = \"»\"", "@a^[@a]")
+    == "Berg «2001»[^1]\n\n[^1]: Berg «2001»"
+}
+
+test "in a style with notes, the name gets the marker and the note of [@key]" {
+  expect show(in_notes, "@a, [@b] @b and @a [@a].")
+    == show(in_notes, "Berg [@a], [@b] Roe [@b] and Berg [@a] [@a].")
+}
+
+test "in that style's author's notes, it has plain parentheses and never 'after'" {
+  expect show(in_notes, "^[@a says so, as does @a]")
+    == "[^1]\n\n[^1]: Berg (Ann Berg, 2001) says so, as does Berg (2001)"
+}
+
+test "a note that a name opens begins with a capital" {
+  house = setting(each(in_text, in_notes), "narrative", `"the " title " report"`)
+  expect show(house, "[@a] ^[ @a]").ends_with("]: The Kelp report (2001)")
+}
+
+test "a possessive stays with the name" {
+  expect show(in_text, "@a's, @\{b}’s, '@a'so, '@a'")
+    == "Berg's (2001), Roe’s (1999), 'Berg (2001)'so, 'Berg (2001)'"
+  expect show(in_notes, "@a's.").starts_with("Berg's.[^1]\n")
+}
+
+test "a key is read after a space, a parenthesis, a quotation mark, a star or an em dash" {
+  before = each(
+    "\n",
+    "\n> ",
+    " ",
+    "\t",
+    "\u{a0}",
+    "\u{2009}",
+    "(",
+    "\"",
+    "'",
+    "“",
+    "„",
+    "«",
+    "「",
+    "*",
+    "—",
+  )
+  expect show(in_text, "So{before}@a") == "So{before}Berg (2001)"
+  expect warnings(in_text, "So{before}@a") == []
+}
+
+test "a known key anywhere else is left, with a warning" {
+  source = each("_@a", "so/@a", "so–@a", "so -@a", "so,@a", "`x`@a", ">@a", "é@a", "    @a")
+  expect show(in_text, source) == source
+  expect warnings(in_text, source) == ["1: @a isn't read as a citation, so it's left as it is"]
+}
+
+test "code, comments, escapes, addresses and an @ with no key are left in silence" {
+  source = each(
+    "` @a`",
+    "```\n@a\n```",
+    "<!-- @a -->",
+    `\@a`,
+    "ann@a.org",
+    "5 @ 3",
+    "@-a",
+    "@\{}",
+    "@\{a",
+    "    @x",
+  )
+  expect finish(in_text, source) == Finished { markdown: source, warnings: [] }
+}
+
+test "a prefix or a locator holds no narrative citation" {
+  source = each("[(@a) @b]", "[@b, ch. 2 (@a)]")
+  expect show(in_text, source).contains("(@a)")
+  expect warnings(in_text, source) == ["1: @a isn't read as a citation, so it's left as it is"]
+}
+
+test "a bare key is words with single marks between them" {
+  key = each("a", "_1", "a-b.c:d/2_x", "müller", "mu\u{308}ller", "李2001")
+  after = each("", ".", "--b", "..b", ":/b", "-", " b", "'s", "+b", ")", "—b", "*")
+  expect leading_key("{key}{after}") == ("{key}", key.size)
+}
+
+test "a key in braces may be wrapped, but has no bracket or blank line" {
+  expect leading_key("\{a,\n> b}'s") == ("a, b", 8)
+  expect leading_key(each("\{a]}", "\{a\n\nb}")) is none
+}
+
+test "an unknown key is left, with one warning that names it" {
+  key = each("someone", "a-2003", "a_")
+  source = each("So\n@{key}'s [p. 3].", "So\n^[@{key}'s [p. 3].]")
+  house = each(in_text, in_notes)
+  expect show(house, source).contains("@{key}'s [p. 3].")
+  expect warnings(house, source) == ["2: @{key} isn't in the references, so it's left as it is"]
+}
+
+test "a known key that needs braces is named in its warning" {
+  works = references.read(`[{"id": "r&d", "title": "R"}]`)
+  expect typeset.run(style.parse(in_text), works, "@r&d's").warnings.map(warning => warning.message)
+    == ["@r&d isn't read as a citation, so it's left as it is"]
+}
+
+test "a work with no name is refused only if it's in a narrative citation" {
+  house = setting(each(in_text, in_notes), "narrative", `year ","`)
+  expect warnings(house, "@a [@undated] [-@undated]") == []
+  expect finish(house, "[@undated]\n{each("@undated", "^[@undated]")}\n@undated") fails Refusal {
+    errors: [
+      audit.Remark { line: 2, message: "the template 'narrative' prints nothing for @undated" },
+    ],
+  }
 }

@@ -147,8 +147,12 @@ fn plainest_shape(char: Char) -> Char {
 
 // This includes apostrophes, and the accents, primes and half rings that are typed for them.
 pub fn is_quote(char: Char) -> Bool {
-  char is '\'' | '"' | '`' | '´' | '′' | 'ʹ'..='ʿ' | '‘'..='\u{201f}' | '«' | '»' | '‹' | '›' | '⹂'
-    | '「'..='』' | '\u{301d}'..='\u{301f}'
+  char is '`' | '´' | '′' | 'ʹ'..='ʿ' or is_quotation_mark(char)
+}
+
+pub fn is_quotation_mark(char: Char) -> Bool {
+  char is '\'' | '"' | '‘'..='\u{201f}' | '«' | '»' | '‹' | '›' | '⹂' | '「'..='』'
+    | '\u{301d}'..='\u{301f}'
 }
 
 pub fn is_dash(char: Char) -> Bool {

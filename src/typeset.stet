@@ -5,7 +5,7 @@ import ./citation { Citation, Locator, Mention }
 import ./distinguish
 import ./entry { Entry }
 import ./history { Form }
-import ./layout
+import ./layout { Rendered }
 import ./manuscript { Manuscript }
 import ./order
 import ./prose { Piece }
@@ -43,6 +43,7 @@ pub fn run(style: Style, works: Map<Text, Work>, source: Str) -> Finished {
 
   entries = list_entries(style, works, document.citations)
   printed = print_citations(style, document.citations, entries)
+  refuse_blank_names(printed)
 
   var warnings = audit.look_alikes(entries, style.later, printed)
   warnings.append(audit.duplicates(entries, style.bibliography))
@@ -64,7 +65,11 @@ fn lay_out(style: Style, document: Manuscript, printed: [List<Printed>], entries
     )
   }
 
-  citations = printed.map(mentions => join_mentions(mentions, style.layout.between))
+  citations = printed.map(mentions => Rendered {
+    name: mentions.flat_map(each => each.name),
+    pieces: join_mentions(mentions, style.layout.between),
+  })
+
   bibliography = entries.map(cited => cited.print(style.bibliography))
   layout.assemble(style.layout, document, citations, bibliography)
 }
@@ -188,15 +193,32 @@ fn refuse_blanks(style: Style, entries: [Entry]) {
 
 fn blanks(name: Str, form: Template, entries: [Entry]) -> List<Remark> {
   entries.filter_map(cited => {
-    pieces = cited.print(form)
-    has_words = prose.plain(pieces).chars.any(char => unicode.is_letter(char))
-    if has_words or template.shows_field(pieces) { return none }
-
-    Remark {
-      line: cited.line,
-      message: "the template '{name}' prints nothing for @{cited.work.id}",
-    }
+    if is_blank(cited.print(form)) { blank_error(name, cited.work.id, cited.line) } else { none }
   })
+}
+
+// A work needs a name only if it's in a narrative citation.
+fn refuse_blank_names(citations: [List<Printed>]) {
+  var errors = List<Remark>(), seen = Set<Text>()
+  for mentions in citations {
+    for printed in mentions {
+      key = printed.mention.key
+      if printed.mention.naming == :narrative and seen.add(key) and is_blank(printed.name) {
+        errors.push(blank_error("narrative", key, printed.line))
+      }
+    }
+  }
+
+  if not errors.is_empty() { fail Refusal { errors } }
+}
+
+fn is_blank(pieces: [Piece]) -> Bool {
+  has_words = prose.plain(pieces).chars.any(char => unicode.is_letter(char))
+  not (has_words or template.shows_field(pieces))
+}
+
+fn blank_error(name: Str, key: Str, line: Int) -> Remark {
+  Remark { line, message: "the template '{name}' prints nothing for @{key}" }
 }
 
 fn print_citations(style: Style, citations: [Citation], entries: [Entry]) -> List<List<Printed>> {
@@ -237,13 +259,14 @@ fn print_citations(style: Style, citations: [Citation], entries: [Entry]) -> Lis
     var row = List<Printed>()
     for index, mention in found.mentions {
       cited = entries[positions[mention.key]]
-      row.push(
-        if follows_name(mention, found) {
-          print_after_name(style, cited, forms[at][index], mention, found.line)
-        } else {
-          print_mention(style, cited, forms[at][index], mention, found.line)
-        }
-      )
+      var next = if follows_name(mention, found) {
+        print_after_name(style, cited, forms[at][index], mention, found.line)
+      } else {
+        print_mention(style, cited, forms[at][index], mention, found.line)
+      }
+
+      if mention.naming == :narrative { next.name = cited.print(style.narrative_forms().name) }
+      row.push(next)
     }
 
     printed.push(row)
