@@ -27,6 +27,10 @@ pub data Manuscript {
 
 pub data Mistake { line: Int, message: Text }
 
+// The links in a stretch of the source that ends at `end`. They're in order, and don't overlap.
+type Links { spans: List<Span> = [], end: Size = 0 }
+type Span { start: Size, end: Size }
+
 type Reader {
   source: Str,
   placement: Placement,
@@ -34,6 +38,7 @@ type Reader {
   lines: scan.LineIndex,
   at: Size = 0,
   is_in_list: Bool = false,
+  links: Links = Links {},
   note_count: Int = 0,
   citations: List<Citation> = [],
   loose_keys: List<LooseKey> = [],
@@ -84,7 +89,10 @@ fn Reader.read_parts(edit self, note: Int?) -> List<Part> {
     }
 
     match @source[start] {
-      '[' => open_brackets += 1
+      '[' => {
+        open_brackets += 1
+        if @has_narrative() and start >= @links.end { @links = find_links(@source, start) }
+      }
       ']' if open_brackets > 0 => open_brackets -= 1
       ']' if note is not none => {
         if margin.has_blank_line(@source[first..start]) { break }
@@ -238,7 +246,7 @@ fn Reader.read_narrative(edit self, note: Int?) -> Part? {
 
 // Returns the key after the @ that comes next, and its size, if that may be a narrative citation.
 fn Reader.narrative_key(self, note: Int?) -> (Text, Size)? {
-  if not @has_narrative() { return none }
+  if not @has_narrative() or @links.cover(@at) { return none }
 
   begins_note = note is not none and @source[..@at].ends_with("^[")
   if not (begins_note or narrative.may_follow(@source[..@at])) { return none }
@@ -270,6 +278,40 @@ fn next_bracket(source: Str, from: Size) -> Size {
   }
 
   at
+}
+
+// Finds each […](…) from the bracket at `from` on, until all is closed or the paragraph ends. It's
+// one pass, since searching from each bracket would be slow where many aren't closed.
+fn find_links(source: [u8], from: Size) -> Links {
+  // For each mark that's open, these have where its link would start, if it can be part of one.
+  var brackets: List<Size?> = [from], parentheses = List<Size?>()
+  var spans = List<Span>(), at = from + 1
+  while at < source.size and not (brackets.is_empty() and parentheses.is_empty()) {
+    match source[at..] {
+      ['\n', ..] if margin.is_blank(line_from(source, at + 1)) => break
+      ['[', ..] => brackets.push(if source[at - 1] == '^' { none } else { at })
+      [']', '(', ..] => {
+        parentheses.push(brackets.pop() else none)
+        at += 1
+      }
+      [']', ..] => _ = brackets.pop()
+      ['(', ..] => parentheses.push(none)
+      [')', ..] => if parentheses.pop() is some(some(start)) {
+        spans.truncate(spans.partition_point(earlier => earlier.start < start))
+        spans.push(Span { start, end: at + 1 })
+      }
+      else => {}
+    }
+
+    size = opaque_size(source, at) else break
+    at += size
+  }
+
+  Links { spans, end: at }
+}
+
+fn Links.cover(self, at: Size) -> Bool {
+  @spans.get(@spans.partition_point(span => span.end <= at)) is some(next) and next.start <= at
 }
 
 // Returns the size of the escape, comment or code that begins at `at`, or 1 for any other byte.

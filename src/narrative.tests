@@ -182,3 +182,34 @@ test "a work with no name is refused only if it's in a narrative citation" {
     ],
   }
 }
+
+test "a link holds no narrative citation, in its text or its address" {
+  link = each(
+    "[ask @a](x)",
+    "![by\n@a](x)",
+    "[ask [sic] (@a)](x)",
+    "[ask @a ![b](c) d](x)",
+    "[`]` \\] @a](x)",
+    "[ask](x_(y)_(@a))",
+    "[ask](x \"by @a\")",
+  )
+  (open, close) = each(("", ""), ("[0, 1) ", ""), ("[so ", "]"), ("[x](y) (", ")"), ("^[", "]"))
+  source = "{open}@b; {link} @b{close}"
+  printed = link.replace("\n", if open == "^[" { "\n    " } else { "\n" })
+  expect show(in_text, source).contains("Roe (1999); {printed} Roe (1999)")
+  expect finish(in_text, source).warnings.map(warning => warning.message)
+    == ["@a isn't read as a citation, so it's left as it is"]
+  expect warnings(in_text, source.replace("@a", "@someone")) == []
+}
+
+test "brackets that make no link hide nothing" {
+  source = each(
+    "[so (@a)] (x)",
+    "[so (@a)](x",
+    "[so @a\n\n](x)",
+    `\[so @a](x)`,
+    "[so^[@a](x)]",
+    "[x] so] (@a)",
+  )
+  expect show(in_text, source).contains("Berg (2001)")
+}
