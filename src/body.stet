@@ -89,7 +89,7 @@ fn Body.is_marker_first_in_line(self) -> Bool {
   last = @written.bytes.find_last_where(byte => not block_marks.has(byte))
   if last is some(at) and @written[at] != '\n' { return false }
 
-  line = @written.bytes[line_start(@written)..]
+  line = @written.bytes[margin.line_start(@written)..]
   margin.whole(line) == line
 }
 
@@ -198,7 +198,7 @@ fn space_start(text: Str) -> Size {
 // The space may have a line break in it, if that's within a paragraph.
 fn can_close(before: Str, space: Str) -> Bool {
   (_, some(lead)) = space.cut('\n') else return true
-  not lead.has('\n') and goes_on_with_paragraph(before, lead)
+  not lead.has('\n') and margin.goes_on_with_paragraph(before, lead)
 }
 
 // Whether the text ends in a backslash, or in the marks that open a list item, heading or quote.
@@ -209,30 +209,4 @@ fn needs_its_space(text: [u8]) -> Bool {
   before_marks =
     text.find_last_where(byte => not block_marks.has(byte)) else return not last.is_digit()
   text[before_marks] == '\n' and not last.is_digit()
-}
-
-// Whether a line with the margin `lead` would go on with a paragraph that the text ends in. Only a
-// paragraph's first line has to have the marks of all its quotes.
-fn goes_on_with_paragraph(text: Str, lead: [u8]) -> Bool {
-  var start = line_start(text), line = text.bytes[start..]
-  while is_prose(line) {
-    if margin.is_in_quotes_of(lead, margin.whole(line)) { return true }
-    if start == 0 or margin.whole(line) != margin.quotes(line) { return false }
-
-    end = start - 1
-    start = line_start(text[..end])
-    line = text.bytes[start..end]
-    if margin.is_blank(line) { return false }
-  }
-
-  false
-}
-
-fn line_start(text: Str) -> Size {
-  if text.find_last('\n') is some(at) { at + 1 } else { 0 }
-}
-
-fn is_prose(line: [u8]) -> Bool {
-  text = line[margin.quotes(line).size..].trim()
-  not ["#", "```", "~~~", "|", "---", "==="].any(start => text.starts_with(start))
 }

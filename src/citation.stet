@@ -82,11 +82,33 @@ pub fn loose_keys(mentions: [Mention]) -> List<Text> {
   keys
 }
 
+// Returns what's between the brackets that the text begins with, if they're closed in their
+// paragraph and any others inside them are escaped.
+pub fn leading_brackets(text: Str) -> Str? {
+  claim if result is some(inside) { text.bytes.starts_with(['['] + inside.bytes + [']']) }
+
+  if not text.starts_with("[") { return none }
+
+  var end = 1
+  while end < text.size and text[end] is not '[' | ']' {
+    end += if text[end] == '\\' and end + 1 < text.size { 2 } else { 1 }
+  }
+
+  inside = text[1..end]
+  if text[end..].starts_with("]") and not margin.has_blank_line(inside) { inside } else { none }
+}
+
 // Reads what's between a pair of brackets. Returns none if it isn't meant as a citation.
 pub fn parse(inside: Str, allows_typed_names: Bool = false) -> List<Mention>? {
   line = margin.as_one_line(inside)
   if find_key(line) is none { return none }
   split_mentions(line).map(part => parse_mention(part.trim(), allows_typed_names))
+}
+
+// Reads what's between the brackets of `@berg [p. 3]`. Returns none if it's meant as a citation.
+pub fn parse_lone_locator(inside: Str) -> Locator? {
+  line = margin.as_one_line(inside)
+  if find_key(line) is none { parse_locator(line) } else { none }
 }
 
 // Splits at each semicolon that isn't in the braces of a key.

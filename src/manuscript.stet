@@ -1,6 +1,6 @@
 // Finds the citations and the author's own notes in a Markdown manuscript.
 import scan
-import ./citation { Citation, Mention }
+import ./citation { Citation, Locator, Mention }
 import ./margin
 import ./narrative
 
@@ -209,22 +209,22 @@ fn Reader.read_citation(edit self, note: Int?) -> Part? {
       and citation.parse(@source[old @at + 1..@at - 1], @has_narrative()) == @citations[at].mentions
   }
 
-  end = next_bracket(@source, @at + 1)
-  inside = @source[@at + 1..end]
-  if not @source[end..].starts_with("]") or margin.has_blank_line(inside) {
-    if inside.starts_with("@") or (@has_narrative() and inside.starts_with("-@")) {
+  rest = @source[@at..]
+  inside = citation.leading_brackets(rest) else {
+    if rest.starts_with("[@") or (@has_narrative() and rest.starts_with("[-@")) {
       fail @mistake(@at, "this citation isn't closed, or has a bracket in it")
     }
 
     return none
   }
 
-  is_link = @source[end..].starts_with("](")
+  end = @at + inside.size + 2
+  is_link = @source[end..].starts_with("(")
   if is_link { return none }
 
   parsed = citation.parse(inside, @has_narrative()) catch e { fail @mistake(@at, e.message) }
   @record_citation(try parsed, note)
-  @at = end + 1
+  @at = end
   :citation(@citations.size - 1, proof_only(inside.bytes))
 }
 
@@ -239,8 +239,10 @@ fn Reader.read_narrative(edit self, note: Int?) -> Part? {
   start = @at
   key_end = start + 1 + key_size
   possessive = narrative.leading_possessive(@source[key_end..])
-  @record_citation([Mention { key, naming: :narrative }], note)
-  @at = key_end + possessive.size
+  name_end = key_end + possessive.size
+  (locator, end) = narrative.locator_after(@source, name_end) else (Locator {}, name_end)
+  @record_citation([Mention { key, locator, naming: :narrative }], note)
+  @at = end
   :narrative(@citations.size - 1, possessive, proof_only(@source.bytes[start..@at]))
 }
 
@@ -268,16 +270,6 @@ fn Reader.has_narrative(self) -> Bool { @narrative_keys is not none }
 
 fn Reader.mistake(self, at: Size, message: Str) -> Mistake {
   Mistake { line: @lines.line_at(at), message }
-}
-
-// Returns where the next bracket that isn't escaped is, or else the end of the source.
-fn next_bracket(source: Str, from: Size) -> Size {
-  var at = from
-  while at < source.size and source[at] is not '[' | ']' {
-    at += if source[at] == '\\' and at + 1 < source.size { 2 } else { 1 }
-  }
-
-  at
 }
 
 // Finds each […](…) from the bracket at `from` on, until all is closed or the paragraph ends. It's

@@ -45,7 +45,7 @@ pub fn quote_depth(margin: [u8]) -> Size { margin.count(byte => byte == '>') }
 
 // Whether `margin` opens no quote that the margin above isn't in. One that begins two columns
 // further left has come out of a list item, and so is another quote.
-pub fn is_in_quotes_of(margin: [u8], above: [u8]) -> Bool {
+fn is_in_quotes_of(margin: [u8], above: [u8]) -> Bool {
   indents = margin.split('>').list()
   indents_above = above.split('>').list()
   if indents.size > indents_above.size { return false }
@@ -55,6 +55,32 @@ pub fn is_in_quotes_of(margin: [u8], above: [u8]) -> Bool {
   }
 
   true
+}
+
+// Whether a line with the margin `lead` would go on with a paragraph that the text ends in. Only a
+// paragraph's first line has to have the marks of all its quotes.
+pub fn goes_on_with_paragraph(text: Str, lead: [u8]) -> Bool {
+  var start = line_start(text), line = text.bytes[start..]
+  while is_prose(line) {
+    if is_in_quotes_of(lead, whole(line)) { return true }
+    if start == 0 or whole(line) != quotes(line) { return false }
+
+    end = start - 1
+    start = line_start(text[..end])
+    line = text.bytes[start..end]
+    if is_blank(line) { return false }
+  }
+
+  false
+}
+
+pub fn line_start(text: Str) -> Size {
+  if text.find_last('\n') is some(at) { at + 1 } else { 0 }
+}
+
+fn is_prose(line: [u8]) -> Bool {
+  text = line[quotes(line).size..].trim()
+  not ["#", "```", "~~~", "|", "---", "==="].any(start => text.starts_with(start))
 }
 
 // Takes the marks of up to `depth` quotes off each line but the first.

@@ -1,5 +1,6 @@
-// A narrative citation, as an author writes it in a sentence: @berg's.
+// A narrative citation, as an author writes it in a sentence: @berg's [p. 3].
 import unicode
+import ./citation { Locator }
 import ./margin
 import ./prose
 
@@ -44,6 +45,37 @@ pub fn leading_possessive(text: Str) -> Str {
   }
 
   ""
+}
+
+// Returns the locator that comes next in the paragraph, and where its brackets end.
+pub fn locator_after(source: Str, from: Size) -> (Locator, Size)? {
+  claim if result is some((_, end)) { from <= end <= source.size }
+
+  start = skip_space(source, from)
+  inside = try citation.leading_brackets(source[start..])
+  end = start + inside.size + 2
+  is_note_label = inside.starts_with("^")
+  if is_note_label or completes_link(source[end..]) { return none }
+  (try citation.parse_lone_locator(inside), end)
+}
+
+// It goes past a line break and the marks of quotes, but only within the paragraph.
+fn skip_space(source: Str, from: Size) -> Size {
+  end = from + space_size(source[from..])
+  below = source[end..].strip_prefix("\n") else return end
+  lead = margin.quotes(below)
+  if not margin.goes_on_with_paragraph(source[..end], lead) { return end }
+  end + 1 + lead.size + space_size(below[lead.size..])
+}
+
+fn space_size(text: Str) -> Size {
+  unicode.split_prefix_where(text, char => char.is_space() and char != '\n').0.size
+}
+
+// Whether the text makes a link of the brackets before it, as "(address)" and "[label]" do.
+fn completes_link(text: Str) -> Bool {
+  label = citation.leading_brackets(text) else return text.starts_with("(")
+  not label.has('@') and not text[label.size + 2..].starts_with("(")
 }
 
 fn word_size(text: Str) -> Size {

@@ -213,3 +213,50 @@ test "brackets that make no link hide nothing" {
   )
   expect show(in_text, source).contains("Berg (2001)")
 }
+
+test "brackets that come next in the paragraph are the locator, and the space goes" {
+  (lead, below) = each(("", ""), ("> ", "> "), ("> ", ""), ("- ", "  "), ("- > ", "  >"))
+  space = each("", " ", "\u{a0}\t", "\n{below}", "  \r\n{below}\u{2009}")
+  expect show(in_text, "{lead}@a's{space}[pp.\n{below}3-5; ch. 2] so")
+    == "{lead}Berg's (2001, 3–5; ch. 2) so"
+  expect show(in_text, "{lead}So^[@a{space}[3]]") == "{lead}So[^1]\n\n[^1]: Berg (2001, 3)"
+  expect show(in_notes, "{lead}@a{space}[3].") == show(in_notes, "{lead}Berg [@a, 3].")
+}
+
+test "brackets that are further on, or are a link, stay in the text" {
+  source = each(
+    "@a, [3]",
+    "@a > [3]",
+    "@a\n\n[3]",
+    "> @a\r\n>\r\n> [3]",
+    "@a\n> [3]",
+    "- @a\n- [x] so",
+    "# @a\n[3]",
+    "| @a\n[3]",
+    `@a \[3]`,
+    "@a [3",
+    "@a [3\n\n]",
+    "@a [3 [sic]]",
+    "@a [so](x)",
+    "@a [so][1]",
+  )
+  expect show(in_text, source) == source.replace("@a", "Berg (2001)")
+}
+
+test "a citation isn't a locator, and may follow one" {
+  expect show(in_text, "@a [see -@b] @a [3][-@b] @a [4][so](x)")
+    == "Berg (2001) (see 1999) Berg (2001, 3)(1999) Berg (2001, 4)[so](x)"
+  expect finish(in_text, each("@a [@b, @a]", "@a [^1]", "@a[^1]")) fails Refusal { .. }
+}
+
+test "a narrative citation's locator gets the usual warnings" {
+  expect warnings(in_text, "@a [3 (@b)]")
+    == ["1: @b isn't read as a citation, so it's left as it is"]
+  expect warnings(setting(in_text, "remainder", each("year", "editor")), "@a [3]")
+    == ["1: the style doesn't print the locator of @a"]
+}
+
+test "a narrative citation is never the same as above, but gives its page to one that is" {
+  expect show(in_text, "@a [3] [@a, 3] @a [3] [@a] @b [@a]")
+    == "Berg (2001, 3) (ibid.) Berg (2001, 3) (Berg, 2001) Roe (1999) (Berg, 2001)"
+}
