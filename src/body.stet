@@ -175,7 +175,7 @@ pub fn Body.add_note_marker(edit self, number: Int, is_before_colon: Bool) {
 
 // Returns the size of the punctuation that a marker moves after. It stops one short where it would
 // split an image's "![", or meet a parenthesis and be read as a link.
-fn leading_marks_size(text: Str) -> Size {
+pub fn leading_marks_size(text: Str) -> Size {
   end = text.skip(0, marks_before_marker)
   if end > 0 and text.bytes[end - 1..] is ['!', '[', ..] | [_, '(', ..] { end - 1 } else { end }
 }
@@ -193,6 +193,11 @@ fn space_start(text: Str) -> Size {
   last = text.bytes.find_last_where(byte => byte is not ' ' | '\t' | '>')
   end = if last is some(at) and text[at] == '\n' { at } else { text.size }
   text[..end].trim_end().size
+}
+
+// Whether the text is only space, with no blank line in it.
+pub fn is_gap_in_paragraph(text: Str) -> Bool {
+  space_start(text) == 0 and not margin.has_blank_line(text)
 }
 
 // The space may have a line break in it, if that's within a paragraph.

@@ -55,17 +55,17 @@ fn Layout.running_text(self, document: Manuscript, citations: [Rendered]) -> Tex
   // Nothing but a space is lost, and nothing is added but a marker or a citation in its place.
   claim body.read_the_same(
     result,
-    document.parts.flat_map(part => @in_place(part, document, citations).bytes),
+    range_list(0, document.parts.size).flat_map(at => @in_place(at, document, citations).bytes),
   )
 
   var running = Body.new()
   for position, part in document.parts {
     invariant body.read_the_same(
       running.so_far(),
-      document.parts[..position].flat_map(done => @in_place(done, document, citations).bytes),
+      range_list(0, position).flat_map(at => @in_place(at, document, citations).bytes),
     )
 
-    text = @in_place(part, document, citations)
+    text = @in_place(position, document, citations)
     next = document.parts.get(position + 1)
     spec before = running.so_far()
     match part {
@@ -76,8 +76,10 @@ fn Layout.running_text(self, document: Manuscript, citations: [Rendered]) -> Tex
       :citation(at, _) if document.citations[at].note is some(number) =>
         running.add_citation_marker(number)
       :citation(_, _) => running.add_citation_text(text)
-      :narrative(at, possessive, _) => {
-        running.add_text(@finish(@in_sentence(citations[at], possessive, is_in_note: false)))
+      :narrative(at, _, _) => {
+        running.add_text(
+          @finish(@in_sentence(document.parts, position, citations, is_in_note: false))
+        )
         if document.citations[at].note is some(number) { running.add_citation_marker(number) }
       }
       :text(_) if @placement == :notes and next is some(:citation(_, _)) =>
@@ -93,28 +95,58 @@ fn Layout.running_text(self, document: Manuscript, citations: [Rendered]) -> Tex
 }
 
 // Returns what stands for a part in the running text.
-fn Layout.in_place(self, part: Part, document: Manuscript, citations: [Rendered]) -> Text {
-  claim if part is :text(text) | :code(text) { result == text }
+fn Layout.in_place(self, position: Int, document: Manuscript, citations: [Rendered]) -> Text {
+  claim if document.parts[position] is :text(text) | :code(text) { result == text }
 
-  match part {
+  match document.parts[position] {
     :text(text) | :code(text) => text
     :note(number, _, _) => body.marker(number)
     :citation(at, _) => match document.citations[at].note {
       some(number) => body.marker(number)
       none => @finish(@wrap(citations[at].pieces))
     }
-    :narrative(at, possessive, _) => {
-      words = @finish(@in_sentence(citations[at], possessive, is_in_note: false))
+    :narrative(at, _, _) => {
+      words = @finish(@in_sentence(document.parts, position, citations, is_in_note: false))
       if document.citations[at].note is some(number) { words + body.marker(number) } else { words }
     }
   }
 }
 
 // Returns what a narrative citation puts in the author's sentence, apart from any marker.
-fn Layout.in_sentence(self, cited: Rendered, possessive: Str, is_in_note: Bool) -> List<Piece> {
-  name = cited.name + [Piece { text: possessive, origin: :manuscript }]
+fn Layout.in_sentence(
+  self,
+  parts: [Part],
+  position: Size,
+  citations: [Rendered],
+  is_in_note: Bool,
+) -> List<Piece> {
+  :narrative(at, possessive, _) = parts[position] else panic("this part isn't a narrative citation")
   has_marker = @placement == :notes and not is_in_note
-  if has_marker { name } else { @with_remainder(name, cited.pieces) }
+  remainder: [Piece] = if has_marker { [] } else { citations[at].pieces }
+
+  var name = prose.tidy(citations[at].name, @moves_into_quotes)
+  if not possessive.is_empty() { name.push(Piece { text: possessive, origin: :manuscript }) }
+  if prose.shows_nothing(remainder) and is_period_next(parts[position + 1..], has_marker) {
+    prose.drop_last_period(edit name)
+  }
+
+  @with_remainder(name, remainder)
+}
+
+// Whether the author's period is the first thing to be printed of these parts. After a marker, that
+// depends on the markers moving past it, along with those of any citations that close up.
+fn is_period_next(parts: [Part], is_after_marker: Bool) -> Bool {
+  for at, part in parts {
+    if is_after_marker and part is :citation(_, _) { continue }
+    :text(text) = part else return false
+
+    is_period = prose.leading_mark(text) is some(".")
+    if not is_after_marker { return is_period }
+    if parts.get(at + 1) is some(:citation(_, _)) and body.is_gap_in_paragraph(text) { continue }
+    return is_period and body.leading_marks_size(text) > 0
+  }
+
+  false
 }
 
 pub fn Layout.with_remainder(self, take name: List<Piece>, remainder: [Piece]) -> List<Piece> {
@@ -182,8 +214,8 @@ fn Layout.authors_note(self, parts: [Part], quote_depth: Size, citations: [Rende
           if at == 0 { as_sentence(citations[index].pieces) } else { citations[index].pieces }
         )
       }
-      :narrative(index, possessive, _) => {
-        words = @in_sentence(citations[index], possessive, is_in_note: true)
+      :narrative(_, _, _) => {
+        words = @in_sentence(trimmed, at, citations, is_in_note: true)
         pieces.append(if at == 0 { as_sentence(words) } else { words })
       }
       :note(_, _, _) | :code(_) => panic("the manuscript's reader puts no note or code in a note")

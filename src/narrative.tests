@@ -7,6 +7,7 @@ import ./typeset { Finished, Refusal }
 const library = `
   [{"id": "a", "title": "Kelp", "author": [{"family": "Berg", "given": "Ann"}], "issued": 2001},
    {"id": "b", "title": "Tides", "author": [{"family": "Roe", "given": "Bo"}], "issued": 1999},
+   {"id": "many", "title": "Silt", "author": [{"family": "Lund"}, {"family": "Ng"}]},
    {"id": "undated", "title": "Fog", "author": [{"family": "Ng", "given": "Li"}]}]
   `
 
@@ -259,4 +260,40 @@ test "a narrative citation's locator gets the usual warnings" {
 test "a narrative citation is never the same as above, but gives its page to one that is" {
   expect show(in_text, "@a [3] [@a, 3] @a [3] [@a] @b [@a]")
     == "Berg (2001, 3) (ibid.) Berg (2001, 3) (Berg, 2001) Roe (1999) (Berg, 2001)"
+}
+
+test "a name loses its last period only to one that comes straight after it" {
+  expect show(in_text, "@many. @many, @many... @many's. @many [3]. @many . @many [@a].^[@many. So]")
+    == "Lund et al. Lund et al., Lund et al.... Lund et al.'s. Lund et al. (3). Lund et al. . "
+      + "Lund et al. (Ann Berg, 2001).[^1]\n\n[^1]: Lund et al. So"
+
+  (source, text) = each(
+    ("@many.", "Lund et al.[^1]"),
+    ("@many [3].", "Lund et al.[^1]"),
+    ("> @many[@a]\n> [@b].", "> Lund et al.[^1][^2][^3]"),
+    ("@many\n\n[@a].", "Lund et al.[^1]\n\n.[^2]"),
+    ("@many^[So.].", "Lund et al.[^1][^2]."),
+    ("@many.(b)", "Lund et al.[^1].(b)"),
+  )
+  expect show(in_notes, source).cut_text("\n\n[^1]: ").0 == text
+}
+
+test "the period that's lost is the name's, and not the author's" {
+  house = setting(in_text, "narrative", `italic(names(author, max: 1) ".")`)
+  expect show(house, "@many.^[@many.]") == "*Lund et al*.[^1]\n\n[^1]: *Lund et al*."
+}
+
+table Sequel | text: Str {
+  space      | " "
+  line_break | "\n"
+  period     | ". "
+  comma      | ","
+  locator    | "[3] "
+  citation   | "[@a]"
+  note       | "^[So.]"
+}
+
+test "whatever follows a name, it ends in just one period" (sequels: List<Sequel>) {
+  text = show(each(in_text, in_notes), "@many" + sequels.map(sequel => sequel.text).join(""))
+  expect text.starts_with("Lund et al.") and not text.starts_with("Lund et al..")
 }

@@ -227,6 +227,14 @@ pub fn leading_mark(text: Str) -> Str? {
   }
 }
 
+// As in `leading_mark`, an ellipsis is left whole.
+pub fn drop_last_period(edit pieces: List<Piece>) {
+  edit last = pieces.last() else return
+  if last.text.ends_with(".") and not last.text.ends_with("..") {
+    last.text.truncate(last.text.size - 1)
+  }
+}
+
 fn makes_redundant(before: Str, mark: Str) -> Bool {
   before.ends_with(mark) or (mark == "." and ["?", "!", "…"].any(end => before.ends_with(end)))
 }
