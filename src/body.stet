@@ -117,8 +117,8 @@ pub fn Body.add_text_before_citation(edit self, text: Str) {
   @add_text(text)
 }
 
-// Adds a citation that's printed in the text.
-pub fn Body.add_citation_text(edit self, text: Str) {
+// Adds a space first, if the text would make a link of the bracket or marker before it.
+pub fn Body.add_text_without_link(edit self, text: Str) {
   claim read_the_same(@so_far(), (old self).so_far() + text.bytes)
   claim count_angles(@written) == count_angles(old @written) + count_angles(text)
 

@@ -67,6 +67,7 @@ fn Layout.running_text(self, document: Manuscript, citations: [Rendered]) -> Tex
 
     text = @in_place(position, document, citations)
     next = document.parts.get(position + 1)
+    follows_name = document.parts.get(position - 1) is some(:narrative(_, _, _))
     spec before = running.so_far()
     match part {
       :note(number, _, _) => running.add_note_marker(
@@ -75,13 +76,15 @@ fn Layout.running_text(self, document: Manuscript, citations: [Rendered]) -> Tex
       )
       :citation(at, _) if document.citations[at].note is some(number) =>
         running.add_citation_marker(number)
-      :citation(_, _) => running.add_citation_text(text)
+      :citation(_, _) => running.add_text_without_link(text)
       :narrative(at, _, _) => {
         running.add_text(
           @finish(@in_sentence(document.parts, position, citations, is_in_note: false))
         )
         if document.citations[at].note is some(number) { running.add_citation_marker(number) }
       }
+      :text(_) if @placement == :notes and follows_name and text.starts_with("(") =>
+        running.add_text_without_link(text)
       :text(_) if @placement == :notes and next is some(:citation(_, _)) =>
         running.add_text_before_citation(text)
       :text(_) => running.add_text(text)
@@ -130,7 +133,20 @@ fn Layout.in_sentence(
     prose.drop_last_period(edit name)
   }
 
-  @with_remainder(name, remainder)
+  words = @with_remainder(name, remainder)
+  if not is_at_line_start(parts[..position]) { return words }
+
+  markdown = @finish(words)
+  escaped = prose.as_paragraph(markdown)
+  if escaped == markdown { words } else { [Piece { text: escaped, origin: :manuscript }] }
+}
+
+// Whether the last line of these parts has nothing but the marks of quotes and lists.
+fn is_at_line_start(parts: [Part]) -> Bool {
+  some(:text(text)) = parts.last() else return parts.is_empty()
+  start = margin.line_start(text)
+  line = text.bytes[start..]
+  (start > 0 or parts.size == 1) and margin.whole(line) == line
 }
 
 // Whether the author's period is the first thing to be printed of these parts. After a marker, that

@@ -297,3 +297,15 @@ test "whatever follows a name, it ends in just one period" (sequels: List<Sequel
   text = show(each(in_text, in_notes), "@many" + sequels.map(sequel => sequel.text).join(""))
   expect text.starts_with("Lund et al.") and not text.starts_with("Lund et al..")
 }
+
+test "a name's marker doesn't become a link" {
+  expect show(in_notes, "@a(b)").starts_with("Berg[^1] (b)\n")
+}
+
+test "a name doesn't open a list, a heading or a quote" {
+  (name, escaped) = each(("1. FC Köln", `1\. FC Köln`), ("# One", `\# One`), ("> One", `\> One`))
+  house = setting(in_text, "narrative", "\"{name}\"")
+  lead = each("", "So\n", "So\n> - ")
+  expect show(house, "{lead}@a @a^[@a]")
+    == "{lead}{escaped} (2001) {name} (2001)[^1]\n\n[^1]: {escaped} (2001)"
+}
