@@ -1,10 +1,11 @@
 // Looks over what was printed, for anything that an editor should be warned of.
 import unicode
-import ./citation { Locator, Mention }
+import ./citation { Locator, Mention, Naming }
 import ./clash { Sighting }
 import ./entry { Entry }
 import ./manuscript { LooseKey }
 import ./prose { Piece }
+import ./style { Style }
 import ./template { Template }
 import ./work { Work }
 
@@ -30,13 +31,15 @@ type Sample { key: Text, line: Int, pieces: List<Piece> }
 
 // Compares every work's short citation, and every mention as it was printed, with all the others.
 // A short citation counts even if it's never used, since a reader may take another's to mean it.
-pub fn look_alikes(entries: [Entry], short: Template, citations: [List<Printed>]) -> List<Remark> {
-  claim warns_of_look_alikes(result, entries, short, citations)
+// A remainder is compared only together with its name.
+pub fn look_alikes(entries: [Entry], style: Style, citations: [List<Printed>]) -> List<Remark> {
+  claim warns_of_look_alikes(result, entries, style.later, citations)
+  claim warns_of_shared_names(result, entries, style, citations)
 
   shorts = entries.map(cited => Sample {
     key: cited.work.id,
     line: cited.line,
-    pieces: cited.print(short),
+    pieces: cited.print(style.later),
   })
 
   named = citations.flat_map(mentions => mentions.filter_map(printed => {
@@ -44,7 +47,9 @@ pub fn look_alikes(entries: [Entry], short: Template, citations: [List<Printed>]
     Sample { key: printed.mention.key, line: printed.line, pieces: printed.pieces }
   }))
 
-  samples = shorts + named
+  narrated = name_samples(entries, style, citations, :narrative)
+  typed = name_samples(entries, style, citations, :typed)
+  samples = shorts + named + narrated + typed
 
   prove every mentions in citations {
     every printed in mentions {
@@ -55,6 +60,86 @@ pub fn look_alikes(entries: [Entry], short: Template, citations: [List<Printed>]
   }
 
   report_clashes(samples, "can't be told apart: each is cited as")
+}
+
+// Returns the name and remainder of each work that's cited by them in this way, and of each other
+// work whose own would look like one of those.
+fn name_samples(
+  entries: [Entry],
+  style: Style,
+  citations: [List<Printed>],
+  naming: Naming,
+) -> List<Sample> {
+  lines = remainder_lines(citations, naming)
+  if lines.is_empty() { return [] }
+
+  samples = entries.map(cited => Sample {
+    key: cited.work.id,
+    line: lines.get(cited.work.id) else cited.line,
+    pieces: name_and_remainder(cited, style, naming),
+  })
+
+  in_use =
+    Set.of(samples.filter(sample => lines.has(sample.key)).map(sample => prose.look(sample.pieces)))
+  samples.filter(sample => in_use.has(prose.look(sample.pieces)))
+}
+
+// Returns the line on which each work's remainder is first printed in this way.
+fn remainder_lines(citations: [List<Printed>], naming: Naming) -> Map<Text, Int> {
+  var lines = Map<Text, Int>()
+  for mentions in citations {
+    for printed in mentions {
+      if printed.wording == :remainder and printed.mention.naming == naming {
+        _ = lines.get_or_insert(printed.mention.key, printed.line)
+      }
+    }
+  }
+
+  lines
+}
+
+// A name that the author typed has none of the detail that was added to tell works apart.
+fn name_and_remainder(cited: Entry, style: Style, naming: Naming) -> List<Piece> {
+  forms = style.narrative_forms()
+  name = if naming == :typed {
+    Entry { ..cited, detail: template.Detail {} }.print(forms.name)
+  } else {
+    cited.print(forms.name)
+  }
+
+  style.layout.with_remainder(name, cited.print(forms.remainder))
+}
+
+// Whether each work that a name and remainder stand for is named in a warning with any other that
+// they fit, however that one is cited.
+pub spec fn warns_of_shared_names(
+  warnings: [Remark],
+  entries: [Entry],
+  style: Style,
+  citations: [List<Printed>],
+) -> Bool {
+  every naming: Naming {
+    every a in entries {
+      every b in entries {
+        if a.work.id != b.work.id
+            and has_remainder(a.work.id, naming, citations)
+            and prose.look(name_and_remainder(a, style, naming))
+              == prose.look(name_and_remainder(b, style, naming)) {
+          names_both(warnings, a.work.id, b.work.id)
+        }
+      }
+    }
+  }
+}
+
+spec fn has_remainder(key: Text, naming: Naming, citations: [List<Printed>]) -> Bool {
+  any mentions in citations {
+    any printed in mentions {
+      printed.wording == :remainder
+        and printed.mention.naming == naming
+        and printed.mention.key == key
+    }
+  }
 }
 
 // Whether any two different works that appear the same are named together in a warning.

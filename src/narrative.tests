@@ -7,6 +7,9 @@ import ./typeset { Finished, Refusal }
 const library = `
   [{"id": "a", "title": "Kelp", "author": [{"family": "Berg", "given": "Ann"}], "issued": 2001},
    {"id": "b", "title": "Tides", "author": [{"family": "Roe", "given": "Bo"}], "issued": 1999},
+   {"id": "c", "title": "Reefs", "author": [{"family": "Berg", "given": "Ann"}], "issued": 2001},
+   {"id": "ulla", "title": "Dunes", "author": [{"family": "Berg", "given": "Ulla"}], "issued": 2001},
+   {"id": "dam", "title": "Dikes", "author": [{"family": "Dam", "given": "Els"}], "issued": 2001},
    {"id": "many", "title": "Silt", "author": [{"family": "Lund"}, {"family": "Ng"}]},
    {"id": "undated", "title": "Fog", "author": [{"family": "Ng", "given": "Li"}]}]
   `
@@ -308,4 +311,49 @@ test "a name doesn't open a list, a heading or a quote" {
   lead = each("", "So\n", "So\n> - ")
   expect show(house, "{lead}@a @a^[@a]")
     == "{lead}{escaped} (2001) {name} (2001)[^1]\n\n[^1]: {escaped} (2001)"
+}
+
+// Makes a style's short citations differ by their titles, which its remainders lack.
+fn by_title(house: Str) -> Text {
+  setting(setting(house, "first", `title [" " locator]`), "later", `title [" " locator]`)
+}
+
+const a_and_c = "2: @a and @c can't be told apart: each is cited as \"Berg (2001)\""
+
+test "a name and remainder are compared with every cited work's, without a locator" {
+  cited = each("@a", "@a's [3]", "[-@a]", "[@b; see -@a, 3]")
+  house = by_title(each(in_text, in_notes))
+  expect warnings(house, "[@a; @c, 4]\n^[{cited}]") == [a_and_c]
+  expect warnings(house, "[@a; @dam]\n^[{cited}]") == []
+  expect warnings(by_title(in_text), "[@c]\n{cited}") == [a_and_c]
+}
+
+test "they aren't compared unless they stand for one of the works" {
+  expect warnings(by_title(in_text), "[@a; @c] @b [-@b]") == []
+  expect warnings(by_title(in_notes), each("@a @c @a [-@c]", "^[@a and [-@c]]")) == []
+  expect warnings(setting(by_title(in_text), "remainder", "locator"), "[-@a] [-@c]") == []
+}
+
+test "a first form that takes the remainder's place is compared as usual" {
+  expect warnings(setting(in_notes, "later", "title"), "^[@a and [-@c]]")
+    == ["1: @a and @c can't be told apart: each is cited as \"Ann Berg, 2001\""]
+}
+
+test "works that look alike in every form get one warning" {
+  expect warnings(in_text, "@a @c [-@a] [@c]").size == 1
+}
+
+test "two authors may share a remainder" { expect warnings(in_text, "@a @dam [-@a] [-@dam]") == [] }
+
+test "detail tells typed names apart only if it's in the remainder" {
+  house = "{in_text}\ntell-apart = initials, year-letters"
+  expect show(house, "@a @ulla [-@c]") == "A. Berg (2001a) U. Berg (2001) (2001b)"
+  expect warnings(house, each("@a @ulla", "[-@a] [-@c]")) == []
+  expect warnings(house, "@ulla\n[-@a]") == [a_and_c.replace("@c", "@ulla")]
+
+  named = `names(author, form: family) extra(" " title)`
+  with_extras = setting(setting(by_title(in_text), "later", named), "narrative", named)
+    + "\ntell-apart = extras"
+  expect warnings(with_extras, "@c\n@a") == []
+  expect warnings(with_extras, "@c\n[-@a]") == [a_and_c]
 }

@@ -30,6 +30,11 @@ pub fn run(style: Style, works: Map<Text, Work>, source: Str) -> Finished {
     audit.warns_of_look_alikes(result.warnings, listed, style.later, mentioned)
   }
 
+  // Nor does a name with its remainder fit two cited works without one.
+  claim if succeeds {
+    audit.warns_of_shared_names(result.warnings, listed, style, mentioned)
+  }
+
   // What's laid out is just what the claims of those three functions are about.
   claim if succeeds { result.markdown == lay_out(style, parsed, mentioned, listed) }
 
@@ -45,7 +50,7 @@ pub fn run(style: Style, works: Map<Text, Work>, source: Str) -> Finished {
   printed = print_citations(style, document.citations, entries)
   refuse_blank_names(printed)
 
-  var warnings = audit.look_alikes(entries, style.later, printed)
+  var warnings = audit.look_alikes(entries, style, printed)
   warnings.append(audit.duplicates(entries, style.bibliography))
   warnings.append(audit.unlisted_letters(entries, style.bibliography))
   warnings.append(audit.lost_locators(printed))
