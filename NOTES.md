@@ -31,8 +31,8 @@
 - Detail is added by comparing short citations. Works that look alike only in their first forms, or
   only with a locator, get a warning and no detail.
 - A name and remainder are compared as a narrative citation prints them, and also with the other works'
-  short citations. Where `first` or `later` is printed in place of the remainder, or the citation gets a
-  note of its own, that's compared like any other mention, and the name isn't.
+  short citations. So are a name and the `first` that follows it in an author's note. Where `-@key` prints
+  `later`, or a citation gets a note of its own, that's compared like any other mention, and the name isn't.
 - `narrative` is never given the locator. A remainder prints nothing if it has nothing to see.
 - A detail is kept only if it helps to separate some works, and a name is spelled out only at the
   position that does so. What a work is given also shows in its first mention and its bibliography entry.

@@ -12,10 +12,14 @@ import ./work { Work }
 // Something to tell the editor about a line of the manuscript.
 pub data Remark { line: Int, message: Text }
 
-pub type Wording =
-  | whole  // `first` or `later`, which says by itself what's cited
-  | same_as_above
-  | remainder
+// `stands_alone` says that a wording tells the reader by itself what's cited. An introduction is
+// `first`, where it's printed after a name in place of the remainder.
+pub table Wording | stands_alone: Bool {
+  whole           | true
+  same_as_above   | false
+  remainder       | false
+  introduction    | true
+}
 
 // What the style printed for one mention. Only a narrative citation has a `name`.
 pub data Printed {
@@ -43,17 +47,19 @@ pub fn look_alikes(entries: [Entry], style: Style, citations: [List<Printed>]) -
   })
 
   named = citations.flat_map(mentions => mentions.filter_map(printed => {
-    if printed.wording != :whole { return none }
+    if not printed.wording.stands_alone { return none }
     Sample { key: printed.mention.key, line: printed.line, pieces: printed.pieces }
   }))
 
-  narrated = name_samples(entries, style, citations, :narrative)
-  typed = name_samples(entries, style, citations, :typed)
-  samples = shorts + named + narrated + typed
+  after_names = Naming.all.flat_map(
+    naming => name_samples(entries, style, citations, naming, :remainder)
+      + name_samples(entries, style, citations, naming, :introduction)
+  )
+  samples = shorts + named + after_names
 
   prove every mentions in citations {
     every printed in mentions {
-      printed.wording != :whole or any sample in samples {
+      not printed.wording.stands_alone or any sample in samples {
         sample.key == printed.mention.key and sample.pieces == printed.pieces
       }
     }
@@ -69,14 +75,15 @@ fn name_samples(
   style: Style,
   citations: [List<Printed>],
   naming: Naming,
+  wording: Wording,
 ) -> List<Sample> {
-  lines = remainder_lines(citations, naming)
+  lines = first_lines(citations, naming, wording)
   if lines.is_empty() { return [] }
 
   samples = entries.map(cited => Sample {
     key: cited.work.id,
     line: lines.get(cited.work.id) else cited.line,
-    pieces: name_and_remainder(cited, style, naming),
+    pieces: name_and_remainder(cited, style, naming, wording),
   })
 
   in_use =
@@ -84,12 +91,12 @@ fn name_samples(
   samples.filter(sample => in_use.has(prose.look(sample.pieces)))
 }
 
-// Returns the line on which each work's remainder is first printed in this way.
-fn remainder_lines(citations: [List<Printed>], naming: Naming) -> Map<Text, Int> {
+// Returns the line on which each work is first cited in this way.
+fn first_lines(citations: [List<Printed>], naming: Naming, wording: Wording) -> Map<Text, Int> {
   var lines = Map<Text, Int>()
   for mentions in citations {
     for printed in mentions {
-      if printed.wording == :remainder and printed.mention.naming == naming {
+      if printed.wording == wording and printed.mention.naming == naming {
         _ = lines.get_or_insert(printed.mention.key, printed.line)
       }
     }
@@ -99,7 +106,7 @@ fn remainder_lines(citations: [List<Printed>], naming: Naming) -> Map<Text, Int>
 }
 
 // A name that the author typed has none of the detail that was added to tell works apart.
-fn name_and_remainder(cited: Entry, style: Style, naming: Naming) -> List<Piece> {
+fn name_and_remainder(cited: Entry, style: Style, naming: Naming, wording: Wording) -> List<Piece> {
   forms = style.narrative_forms()
   name = if naming == :typed {
     Entry { ..cited, detail: template.Detail {} }.print(forms.name)
@@ -107,7 +114,13 @@ fn name_and_remainder(cited: Entry, style: Style, naming: Naming) -> List<Piece>
     cited.print(forms.name)
   }
 
-  style.layout.with_remainder(name, cited.print(forms.remainder))
+  rest = if wording == :introduction {
+    cited.print(style.first)
+  } else {
+    cited.print(forms.remainder)
+  }
+
+  style.layout.with_remainder(name, rest)
 }
 
 // Whether each work that a name and remainder stand for is named in a warning with any other that
@@ -119,25 +132,31 @@ pub spec fn warns_of_shared_names(
   citations: [List<Printed>],
 ) -> Bool {
   every naming: Naming {
-    every a in entries {
-      every b in entries {
-        if a.work.id != b.work.id
-            and has_remainder(a.work.id, naming, citations)
-            and prose.look(name_and_remainder(a, style, naming))
-              == prose.look(name_and_remainder(b, style, naming)) {
-          names_both(warnings, a.work.id, b.work.id)
+    every wording: Wording {
+      every a in entries {
+        every b in entries {
+          if a.work.id != b.work.id
+              and wording is :remainder | :introduction
+              and is_cited_as(a.work.id, naming, wording, citations)
+              and prose.look(name_and_remainder(a, style, naming, wording))
+                == prose.look(name_and_remainder(b, style, naming, wording)) {
+            names_both(warnings, a.work.id, b.work.id)
+          }
         }
       }
     }
   }
 }
 
-spec fn has_remainder(key: Text, naming: Naming, citations: [List<Printed>]) -> Bool {
+spec fn is_cited_as(
+  key: Text,
+  naming: Naming,
+  wording: Wording,
+  citations: [List<Printed>],
+) -> Bool {
   any mentions in citations {
     any printed in mentions {
-      printed.wording == :remainder
-        and printed.mention.naming == naming
-        and printed.mention.key == key
+      printed.wording == wording and printed.mention.naming == naming and printed.mention.key == key
     }
   }
 }
@@ -174,7 +193,7 @@ spec fn appears_as(
   })
     or any mentions in citations {
       any printed in mentions {
-        printed.wording == :whole
+        printed.wording.stands_alone
           and printed.mention.key == key
           and prose.look(printed.pieces) == look
       }

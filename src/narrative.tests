@@ -334,9 +334,12 @@ test "they aren't compared unless they stand for one of the works" {
   expect warnings(setting(by_title(in_text), "remainder", "locator"), "[-@a] [-@c]") == []
 }
 
-test "a first form that takes the remainder's place is compared as usual" {
-  expect warnings(setting(in_notes, "later", "title"), "^[@a and [-@c]]")
+test "a first form that takes the remainder's place is compared without its locator too" {
+  house = setting(in_notes, "later", "title")
+  expect warnings(house, "^[@a and [-@c]]")
     == ["1: @a and @c can't be told apart: each is cited as \"Ann Berg, 2001\""]
+  expect warnings(house, each("^[@a [3]] [@c, 4]", "^[[-@a, 3]] [@c]"))
+    == ["1: @a and @c can't be told apart: each is cited as \"Berg (Ann Berg, 2001)\""]
 }
 
 test "works that look alike in every form get one warning" {

@@ -242,7 +242,7 @@ fn print_citations(style: Style, citations: [Citation], entries: [Entry]) -> Lis
                 names_the_work(printed, cited, style)
               } else {
                 follows_name(printed.mention, citations[at])
-                  and is_remainder_of(printed, cited, style)
+                  and completes_the_name(printed, cited, style)
               }
           }
         }
@@ -301,9 +301,10 @@ spec fn names_the_work(printed: Printed, cited: Entry, style: Style) -> Bool {
     or printed.pieces == cited.print(style.later, printed.mention.locator)
 }
 
-spec fn is_remainder_of(printed: Printed, cited: Entry, style: Style) -> Bool {
-  style.narrative is some(narrative)
-    and printed.pieces == cited.print(narrative.remainder, printed.mention.locator)
+spec fn completes_the_name(printed: Printed, cited: Entry, style: Style) -> Bool {
+  locator = printed.mention.locator
+  if printed.wording == :introduction { return printed.pieces == cited.print(style.first, locator) }
+  style.narrative is some(forms) and printed.pieces == cited.print(forms.remainder, locator)
 }
 
 // Whether the mention is printed in a sentence that has the work's name already.
@@ -320,10 +321,11 @@ fn print_after_name(
 ) -> Printed {
   claim result.mention == mention and result.wording != :same_as_above
   claim if result.wording == :whole { names_the_work(result, cited, style) }
-  claim if result.wording == :remainder { is_remainder_of(result, cited, style) }
+  claim if result.wording != :whole { completes_the_name(result, cited, style) }
 
   if form == :first and style.layout.placement == :notes {
-    return print_mention(style, cited, :first, mention, line)
+    first = cited.print(style.first, mention.locator)
+    return Printed { mention, line, pieces: first, wording: :introduction }
   }
 
   pieces = cited.print(style.narrative_forms().remainder, mention.locator)
@@ -335,7 +337,7 @@ fn print_after_name(
 }
 
 fn print_mention(style: Style, cited: Entry, form: Form, mention: Mention, line: Int) -> Printed {
-  claim result.mention == mention and result.wording != :remainder
+  claim result.mention == mention and result.wording is :whole | :same_as_above
   claim if result.wording == :same_as_above { form is :same_work | :same_place }
   claim if result.wording == :whole { names_the_work(result, cited, style) }
   claim if result.wording == :same_as_above
