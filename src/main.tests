@@ -225,3 +225,145 @@ test "a note that ends in an in-text citation gains nothing after it" with scena
         + "# Bibliography\n\nBerg, A. (2001). Kelp.\n\nRoe, B. (1999). Tides.\n",
     }
 }
+
+const narrative_style = `
+  citations = in-text
+  sort = author, year, title
+  tell-apart = initials, year-letters
+  let place = [[locator-label " "] locator]
+  first = join(", ", names(author, form: family, max: 2, last: " & ") | title, year, place)
+  narrative = names(author, form: family, max: 2)
+  remainder = join(", ", year, place)
+  bibliography = join(". ", author, year, title) "."
+  `
+
+const shore_works = `
+  [{"id": "a", "title": "Kelp", "author": [{"family": "Berg", "given": "Ann"}], "issued": {"date-parts": [[2001]]}},
+   {"id": "b", "title": "Tides", "author": [{"family": "Roe", "given": "Bo"}], "issued": {"date-parts": [[1999]]}},
+   {"id": "d", "title": "Salt", "author": [{"family": "Lund", "given": "Eva"}, {"family": "Ng", "given": "Li"}], "issued": {"date-parts": [[2005]]}},
+   {"id": "c", "title": "Reefs", "author": [{"family": "Berg", "given": "Ann"}], "issued": {"date-parts": [[2001]]}},
+   {"id": "jo", "title": "Dunes", "author": [{"family": "Smith", "given": "Jo"}], "issued": {"date-parts": [[2001]]}},
+   {"id": "al", "title": "Cliffs", "author": [{"family": "Smith", "given": "Al"}], "issued": {"date-parts": [[2001]]}},
+   {"id": "e", "title": "Silt", "author": [{"family": "Okafor", "given": "Ada"}, {"family": "Lund", "given": "Eva"}, {"family": "Ng", "given": "Li"}], "issued": {"date-parts": [[2015]]}},
+   {"id": "anon", "title": "Almanac", "issued": {"date-parts": [[1900]]}}]
+  `
+
+test "narrative citations take locators and possessives" with scenarios {
+  source = "@a shows it, and @d [pp. 3-5] agree [@d]. @a's view and @b’s\n[ch. 2] differ. "
+    + "Roe [see -@b, 7; @a] knew.^[@\{d} did too.]\n"
+  expect cite(source, narrative_style, shore_works) == CommandResult {
+    stdout: "Berg (2001) shows it, and Lund and Ng (2005, pp. 3–5) agree (Lund & Ng, 2005). "
+      + "Berg's (2001) view and Roe’s (1999, ch. 2) differ. Roe (see 1999, p. 7; Berg, "
+      + "2001) knew.[^1]\n\n[^1]: Lund and Ng (2005) did too.\n\n"
+      + "# Bibliography\n\nAnn Berg. 2001. Kelp.\n\nEva Lund and Li Ng. 2005. Salt.\n\n"
+      + "Bo Roe. 1999. Tides.\n",
+  }
+}
+
+test "an address, a link and an unknown key are left as written" with scenarios {
+  source = "Write to ann@a.org or \\@a, not `@a`. @a [posted it](http://x.org/@b), and @a "
+    + "[@b] agrees with @a-2003 [p. 3].\n"
+  expect cite(source, narrative_style, shore_works) == CommandResult {
+    stdout: "Write to ann@a.org or \\@a, not `@a`. Berg (2001) [posted it](http://x.org/@b), "
+      + "and Berg (2001) (Roe, 1999) agrees with @a-2003 [p. 3].\n\n"
+      + "# Bibliography\n\nAnn Berg. 2001. Kelp.\n\nBo Roe. 1999. Tides.\n",
+    stderr: "m:1: warning: @b isn't read as a citation, so it's left as it is\nm:1: warning: "
+      + "@a-2003 isn't in the references, so it's left as it is\n",
+  }
+}
+
+test "a typed name gets a warning where only initials tell works apart" with scenarios {
+  source = "@jo and @c differ [@a]. Smith [-@al] agrees.\n"
+  expect cite(source, narrative_style, shore_works) == CommandResult {
+    stdout: "J. Smith (2001) and Berg (2001b) differ (Berg, 2001a). Smith (2001) agrees.\n\n"
+      + "# Bibliography\n\nAnn Berg. 2001a. Kelp.\n\nAnn Berg. 2001b. Reefs.\n\nAl "
+      + "Smith. 2001. Cliffs.\n\nJo Smith. 2001. Dunes.\n",
+    stderr: "m:1: warning: @al and @jo can't be told apart: each is cited as \"Smith "
+      + "(2001)\"\n",
+  }
+}
+
+test "a narrative citation counts for the same as above" with scenarios {
+  house = narrative_style + "\nsame = \"ibid.\" [\", \" place]\n"
+  source = "@a [p. 3] shows it [@a, p. 4]. @a [p. 4] repeats it. @b doubts that page [@a, "
+    + "p. 4]. Berg [-@a, p. 4] insists.\n"
+  expect cite(source, house, shore_works) == CommandResult {
+    stdout: "Berg (2001, p. 3) shows it (ibid., p. 4). Berg (2001, p. 4) repeats it. Roe "
+      + "(1999) doubts that page (Berg, 2001, p. 4). Berg (2001, p. 4) insists.\n\n"
+      + "# Bibliography\n\nAnn Berg. 2001. Kelp.\n\nBo Roe. 1999. Tides.\n",
+  }
+}
+
+test "a style with notes gives a name its marker" with scenarios {
+  house = `
+    sort = author
+    first = join(", ", author, title, locator)
+    later = join(", ", names(author, form: family, max: 2), title, locator)
+    same = "ibid." [", " locator]
+    narrative = names(author, form: family, max: 2)
+    remainder = join(", ", title, locator)
+    bibliography = join(". ", author, year, title) "."
+    `
+  source = "@a [p. 3] shows it [@a, p. 3]. So do @e. But @e's [9] data differ.^[@e [12] "
+    + "blame @b.] Berg [-@a, 5] agrees.\n"
+  expect cite(source, house, shore_works) == CommandResult {
+    stdout: "Berg[^1] shows it.[^2] So do Okafor et al.[^3] But Okafor et al.'s[^4] data "
+      + "differ.[^5] Berg[^6] agrees.\n\n[^1]: Ann Berg, Kelp, 3.\n\n[^2]: Ibid.\n\n"
+      + "[^3]: Ada Okafor, Eva Lund and Li Ng, Silt.\n\n[^4]: Ibid., 9.\n\n[^5]: Okafor "
+      + "et al. (Silt, 12) blame Roe (Bo Roe, Tides).\n\n[^6]: Berg, Kelp, 5.\n\n"
+      + "# Bibliography\n\nAnn Berg. 2001. Kelp.\n\nAda Okafor, Eva Lund and Li Ng. "
+      + "2015. Silt.\n\nBo Roe. 1999. Tides.\n",
+  }
+}
+
+test "a name may have no remainder" with scenarios {
+  house = `
+    citations = in-text
+    sort = author, title
+    tell-apart = extras
+    first = join(" ", names(author, form: family, max: 2) extra(", " title), locator)
+    narrative = names(author, form: family, max: 2)
+    remainder = locator
+    bibliography = join(". ", author, year, title) "."
+    `
+  source =
+    "@b says so, @b [12] insists, and so do @e. @a doubts it [@c, 5]. He is firm " + "[-@b].\n"
+  expect cite(source, house, shore_works) == CommandResult {
+    stdout: "Roe says so, Roe (12) insists, and so do Okafor et al. Berg doubts it (Berg, "
+      + "Reefs 5). He is firm (Roe).\n\n"
+      + "# Bibliography\n\nAnn Berg. 2001. Kelp.\n\nAnn Berg. 2001. Reefs.\n\nAda "
+      + "Okafor, Eva Lund and Li Ng. 2015. Silt.\n\nBo Roe. 1999. Tides.\n",
+    stderr: "m:1: warning: @a and @c can't be told apart: each is cited as \"Berg\"\n",
+  }
+}
+
+test "a remainder may be a number in brackets" with scenarios {
+  house = `
+    citations = in-text
+    before = "["
+    after = "]"
+    let place = [[locator-label " "] locator]
+    first = join(", ", entry-number, place)
+    narrative = names(author, form: family, max: 2)
+    remainder = join(", ", entry-number, place)
+    bibliography = "(" entry-number ") " title "."
+    `
+  source = "@b [p. 3] led, and others followed [@a; @b], as @d report.\n"
+  expect cite(source, house, shore_works) == CommandResult {
+    stdout: "Roe \\[1, p. 3\\] led, and others followed \\[2; 1\\], as Lund and Ng \\[3\\] "
+      + "report.\n\n"
+      + "# Bibliography\n\n(1) Tides.\n\n(2) Kelp.\n\n(3) Salt.\n",
+  }
+}
+
+test "a narrative citation of a work with no name is refused" with scenarios {
+  source = "@a quotes @anon.\n"
+  expect cite(source, narrative_style, shore_works)
+    == refusal("m:1: error: the template 'narrative' prints nothing for @anon\n")
+}
+
+test "a style with no narrative forms still refuses -@key" with scenarios {
+  expect cite("Berg [-@berg]") == refusal(
+    "m:1: error: a citation that leaves out the author, as in [-@key], isn't supported\n"
+  )
+}
