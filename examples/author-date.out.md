@@ -7,7 +7,12 @@ Not everyone trusted the dikes (N. Berg, 2001a; see also U. Berg, 2001, ch. 2), 
 Salt came first (Okafor, Lund et al., 2015), and silt after it (Okafor, Çelik et al., 2015, p. 9), though the dates are in
 doubt.[^1]
 
+U. Berg (2001, p. 92) blames the moon, and Okafor, Lund et al.'s (2015) figures bear her out. Nils Berg (2001a, p. 44) was
+not convinced.[^2]
+
 [^1]: Compare (*Harbour Almanac*, n.d.) with (N. Berg, 2001b, p. 20).
+
+[^2]: Nor were Okafor, Çelik et al. (2015, p. 12), who rely on the *Harbour Almanac* (n.d.).
 
 # References
 

@@ -5,13 +5,21 @@ sort = author | editor | title, year, title
 tell-apart = initials, given-names, authors, year-letters
 
 let date = year | "n.d." ["-" letter]
+let place = [[locator-label " "] locator]
 
 first = join(", ",
   names(author, form: family, max: 2, last: " & ")
     | names(editor, form: family, max: 2, last: " & ")
     | italic(title-short | title),
   date,
-  [[locator-label " "] locator])
+  place)
+
+narrative =
+  names(author, form: family, max: 2)
+    | names(editor, form: family, max: 2)
+    | italic(title-short | title)
+
+remainder = join(", ", date, place)
 
 let creators =
   names(author, form: initials, inverted: all, last: ", & ")

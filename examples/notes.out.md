@@ -6,6 +6,9 @@ Not everyone trusted the dikes,[^3] and some had reason.[^4]
 Salt came first,[^5] and silt after it,[^6] though the dates are in
 doubt.[^7]
 
+U. Berg[^8] blames the moon, and Okafor et al.'s[^9] figures bear her out. Nils Berg[^10] was
+not convinced.[^11]
+
 [^1]: Nils Berg, *Tides of the North Sea* (Oslo: Fjord Press, 2001), 14.
 
 [^2]: Ibid., 15–17.
@@ -19,6 +22,14 @@ doubt.[^7]
 [^6]: Ada Okafor, Emre Çelik, and Jean-Paul Roe, “Silt,” in *Low Lands*, ed. Els van Dam (Delta, 2015), 9.
 
 [^7]: Compare *Harbour Almanac* (n.d.) with N. Berg, *Tides*, 20.
+
+[^8]: U. Berg, *Tides*, 92.
+
+[^9]: Okafor et al., “Salt in the Polders.”
+
+[^10]: Berg, “Do Dikes Hold?,” 44.
+
+[^11]: Nor were Okafor et al. (“Silt,” 12), who rely on the *Harbour Almanac*.
 
 # Bibliography
 

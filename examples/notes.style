@@ -9,6 +9,10 @@ let editors = if several editor { ", eds." } else { ", ed." }
 let imprint = join(", ", join(": ", publisher-place, publisher), date)
 let issue-details = join(", ", join(" ", italic(container-title), volume), ["no. " issue])
 let short-title = title-short | title
+let surnames = names(author, form: family, max: 2) | names(editor, form: family, max: 2)
+
+let brief-title =
+  if type is book, report { italic(short-title) } else { quoted(short-title) }
 
 let full-title =
   if type is book, report { italic(title) } else { quoted(title) }
@@ -22,11 +26,11 @@ first = join(", ",
     " (" imprint ")" [", " locator]
   })
 
-later = join(", ",
-  names(author, form: family, max: 2) | names(editor, form: family, max: 2),
-  if type is book, report { italic(short-title) } else { quoted(short-title) }
-    extra(" (" date ")"),
-  locator)
+later = join(", ", surnames, brief-title extra(" (" date ")"), locator)
+
+# A work with no author goes by its title, so its remainder doesn't repeat that.
+narrative = surnames | brief-title
+remainder = join(", ", if surnames { brief-title }, extra(date), locator)
 
 same = "ibid." [", " locator]
 
