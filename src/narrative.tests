@@ -360,3 +360,33 @@ test "detail tells typed names apart only if it's in the remainder" {
   expect warnings(with_extras, "@c\n@a") == []
   expect warnings(with_extras, "@c\n[-@a]") == [a_and_c]
 }
+
+table Scrap  | text: Str {
+  key        | "@a,"
+  possessive | " @a's "
+  typed      | "-@a,"
+  handle     | "@x,"
+  brace      | "\{"
+  space      | " "
+  line_break | "\n"
+  quote      | ">"
+  open       | "["
+  close      | "]"
+  note       | "^["
+  address    | "]("
+  end        | ")"
+  accent     | " é,"
+  dash       | "—"
+}
+
+test "among any brackets, no word is lost, and a known key is cited or warned of" (
+  scraps: List<Scrap>,
+) {
+  house = setting(each(in_text, in_notes), "same", `""`)
+  source = scraps.map(scrap => scrap.text).join("")
+  finished = finish(house, source) catch Refusal(_) { return }
+  text = finished.markdown.replace("«É", "«é")  // A prefix that opens a note gets a capital.
+  for word in ["é", "—", "@x"] { expect text.count(word) == source.count(word) }
+  expect finished.markdown.count("@a")
+    == finished.warnings.count(warning => warning.message.starts_with("@a "))
+}

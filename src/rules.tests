@@ -393,3 +393,138 @@ test "the rules hold when two works are cited again and again" (
     :note(citations) => Passage.note(citations.map(citation => citation.of_two_works()))
   }))
 }
+
+// How a citation's last mention is written.
+type Naming = bracketed | typed | narrative
+
+// The remainder has no extras, so it may fit works that the short citation tells apart.
+const narrative_templates = `
+  narrative = names(author, form: family, max: 1)
+  remainder = "#" date ["@" locator]
+  `
+
+// Works out what a manuscript should give with some citations in the other forms, from what it gave
+// with all of them in brackets.
+type Retelling {
+  is_in_text: Bool,
+  as_bracketed: List<(Placed, Text)>,
+  namings: [Naming; 5],
+  count: Size = 0,
+  firsts: Map<Int, Seen> = Map(),
+  remainders: List<(Seen, Naming)> = [],  // the works that a name and remainder have stood for
+}
+
+fn name_in(stem: Str) -> Text { stem.cut('#').0.cut('/').0 }
+
+// Returns the next citation as it's written, its name if it has one, and the rest as it's printed.
+fn Retelling.next(edit self, citation: Citation, makes_note: Bool) -> (Text, Text?, Text) {
+  mentions = citation.mentions()
+  last = mentions[mentions.size - 1]
+  var texts = @as_bracketed[@count].1.split(';').map(text => "{text}"), is_first = false
+  for at, mention in mentions {
+    is_first = not @firsts.has(mention.source)
+    if is_first { @firsts[mention.source] = read_mention(texts[at], mention) }
+  }
+
+  var naming = @namings[@count % 5]
+  if naming == :narrative and (mentions.size > 1 or last.has_prefix) { naming = :typed }
+  @count += 1
+
+  seen = @firsts[last.source]
+  if naming != :bracketed and (@is_in_text or not (makes_note or is_first)) {
+    prefix = if last.has_prefix { "See *also* " } else { "" }
+    page = if last.page is some(number) { "@{number}" } else { "" }
+    texts[mentions.size - 1] = "{prefix}{seen.stem.last_bytes(5)}{seen.letter}{page}"
+    @remainders.push((seen, naming))
+  }
+
+  written = citation.written()
+  match naming {
+    :bracketed => (written, none, texts.join(";"))
+    :typed => {
+      (before, some(after)) = written.cut_last('@') else panic("a citation has a key")
+      ("{before}-@{after}", none, texts.join(";"))
+    }
+    :narrative => {
+      locator = if last.page is some(number) { " [{number}]" } else { "" }
+      ("@w{last.source}{locator}", name_in(seen.stem), texts[0])
+    }
+  }
+}
+
+// Returns the manuscript, and its finished text and notes.
+fn Retelling.retell(edit self, passages: [Passage]) -> (Text, Text) {
+  var source = "", body = "", notes = List<Text>()
+  for passage in passages {
+    marker = "[^{notes.size + 1}]"
+    match passage {
+      :citation(citation) => {
+        (written, name, rest) = @next(citation, makes_note: not @is_in_text)
+        words = if name is some(known) { "Word {known}" } else { "Word" }
+        source.add("Word {written}, ")
+        body.add(if @is_in_text { "{words} ({rest}), " } else { "{words},{marker} " })
+        if not @is_in_text { notes.push("\n\n{marker}: {rest}") }
+      }
+      :note(citations) => {
+        var inside = "so", note = "so"
+        for citation in citations {
+          (written, name, rest) = @next(citation, makes_note: false)
+          inside.add(" {written} so")
+          if name is some(known) { note.add(" {known}") }
+          note.add(if @is_in_text or name is not none { " ({rest}) so" } else { " {rest} so" })
+        }
+
+        source.add("Word^[{inside}], ")
+        body.add("Word{marker}, ")
+        notes.push("\n\n{marker}: {note}")
+      }
+    }
+  }
+
+  ("{source}End", "{body}End{notes.join("")}")
+}
+
+// Whether a reader could take one work's name and remainder for the other's.
+fn fits(used: Seen, naming: Naming, other: Seen, sources: [Source]) -> Bool {
+  names = [used, other].map(
+    seen => name_in(if naming == :typed { sources[seen.source].bare_stem() } else { seen.stem })
+  )
+  names[0] == names[1]
+    and sources[used.source].year == sources[other.source].year
+    and used.letter == other.letter
+}
+
+test "a narrative citation or a -@key changes only itself, and is warned of if it fits two works" (
+  house: House,
+  sources: [Source; 6],
+  passages: List<Passage>,
+  namings: [Naming; 5],
+) {
+  works = references.read(library(sources))
+  plain = typeset.run(style.parse(house.source()), works, paper(passages)).markdown
+  (output, _) = plain.cut_text("\n\n# Bibliography\n")
+  var retelling = Retelling {
+    is_in_text: house.is_in_text,
+    as_bracketed: find_citations(house, passages, output),
+    namings,
+  }
+
+  (source, expected) = retelling.retell(passages)
+  finished = typeset.run(style.parse("{house.source()}\n{narrative_templates}"), works, source)
+  expect finished.markdown == expected + plain[output.trim_end().size..]
+
+  for _, a in retelling.firsts {
+    for _, b in retelling.firsts {
+      if a.source == b.source { continue }
+
+      is_shared = retelling.remainders.any(
+        ((used, naming)) => fits(used, naming, a, sources) and fits(used, naming, b, sources)
+      )
+      is_warned_of = finished.warnings.any(
+        warning => warning.message.contains("@w{a.source}")
+          and warning.message.contains("@w{b.source}")
+      )
+      expect is_warned_of == (is_shared or (a.stem == b.stem and a.letter == b.letter))
+    }
+  }
+}
