@@ -77,6 +77,17 @@ fn name_samples(
   naming: Naming,
   wording: Wording,
 ) -> List<Sample> {
+  claim every a in entries {
+    every b in entries {
+      if is_cited_as(a.work.id, naming, wording, citations)
+          and read_alike(a, b, style, naming, wording) {
+        any sample in result {
+          sample.key == b.work.id and sample.pieces == name_and_remainder(b, style, naming, wording)
+        }
+      }
+    }
+  }
+
   lines = first_lines(citations, naming, wording)
   if lines.is_empty() { return [] }
 
@@ -93,6 +104,10 @@ fn name_samples(
 
 // Returns the line on which each work is first cited in this way.
 fn first_lines(citations: [List<Printed>], naming: Naming, wording: Wording) -> Map<Text, Int> {
+  claim every key: Text {
+    result.has(key) == is_cited_as(key, naming, wording, citations)
+  }
+
   var lines = Map<Text, Int>()
   for mentions in citations {
     for printed in mentions {
@@ -138,14 +153,18 @@ pub spec fn warns_of_shared_names(
           if a.work.id != b.work.id
               and wording is :remainder | :introduction
               and is_cited_as(a.work.id, naming, wording, citations)
-              and prose.look(name_and_remainder(a, style, naming, wording))
-                == prose.look(name_and_remainder(b, style, naming, wording)) {
+              and read_alike(a, b, style, naming, wording) {
             names_both(warnings, a.work.id, b.work.id)
           }
         }
       }
     }
   }
+}
+
+spec fn read_alike(a: Entry, b: Entry, style: Style, naming: Naming, wording: Wording) -> Bool {
+  prose.look(name_and_remainder(a, style, naming, wording))
+    == prose.look(name_and_remainder(b, style, naming, wording))
 }
 
 spec fn is_cited_as(

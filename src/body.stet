@@ -162,6 +162,14 @@ pub fn Body.add_citation_marker(edit self, number: Int) {
   @markers.add(marker(number))
 }
 
+// Adds a narrative citation's name, and the marker of its note.
+pub fn Body.add_name(edit self, name: Str, number: Int) {
+  claim read_the_same(@so_far(), (old self).so_far() + (name.bytes + marker(number).bytes))
+
+  @add_text(name)
+  @add_citation_marker(number)
+}
+
 // The marker of the author's own note stays where it is. But at the start of a line it waits, or a
 // colon after it would make it a note's definition. After the marks of a quote or a list, it waits
 // only if there is a colon.

@@ -77,12 +77,9 @@ fn Layout.running_text(self, document: Manuscript, citations: [Rendered]) -> Tex
       :citation(at, _) if document.citations[at].note is some(number) =>
         running.add_citation_marker(number)
       :citation(_, _) => running.add_text_without_link(text)
-      :narrative(at, _, _) => {
-        running.add_text(
-          @finish(@in_sentence(document.parts, position, citations, is_in_note: false))
-        )
-        if document.citations[at].note is some(number) { running.add_citation_marker(number) }
-      }
+      :narrative(at, _, _) if document.citations[at].note is some(number) =>
+        running.add_name(@in_running_sentence(document, position, citations), number)
+      :narrative(_, _, _) => running.add_text(text)
       :text(_) if @placement == :notes and follows_name and text.starts_with("(") =>
         running.add_text_without_link(text)
       :text(_) if @placement == :notes and next is some(:citation(_, _)) =>
@@ -109,10 +106,19 @@ fn Layout.in_place(self, position: Int, document: Manuscript, citations: [Render
       none => @finish(@wrap(citations[at].pieces))
     }
     :narrative(at, _, _) => {
-      words = @finish(@in_sentence(document.parts, position, citations, is_in_note: false))
+      words = @in_running_sentence(document, position, citations)
       if document.citations[at].note is some(number) { words + body.marker(number) } else { words }
     }
   }
+}
+
+fn Layout.in_running_sentence(
+  self,
+  document: Manuscript,
+  position: Size,
+  citations: [Rendered],
+) -> Text {
+  @finish(@in_sentence(document.parts, position, citations, is_in_note: false))
 }
 
 // Returns what a narrative citation puts in the author's sentence, apart from any marker.

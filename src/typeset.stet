@@ -249,6 +249,17 @@ fn print_citations(style: Style, citations: [Citation], entries: [Entry]) -> Lis
     }
   }
 
+  // A narrative citation has the name of the work that it cites, with that work's detail.
+  claim every row in result {
+    every printed in row {
+      printed.mention.naming != :narrative or any cited in entries {
+        cited.work.id == printed.mention.key
+          and style.narrative is some(templates)
+          and printed.name == cited.print(templates.name)
+      }
+    }
+  }
+
   var positions = Map<Text, Size>()
   for at, cited in entries {
     invariant every id, position in positions {
