@@ -32,6 +32,32 @@ The references are a list in CSL-JSON, which Zotero and other reference managers
 In telling works apart, Cyrillic АВЕКМНОРСТУХІЈЅ look like Latin ABEKMHOPCTYXIJS, in either case and
 with accents. They're printed and sorted as they were typed.
 
+## Narrative citations
+
+If the style has the templates `narrative` and `remainder`, a work can be part of a sentence. Without
+them, a bare `@key` is left as it is, with a warning if it's known, and `[-@key]` is refused.
+
+| Written | In an in-text style | In a style with notes | In that style's author's notes |
+|-|-|-|-|
+| `@berg [p. 3] shows` | Berg (2001, p. 3) shows | Berg¹ shows | Berg (*Tides*, 3) shows |
+| `@berg's view` | Berg's (2001) view | Berg's¹ view | Berg's (*Tides*) view |
+| `Berg [see -@berg]` | Berg (see 2001) | Berg¹ | Berg see *Tides* |
+
+- A bare `@key` is a citation if its @ begins a line or a note, or follows a space, `(`, a quotation mark,
+  `*` or an em dash. Code, comments, links written `[…](…)`, prefixes and locators hold none.
+- The key is in braces, or is letters, digits and underscores with single `-`, `.`, `:` or `/` between
+  them. An unknown one may be someone's handle, so it's left as written, with a warning.
+- Brackets that come next in the paragraph, with only space between, are its locator, unless they're a
+  citation or a link. Write `\[` to keep them in the text.
+- If the remainder prints nothing, `@key` is just the name, and `-@key` prints `later`. A name loses its
+  last period where the author's would come straight after it.
+- A marker's note is what `[@key]` would give. In the author's notes of a style with notes, a work's first
+  mention has `first` in place of the remainder.
+- Both forms count as citations, but "same as above" never replaces a name or a remainder.
+- Where a name and remainder stand for a work, there's a warning if they'd fit another cited work too.
+  For `-@key`, the name is taken with no added detail, since the author typed "Smith" and not "J. Smith".
+- A narrative citation is refused if `narrative` prints only punctuation for its work.
+
 ## Styles
 
 ```
@@ -52,6 +78,7 @@ A statement begins at the start of a line, and goes on over indented lines. `#` 
 | `first`, `bibliography` | The templates for a first mention and for an entry. Both are required. |
 | `later` | The short citation, for later mentions. The default is `first`. |
 | `same` | "Same as above", such as `"ibid." [", " locator]`. The default is `later`. |
+| `narrative`, `remainder` | The name in a sentence, and the citation without it. A style has both or neither. |
 | `let NAME` | A template that those below it can use. |
 | `sort` | Templates to sort by, each of which may follow `descending`. Ties, or all works if there's no `sort`, are in the order that they're first cited. |
 | `tell-apart` | What to add when short citations look alike, in the order to try: any of `initials`, `given-names`, `authors`, `extras` and `year-letters`. |
@@ -103,6 +130,7 @@ In the manuscript:
   So is `$math$`. There `x^[2]` becomes a note with no warning, so fence such code, and write `x^{[2]}`.
 - Only `[@key](address)` is a link. `[ask @key][1]`, `[@key]: address` and a `[@key]` inside an address
   are read as citations.
+- Emphasis that closes between a name and its brackets, as in `*@berg* [p. 3]`, leaves them in the text.
 - A locator that begins with a bare number is a page, unless it's an ordinal or is like `2:45`. So
   "1999 edition" gets "p.". Any locator with a number is a new place, so "Ibid., 2nd ed." may follow a
   citation of page 3.
@@ -122,7 +150,9 @@ In what a style prints:
 - At the start of a note, "same as above" needs the whole note before to name that one work.
 - A group vanishes with its fallback, so `["(" (year | "n.d.") ")"]` prints nothing if there's no year.
 - A missing space tells nothing apart, so "J.R. Berg" looks like "J. R. Berg", and "A. Berg" like "Aberg".
-- Works that look alike only in their first forms get a warning, and no detail.
+- Works that look alike only in their first forms get a warning, and no detail. So do those that look
+  alike only in name and remainder. Those are compared without a locator, so there's no warning if
+  "Berg (Tides 2)" could be page 2 of one work or the title of another.
 
 ## What's proved, and what's tested
 
@@ -131,7 +161,10 @@ Rules 1 and 4 are proved of what the style prints for each citation. Setting tha
 note is only tested, and so is printing the notes below the text.
 
 1. **Look-alikes.** If two cited works have the same look, in their short citations or in any mention
-   other than "same as above", a warning names both keys, and it's printed before the manuscript is.
+   other than "same as above" or a remainder, a warning names both keys, and it's printed before the
+   manuscript is. So it is if a narrative citation or a `-@key` prints a remainder, or `first` in its place,
+   and that with the name and no locator has the same look as another cited work's would. It's only tested
+   which of those templates is printed, and that a typed name is compared with no detail.
    Which texts have the same look is only tested, and so is that tidying their punctuation can't make
    two looks into one.
 2. **Year letters.** The step that gives letters gets the works in bibliography order. Those that look
@@ -142,8 +175,9 @@ note is only tested, and so is printing the notes below the text.
 3. **Groups.** A group whose fields are all empty prints nothing, and one that prints anything has a
    visible character from a field or the locator. It's only tested which tags and invisible characters
    don't count, that a group prints when it should, and that a fallback's last option vanishes too.
-4. **"Same as above"** is printed only when the preceding citation names that one work. At the start of
-   a note, the whole of the note just before has to. It then has the same locator as the citation above,
+4. **"Same as above"** is printed only when the preceding citation, of any form, names that one work,
+   and never in place of a name or a remainder. At the start of a note,
+   the whole of the note just before has to. It then has the same locator as the citation above,
    or prints its own, which has a page or a number in it if the one above has any locator. The numbering
    of the notes is only tested, and so is that the form is used wherever it may be.
 5. **The bibliography** has each cited work once and no other, numbered from 1, and the output ends
@@ -158,7 +192,8 @@ note is only tested, and so is printing the notes below the text.
    beside a marker and at the end and never in code, and that punctuation trades places with nothing but
    a marker.
    Finding the citations, among other brackets and code, is only tested too, as are the warning for a key
-   that's left, and printing the author's own notes, prefixes and locators.
+   that's left, and printing the author's own notes, prefixes and locators. So are where a narrative
+   citation ends, and printing its possessive and its name's last period.
 
 Everything else is only tested: the readers of styles and references, names, the search for the detail
 that tells works apart, the other warnings, and the Markdown for emphasis.
@@ -166,5 +201,6 @@ So is rule 7, that a note prints just the works that were cited in it: [src/type
 compares notes, in both kinds of style, with what their author wrote.
 [src/rules.tests](src/rules.tests) generates styles, references and manuscripts, and checks the finished
 text against rules 1 to 6. Its styles vary in where citations go, in their first and later forms, and
-in their steps and sort keys. [test/large.py](test/large.py) runs 20,000 works and 100,000 citations,
+in their steps and sort keys. It also rewrites some citations as `@key` or `-@key`, and checks the text and
+the warnings against a model. [test/large.py](test/large.py) runs 20,000 works and 100,000 citations,
 which take about a second.
