@@ -164,7 +164,8 @@ note is only tested, and so is printing the notes below the text.
    other than "same as above" or a remainder, a warning names both keys, and it's printed before the
    manuscript is. So it is if a narrative citation or a `-@key` prints a remainder, or `first` in its place,
    and that with the name and no locator has the same look as another cited work's would. It's only tested
-   which of those templates is printed, and that a typed name is compared with no detail.
+   which of those templates is printed, that the two are compared as a narrative citation would print
+   them, and that a typed name is compared with no detail.
    Which texts have the same look is only tested, and so is that tidying their punctuation can't make
    two looks into one.
 2. **Year letters.** The step that gives letters gets the works in bibliography order. Those that look
@@ -175,11 +176,11 @@ note is only tested, and so is printing the notes below the text.
 3. **Groups.** A group whose fields are all empty prints nothing, and one that prints anything has a
    visible character from a field or the locator. It's only tested which tags and invisible characters
    don't count, that a group prints when it should, and that a fallback's last option vanishes too.
-4. **"Same as above"** is printed only when the preceding citation, of any form, names that one work,
-   and never in place of a name or a remainder. At the start of a note,
-   the whole of the note just before has to. It then has the same locator as the citation above,
-   or prints its own, which has a page or a number in it if the one above has any locator. The numbering
-   of the notes is only tested, and so is that the form is used wherever it may be.
+4. **"Same as above"** is printed only when the preceding citation, of any form, names that one work. At
+   the start of a note, the whole of the note just before has to. It then has the same locator as the
+   citation above, or prints its own, which has a page or a number in it if the one above has any locator.
+   The numbering of the notes is only tested, and so is that the form is used wherever it may be, and never
+   where a remainder is due.
 5. **The bibliography** has each cited work once and no other, numbered from 1, and the output ends
    with a paragraph for each in that order. No work comes after one that it should precede by the
    style's sort keys. Turning a name, a title or a date into a value to sort by is only tested, and so
