@@ -1,16 +1,18 @@
 # Notes
 
 ## Open questions
-- Does the @ of `>@berg` begin its line, and is `---` an em dash? Both are taken not to, so the key is
-  left as written, with a warning. `> @berg` is a narrative citation.
-- Are the brackets of `@berg [posted it][1]` a link? They're taken to be, so they aren't a locator. Nor
-  are brackets that have others inside them, as in `@berg [p. 3 [sic]]`. Both stay in the text.
-- Is `[anti-@berg]` a `-@key`? That would drop the author's hyphen, so it's refused. The `-` has to begin
-  its part of the citation, or follow a space or a comma.
+- May a run open with "same as above"? "(ibid., 2001)" gives no name, and reads as a page of the work
+  above, against rule 4. So the run opens with the short citation: "(Berg, 1999, 2001)".
+- Should a work with no remainder be in no run? It begins one, as the ticket on `collapse` says, so
+  `[@undated; @early]` gives "(Berg, 1999)", which reads as one work. That gets a warning.
+- Should a run end where a work needs more of its name than the run gives? It doesn't, so "Berg, 1999;
+  A. Berg, 2001" becomes "Berg, 1999, 2001". That gets a warning if it fits U. Berg's 2001 too.
+- What if `remainder` would drop a locator that the work prints outside a run? Rule 8 is taken to come
+  first, so the work begins a new run.
 
 ## Rules that must always hold
-1. Two different works never share a short citation without a warning. A narrative citation or a `-@key`
-   never fits two cited works without a warning that names both.
+1. Two different works never share a short citation without a warning. A narrative citation, a `-@key`
+   or a remainder in a run never fits two cited works without a warning that names both.
 2. Year letters follow the order of the bibliography.
 3. A group whose fields are all empty prints nothing, not even its punctuation.
 4. "Same as above" appears only when the preceding citation, of any form, names that one work, and never
@@ -19,6 +21,8 @@
 6. The author's own words, and whatever is read as code, come through unchanged, and no known key is
    left in prose or indented code without a warning.
 7. Every note prints just the works that were cited in it, in their places.
+8. With `collapse`, every work in a citation is still printed, in the author's order, with its own prefix
+   and locator. Without it, nothing is collapsed.
 
 ## Other rules that a user would notice
 - Two texts look alike if they differ only in case, emphasis, invisible characters, the shape of
@@ -34,6 +38,11 @@
   short citations. So are a name and the `first` that follows it in an author's note. Where `-@key` prints
   `later`, or a citation gets a note of its own, that's compared like any other mention, and the name isn't.
 - `narrative` is never given the locator. A remainder prints nothing if it has nothing to see.
+- For a run, two names are the same if all their parts are, once tags, entities and extra spaces are
+  read. So "A. Berg" isn't "Ann Berg". A work that's cited twice in a row makes a run with itself.
+- A remainder in a run fits another cited work if that one's remainder looks the same, without a locator,
+  and so would its name, if it were printed by the template and with the detail of the run's first work.
+  After a `-@key`'s remainder, that's `narrative` with no detail.
 - A detail is kept only if it helps to separate some works, and a name is spelled out only at the
   position that does so. What a work is given also shows in its first mention and its bibliography entry.
 - Letters start from a in each set of works that look alike, and go on from z to aa. A year that's a
@@ -42,7 +51,8 @@
 - "Same as above" is only for the first work in a citation. In the notes, it doesn't reach across one
   with no citations, and it never reaches between the text and a note. The short citation is used
   instead if the one above has a locator and this one has none, or a different one with no page or
-  number in it, such as "my italics". It's also used if `same` would print nothing or drop a new locator.
+  number in it, such as "my italics". It's also used if `same` would print nothing or drop a new locator,
+  or if the next work continues its run.
 - There are also warnings for two entries that look the same (probably one work entered twice), a year
   letter that the bibliography doesn't print, a locator that the style doesn't print, and a known
   @key that isn't read as a citation, in the text, a prefix or a locator.
@@ -60,6 +70,12 @@
   `'s` after it is a possessive only if it ends the word.
 - A narrative citation's locator may be on the next line of a quote, but not below a heading or a table's
   row, or in a deeper quote.
+- The @ of `>@berg` doesn't begin its line, and `---` isn't an em dash, so after either the key is left as
+  written, with a warning. `> @berg` is a narrative citation.
+- The brackets of `@berg [posted it][1]` are a link, and not a locator. Nor are brackets that have others
+  inside them a locator, as in `@berg [p. 3 [sic]]`. Both stay in the text.
+- `[anti-@berg]` is refused, since a `-@key` would drop the author's hyphen. The `-` has to begin its part
+  of the citation, or follow a space or a comma.
 - The works in one citation stay in the author's order.
 - A locator is pages if it begins with p., pp., a number that isn't an ordinal, or page or pages and a
   page's number, but not with an abbreviation such as p.m. In the pages and ranges that it begins with,
