@@ -9,6 +9,7 @@ pub data Layout {
   placement: Placement,
   before: Text,
   between: Text,
+  collapse: Text?,  // what goes between the works of a run, if the style has runs
   after: Text,
   moves_into_quotes: Bool,
   heading: Text,

@@ -29,6 +29,7 @@ type Draft {
   placement: Placement = :notes,
   before: Text? = none,
   between: Text = "; ",
+  collapse: Text? = none,
   after: Text? = none,
   moves_into_quotes: Bool = false,
   heading: Text = "# Bibliography",
@@ -63,6 +64,7 @@ pub fn parse(source: Str) -> Style {
       "citations" => draft.placement = Placement.all[parser.one_of(["notes", "in-text"])]
       "before" => draft.before = parser.text()
       "between" => draft.between = parser.text()
+      "collapse" => draft.collapse = parser.text()
       "after" => draft.after = parser.text()
       "punctuation" =>
         draft.moves_into_quotes = parser.one_of(["inside-quotes", "outside-quotes"]) == 0
@@ -83,6 +85,12 @@ pub fn parse(source: Str) -> Style {
   first = draft.first else fail parser.error("the style needs a template called 'first'")
   bibliography =
     draft.bibliography else fail parser.error("the style needs a template called 'bibliography'")
+  if draft.collapse is not none and not draft.can_collapse() {
+    fail parser.error(
+      "a style with 'collapse' needs 'citations = in-text', 'narrative' and 'remainder'"
+    )
+  }
+
   narrative: Narrative? = match (draft.narrative, draft.remainder) {
     (some(name), some(remainder)) => Narrative { name, remainder }
     (none, none) => none
@@ -125,6 +133,10 @@ fn parse_steps(edit parser: Parser) -> List<Step> {
   }
 }
 
+fn Draft.can_collapse(self) -> Bool {
+  @placement == :in_text and @narrative is not none and @remainder is not none
+}
+
 fn Draft.layout(self) -> Layout {
   (usual_before, usual_after) = match @placement {
     :notes => ("", ".")
@@ -135,6 +147,7 @@ fn Draft.layout(self) -> Layout {
     placement: @placement,
     before: @before else usual_before,
     between: @between,
+    collapse: @collapse,
     after: @after else usual_after,
     moves_into_quotes: @moves_into_quotes,
     heading: @heading,

@@ -43,3 +43,19 @@ test "a style has both 'narrative' and 'remainder', or neither" {
   expect mistake_in(minimal + "remainder = year")
     == "3:17: a style with 'remainder' needs 'narrative' too"
 }
+
+test "'collapse' needs citations in the text, 'narrative' and 'remainder'" {
+  needs = [
+    each("citations = in-text", "citations = notes", ""),
+    each("narrative = author", ""),
+    each("remainder = year", ""),
+  ]
+  source = "collapse = \", \"\n{minimal}{needs.join("\n")}"
+  if needs[0] == "citations = in-text" and not needs.has("") {
+    expect parse(source).layout.collapse == ", "
+  } else {
+    expect mistake_in(source).ends_with(
+      ": a style with 'collapse' needs 'citations = in-text', 'narrative' and 'remainder'"
+    )
+  }
+}
