@@ -13,12 +13,14 @@ import ./work { Work }
 pub data Remark { line: Int, message: Text }
 
 // `stands_alone` says that a wording tells the reader by itself what's cited. An introduction is
-// `first`, where it's printed after a name in place of the remainder.
+// `first`, where it's printed after a name in place of the remainder. A collapsed mention is a
+// remainder that goes by the name of its run.
 pub table Wording | stands_alone: Bool {
   whole           | true
   same_as_above   | false
   remainder       | false
   introduction    | true
+  collapsed       | false
 }
 
 // What the style printed for one mention. Only a narrative citation has a `name`.

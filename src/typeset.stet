@@ -2,10 +2,11 @@
 import unicode
 import ./audit { Printed, Remark }
 import ./citation { Citation, Locator, Mention }
+import ./collapse
 import ./distinguish
 import ./entry { Entry }
 import ./history { Form }
-import ./layout { Rendered }
+import ./layout { Layout, Rendered }
 import ./manuscript { Manuscript }
 import ./order
 import ./prose { Piece }
@@ -23,7 +24,7 @@ pub fn run(style: Style, works: Map<Text, Work>, source: Str) -> Finished {
 
   spec parsed = manuscript.parse(source, style.layout.placement, narrative_keys(style, works))
   spec listed = list_entries(style, works, parsed.citations)
-  spec mentioned = print_citations(style, parsed.citations, listed)
+  spec mentioned = collapse.runs(style, print_citations(style, parsed.citations, listed), listed)
 
   // Two different works never share a short citation, or a printed one, without a warning.
   claim if succeeds {
@@ -47,7 +48,7 @@ pub fn run(style: Style, works: Map<Text, Work>, source: Str) -> Finished {
   }
 
   entries = list_entries(style, works, document.citations)
-  printed = print_citations(style, document.citations, entries)
+  printed = collapse.runs(style, print_citations(style, document.citations, entries), entries)
   refuse_blank_names(printed)
 
   var warnings = audit.look_alikes(entries, style, printed)
@@ -72,7 +73,7 @@ fn lay_out(style: Style, document: Manuscript, printed: [List<Printed>], entries
 
   citations = printed.map(mentions => Rendered {
     name: mentions.flat_map(each => each.name),
-    pieces: join_mentions(mentions, style.layout.between),
+    pieces: join_mentions(mentions, style.layout),
   })
 
   bibliography = entries.map(cited => cited.print(style.bibliography))
@@ -390,11 +391,14 @@ fn print_same(style: Style, cited: Entry, locator: Locator) -> List<Piece>? {
   if pieces.is_empty() or audit.loses_locator(pieces, locator) { none } else { pieces }
 }
 
-fn join_mentions(mentions: [Printed], between: Str) -> List<Piece> {
+fn join_mentions(mentions: [Printed], settings: Layout) -> List<Piece> {
   var pieces = List<Piece>()
   for at, printed in mentions {
     prefix = printed.mention.prefix
-    if at > 0 { pieces.push(Piece { text: between, origin: :style }) }
+    if at > 0 {
+      pieces.push(Piece { text: separator(mentions[at - 1], printed, settings), origin: :style })
+    }
+
     if not prefix.is_empty() {
       pieces.push(Piece { text: "{prefix} ", origin: :manuscript })
     }
@@ -403,4 +407,13 @@ fn join_mentions(mentions: [Printed], between: Str) -> List<Piece> {
   }
 
   pieces
+}
+
+// After a locator, the next remainder could be taken for one more page.
+fn separator(previous: Printed, next: Printed, settings: Layout) -> Text {
+  if next.wording == :collapsed and previous.mention.locator.text.is_empty() {
+    settings.collapse else panic("only a style with 'collapse' has runs")
+  } else {
+    settings.between
+  }
 }

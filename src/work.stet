@@ -25,6 +25,16 @@ pub spec fn is_keyed_by_id(works: Map<Text, Work>) -> Bool {
   every id, found in works { found.id == id }
 }
 
+// A work's byline is its authors, or its editors if it has no authors.
+fn Work.byline_role(self) -> Str? {
+  if @names.has("author") { "author" } else if @names.has("editor") { "editor" } else { none }
+}
+
+pub fn have_same_byline(a: Work, b: Work) -> Bool {
+  role = a.byline_role() else return false
+  b.byline_role() == role and a.names[role] == b.names[role]
+}
+
 pub const kinds: List<Text> = [
   "article", "article-journal", "article-magazine", "article-newspaper", "bill", "book",
   "broadcast", "chapter", "classic", "collection", "dataset", "document", "entry",

@@ -1,0 +1,43 @@
+// Gives a name once for a run of works by the same people, as in "Berg, 1999, 2001".
+import ./audit { Printed }
+import ./entry { Entry }
+import ./prose
+import ./style { Style }
+import ./work
+
+// `citations` has each mention as it's printed outside a run.
+pub fn runs(
+  style: Style,
+  take citations: List<List<Printed>>,
+  entries: [Entry],
+) -> List<List<Printed>> {
+  if style.layout.collapse is none { return citations }
+
+  by_key = Map.of(entries, cited => (cited.work.id, cited))
+  citations.map(mentions => in_citation(style, mentions, by_key))
+}
+
+fn in_citation(style: Style, mentions: [Printed], entries: Map<Text, Entry>) -> List<Printed> {
+  var row = List<Printed>()
+  for at, printed in mentions {
+    cited = entries[printed.mention.key]
+    if continues_run(style, mentions, at, entries) {
+      pieces = cited.print(style.narrative_forms().remainder, printed.mention.locator)
+      row.push(Printed { ..printed, pieces, wording: :collapsed })
+    } else {
+      row.push(printed)
+    }
+  }
+
+  row
+}
+
+fn continues_run(style: Style, mentions: [Printed], at: Int, entries: Map<Text, Entry>) -> Bool {
+  if not 0 < at < mentions.size { return false }
+
+  mention = mentions[at].mention
+  cited = entries[mention.key]
+  mention.prefix.is_empty()
+    and work.have_same_byline(entries[mentions[at - 1].mention.key].work, cited.work)
+    and not prose.shows_nothing(cited.print(style.narrative_forms().remainder))
+}

@@ -1,0 +1,87 @@
+// Tests runs, from the manuscript to the finished text.
+import ./references
+import ./style as styles
+import ./typeset { Finished }
+
+const library = `
+  [{"id": "early", "title": "Early", "author": [ANN], "issued": 1999},
+   {"id": "tides", "title": "Tides", "author": [ANN], "issued": 2001},
+   {"id": "late", "title": "Late", "author": [ANN], "editor": [JO], "issued": 2005},
+   {"id": "undated", "title": "Drafts", "author": [ANN]},
+   {"id": "ulla", "title": "Dunes", "author": [{"family": "Berg", "given": "Ulla"}], "issued": 2001},
+   {"id": "roe", "title": "Reefs", "author": [JO], "issued": 2001},
+   {"id": "pair", "title": "Salt", "author": [ANN, JO], "issued": 2006},
+   {"id": "swapped", "title": "Silt", "author": [JO, ANN], "issued": 2007},
+   {"id": "coasts", "title": "Coasts", "editor": [JO], "issued": 2010},
+   {"id": "capes", "title": "Capes", "author": [], "editor": [JO], "issued": 2012},
+   {"id": "log", "title": "Log", "translator": [JO], "issued": 1901}]
+  `
+  .replace("ANN", `{"family": "Berg", "given": "Ann"}`)
+  .replace("JO", `{"family": "Roe", "given": "Jo"}`)
+
+const usual = `
+  citations = in-text
+  let who = names(author, form: family, max: 2) | names(editor, form: family) | title
+  let place = [locator-label " "] locator
+  first = join(", ", who, year, place)
+  narrative = who
+  remainder = join(", ", year, place)
+  collapse = ", "
+  bibliography = title [" " year]
+  `
+
+// `changes` has statements that are added to the usual style, or replace its own.
+fn finish(source: Str, changes: [Str] = []) -> Finished {
+  kept = usual.lines().filter(line => changes.all(change => change.cut('=').0 != line.cut('=').0))
+  house = styles.parse("{kept.join("\n")}\n{changes.join("\n")}")
+  typeset.run(house, references.read(library), source)
+}
+
+// Returns the text and its notes.
+fn show(source: Str, changes: [Str] = []) -> Text {
+  finish(source, changes).markdown.cut_text("\n\n# Bibliography").0
+}
+
+test "a run gives its name once, in the text and in the author's notes" {
+  expect show("[@tides; @early; @late; @roe; @early] [@late]^[So [@early; @early].]")
+    == "(Berg, 2001, 1999, 2005; Roe, 2001; Berg, 1999) (Berg, 2005)[^1]\n\n"
+      + "[^1]: So (Berg, 1999, 1999)."
+}
+
+test "a run needs the same authors in the same order, or else the same editors" {
+  expect show("[@coasts; @capes]") == "(Roe, 2010, 2012)"
+
+  (a, b) = each(
+    ("early", "ulla"),
+    ("early", "pair"),
+    ("pair", "swapped"),
+    ("roe", "coasts"),
+    ("late", "coasts"),
+    ("log", "log"),
+  )
+  source = each("[@{a}; @{b}]", "[@{b}; @{a}]")
+  expect show(source) == show(source.replace("; ", "] [")).replace(") (", "; ")
+}
+
+test "'between' stays after a locator" {
+  expect show("[@early, 3; @tides; @late, ch. 2; @early]", [`collapse = " & "`, `between = " / "`])
+    == "(Berg, 1999, p. 3 / 2001 & 2005, ch. 2 / 1999)"
+}
+
+test "a prefix begins a new run, and so does a work with no remainder" {
+  expect show("[see @early; but @tides; @late]") == "(see Berg, 1999; but Berg, 2001, 2005)"
+  expect show("[@early; @undated, 3; @late]") == "(Berg, 1999; Berg, p. 3; 2005)"
+  expect show("[@early; @undated]", [`remainder = year " " place`]) == "(Berg, 1999; Berg)"
+  expect show("[@early; @undated; @late]", [`remainder = year | "n.d."`])
+    == "(Berg, 1999, n.d., 2005)"
+}
+
+test "a -@key is in a run like any other work" {
+  expect show("[-@early; @tides] [@early; -@tides; @late] [@roe; -@early; -@tides]")
+    == "(1999, 2001) (Berg, 1999, 2001, 2005) (Roe, 2001; 1999, 2001)"
+}
+
+test "a work in a run has had its first mention" {
+  expect show("[@early; @tides] [@tides]", [`first = author " " year`, `later = who " " year`])
+    == "(Ann Berg 1999, 2001) (Berg 2001)"
+}
