@@ -24,6 +24,11 @@ fn in_citation(style: Style, mentions: [Printed], entries: Map<Text, Entry>) -> 
     if continues_run(style, mentions, at, entries) {
       pieces = cited.print(style.narrative_forms().remainder, printed.mention.locator)
       row.push(Printed { ..printed, pieces, wording: :collapsed })
+    } else if printed.wording == :same_as_above
+        and continues_run(style, mentions, at + 1, entries) {
+      // "Ibid., 2001" would give no name, and would read as a page of the work above.
+      pieces = cited.print(style.later, printed.mention.locator)
+      row.push(Printed { ..printed, pieces, wording: :whole })
     } else {
       row.push(printed)
     }

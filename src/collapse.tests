@@ -85,3 +85,12 @@ test "a work in a run has had its first mention" {
   expect show("[@early; @tides] [@tides]", [`first = author " " year`, `later = who " " year`])
     == "(Ann Berg 1999, 2001) (Berg 2001)"
 }
+
+test "the same as above neither opens a run nor follows a run of two works" {
+  same = `same = "ibid." [", " locator]`
+  expect show("[@early] [@early; @tides] [@tides] [@tides; @roe]", [same])
+    == "(Berg, 1999) (Berg, 1999, 2001) (Berg, 2001) (ibid.; Roe, 2001)"
+  expect show("[@early, 3] [@early, 3; @tides]", [same])
+    == "(Berg, 1999, p. 3) (Berg, 1999, p. 3; 2001)"
+  expect show("[@early] [@early; but @tides]", [same]) == "(Berg, 1999) (ibid.; but Berg, 2001)"
+}
