@@ -1,7 +1,7 @@
 // Gives a name once for a run of works by the same people, as in "Berg, 1999, 2001".
 import ./audit { Printed }
 import ./entry { Entry }
-import ./prose
+import ./prose { Piece }
 import ./style { Style }
 import ./work
 
@@ -42,7 +42,15 @@ fn continues_run(style: Style, mentions: [Printed], at: Int, entries: Map<Text, 
 
   mention = mentions[at].mention
   cited = entries[mention.key]
+  remainder = style.narrative_forms().remainder
   mention.prefix.is_empty()
     and work.have_same_byline(entries[mentions[at - 1].mention.key].work, cited.work)
-    and not prose.shows_nothing(cited.print(style.narrative_forms().remainder))
+    and not prose.shows_nothing(cited.print(remainder))
+    and keeps_locator(mentions[at], cited.print(remainder, mention.locator))
+}
+
+// Whether the remainder has the locator, if the mention does outside a run.
+fn keeps_locator(alone: Printed, remainder: [Piece]) -> Bool {
+  locator = alone.mention.locator
+  audit.loses_locator(alone.pieces, locator) or not audit.loses_locator(remainder, locator)
 }

@@ -42,6 +42,10 @@ fn show(source: Str, changes: [Str] = []) -> Text {
   finish(source, changes).markdown.cut_text("\n\n# Bibliography").0
 }
 
+fn warnings(source: Str, changes: [Str] = []) -> List<Text> {
+  finish(source, changes).warnings.map(warning => "{warning.line}: {warning.message}")
+}
+
 test "a run gives its name once, in the text and in the author's notes" {
   expect show("[@tides; @early; @late; @roe; @early] [@late]^[So [@early; @early].]")
     == "(Berg, 2001, 1999, 2005; Roe, 2001; Berg, 1999) (Berg, 2005)[^1]\n\n"
@@ -93,4 +97,14 @@ test "the same as above neither opens a run nor follows a run of two works" {
   expect show("[@early, 3] [@early, 3; @tides]", [same])
     == "(Berg, 1999, p. 3) (Berg, 1999, p. 3; 2001)"
   expect show("[@early] [@early; but @tides]", [same]) == "(Berg, 1999) (ibid.; but Berg, 2001)"
+}
+
+test "a work begins a new run if that's the only way to print its locator" {
+  source = "[@early; @tides, 3; @late]"
+  expect show(source, ["remainder = year"]) == "(Berg, 1999; Berg, 2001, p. 3; 2005)"
+  expect warnings(source, ["remainder = year"]) == []
+
+  without_locators = ["remainder = year", `first = who " " year`]
+  expect show(source, without_locators) == "(Berg 1999, 2001; 2005)"
+  expect warnings(source, without_locators) == ["1: the style doesn't print the locator of @tides"]
 }
