@@ -1,5 +1,5 @@
 // Gives a name once for a run of works by the same people, as in "Berg, 1999, 2001".
-import ./audit { Printed }
+import ./audit { Printed, Remark }
 import ./entry { Entry }
 import ./prose { Piece }
 import ./style { Style }
@@ -45,12 +45,41 @@ fn continues_run(style: Style, mentions: [Printed], at: Int, entries: Map<Text, 
   remainder = style.narrative_forms().remainder
   mention.prefix.is_empty()
     and work.have_same_byline(entries[mentions[at - 1].mention.key].work, cited.work)
-    and not prose.shows_nothing(cited.print(remainder))
+    and has_remainder(style, cited)
     and keeps_locator(mentions[at], cited.print(remainder, mention.locator))
+}
+
+fn has_remainder(style: Style, cited: Entry) -> Bool {
+  not prose.shows_nothing(cited.print(style.narrative_forms().remainder))
 }
 
 // Whether the remainder has the locator, if the mention does outside a run.
 fn keeps_locator(alone: Printed, remainder: [Piece]) -> Bool {
   locator = alone.mention.locator
   audit.loses_locator(alone.pieces, locator) or not audit.loses_locator(remainder, locator)
+}
+
+// Finds the runs that open with only a name, as an undated work's does in "Berg, 1999". A reader
+// would take that for just the next work.
+pub fn hidden_works(style: Style, citations: [List<Printed>], entries: [Entry]) -> List<Remark> {
+  if style.layout.collapse is none { return [] }
+
+  without_remainder =
+    Set.of(entries.filter(cited => not has_remainder(style, cited)).map(cited => cited.work.id))
+  var remarks = List<Remark>()
+  for mentions in citations {
+    for at, printed in mentions {
+      if printed.wording != :collapsed { continue }
+
+      previous = mentions[at - 1].mention
+      if without_remainder.has(previous.key) and previous.locator.text.is_empty() {
+        remarks.push(Remark {
+          line: printed.line,
+          message: "@{previous.key} has no remainder, so it and @{printed.mention.key} read as one work",
+        })
+      }
+    }
+  }
+
+  remarks
 }

@@ -108,3 +108,11 @@ test "a work begins a new run if that's the only way to print its locator" {
   expect show(source, without_locators) == "(Berg 1999, 2001; 2005)"
   expect warnings(source, without_locators) == ["1: the style doesn't print the locator of @tides"]
 }
+
+test "a run whose first work shows only its name gets a warning" {
+  source = "\n[{each("", "-")}@undated; @early; @late]"
+  expect show(source) == "\n(Berg, 1999, 2005)"
+  expect warnings(source) == ["2: @undated has no remainder, so it and @early read as one work"]
+  expect warnings(source, [`remainder = year | "n.d."`, `first = who " " (year | "n.d.")`]) == []
+  expect warnings("[@undated, 3; @early] [@undated; and @early] [@early; @undated]") == []
+}
