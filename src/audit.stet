@@ -5,6 +5,7 @@ import ./clash { Sighting }
 import ./entry { Entry }
 import ./manuscript { LooseKey }
 import ./prose { Piece }
+import ./spelling { Spelling }
 import ./style { Style }
 import ./template { Template }
 import ./work { Work }
@@ -23,17 +24,19 @@ pub table Wording | stands_alone: Bool {
   collapsed       | false
 }
 
-// What the style printed for one mention. Only a narrative citation has a `name`.
+// What the style printed for one mention. Only a narrative citation has a `name`, and only a
+// collapsed mention has the `spelling` of its run's name.
 pub data Printed {
   mention: Mention,
   line: Int,
   pieces: List<Piece>,
   wording: Wording,
   name: List<Piece> = [],
+  spelling: Spelling? = none,
 }
 
-// A text that stands for the work with this key.
-type Sample { key: Text, line: Int, pieces: List<Piece> }
+// A text that stands for the work with this key. A warning quotes the `excerpt`, if it has one.
+type Sample { key: Text, line: Int, pieces: List<Piece>, excerpt: List<Piece>? = none }
 
 // Compares every work's short citation, and every mention as it was printed, with all the others.
 // A short citation counts even if it's never used, since a reader may take another's to mean it.
@@ -57,7 +60,9 @@ pub fn look_alikes(entries: [Entry], style: Style, citations: [List<Printed>]) -
     naming => name_samples(entries, style, citations, naming, :remainder)
       + name_samples(entries, style, citations, naming, :introduction)
   )
-  samples = shorts + named + after_names
+  in_runs = collapsed_lines(citations)
+    .map((spelling, lines) => run_samples(entries, style, spelling, lines))
+  samples = shorts + named + after_names + in_runs.flat_map(each => each)
 
   prove every mentions in citations {
     every printed in mentions {
@@ -99,6 +104,38 @@ fn name_samples(
     pieces: name_and_remainder(cited, style, naming, wording),
   })
 
+  like_those_in_use(samples, lines)
+}
+
+// Does the same for the works in `lines`, which are collapsed after a name with this spelling.
+fn run_samples(
+  entries: [Entry],
+  style: Style,
+  spelling: Spelling,
+  lines: Map<Text, Int>,
+) -> List<Sample> {
+  samples = entries.map(cited => {
+    name = spelling.name(cited.work, style)
+    remainder = cited.print(style.narrative_forms().remainder)
+    Sample {
+      key: cited.work.id,
+      line: lines.get(cited.work.id) else cited.line,
+      pieces: style.layout.with_remainder(name, remainder),
+      excerpt: run_excerpt(name, remainder),
+    }
+  })
+
+  like_those_in_use(samples, lines)
+}
+
+// Gives "Berg … 2001", without the words that the style has after the name.
+fn run_excerpt(name: [Piece], remainder: [Piece]) -> List<Piece> {
+  last = name.find_last_where(piece => piece.origin == :field) else return remainder
+  name[..=last] + [Piece { text: " … ", origin: :style }] + remainder
+}
+
+// Keeps the samples of the works in `lines`, and the others that look like one of those.
+fn like_those_in_use(samples: [Sample], lines: Map<Text, Int>) -> List<Sample> {
   in_use =
     Set.of(samples.filter(sample => lines.has(sample.key)).map(sample => prose.look(sample.pieces)))
   samples.filter(sample => in_use.has(prose.look(sample.pieces)))
@@ -116,6 +153,19 @@ fn first_lines(citations: [List<Printed>], naming: Naming, wording: Wording) -> 
       if printed.wording == wording and printed.mention.naming == naming {
         _ = lines.get_or_insert(printed.mention.key, printed.line)
       }
+    }
+  }
+
+  lines
+}
+
+// Returns the line on which each work is first collapsed, for each spelling of a run's name.
+fn collapsed_lines(citations: [List<Printed>]) -> Map<Spelling, Map<Text, Int>> {
+  var lines = Map<Spelling, Map<Text, Int>>()
+  for mentions in citations {
+    for printed in mentions {
+      spelling = printed.spelling else continue
+      _ = lines.get_or_insert(spelling, Map()).get_or_insert(printed.mention.key, printed.line)
     }
   }
 
@@ -302,7 +352,8 @@ fn report_clashes(samples: [Sample], complaint: Str) -> List<Remark> {
       if seen.add(samples[at].key) { line = max(line, samples[at].line) }
     }
 
-    text = prose.plain(prose.tidy(samples[positions[look][0]].pieces, false))
+    first = samples[positions[look][0]]
+    text = prose.plain(prose.tidy(first.excerpt else first.pieces, false))
     message = about_keys(sorted_keys, "{complaint} \"{text}\"")
     remarks.push(Remark { line, message })
     prove every key in keys { names_key(remarks[remarks.size - 1].message, key) }

@@ -2,7 +2,9 @@
 import ./audit { Printed, Remark }
 import ./entry { Entry }
 import ./prose { Piece }
+import ./spelling { Spelling }
 import ./style { Style }
+import ./template { Detail }
 import ./work
 
 // `citations` has each mention as it's printed outside a run.
@@ -23,7 +25,9 @@ fn in_citation(style: Style, mentions: [Printed], entries: Map<Text, Entry>) -> 
     cited = entries[printed.mention.key]
     if continues_run(style, mentions, at, entries) {
       pieces = cited.print(style.narrative_forms().remainder, printed.mention.locator)
-      row.push(Printed { ..printed, pieces, wording: :collapsed })
+      previous = row[at - 1]
+      spelling = spelling_of(style, previous, entries[previous.mention.key])
+      row.push(Printed { ..printed, pieces, wording: :collapsed, spelling })
     } else if printed.wording == :same_as_above
         and continues_run(style, mentions, at + 1, entries) {
       // "Ibid., 2001" would give no name, and would read as a page of the work above.
@@ -35,6 +39,15 @@ fn in_citation(style: Style, mentions: [Printed], entries: Map<Text, Entry>) -> 
   }
 
   row
+}
+
+// Returns how the name that a mention goes by is printed. One that the author typed has no detail.
+fn spelling_of(style: Style, printed: Printed, cited: Entry) -> Spelling {
+  if printed.spelling is some(inherited) { return inherited }
+  if printed.wording == :remainder { return Spelling(:narrative, Detail {}) }
+
+  is_short = printed.pieces == cited.print(style.later, printed.mention.locator)
+  Spelling(if is_short { :later } else { :first }, cited.detail)
 }
 
 fn continues_run(style: Style, mentions: [Printed], at: Int, entries: Map<Text, Entry>) -> Bool {

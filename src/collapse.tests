@@ -116,3 +116,44 @@ test "a run whose first work shows only its name gets a warning" {
   expect warnings(source, [`remainder = year | "n.d."`, `first = who " " (year | "n.d.")`]) == []
   expect warnings("[@undated, 3; @early] [@undated; and @early] [@early; @undated]") == []
 }
+
+const initials = "tell-apart = initials"
+const tides_and_ulla = "2: @tides and @ulla can't be told apart: each is cited as \"Berg … 2001\""
+
+test "a remainder gets a warning if its run's name lacks the detail that it needs" {
+  source = "[@ulla]\n[@early; @late; {each("", "-")}@tides, 3]"
+  expect show(source, [initials]) == "(U. Berg, 2001)\n(Berg, 1999, 2005, 2001, p. 3)"
+
+  change = each("", "narrative = author", `first = who ", " (year | "n.d.") [", " place]`)
+  expect warnings(source, [initials, change]) == [tides_and_ulla]
+}
+
+test "it gets none if the name has that detail, unless the author typed the name" {
+  expect warnings("[@ulla]\n[@tides; @early; @tides] [@roe]", [initials]) == []
+  expect warnings("[@ulla]\n[-@early; @tides]", [initials]) == [tides_and_ulla]
+  expect warnings("[@ulla]\n[-@early; @tides]", [`first = author " " year`]) == [tides_and_ulla]
+}
+
+test "a run's name is compared as its own template prints it" {
+  forms = [initials, `first = author " " year`, `later = who " " year`]
+  expect warnings("[@ulla]\n[@early; @tides]", forms) == []
+  expect warnings("[@ulla; @early]\n[@early; @tides]", forms) == [tides_and_ulla]
+}
+
+test "a remainder gets a warning if it lacks what tells the short citations apart" {
+  first = each(`first = who " " title`, `first = who " " year extra(" " title)`)
+  expect warnings("[@ulla]\n[@early; @tides]", [first, "tell-apart = extras"]) == [tides_and_ulla]
+  expect warnings("[@ulla]\n[@tides; @early]", [first, "tell-apart = extras"]) == []
+}
+
+test "a run's name fits a work that goes by it in any role, whoever else that work names" {
+  forms = [`first = (author | editor | translator) " " title [" " editor]`, `remainder = "too"`]
+  expect warnings("[@early; @early] [@late]", forms)
+    == ["1: @early and @late can't be told apart: each is cited as \"Ann Berg … too\""]
+  expect warnings("[@roe; @roe] [@log]", forms)
+    == ["1: @log and @roe can't be told apart: each is cited as \"Jo Roe … too\""]
+}
+
+test "works that look alike both in a run and outside one get one warning" {
+  expect warnings("[@ulla]\n[@early; @tides]") == [tides_and_ulla.replace(" …", ",")]
+}

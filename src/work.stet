@@ -35,6 +35,21 @@ pub fn have_same_byline(a: Work, b: Work) -> Bool {
   b.byline_role() == role and a.names[role] == b.names[role]
 }
 
+// Leaves out all but the byline. A work that has none keeps its other names, or else its title.
+pub fn Work.with_name_only(self) -> Work {
+  var named = Work { id: @id, kind: @kind }
+  if @byline_role() is some(role) {
+    named.names[role] = @names[role]
+  } else if not @names.is_empty() {
+    named.names = @names
+  } else {
+    named.values = @values
+    named.values.retain((field, _) => field is "title" | "title-short")
+  }
+
+  named
+}
+
 pub const kinds: List<Text> = [
   "article", "article-journal", "article-magazine", "article-newspaper", "bill", "book",
   "broadcast", "chapter", "classic", "collection", "dataset", "document", "entry",
