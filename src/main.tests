@@ -367,3 +367,111 @@ test "a style with no narrative forms still refuses -@key" with scenarios {
     "m:1: error: a citation that leaves out the author, as in [-@key], isn't supported\n"
   )
 }
+
+const collapse_style = `
+  citations = in-text
+  sort = author | editor | title, year, title
+  tell-apart = year-letters
+  let who = names(author, form: family, max: 2) | names(editor, form: family, max: 2) | italic(title)
+  let place = [[locator-label " "] locator]
+  first = join(", ", who, year, place)
+  bibliography = join(". ", names(author, inverted: first) | names(editor, inverted: first), year, title) "."
+  narrative = who
+  remainder = join(", ", year, place)
+  collapse = ", "
+  `
+
+const run_works = `
+  [{"id": "early", "title": "Early Days", "author": [{"family": "Berg", "given": "Ann"}], "issued": {"date-parts": [[1999]]}},
+   {"id": "tides", "title": "Tides", "author": [{"family": "Berg", "given": "Ann"}], "issued": {"date-parts": [[2001]]}},
+   {"id": "waves", "title": "Waves", "author": [{"family": "Berg", "given": "Ann"}], "issued": {"date-parts": [[2001]]}},
+   {"id": "roe", "title": "Reefs", "author": [{"family": "Roe", "given": "Jo"}], "issued": {"date-parts": [[2004]]}},
+   {"id": "roe2", "title": "Shoals", "author": [{"family": "Roe", "given": "Jo"}], "issued": {"date-parts": [[2006]]}},
+   {"id": "bo", "title": "Kelp", "author": [{"family": "Berg", "given": "Bo"}], "issued": {"date-parts": [[2003]]}},
+   {"id": "pair", "title": "Salt", "author": [{"family": "Berg", "given": "Ann"}, {"family": "Roe", "given": "Jo"}], "issued": {"date-parts": [[2005]]}},
+   {"id": "team", "title": "Sand", "author": [{"family": "Berg", "given": "Ann"}, {"family": "Roe", "given": "Jo"}, {"family": "Wu", "given": "Li"}], "issued": {"date-parts": [[2007]]}},
+   {"id": "team2", "title": "Silt", "author": [{"family": "Berg", "given": "Ann"}, {"family": "Roe", "given": "Jo"}, {"family": "Wu", "given": "Li"}], "issued": {"date-parts": [[2008]]}},
+   {"id": "other", "title": "Mud", "author": [{"family": "Berg", "given": "Ann"}, {"family": "Wu", "given": "Li"}, {"family": "Roe", "given": "Jo"}], "issued": {"date-parts": [[2009]]}},
+   {"id": "ed", "title": "Coasts", "editor": [{"family": "Roe", "given": "Jo"}], "issued": {"date-parts": [[2010]]}},
+   {"id": "ed2", "title": "Capes", "editor": [{"family": "Roe", "given": "Jo"}], "issued": {"date-parts": [[2012]]}},
+   {"id": "chapter", "title": "Bays", "author": [{"family": "Roe", "given": "Jo"}], "editor": [{"family": "Wu", "given": "Li"}], "issued": {"date-parts": [[2014]]}},
+   {"id": "log", "title": "Harbour Log", "issued": {"date-parts": [[1901]]}},
+   {"id": "log2", "title": "Harbour Log", "issued": {"date-parts": [[1902]]}},
+   {"id": "undated", "title": "Drafts", "author": [{"family": "Berg", "given": "Ann"}]}]
+  `
+
+test "neighbors by one author give the name once" with scenarios {
+  source = "Many agree [@early; @tides; @waves; @roe; @roe2]. Some doubt it [@tides; @roe; "
+    + "@early]. Others wait [@waves; @early] [@tides].\n"
+  expect cite(source, collapse_style, run_works) == CommandResult {
+    stdout: "Many agree (Berg, 1999, 2001a, 2001b; Roe, 2004, 2006). Some doubt it (Berg, 2001a; "
+      + "Roe, 2004; Berg, 1999). Others wait (Berg, 2001b, 1999) (Berg, 2001a).\n\n"
+      + "# Bibliography\n\nBerg, Ann. 1999. Early Days.\n\nBerg, Ann. 2001a. Tides.\n\n"
+      + "Berg, Ann. 2001b. Waves.\n\nRoe, Jo. 2004. Reefs.\n\nRoe, Jo. 2006. Shoals.\n",
+  }
+}
+
+test "a locator keeps 'between', and a prefix brings the name back" with scenarios {
+  source =
+    "One [@early, p. 3; @tides; @waves, pp. 7-9]. Two [see @early; but see @tides; " + "@waves].\n"
+  expect cite(source, collapse_style, run_works) == CommandResult {
+    stdout: "One (Berg, 1999, p. 3; 2001a, 2001b, pp. 7–9). Two (see Berg, 1999; but see Berg, "
+      + "2001a, 2001b).\n\n"
+      + "# Bibliography\n\nBerg, Ann. 1999. Early Days.\n\nBerg, Ann. 2001a. Tides.\n\n"
+      + "Berg, Ann. 2001b. Waves.\n",
+  }
+}
+
+test "only the very same authors make a run" with scenarios {
+  source = "One [@bo; @early; @pair]. Two [@team; @team2; @other].\n"
+  expect cite(source, collapse_style, run_works) == CommandResult {
+    stdout: "One (Berg, 2003; Berg, 1999; Berg and Roe, 2005). Two (Berg et al., 2007, 2008; "
+      + "Berg et al., 2009).\n\n"
+      + "# Bibliography\n\nBerg, Ann. 1999. Early Days.\n\n"
+      + "Berg, Ann and Jo Roe. 2005. Salt.\n\nBerg, Ann, Jo Roe and Li Wu. 2007. Sand.\n\n"
+      + "Berg, Ann, Jo Roe and Li Wu. 2008. Silt.\n\n"
+      + "Berg, Ann, Li Wu and Jo Roe. 2009. Mud.\n\nBerg, Bo. 2003. Kelp.\n",
+  }
+}
+
+test "edited works make runs among themselves" with scenarios {
+  source = "One [@ed; @ed2; @roe; @chapter]. Two [@log; @log2].\n"
+  expect cite(source, collapse_style, run_works) == CommandResult {
+    stdout: "One (Roe, 2010, 2012; Roe, 2004, 2014). Two (*Harbour Log*, 1901; *Harbour Log*, "
+      + "1902).\n\n"
+      + "# Bibliography\n\n1901\\. Harbour Log.\n\n1902\\. Harbour Log.\n\n"
+      + "Roe, Jo. 2004. Reefs.\n\nRoe, Jo. 2010. Coasts.\n\nRoe, Jo. 2012. Capes.\n\n"
+      + "Roe, Jo. 2014. Bays.\n",
+  }
+}
+
+test "a typed name and an author's note have runs too" with scenarios {
+  house = collapse_style.replace(`collapse = ", "`, `collapse = " and "`)
+  source = "Berg [-@early; @tides] says so, and so does Roe [-@roe; -@roe2].^[It is disputed "
+    + "[see @roe; @roe2, p. 5].]\n"
+  expect cite(source, house, run_works) == CommandResult {
+    stdout: "Berg (1999 and 2001) says so, and so does Roe (2004 and 2006).[^1]\n\n[^1]: It is "
+      + "disputed (see Roe, 2004 and 2006, p. 5).\n\n"
+      + "# Bibliography\n\nBerg, Ann. 1999. Early Days.\n\nBerg, Ann. 2001. Tides.\n\n"
+      + "Roe, Jo. 2004. Reefs.\n\nRoe, Jo. 2006. Shoals.\n",
+  }
+}
+
+test "an undated work keeps its name" with scenarios {
+  source = "It was known [@early; @tides; @undated, p. 3].\n"
+  expect cite(source, collapse_style, run_works) == CommandResult {
+    stdout: "It was known (Berg, 1999, 2001; Berg, p. 3).\n\n"
+      + "# Bibliography\n\nBerg, Ann. 1999. Early Days.\n\nBerg, Ann. 2001. Tides.\n\n"
+      + "Berg, Ann. Drafts.\n",
+  }
+}
+
+test "'collapse' is a mistake with notes, or without the narrative templates" with scenarios {
+  house = each(
+    collapse_style.replace("narrative = who\nremainder = join(\", \", year, place)\n", ""),
+    collapse_style.replace("in-text", "notes"),
+  )
+  result = cite("One [@early; @tides].\n", house, run_works)
+  expect result.exit_code == 1 and result.stdout == ""
+  expect result.stderr.contains("error: a style with 'collapse' needs")
+}
