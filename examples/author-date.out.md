@@ -8,7 +8,8 @@ Salt came first (Okafor, Lund et al., 2015), and silt after it (Okafor, Çelik e
 doubt.[^1]
 
 U. Berg (2001, p. 92) blames the moon, and Okafor, Lund et al.'s (2015) figures bear her out. Nils Berg (2001a, p. 44) was
-not convinced.[^2]
+not convinced.[^2] He had said so twice
+(N. Berg, 2001a, 2001b).
 
 [^1]: Compare (*Harbour Almanac*, n.d.) with (N. Berg, 2001b, p. 20).
 

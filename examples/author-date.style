@@ -1,5 +1,6 @@
 # Citations in the text, in the manner of a science journal.
 citations = in-text
+collapse = ", "
 heading = "# References"
 sort = author | editor | title, year, title
 tell-apart = initials, given-names, authors, year-letters

@@ -7,7 +7,7 @@ Salt came first,[^5] and silt after it,[^6] though the dates are in
 doubt.[^7]
 
 U. Berg[^8] blames the moon, and Okafor et al.'s[^9] figures bear her out. Nils Berg[^10] was
-not convinced.[^11]
+not convinced.[^11] He had said so twice.[^12]
 
 [^1]: Nils Berg, *Tides of the North Sea* (Oslo: Fjord Press, 2001), 14.
 
@@ -30,6 +30,8 @@ not convinced.[^11]
 [^10]: Berg, “Do Dikes Hold?,” 44.
 
 [^11]: Nor were Okafor et al. (“Silt,” 12), who rely on the *Harbour Almanac*.
+
+[^12]: Berg, “Do Dikes Hold?”; N. Berg, *Tides*.
 
 # Bibliography
 

@@ -8,4 +8,5 @@ Salt came first [@salt], and silt after it [@silt, 9], though the dates are in
 doubt.^[Compare [@almanac] with [@berg-tides, 20].]
 
 @ulla [p. 92] blames the moon, and @salt's figures bear her out. Nils Berg [-@berg-dikes, 44] was
-not convinced.^[Nor were @silt [12], who rely on the @almanac.]
+not convinced.^[Nor were @silt [12], who rely on the @almanac.] He had said so twice
+[@berg-dikes; @berg-tides].
