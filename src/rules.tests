@@ -520,11 +520,96 @@ test "a narrative citation or a -@key changes only itself, and is warned of if i
       is_shared = retelling.remainders.any(
         ((used, naming)) => fits(used, naming, a, sources) and fits(used, naming, b, sources)
       )
-      is_warned_of = finished.warnings.any(
-        warning => warning.message.contains("@w{a.source}")
-          and warning.message.contains("@w{b.source}")
-      )
-      expect is_warned_of == (is_shared or (a.stem == b.stem and a.letter == b.letter))
+      expect is_warned_of_pair(finished, a, b)
+        == (is_shared or (a.stem == b.stem and a.letter == b.letter))
+    }
+  }
+}
+
+type Listed { mention: Mention, is_typed: Bool }
+type Bracket = List<Listed> where 1 <= it.size <= 5
+
+fn Listed.written(self) -> Text {
+  prefix = if @mention.has_prefix { "See *also* " } else { "" }
+  "{prefix}{if @is_typed { "-" } else { "" }}@w{@mention.source} {page_text(@mention)}"
+}
+
+fn Seen.date(self) -> Text { "{@stem.last_bytes(5)}{@letter}" }
+
+// Returns the mentions of each citation, in a text that has nothing else.
+fn mentions_in(markdown: Str) -> List<List<Text>> {
+  markdown.split('(').list()[1..].map(rest => rest.cut(')').0.split(';').map(text => "{text}"))
+}
+
+// Works out what a citation should give with `collapse`, from the `texts` that it gave without.
+// Also returns each collapsed work, with the name that a reader takes for it.
+fn collapse_by_hand(
+  bracket: Bracket,
+  texts: [Text],
+  sources: [Source],
+  shorts: [Seen],
+) -> (Text, List<(Seen, Text)>) {
+  var text = "", name = "", collapsed = List<(Seen, Text)>()
+  for at, listed in bracket {
+    mention = listed.mention
+    short = shorts[mention.source]
+    if bracket.get(at - 1) is some(previous)
+        and sources[previous.mention.source].people() == sources[mention.source].people()
+        and not mention.has_prefix {
+      page = if mention.page is some(number) { "@{number}" } else { "" }
+      text.add("{if previous.mention.page is none { "+" } else { ";" }}{short.date()}{page}")
+      collapsed.push((short, name))
+    } else {
+      text.add("{if at > 0 { ";" } else { "" }}{texts[at]}")
+      name = name_in(if listed.is_typed { sources[mention.source].bare_stem() } else { short.stem })
+    }
+  }
+
+  ("({text})", collapsed)
+}
+
+fn is_warned_of_pair(finished: typeset.Finished, a: Seen, b: Seen) -> Bool {
+  finished.warnings.any(
+    warning => warning.message.contains("@w{a.source}") and warning.message.contains("@w{b.source}")
+  )
+}
+
+test "'collapse' changes only the runs, and no work in one is confused without a warning" (
+  drawn_house: House,
+  drawn_sources: [Source; 3],
+  years: [Year; 6],
+  brackets: List<Bracket>,
+) {
+  sources = List.filled_by(6, at => Source { ..drawn_sources[at % 3], year: years[at] })
+  works = references.read(library(sources))
+  house =
+    House { ..drawn_house, is_in_text: true, has_same: false }.source() + "\n{narrative_templates}"
+
+  // Each work is cited alone at the end, to show its short citation.
+  alone = List.filled_by(6, source => Mention { source, page: none, has_prefix: false })
+  var all = copy brackets
+  for mention in alone { all.push([Listed { mention, is_typed: false }]) }
+  source = all.map(bracket => "[{bracket.map(listed => listed.written()).join(";")}]").join(" ")
+
+  plain = typeset.run(style.parse(house), works, source)
+  texts = mentions_in(plain.markdown)
+  shorts = alone.map(mention => read_mention(texts[brackets.size + mention.source][0], mention))
+  by_hand = List.filled_by(all.size, at => collapse_by_hand(all[at], texts[at], sources, shorts))
+
+  finished = typeset.run(style.parse("{house}\ncollapse = \"+\""), works, source)
+  (text, bibliography) = finished.markdown.cut('\n')
+  expect text == by_hand.map(each => each.0).join(" ")
+  expect bibliography == plain.markdown.cut('\n').1
+
+  for a in shorts {
+    for b in shorts.filter(other => other.source != a.source) {
+      bare_name = name_in(sources[b.source].bare_stem())
+      fits_other = a.date() == b.date()
+        and by_hand.any(each => each.1.has((a, bare_name)) or each.1.has((a, name_in(b.stem))))
+      if fits_other { expect is_warned_of_pair(finished, a, b) }
+      if a.date() != b.date() or name_in(sources[a.source].bare_stem()) != bare_name {
+        expect not is_warned_of_pair(finished, a, b)
+      }
     }
   }
 }
