@@ -14,6 +14,10 @@ NARRATIVE = STYLE + """
 narrative = names(author, form: family, max: 2)
 remainder = year
 """
+COLLAPSE = NARRATIVE + """
+citations = in-text
+collapse = "+"
+"""
 
 
 def work(number, authors, year=2001):
@@ -25,10 +29,8 @@ def work(number, authors, year=2001):
     }
 
 
-# `wordings` is how many different notes each work should get, and `warned` is how many works
-# should be named in warnings.
-def check(name, works, rounds, separator, sentence="Words [@{}].", style=STYLE, wordings=1, warned=0):
-    manuscript = separator.join(sentence.format(each["id"]) for _ in range(rounds) for each in works)
+# `warned` is how many works should be named in warnings.
+def cite(name, style, works, manuscript, warned):
     for path, text in [("style", style), ("works", json.dumps(works)), ("paper", manuscript)]:
         with open(path, "w") as file:
             file.write(text)
@@ -40,11 +42,25 @@ def check(name, works, rounds, separator, sentence="Words [@{}].", style=STYLE, 
     print(f"{name}: {time.monotonic() - start:.1f} s")
     assert (run.returncode, run.stderr == "") == (0, warned == 0), run.stderr[:500]
     assert len(re.findall(r"@w\d+", run.stderr)) == warned
+    assert run.stdout.count(". Title ") == len(works)
+    return run.stdout
 
-    notes = re.findall(r"^\[\^\d+\]: (.*)$", run.stdout, re.MULTILINE)
+
+# `wordings` is how many different notes each work should get.
+def check(name, works, rounds, separator, sentence="Words [@{}].", style=STYLE, wordings=1, warned=0):
+    manuscript = separator.join(sentence.format(each["id"]) for _ in range(rounds) for each in works)
+    output = cite(name, style, works, manuscript, warned)
+    notes = re.findall(r"^\[\^\d+\]: (.*)$", output, re.MULTILINE)
     assert len(notes) == rounds * len(works)
     assert len(set(notes)) == wordings * len(works)
-    assert run.stdout.count(". Title ") == len(works)
+
+
+# Cites the works five times over, `size` at a time. Each of those citations should be one run.
+def check_runs(name, works, size, warned=0):
+    keys = [f"@{each['id']}" for each in works]
+    citations = [f"[{'; '.join(keys[at:at + size])}]" for at in range(0, len(keys), size)] * 5
+    output = cite(name, COLLAPSE, works, "\n".join(citations), warned)
+    assert output.count("+") == len(citations) * (size - 1)
 
 
 mixed = [
@@ -67,3 +83,11 @@ check("20,000 works of one author and year", [work(n, [("Berg", "Nils")]) for n 
 collaboration = [(f"Member{n}", "Ann") for n in range(3_000)]
 papers = [work(n, collaboration + [(f"Last{n % 10}", "Bo")]) for n in range(100)]
 check("100 papers of 3,000 authors", papers, 1, "\n")
+
+check_runs("runs of 20,000 works", [work(n, [("Berg", "Nils")]) for n in range(20_000)], 20_000)
+twos = [{**mixed[n // 2], "id": f"w{n}", "title": f"Title {n}"} for n in range(20_000)]
+check_runs("50,000 runs, with names in every detail", twos, 2)
+check_runs("runs by 3,000 authors", sorted(papers, key=lambda each: each["author"][-1]["family"]), 10)
+lives = [("Ann", 1999), ("Ann", 2001), ("Bo", 2000), ("Bo", 2001)]
+rivals = [work(n, [(f"Family{n // 4}", lives[n % 4][0])], lives[n % 4][1]) for n in range(20_000)]
+check_runs("runs that each lose an initial", rivals, 2, warned=10_000)
