@@ -8,7 +8,8 @@
 - Should a run end where a work needs more of its name than the run gives? It doesn't, so "Berg, 1999;
   A. Berg, 2001" becomes "Berg, 1999, 2001". That gets a warning if it fits U. Berg's 2001 too.
 - What if `remainder` would drop a locator that the work prints outside a run? Rule 8 is taken to come
-  first, so the work begins a new run.
+  first, so the work begins a new run. Likewise "same as above" stays, and is in no run, if the short
+  citation would drop its locator.
 
 ## Rules that must always hold
 1. Two different works never share a short citation without a warning. A narrative citation, a `-@key`

@@ -53,13 +53,22 @@ fn spelling_of(style: Style, printed: Printed, cited: Entry) -> Spelling {
 fn continues_run(style: Style, mentions: [Printed], at: Int, entries: Map<Text, Entry>) -> Bool {
   if not 0 < at < mentions.size { return false }
 
+  previous = mentions[at - 1]
   mention = mentions[at].mention
   cited = entries[mention.key]
   remainder = style.narrative_forms().remainder
   mention.prefix.is_empty()
-    and work.have_same_byline(entries[mentions[at - 1].mention.key].work, cited.work)
+    and work.have_same_byline(entries[previous.mention.key].work, cited.work)
     and has_remainder(style, cited)
     and keeps_locator(mentions[at], cited.print(remainder, mention.locator))
+    and can_open_run(style, previous, entries[previous.mention.key])
+}
+
+// "Same as above" gives way to the short citation only if that keeps the page.
+fn can_open_run(style: Style, printed: Printed, cited: Entry) -> Bool {
+  locator = printed.mention.locator
+  printed.wording != :same_as_above
+    or not audit.loses_locator(cited.print(style.later, locator), locator)
 }
 
 fn has_remainder(style: Style, cited: Entry) -> Bool {

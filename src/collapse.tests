@@ -157,3 +157,9 @@ test "a run's name fits a work that goes by it in any role, whoever else that wo
 test "works that look alike both in a run and outside one get one warning" {
   expect warnings("[@ulla]\n[@early; @tides]") == [tides_and_ulla.replace(" …", ",")]
 }
+
+test "the same as above stays out of a run if the short citation would drop its locator" {
+  forms = [`same = "ibid." [", " locator]`, `later = who " " year`]
+  expect show("[@early] [@early, 3; @tides; @late]", forms)
+    == "(Berg, 1999) (ibid., 3; Berg, 2001, 2005)"
+}
