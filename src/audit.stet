@@ -44,6 +44,7 @@ type Sample { key: Text, line: Int, pieces: List<Piece>, excerpt: List<Piece>? =
 pub fn look_alikes(entries: [Entry], style: Style, citations: [List<Printed>]) -> List<Remark> {
   claim warns_of_look_alikes(result, entries, style.later, citations)
   claim warns_of_shared_names(result, entries, style, citations)
+  claim warns_of_shared_runs(result, entries, style, citations)
 
   shorts = entries.map(cited => Sample {
     key: cited.work.id,
@@ -60,9 +61,7 @@ pub fn look_alikes(entries: [Entry], style: Style, citations: [List<Printed>]) -
     naming => name_samples(entries, style, citations, naming, :remainder)
       + name_samples(entries, style, citations, naming, :introduction)
   )
-  in_runs = collapsed_lines(citations)
-    .map((spelling, lines) => run_samples(entries, style, spelling, lines))
-  samples = shorts + named + after_names + in_runs.flat_map(each => each)
+  samples = shorts + named + after_names + run_samples(entries, style, citations)
 
   prove every mentions in citations {
     every printed in mentions {
@@ -107,13 +106,40 @@ fn name_samples(
   like_those_in_use(samples, lines)
 }
 
-// Does the same for the works in `lines`, which are collapsed after a name with this spelling.
-fn run_samples(
+// Does the same for each work that's collapsed, with its name spelled as its run's is.
+fn run_samples(entries: [Entry], style: Style, citations: [List<Printed>]) -> List<Sample> {
+  claim every spelling: Spelling {
+    every a in entries {
+      every b in entries {
+        if is_collapsed(a.work.id, spelling, citations)
+            and look_in_run(a, style, spelling) == look_in_run(b, style, spelling) {
+          has_sample(result, b.work.id, look_in_run(b, style, spelling))
+        }
+      }
+    }
+  }
+
+  lines = collapsed_lines(citations)
+  var samples = List<Sample>()
+  for spelling, first_uses in lines {
+    invariant every done, uses in lines {
+      _rest.has(done) or covers_spelling(samples, entries, style, done, uses)
+    }
+
+    samples.append(spelled_samples(entries, style, spelling, first_uses))
+  }
+
+  samples
+}
+
+fn spelled_samples(
   entries: [Entry],
   style: Style,
   spelling: Spelling,
   lines: Map<Text, Int>,
 ) -> List<Sample> {
+  claim covers_spelling(result, entries, style, spelling, lines)
+
   samples = entries.map(cited => {
     name = spelling.name(cited.work, style)
     remainder = cited.print(style.narrative_forms().remainder)
@@ -126,6 +152,24 @@ fn run_samples(
   })
 
   like_those_in_use(samples, lines)
+}
+
+// Whether there's a sample for each work that looks like one in `lines`, in this spelling.
+spec fn covers_spelling(
+  samples: [Sample],
+  entries: [Entry],
+  style: Style,
+  spelling: Spelling,
+  lines: Map<Text, Int>,
+) -> Bool {
+  every a in entries {
+    every b in entries {
+      if lines.has(a.work.id)
+          and look_in_run(a, style, spelling) == look_in_run(b, style, spelling) {
+        has_sample(samples, b.work.id, look_in_run(b, style, spelling))
+      }
+    }
+  }
 }
 
 // Gives "Berg … 2001", without the words that the style has after the name.
@@ -161,12 +205,23 @@ fn first_lines(citations: [List<Printed>], naming: Naming, wording: Wording) -> 
 
 // Returns the line on which each work is first collapsed, for each spelling of a run's name.
 fn collapsed_lines(citations: [List<Printed>]) -> Map<Spelling, Map<Text, Int>> {
-  var lines = Map<Spelling, Map<Text, Int>>()
-  for mentions in citations {
-    for printed in mentions {
-      spelling = printed.spelling else continue
-      _ = lines.get_or_insert(spelling, Map()).get_or_insert(printed.mention.key, printed.line)
+  claim every spelling: Spelling {
+    every key: Text {
+      if is_collapsed(key, spelling, citations) {
+        result.has(spelling) and result[spelling].has(key)
+      }
     }
+  }
+
+  collapsed = citations.flat_map(mentions => mentions.filter(each => each.spelling is not none))
+  var lines = Map<Spelling, Map<Text, Int>>()
+  for at, printed in collapsed {
+    invariant every done in collapsed[..at] {
+      if done.spelling is some(seen) { lines.has(seen) and lines[seen].has(done.mention.key) }
+    }
+
+    spelling = printed.spelling else panic("the others were filtered out")
+    _ = lines.get_or_insert(spelling, Map()).get_or_insert(printed.mention.key, printed.line)
   }
 
   lines
@@ -230,6 +285,42 @@ spec fn is_cited_as(
       printed.wording == wording and printed.mention.naming == naming and printed.mention.key == key
     }
   }
+}
+
+// Whether each collapsed work is named in a warning with any other that its run's name and its
+// remainder fit.
+pub spec fn warns_of_shared_runs(
+  warnings: [Remark],
+  entries: [Entry],
+  style: Style,
+  citations: [List<Printed>],
+) -> Bool {
+  every spelling: Spelling {
+    every a in entries {
+      every b in entries {
+        if a.work.id != b.work.id
+            and is_collapsed(a.work.id, spelling, citations)
+            and look_in_run(a, style, spelling) == look_in_run(b, style, spelling) {
+          names_both(warnings, a.work.id, b.work.id)
+        }
+      }
+    }
+  }
+}
+
+spec fn is_collapsed(key: Text, spelling: Spelling, citations: [List<Printed>]) -> Bool {
+  any mentions in citations {
+    any printed in mentions { printed.spelling == spelling and printed.mention.key == key }
+  }
+}
+
+spec fn look_in_run(cited: Entry, style: Style, spelling: Spelling) -> Text {
+  remainder = cited.print(style.narrative_forms().remainder)
+  prose.look(style.layout.with_remainder(spelling.name(cited.work, style), remainder))
+}
+
+spec fn has_sample(samples: [Sample], key: Text, look: Text) -> Bool {
+  any sample in samples { sample.key == key and prose.look(sample.pieces) == look }
 }
 
 // Whether any two different works that appear the same are named together in a warning.
@@ -391,6 +482,10 @@ pub fn unlisted_letters(entries: [Entry], bibliography: Template) -> List<Remark
       message: "the bibliography doesn't print the year letter of @{cited.work.id}",
     }
   })
+}
+
+pub spec fn shows_locator(printed: Printed) -> Bool {
+  any piece in printed.pieces { piece.origin == :manuscript }
 }
 
 pub fn loses_locator(pieces: [Piece], locator: Locator) -> Bool {

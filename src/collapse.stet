@@ -13,15 +13,55 @@ pub fn runs(
   take citations: List<List<Printed>>,
   entries: [Entry],
 ) -> List<List<Printed>> {
+  claim if style.layout.collapse is none { result == old citations }
+  claim result.size == (old citations).size
+  claim every at, row in result { keeps_every_work(row, (old citations)[at]) }
+
   if style.layout.collapse is none { return citations }
 
   by_key = Map.of(entries, cited => (cited.work.id, cited))
   citations.map(mentions => in_citation(style, mentions, by_key))
 }
 
+// Whether each mention has its place, its prefix and any locator that it printed alone. Only one
+// that's collapsed or was "same as above" may have changed, and none becomes "same as above".
+spec fn keeps_every_work(row: [Printed], alone: [Printed]) -> Bool {
+  row.size == alone.size and every at, printed in row {
+    printed.mention == alone[at].mention
+      and (audit.shows_locator(printed)
+        or not audit.shows_locator(alone[at])
+        or printed.mention.locator.text.is_empty())
+      and (printed == alone[at]
+        or (printed.wording == :collapsed and printed.spelling is not none)
+        or (printed.wording == :whole and alone[at].wording == :same_as_above))
+  }
+}
+
 fn in_citation(style: Style, mentions: [Printed], entries: Map<Text, Entry>) -> List<Printed> {
+  claim keeps_every_work(result, mentions)
+
+  // No work is put under other people's name, or after a "same as above" that gives no name.
+  claim every at, printed in result {
+    if printed.wording == :collapsed and mentions[at].wording != :collapsed {
+      at > 0
+        and result[at - 1].wording != :same_as_above
+        and printed.mention.prefix.is_empty()
+        and entries.get(printed.mention.key) is some(cited)
+        and entries.get(result[at - 1].mention.key) is some(previous)
+        and work.are_by_same_people(previous.work, cited.work)
+    }
+  }
+
   var row = List<Printed>()
   for at, printed in mentions {
+    invariant row.size == at and every index, done in row {
+      (done.wording != :collapsed
+          or mentions[index].wording == :collapsed
+          or continues_run(style, mentions, index, entries))
+        and (done.wording != :same_as_above
+          or not continues_run(style, mentions, index + 1, entries))
+    }
+
     cited = entries[printed.mention.key]
     if continues_run(style, mentions, at, entries) {
       pieces = cited.print(style.narrative_forms().remainder, printed.mention.locator)

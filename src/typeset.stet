@@ -36,7 +36,12 @@ pub fn run(style: Style, works: Map<Text, Work>, source: Str) -> Finished {
     audit.warns_of_shared_names(result.warnings, listed, style, mentioned)
   }
 
-  // What's laid out is just what the claims of those three functions are about.
+  // Nor does a remainder in a run.
+  claim if succeeds {
+    audit.warns_of_shared_runs(result.warnings, listed, style, mentioned)
+  }
+
+  // What's laid out is just what the claims of those four functions are about.
   claim if succeeds { result.markdown == lay_out(style, parsed, mentioned, listed) }
 
   document = manuscript.parse(
@@ -301,12 +306,8 @@ spec fn leads_to_what_was_cited(same: Printed, citations: [Citation], at: Int) -
   above = citations[at - 1].mentions
   locator = same.mention.locator
   (every each in above { each.locator == locator })
-    or (shows_locator(same)
+    or (audit.shows_locator(same)
       and (locator.names_a_place() or every each in above { each.locator.text.is_empty() }))
-}
-
-spec fn shows_locator(printed: Printed) -> Bool {
-  any piece in printed.pieces { piece.origin == :manuscript }
 }
 
 spec fn names_the_work(printed: Printed, cited: Entry, style: Style) -> Bool {
@@ -356,7 +357,7 @@ fn print_mention(style: Style, cited: Entry, form: Form, mention: Mention, line:
   claim if result.wording == :same_as_above
       and form == :same_work
       and not mention.locator.text.is_empty() {
-    shows_locator(result)
+    audit.shows_locator(result)
   }
 
   // The only locator that "same as above" can print is this mention's own.

@@ -31,8 +31,18 @@ fn Work.byline_role(self) -> Str? {
 }
 
 pub fn have_same_byline(a: Work, b: Work) -> Bool {
+  claim result == are_by_same_people(a, b)
+
   role = a.byline_role() else return false
   b.byline_role() == role and a.names[role] == b.names[role]
+}
+
+pub spec fn are_by_same_people(a: Work, b: Work) -> Bool {
+  if a.names.has("author") or b.names.has("author") {
+    a.names.get("author") == b.names.get("author")
+  } else {
+    a.names.has("editor") and a.names.get("editor") == b.names.get("editor")
+  }
 }
 
 // Leaves out all but the byline. A work that has none keeps its other names, or else its title.
