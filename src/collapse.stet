@@ -40,6 +40,18 @@ spec fn keeps_every_work(row: [Printed], alone: [Printed]) -> Bool {
 fn in_citation(style: Style, mentions: [Printed], entries: Map<Text, Entry>) -> List<Printed> {
   claim keeps_every_work(result, mentions)
 
+  // A mention that changes prints its own work's remainder or short citation, with its own locator.
+  claim every at, printed in result {
+    printed == mentions[at]
+      or (entries.get(printed.mention.key) is some(cited)
+        and printed.pieces
+          == if printed.wording == :collapsed {
+            cited.print(style.narrative_forms().remainder, printed.mention.locator)
+          } else {
+            cited.print(style.later, printed.mention.locator)
+          })
+  }
+
   // No work is put under other people's name, or after a "same as above" that gives no name.
   claim every at, printed in result {
     if printed.wording == :collapsed and mentions[at].wording != :collapsed {
