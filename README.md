@@ -58,6 +58,28 @@ them, a bare `@key` is left as it is, with a warning if it's known, and `[-@key]
   For `-@key`, the name is taken with no added detail, since the author typed "Smith" and not "J. Smith".
 - A narrative citation is refused if `narrative` prints only punctuation for its work.
 
+## Giving a name once
+
+With `collapse = ", "` in the style, works that are next to each other in one citation form a run if they
+have exactly the same authors, in the same order. Works with no authors go by their editors, among
+themselves, and one with neither is in no run. No work is moved to make a run.
+
+| Written | Printed |
+|-|-|
+| `[@early; @tides; @roe]` | (Berg, 1999, 2001; Roe, 2004) |
+| `[@early, p. 3; @tides]` | (Berg, 1999, p. 3; 2001) |
+| `[@early; but see @tides]` | (Berg, 1999; but see Berg, 2001) |
+| `Berg [-@early; @tides]` | Berg (1999, 2001) |
+
+- Each work after a run's first prints just its remainder, even at its first mention. The `collapse` text
+  goes before it, but `between` stays after a locator.
+- A work begins a new run if it has a prefix, if its remainder prints nothing without a locator, or if its
+  remainder would drop a locator that's printed otherwise.
+- A run opens with the short citation in place of "same as above".
+- There's a warning if a run's name and one of its remainders fit another cited work too, as when only the
+  later work needed an initial. There's also one where a work with no remainder runs into the next, as in
+  "(Berg, 1999)" for `[@undated; @early]`. A fallback such as `"n.d."` prevents that.
+
 ## Styles
 
 ```
@@ -84,6 +106,7 @@ A statement begins at the start of a line, and goes on over indented lines. `#` 
 | `tell-apart` | What to add when short citations look alike, in the order to try: any of `initials`, `given-names`, `authors`, `extras` and `year-letters`. |
 | `citations` | `notes` (the default) or `in-text`. |
 | `before`, `between`, `after` | The text around a citation's works. The defaults are `""`, `"; "` and `"."` in notes, and `"("`, `"; "` and `")"` in the text. |
+| `collapse` | The text between the works of a run. Without it there are no runs. It needs `citations = in-text`, `narrative` and `remainder`. |
 | `punctuation` | Whether a period or a comma goes `inside-quotes` or `outside-quotes` (the default). |
 | `heading` | The Markdown above the bibliography. The default is `"# Bibliography"`. |
 
@@ -152,12 +175,15 @@ In what a style prints:
 - A missing space tells nothing apart, so "J.R. Berg" looks like "J. R. Berg", and "A. Berg" like "Aberg".
 - Works that look alike only in their first forms get a warning, and no detail. So do those that look
   alike only in name and remainder. Those are compared without a locator, so there's no warning if
-  "Berg (Tides 2)" could be page 2 of one work or the title of another.
+  "Berg (Tides 2)" could be page 2 of one work or the title of another. Nor is there one if a run's
+  "Berg, 1999, 2001" could be page 2001, in a style that prints no "p.".
+- Every cited work is compared again for each kind of detail that a run's name has. With 20,000 works that
+  takes about a second, but minutes if they're by teams of a dozen who all have one family name.
 
 ## What's proved, and what's tested
 
 These are proved for every run that finishes. The numbers are those of the rules in [NOTES.md](NOTES.md).
-Rules 1 and 4 are proved of what the style prints for each citation. Setting that into the text or a
+Rules 1, 4 and 8 are proved of what the style prints for each mention. Setting that into the text or a
 note is only tested, and so is printing the notes below the text.
 
 1. **Look-alikes.** If two cited works have the same look, in their short citations or in any mention
@@ -166,6 +192,8 @@ note is only tested, and so is printing the notes below the text.
    and that with the name and no locator has the same look as another cited work's would. It's only tested
    which of those templates is printed, that the two are compared as a narrative citation would print
    them, and that a typed name is compared with no detail.
+   There's also a warning if a remainder in a run, with the name in that run's spelling, has the same look
+   as another cited work's would. It's only tested that this spelling is the one that the run printed.
    Which texts have the same look is only tested, and so is that tidying their punctuation can't make
    two looks into one.
 2. **Year letters.** The step that gives letters gets the works in bibliography order. Those that look
@@ -196,12 +224,18 @@ note is only tested, and so is printing the notes below the text.
    that's left, and printing the author's own notes, prefixes and locators. So are where a narrative
    citation ends, and printing its possessive and its name's last period.
 
+**Runs** (rule 8). Collapsing keeps every mention in its place, with its prefix and any locator that it
+printed before, and changes none if the style has no `collapse`. A collapsed work prints its own remainder,
+and follows a work with the same authors, or editors, that isn't "same as above". It's only tested that
+works collapse wherever they should, that they're joined with their prefixes and the right separators, and
+that a work with no remainder gets its warning.
+
 Everything else is only tested: the readers of styles and references, names, the search for the detail
 that tells works apart, the other warnings, and the Markdown for emphasis.
 So is rule 7, that a note prints just the works that were cited in it: [src/typeset.tests](src/typeset.tests)
 compares notes, in both kinds of style, with what their author wrote.
 [src/rules.tests](src/rules.tests) generates styles, references and manuscripts, and checks the finished
 text against rules 1 to 6. Its styles vary in where citations go, in their first and later forms, and
-in their steps and sort keys. It also rewrites some citations as `@key` or `-@key`, and checks the text and
-the warnings against a model. [test/large.py](test/large.py) runs 20,000 works and 100,000 citations,
-which take about a second.
+in their steps and sort keys. It also rewrites some citations as `@key` or `-@key`, or adds `collapse`, and
+checks the text and the warnings against a model. [test/large.py](test/large.py) runs 20,000 works and
+100,000 citations, which take about a second.
