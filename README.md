@@ -182,53 +182,53 @@ In what a style prints:
 
 ## What's proved, and what's tested
 
-These are proved for every run that finishes. The numbers are those of the rules in [NOTES.md](NOTES.md).
-Rules 1, 4 and 8 are proved of what the style prints for each mention. Setting that into the text or a
-note is only tested, and so is printing the notes below the text.
+These are proved whenever the command finishes a manuscript. The numbers are those of the rules in
+[NOTES.md](NOTES.md). The proofs share two gaps, which are only tested: finding the citations among other
+brackets, comments and code, with their keys, prefixes and locators; and setting what the style prints for
+each mention into the text or a note. [REVIEWS.md](REVIEWS.md) has the bugs that a review found.
 
-1. **Look-alikes.** If two cited works have the same look, in their short citations or in any mention
-   other than "same as above" or a remainder, a warning names both keys, and it's printed before the
-   manuscript is. So it is if a narrative citation or a `-@key` prints a remainder, or `first` in its place,
-   and that with the name and no locator has the same look as another cited work's would. It's only tested
-   which of those templates is printed, that the two are compared as a narrative citation would print
-   them, and that a typed name is compared with no detail.
-   There's also a warning if a remainder in a run, with the name in that run's spelling, has the same look
-   as another cited work's would. It's only tested that this spelling is the one that the run printed.
-   Which texts have the same look is only tested, and so is that tidying their punctuation can't make
-   two looks into one.
-2. **Year letters.** The step that gives letters gets the works in bibliography order. Those that look
-   alike get a, b, c in that order, except for a letter that wouldn't show in the short citation, and
-   the other steps change no letter. If it's the style's last step, then of two lettered works that are
-   otherwise alike in the end, the one listed first has the earlier letter. How a template prints the
-   letter is only tested.
+1. **Look-alikes.** A warning names both keys, before the manuscript is printed, if:
+   - two cited works look alike in their short citations, or in any mention other than "same as above" or
+     a remainder;
+   - the name and remainder of a narrative citation or a `-@key`, without the locator, look like another
+     cited work's. That includes a `first` that's printed in place of the remainder.
+
+   Which texts look alike is only tested, and so is that tidying their punctuation can't make them alike.
+   It's also only tested that the name and remainder that are compared are those that the reader sees,
+   with no added detail in a typed name.
+   It isn't proved that a remainder in a run gets a warning whenever it fits two works. That proof is about
+   a name that's worked out again, which can differ from the printed one, and some styles miss the warning.
+2. **Year letters.** Works that still look alike at the `year-letters` step get a, b, c in bibliography
+   order, except for a letter that wouldn't show in the short citation. No other step changes a letter.
+   If it's the style's last step, then of two works that only their letters tell apart, the one listed
+   first has the earlier letter. How a template prints the letter is only tested.
 3. **Groups.** A group whose fields are all empty prints nothing, and one that prints anything has a
    visible character from a field or the locator. It's only tested which tags and invisible characters
    don't count, that a group prints when it should, and that a fallback's last option vanishes too.
 4. **"Same as above"** is printed only when the preceding citation, of any form, names that one work. At
    the start of a note, the whole of the note just before has to. It then has the same locator as the
-   citation above, or prints its own, which has a page or a number in it if the one above has any locator.
-   The numbering of the notes is only tested, and so is that the form is used wherever it may be, and never
-   where a remainder is due.
+   citation above, or prints its own. If the one above has a locator, a new one has to name a place.
+   Telling a place, such as "ch. 2", from a remark, such as "my italics", is only tested. So is the numbering
+   of the notes, and that the form is used wherever it may be, and never where a remainder is due.
 5. **The bibliography** has each cited work once and no other, numbered from 1, and the output ends
    with a paragraph for each in that order. No work comes after one that it should precede by the
    style's sort keys. Turning a name, a title or a date into a value to sort by is only tested, and so
    are the order of ties and the words of an entry.
-6. **The author's words.** Splitting the manuscript into text, code, citations and notes loses nothing. The
-   running text keeps all of its words in order, and all of its punctuation in order, and gains nothing
-   but spaces, and the citations and markers in their places. A `>` counts as a space in that, but
-   the steps that add a text or a marker are each proved to drop one only from the start of a line. It's
-   only tested that this is a line whose marker closes up within its paragraph, that spaces change just
-   beside a marker and at the end and never in code, and that punctuation trades places with nothing but
-   a marker.
-   Finding the citations, among other brackets and code, is only tested too, as are the warning for a key
-   that's left, and printing the author's own notes, prefixes and locators. So are where a narrative
-   citation ends, and printing its possessive and its name's last period.
+6. **The author's words.** Splitting the manuscript into text, code, citations and notes loses nothing.
+   Spaces and `>` aside, the running text keeps its words in order and its punctuation in order, and gains
+   only the citations and markers, in their places. Adding a text or a marker drops a `>` only from the
+   start of a line.
+   It's only tested that spaces and a quote's `>` change just where NOTES.md says, and never in code, and
+   that punctuation trades places with nothing but a marker. So are the warning for a key that's left, and
+   printing the author's notes, prefixes, locators and possessives, and a name's last period.
 
-**Runs** (rule 8). Collapsing keeps every mention in its place, with its prefix and any locator that it
-printed before, and changes none if the style has no `collapse`. A collapsed work prints its own remainder,
-and follows a work with the same authors, or editors, that isn't "same as above". It's only tested that
-works collapse wherever they should, that they're joined with their prefixes and the right separators, and
-that a work with no remainder gets its warning.
+**Runs** (rule 8). Collapsing drops and moves no mention, loses no locator that was printed before, and
+changes nothing if the style has no `collapse`. A work is collapsed only if it has no prefix, and follows
+one with the same authors, or editors, that isn't "same as above". That doesn't mean that the run's name
+fits it: a style that cites both works by title prints only the first title, with no warning.
+It's only tested that works collapse wherever they should, that each remainder is printed from the right
+reference and with its year letter, that prefixes and separators are printed, and that a work with no
+remainder gets its warning.
 
 Everything else is only tested: the readers of styles and references, names, the search for the detail
 that tells works apart, the other warnings, and the Markdown for emphasis.
