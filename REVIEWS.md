@@ -90,3 +90,87 @@ from bug 2. These others aren't named, and get no warning:
 - Front matter and HTML are read as prose. `nocite: [@roe]` becomes note 1, so that the first real citation of
   Roe is "Ibid.", and `<code>y^[a]</code>` gains a note.
 - Two works with the open range "2001–" get "2001–-a" and "2001–-b".
+
+## 2027-01-08, at e264b23
+
+A second review of the same code, which leaves runs alone. The bugs above are still open. I read the source,
+and ran the built command on tables and other blocks, CRLF, odd keys and locators, the example styles with
+ordinary kinds of work, sorting in Latin and Cyrillic, CSL-JSON of the wrong shape, and slow pipes. Nothing
+panicked. A library of 320 MB took 1 s. Thirteen large manuscripts in awkward shapes took 7 s at worst, and 12
+papers by 3,000 authors, half of them entered with initials, took 6 s. I used no Markdown renderer, so what's
+said of rendering goes by Markdown's rules. The keys and the default style are as above.
+
+### Bugs, worst first
+
+None of these gets a warning.
+
+1. **A marker joins a table's row to the row above.** In notes.style, with a table that has no outer bars:
+
+       Study | Result
+       --- | ---
+       [@early] | rose
+       [@roe] | fell
+
+   - Right: two rows, `[^1] | rose` and `[^2] | fell`. NOTES.md has a marker close up to the word before it
+     within a paragraph, and the rows are kept if the table has outer bars.
+   - Got: the one row `[^1] | rose[^2] | fell`. Roe is now cited for "rose", and "fell" is in a third cell,
+     which a table of two columns doesn't show (rule 6).
+   - With `:-- | --:` as the rule, the first row joins that too, as `:-- | --:[^1] | rose`, and it's no table.
+   - A citation below `___` or a comment's line is pulled up as well, as in `<!-- check -->[^1] says so`.
+
+2. **Both example styles print "In" and punctuation around nothing, for ordinary works.**
+   - Input: `[@atlas]` in notes.style, where *Atlas* (1999) is a `book` with the editor Els Dam.
+   - Right: "Els Dam, ed., *Atlas* (1999).", since the book isn't in anything.
+   - Got: "Els Dam, ed., *Atlas*, in , ed. Els Dam (1999).", and the entry
+     "Dam, Els, ed. *Atlas*. In , edited by Els Dam. 1999." A book with an author and an editor gets it too.
+   - A `report` with `"page": "1-40"` gets "In , 1–40." there, and "In  (pp. 1–40)." in author-date.style.
+
+3. **A year at the start of a wrapped line lets the code below be changed.**
+   - Input:
+
+         It ended in
+         1990. The code:
+
+             y = x^[2]
+
+   - Right: unchanged, as it is if "1990." is on the first line. In Markdown a list that breaks into a
+     paragraph has to start at 1, so this is code outside a list.
+   - Got: `y = x[^1]`, and a new note that says "2". A `[@roe]` in that code is cited and listed.
+
+4. **A known key in the text is read as a shorter one, or goes unreported** (rule 6).
+   - Input: `@berg&roe show`, where the references have both `berg` (1990) and `berg&roe` (2005).
+   - Right: a warning about @berg&roe, as there is if `berg` isn't in the references. `[@berg&roe]` works.
+   - Got: "Berg (1990)&roe show". The wrong work is listed, and the right one isn't.
+   - `如@early所示` is left as written with no warning, though `如@early 所示` gets one.
+
+5. **Telling authors apart spells out an editor too.** In the example style, put
+   `[names(editor, form: initials) " (Eds.), "]` after `"In "`. Cite Alf Berg's book of 2001, and Ann Berg's
+   chapter of 2001 in a book by the editors Els Dam and Jo Roe.
+   - Right: "In E. Dam and J. Roe (Eds.)". NOTES.md keeps a detail only if it helps to separate works, and
+     no editor is in either citation.
+   - Got: "In Els Dam and J. Roe (Eds.)". Showing a second author also lengthens a cut list of editors.
+
+6. **A mark that closes after a key becomes its locator.**
+   - Input: `[*see @early*]`. Right: "(*see Berg, 1999*)", or a refusal.
+   - Got: `(*see Berg, 1999, *)`, whose stars are printed. `[(see @early)]` gives "((see Berg, 1999, ))".
+
+7. **Italics inside italics are lost within one field.**
+   - Input: in notes.style, an article called `On <i>The <i>Beagle</i> Diary</i> Again`.
+   - Right: "On *The* Beagle *Diary* Again". NOTES.md says that italics inside italics are upright.
+   - Got: "On *The Beagle* Diary Again".
+
+### For the owner to decide
+
+These follow the rules as they're written, or a test. None gets a warning.
+
+- In notes.style, `silt, etc. [@early].` gives "silt, etc..[^1]", and so does any abbreviation, such as "U.S."
+- Half-open intervals make a citation of what's between them. `On [0, 1), @early shows that (0, 1] is open`
+  gives "On (0, 1), Berg, 1999, shows that (0, 1) is open", and in notes.style "On[^1] is open".
+- A sort key ignores the options of `names`, and README.md doesn't say so. So
+  `sort = names(author, form: family, max: 1), year` can't list "Berg et al." by year. And one person who's
+  entered as both "Ann Berg" and "A. Berg" gets entries for "Berg, A." in the order 2005, 1999, 2010.
+- Two such works of 2001 become "(Ann Berg, 2001)" and "(A. Berg, 2001)", and the second fits both.
+- After `^[See [@early], p. 3.]`, a `[@early]` for the whole book is "Ibid.", which a reader takes for page 3.
+- The capital that opens a note turns the prefixes "pH values" and "β-decay" into "PH values" and "Β-decay".
+- The author's note `^[> 50% of sites.]` becomes a block quote, and `^[1990. A wet year.]` a list.
+- Ukrainian names aren't sorted by their alphabet: Єфремов and Іваненко come after Яковенко.
