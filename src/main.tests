@@ -475,3 +475,57 @@ test "'collapse' is a mistake with notes, or without the narrative templates" wi
   expect result.exit_code == 1 and result.stdout == ""
   expect result.stderr.contains("error: a style with 'collapse' needs")
 }
+
+const by_title_style = `
+  citations = in-text
+  sort = title, year
+  tell-apart = initials, authors, year-letters
+  let who = if type is legislation { title } else { names(author, form: family, max: 2) | italic(title) }
+  let date = year
+  let place = [[locator-label " "] locator]
+  first = join(", ", who, date, place)
+  bibliography = join(". ", title, year) "."
+  narrative = who
+  remainder = join(", ", date, place)
+  collapse = ", "
+  `
+
+const in_press_style = by_title_style.replace(
+  "date = year",
+  `date = year | if type is article-journal { "in press" } else { "n.d." }`,
+)
+
+const mixed_works = `
+  [{"id": "early", "type": "book", "title": "Early", "author": [ANN], "issued": 1999},
+   {"id": "tides", "type": "book", "title": "Tides", "author": [ANN], "issued": 2001},
+   {"id": "late", "type": "book", "title": "Late", "author": [ANN], "issued": 2010},
+   {"id": "undated", "type": "book", "title": "Drafts", "author": [ANN]},
+   {"id": "ulla", "type": "article-journal", "title": "Kelp", "author": [{"given": "Ulla", "family": "Berg"}], "issued": 2001},
+   {"id": "roe", "type": "book", "title": "Reefs", "author": [{"given": "Jo", "family": "Roe"}], "issued": 2004},
+   {"id": "atlas", "type": "book", "title": "Atlas", "editor": [ELS], "issued": 1999},
+   {"id": "atlas2", "type": "book", "title": "Atlas", "editor": [ELS], "issued": 2005},
+   {"id": "handbook", "type": "book", "title": "Handbook", "editor": [ELS], "issued": 2001},
+   {"id": "water", "type": "legislation", "title": "Water Act", "author": [{"literal": "Parliament"}], "issued": 1999},
+   {"id": "fish", "type": "legislation", "title": "Fisheries Act", "author": [{"literal": "Parliament"}], "issued": 2001}]
+  `
+  .replace("ANN", `{"given": "Ann", "family": "Berg"}`)
+  .replace("ELS", `{"given": "Els", "family": "Dam"}`)
+
+test "works that are cited by title share a run only if they share the title" with scenarios {
+  source = "One [@atlas; @handbook]. Two [@atlas; @atlas2; @handbook]. Three [@water; @fish].\n"
+  expect cite(source, by_title_style, mixed_works) == CommandResult {
+    stdout: "One (*Atlas*, 1999; *Handbook*, 2001). Two (*Atlas*, 1999, 2005; *Handbook*, 2001). "
+      + "Three (Water Act, 1999; Fisheries Act, 2001).\n\n# Bibliography\n\nAtlas. 1999.\n\n"
+      + "Atlas. 2005.\n\nFisheries Act. 2001.\n\nHandbook. 2001.\n\nWater Act. 1999.\n",
+  }
+}
+
+test "a run ends where a name gains or loses an initial" with scenarios {
+  source = "One [@early; @tides] [@ulla]. Two [@tides; @early; @late]. "
+    + "Berg [-@early; @late; @tides] agrees.\n"
+  expect cite(source, in_press_style, mixed_works) == CommandResult {
+    stdout: "One (Berg, 1999; A. Berg, 2001) (U. Berg, 2001). Two (A. Berg, 2001; Berg, 1999, 2010). "
+      + "Berg (1999, 2010; A. Berg, 2001) agrees.\n\n"
+      + "# Bibliography\n\nEarly. 1999.\n\nKelp. 2001.\n\nLate. 2010.\n\nTides. 2001.\n",
+  }
+}
