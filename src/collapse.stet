@@ -64,6 +64,17 @@ fn in_citation(style: Style, mentions: [Printed], entries: Map<Text, Entry>) -> 
     }
   }
 
+  // A work's name is left out only if it's the name of the work before, and so of the whole run.
+  claim every at, printed in result {
+    if printed.wording == :collapsed and mentions[at].wording != :collapsed {
+      at > 0
+        and entries.get(printed.mention.key) is some(cited)
+        and entries.get(result[at - 1].mention.key) is some(previous)
+        and style.layout.finish(cited.print(style.narrative_forms().name))
+          == style.layout.finish(previous.print(style.narrative_forms().name))
+    }
+  }
+
   var row = List<Printed>()
   for at, printed in mentions {
     invariant row.size == at and every index, done in row {

@@ -273,6 +273,6 @@ fn as_sentence(take pieces: List<Piece>) -> List<Piece> {
   pieces
 }
 
-fn Layout.finish(self, pieces: [Piece]) -> Text {
+pub fn Layout.finish(self, pieces: [Piece]) -> Text {
   prose.markdown(prose.tidy(pieces, @moves_into_quotes))
 }
