@@ -5,8 +5,6 @@
   above, against rule 4. So the run opens with the short citation: "(Berg, 1999, 2001)".
 - Should a work with no remainder be in no run? It begins one, as the ticket on `collapse` says, so
   `[@undated; @early]` gives "(Berg, 1999)", which reads as one work. That gets a warning.
-- Should a run end where a work needs more of its name than the run gives? It doesn't, so "Berg, 1999;
-  A. Berg, 2001" becomes "Berg, 1999, 2001". That gets a warning if it fits U. Berg's 2001 too.
 - What if `remainder` would drop a locator that the work prints outside a run? Rule 8 is taken to come
   first, so the work begins a new run. Likewise "same as above" stays, and is in no run, if the short
   citation would drop its locator.
@@ -23,7 +21,7 @@
    left in prose or indented code without a warning.
 7. Every note prints just the works that were cited in it, in their places.
 8. With `collapse`, every work in a citation is still printed, in the author's order, with its own prefix
-   and locator. Without it, nothing is collapsed.
+   and locator, and every work in a run has the run's `narrative` name. Without it, nothing is collapsed.
 
 ## Other rules that a user would notice
 - Two texts look alike if they differ only in case, emphasis, invisible characters, the shape of

@@ -61,8 +61,9 @@ them, a bare `@key` is left as it is, with a warning if it's known, and `[-@key]
 ## Giving a name once
 
 With `collapse = ", "` in the style, works that are next to each other in one citation form a run if they
-have exactly the same authors, in the same order. Works with no authors go by their editors, among
-themselves, and one with neither is in no run. No work is moved to make a run.
+have exactly the same authors, in the same order, and `narrative` prints the same for each, with its own
+detail. Works with no authors go by their editors, among themselves, and one with neither is in no run.
+No work is moved to make a run.
 
 | Written | Printed |
 |-|-|
@@ -70,6 +71,7 @@ themselves, and one with neither is in no run. No work is moved to make a run.
 | `[@early, p. 3; @tides]` | (Berg, 1999, p. 3; 2001) |
 | `[@early; but see @tides]` | (Berg, 1999; but see Berg, 2001) |
 | `Berg [-@early; @tides]` | Berg (1999, 2001) |
+| `[@early; @tides]`, if Ulla Berg's 2001 is cited too | (Berg, 1999; A. Berg, 2001) |
 
 - Each work after a run's first prints just its remainder, even at its first mention. The `collapse` text
   goes before it, but `between` stays after a locator.
@@ -171,7 +173,9 @@ In the references:
 In what a style prints:
 
 - At the start of a note, "same as above" needs the whole note before to name that one work.
-- A group vanishes with its fallback, so `["(" (year | "n.d.") ")"]` prints nothing if there's no year.
+- A style's `narrative` has to name works as its citations do. If it gives an editor where they give a
+  title, that editor's *Atlas* and *Handbook* make the run "(*Atlas*, 1999, 2001)", with no warning.
+, so `["(" (year | "n.d.") ")"]` prints nothing if there's no year.
 - A missing space tells nothing apart, so "J.R. Berg" looks like "J. R. Berg", and "A. Berg" like "Aberg".
 - Works that look alike only in their first forms get a warning, and no detail. So do those that look
   alike only in name and remainder. Those are compared without a locator, so there's no warning if

@@ -122,9 +122,14 @@ fn continues_run(style: Style, mentions: [Printed], at: Int, entries: Map<Text, 
   remainder = style.narrative_forms().remainder
   mention.prefix.is_empty()
     and work.have_same_byline(entries[previous.mention.key].work, cited.work)
+    and narrative_name(style, entries[previous.mention.key]) == narrative_name(style, cited)
     and has_remainder(style, cited)
     and keeps_locator(mentions[at], cited.print(remainder, mention.locator))
     and can_open_run(style, previous, entries[previous.mention.key])
+}
+
+fn narrative_name(style: Style, cited: Entry) -> Text {
+  style.layout.finish(cited.print(style.narrative_forms().name))
 }
 
 // "Same as above" gives way to the short citation only if that keeps the page.

@@ -120,22 +120,32 @@ test "a run whose first work shows only its name gets a warning" {
 const initials = "tell-apart = initials"
 const tides_and_ulla = "2: @tides and @ulla can't be told apart: each is cited as \"Berg … 2001\""
 
+test "a run ends where 'narrative' prints another name, with each work's own detail" {
+  source = "[@ulla] [@early; @late; @tides; @early]"
+  expect show(source, [initials]) == "(U. Berg, 2001) (Berg, 1999, 2005; A. Berg, 2001; Berg, 1999)"
+  expect warnings(each(source, "[@ulla]\n[-@early; @tides]"), [initials]) == []
+  expect show("[@early; @late]", ["narrative = if editor \{ italic(who) } else \{ who }"])
+    == "(Berg, 1999; Berg, 2005)"
+}
+
+// No initial changes this name, so it ends no run.
+const full_name = "narrative = author"
+
 test "a remainder gets a warning if its run's name lacks the detail that it needs" {
   source = "[@ulla]\n[@early; @late; {each("", "-")}@tides, 3]"
-  expect show(source, [initials]) == "(U. Berg, 2001)\n(Berg, 1999, 2005, 2001, p. 3)"
+  expect show(source, [initials, full_name]) == "(U. Berg, 2001)\n(Berg, 1999, 2005, 2001, p. 3)"
 
-  change = each("", "narrative = author", `first = who ", " (year | "n.d.") [", " place]`)
-  expect warnings(source, [initials, change]) == [tides_and_ulla]
+  change = each("", `first = who ", " (year | "n.d.") [", " place]`)
+  expect warnings(source, [initials, full_name, change]) == [tides_and_ulla]
 }
 
 test "it gets none if the name has that detail, unless the author typed the name" {
-  expect warnings("[@ulla]\n[@tides; @early; @tides] [@roe]", [initials]) == []
-  expect warnings("[@ulla]\n[-@early; @tides]", [initials]) == [tides_and_ulla]
+  expect warnings("[@ulla]\n[@tides; @early; @tides] [@roe]", [initials, full_name]) == []
   expect warnings("[@ulla]\n[-@early; @tides]", [`first = author " " year`]) == [tides_and_ulla]
 }
 
 test "a run's name is compared as its own template prints it" {
-  forms = [initials, `first = author " " year`, `later = who " " year`]
+  forms = [initials, full_name, `first = author " " year`, `later = who " " year`]
   expect warnings("[@ulla]\n[@early; @tides]", forms) == []
   expect warnings("[@ulla; @early]\n[@early; @tides]", forms) == [tides_and_ulla]
 }

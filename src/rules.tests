@@ -555,6 +555,7 @@ fn collapse_by_hand(
     short = shorts[mention.source]
     if bracket.get(at - 1) is some(previous)
         and sources[previous.mention.source].people() == sources[mention.source].people()
+        and name_in(shorts[previous.mention.source].stem) == name_in(short.stem)
         and not mention.has_prefix {
       page = if mention.page is some(number) { "@{number}" } else { "" }
       text.add("{if previous.mention.page is none { "+" } else { ";" }}{short.date()}{page}")

@@ -56,10 +56,10 @@ def check(name, works, rounds, separator, sentence="Words [@{}].", style=STYLE, 
 
 
 # Cites the works five times over, `size` at a time. Each of those citations should be one run.
-def check_runs(name, works, size, warned=0):
+def check_runs(name, works, size, style=COLLAPSE, warned=0):
     keys = [f"@{each['id']}" for each in works]
     citations = [f"[{'; '.join(keys[at:at + size])}]" for at in range(0, len(keys), size)] * 5
-    output = cite(name, COLLAPSE, works, "\n".join(citations), warned)
+    output = cite(name, style, works, "\n".join(citations), warned)
     assert output.count("+") == len(citations) * (size - 1)
 
 
@@ -90,4 +90,5 @@ check_runs("50,000 runs, with names in every detail", twos, 2)
 check_runs("runs by 3,000 authors", sorted(papers, key=lambda each: each["author"][-1]["family"]), 10)
 lives = [("Ann", 1999), ("Ann", 2001), ("Bo", 2000), ("Bo", 2001)]
 rivals = [work(n, [(f"Family{n // 4}", lives[n % 4][0])], lives[n % 4][1]) for n in range(20_000)]
-check_runs("runs that each lose an initial", rivals, 2, warned=10_000)
+full_names = COLLAPSE.replace("narrative = names(author, form: family, max: 2)", "narrative = author")
+check_runs("runs that each lose an initial", rivals, 2, full_names, warned=10_000)
