@@ -1,13 +1,7 @@
 # Notes
 
 ## Open questions
-- May a run open with "same as above"? "(ibid., 2001)" gives no name, and reads as a page of the work
-  above, against rule 4. So the run opens with the short citation: "(Berg, 1999, 2001)".
-- Should a work with no remainder be in no run? It begins one, as the ticket on `collapse` says, so
-  `[@undated; @early]` gives "(Berg, 1999)", which reads as one work. That gets a warning.
-- What if `remainder` would drop a locator that the work prints outside a run? Rule 8 is taken to come
-  first, so the work begins a new run. Likewise "same as above" stays, and is in no run, if the short
-  citation would drop its locator.
+None.
 
 ## Rules that must always hold
 1. Two different works never share a short citation without a warning. A narrative citation, a `-@key`
@@ -39,6 +33,7 @@
 - `narrative` is never given the locator. A remainder prints nothing if it has nothing to see.
 - For a run, two names are the same if all their parts are, once tags, entities and extra spaces are
   read. So "A. Berg" isn't "Ann Berg". A work that's cited twice in a row makes a run with itself.
+- "Same as above" stays, and is in no run, if the short citation would drop its locator.
 - A remainder in a run fits another cited work if that one's remainder looks the same, without a locator,
   and so would its name, if it were printed by the template and with the detail of the run's first work.
   After a `-@key`'s remainder, that's `narrative` with no detail.

@@ -75,12 +75,12 @@ No work is moved to make a run.
 
 - Each work after a run's first prints just its remainder, even at its first mention. The `collapse` text
   goes before it, but `between` stays after a locator.
-- A work begins a new run if it has a prefix, if its remainder prints nothing without a locator, or if its
-  remainder would drop a locator that's printed otherwise.
+- A work begins a new run if it has a prefix, or if its remainder would drop a locator that's printed
+  otherwise.
+- A work whose remainder prints nothing without a locator is in no run, so `[@undated; @early]` gives
+  "(Berg; Berg, 1999)".
 - A run opens with the short citation in place of "same as above".
-- There's a warning if a run's name and one of its remainders fit another cited work too, as when only the
-  later work needed an initial. There's also one where a work with no remainder runs into the next, as in
-  "(Berg, 1999)" for `[@undated; @early]`. A fallback such as `"n.d."` prevents that.
+- There's a warning if a run's name and one of its remainders fit another cited work too.
 
 ## Styles
 

@@ -1,5 +1,5 @@
 // Gives a name once for a run of works by the same people, as in "Berg, 1999, 2001".
-import ./audit { Printed, Remark }
+import ./audit { Printed }
 import ./entry { Entry }
 import ./prose { Piece }
 import ./spelling { Spelling }
@@ -65,6 +65,7 @@ fn in_citation(style: Style, mentions: [Printed], entries: Map<Text, Entry>) -> 
   }
 
   // A work's name is left out only if it's the name of the work before, and so of the whole run.
+  // Both have a remainder to see, or they would read as one work.
   claim every at, printed in result {
     if printed.wording == :collapsed and mentions[at].wording != :collapsed {
       at > 0
@@ -72,6 +73,8 @@ fn in_citation(style: Style, mentions: [Printed], entries: Map<Text, Entry>) -> 
         and entries.get(result[at - 1].mention.key) is some(previous)
         and style.layout.finish(cited.print(style.narrative_forms().name))
           == style.layout.finish(previous.print(style.narrative_forms().name))
+        and not prose.shows_nothing(cited.print(style.narrative_forms().remainder))
+        and not prose.shows_nothing(previous.print(style.narrative_forms().remainder))
     }
   }
 
@@ -116,16 +119,17 @@ fn spelling_of(style: Style, printed: Printed, cited: Entry) -> Spelling {
 fn continues_run(style: Style, mentions: [Printed], at: Int, entries: Map<Text, Entry>) -> Bool {
   if not 0 < at < mentions.size { return false }
 
-  previous = mentions[at - 1]
   mention = mentions[at].mention
   cited = entries[mention.key]
+  previous = entries[mentions[at - 1].mention.key]
   remainder = style.narrative_forms().remainder
   mention.prefix.is_empty()
-    and work.have_same_byline(entries[previous.mention.key].work, cited.work)
-    and narrative_name(style, entries[previous.mention.key]) == narrative_name(style, cited)
+    and work.have_same_byline(previous.work, cited.work)
+    and narrative_name(style, previous) == narrative_name(style, cited)
+    and has_remainder(style, previous)
     and has_remainder(style, cited)
     and keeps_locator(mentions[at], cited.print(remainder, mention.locator))
-    and can_open_run(style, previous, entries[previous.mention.key])
+    and can_open_run(style, mentions[at - 1], previous)
 }
 
 fn narrative_name(style: Style, cited: Entry) -> Text {
@@ -147,29 +151,4 @@ fn has_remainder(style: Style, cited: Entry) -> Bool {
 fn keeps_locator(alone: Printed, remainder: [Piece]) -> Bool {
   locator = alone.mention.locator
   audit.loses_locator(alone.pieces, locator) or not audit.loses_locator(remainder, locator)
-}
-
-// Finds the runs that open with only a name, as an undated work's does in "Berg, 1999". A reader
-// would take that for just the next work.
-pub fn hidden_works(style: Style, citations: [List<Printed>], entries: [Entry]) -> List<Remark> {
-  if style.layout.collapse is none { return [] }
-
-  without_remainder =
-    Set.of(entries.filter(cited => not has_remainder(style, cited)).map(cited => cited.work.id))
-  var remarks = List<Remark>()
-  for mentions in citations {
-    for at, printed in mentions {
-      if printed.wording != :collapsed { continue }
-
-      previous = mentions[at - 1].mention
-      if without_remainder.has(previous.key) and previous.locator.text.is_empty() {
-        remarks.push(Remark {
-          line: printed.line,
-          message: "@{previous.key} has no remainder, so it and @{printed.mention.key} read as one work",
-        })
-      }
-    }
-  }
-
-  remarks
 }

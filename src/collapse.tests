@@ -72,9 +72,9 @@ test "'between' stays after a locator" {
     == "(Berg, 1999, p. 3 / 2001 & 2005, ch. 2 / 1999)"
 }
 
-test "a prefix begins a new run, and so does a work with no remainder" {
+test "a prefix begins a new run, and a work with no remainder is in none" {
   expect show("[see @early; but @tides; @late]") == "(see Berg, 1999; but Berg, 2001, 2005)"
-  expect show("[@early; @undated, 3; @late]") == "(Berg, 1999; Berg, p. 3; 2005)"
+  expect show("[@early; @undated, 3; @late]") == "(Berg, 1999; Berg, p. 3; Berg, 2005)"
   expect show("[@early; @undated]", [`remainder = year " " place`]) == "(Berg, 1999; Berg)"
   expect show("[@early; @undated; @late]", [`remainder = year | "n.d."`])
     == "(Berg, 1999, n.d., 2005)"
@@ -109,10 +109,10 @@ test "a work begins a new run if that's the only way to print its locator" {
   expect warnings(source, without_locators) == ["1: the style doesn't print the locator of @tides"]
 }
 
-test "a run whose first work shows only its name gets a warning" {
-  source = "\n[{each("", "-")}@undated; @early; @late]"
-  expect show(source) == "\n(Berg, 1999, 2005)"
-  expect warnings(source) == ["2: @undated has no remainder, so it and @early read as one work"]
+test "a work with no remainder opens no run, where it would read as the next work" {
+  source = "[{each("", "-")}@undated; @early; @late]"
+  expect show(source) == "(Berg; Berg, 1999, 2005)"
+  expect warnings(source) == []
   expect warnings(source, [`remainder = year | "n.d."`, `first = who " " (year | "n.d.")`]) == []
   expect warnings("[@undated, 3; @early] [@undated; and @early] [@early; @undated]") == []
 }

@@ -529,3 +529,13 @@ test "a run ends where a name gains or loses an initial" with scenarios {
       + "# Bibliography\n\nEarly. 1999.\n\nKelp. 2001.\n\nLate. 2010.\n\nTides. 2001.\n",
   }
 }
+
+test "an undated work is in no run" with scenarios {
+  source = "One [@undated; @early; @tides]. Two [@undated, p. 3; @early]. "
+    + "Three [see @early; @tides; but see @roe, p. 2; and also @early].\n"
+  expect cite(source, by_title_style, mixed_works) == CommandResult {
+    stdout: "One (Berg; Berg, 1999, 2001). Two (Berg, p. 3; Berg, 1999). Three (see Berg, 1999, "
+      + "2001; but see Roe, 2004, p. 2; and also Berg, 1999).\n\n"
+      + "# Bibliography\n\nDrafts.\n\nEarly. 1999.\n\nReefs. 2004.\n\nTides. 2001.\n",
+  }
+}

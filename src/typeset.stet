@@ -60,7 +60,6 @@ pub fn run(style: Style, works: Map<Text, Work>, source: Str) -> Finished {
   warnings.append(audit.duplicates(entries, style.bibliography))
   warnings.append(audit.unlisted_letters(entries, style.bibliography))
   warnings.append(audit.lost_locators(printed))
-  warnings.append(collapse.hidden_works(style, printed, entries))
   warnings.append(audit.loose_keys(document.loose_keys, works))
   warnings.sort_by(warning => warning.line)
   Finished { markdown: lay_out(style, document, printed, entries), warnings }
