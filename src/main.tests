@@ -539,3 +539,12 @@ test "an undated work is in no run" with scenarios {
       + "# Bibliography\n\nDrafts.\n\nEarly. 1999.\n\nReefs. 2004.\n\nTides. 2001.\n",
   }
 }
+
+test "a remainder that fits two works is warned of, though their fallbacks differ" with scenarios {
+  house = in_press_style.replace("narrative = who", "narrative = names(author, form: full)")
+  expect cite("One [@early; @tides] [@ulla].\n", house, mixed_works) == CommandResult {
+    stdout: "One (Berg, 1999, 2001) (U. Berg, 2001).\n\n"
+      + "# Bibliography\n\nEarly. 1999.\n\nKelp. 2001.\n\nTides. 2001.\n",
+    stderr: "m:1: warning: @tides and @ulla can't be told apart: each is cited as \"Berg … 2001\"\n",
+  }
+}
