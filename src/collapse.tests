@@ -173,3 +173,70 @@ test "the same as above stays out of a run if the short citation would drop its 
   expect show("[@early] [@early, 3; @tides; @late]", forms)
     == "(Berg, 1999) (ibid., 3; Berg, 2001, 2005)"
 }
+
+table Byline | json: Str {
+  ann        | `"author": [{"family": "Berg", "given": "Ann"}]`
+  ulla       | `"author": [{"family": "Berg", "given": "Ulla"}]`
+  team       | `"author": [{"family": "Berg", "given": "Ann"}, {"family": "Roe"}]`
+  editor     | `"editor": [{"family": "Berg", "given": "Ann"}]`
+  director   | `"director": [{"family": "Roe"}]`
+  publisher  | `"publisher": "Berg"`
+}
+
+type Kind = book | legislation
+type Title = berg | atlas
+type Year = Int where 2001 <= it <= 2002
+type Reference { byline: Byline, kind: Kind, title: Title, year: Year? }
+
+table Who      | source: Str {
+  or_title     | `names(author, form: family, max: 1) | title`
+  or_publisher | `names(author, form: family) | names(editor, form: family) | publisher | title`
+  or_editor    | `author | editor if several editor { " eds" } else { " ed" } | title`
+  or_words     | `names(author, form: family, max: 1) | "Berg"`
+  by_type      | `if type is legislation { title } else { names(author, form: family) | title }`
+}
+
+table When  | source: Str {
+  or_words  | `year | "nd"`
+  or_title  | `year | title`
+  by_type   | `year | if type is book { "nd" } else { "pending" }`
+  by_choice | `if year { year } else if type is book { "nd" } else { "pending" }`
+}
+
+// Each has the name between slashes, and the work's number, so that no two citations look alike.
+table Frame    | source: Str {
+  name_first   | `"/" who "/" date "/" number`
+  number_first | `number "/" who "/" date`
+  by_type      | `"/" who "/" date "/" number if type is book { " book" }`
+}
+
+fn Reference.json(self, number: Int) -> Text {
+  issued = if @year is some(year) { "{year}" } else { "null" }
+  "\{\"id\": \"w{number}\", \"number\": {number}, \"type\": \"{@kind.name}\", "
+    + "\"title\": \"{@title.name}\", \"issued\": {issued}, {@byline.json}}"
+}
+
+// This reads names and dates from the finished text, as a reader would.
+test "a remainder is warned of just when it fits two works, however the style names and dates them" (
+  drawn: [Reference; 4],
+  frame: Frame,
+  narrative: Who,
+) {
+  house = styles.parse(
+    "citations = in-text\ncollapse = \"+\"\nbibliography = number\n"
+      + "let who = {each(Who.all).source}\nlet date = {each(When.all).source}\n"
+      + "first = {frame.source}\nnarrative = {narrative.source}\nremainder = date"
+  )
+  works = references.read("[{List.filled_by(4, at => drawn[at].json(at)).join(",")}]")
+  opener = each(0, 1)
+  finished = typeset.run(house, works, "[@w0][@w1][@w2][@w3][@w{opener}; @w1]")
+
+  citations = finished.markdown.split('(').list()[1..].map(rest => rest.cut(')').0.lower_ascii())
+  (opening, remainder) = citations[4].cut('+')
+  reading = "/{opening.split('/').list()[1]}/{remainder else "none"}/"
+  rivals = [0, 2, 3].filter(at => "{citations[at]}/".contains(reading))
+  for at in 0..4 {
+    expect finished.warnings.any(warning => warning.message.contains("@w{at}"))
+      == (rivals.has(at) or (at == 1 and not rivals.is_empty()))
+  }
+}
