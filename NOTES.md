@@ -35,8 +35,10 @@ None.
   read. So "A. Berg" isn't "Ann Berg". A work that's cited twice in a row makes a run with itself.
 - "Same as above" stays, and is in no run, if the short citation would drop its locator.
 - A remainder in a run fits another cited work if that one's remainder looks the same, without a locator,
-  and so would its name, if it were printed by the template and with the detail of the run's first work.
-  After a `-@key`'s remainder, that's `narrative` with no detail.
+  and its name would look like the run's, if it were printed by the template and with the detail of the
+  run's first work. After a `-@key`'s remainder, that's `narrative` with no detail. The name is the first
+  list of names that the template prints, or its fallback, or else the first field. Words that go with that
+  field alone, as in `editor ", ed."`, are part of it, and no others are.
 - A detail is kept only if it helps to separate some works, and a name is spelled out only at the
   position that does so. What a work is given also shows in its first mention and its bibliography entry.
 - Letters start from a in each set of works that look alike, and go on from z to aa. A year that's a

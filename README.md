@@ -195,13 +195,12 @@ each mention into the text or a note. [REVIEWS.md](REVIEWS.md) has the bugs that
    - two cited works look alike in their short citations, or in any mention other than "same as above" or
      a remainder;
    - the name and remainder of a narrative citation or a `-@key`, without the locator, look like another
-     cited work's. That includes a `first` that's printed in place of the remainder.
+     cited work's. That includes a `first` that's printed in place of the remainder;
+   - a remainder in a run, under the name of the run's first work, looks like another cited work's.
 
    Which texts look alike is only tested, and so is that tidying their punctuation can't make them alike.
    It's also only tested that the name and remainder that are compared are those that the reader sees,
-   with no added detail in a typed name.
-   It isn't proved that a remainder in a run gets a warning whenever it fits two works. That proof is about
-   a name that's worked out again, which can differ from the printed one, and some styles miss the warning.
+   with no added detail in a typed name. That includes picking a run's name out of its first citation.
 2. **Year letters.** Works that still look alike at the `year-letters` step get a, b, c in bibliography
    order, except for a letter that wouldn't show in the short citation. No other step changes a letter.
    If it's the style's last step, then of two works that only their letters tell apart, the one listed
@@ -228,11 +227,10 @@ each mention into the text or a note. [REVIEWS.md](REVIEWS.md) has the bugs that
 
 **Runs** (rule 8). Collapsing drops and moves no mention, loses no locator that was printed before, and
 changes nothing if the style has no `collapse`. A work is collapsed only if it has no prefix, and follows
-one with the same authors, or editors, that isn't "same as above". That doesn't mean that the run's name
-fits it: a style that cites both works by title prints only the first title, with no warning.
-It's only tested that works collapse wherever they should, that each remainder is printed from the right
-reference and with its year letter, that prefixes and separators are printed, and that a work with no
-remainder gets its warning.
+one with the same authors, or editors, that isn't "same as above". `narrative` prints the same for both,
+and both have a remainder.
+It's only tested that works collapse wherever they should, that each name and remainder is printed from the
+right reference and with its detail, and that prefixes and separators are printed.
 
 Everything else is only tested: the readers of styles and references, names, the search for the detail
 that tells works apart, the other warnings, and the Markdown for emphasis.

@@ -24,15 +24,19 @@ pub table Wording | stands_alone: Bool {
   collapsed       | false
 }
 
+// What a reader takes a collapsed mention for: the name that its run's first work printed, in that
+// `spelling`, and its own remainder without a locator.
+pub data Reading { spelling: Spelling, name: List<Piece>, remainder: List<Piece> }
+
 // What the style printed for one mention. Only a narrative citation has a `name`, and only a
-// collapsed mention has the `spelling` of its run's name.
+// collapsed mention has a `reading`.
 pub data Printed {
   mention: Mention,
   line: Int,
   pieces: List<Piece>,
   wording: Wording,
   name: List<Piece> = [],
-  spelling: Spelling? = none,
+  reading: Reading? = none,
 }
 
 // A text that stands for the work with this key. A warning quotes the `excerpt`, if it has one.
@@ -103,30 +107,34 @@ fn name_samples(
     pieces: name_and_remainder(cited, style, naming, wording),
   })
 
-  like_those_in_use(samples, lines)
+  in_use =
+    Set.of(samples.filter(sample => lines.has(sample.key)).map(sample => prose.look(sample.pieces)))
+  samples.filter(sample => in_use.has(prose.look(sample.pieces)))
 }
 
-// Does the same for each work that's collapsed, with its name spelled as its run's is.
+// Does the same for each collapsed mention, with the others' names spelled as its run's is.
 fn run_samples(entries: [Entry], style: Style, citations: [List<Printed>]) -> List<Sample> {
-  claim every spelling: Spelling {
-    every a in entries {
-      every b in entries {
-        if is_collapsed(a.work.id, spelling, citations)
-            and look_in_run(a, style, spelling) == look_in_run(b, style, spelling) {
-          has_sample(result, b.work.id, look_in_run(b, style, spelling))
-        }
-      }
-    }
+  claim every mentions in citations {
+    every printed in mentions { covers_reading(result, printed, entries, style) }
   }
 
-  lines = collapsed_lines(citations)
-  var samples = List<Sample>()
-  for spelling, first_uses in lines {
-    invariant every done, uses in lines {
-      _rest.has(done) or covers_spelling(samples, entries, style, done, uses)
+  collapsed = citations.flat_map(mentions => mentions.filter(each => each.reading is not none))
+  var samples = List<Sample>(), spellings = Set<Spelling>()
+  for at, printed in collapsed {
+    invariant every done in collapsed[..at] {
+      done.reading is some(seen) and spellings.has(seen.spelling)
     }
 
-    samples.append(spelled_samples(entries, style, spelling, first_uses))
+    invariant every each in collapsed {
+      if each.reading is some(seen) and spellings.has(seen.spelling) {
+        covers_reading(samples, each, entries, style)
+      }
+    }
+
+    reading = printed.reading else panic("the others were filtered out")
+    if spellings.add(reading.spelling) {
+      samples.append(spelled_samples(entries, style, reading.spelling, collapsed))
+    }
   }
 
   samples
@@ -136,38 +144,50 @@ fn spelled_samples(
   entries: [Entry],
   style: Style,
   spelling: Spelling,
-  lines: Map<Text, Int>,
+  collapsed: [Printed],
 ) -> List<Sample> {
-  claim covers_spelling(result, entries, style, spelling, lines)
+  claim every printed in collapsed {
+    if printed.reading?.spelling == spelling { covers_reading(result, printed, entries, style) }
+  }
 
-  samples = entries.map(cited => {
-    name = spelling.name(cited.work, style)
-    remainder = cited.print(style.narrative_forms().remainder)
-    Sample {
-      key: cited.work.id,
-      line: lines.get(cited.work.id) else cited.line,
-      pieces: style.layout.with_remainder(name, remainder),
-      excerpt: run_excerpt(name, remainder),
-    }
+  readings = collapsed.filter_map(printed => {
+    reading = try printed.reading
+    if reading.spelling != spelling { return none }
+    run_sample(printed.mention.key, printed.line, reading, style)
   })
 
-  like_those_in_use(samples, lines)
+  in_use = Set.of(readings.map(sample => prose.look(sample.pieces)))
+  others = entries.map(
+    cited => run_sample(cited.work.id, cited.line, reading_of(cited, style, spelling), style)
+  )
+  readings + others.filter(sample => in_use.has(prose.look(sample.pieces)))
 }
 
-// Whether there's a sample for each work that looks like one in `lines`, in this spelling.
-spec fn covers_spelling(
+fn reading_of(cited: Entry, style: Style, spelling: Spelling) -> Reading {
+  remainder = cited.print(style.narrative_forms().remainder)
+  Reading { spelling, name: spelling.name(cited.work, style), remainder }
+}
+
+fn run_sample(key: Str, line: Int, reading: Reading, style: Style) -> Sample {
+  Sample {
+    key,
+    line,
+    pieces: style.layout.with_remainder(reading.name, reading.remainder),
+    excerpt: run_excerpt(reading.name, reading.remainder),
+  }
+}
+
+// Whether there's a sample for this mention, if it's collapsed, and for each work that it fits.
+spec fn covers_reading(
   samples: [Sample],
+  printed: Printed,
   entries: [Entry],
   style: Style,
-  spelling: Spelling,
-  lines: Map<Text, Int>,
 ) -> Bool {
-  every a in entries {
-    every b in entries {
-      if lines.has(a.work.id)
-          and look_in_run(a, style, spelling) == look_in_run(b, style, spelling) {
-        has_sample(samples, b.work.id, look_in_run(b, style, spelling))
-      }
+  reading = printed.reading else return true
+  has_sample(samples, printed.mention.key, look_in_run(reading, style)) and every other in entries {
+    if fits(reading, other, style) {
+      has_sample(samples, other.work.id, look_in_run(reading, style))
     }
   }
 }
@@ -176,13 +196,6 @@ spec fn covers_spelling(
 fn run_excerpt(name: [Piece], remainder: [Piece]) -> List<Piece> {
   last = name.find_last_where(piece => piece.origin == :field) else return remainder
   name[..=last] + [Piece { text: " … ", origin: :style }] + remainder
-}
-
-// Keeps the samples of the works in `lines`, and the others that look like one of those.
-fn like_those_in_use(samples: [Sample], lines: Map<Text, Int>) -> List<Sample> {
-  in_use =
-    Set.of(samples.filter(sample => lines.has(sample.key)).map(sample => prose.look(sample.pieces)))
-  samples.filter(sample => in_use.has(prose.look(sample.pieces)))
 }
 
 // Returns the line on which each work is first cited in this way.
@@ -198,30 +211,6 @@ fn first_lines(citations: [List<Printed>], naming: Naming, wording: Wording) -> 
         _ = lines.get_or_insert(printed.mention.key, printed.line)
       }
     }
-  }
-
-  lines
-}
-
-// Returns the line on which each work is first collapsed, for each spelling of a run's name.
-fn collapsed_lines(citations: [List<Printed>]) -> Map<Spelling, Map<Text, Int>> {
-  claim every spelling: Spelling {
-    every key: Text {
-      if is_collapsed(key, spelling, citations) {
-        result.has(spelling) and result[spelling].has(key)
-      }
-    }
-  }
-
-  collapsed = citations.flat_map(mentions => mentions.filter(each => each.spelling is not none))
-  var lines = Map<Spelling, Map<Text, Int>>()
-  for at, printed in collapsed {
-    invariant every done in collapsed[..at] {
-      if done.spelling is some(seen) { lines.has(seen) and lines[seen].has(done.mention.key) }
-    }
-
-    spelling = printed.spelling else panic("the others were filtered out")
-    _ = lines.get_or_insert(spelling, Map()).get_or_insert(printed.mention.key, printed.line)
   }
 
   lines
@@ -295,28 +284,25 @@ pub spec fn warns_of_shared_runs(
   style: Style,
   citations: [List<Printed>],
 ) -> Bool {
-  every spelling: Spelling {
-    every a in entries {
-      every b in entries {
-        if a.work.id != b.work.id
-            and is_collapsed(a.work.id, spelling, citations)
-            and look_in_run(a, style, spelling) == look_in_run(b, style, spelling) {
-          names_both(warnings, a.work.id, b.work.id)
+  every mentions in citations {
+    every printed in mentions {
+      every other in entries {
+        if other.work.id != printed.mention.key
+            and printed.reading is some(reading)
+            and fits(reading, other, style) {
+          names_both(warnings, printed.mention.key, other.work.id)
         }
       }
     }
   }
 }
 
-spec fn is_collapsed(key: Text, spelling: Spelling, citations: [List<Printed>]) -> Bool {
-  any mentions in citations {
-    any printed in mentions { printed.spelling == spelling and printed.mention.key == key }
-  }
+spec fn fits(reading: Reading, cited: Entry, style: Style) -> Bool {
+  look_in_run(reading_of(cited, style, reading.spelling), style) == look_in_run(reading, style)
 }
 
-spec fn look_in_run(cited: Entry, style: Style, spelling: Spelling) -> Text {
-  remainder = cited.print(style.narrative_forms().remainder)
-  prose.look(style.layout.with_remainder(spelling.name(cited.work, style), remainder))
+spec fn look_in_run(reading: Reading, style: Style) -> Text {
+  prose.look(style.layout.with_remainder(reading.name, reading.remainder))
 }
 
 spec fn has_sample(samples: [Sample], key: Text, look: Text) -> Bool {

@@ -1,5 +1,5 @@
 // Gives a name once for a run of works by the same people, as in "Berg, 1999, 2001".
-import ./audit { Printed }
+import ./audit { Printed, Reading }
 import ./entry { Entry }
 import ./prose { Piece }
 import ./spelling { Spelling }
@@ -32,7 +32,7 @@ spec fn keeps_every_work(row: [Printed], alone: [Printed]) -> Bool {
         or not audit.shows_locator(alone[at])
         or printed.mention.locator.text.is_empty())
       and (printed == alone[at]
-        or (printed.wording == :collapsed and printed.spelling is not none)
+        or (printed.wording == :collapsed and printed.reading is not none)
         or (printed.wording == :whole and alone[at].wording == :same_as_above))
   }
 }
@@ -78,6 +78,19 @@ fn in_citation(style: Style, mentions: [Printed], entries: Map<Text, Entry>) -> 
     }
   }
 
+  // It's read as its own remainder, under the name of the work that opens its run.
+  claim every at, printed in result {
+    if printed.wording == :collapsed and mentions[at].wording != :collapsed {
+      at > 0
+        and printed.reading is some(reading)
+        and entries.get(printed.mention.key) is some(cited)
+        and entries.get(result[at - 1].mention.key) is some(previous)
+        and reading.remainder == cited.print(style.narrative_forms().remainder)
+        and reading.name
+          == (result[at - 1].reading?.name else reading.spelling.name(previous.work, style))
+    }
+  }
+
   var row = List<Printed>()
   for at, printed in mentions {
     invariant row.size == at and every index, done in row {
@@ -92,8 +105,8 @@ fn in_citation(style: Style, mentions: [Printed], entries: Map<Text, Entry>) -> 
     if continues_run(style, mentions, at, entries) {
       pieces = cited.print(style.narrative_forms().remainder, printed.mention.locator)
       previous = row[at - 1]
-      spelling = spelling_of(style, previous, entries[previous.mention.key])
-      row.push(Printed { ..printed, pieces, wording: :collapsed, spelling })
+      reading = reading_after(style, previous, entries[previous.mention.key], cited)
+      row.push(Printed { ..printed, pieces, wording: :collapsed, reading })
     } else if printed.wording == :same_as_above
         and continues_run(style, mentions, at + 1, entries) {
       // "Ibid., 2001" would give no name, and would read as a page of the work above.
@@ -107,9 +120,17 @@ fn in_citation(style: Style, mentions: [Printed], entries: Map<Text, Entry>) -> 
   row
 }
 
-// Returns how the name that a mention goes by is printed. One that the author typed has no detail.
+// Returns how `cited` reads when it's collapsed after `before`, which is a mention of `previous`.
+fn reading_after(style: Style, before: Printed, previous: Entry, cited: Entry) -> Reading {
+  remainder = cited.print(style.narrative_forms().remainder)
+  if before.reading is some(inherited) { return Reading { ..inherited, remainder } }
+
+  spelling = spelling_of(style, before, previous)
+  Reading { spelling, name: spelling.name(previous.work, style), remainder }
+}
+
+// Returns how a run's first mention prints its name. One that the author typed has no detail.
 fn spelling_of(style: Style, printed: Printed, cited: Entry) -> Spelling {
-  if printed.spelling is some(inherited) { return inherited }
   if printed.wording == :remainder { return Spelling(:narrative, Detail {}) }
 
   is_short = printed.pieces == cited.print(style.later, printed.mention.locator)

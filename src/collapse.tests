@@ -240,3 +240,13 @@ test "a remainder is warned of just when it fits two works, however the style na
       == (rivals.has(at) or (at == 1 and not rivals.is_empty()))
   }
 }
+
+test "a work goes by its title where the style prints none of its people" {
+  by_title = [`first = title " " year`, `remainder = "too"`]
+  expect warnings("[@coasts; @coasts] [@capes] [@log]", by_title) == []
+}
+
+test "a remainder is read under the name that its run printed, even if that isn't its own" {
+  expect warnings("[@coasts; @capes]", [`first = title " " year`, `remainder = "too"`])
+    == ["1: @capes and @coasts can't be told apart: each is cited as \"Coasts … too\""]
+}

@@ -20,7 +20,6 @@ pub fn Spelling.new(source: Source, detail: Detail) -> Spelling {
   }
 }
 
-// The template's own words, such as "n.d.", are printed too, but are the same for every work.
 pub fn Spelling.name(self, cited: Work, style: Style) -> List<Piece> {
   form = match @source {
     :first => style.first
@@ -33,5 +32,5 @@ pub fn Spelling.name(self, cited: Work, style: Style) -> List<Piece> {
     has_extras: @has_extras,
   }
 
-  template.render(form, Context { work: cited.with_name_only(), detail })
+  template.render_name(form, Context { work: cited, detail })
 }

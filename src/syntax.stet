@@ -1,7 +1,7 @@
 // Parses templates, and the words and texts that a style is written in.
 import scan
 import ./names
-import ./template { Condition, Fact, Field, Template }
+import ./template { Condition, Fact, Field, Template, has_field }
 import ./work
 
 const word_chars = ascii_set_where(c => c is 'a'..='z' | 'A'..='Z' | '0'..='9' | '-' | '_')
@@ -271,14 +271,4 @@ fn field_named(name: Str) -> Field? {
   if work.roles.any(role => role == name) { return :names(name, names.Format {}) }
   if Fact.all.first_where(fact => fact.word == name) is some(fact) { return :fact(fact) }
   if work.is_value_field(name) { :value(name) } else { none }
-}
-
-fn has_field(tested: Template) -> Bool {
-  match tested {
-    :literal(_) => false
-    :field(_) => true
-    :sequence(parts) | :join(_, parts) => parts.any(part => has_field(part))
-    :group(inner) | :styled(_, inner) | :extra(inner) => has_field(inner)
-    :fallback(a, b) | :choice(_, a, b) => has_field(a) or has_field(b)
-  }
 }

@@ -85,6 +85,56 @@ pub fn render(template: Template, context: Context) -> List<Piece> {
   }
 }
 
+// Prints just what a citation's template calls the work: its first part that could give a list of
+// names, or else its first with any field. Words count only if they go with that one field, as in
+// `editor ", ed."`, so a date's fallback is never taken for part of the name.
+pub fn render_name(template: Template, context: Context) -> List<Piece> {
+  match template {
+    :sequence(parts) | :join(_, parts) if count_fields(template, _ => true) > 1 => first_name(
+      parts,
+      context,
+      field => field is :names(_, _),
+    )
+      else first_name(parts, context, _ => true)
+      else []
+    :fallback(preferred, _) if shows_field(render(preferred, context)) =>
+      render_name(preferred, context)
+    :fallback(_, inner) | :group(inner) | :extra(inner) => if render(template, context).is_empty() {
+      []
+    } else {
+      render_name(inner, context)
+    }
+    :choice(condition, yes, no) =>
+      render_name(if holds(condition, context) { yes } else { no }, context)
+    :styled(effect, inner) => apply(effect, render_name(inner, context))
+    :literal(_) | :field(_) | :sequence(_) | :join(_, _) => render(template, context)
+  }
+}
+
+fn first_name(parts: [Template], context: Context, is_wanted: fn(Field) -> Bool) -> List<Piece>? {
+  for part in parts {
+    if count_fields(part, is_wanted) == 0 { continue }
+
+    name = render_name(part, context)
+    if not name.is_empty() { return name }
+  }
+
+  none
+}
+
+pub fn has_field(template: Template) -> Bool { count_fields(template, _ => true) > 0 }
+
+// Counts the fields that the template could print, on whichever branch they are.
+fn count_fields(template: Template, is_wanted: fn(Field) -> Bool) -> Int {
+  match template {
+    :literal(_) => 0
+    :field(field) => if is_wanted(field) { 1 } else { 0 }
+    :sequence(parts) | :join(_, parts) => parts.sum(part => count_fields(part, is_wanted))
+    :group(inner) | :styled(_, inner) | :extra(inner) => count_fields(inner, is_wanted)
+    :fallback(a, b) | :choice(_, a, b) => count_fields(a, is_wanted) + count_fields(b, is_wanted)
+  }
+}
+
 // Whether every field that the template could print is empty, on whichever branch it is.
 spec fn fields_are_empty(template: Template, context: Context) -> Bool {
   match template {

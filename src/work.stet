@@ -45,21 +45,6 @@ pub spec fn are_by_same_people(a: Work, b: Work) -> Bool {
   }
 }
 
-// Leaves out all but the byline. A work that has none keeps its other names, or else its title.
-pub fn Work.with_name_only(self) -> Work {
-  var named = Work { id: @id, kind: @kind }
-  if @byline_role() is some(role) {
-    named.names[role] = @names[role]
-  } else if not @names.is_empty() {
-    named.names = @names
-  } else {
-    named.values = @values
-    named.values.retain((field, _) => field is "title" | "title-short")
-  }
-
-  named
-}
-
 pub const kinds: List<Text> = [
   "article", "article-journal", "article-magazine", "article-newspaper", "bill", "book",
   "broadcast", "chapter", "classic", "collection", "dataset", "document", "entry",
