@@ -548,3 +548,14 @@ test "a remainder that fits two works is warned of, though their fallbacks diffe
     stderr: "m:1: warning: @tides and @ulla can't be told apart: each is cited as \"Berg … 2001\"\n",
   }
 }
+
+test "a no-break space in a citation does what a plain space does" with scenarios {
+  source = "One [see\u{a0}@early, p. 3]. Two [@early,\u{a0}p. 3-5]. "
+    + "Three [@early\u{202f};\u{a0}@tides;&nbsp;@roe]. Four [@early, p.&nbsp;3]. Five [@roe\u{a0}p. 7]. "
+    + "Six [see\u{a0}also @roe, ch.&nbsp;2]. Berg [see\u{a0}-@early] agrees.\n"
+  expect cite(source, by_title_style, mixed_works) == CommandResult {
+    stdout: "One (see Berg, 1999, p. 3). Two (Berg, 1999, pp. 3–5). Three (Berg, 1999, 2001; Roe, 2004). "
+      + "Four (Berg, 1999, p. 3). Five (Roe, 2004, p. 7). Six (see\u{a0}also Roe, 2004, ch.&nbsp;2). "
+      + "Berg (see 1999) agrees.\n\n# Bibliography\n\nEarly. 1999.\n\nReefs. 2004.\n\nTides. 2001.\n",
+  }
+}
