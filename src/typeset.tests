@@ -389,3 +389,54 @@ test "every note of up to three phrases has just what its author wrote and cited
 test "any note has just what its author wrote and cited" (passages: List<Passage>) {
   check_notes(passages)
 }
+
+table Space   | text: Str {
+  plain       | " "
+  no_break    | "\u{a0}"
+  entity      | "&nbsp;"
+  narrow      | "\u{202f}"
+  thin        | "\u{2009}"
+  ideographic | "\u{3000}"
+  several     | "\u{a0} &nbsp;"
+}
+
+// Each ~ is a space.
+const spaced_citations: List<Text> = [
+  "[~see~also~@a~,~pp.~3-5~;~but~-@b~ch.~2~]",
+  "[@a~page~3;~@b:~pages~3~and~4-5;~@c,~3,~9]",
+  "[@a,~ch.~2] [@a,~ch.~2] [@a,~] [@a,~p.~]",
+  "@a [~p.~3~] @b [see~@c] @a [~]",
+  "[@a,~ch.~2] [@\{~e~f~}] @\{e~f}",
+  "[@a,~@b]",
+  "[@a;~]",
+]
+
+// Returns the finished text and the warnings, or else the errors.
+fn outcome(source: Str, works: Str = library) -> List<Text> {
+  house = styles.parse(`
+    let place = [[locator-label " "] locator]
+    first = join(", ", title, place)
+    same = "ibid." [", " place]
+    narrative = title
+    remainder = place
+    bibliography = title
+    `)
+  finished = run(house, references.read(works), source) catch Refusal(refusal) {
+    return refusal.errors.map(error => error.message)
+  }
+
+  [finished.markdown] + finished.warnings.map(warning => warning.message)
+}
+
+test "the kind of space in a citation changes nothing but that space" (spaces: [Space; 13]) {
+  plain = spaced_citations[each(0..spaced_citations.size)]
+  var source = ""
+  for at, words in plain.split('~').list() {
+    source.add(if at == 0 { words } else { spaces[at].text + words })
+  }
+
+  works = library.replace(`"d", "title": "tides."`, `"e~f", "title": "Tides, ch. 2"`)
+  var texts = outcome(source, works.replace("~", spaces[0].text))
+  for space in Space.all.reversed() { texts[0] = texts[0].replace(space.text, " ") }
+  expect texts == outcome(plain.replace("~", " "), works.replace("~", " "))
+}
