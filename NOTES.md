@@ -16,6 +16,7 @@ None.
 7. Every note prints just the works that were cited in it, in their places.
 8. With `collapse`, every work in a citation is still printed, in the author's order, with its own prefix
    and locator, and every work in a run has the run's `narrative` name. Without it, nothing is collapsed.
+9. The kind of space in a citation never changes which works and pages are cited.
 
 ## Other rules that a user would notice
 - Two texts look alike if they differ only in case, emphasis, invisible characters, the shape of
@@ -64,6 +65,8 @@ None.
 - A key in braces may have anything in it but a square bracket or a closing brace. A bare key's
   letters and digits may be of any script. A backtick or a prime before it isn't a quotation mark, and an
   `'s` after it is a possessive only if it ends the word.
+- A space in a citation is any of Unicode's white space, or an `&nbsp;` with no backslash. `&#160;` and a
+  zero-width space aren't. Keys, ids and locators are the same if they differ only in the kind of space.
 - A narrative citation's locator may be on the next line of a quote, but not below a heading or a table's
   row, or in a deeper quote.
 - The @ of `>@berg` doesn't begin its line, and `---` isn't an em dash, so after either the key is left as

@@ -1,6 +1,7 @@
 // A citation, as an author writes it: [see @berg2001, pp. 3-5; @roe1999].
 import unicode
 import ./margin
+import ./phrase
 import ./prose
 
 // `label` is "p." or "pp." if the locator is a page or pages, and is empty otherwise.
@@ -9,6 +10,13 @@ pub data Locator { label: Text = "", text: Text = "" }
 // Whether it says where to look, as "ch. 2" does, and isn't just a remark such as "my italics".
 pub fn Locator.names_a_place(self) -> Bool {
   not @label.is_empty() or @text.chars.any(char => char.is_digit())
+}
+
+// The kind of space makes no difference.
+pub fn Locator.is_same_as(self, other: Locator) -> Bool {
+  self == other
+    or (@label == other.label
+      and phrase.with_plain_spaces(@text) == phrase.with_plain_spaces(other.text))
 }
 
 // How a mention gives the work's name.
@@ -54,9 +62,10 @@ fn split_key(text: Str) -> (Str, Str) {
 
 // Returns where the first @key is. The @ of an e-mail address doesn't begin one.
 fn find_key(text: Str) -> Size? {
-  for at, byte in text.bytes {
-    if byte != '@' or split_key(text[at + 1..]).0.is_empty() { continue }
-    if at == 0 or text[at - 1].is_space() or text[at - 1] is ';' | ',' | '-' { return at }
+  shape = phrase.shape(text)
+  for at, byte in shape.bytes {
+    if byte != '@' or split_key(shape[at + 1..]).0.is_empty() { continue }
+    if at == 0 or shape[at - 1] is ' ' | ';' | ',' | '-' { return at }
   }
 
   none
@@ -102,7 +111,7 @@ pub fn leading_brackets(text: Str) -> Str? {
 pub fn parse(inside: Str, allows_typed_names: Bool = false) -> List<Mention>? {
   line = margin.as_one_line(inside)
   if find_key(line) is none { return none }
-  split_mentions(line).map(part => parse_mention(part.trim(), allows_typed_names))
+  split_mentions(line).map(part => parse_mention(phrase.trim(part), allows_typed_names))
 }
 
 // Reads what's between the brackets of `@berg [p. 3]`. Returns none if it's meant as a citation.
@@ -113,11 +122,12 @@ pub fn parse_lone_locator(inside: Str) -> Locator? {
 
 // Splits at each semicolon that isn't in the braces of a key.
 fn split_mentions(line: Str) -> List<Str> {
+  shape = phrase.shape(line)
   var parts = List<Str>(), start = 0, at = 0
   while at < line.size {
-    rest = line.bytes[at..]
+    rest = shape.bytes[at..]
     if rest.starts_with("@\{") and rest.find('}') is some(end) { at += end }
-    if line[at] == ';' {
+    if shape[at] == ';' {
       parts.push(line[start..at])
       start = at + 1
     }
@@ -131,32 +141,41 @@ fn split_mentions(line: Str) -> List<Str> {
 
 fn parse_mention(text: Str, allows_typed_names: Bool) -> Mention {
   at = find_key(text) else fail Mistake.no_key
+  shape = phrase.shape(text)
   prefix = text[..at].trim_suffix("-")
   naming: Naming = if prefix.size < at { :typed } else { :bracketed }
   if naming == :typed {
     if not allows_typed_names { fail Mistake.author_left_out }
-    if not (prose.last_char(prefix).is_space() or prefix.ends_with(",")) {
-      fail Mistake.joined_hyphen
-    }
+    if prose.last_char(shape[..prefix.size]) is not ' ' | ',' { fail Mistake.joined_hyphen }
   }
 
-  (key, rest) = split_key(text[at + 1..])
+  (key, after_key) = split_key(shape[at + 1..])
+  rest = text[text.size - after_key.size..]
   if find_key(rest) is not none { fail Mistake.two_keys }
 
   is_set_off = rest.starts_with(":") or prose.leading_mark(rest) is not none
   locator = if is_set_off { rest[1..] } else { rest }
-  Mention { key, prefix: prefix.trim(), locator: parse_locator(locator.trim()), naming }
+  Mention {
+    key: phrase.with_plain_spaces(key),
+    prefix: phrase.trim(prefix),
+    locator: parse_locator(locator),
+    naming,
+  }
 }
 
 // Authors write "p. 3", "page 3" or just "3", and it's for the style to choose among them.
-fn parse_locator(text: Str) -> Locator {
+fn parse_locator(written: Str) -> Locator {
+  text = phrase.trim(written)
   if not prose.is_visible(text) { return Locator {} }
 
   // An abbreviation such as p.c. or p.m. isn't a page.
   if text.bytes is ['p', '.', 'a'..='z', '.', ..] { return Locator { text } }
 
+  shape = phrase.shape(text)
   for label in ["pp.", "p.", "pages ", "page "] {
-    rest = unicode.trim(text.strip_prefix(label) else continue)
+    if not shape.starts_with(label) { continue }
+
+    rest = phrase.trim(text.trim_prefix(label.trim_end()))
     is_label = if label.ends_with(".") { prose.is_visible(rest) } else { page_list_size(rest) > 0 }
     if is_label { return pages(rest, is_plural: label is "pp." | "pages ") }
   }
@@ -178,15 +197,16 @@ fn is_ordinal(text: Str) -> Bool {
 fn pages(text: Str, is_plural: Bool) -> Locator {
   end = page_list_size(text)
   dashed = prose.with_range_dashes(text[..end])
-  after_first = dashed[dashed.skip(0, digits)..]
+  after_first = phrase.shape(dashed[dashed.skip(0, digits)..])
   has_more = after_first.starts_with("–")
-    or (after_first.strip_prefix(", ") is some(next) and next.skip(0, digits) > 0)
+    or (after_first.strip_prefix(", ") is some(next) and next.trim_start().skip(0, digits) > 0)
   Locator { label: if is_plural or has_more { "pp." } else { "p." }, text: dashed + text[end..] }
 }
 
 // Returns the size of the pages that the text begins with, such as "xii, 3-5 and 9".
 fn page_list_size(text: Str) -> Size {
-  var rest = text, end = 0
+  shape = phrase.shape(text)
+  var rest = shape[..], end = 0
   loop {
     (word, after) = unicode.split_prefix_where(
       rest,

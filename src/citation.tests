@@ -24,7 +24,7 @@ test "pages are recognized however they're written" {
 
 test "a malformed citation is refused" {
   expect parse(each("@a; b", "@a;")) fails Mistake.no_key
-  expect parse(each("@a, @b", "@a,@b", "@a and @b")) fails Mistake.two_keys
+  expect parse(each("@a, @b", "@a,@b", "@a,\u{a0}@b", "@a and @b")) fails Mistake.two_keys
   expect parse("-@a") fails Mistake.author_left_out
 }
 

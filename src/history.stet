@@ -25,7 +25,7 @@ pub fn forms(citations: [Citation]) -> List<List<Form>> {
   claim every at in 1..citations.size {
     if result[at].first() is some(:same_place) {
       every above in citations[at - 1].mentions {
-        above.locator == citations[at].mentions[0].locator
+        above.locator.is_same_as(citations[at].mentions[0].locator)
       }
     }
   }
@@ -94,7 +94,7 @@ fn repeat_form(citations: [Citation], at: Size) -> Form {
 
   // A reader who carries the page down from above gets the page that the author cited.
   claim if result == :same_place {
-    every above in citations[at - 1].mentions { above.locator == opening.locator }
+    every above in citations[at - 1].mentions { above.locator.is_same_as(opening.locator) }
   }
 
   claim if result == :same_work { not opening.locator.text.is_empty() }
@@ -116,7 +116,9 @@ fn repeat_form(citations: [Citation], at: Size) -> Form {
   )
   if above.is_empty() or not is_one_work { return :later }
 
-  if citations[at - 1].mentions.all(each => each.locator == mention.locator) { return :same_place }
+  if citations[at - 1].mentions.all(each => each.locator.is_same_as(mention.locator)) {
+    return :same_place
+  }
 
   // With no place of its own, "same as above" would seem to repeat the one above.
   would_mislead = not mention.locator.names_a_place()

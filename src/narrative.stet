@@ -2,6 +2,7 @@
 import unicode
 import ./citation { Locator }
 import ./margin
+import ./phrase
 import ./prose
 
 const brace_ends = ascii_set("}[]")
@@ -19,7 +20,7 @@ pub fn leading_key(text: Str) -> (Text, Size)? {
   if text.starts_with("\{") {
     end = try text.find_in(brace_ends)
     if text[end] != '}' or margin.has_blank_line(text[..end]) { return none }
-    key = margin.as_one_line(text[1..end])
+    key = phrase.with_plain_spaces(margin.as_one_line(text[1..end]))
     return if key.is_empty() { none } else { (key, end + 1) }
   }
 

@@ -21,6 +21,9 @@ pub data Piece {
   level: Level = :baseline,
 }
 
+// An author may write a no-break space in this way.
+pub const space_entity = "&nbsp;"
+
 // Whether a reader would see anything of this text.
 pub fn is_visible(text: Str) -> Bool {
   claim if every c in text.chars { c.is_space() } { not result }
@@ -88,7 +91,8 @@ pub fn plain(pieces: [Piece]) -> Text { pieces.map(piece => piece.text).join("")
 // them counts as one, since `tidy` may yet drop some.
 pub fn look(pieces: [Piece]) -> Text {
   var visible = "", gap: Char? = none
-  for char in unicode.nfkc(with_latin_twins(plain(pieces).replace("´", "'"))).chars {
+  text = plain(pieces).replace("´", "'").replace(space_entity, " ")
+  for char in unicode.nfkc(with_latin_twins(text)).chars {
     if char.is_space() {
       gap = ' '
     } else if char is '.' | ',' {

@@ -2,6 +2,7 @@
 import html
 import json
 import unicode
+import ./phrase
 import ./prose
 import ./work { DateField, Name, Value, Work }
 
@@ -32,7 +33,8 @@ pub fn read(source: [u8]) -> Map<Text, Work> {
 }
 
 fn read_work(entry: json.Node) -> Work {
-  id = as_line(read_raw(entry.at("id")))
+  // An id's spaces are read as a key's are, or it couldn't be cited.
+  id = as_line(phrase.with_plain_spaces(read_raw(entry.at("id"))))
   if id.is_empty() { fail entry.error("needs an id") }
 
   var found = Work { id, kind: read_text(entry.at("type")) }

@@ -304,7 +304,7 @@ spec fn leads_to_what_was_cited(same: Printed, citations: [Citation], at: Int) -
 
   above = citations[at - 1].mentions
   locator = same.mention.locator
-  (every each in above { each.locator == locator })
+  (every each in above { each.locator.is_same_as(locator) })
     or (audit.shows_locator(same)
       and (locator.names_a_place() or every each in above { each.locator.text.is_empty() }))
 }

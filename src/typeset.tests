@@ -176,7 +176,7 @@ test "where a paragraph is wrapped makes no difference to its notes" (is_break: 
 }
 
 test "a key that's left in a locator, or has an ending, gets a warning" {
-  source = each("[@a, p. 3 (@b)]", "[@a,\u{a0}@b]", "[cf.@b and @a]", "As @b's book says [@a]")
+  source = each("[@a, p. 3 (@b)]", "[cf.@b and @a]", "As @b's book says [@a]")
   expect messages(with_memory, source).map(message => "{message.first_bytes(6)}") == ["1: @b "]
 }
 
