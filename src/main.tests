@@ -559,3 +559,32 @@ test "a no-break space in a citation does what a plain space does" with scenario
       + "Berg (see 1999) agrees.\n\n# Bibliography\n\nEarly. 1999.\n\nReefs. 2004.\n\nTides. 2001.\n",
   }
 }
+
+test "a marker stays in its row, and below a rule or a comment" with scenarios {
+  house = `
+    sort = title
+    first = join(", ", author, title, locator)
+    later = join(", ", names(author, form: family), title, locator)
+    narrative = names(author, form: family)
+    remainder = join(", ", title, locator)
+    bibliography = join(". ", title, year) "."
+    `
+  source = "Study | Result\n:-- | --:\n[@early] | rose\n[@roe] | fell\n\n___\n[@tides] says so.\n\n"
+    + "<!-- check -->\n[@roe, p. 2] agrees.\n\nSo P(a | b) is small\n[see\u{a0}@early, p. 3].\n"
+  expect cite(source, house, mixed_works) == CommandResult {
+    stdout: "Study | Result\n:-- | --:\n[^1] | rose\n[^2] | fell\n\n___\n[^3] says so.\n\n"
+      + "<!-- check -->\n[^4] agrees.\n\nSo P(a | b) is small.[^5]\n\n[^1]: Ann Berg, Early.\n\n"
+      + "[^2]: Jo Roe, Reefs.\n\n[^3]: Ann Berg, Tides.\n\n[^4]: Roe, Reefs, 2.\n\n"
+      + "[^5]: See Berg, Early, 3.\n\n# Bibliography\n\nEarly. 1999.\n\nReefs. 2004.\n\nTides. 2001.\n",
+  }
+}
+
+test "a narrative citation takes no locator from the next row" with scenarios {
+  source = "Result | Study\n--- | ---\nrose | @early\n[none] | @roe\n\n"
+    + "That P(a | b) is small, @early\n[p. 3] shows.\n"
+  expect cite(source, by_title_style, mixed_works) == CommandResult {
+    stdout: "Result | Study\n--- | ---\nrose | Berg (1999)\n[none] | Roe (2004)\n\n"
+      + "That P(a | b) is small, Berg (1999, p. 3) shows.\n\n"
+      + "# Bibliography\n\nEarly. 1999.\n\nReefs. 2004.\n",
+  }
+}
