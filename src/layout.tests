@@ -213,3 +213,25 @@ test "a citation that begins a quote below a list's own quote stays put" {
   expect body_of("{above}\n> [@a] says") == "{above}\n> [^1] says"
   expect body_of("> - > One\n> > [@a] says") == "> - > One\n> > [^1] says"
 }
+
+test "a marker closes up to no rule, and to no comment on lines of its own" {
+  block =
+    each("___", "_ _ _", " ***", "- - -", "==", "<!-- a -->", "<!-- a\n\nb --> <!-- c -->\t\r")
+  (lead, below) = each(("", ""), ("So\n", ""), ("> ", "> "), ("- ", "  "))
+  before = lead + "{block}\n".replace("\n", "\n{below}")
+  expect body_of("{before}[@a] [@b] says") == "{before}[^1][^2] says"
+}
+
+test "a marker closes up to prose that only looks like one of those, or like a table" {
+  before = each(
+    "So ___",
+    "So <!-- a -->",
+    "So <!-- a\nb -->",
+    "<!-- a --> so <!-- b -->",
+    "a | b\nc | d",
+    "```\n--|--\n```\na | b",
+    "<!--\n--|--\n-->\na | b",
+    "    a\n    --|--\na | b",
+  )
+  expect body_of("{before}\n[@a] says") == "{before}[^1] says"
+}

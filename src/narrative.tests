@@ -390,3 +390,43 @@ test "among any brackets, no word is lost, and a known key is cited or warned of
   expect finished.markdown.count("@a")
     == finished.warnings.count(warning => warning.message.starts_with("@a "))
 }
+
+table Cell  | written: Str {
+  words     | "so"
+  brackets  | "[3]"
+  citation  | "[-@a]"
+  sentence  | "[-@a]."
+  narrative | "@many"
+  opener    | "[0, 1)"
+  closer    | "(0, 1]"
+}
+
+type Row = (Cell, Cell)
+type Rows = List<Row> where 1 <= it.size <= 4
+
+// Leaves out the notes, and the numbers of their markers.
+fn unnumbered(house: Str, source: Str) -> Text {
+  var text: Text = show(house, source).cut_text("\n\n[^1]: ").0
+  for number in 1..=10 { text = text.replace("[^{number}]", "[^]") }
+  text
+}
+
+test "each row of a table is printed as it would be alone, and prose below it still closes up" (
+  rows: Rows,
+  above: Cell?,
+  is_in_text: Bool,
+  has_returns: Bool,
+) {
+  house = if is_in_text { in_text } else { in_notes }
+  lead = each("", "> ", "  ")
+  (open, rule, close) = each(("", ":-- | --:", ""), ("| ", "-|-", " |"), ("", "---|:-:", " |"))
+
+  var lines = rows.map(((left, right)) => "{open}{left.written} | {right.written}{close}")
+  lines.insert(1, "{open}{rule}{close}")
+  if above is some(cell) { lines.insert(0, "So {cell.written}") }
+  lines.append(["", "So a | b\n{lead}[@b]."])
+
+  line_break = if has_returns { "\r\n" } else { "\n" }
+  expect unnumbered(house, lines.map(line => lead + line).join(line_break))
+    == lines.map(line => unnumbered(house, lead + line)).join(line_break)
+}
