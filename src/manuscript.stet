@@ -3,6 +3,7 @@ import scan
 import ./citation { Citation, Locator, Mention }
 import ./margin
 import ./narrative
+import ./verbatim
 
 // Where a style puts a citation that the author wrote in the running text.
 pub type Placement = notes | in_text
@@ -104,7 +105,8 @@ fn Reader.read_parts(edit self, note: Int?) -> List<Part> {
       else => {}
     }
 
-    size = opaque_size(@source, start) else fail @mistake(start, "this code fence isn't closed")
+    size =
+      verbatim.opaque_size(@source, start) else fail @mistake(start, "this code fence isn't closed")
     @at += size
   }
 
@@ -143,7 +145,12 @@ fn Reader.read_part(edit self, note: Int?) -> Part? {
     parts = @read_parts(number)
 
     // A note on one line has no marks of a quote in it.
-    first_line = if @source[start..@at].has('\n') { line_before(@source, start) } else { "".bytes }
+    first_line = if @source[start..@at].has('\n') {
+      margin.line_before(@source, start)
+    } else {
+      "".bytes
+    }
+
     return :note(number, parts, margin.quote_depth(margin.whole(first_line)))
   }
 
@@ -164,7 +171,7 @@ spec fn was_read(found: Part?, source: [u8], from: Int, to: Int) -> Bool {
 // A list runs from an item's mark until a blank line is followed by an unindented line that isn't
 // an item.
 fn Reader.follow_lists(edit self) {
-  if margin.is_item(line_from(@source, @at)) {
+  if margin.is_item(margin.line_from(@source, @at)) {
     @is_in_list = true
   } else if @is_in_list and not @source[@at].is_space() and follows_blank_line(@source, @at) {
     @is_in_list = false
@@ -280,7 +287,7 @@ fn find_links(source: [u8], from: Size) -> Links {
   var spans = List<Span>(), at = from + 1
   while at < source.size and not (brackets.is_empty() and parentheses.is_empty()) {
     match source[at..] {
-      ['\n', ..] if margin.is_blank(line_from(source, at + 1)) => break
+      ['\n', ..] if margin.is_blank(margin.line_from(source, at + 1)) => break
       ['[', ..] => brackets.push(if source[at - 1] == '^' { none } else { at })
       [']', '(', ..] => {
         parentheses.push(brackets.pop() else none)
@@ -295,7 +302,7 @@ fn find_links(source: [u8], from: Size) -> Links {
       else => {}
     }
 
-    size = opaque_size(source, at) else break
+    size = verbatim.opaque_size(source, at) else break
     at += size
   }
 
@@ -306,107 +313,7 @@ fn Links.cover(self, at: Size) -> Bool {
   @spans.get(@spans.partition_point(span => span.end <= at)) is some(next) and next.start <= at
 }
 
-// Returns the size of the escape, comment or code that begins at `at`, or 1 for any other byte.
-// Nothing inside one of those is a citation. Returns none for a fence that's never closed.
-fn opaque_size(source: [u8], at: Size) -> Size? {
-  claim if result is some(size) { at + size <= source.size }
-
-  rest = source[at..]
-  match rest[0] {
-    '\\' => min(2, rest.size)
-    '<' if rest.starts_with("<!--") and rest.find_bytes("-->") is some(end) => end + 3
-    '`' | '~' => {
-      marks = rest[..run_size(rest)]
-      if is_fence(source, at, marks) {
-        fenced_size(rest, marks, line_before(source, at))
-      } else if rest[0] == '`' {
-        code_span_size(source, at, marks)
-      } else {
-        marks.size
-      }
-    }
-    else => 1
-  }
-}
-
-// Counts the bytes at the start that are the same as the first.
-fn run_size(text: [u8]) -> Size { text.find_where(byte => byte != text[0]) else text.size }
-
-// Returns the part of its line that comes before `at`.
-fn line_before(source: [u8], at: Size) -> [u8] {
-  source[(if source[..at].find_last('\n') is some(end) { end + 1 } else { 0 })..at]
-}
-
-// Returns the rest of the line.
-fn line_from(source: [u8], at: Size) -> [u8] { source[at..].cut('\n').0 }
-
 // The first line counts as following one.
 fn follows_blank_line(source: [u8], line_start: Size) -> Bool {
-  line_start == 0 or line_before(source, line_start - 1).trim().is_empty()
-}
-
-fn is_fence(source: [u8], at: Size, marks: [u8]) -> Bool {
-  if marks.size < 3 { return false }
-
-  before = line_before(source, at)
-  (info, _) = source[at + marks.size..].cut('\n')
-  margin.whole(before) == before and not info.has('`')
-}
-
-// `opening` is the margin of the fence's first line. The fence has to be closed in the same quote,
-// and in any list item that it opens, by a line that isn't indented so far as to be part of the
-// code.
-fn fenced_size(rest: [u8], marks: [u8], opening: [u8]) -> Size? {
-  claim if result is some(size) { size <= rest.size }
-
-  opens_item = margin.quotes(opening) != opening
-  var end = (try rest.find('\n')) + 1
-  while end < rest.size {
-    (line, _) = rest[end..].cut('\n')
-    lead = margin.quotes(line)
-    if margin.quote_depth(lead) < margin.quote_depth(opening) { return none }
-    if opens_item and not margin.is_blank(line) and margin.width(lead) < margin.width(opening) {
-      return none
-    }
-
-    fence = line[lead.size..].trim()
-    is_closer = fence.starts_with(marks)
-      and run_size(fence) == fence.size
-      and margin.quote_depth(lead) == margin.quote_depth(opening)
-      and margin.width(lead) < margin.width(opening) + 4
-    if is_closer { return end + line.size }
-    end += line.size + 1
-  }
-
-  none
-}
-
-// Backticks that aren't matched within their block are ordinary text.
-fn code_span_size(source: [u8], start: Size, marks: [u8]) -> Size {
-  var at = start + marks.size
-  while source[at..].find('`') is some(gap) {
-    size = run_size(source[at + gap..])
-    at += gap + size
-    if size == marks.size {
-      return if leaves_its_block(source, start, at) { marks.size } else { at - start }
-    }
-  }
-
-  marks.size
-}
-
-// Whether the text runs on past the end of a paragraph, a list item, a heading or a table's row.
-fn leaves_its_block(source: [u8], start: Size, end: Size) -> Bool {
-  (_, some(below)) = source[start..end].cut('\n') else return false
-  is_one_line_block(line_before(source, start))
-    or below.split('\n').any(
-      line => margin.is_blank(line)
-        or is_one_line_block(line)
-        or margin.whole(line) != margin.quotes(line)
-    )
-}
-
-fn is_one_line_block(line: [u8]) -> Bool {
-  text = line[margin.whole(line).size..]
-  ["# ", "##", "|"].any(start => text.starts_with(start))
+  line_start == 0 or margin.line_before(source, line_start - 1).trim().is_empty()
 }

@@ -78,6 +78,14 @@ pub fn line_start(text: Str) -> Size {
   if text.find_last('\n') is some(at) { at + 1 } else { 0 }
 }
 
+// Returns the part of its line that comes before `at`.
+pub fn line_before(source: [u8], at: Size) -> [u8] {
+  source[(if source[..at].find_last('\n') is some(end) { end + 1 } else { 0 })..at]
+}
+
+// Returns the rest of the line.
+pub fn line_from(source: [u8], at: Size) -> [u8] { source[at..].cut('\n').0 }
+
 fn is_prose(line: [u8]) -> Bool {
   text = line[quotes(line).size..].trim()
   not ["#", "```", "~~~", "|", "---", "==="].any(start => text.starts_with(start))

@@ -1,0 +1,94 @@
+// Escapes, comments and code, in which nothing is a citation.
+import ./margin
+
+// Returns the size of the escape, comment or code that begins at `at`, or 1 for any other byte.
+// Nothing inside one of those is a citation. Returns none for a fence that's never closed.
+pub fn opaque_size(source: [u8], at: Size) -> Size? {
+  claim if result is some(size) { at + size <= source.size }
+
+  rest = source[at..]
+  match rest[0] {
+    '\\' => min(2, rest.size)
+    '<' if rest.starts_with("<!--") and rest.find_bytes("-->") is some(end) => end + 3
+    '`' | '~' => {
+      marks = rest[..run_size(rest)]
+      if is_fence(source, at, marks) {
+        fenced_size(rest, marks, margin.line_before(source, at))
+      } else if rest[0] == '`' {
+        code_span_size(source, at, marks)
+      } else {
+        marks.size
+      }
+    }
+    else => 1
+  }
+}
+
+// Counts the bytes at the start that are the same as the first.
+fn run_size(text: [u8]) -> Size { text.find_where(byte => byte != text[0]) else text.size }
+
+fn is_fence(source: [u8], at: Size, marks: [u8]) -> Bool {
+  if marks.size < 3 { return false }
+
+  before = margin.line_before(source, at)
+  (info, _) = source[at + marks.size..].cut('\n')
+  margin.whole(before) == before and not info.has('`')
+}
+
+// `opening` is the margin of the fence's first line. The fence has to be closed in the same quote,
+// and in any list item that it opens, by a line that isn't indented so far as to be part of the
+// code.
+fn fenced_size(rest: [u8], marks: [u8], opening: [u8]) -> Size? {
+  claim if result is some(size) { size <= rest.size }
+
+  opens_item = margin.quotes(opening) != opening
+  var end = (try rest.find('\n')) + 1
+  while end < rest.size {
+    (line, _) = rest[end..].cut('\n')
+    lead = margin.quotes(line)
+    if margin.quote_depth(lead) < margin.quote_depth(opening) { return none }
+    if opens_item and not margin.is_blank(line) and margin.width(lead) < margin.width(opening) {
+      return none
+    }
+
+    fence = line[lead.size..].trim()
+    is_closer = fence.starts_with(marks)
+      and run_size(fence) == fence.size
+      and margin.quote_depth(lead) == margin.quote_depth(opening)
+      and margin.width(lead) < margin.width(opening) + 4
+    if is_closer { return end + line.size }
+    end += line.size + 1
+  }
+
+  none
+}
+
+// Backticks that aren't matched within their block are ordinary text.
+fn code_span_size(source: [u8], start: Size, marks: [u8]) -> Size {
+  var at = start + marks.size
+  while source[at..].find('`') is some(gap) {
+    size = run_size(source[at + gap..])
+    at += gap + size
+    if size == marks.size {
+      return if leaves_its_block(source, start, at) { marks.size } else { at - start }
+    }
+  }
+
+  marks.size
+}
+
+// Whether the text runs on past the end of a paragraph, a list item, a heading or a table's row.
+fn leaves_its_block(source: [u8], start: Size, end: Size) -> Bool {
+  (_, some(below)) = source[start..end].cut('\n') else return false
+  is_one_line_block(margin.line_before(source, start))
+    or below.split('\n').any(
+      line => margin.is_blank(line)
+        or is_one_line_block(line)
+        or margin.whole(line) != margin.quotes(line)
+    )
+}
+
+fn is_one_line_block(line: [u8]) -> Bool {
+  text = line[margin.whole(line).size..]
+  ["# ", "##", "|"].any(start => text.starts_with(start))
+}
