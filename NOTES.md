@@ -17,6 +17,7 @@ None.
 8. With `collapse`, every work in a citation is still printed, in the author's order, with its own prefix
    and locator, and every work in a run has the run's `narrative` name. Without it, nothing is collapsed.
 9. The kind of space in a citation never changes which works and pages are cited.
+10. A table keeps its rows.
 
 ## Other rules that a user would notice
 - Two texts look alike if they differ only in case, emphasis, invisible characters, the shape of
@@ -69,6 +70,10 @@ None.
   zero-width space aren't. Keys, ids and locators are the same if they differ only in the kind of space.
 - A narrative citation's locator may be on the next line of a quote, but not below a heading or a table's
   row, or in a deeper quote.
+- A table's rule has cells of hyphens, and at least one `|` or `:`. One in code or a comment doesn't count.
+  Nothing joins a table's first line to prose just above it. Brackets and notes that would run out of a
+  row, or into a table, aren't closed, so `[@key` and `^[` are refused there.
+- A line of `=`, as below a heading, is a rule that no marker closes up to.
 - The @ of `>@berg` doesn't begin its line, and `---` isn't an em dash, so after either the key is left as
   written, with a warning. `> @berg` is a narrative citation.
 - The brackets of `@berg [posted it][1]` are a link, and not a locator. Nor are brackets that have others

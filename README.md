@@ -28,6 +28,10 @@ indented by four spaces or a tab is code if it starts the manuscript, or follows
 line of such code. A list runs from an item's mark until a blank line is followed by an unindented line
 that isn't an item.
 
+A table, with or without outer bars, runs from the line above its rule, such as `:-- | --:`, to the next
+blank line. It keeps its rows: no marker closes up from one to another, and no narrative citation takes its
+locator from the next. Nor does a marker close up to a rule such as `___`, or to a comment on lines of its own.
+
 The references are a list in CSL-JSON, which Zotero and other reference managers export. A work's
 `id` is its key.
 

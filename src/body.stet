@@ -4,9 +4,9 @@ import ./margin
 const marks_before_marker = ascii_set(".,;:!?")
 const block_marks = ascii_set(" \t-*+>#.)0123456789")
 
-// `markers` wait until the punctuation after their citations has been written. `code_end` is where
-// the last indented code in `written` ends.
-pub type Body { written: Text, markers: Text, code_end: Size = 0 }
+// `markers` wait until the punctuation after their citations has been written. No marker closes up
+// to what's before `fixed_end` in `written`, which ends in indented code or in another block.
+pub type Body { written: Text, markers: Text, fixed_end: Size = 0 }
   claim every byte in @markers.bytes { is_in_marker(byte) }
 
 pub spec fn Body.so_far(self) -> [u8] { @written.bytes + @markers.bytes }
@@ -102,7 +102,13 @@ pub fn Body.add_code(edit self, code: Str) {
   claim @so_far() == (old self).so_far() + code.bytes
 
   @written.add(replace(edit @markers, "") + code)
-  @code_end = @written.size
+  @fixed_end = @written.size
+}
+
+pub fn Body.begin_block(edit self) {
+  claim @so_far() == (old self).so_far()
+
+  @fixed_end = @written.size
 }
 
 // Adds the text before a citation. If that's only a space after another one, their markers meet.
@@ -150,8 +156,8 @@ pub fn Body.add_citation_marker(edit self, number: Int) {
   claim (old @written).starts_with(@written) and is_all_space((old @written).bytes[@written.size..])
 
   kept = space_start(@written)
-  follows_code = @code_end > 0 and kept <= @code_end
-  if not follows_code
+  is_fixed = @fixed_end > 0 and kept <= @fixed_end
+  if not is_fixed
       and can_close(@written[..kept], @written[kept..])
       and not needs_its_space(@written[..kept]) {
     proof spaces_do_not_count(@written.bytes[..kept], @written.bytes[kept..])

@@ -104,7 +104,7 @@ pub fn leading_brackets(text: Str) -> Str? {
   }
 
   inside = text[1..end]
-  if text[end..].starts_with("]") and not margin.has_blank_line(inside) { inside } else { none }
+  if text[end..].starts_with("]") and not margin.leaves_paragraph(inside) { inside } else { none }
 }
 
 // Reads what's between a pair of brackets. Returns none if it isn't meant as a citation.

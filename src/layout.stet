@@ -69,6 +69,8 @@ fn Layout.running_text(self, document: Manuscript, citations: [Rendered]) -> Tex
     text = @in_place(position, document, citations)
     next = document.parts.get(position + 1)
     follows_name = document.parts.get(position - 1) is some(:narrative(_, _, _))
+    if document.opens_block(part) { running.begin_block() }
+
     spec before = running.so_far()
     match part {
       :note(number, _, _) => running.add_note_marker(
@@ -83,7 +85,7 @@ fn Layout.running_text(self, document: Manuscript, citations: [Rendered]) -> Tex
       :narrative(_, _, _) => running.add_text(text)
       :text(_) if @placement == :notes and follows_name and text.starts_with("(") =>
         running.add_text_without_link(text)
-      :text(_) if @placement == :notes and next is some(:citation(_, _)) =>
+      :text(_) if @placement == :notes and next is some(after) and may_close_up(after, document) =>
         running.add_text_before_citation(text)
       :text(_) => running.add_text(text)
       :code(_) => running.add_code(text)
@@ -93,6 +95,10 @@ fn Layout.running_text(self, document: Manuscript, citations: [Rendered]) -> Tex
   }
 
   running.into_text()
+}
+
+fn may_close_up(part: Part, document: Manuscript) -> Bool {
+  part is :citation(_, _) and not document.opens_block(part)
 }
 
 // Returns what stands for a part in the running text.
@@ -119,7 +125,7 @@ fn Layout.in_running_sentence(
   position: Size,
   citations: [Rendered],
 ) -> Text {
-  @finish(@in_sentence(document.parts, position, citations, is_in_note: false))
+  @finish(@in_sentence(document.parts, position, document, citations, is_in_note: false))
 }
 
 // Returns what a narrative citation puts in the author's sentence, apart from any marker.
@@ -127,6 +133,7 @@ fn Layout.in_sentence(
   self,
   parts: [Part],
   position: Size,
+  document: Manuscript,
   citations: [Rendered],
   is_in_note: Bool,
 ) -> List<Piece> {
@@ -136,7 +143,8 @@ fn Layout.in_sentence(
 
   var name = prose.tidy(citations[at].name, @moves_into_quotes)
   if not possessive.is_empty() { name.push(Piece { text: possessive, origin: :manuscript }) }
-  if prose.shows_nothing(remainder) and is_period_next(parts[position + 1..], has_marker) {
+  if prose.shows_nothing(remainder)
+      and is_period_next(parts[position + 1..], document, has_marker) {
     prose.drop_last_period(edit name)
   }
 
@@ -158,14 +166,19 @@ fn is_at_line_start(parts: [Part]) -> Bool {
 
 // Whether the author's period is the first thing to be printed of these parts. After a marker, that
 // depends on the markers moving past it, along with those of any citations that close up.
-fn is_period_next(parts: [Part], is_after_marker: Bool) -> Bool {
+fn is_period_next(parts: [Part], document: Manuscript, is_after_marker: Bool) -> Bool {
   for at, part in parts {
     if is_after_marker and part is :citation(_, _) { continue }
     :text(text) = part else return false
 
     is_period = prose.leading_mark(text) is some(".")
     if not is_after_marker { return is_period }
-    if parts.get(at + 1) is some(:citation(_, _)) and body.is_gap_in_paragraph(text) { continue }
+    if parts.get(at + 1) is some(next)
+        and may_close_up(next, document)
+        and body.is_gap_in_paragraph(text) {
+      continue
+    }
+
     return is_period and body.leading_marks_size(text) > 0
   }
 
@@ -185,7 +198,8 @@ pub fn Layout.with_remainder(self, take name: List<Piece>, remainder: [Piece]) -
 fn Layout.note_for(self, part: Part, document: Manuscript, citations: [Rendered]) -> Text? {
   (number, text) = match part {
     :text(_) | :code(_) => return none
-    :note(number, parts, quote_depth) => (number, @authors_note(parts, quote_depth, citations))
+    :note(number, parts, quote_depth) =>
+      (number, @authors_note(parts, quote_depth, document, citations))
     :citation(at, _) | :narrative(at, _, _) =>
       (try document.citations[at].note, @paragraph(as_sentence(@wrap(citations[at].pieces))))
   }
@@ -204,7 +218,13 @@ pub fn Layout.list(self, bibliography: [List<Piece>]) -> Text {
 
 fn Layout.paragraph(self, pieces: [Piece]) -> Text { prose.as_paragraph(@finish(pieces).trim()) }
 
-fn Layout.authors_note(self, parts: [Part], quote_depth: Size, citations: [Rendered]) -> Text {
+fn Layout.authors_note(
+  self,
+  parts: [Part],
+  quote_depth: Size,
+  document: Manuscript,
+  citations: [Rendered],
+) -> Text {
   // The note is trimmed first, since a citation that opens or ends it is printed as a sentence.
   start = if parts.first() is some(first) and is_gap(first, quote_depth) { 1 } else { 0 }
   end = if parts[start..].last() is some(last) and is_gap(last, quote_depth) {
@@ -238,7 +258,7 @@ fn Layout.authors_note(self, parts: [Part], quote_depth: Size, citations: [Rende
         )
       }
       :narrative(_, _, _) => {
-        words = @in_sentence(trimmed, at, citations, is_in_note: true)
+        words = @in_sentence(trimmed, at, document, citations, is_in_note: true)
         pieces.append(if at == 0 { as_sentence(words) } else { words })
       }
       :note(_, _, _) | :code(_) => panic("the manuscript's reader puts no note or code in a note")

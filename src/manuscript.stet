@@ -1,5 +1,6 @@
 // Finds the citations and the author's own notes in a Markdown manuscript.
 import scan
+import ./blocks { Blocks }
 import ./citation { Citation, Locator, Mention }
 import ./margin
 import ./narrative
@@ -24,6 +25,8 @@ pub data Manuscript {
   parts: List<Part>,
   citations: List<Citation>,  // in reading order
   loose_keys: List<LooseKey>,
+  // the notes whose markers begin a table's row, or the line below a comment
+  block_openers: Set<Int>,
 }
 
 pub data Mistake { line: Int, message: Text }
@@ -37,12 +40,14 @@ type Reader {
   placement: Placement,
   narrative_keys: Set<Text>?,
   lines: scan.LineIndex,
+  blocks: Blocks,
   at: Size = 0,
   is_in_list: Bool = false,
   links: Links = Links {},
   note_count: Int = 0,
   citations: List<Citation> = [],
   loose_keys: List<LooseKey> = [],
+  block_openers: Set<Int> = Set(),
 }
 
 // `narrative_keys` has the keys of the references, or is none if the style has no narrative forms.
@@ -50,9 +55,30 @@ pub fn parse(source: Str, placement: Placement, narrative_keys: Set<Text>? = non
   // Every byte that the author wrote is in just one part, and the parts are in order.
   claim if succeeds { as_written(result.parts) == source.bytes }
 
-  var reader = Reader { source, placement, narrative_keys, lines: scan.LineIndex.new(source) }
+  var reader = Reader {
+    source,
+    placement,
+    narrative_keys,
+    lines: scan.LineIndex.new(source),
+    blocks: Blocks(source),
+  }
+
   parts = reader.read_parts(note: none)
-  Manuscript { parts, citations: reader.citations, loose_keys: reader.loose_keys }
+  Manuscript {
+    parts,
+    citations: reader.citations,
+    loose_keys: reader.loose_keys,
+    block_openers: reader.block_openers,
+  }
+}
+
+// Whether the part has a marker that has to stay on its own line.
+pub fn Manuscript.opens_block(self, part: Part) -> Bool {
+  match part {
+    :citation(at, _) => @citations[at].note is some(number) and @block_openers.has(number)
+    :note(number, _, _) => @block_openers.has(number)
+    :text(_) | :code(_) | :narrative(_, _, _) => false
+  }
 }
 
 spec fn as_written(parts: [Part]) -> [u8] { parts.flat_map(part => source_of(part)) }
@@ -96,7 +122,10 @@ fn Reader.read_parts(edit self, note: Int?) -> List<Part> {
       }
       ']' if open_brackets > 0 => open_brackets -= 1
       ']' if note is not none => {
-        if margin.has_blank_line(@source[first..start]) { break }
+        if margin.has_blank_line(@source[first..start]) or @blocks.crosses_rows(first, start) {
+          break
+        }
+
         if text_start < start { parts.push(:text(@source[text_start..start])) }
         @at += 1
         return parts
@@ -130,18 +159,21 @@ fn Reader.read_part(edit self, note: Int?) -> Part? {
   claim @source == old @source
   claim if succeeds { was_read(result, @source, old @at, @at) }
 
-  if note is none and (@at == 0 or @source[@at - 1] == '\n') {
-    if @read_code() is some(code) { return code }
-    @follow_lists()
+  if @at == 0 or @source[@at - 1] == '\n' {
+    if note is none {
+      if @read_code() is some(code) { return code }
+      @follow_lists()
+    }
+
+    @blocks.begin_line(@at)
   }
 
   rest = @source.bytes[@at..]
   if rest.starts_with("^[") {
     if note is not none { fail @mistake(@at, "a note can't have a note of its own") }
     start = @at
+    number = @add_note()
     @at += 2
-    @note_count += 1
-    number = @note_count
     parts = @read_parts(number)
 
     // A note on one line has no marks of a quote in it.
@@ -216,16 +248,10 @@ fn Reader.read_citation(edit self, note: Int?) -> Part? {
       and citation.parse(@source[old @at + 1..@at - 1], @has_narrative()) == @citations[at].mentions
   }
 
-  rest = @source[@at..]
-  inside = citation.leading_brackets(rest) else {
-    if rest.starts_with("[@") or (@has_narrative() and rest.starts_with("[-@")) {
-      fail @mistake(@at, "this citation isn't closed, or has a bracket in it")
-    }
-
-    return none
-  }
-
+  inside = citation.leading_brackets(@source[@at..]) else return @unclosed_bracket()
   end = @at + inside.size + 2
+  if @blocks.crosses_rows(@at, end) { return @unclosed_bracket() }
+
   is_link = @source[end..].starts_with("(")
   if is_link { return none }
 
@@ -233,6 +259,16 @@ fn Reader.read_citation(edit self, note: Int?) -> Part? {
   @record_citation(try parsed, note)
   @at = end
   :citation(@citations.size - 1, proof_only(inside.bytes))
+}
+
+// A bracket that isn't closed in its paragraph or row is text, unless it plainly opens a citation.
+fn Reader.unclosed_bracket(self) -> Part? {
+  rest = @source[@at + 1..]
+  if rest.starts_with("@") or (@has_narrative() and rest.starts_with("-@")) {
+    fail @mistake(@at, "this citation isn't closed, or has a bracket in it")
+  }
+
+  none
 }
 
 fn Reader.read_narrative(edit self, note: Int?) -> Part? {
@@ -247,7 +283,11 @@ fn Reader.read_narrative(edit self, note: Int?) -> Part? {
   key_end = start + 1 + key_size
   possessive = narrative.leading_possessive(@source[key_end..])
   name_end = key_end + possessive.size
-  (locator, end) = narrative.locator_after(@source, name_end) else (Locator {}, name_end)
+  (locator, end) = match narrative.locator_after(@source, name_end) {
+    some(found) if not @blocks.crosses_rows(name_end, found.1) => found
+    else => (Locator {}, name_end)
+  }
+
   @record_citation([Mention { key, locator, naming: :narrative }], note)
   @at = end
   :narrative(@citations.size - 1, possessive, proof_only(@source.bytes[start..@at]))
@@ -259,7 +299,9 @@ fn Reader.narrative_key(self, note: Int?) -> (Text, Size)? {
 
   begins_note = note is not none and @source[..@at].ends_with("^[")
   if not (begins_note or narrative.may_follow(@source[..@at])) { return none }
-  narrative.leading_key(@source[@at + 1..])
+
+  (key, size) = try narrative.leading_key(@source[@at + 1..])
+  if @blocks.crosses_rows(@at, @at + size) { none } else { (key, size) }
 }
 
 // Records the citation that comes next.
@@ -268,9 +310,15 @@ fn Reader.record_citation(edit self, take mentions: List<Mention>, note: Int?) {
   @loose_keys.append(citation.loose_keys(mentions).map(key => LooseKey { key, line }))
 
   makes_note = note is none and @placement == :notes
-  if makes_note { @note_count += 1 }
-  number: Int? = if makes_note { @note_count } else { note }
+  number: Int? = if makes_note { @add_note() } else { note }
   @citations.push(Citation { mentions, line, note: number, makes_note })
+}
+
+// Returns the number of the note that comes next.
+fn Reader.add_note(edit self) -> Int {
+  @note_count += 1
+  if @blocks.begins_block(@at) { @block_openers.add(@note_count) }
+  @note_count
 }
 
 fn Reader.has_narrative(self) -> Bool { @narrative_keys is not none }

@@ -189,3 +189,13 @@ test "a line that's indented below prose, a heading or a quote's blank line is r
   above = each("So", "# So", "> So\n>", "So\n    so")
   expect outline("{above}\n    [@a]") == "{above}\n    <a@1>"
 }
+
+test "a citation or a note that would join a table's lines is refused" {
+  wrapped = each("[@a;\n@b]", "[@a <!--\n-->]", "^[so\nso]")
+  source = each("\n\nSo {wrapped} | b\n-|-", "a | b\n-|-\nc | {wrapped} | d")
+  expect parse(source, :notes) fails Mistake { line: 3, .. }
+}
+
+test "a note may have a table of its own" {
+  expect outline("So^[a | b\n-|-\n[@a] | c]") == "So(1: a | b\n-|-\n<a@1> | c)"
+}

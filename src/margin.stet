@@ -2,6 +2,7 @@
 
 const quote_marks = ascii_set(" \t>")
 const indent_marks = ascii_set(" \t")
+const table_rule_marks = ascii_set(" \t|:-")
 const digits = ascii_set("0123456789")
 
 // Returns the line's indentation and the marks of its quotes.
@@ -24,12 +25,28 @@ fn list_mark_size(text: [u8]) -> Size? {
 // Whether the line opens a list item that isn't in a quote. A rule such as "* * *" doesn't.
 pub fn is_item(line: [u8]) -> Bool {
   text = line.trim_start()
-  if list_mark_size(text) is none { return false }
+  list_mark_size(text) is not none and not is_rule(text)
+}
 
-  is_rule = text[0] is '-' | '*'
-    and text.all(byte => byte == text[0] or byte.is_space())
-    and text.count(byte => byte == text[0]) >= 3
-  not is_rule
+// Whether the text is a rule across the page, or the one below a heading.
+fn is_rule(text: [u8]) -> Bool {
+  mark = text.first() else return false
+  mark is '-' | '*' | '_' | '='
+    and text.all(byte => byte == mark or byte.is_space())
+    and (mark == '=' or text.count(byte => byte == mark) >= 3)
+}
+
+// Whether the line is like ":-- | --:", and so makes a table of those around it.
+pub fn is_table_rule(line: [u8]) -> Bool {
+  text = line[quotes(line).size..].trim()
+  if text.skip(0, table_rule_marks) < text.size or not (text.has('|') or text.has(':')) {
+    return false
+  }
+
+  text.trim_chars("|").split('|').all(cell => {
+    dashes = cell.trim().trim_chars(":")
+    not dashes.is_empty() and dashes.all(byte => byte == '-')
+  })
 }
 
 // Whether the line has text that's indented by four spaces or a tab.
@@ -89,6 +106,7 @@ pub fn line_from(source: [u8], at: Size) -> [u8] { source[at..].cut('\n').0 }
 fn is_prose(line: [u8]) -> Bool {
   text = line[quotes(line).size..].trim()
   not ["#", "```", "~~~", "|", "---", "==="].any(start => text.starts_with(start))
+    and not is_rule(line[whole(line).size..])
 }
 
 // Takes the marks of up to `depth` quotes off each line but the first.
@@ -111,6 +129,12 @@ pub fn as_one_line(text: Str) -> Text { unquote(text, depth: text.size).words().
 pub fn has_blank_line(text: [u8]) -> Bool {
   lines = text.split('\n').list()
   lines.size > 2 and lines[1..lines.size - 1].any(line => is_blank(line))
+}
+
+// Whether the text runs over a blank line, or over the rule of a table.
+pub fn leaves_paragraph(text: [u8]) -> Bool {
+  (_, some(below)) = text.cut('\n') else return false
+  has_blank_line(text) or below.split('\n').any(line => is_table_rule(line))
 }
 
 pub fn width(margin: [u8]) -> Int { margin.size + 3 * margin.count(byte => byte == '\t') }

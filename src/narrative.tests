@@ -396,6 +396,8 @@ table Cell  | written: Str {
   brackets  | "[3]"
   citation  | "[-@a]"
   sentence  | "[-@a]."
+  two       | "[-@a] [-@a]"
+  noted     | "^[So.] [-@a]"
   narrative | "@many"
   opener    | "[0, 1)"
   closer    | "(0, 1]"
@@ -406,8 +408,8 @@ type Rows = List<Row> where 1 <= it.size <= 4
 
 // Leaves out the notes, and the numbers of their markers.
 fn unnumbered(house: Str, source: Str) -> Text {
-  var text: Text = show(house, source).cut_text("\n\n[^1]: ").0
-  for number in 1..=10 { text = text.replace("[^{number}]", "[^]") }
+  var text: Text = show(house, "\n\n{source}")[2..].cut_text("\n\n[^1]: ").0
+  for number in 1..=20 { text = text.replace("[^{number}]", "[^]") }
   text
 }
 

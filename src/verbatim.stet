@@ -9,7 +9,7 @@ pub fn opaque_size(source: [u8], at: Size) -> Size? {
   rest = source[at..]
   match rest[0] {
     '\\' => min(2, rest.size)
-    '<' if rest.starts_with("<!--") and rest.find_bytes("-->") is some(end) => end + 3
+    '<' if comment_size(rest) is some(size) => size
     '`' | '~' => {
       marks = rest[..run_size(rest)]
       if is_fence(source, at, marks) {
@@ -22,6 +22,11 @@ pub fn opaque_size(source: [u8], at: Size) -> Size? {
     }
     else => 1
   }
+}
+
+// Returns the size of the comment that the text begins with.
+pub fn comment_size(text: [u8]) -> Size? {
+  if text.starts_with("<!--") { (try text.find_bytes("-->")) + 3 } else { none }
 }
 
 // Counts the bytes at the start that are the same as the first.
@@ -83,6 +88,7 @@ fn leaves_its_block(source: [u8], start: Size, end: Size) -> Bool {
   is_one_line_block(margin.line_before(source, start))
     or below.split('\n').any(
       line => margin.is_blank(line)
+        or margin.is_table_rule(line)
         or is_one_line_block(line)
         or margin.whole(line) != margin.quotes(line)
     )

@@ -72,6 +72,8 @@ check("all in one line", mixed, 5, " ")
 check("all in one line, before colons", mixed, 5, " ", "Words [@{}]:(b)")
 check("all in one paragraph of a quote", mixed, 5, "\n", "> Words\n> [@{}].")
 check("between lines of indented code", mixed, 5, "\n\n    x^[2] @y\n")
+check("in the rows of one table", mixed, 5, "\n--|--\n", "[@{}] | words")
+check("below comments", mixed, 5, "\n<!-- check -->\n", "[@{}] says so.")
 check("narrative, all in one line", mixed, 5, " ", "So says @{}.", NARRATIVE)
 check("narrative, in one paragraph of a quote", mixed, 5, "\n", "> @{}'s\n> [] words", NARRATIVE)
 check("narrative, among links and open brackets", mixed, 5, " ", "[[a](b) [c](d @{},", NARRATIVE)
