@@ -588,3 +588,15 @@ test "a narrative citation takes no locator from the next row" with scenarios {
       + "# Bibliography\n\nEarly. 1999.\n\nReefs. 2004.\n",
   }
 }
+
+test "comments and code in square brackets hold no citations" with scenarios {
+  kept = "Then [run `cite @roe now` first], read [the `git diff @\{u}` output], "
+    + "and stop [here <!-- @roe -->]."
+  source = "One [@early; <!-- @roe; --> @tides]. Two [@early <!-- ; @roe -->]. "
+    + "Three [@tides, p. 3<!-- check -->]. Four [see `f(a; @b)` in @early].\n\n{kept}\n"
+  expect cite(source, by_title_style, mixed_works) == CommandResult {
+    stdout: "One (Berg, 1999, 2001). Two (Berg, 1999). Three (Berg, 2001, p. 3). "
+      + "Four (see `f(a; @b)` in Berg, 1999).\n\n{kept}\n\n"
+      + "# Bibliography\n\nEarly. 1999.\n\nTides. 2001.\n",
+  }
+}
