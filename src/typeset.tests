@@ -440,3 +440,43 @@ test "the kind of space in a citation changes nothing but that space" (spaces: [
   for space in Space.all.reversed() { texts[0] = texts[0].replace(space.text, " ") }
   expect texts == outcome(plain.replace("~", " "), works.replace("~", " "))
 }
+
+table Scrap | text: Str {
+  key       | "@c"
+  unknown   | "@\{x}"
+  semicolon | ";"
+  page      | ", p. 1-2"
+  space     | " "
+  entity    | "&nbsp;"
+  open      | "["
+  close     | "]"
+  note      | "^["
+  backslash | "\\"
+  tick      | "`x"
+  comment   | "<!--x"
+}
+
+// Each % is a place for a comment or code.
+const commented_citations: List<Text> = [
+  "[%see %also% %@a%, %pp%. 3%-5%;% -@b %]",
+  "[@a, p. 3] [@a, p. 3 %]",
+  "@a [% p. 3 %] @b [3][so %]",
+  "^[So [see % @a, p. 3 %].]",
+  "[@a; %]",
+  "[%@a [sic]]",
+]
+
+test "a citation is read as if its comments weren't there" (scraps: List<Scrap>) {
+  comment = "<!-- {scraps.map(scrap => scrap.text).join(each("", "\n\n"))}-->"
+  source = commented_citations[each(0..commented_citations.size)]
+  expect outcome(source.replace("%", comment)) == outcome(source.replace("%", ""))
+  expect outcome("> [@a {comment}, p. 3;\n> {comment}\n> @b]") == outcome("> [@a, p. 3; @b]")
+  expect outcome("[so {comment}]") == ["[so {comment}]"]
+}
+
+test "code in a citation is printed as written, and read as a word" (scraps: List<Scrap>) {
+  code = "``x{scraps.map(scrap => scrap.text).join("")}-->``"
+  source = commented_citations[each(1..5)]
+  expect outcome(source.replace("%", code)) == outcome(source).map(text => text.replace("%", code))
+  expect outcome("[so {code}]") == ["[so {code}]"]
+}
