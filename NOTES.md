@@ -12,11 +12,12 @@ None.
    points the reader to a page that the author didn't cite.
 5. Every cited work is in the bibliography exactly once, in the style's order, and no other is.
 6. The author's own words, and whatever is read as code, come through unchanged, and no known key is
-   left in prose or indented code without a warning.
+   left in prose or indented code without a warning. A comment in a citation isn't among those words.
 7. Every note prints just the works that were cited in it, in their places.
 8. With `collapse`, every work in a citation is still printed, in the author's order, with its own prefix
    and locator, and every work in a run has the run's `narrative` name. Without it, nothing is collapsed.
-9. The kind of space in a citation never changes which works and pages are cited.
+9. Neither the kind of space in a citation, nor what a comment or code says, changes which works and pages
+   are cited.
 10. A table keeps its rows.
 
 ## Other rules that a user would notice
@@ -68,6 +69,9 @@ None.
   `'s` after it is a possessive only if it ends the word.
 - A space in a citation is any of Unicode's white space, or an `&nbsp;` with no backslash. `&#160;` and a
   zero-width space aren't. Keys, ids and locators are the same if they differ only in the kind of space.
+- Brackets after a narrative citation are its locator even if they have an `@` in code or a comment.
+- Code in a citation ends a bare key, and a line break in it is printed as a space. There may be space, as
+  a comment may leave, between a key and the comma before its locator.
 - A narrative citation's locator may be on the next line of a quote, but not below a heading or a table's
   row, or in a deeper quote.
 - A table's rule has cells of hyphens, and at least one `|` or `:`. One in code or a comment doesn't count.

@@ -20,8 +20,11 @@ wrong, and 3 if the output couldn't be written.
 The manuscript is Markdown. A citation is `[@key]`, or with a prefix, a locator and more works,
 `[see @berg, pp. 3-5; @roe, ch. 2]`. An odd key goes in braces, as in `@{a b}`, and `\@` is a plain @.
 The author's own notes are written `^[like this, with [@berg] inside]`.
+
 Within a citation's brackets, any Unicode space, or `&nbsp;`, does what a plain space does. Between the
-words of a prefix or a locator, it's printed as typed.
+words of a prefix or a locator, it's printed as typed. A citation is read as if its comments weren't there,
+and they aren't printed. Code in a prefix or a locator is printed as written, and its `@`, `;` and brackets
+mean nothing. Brackets with an `@` only in code or comments aren't a citation.
 
 Code is printed as written, whether it's in backticks, fenced or indented. Outside a list, a line that's
 indented by four spaces or a tab is code if it starts the manuscript, or follows a blank line or another

@@ -82,7 +82,7 @@ pub fn loose_key_at(text: Str, at: Size) -> Text? {
 pub fn loose_keys(mentions: [Mention]) -> List<Text> {
   var keys = List<Text>()
   for mention in mentions {
-    words = "{mention.prefix} {mention.locator.text}".replace(`\@`, "")
+    words = "{phrase.shape(mention.prefix)} {phrase.shape(mention.locator.text)}".replace(`\@`, "")
     for at in 0..words.size {
       if loose_key_at(words, at) is some(key) { keys.push(key) }
     }
@@ -91,32 +91,40 @@ pub fn loose_keys(mentions: [Mention]) -> List<Text> {
   keys
 }
 
-// Returns what's between the brackets that the text begins with, if they're closed in their
-// paragraph and any others inside them are escaped.
-pub fn leading_brackets(text: Str) -> Str? {
-  claim if result is some(inside) { text.bytes.starts_with(['['] + inside.bytes + [']']) }
+// Returns what's between the brackets that open at `at`, if they're closed in their paragraph and
+// any others inside them are escaped, or are in code or comments.
+pub fn brackets_at(source: Str, at: Size) -> Str? {
+  claim if result is some(inside) { source.bytes[at..].starts_with(['['] + inside.bytes + [']']) }
 
-  if not text.starts_with("[") { return none }
+  if not source[at..].starts_with("[") { return none }
 
-  var end = 1
-  while end < text.size and text[end] is not '[' | ']' {
-    end += if text[end] == '\\' and end + 1 < text.size { 2 } else { 1 }
+  var end = at + 1, comment_end = end
+  while end < source.size and source[end] is not '[' | ']' {
+    (token, size) = phrase.token_at(source, end)
+    if token == :fence { return none }
+    if token == :comment {
+      if margin.leaves_paragraph(source[comment_end..end]) { return none }
+      comment_end = end + size
+    }
+
+    end += size
   }
 
-  inside = text[1..end]
-  if text[end..].starts_with("]") and not margin.leaves_paragraph(inside) { inside } else { none }
+  is_closed =
+    source[end..].starts_with("]") and not margin.leaves_paragraph(source[comment_end..end])
+  if is_closed { source[at + 1..end] } else { none }
 }
 
 // Reads what's between a pair of brackets. Returns none if it isn't meant as a citation.
 pub fn parse(inside: Str, allows_typed_names: Bool = false) -> List<Mention>? {
-  line = margin.as_one_line(inside)
+  line = phrase.as_one_line(inside)
   if find_key(line) is none { return none }
   split_mentions(line).map(part => parse_mention(phrase.trim(part), allows_typed_names))
 }
 
 // Reads what's between the brackets of `@berg [p. 3]`. Returns none if it's meant as a citation.
 pub fn parse_lone_locator(inside: Str) -> Locator? {
-  line = margin.as_one_line(inside)
+  line = phrase.as_one_line(inside)
   if find_key(line) is none { parse_locator(line) } else { none }
 }
 
@@ -154,7 +162,7 @@ fn parse_mention(text: Str, allows_typed_names: Bool) -> Mention {
   if find_key(rest) is not none { fail Mistake.two_keys }
 
   is_set_off = rest.starts_with(":") or prose.leading_mark(rest) is not none
-  locator = if is_set_off { rest[1..] } else { rest }
+  locator = if is_set_off { rest[1..] } else { phrase.trim(rest).trim_prefix(",") }
   Mention {
     key: phrase.with_plain_spaces(key),
     prefix: phrase.trim(prefix),

@@ -130,3 +130,7 @@ test "a hyphen that ends a prefix isn't taken from it" {
     allows_typed_names: true,
   ) fails Mistake.joined_hyphen
 }
+
+test "backticks in keys in braces aren't code" {
+  expect parse("@\{o`a}; @\{o`b}") == [Mention { key: "o`a" }, Mention { key: "o`b" }]
+}

@@ -122,11 +122,10 @@ fn Reader.read_parts(edit self, note: Int?) -> List<Part> {
       }
       ']' if open_brackets > 0 => open_brackets -= 1
       ']' if note is not none => {
-        if margin.has_blank_line(@source[first..start]) or @blocks.crosses_rows(first, start) {
-          break
-        }
-
         if text_start < start { parts.push(:text(@source[text_start..start])) }
+        has_blank_line = parts.any(part => part is :text(text) and margin.has_blank_line(text))
+        if has_blank_line or @blocks.crosses_rows(first, start) { break }
+
         @at += 1
         return parts
       }
@@ -248,7 +247,7 @@ fn Reader.read_citation(edit self, note: Int?) -> Part? {
       and citation.parse(@source[old @at + 1..@at - 1], @has_narrative()) == @citations[at].mentions
   }
 
-  inside = citation.leading_brackets(@source[@at..]) else return @unclosed_bracket()
+  inside = citation.brackets_at(@source, @at) else return @unclosed_bracket()
   end = @at + inside.size + 2
   if @blocks.crosses_rows(@at, end) { return @unclosed_bracket() }
 
@@ -263,7 +262,8 @@ fn Reader.read_citation(edit self, note: Int?) -> Part? {
 
 // A bracket that isn't closed in its paragraph or row is text, unless it plainly opens a citation.
 fn Reader.unclosed_bracket(self) -> Part? {
-  rest = @source[@at + 1..]
+  var rest = @source[@at + 1..]
+  while verbatim.comment_size(rest) is some(size) { rest = rest[size..] }
   if rest.starts_with("@") or (@has_narrative() and rest.starts_with("-@")) {
     fail @mistake(@at, "this citation isn't closed, or has a bracket in it")
   }

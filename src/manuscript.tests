@@ -36,6 +36,8 @@ test "code, comments, links and escapes hold no citations" {
     "[ask @a](https://example.org)",
     `\[@a] \^[x] \é`,
     "[see\n\n@a]",
+    "[see\n\n<!-- so --> @a]",
+    "[0, 1)\n~~~\n@a]\n~~~\n",
     "a ` b\n\n~~x~~ ] [",
   )
   expect outline("{source} [@b] `") == "{source} <b@1> `"

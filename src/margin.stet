@@ -122,9 +122,6 @@ pub fn unquote(text: Str, depth: Size) -> Text {
   lines.join("\n")
 }
 
-// Unwraps a text, with one space between its words and none of its quotes' marks.
-pub fn as_one_line(text: Str) -> Text { unquote(text, depth: text.size).words().list().join(" ") }
-
 // The first and last lines don't count, since the text may have only part of them.
 pub fn has_blank_line(text: [u8]) -> Bool {
   lines = text.split('\n').list()

@@ -5,8 +5,6 @@ import ./margin
 import ./phrase
 import ./prose
 
-const brace_ends = ascii_set("}[]")
-
 // Whether an @ after this text may begin a narrative citation.
 pub fn may_follow(before: Str) -> Bool {
   last = prose.last_char(before)
@@ -17,11 +15,10 @@ pub fn may_follow(before: Str) -> Bool {
 pub fn leading_key(text: Str) -> (Text, Size)? {
   claim if result is some((_, size)) { size <= text.size }
 
-  if text.starts_with("\{") {
-    end = try text.find_in(brace_ends)
-    if text[end] != '}' or margin.has_blank_line(text[..end]) { return none }
-    key = phrase.with_plain_spaces(margin.as_one_line(text[1..end]))
-    return if key.is_empty() { none } else { (key, end + 1) }
+  if phrase.braced_size(text) is some(size) {
+    if margin.has_blank_line(text[..size]) { return none }
+    key = phrase.with_plain_spaces(margin.unquote(text[1..size - 1], depth: size))
+    return if key.is_empty() { none } else { (key, size) }
   }
 
   var end = word_size(text)
@@ -53,10 +50,10 @@ pub fn locator_after(source: Str, from: Size) -> (Locator, Size)? {
   claim if result is some((_, end)) { from <= end <= source.size }
 
   start = skip_space(source, from)
-  inside = try citation.leading_brackets(source[start..])
+  inside = try citation.brackets_at(source, start)
   end = start + inside.size + 2
   is_note_label = inside.starts_with("^")
-  if is_note_label or completes_link(source[end..]) { return none }
+  if is_note_label or completes_link(source, end) { return none }
   (try citation.parse_lone_locator(inside), end)
 }
 
@@ -73,10 +70,12 @@ fn space_size(text: Str) -> Size {
   unicode.split_prefix_where(text, char => char.is_space() and char != '\n').0.size
 }
 
-// Whether the text makes a link of the brackets before it, as "(address)" and "[label]" do.
-fn completes_link(text: Str) -> Bool {
-  label = citation.leading_brackets(text) else return text.starts_with("(")
-  not label.has('@') and not text[label.size + 2..].starts_with("(")
+// Whether what begins at `at` makes a link of the brackets before it, as "(address)" and "[label]"
+// do.
+fn completes_link(source: Str, at: Size) -> Bool {
+  label = citation.brackets_at(source, at) else return source[at..].starts_with("(")
+  not phrase.shape(phrase.as_one_line(label)).has('@')
+    and not source[at + label.size + 2..].starts_with("(")
 }
 
 fn word_size(text: Str) -> Size {

@@ -460,23 +460,30 @@ table Scrap | text: Str {
 const commented_citations: List<Text> = [
   "[%see %also% %@a%, %pp%. 3%-5%;% -@b %]",
   "[@a, p. 3] [@a, p. 3 %]",
-  "@a [% p. 3 %] @b [3][so %]",
+  "@a [% p. 3 %]",
   "^[So [see % @a, p. 3 %].]",
   "[@a; %]",
   "[%@a [sic]]",
 ]
+
+// Brackets with just this in them are no citation, and so may be a link's label.
+fn check_left_alone(verbatim: Str) {
+  expect outcome("[so {verbatim}]") == ["[so {verbatim}]"]
+  expect outcome("@b [3][{verbatim}]")
+    == outcome("@b [3][%]").map(text => text.replace("%", verbatim))
+}
 
 test "a citation is read as if its comments weren't there" (scraps: List<Scrap>) {
   comment = "<!-- {scraps.map(scrap => scrap.text).join(each("", "\n\n"))}-->"
   source = commented_citations[each(0..commented_citations.size)]
   expect outcome(source.replace("%", comment)) == outcome(source.replace("%", ""))
   expect outcome("> [@a {comment}, p. 3;\n> {comment}\n> @b]") == outcome("> [@a, p. 3; @b]")
-  expect outcome("[so {comment}]") == ["[so {comment}]"]
+  check_left_alone(comment)
 }
 
 test "code in a citation is printed as written, and read as a word" (scraps: List<Scrap>) {
   code = "``x{scraps.map(scrap => scrap.text).join("")}-->``"
   source = commented_citations[each(1..5)]
   expect outcome(source.replace("%", code)) == outcome(source).map(text => text.replace("%", code))
-  expect outcome("[so {code}]") == ["[so {code}]"]
+  check_left_alone(code)
 }

@@ -1,26 +1,32 @@
 // Escapes, comments and code, in which nothing is a citation.
 import ./margin
 
+pub type Token = text | comment | code | fence
+
 // Returns the size of the escape, comment or code that begins at `at`, or 1 for any other byte.
 // Nothing inside one of those is a citation. Returns none for a fence that's never closed.
 pub fn opaque_size(source: [u8], at: Size) -> Size? {
   claim if result is some(size) { at + size <= source.size }
 
+  (token, size) = token_at(source, at)
+  if token != :fence { return size }
+  fenced_size(source[at..], source[at..at + size], margin.line_before(source, at))
+}
+
+// Returns what begins at `at`, and its size. A fence's is that of its opening marks.
+pub fn token_at(source: [u8], at: Size) -> (Token, Size) {
   rest = source[at..]
   match rest[0] {
-    '\\' => min(2, rest.size)
-    '<' if comment_size(rest) is some(size) => size
+    '\\' => (:text, min(2, rest.size))
+    '<' if comment_size(rest) is some(size) => (:comment, size)
     '`' | '~' => {
       marks = rest[..run_size(rest)]
-      if is_fence(source, at, marks) {
-        fenced_size(rest, marks, margin.line_before(source, at))
-      } else if rest[0] == '`' {
-        code_span_size(source, at, marks)
-      } else {
-        marks.size
-      }
+      if is_fence(source, at, marks) { return (:fence, marks.size) }
+
+      size = if rest[0] == '`' { code_span_size(source, at, marks) } else { marks.size }
+      (if size > marks.size { :code } else { :text }, size)
     }
-    else => 1
+    else => (:text, 1)
   }
 }
 
