@@ -600,3 +600,29 @@ test "comments and code in square brackets hold no citations" with scenarios {
       + "# Bibliography\n\nEarly. 1999.\n\nTides. 2001.\n",
   }
 }
+
+const loose_works = `
+  [{"id": "atlas", "type": "book", "title": "Atlas", "editor": [ELS], "issued": 1999},
+   {"id": "letters", "type": "book", "title": "Letters", "author": [AL], "editor": [ELS], "issued": 2004},
+   {"id": "report", "type": "report", "title": "Dikes", "author": [AL], "page": "1-40", "issued": 2005},
+   {"id": "article", "type": "article-journal", "title": "Salt", "author": [AL], "issued": 2006}]
+  `
+  .replace("AL", `{"given": "Al", "family": "Ng"}`)
+  .replace("ELS", `{"given": "Els", "family": "Dam"}`)
+
+test "the example styles put no work in a container that it doesn't have" with scenarios {
+  source = "So [@atlas] [@letters] [@report] [@article]"
+  expect cite(source, example("notes.style"), loose_works) == CommandResult {
+    stdout: "So[^1][^2][^3][^4]\n\n[^1]: Els Dam, ed., *Atlas* (1999).\n\n"
+      + "[^2]: Al Ng, *Letters*, ed. Els Dam (2004).\n\n[^3]: Al Ng, *Dikes* (2005).\n\n"
+      + "[^4]: Al Ng, “Salt” (2006).\n\n# Bibliography\n\nDam, Els, ed. *Atlas*. 1999.\n\n"
+      + "Ng, Al. *Dikes*. 2005.\n\nNg, Al. *Letters*. Edited by Els Dam. 2004.\n\n"
+      + "Ng, Al. “Salt.” (2006).\n",
+  }
+
+  expect cite(source, example("author-date.style"), loose_works) == CommandResult {
+    stdout: "So (Dam, 1999) (Ng, 2004) (Ng, 2005) (Ng, 2006)\n\n# References\n\n"
+      + "Dam, E. (Ed.) (1999). *Atlas*.\n\nNg, A. (2004). *Letters*.\n\n"
+      + "Ng, A. (2005). *Dikes*.\n\nNg, A. (2006). *Salt*.\n",
+  }
+}
