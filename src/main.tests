@@ -626,3 +626,42 @@ test "the example styles put no work in a container that it doesn't have" with s
       + "Ng, A. (2005). *Dikes*.\n\nNg, A. (2006). *Salt*.\n",
   }
 }
+
+table Part  | json: Str {
+  author    | `"author": [{"given": "Al", "family": "Ng"}]`
+  editor    | `"editor": [{"given": "Els", "family": "Dam"}]`
+  title     | `"title": "Salt"`
+  container | `"container-title": "Soil"`
+  volume    | `"volume": 8`
+  issue     | `"issue": 3`
+  pages     | `"page": "1-40"`
+  publisher | `"publisher": "Delta"`
+  place     | `"publisher-place": "Oslo"`
+  year      | `"issued": 1999`
+}
+
+const stray_marks: List<Text> = [
+  "  ", " ,", " .", " :", " )", "( ", "()", "(,", ",,", ",.", ",)", ":,", ":.", ":)", "..", ".:",
+  "“”", "**", "\n.", "\n,",
+]
+
+// The work is entered twice, so that it also gets the detail that tells works apart.
+test "no missing field leaves anything stray in the example styles" {
+  house = style.parse(example(each("notes.style", "author-date.style")))
+  kind = each("book", "chapter", "article-journal")
+  parts = Part.all.filter(_ => each(false, true))
+  members = "\"type\": \"{kind}\"{parts.map(part => ", {part.json}").join("")}"
+  works = references.read("[\{\"id\": \"a\", {members}}, \{\"id\": \"b\", {members}}]")
+  source = "So [@a, 7] [@b] [@a] [@b, 9]^[So @a [5].]"
+  if not parts.any(part => part is :author | :editor | :title) {
+    expect typeset.run(house, works, source) fails typeset.Refusal { .. }
+    return
+  }
+
+  output = typeset.run(house, works, source).markdown.lower_ascii()
+  expect stray_marks.filter(marks => output.contains(marks)) == []
+  expect output.count(" in ") == output.count(" in *soil*")
+  expect output.contains("soil") == parts.has(:container)
+  expect output.contains("1–40")
+    == (parts.has(:pages) and (parts.has(:container) or kind == "article-journal"))
+}
