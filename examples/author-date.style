@@ -33,7 +33,7 @@ let published-in =
   if type is article-journal {
     join(", ", italic(join(", ", container-title, volume)) ["(" issue ")"], page)
   } else {
-    join(". ", ["In " italic(container-title) [" (pp. " page ")"]], publisher)
+    join(". ", if container-title { "In " italic(container-title) [" (pp. " page ")"] }, publisher)
   }
 
 # A work with no author is listed under its title.

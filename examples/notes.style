@@ -17,16 +17,22 @@ let brief-title =
 let full-title =
   if type is book, report { italic(title) } else { quoted(title) }
 
-first = join(", ",
-  names(author, max: 3, last: ", and ", pair: " and ") | editor editors,
-  if type is article-journal {
-    join(", ", full-title, issue-details) " (" date ")" [": " locator]
-  } else {
-    join(", ", full-title, ["in " italic(container-title) [", ed. " editor]])
-    " (" imprint ")" [", " locator]
-  })
+let creators = names(author, max: 3, last: ", and ", pair: " and ") | editor editors
 
-later = join(", ", surnames, brief-title extra(" (" date ")"), locator)
+# The editor of a whole book with no author is among its creators, and isn't named again.
+let edited-by = if author | container-title { editor }
+
+first =
+  if type is article-journal {
+    join(" ", join(", ", creators, full-title, issue-details), "(" date ")") [": " locator]
+  } else {
+    join(" ",
+      join(", ", creators, full-title, ["in " italic(container-title)], ["ed. " edited-by]),
+      "(" imprint ")")
+    [", " locator]
+  }
+
+later = join(", ", join(" ", join(", ", surnames, brief-title), extra("(" date ")")), locator)
 
 # A work with no author goes by its title, so its remainder doesn't repeat that.
 narrative = surnames | brief-title
@@ -34,11 +40,18 @@ remainder = join(", ", if surnames { brief-title }, extra(date), locator)
 
 same = "ibid." [", " locator]
 
+let published-in =
+  if container-title {
+    "In " italic(container-title) [", edited by " edited-by] [", " page]
+  } else {
+    ["Edited by " edited-by]
+  }
+
 bibliography = join(". ",
   names(author, inverted: first, last: ", and ") | names(editor, inverted: first, last: ", and ") editors,
   full-title,
   if type is article-journal {
-    issue-details " (" date ")" [": " page]
+    join(" ", issue-details, "(" date ")") [": " page]
   } else {
-    join(". ", ["In " italic(container-title) [", edited by " editor] [", " page]], imprint)
+    join(". ", published-in, imprint)
   }) "."
