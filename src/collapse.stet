@@ -146,15 +146,18 @@ fn continues_run(style: Style, mentions: [Printed], at: Int, entries: Map<Text, 
   remainder = style.narrative_forms().remainder
   mention.prefix.is_empty()
     and work.have_same_byline(previous.work, cited.work)
-    and narrative_name(style, previous) == narrative_name(style, cited)
+    and have_same_name(style, previous, cited)
     and has_remainder(style, previous)
     and has_remainder(style, cited)
     and keeps_locator(mentions[at], cited.print(remainder, mention.locator))
     and can_open_run(style, mentions[at - 1], previous)
 }
 
-fn narrative_name(style: Style, cited: Entry) -> Text {
-  style.layout.finish(cited.print(style.narrative_forms().name))
+// Different pieces may print the same, but finishing a long list of names is slow.
+fn have_same_name(style: Style, a: Entry, b: Entry) -> Bool {
+  name = a.print(style.narrative_forms().name)
+  other = b.print(style.narrative_forms().name)
+  name == other or style.layout.finish(name) == style.layout.finish(other)
 }
 
 // "Same as above" gives way to the short citation only if that keeps the page.
