@@ -70,6 +70,8 @@ None.
 - A space in a citation is any of Unicode's white space, or an `&nbsp;` with no backslash. `&#160;` and a
   zero-width space aren't. Keys, ids and locators are the same if they differ only in the kind of space.
 - Brackets after a narrative citation are its locator even if they have an `@` in code or a comment.
+  A comment between the key and the brackets leaves them in the text.
+- A number in code names no place, so it doesn't let "same as above" follow a citation of a page.
 - Code in a citation ends a bare key, and a line break in it is printed as a space. There may be space, as
   a comment may leave, between a key and the comma before its locator.
 - A narrative citation's locator may be on the next line of a quote, but not below a heading or a table's

@@ -9,7 +9,7 @@ pub data Locator { label: Text = "", text: Text = "" }
 
 // Whether it says where to look, as "ch. 2" does, and isn't just a remark such as "my italics".
 pub fn Locator.names_a_place(self) -> Bool {
-  not @label.is_empty() or @text.chars.any(char => char.is_digit())
+  not @label.is_empty() or phrase.shape(@text).chars.any(char => char.is_digit())
 }
 
 // The kind of space makes no difference.

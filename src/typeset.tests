@@ -459,7 +459,7 @@ table Scrap | text: Str {
 // Each % is a place for a comment or code.
 const commented_citations: List<Text> = [
   "[%see %also% %@a%, %pp%. 3%-5%;% -@b %]",
-  "[@a, p. 3] [@a, p. 3 %]",
+  "[@a, p. 3] [@a, p. 3 %] [@a, on %]",
   "@a [% p. 3 %]",
   "^[So [see % @a, p. 3 %].]",
   "[@a; %]",
