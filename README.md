@@ -220,6 +220,7 @@ each mention into the text or a note. [REVIEWS.md](REVIEWS.md) has the bugs that
 4. **"Same as above"** is printed only when the preceding citation, of any form, names that one work. At
    the start of a note, the whole of the note just before has to. It then has the same locator as the
    citation above, or prints its own. If the one above has a locator, a new one has to name a place.
+   That locators count as the same when only their spaces differ is only tested.
    Telling a place, such as "ch. 2", from a remark, such as "my italics", is only tested. So is the numbering
    of the notes, and that the form is used wherever it may be, and never where a remainder is due.
 5. **The bibliography** has each cited work once and no other, numbered from 1, and the output ends
@@ -244,7 +245,10 @@ right reference and with its detail, and that prefixes and separators are printe
 Everything else is only tested: the readers of styles and references, names, the search for the detail
 that tells works apart, the other warnings, and the Markdown for emphasis.
 So is rule 7, that a note prints just the works that were cited in it: [src/typeset.tests](src/typeset.tests)
-compares notes, in both kinds of style, with what their author wrote.
+compares notes, in both kinds of style, with what their author wrote. So are rules 9 and 10, on
+spaces, comments, code and tables: generated citations have to give what they would with plain spaces and no
+comments, and each row of a generated table what it would alone. The example styles are tried with every
+choice among ten fields.
 [src/rules.tests](src/rules.tests) generates styles, references and manuscripts, and checks the finished
 text against rules 1 to 6. Its styles vary in where citations go, in their first and later forms, and
 in their steps and sort keys. It also rewrites some citations as `@key` or `-@key`, or adds `collapse`, and

@@ -1,5 +1,7 @@
 # Reviews
 
+Bugs 1 to 4 of the first review, and 1 and 2 of the second, have since been fixed.
+
 ## 2027-01-08, at f5435f1
 
 I read all of the code, and ran the built command on runs that meet initials, teams, editors, undated
