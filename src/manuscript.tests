@@ -84,15 +84,38 @@ fn after_parts(parts: [Part], source: Str) -> Text {
       :note(_, inner, _) => after_prefix("]", after_parts(inner, after_prefix("^[", rest)))
       :narrative(_, _, _) => panic("a narrative citation was read with no keys")
       :citation(_, _) => {
-        unescaped = after_prefix("[", rest).replace(`\\`, "..").replace(`\]`, "..")
-        (inside, _) = unescaped.cut(']')
-        expect inside.has('@')
-        "{rest[inside.size + 2..]}"
+        after = after_bracket(after_prefix("[", rest))
+        expect rest[..rest.size - after.size].has('@')
+        after
       }
     }
   }
 
   rest
+}
+
+// Returns what follows the first ] that isn't in an escape, a comment or code.
+fn after_bracket(text: Str) -> Text {
+  var at = 0
+  while text[at] != ']' {
+    rest = text.bytes[at..]
+    at += match rest {
+      ['\\', ..] => 2
+      ['`', ..] => code_size(rest)
+      ['<', ..] if rest.find_bytes("-->") is some(end) => end
+      else => 1
+    }
+  }
+
+  text[at + 1..]
+}
+
+// Code runs to the next run of as many backticks, if its paragraph has one.
+fn code_size(text: [u8]) -> Size {
+  runs = text.chunks_by(byte => byte == '`').map(run => copy run)
+  closer = runs[1..].find(runs[0]) else return runs[0].size
+  size = runs[..closer + 2].sum(run => run.size)
+  if margin.has_blank_line(text[..size]) { runs[0].size } else { size }
 }
 
 fn after_prefix(prefix: Str, text: Str) -> Text {
@@ -200,4 +223,8 @@ test "a citation or a note that would join a table's lines is refused" {
 
 test "a note may have a table of its own" {
   expect outline("So^[a | b\n-|-\n[@a] | c]") == "So(1: a | b\n-|-\n<a@1> | c)"
+}
+
+test "a bracket in a comment or code doesn't end a citation" {
+  expect outline(each("][@<!--]-->@a]", "][@@a `]`]")) == "]<@a@1>"
 }
