@@ -156,49 +156,90 @@ The fields are CSL's, such as `author`, `editor`, `title`, `title-short`, `conta
 
 ## Limits
 
-In the manuscript:
+The likeliest come first. None gets a warning or an error, unless it says so.
 
-- A paragraph that's indented like code is taken for code. Its citations are left as they are, and each
-  known key gets a warning.
-- Indented lines in a list or a block quote, or just below a heading or a line of prose, are read as prose.
-  So is `$math$`. There `x^[2]` becomes a note with no warning, so fence such code, and write `x^{[2]}`.
-- Only `[@key](address)` is a link. `[ask @key][1]`, `[@key]: address` and a `[@key]` inside an address
-  are read as citations.
-- Emphasis that closes between a name and its brackets, as in `*@berg* [p. 3]`, leaves them in the text.
+### In an ordinary paper
+
+- In a style with notes, `etc. [@a].` gives "etc..[^1]", and so does any abbreviation. Leave out the
+  second period.
+- A marker doesn't close up over a no-break space, so that space stays before the period. Put a plain
+  space before the citation.
+- A table runs to the next blank line, so a caption or a heading needs one above it.
+- `pp. xi-xii` keeps its hyphen. Write `xi--xii`.
+- Quotes inside a quoted title stay double. Make them single in the references.
+- A month of 0 refuses the references with an error, even in a work that isn't cited. Leave the month out.
+- Only CSL-JSON is read, and not references that are typed out.
+- One person who's entered as both "Ann Berg" and "A. Berg" is sorted and told apart as two people, though
+  "A. Berg, 2001" then fits both. Enter each name in one way.
 - A locator that begins with a bare number is a page, unless it's an ordinal or is like `2:45`. So
-  "1999 edition" gets "p.". Any locator with a number is a new place, so "Ibid., 2nd ed." may follow a
-  citation of page 3.
+  "1999 edition" gets "p.". Write "the 1999 edition".
+- "Ibid." can seem to repeat a page that wasn't meant. Any locator with a number counts as a new place, so
+  "Ibid., 2nd ed." may follow a citation of page 3. A page outside the brackets, as in `^[See [@a], p. 3.]`,
+  isn't seen at all. Give each citation its page, inside its brackets.
+- Front matter, HTML and `$math$` are read as prose. So are indented lines in a list or a block quote, or
+  just below a heading or a line of prose. There `nocite: [@a]` is a citation, and `x^[2]` becomes a note.
+  Add such front matter afterward, fence such code, and write `x^{[2]}`.
+- A paragraph that's indented like code is taken for code. Its citations are left as they are, and each
+  known key gets a warning. Take the indentation out.
+- A mark that closes just after a key becomes its locator, so `[*see @a*]` gives `(*see Berg, 1999, *)`.
+  Write `[*see* @a]`. Emphasis that closes before the brackets of `*@a* [p. 3]` leaves them in the text.
+- The capital that opens a note turns the prefix "pH values" into "PH values". Put another word first.
+- A `-@key` after another author's work reads as part of a run, so `[@berg, p. 3; -@roe]` gives
+  "(Berg, 1999, p. 3; 2001)". Put the `-@key` first.
+- A date's "circa" is dropped, and so are the month and day that end a range. Give such a date as free text.
+  But the free text "1910-11" is read as November 1910, so write that range with an en dash.
 - A marker closes up to a bare URL, and some renderers take it for part of that. Write `<address>`.
 
-In the references:
+### In writing a style
 
-- Only CSL-JSON is read, and not references that are typed out. A date's "circa" is dropped, and so are
-  the month and day that end a range.
-- Capitals are taken for initials by the rule above alone, so IAN Webb is "I. A. N. Webb", and JR WEBB is
-  "J. WEBB".
-- No script but Cyrillic is matched with Latin, so a name with a Greek Β for its B isn't seen to look
-  like the other, and gets no letters and no warning.
+- A group vanishes with its fallback, so `["(" (year | "n.d.") ")"]` prints nothing if there's no year.
+  Leave out the square brackets.
+- A sort key ignores the options of `names`, so it can't list all of "Berg et al." by year.
+- Detail goes to every list of a work's names. Spelling out its first author spells out its first editor
+  too, and showing more authors shows more editors.
+- Works that look alike only in their first mentions, only with a locator, or only in name and remainder,
+  get a warning and no detail.
+- A name and remainder are compared without a locator. So "Berg (Tides 2)" could be page 2 of one work or
+  the title of another, and a run's "Berg, 1999, 2001" could be page 2001. Print `locator-label`.
+- `narrative` has to name works as the citations do. If it gives an editor where they give a title, that
+  editor's *Atlas* and *Handbook* make the run "(*Atlas*, 1999, 2001)".
 
-In what a style prints:
+### In unusual text
 
-- At the start of a note, "same as above" needs the whole note before to name that one work.
-- A style's `narrative` has to name works as its citations do. If it gives an editor where they give a
-  title, that editor's *Atlas* and *Handbook* make the run "(*Atlas*, 1999, 2001)", with no warning.
-, so `["(" (year | "n.d.") ")"]` prints nothing if there's no year.
-- A missing space tells nothing apart, so "J.R. Berg" looks like "J. R. Berg", and "A. Berg" like "Aberg".
-- Works that look alike only in their first forms get a warning, and no detail. So do those that look
-  alike only in name and remainder. Those are compared without a locator, so there's no warning if
-  "Berg (Tides 2)" could be page 2 of one work or the title of another. Nor is there one if a run's
-  "Berg, 1999, 2001" could be page 2001, in a style that prints no "p.".
+- A stray backtick can pair with one in the next row of a table, or in a quote, past a rule or in a fence
+  just below. The citations between them are left as written. If that hides a closing bracket or an opening
+  fence, the manuscript may be refused. Write `` \` ``.
+- A stray `<!--` hides every citation up to the next `-->`, even paragraphs later. Write `\<!--`.
+- Half-open intervals make a citation of what's between them, as in `[0, 1), @a shows that (0, 1]`.
+  Write `\[`.
+- Only `[@key](address)` is a link. `[ask @key][1]`, `[@key]: address` and a `[@key]` inside an address
+  are read as citations. Write `\@`.
+- A wrapped line that begins like "1990. " opens a list, so indented code below it is read as prose. Fence
+  the code.
+- The author's note `^[1990. A wet year.]` becomes a list, and `^[> 50% of sites.]` a block quote. Write
+  `1990\.` and `\>`.
+- A bare `@berg&roe` cites `berg`, if that's a key too, so write `@{berg&roe}`. A key that's part of a word, as in
+  `see@berg` or `如@berg所示`, is left as written. Put it in brackets.
+- A name such as "Lund et al." loses its period if `[@b].` begins the next line, even where that marker
+  can't close up, as below a heading. Put a blank line between them.
+- Two or three capitals are taken for initials, so IAN Webb is "I. A. N. Webb", but JR WEBB is "J. WEBB".
+  Enter "Ian" and "J. R.".
+- Italics inside italics are lost within one field, as in `<i>The <i>Beagle</i> Diary</i>`. Write
+  `<i>The</i> Beagle <i>Diary</i>`.
+- Ukrainian names aren't sorted by their own alphabet, so Єфремов and Іваненко come after Яковенко.
+- No script but Cyrillic is matched with Latin, so a name with a Greek Β for its B isn't seen to look like
+  the other.
+- A missing space tells nothing apart, so "A. Berg" looks like "Aberg", and gets detail or a warning.
+- Two works with the open range "2001–" get "2001–-a" and "2001–-b".
 - Every cited work is compared again for each kind of detail that a run's name has. With 20,000 works that
-  takes about a second, but minutes if they're by teams of a dozen who all have one family name.
+  takes a second or two, but minutes if they're by teams of a dozen who all have one family name.
 
 ## What's proved, and what's tested
 
 These are proved whenever the command finishes a manuscript. The numbers are those of the rules in
 [NOTES.md](NOTES.md). The proofs share two gaps, which are only tested: finding the citations among other
 brackets, comments and code, with their keys, prefixes and locators; and setting what the style prints for
-each mention into the text or a note. [REVIEWS.md](REVIEWS.md) has the bugs that a review found.
+each mention into the text or a note.
 
 1. **Look-alikes.** A warning names both keys, before the manuscript is printed, if:
    - two cited works look alike in their short citations, or in any mention other than "same as above" or
