@@ -88,7 +88,8 @@ No work is moved to make a run.
   otherwise.
 - A work whose remainder prints nothing without a locator is in no run, so `[@undated; @early]` gives
   "(Berg; Berg, 1999)".
-- A run opens with the short citation in place of "same as above".
+- A run opens with the short citation in place of "same as above". If that would drop its locator, "same as
+  above" stays, and is in no run.
 - There's a warning if a run's name and one of its remainders fit another cited work too.
 
 ## Styles
