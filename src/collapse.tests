@@ -1,23 +1,5 @@
 // Tests runs, from the manuscript to the finished text.
-import ./references
-import ./style as styles
-import ./typeset { Finished }
-
-const library = `
-  [{"id": "early", "title": "Early", "author": [ANN], "issued": 1999},
-   {"id": "tides", "title": "Tides", "author": [ANN], "issued": 2001},
-   {"id": "late", "title": "Late", "author": [ANN], "editor": [JO], "issued": 2005},
-   {"id": "undated", "title": "Drafts", "author": [ANN]},
-   {"id": "ulla", "title": "Dunes", "author": [{"family": "Berg", "given": "Ulla"}], "issued": 2001},
-   {"id": "roe", "title": "Reefs", "author": [JO], "issued": 2001},
-   {"id": "pair", "title": "Salt", "author": [ANN, JO], "issued": 2006},
-   {"id": "swapped", "title": "Silt", "author": [JO, ANN], "issued": 2007},
-   {"id": "coasts", "title": "Coasts", "editor": [JO], "issued": 2010},
-   {"id": "capes", "title": "Capes", "author": [], "editor": [JO], "issued": 2012},
-   {"id": "log", "title": "Log", "translator": [JO], "issued": 1901}]
-  `
-  .replace("ANN", `{"family": "Berg", "given": "Ann"}`)
-  .replace("JO", `{"family": "Roe", "given": "Jo"}`)
+import ./helpers { amended, finish, show, warnings }
 
 const usual = `
   citations = in-text
@@ -30,30 +12,14 @@ const usual = `
   bibliography = title [" " year]
   `
 
-// `changes` has statements that are added to the usual style, or replace its own.
-fn finish(source: Str, changes: [Str] = []) -> Finished {
-  kept = usual.lines().filter(line => changes.all(change => change.cut('=').0 != line.cut('=').0))
-  house = styles.parse("{kept.join("\n")}\n{changes.join("\n")}")
-  typeset.run(house, references.read(library), source)
-}
-
-// Returns the text and its notes.
-fn show(source: Str, changes: [Str] = []) -> Text {
-  finish(source, changes).markdown.cut_text("\n\n# Bibliography").0
-}
-
-fn warnings(source: Str, changes: [Str] = []) -> List<Text> {
-  finish(source, changes).warnings.map(warning => "{warning.line}: {warning.message}")
-}
-
 test "a run gives its name once, in the text and in the author's notes" {
-  expect show("[@tides; @early; @late; @roe; @early] [@late]^[So [@early; @early].]")
-    == "(Berg, 2001, 1999, 2005; Roe, 2001; Berg, 1999) (Berg, 2005)[^1]\n\n"
+  expect show(usual, "[@tides; @early; @late; @roe; @early] [@late]^[So [@early; @early].]")
+    == "(Berg, 2001, 1999, 2005; Roe, 2004; Berg, 1999) (Berg, 2005)[^1]\n\n"
       + "[^1]: So (Berg, 1999, 1999)."
 }
 
 test "a run needs the same authors in the same order, or else the same editors" {
-  expect show("[@coasts; @capes]") == "(Roe, 2010, 2012)"
+  expect show(usual, "[@coasts; @capes]") == "(Roe, 2010, 2012)"
 
   (a, b) = each(
     ("early", "ulla"),
@@ -64,57 +30,68 @@ test "a run needs the same authors in the same order, or else the same editors" 
     ("log", "log"),
   )
   source = each("[@{a}; @{b}]", "[@{b}; @{a}]")
-  expect show(source) == show(source.replace("; ", "] [")).replace(") (", "; ")
+  expect show(usual, source) == show(usual, source.replace("; ", "] [")).replace(") (", "; ")
 }
 
 test "'between' stays after a locator" {
-  expect show("[@early, 3; @tides; @late, ch. 2; @early]", [`collapse = " & "`, `between = " / "`])
-    == "(Berg, 1999, p. 3 / 2001 & 2005, ch. 2 / 1999)"
+  expect show(
+    amended(usual, [`collapse = " & "`, `between = " / "`]),
+    "[@early, 3; @tides; @late, ch. 2; @early]",
+  ) == "(Berg, 1999, p. 3 / 2001 & 2005, ch. 2 / 1999)"
 }
 
 test "a prefix begins a new run, and a work with no remainder is in none" {
-  expect show("[see @early; but @tides; @late]") == "(see Berg, 1999; but Berg, 2001, 2005)"
-  expect show("[@early; @undated, 3; @late]") == "(Berg, 1999; Berg, p. 3; Berg, 2005)"
-  expect show("[@early; @undated]", [`remainder = year " " place`]) == "(Berg, 1999; Berg)"
-  expect show("[@early; @undated; @late]", [`remainder = year | "n.d."`])
+  expect show(usual, "[see @early; but @tides; @late]") == "(see Berg, 1999; but Berg, 2001, 2005)"
+  expect show(usual, "[@early; @undated, 3; @late]") == "(Berg, 1999; Berg, p. 3; Berg, 2005)"
+  expect show(amended(usual, [`remainder = year " " place`]), "[@early; @undated]")
+    == "(Berg, 1999; Berg)"
+  expect show(amended(usual, [`remainder = year | "n.d."`]), "[@early; @undated; @late]")
     == "(Berg, 1999, n.d., 2005)"
 }
 
 test "a -@key is in a run like any other work" {
-  expect show("[-@early; @tides] [@early; -@tides; @late] [@roe; -@early; -@tides]")
-    == "(1999, 2001) (Berg, 1999, 2001, 2005) (Roe, 2001; 1999, 2001)"
+  expect show(usual, "[-@early; @tides] [@early; -@tides; @late] [@roe; -@early; -@tides]")
+    == "(1999, 2001) (Berg, 1999, 2001, 2005) (Roe, 2004; 1999, 2001)"
 }
 
 test "a work in a run has had its first mention" {
-  expect show("[@early; @tides] [@tides]", [`first = author " " year`, `later = who " " year`])
-    == "(Ann Berg 1999, 2001) (Berg 2001)"
+  expect show(
+    amended(usual, [`first = author " " year`, `later = who " " year`]),
+    "[@early; @tides] [@tides]",
+  ) == "(Ann Berg 1999, 2001) (Berg 2001)"
 }
 
 test "the same as above neither opens a run nor follows a run of two works" {
   same = `same = "ibid." [", " locator]`
-  expect show("[@early] [@early; @tides] [@tides] [@tides; @roe]", [same])
-    == "(Berg, 1999) (Berg, 1999, 2001) (Berg, 2001) (ibid.; Roe, 2001)"
-  expect show("[@early, 3] [@early, 3; @tides]", [same])
+  expect show(amended(usual, [same]), "[@early] [@early; @tides] [@tides] [@tides; @roe]")
+    == "(Berg, 1999) (Berg, 1999, 2001) (Berg, 2001) (ibid.; Roe, 2004)"
+  expect show(amended(usual, [same]), "[@early, 3] [@early, 3; @tides]")
     == "(Berg, 1999, p. 3) (Berg, 1999, p. 3; 2001)"
-  expect show("[@early] [@early; but @tides]", [same]) == "(Berg, 1999) (ibid.; but Berg, 2001)"
+  expect show(amended(usual, [same]), "[@early] [@early; but @tides]")
+    == "(Berg, 1999) (ibid.; but Berg, 2001)"
 }
 
 test "a work begins a new run if that's the only way to print its locator" {
   source = "[@early; @tides, 3; @late]"
-  expect show(source, ["remainder = year"]) == "(Berg, 1999; Berg, 2001, p. 3; 2005)"
-  expect warnings(source, ["remainder = year"]) == []
+  expect show(amended(usual, ["remainder = year"]), source)
+    == "(Berg, 1999; Berg, 2001, p. 3; 2005)"
+  expect warnings(amended(usual, ["remainder = year"]), source) == []
 
   without_locators = ["remainder = year", `first = who " " year`]
-  expect show(source, without_locators) == "(Berg 1999, 2001; 2005)"
-  expect warnings(source, without_locators) == ["1: the style doesn't print the locator of @tides"]
+  expect show(amended(usual, without_locators), source) == "(Berg 1999, 2001; 2005)"
+  expect warnings(amended(usual, without_locators), source)
+    == ["1: the style doesn't print the locator of @tides"]
 }
 
 test "a work with no remainder opens no run, where it would read as the next work" {
   source = "[{each("", "-")}@undated; @early; @late]"
-  expect show(source) == "(Berg; Berg, 1999, 2005)"
-  expect warnings(source) == []
-  expect warnings(source, [`remainder = year | "n.d."`, `first = who " " (year | "n.d.")`]) == []
-  expect warnings("[@undated, 3; @early] [@undated; and @early] [@early; @undated]") == []
+  expect show(usual, source) == "(Berg; Berg, 1999, 2005)"
+  expect warnings(usual, source) == []
+  expect warnings(
+    amended(usual, [`remainder = year | "n.d."`, `first = who " " (year | "n.d.")`]),
+    source,
+  ) == []
+  expect warnings(usual, "[@undated, 3; @early] [@undated; and @early] [@early; @undated]") == []
 }
 
 const initials = "tell-apart = initials"
@@ -122,10 +99,13 @@ const tides_and_ulla = "2: @tides and @ulla can't be told apart: each is cited a
 
 test "a run ends where 'narrative' prints another name, with each work's own detail" {
   source = "[@ulla] [@early; @late; @tides; @early]"
-  expect show(source, [initials]) == "(U. Berg, 2001) (Berg, 1999, 2005; A. Berg, 2001; Berg, 1999)"
-  expect warnings(each(source, "[@ulla]\n[-@early; @tides]"), [initials]) == []
-  expect show("[@early; @late]", ["narrative = if editor \{ italic(who) } else \{ who }"])
-    == "(Berg, 1999; Berg, 2005)"
+  expect show(amended(usual, [initials]), source)
+    == "(U. Berg, 2001) (Berg, 1999, 2005; A. Berg, 2001; Berg, 1999)"
+  expect warnings(amended(usual, [initials]), each(source, "[@ulla]\n[-@early; @tides]")) == []
+  expect show(
+    amended(usual, ["narrative = if editor \{ italic(who) } else \{ who }"]),
+    "[@early; @late]",
+  ) == "(Berg, 1999; Berg, 2005)"
 }
 
 // No initial changes this name, so it ends no run.
@@ -133,44 +113,48 @@ const full_name = "narrative = author"
 
 test "a remainder gets a warning if its run's name lacks the detail that it needs" {
   source = "[@ulla]\n[@early; @late; {each("", "-")}@tides, 3]"
-  expect show(source, [initials, full_name]) == "(U. Berg, 2001)\n(Berg, 1999, 2005, 2001, p. 3)"
+  expect show(amended(usual, [initials, full_name]), source)
+    == "(U. Berg, 2001)\n(Berg, 1999, 2005, 2001, p. 3)"
 
   change = each("", `first = who ", " (year | "n.d.") [", " place]`)
-  expect warnings(source, [initials, full_name, change]) == [tides_and_ulla]
+  expect warnings(amended(usual, [initials, full_name, change]), source) == [tides_and_ulla]
 }
 
 test "it gets none if the name has that detail, unless the author typed the name" {
-  expect warnings("[@ulla]\n[@tides; @early; @tides] [@roe]", [initials, full_name]) == []
-  expect warnings("[@ulla]\n[-@early; @tides]", [`first = author " " year`]) == [tides_and_ulla]
+  expect warnings(amended(usual, [initials, full_name]), "[@ulla]\n[@tides; @early; @tides] [@dam]")
+    == []
+  expect warnings(amended(usual, [`first = author " " year`]), "[@ulla]\n[-@early; @tides]")
+    == [tides_and_ulla]
 }
 
 test "a run's name is compared as its own template prints it" {
   forms = [initials, full_name, `first = author " " year`, `later = who " " year`]
-  expect warnings("[@ulla]\n[@early; @tides]", forms) == []
-  expect warnings("[@ulla; @early]\n[@early; @tides]", forms) == [tides_and_ulla]
+  expect warnings(amended(usual, forms), "[@ulla]\n[@early; @tides]") == []
+  expect warnings(amended(usual, forms), "[@ulla; @early]\n[@early; @tides]") == [tides_and_ulla]
 }
 
 test "a remainder gets a warning if it lacks what tells the short citations apart" {
   first = each(`first = who " " title`, `first = who " " year extra(" " title)`)
-  expect warnings("[@ulla]\n[@early; @tides]", [first, "tell-apart = extras"]) == [tides_and_ulla]
-  expect warnings("[@ulla]\n[@tides; @early]", [first, "tell-apart = extras"]) == []
+  expect warnings(amended(usual, [first, "tell-apart = extras"]), "[@ulla]\n[@early; @tides]")
+    == [tides_and_ulla]
+  expect warnings(amended(usual, [first, "tell-apart = extras"]), "[@ulla]\n[@tides; @early]") == []
 }
 
 test "a run's name fits a work that goes by it in any role, whoever else that work names" {
   forms = [`first = (author | editor | translator) " " title [" " editor]`, `remainder = "too"`]
-  expect warnings("[@early; @early] [@late]", forms)
+  expect warnings(amended(usual, forms), "[@early; @early] [@late]")
     == ["1: @early and @late can't be told apart: each is cited as \"Ann Berg … too\""]
-  expect warnings("[@roe; @roe] [@log]", forms)
+  expect warnings(amended(usual, forms), "[@roe; @roe] [@log]")
     == ["1: @log and @roe can't be told apart: each is cited as \"Jo Roe … too\""]
 }
 
 test "works that look alike both in a run and outside one get one warning" {
-  expect warnings("[@ulla]\n[@early; @tides]") == [tides_and_ulla.replace(" …", ",")]
+  expect warnings(usual, "[@ulla]\n[@early; @tides]") == [tides_and_ulla.replace(" …", ",")]
 }
 
 test "the same as above stays out of a run if the short citation would drop its locator" {
   forms = [`same = "ibid." [", " locator]`, `later = who " " year`]
-  expect show("[@early] [@early, 3; @tides; @late]", forms)
+  expect show(amended(usual, forms), "[@early] [@early, 3; @tides; @late]")
     == "(Berg, 1999) (ibid., 3; Berg, 2001, 2005)"
 }
 
@@ -222,14 +206,12 @@ test "a remainder is warned of just when it fits two works, however the style na
   frame: Frame,
   narrative: Who,
 ) {
-  house = styles.parse(
-    "citations = in-text\ncollapse = \"+\"\nbibliography = number\n"
-      + "let who = {each(Who.all).source}\nlet date = {each(When.all).source}\n"
-      + "first = {frame.source}\nnarrative = {narrative.source}\nremainder = date"
-  )
-  works = references.read("[{List.filled_by(4, at => drawn[at].json(at)).join(",")}]")
+  house = "citations = in-text\ncollapse = \"+\"\nbibliography = number\n"
+    + "let who = {each(Who.all).source}\nlet date = {each(When.all).source}\n"
+    + "first = {frame.source}\nnarrative = {narrative.source}\nremainder = date"
+  works = "[{List.filled_by(4, at => drawn[at].json(at)).join(",")}]"
   opener = each(0, 1)
-  finished = typeset.run(house, works, "[@w0][@w1][@w2][@w3][@w{opener}; @w1]")
+  finished = finish(house, "[@w0][@w1][@w2][@w3][@w{opener}; @w1]", works)
 
   citations = finished.markdown.split('(').list()[1..].map(rest => rest.cut(')').0.lower_ascii())
   (opening, remainder) = citations[4].cut('+')
@@ -243,10 +225,12 @@ test "a remainder is warned of just when it fits two works, however the style na
 
 test "a work goes by its title where the style prints none of its people" {
   by_title = [`first = title " " year`, `remainder = "too"`]
-  expect warnings("[@coasts; @coasts] [@capes] [@log]", by_title) == []
+  expect warnings(amended(usual, by_title), "[@coasts; @coasts] [@capes] [@log]") == []
 }
 
 test "a remainder is read under the name that its run printed, even if that isn't its own" {
-  expect warnings("[@coasts; @capes]", [`first = title " " year`, `remainder = "too"`])
-    == ["1: @capes and @coasts can't be told apart: each is cited as \"Coasts … too\""]
+  expect warnings(
+    amended(usual, [`first = title " " year`, `remainder = "too"`]),
+    "[@coasts; @capes]",
+  ) == ["1: @capes and @coasts can't be told apart: each is cited as \"Coasts … too\""]
 }

@@ -1,32 +1,15 @@
-import ./references
-import ./style as styles
-
-const library = `
-  [{"id": "a", "title": "Tides", "publisher": "Sea Press"},
-   {"id": "b", "title": "Waves", "publisher": "SEA PRESS", "type": "interview"},
-   {"id": "c", "title": "Tides 2"},
-   {"id": "d", "title": "tides."}]
-  `
-
-fn finish(templates: Str, source: Str) -> Finished {
-  run(styles.parse("bibliography = title\n{templates}"), references.read(library), source)
-}
-
-fn notes_of(finished: Finished) -> List<Text> {
-  finished.markdown.lines().filter_map(line => line.cut_text("]: ").1.map(note => "{note}"))
-}
+import ./helpers { finish, library, notes_of, warnings, with_bibliography }
 
 const with_memory = `
   first = "Full " title [", " locator]
   later = title " (n " first-note ")" [" " locator]
+  bibliography = title
   `
 
 test "later mentions remember the note of the first" {
-  finished = finish(
-    with_memory + "\nsame = \"ibid.\" [\", \" locator]",
-    "^[Hi.] [@a, 3] [@a, 3] [@a, 4] [@b; @a] [see @b]",
-  )
-  expect notes_of(finished) == [
+  house = with_memory + "\nsame = \"ibid.\" [\", \" locator]"
+  source = "^[Hi.] [@tides, 3] [@tides, 3] [@tides, 4] [@waves; @tides] [see @waves]"
+  expect notes_of(house, source) == [
     "Hi.",
     "Full Tides, 3.",
     "Ibid.",
@@ -34,86 +17,87 @@ test "later mentions remember the note of the first" {
     "Full Waves; Tides (n 2).",
     "See Waves (n 5).",
   ]
-  expect finished.warnings == []
+  expect warnings(house, source) == []
 }
 
 test "a style without 'same' or 'later' uses the form before it" {
-  expect notes_of(finish(with_memory, "[@a, 3] [@a, 3]")) == ["Full Tides, 3.", "Tides (n 1) 3."]
-  expect notes_of(finish("first = title", "[@a] [@a]")) == ["Tides.", "Tides."]
+  expect notes_of(with_memory, "[@tides, 3] [@tides, 3]") == ["Full Tides, 3.", "Tides (n 1) 3."]
+  expect notes_of(with_bibliography("first = title"), "[@tides] [@tides]") == ["Tides.", "Tides."]
 }
 
 test "'same' isn't used where it would print nothing or lose a new page" {
-  finished = finish(
-    with_memory + "\nsame = if type is interview \{ \"id.\" }",
-    "[@a] [@a] [@b, 1] [@b, 1] [@b, 2]",
-  )
-  expect notes_of(finished)
+  house = with_memory + "\nsame = if type is interview \{ \"id.\" }"
+  source = "[@tides] [@tides] [@waves, 1] [@waves, 1] [@waves, 2]"
+  expect notes_of(house, source)
     == ["Full Tides.", "Tides (n 1).", "Full Waves, 1.", "Id.", "Waves (n 3) 2."]
-  expect finished.warnings == []
+  expect warnings(house, source) == []
 }
 
 test "a locator that the style doesn't print gets a warning" {
-  expect finish("first = title", "[@a]\n[@b, 3]").warnings
-    == [Remark { line: 2, message: "the style doesn't print the locator of @b" }]
+  expect warnings(with_bibliography("first = title"), "[@tides]\n[@waves, 3]")
+    == ["2: the style doesn't print the locator of @waves"]
 }
 
 test "an entry's number is its place in the sorted bibliography" {
   templates = "first = entry-number\n"
-  expect notes_of(finish(templates, "[@b] [@a; @b]")) == [`1\.`, "2; 1."]
-  expect notes_of(finish(templates + "sort = title", "[@b] [@a; @b]")) == [`2\.`, "1; 2."]
-}
-
-fn messages(templates: Str, source: Str) -> List<Text> {
-  finish(templates, source).warnings.map(warning => "{warning.line}: {warning.message}")
+  expect notes_of(with_bibliography(templates), "[@waves] [@tides; @waves]") == [`1\.`, "2; 1."]
+  expect notes_of(with_bibliography(templates + "sort = title"), "[@waves] [@tides; @waves]")
+    == [`2\.`, "1; 2."]
 }
 
 test "works that share a short citation get one warning, even if it's never printed" {
-  expect messages(
-    "first = title [\", \" locator]\nlater = publisher [\", \" locator]",
-    each("[@a]\n[@b]", "[@a]\n[@b] [@a, 1] [@b, 1]"),
-  ) == ["2: @a and @b can't be told apart: each is cited as \"Sea Press\""]
+  expect warnings(
+    with_bibliography("first = title [\", \" locator]\nlater = publisher [\", \" locator]"),
+    each("[@tides]\n[@waves]", "[@tides]\n[@waves] [@tides, 1] [@waves, 1]"),
+  ) == ["2: @tides and @waves can't be told apart: each is cited as \"Sea Press\""]
 }
 
 test "a work that's never cited is in nobody's way" {
-  expect messages("first = publisher", "[@a] [@a]") == []
+  expect warnings(with_bibliography("first = publisher"), "[@tides] [@tides]") == []
 }
 
 test "a locator or a first form that makes two works look alike gets a warning" {
-  expect messages("first = title [\" \" locator]", "[@a, 2] [@c]")
-    == ["1: @a and @c can't be told apart: each is cited as \"Tides 2\""]
-  expect messages("first = publisher\nlater = title", "[@a] [@b]").size == 1
+  expect warnings(with_bibliography("first = title [\" \" locator]"), "[@tides, 2] [@tides2]")
+    == ["1: @tides and @tides2 can't be told apart: each is cited as \"Tides 2\""]
+  expect warnings(with_bibliography("first = publisher\nlater = title"), "[@tides] [@waves]").size
+    == 1
 }
 
 test "the same as above isn't a look that works share" {
-  expect messages("first = title\nsame = \"ibid.\"", "[@a] [@a] [@b] [@b]") == []
+  expect warnings(
+    with_bibliography("first = title\nsame = \"ibid.\""),
+    "[@tides] [@tides] [@waves] [@waves]",
+  ) == []
 }
 
 test "a reference that seems to be entered twice gets a warning" {
-  expect messages("first = entry-number", "[@a]\n[@d]")
-    == ["2: @a and @d may be one work: each is listed as \"Tides\""]
+  expect warnings(with_bibliography("first = entry-number"), "[@tides]\n[@twin]")
+    == ["2: @tides and @twin may be one work: each is listed as \"Tides\""]
 }
 
 const lettered = `
   first = publisher " n.d." ["-" letter]
   tell-apart = year-letters
+  bibliography = title
   `
 
 test "letters follow the bibliography, and not the order of citation" {
-  expect notes_of(finish("{lettered}\nsort = title", "[@b] [@a]"))
+  expect notes_of("{lettered}\nsort = title", "[@waves] [@tides]")
     == ["SEA PRESS n.d.-b.", "Sea Press n.d.-a."]
 }
 
 test "a letter that the bibliography doesn't print gets a warning" {
-  expect messages(lettered, "[@b] [@a]") == [
-    "1: the bibliography doesn't print the year letter of @b",
-    "1: the bibliography doesn't print the year letter of @a",
+  expect warnings(lettered, "[@waves] [@tides]") == [
+    "1: the bibliography doesn't print the year letter of @waves",
+    "1: the bibliography doesn't print the year letter of @tides",
   ]
 }
 
 test "a work can be cited by the style's fallbacks alone" {
   templates =
     "first = (author | \"Anon.\") \" \" (year | \"n.d.\" [\"-\" letter])\ntell-apart = year-letters"
-  expect notes_of(finish(templates, "[@a] [@b]")) == ["Anon. n.d.-a.", "Anon. n.d.-b."]
+  expect notes_of(with_bibliography(templates), "[@tides2] [@twin]")
+    == ["Anon. n.d.-a.", "Anon. n.d.-b."]
 }
 
 test "a field with nothing to see leaves no punctuation" {
@@ -126,33 +110,32 @@ test "a field with nothing to see leaves no punctuation" {
     `publisher ": " | title`,
   )
 
-  works = references.read(
+  works =
     "[\{\"id\": \"u\", \"title\": \"U\", \"publisher\": \"{blank}\", \"issued\": \"{blank}\"}]"
-  )
-  finished = run(styles.parse("first = {form}\nbibliography = {form}"), works, "[@u]")
+  finished = finish("first = {form}\nbibliography = {form}", "[@u]", works)
   expect finished.markdown == "[^1]\n\n[^1]: U.\n\n# Bibliography\n\nU\n"
 }
 
 test "a locator with nothing to see is no locator" {
   blank = each("\u{a0}", "\u{ad}", "\u{200b} \u{2003}")
   templates = "first = title [\" (\" locator \")\"]\nsame = \"ibid.\" [\", \" locator]"
-  expect notes_of(finish(templates, "[@a, 3] [@a,{blank}]")) == ["Tides (3).", "Tides."]
+  expect notes_of(with_bibliography(templates), "[@tides, 3] [@tides,{blank}]")
+    == ["Tides (3).", "Tides."]
 }
 
 test "works that look alike once their periods are tidied get a warning" {
-  works = references.read(`
+  works = `
     [{"id": "a", "title": "U", "volume": "1.", "issue": 2}, {"id": "b", "title": "V", "volume": 1, "issue": 2}]
-    `)
-  finished =
-    run(styles.parse("first = volume \".\" issue\nbibliography = title"), works, "[@a] [@b]")
-  expect notes_of(finished) == ["1.2.", "1.2."]
-  expect finished.warnings
-    == [Remark { line: 1, message: "@a and @b can't be told apart: each is cited as \"1.2\"" }]
+    `
+  house = with_bibliography(`first = volume "." issue`)
+  expect notes_of(house, "[@a] [@b]", works) == ["1.2.", "1.2."]
+  expect warnings(house, "[@a] [@b]", works)
+    == ["1: @a and @b can't be told apart: each is cited as \"1.2\""]
 }
 
 test "a citation or a note may be wrapped inside a quote" {
-  source = "> Seas rise [see @a,\n> p. 3;\n> @b]. So^[one\n> two]."
-  expect notes_of(finish(with_memory, source)) == ["See Full Tides, 3; Full Waves.", "one"]
+  source = "> Seas rise [see @tides,\n> p. 3;\n> @waves]. So^[one\n> two]."
+  expect notes_of(with_memory, source) == ["See Full Tides, 3; Full Waves.", "one"]
   expect finish(with_memory, source).markdown.contains("[^2]: one\n    two\n")
 }
 
@@ -165,8 +148,8 @@ fn back_matter(source: Str) -> Text {
 
 test "where a paragraph is wrapped makes no difference to its notes" (is_break: [Bool; 19]) {
   lead = each("", "  ", "> ", ">", "> > ")
-  words =
-    "So [see also @a, p. 3; @b, ch. 2] and^[as in [@a, p. 3] or in [@c] there].".words().list()
+  words = "So [see also @tides, p. 3; @waves, ch. 2] and^[as in [@tides, p. 3] or in [@tides2] there].".words()
+    .list()
   var wrapped = "{lead}Seas"
   for at, word in words {
     wrapped.add(if is_break[at] { "\n{lead}{word}" } else { " {word}" })
@@ -176,53 +159,53 @@ test "where a paragraph is wrapped makes no difference to its notes" (is_break: 
 }
 
 test "a key that's left in a locator, or has an ending, gets a warning" {
-  source = each("[@a, p. 3 (@b)]", "[cf.@b and @a]", "As @b's book says [@a]")
-  expect messages(with_memory, source).map(message => "{message.first_bytes(6)}") == ["1: @b "]
+  source =
+    each("[@tides, p. 3 (@waves)]", "[cf.@waves and @tides]", "As @waves's book says [@tides]")
+  expect warnings(with_memory, source).map(message => "{message.first_bytes(10)}") == ["1: @waves "]
 }
 
 test "a known key is either cited, refused or warned of, wherever it's written" {
   before = each(" ", "\u{a0}", " (", " “", " *", " _", "/", " cf.", "—")
   after = each("", " ", "'s", "’s", ")", "”", "_", "—so", "/x", "\u{a0}3", ".^[So.]")
-  source = each("So X", "So^[see X]", "[see X and @a]", "[@a, p. 3 X]", "[see X]")
-    .replace(" X", "{before}@b{after}")
+  source = each("So X", "So^[see X]", "[see X and @tides]", "[@tides, p. 3 X]", "[see X]")
+    .replace(" X", "{before}@waves{after}")
   finished = finish(with_memory, source) catch Refusal(_) { return }
-  expect finished.markdown.contains("@b")
-    == finished.warnings.any(warning => warning.message.starts_with("@b "))
+  expect finished.markdown.contains("@waves")
+    == finished.warnings.any(warning => warning.message.starts_with("@waves "))
 }
 
 test "an escaped key, an address and a longer key get no warning" {
-  expect messages(with_memory, each(`[@a, \@b]`, "[@a, to ann@b.org]", "@bb and @b2")) == []
-}
-
-// Cites two works by their authors, which are given as JSON.
-fn cite_authors(a: Str, b: Str) -> Finished {
-  works = references.read(
-    "[\{\"id\": \"a\", \"title\": \"A\", \"author\": [{a}]}, \{\"id\": \"b\", \"title\": \"B\", \"author\": [{b}]}]"
-  )
-  run(styles.parse("first = author\nbibliography = title"), works, "[@a] [@b]")
+  expect warnings(
+    with_memory,
+    each(`[@tides, \@waves]`, "[@tides, to ann@waves.org]", "@wavesb and @waves2"),
+  ) == []
 }
 
 test "an entity or a tag in a name doesn't hide a look-alike" {
   written = each("Ernst &amp; Young", "<span class=\\\"nocase\\\">Ernst</span> & Young")
-  finished = cite_authors("\{\"literal\": \"{written}\"}", `{"literal": "Ernst & Young"}`)
-  expect notes_of(finished) == ["Ernst & Young.", "Ernst & Young."]
-  expect finished.warnings.size == 1
+  works = `
+    [{"id": "a", "title": "A", "author": [{"literal": "%"}]},
+     {"id": "b", "title": "B", "author": [{"literal": "Ernst & Young"}]}]
+    `.replace("%", written)
+  house = with_bibliography("first = author")
+  expect notes_of(house, "[@a] [@b]", works) == ["Ernst & Young.", "Ernst & Young."]
+  expect warnings(house, "[@a] [@b]", works).size == 1
 }
 
 test "a prefix in italics gets the note's capital" {
-  expect notes_of(finish("first = title", "[*see* @a]")) == ["*See* Tides."]
+  expect notes_of(with_bibliography("first = title"), "[*see* @tides]") == ["*See* Tides."]
 }
 
 test "a note is a sentence, whatever marks and spaces are around it" {
   (open, close) = each(("", ""), ("*", "*"), ("_", "_"), ("**", "**"), ("(", ")"), ("“", "”"))
   space = each("", " ", "\n", " \n> ")
-  citation = "[{open}see{close} @a]"
+  citation = "[{open}see{close} @tides]"
   source = each("> A {citation}", "> A^[{space}{citation}{space}]")
-  expect notes_of(finish("first = title", source)) == ["{open}See{close} Tides."]
+  expect notes_of(with_bibliography("first = title"), source) == ["{open}See{close} Tides."]
 }
 
 test "capital reaches the first word inside quotes" {
-  expect notes_of(finish("first = capital(quoted(title))", "[@d]")) == ["“Tides.”"]
+  expect notes_of(with_bibliography("first = capital(quoted(title))"), "[@twin]") == ["“Tides.”"]
 }
 
 table Indent | text: Str | is_deep: Bool {
@@ -236,7 +219,7 @@ table Indent | text: Str | is_deep: Bool {
 table Opening | text: Str {
   blank       | ""
   words       | "So "
-  citation    | "[@a] "
+  citation    | "[@tides] "
   bullet      | "- "
   number      | "12. "
   quote       | "> "
@@ -278,31 +261,31 @@ test "indented code comes through whole with its warnings, and all else is read"
   lines: Lines,
   has_returns: Bool,
 ) {
-  var written = List<Text>(), code = List<Text>(), warnings = List<Text>()
+  var written = List<Text>(), code = List<Text>(), expected = List<Text>()
   for at, line in lines {
     lead = line.indent.text + line.opening.text
     if is_code(lines, at) {
-      written.push("{lead}{line.snippet.text} [@b] ")
+      written.push("{lead}{line.snippet.text} [@waves] ")
       code.push(written[at])
-      for key in ["@a", "@b"].filter(key => written[at].contains(key)) {
-        warnings.push("{at + 1}: {key} isn't read as a citation, so it's left as it is")
+      for key in ["@tides", "@waves"].filter(key => written[at].contains(key)) {
+        expected.push("{at + 1}: {key} isn't read as a citation, so it's left as it is")
       }
     } else {
-      written.push(if line.opening == :blank { lead } else { "{lead}[@a] so" })
+      written.push(if line.opening == :blank { lead } else { "{lead}[@tides] so" })
     }
   }
 
   source = written.join(if has_returns { "\r\n" } else { "\n" })
   templates = "first = title\ncitations = {each("notes", "in-text")}"
-  output = finish(templates, source).markdown
+  output = finish(with_bibliography(templates), source).markdown
   expect output.lines().filter(line => line.has('@')).join("\n") == code.join("\n")
-  expect messages(templates, source) == warnings
+  expect warnings(with_bibliography(templates), source) == expected
 }
 
 table Book | key: Str | title: Str {
-  tides    | "a"      | "Tides"
-  waves    | "b"      | "Waves"
-  sequel   | "c"      | "Tides 2"
+  tides    | "tides"  | "Tides"
+  waves    | "waves"  | "Waves"
+  sequel   | "tides2" | "Tides 2"
 }
 
 type Books = List<Book> where 1 <= it.size <= 2
@@ -365,7 +348,7 @@ fn check_notes(passages: [Passage]) {
   placement = if is_in_text { "in-text" } else { "notes" }
   templates =
     "first = \"in \" title \" \" locator\nbefore = \"«\"\nafter = \"»\"\ncitations = {placement}"
-  (output, _) = finish(templates, source).markdown.cut_text("\n\n# Bibliography")
+  (output, _) = finish(with_bibliography(templates), source).markdown.cut_text("\n\n# Bibliography")
   expect output.trim_suffix("\n").split_text("\n\n").list()[1..].join("\n\n")
     == List.filled_by(notes.size, at => "[^{at + 1}]: {notes[at]}").join("\n\n")
 }
@@ -402,26 +385,26 @@ table Space   | text: Str {
 
 // Each ~ is a space.
 const spaced_citations: List<Text> = [
-  "[~see~also~@a~,~pp.~3-5~;~but~-@b~ch.~2~]",
-  "[@a~page~3;~@b:~pages~3~and~4-5;~@c,~3,~9]",
-  "[@a,~ch.~2] [@a,~ch.~2] [@a,~] [@a,~p.~]",
-  "@a [~p.~3~] @b [see~@c] @a [~]",
-  "[@a,~ch.~2] [@\{~e~f~}] @\{e~f}",
-  "[@a,~@b]",
-  "[@a;~]",
+  "[~see~also~@tides~,~pp.~3-5~;~but~-@waves~ch.~2~]",
+  "[@tides~page~3;~@waves:~pages~3~and~4-5;~@tides2,~3,~9]",
+  "[@tides,~ch.~2] [@tides,~ch.~2] [@tides,~] [@tides,~p.~]",
+  "@tides [~p.~3~] @waves [see~@tides2] @tides [~]",
+  "[@tides,~ch.~2] [@\{~e~f~}] @\{e~f}",
+  "[@tides,~@waves]",
+  "[@tides;~]",
 ]
 
 // Returns the finished text and the warnings, or else the errors.
 fn outcome(source: Str, works: Str = library) -> List<Text> {
-  house = styles.parse(`
+  house = `
     let place = [[locator-label " "] locator]
     first = join(", ", title, place)
     same = "ibid." [", " place]
     narrative = title
     remainder = place
     bibliography = title
-    `)
-  finished = run(house, references.read(works), source) catch Refusal(refusal) {
+    `
+  finished = finish(house, source, works) catch Refusal(refusal) {
     return refusal.errors.map(error => error.message)
   }
 
@@ -435,14 +418,14 @@ test "the kind of space in a citation changes nothing but that space" (spaces: [
     source.add(if at == 0 { words } else { spaces[at].text + words })
   }
 
-  works = library.replace(`"d", "title": "tides."`, `"e~f", "title": "Tides, ch. 2"`)
+  works = library.replace(`"twin", "title": "tides."`, `"e~f", "title": "Tides, ch. 2"`)
   var texts = outcome(source, works.replace("~", spaces[0].text))
   for space in Space.all.reversed() { texts[0] = texts[0].replace(space.text, " ") }
   expect texts == outcome(plain.replace("~", " "), works.replace("~", " "))
 }
 
 table Scrap | text: Str {
-  key       | "@c"
+  key       | "@tides2"
   unknown   | "@\{x}"
   semicolon | ";"
   page      | ", p. 1-2"
@@ -458,26 +441,27 @@ table Scrap | text: Str {
 
 // Each % is a place for a comment or code.
 const commented_citations: List<Text> = [
-  "[%see %also% %@a%, %pp%. 3%-5%;% -@b %]",
-  "[@a, p. 3] [@a, p. 3 %] [@a, on %]",
-  "@a [% p. 3 %]",
-  "^[So [see % @a, p. 3 %].]",
-  "[@a; %]",
-  "[%@a [sic]]",
+  "[%see %also% %@tides%, %pp%. 3%-5%;% -@waves %]",
+  "[@tides, p. 3] [@tides, p. 3 %] [@tides, on %]",
+  "@tides [% p. 3 %]",
+  "^[So [see % @tides, p. 3 %].]",
+  "[@tides; %]",
+  "[%@tides [sic]]",
 ]
 
 // Brackets with just this in them are no citation, and so may be a link's label.
 fn check_left_alone(verbatim: Str) {
   expect outcome("[so {verbatim}]") == ["[so {verbatim}]"]
-  expect outcome("@b [3][{verbatim}]")
-    == outcome("@b [3][%]").map(text => text.replace("%", verbatim))
+  expect outcome("@waves [3][{verbatim}]")
+    == outcome("@waves [3][%]").map(text => text.replace("%", verbatim))
 }
 
 test "a citation is read as if its comments weren't there" (scraps: List<Scrap>) {
   comment = "<!-- {scraps.map(scrap => scrap.text).join(each("", "\n\n"))}-->"
   source = commented_citations[each(0..commented_citations.size)]
   expect outcome(source.replace("%", comment)) == outcome(source.replace("%", ""))
-  expect outcome("> [@a {comment}, p. 3;\n> {comment}\n> @b]") == outcome("> [@a, p. 3; @b]")
+  expect outcome("> [@tides {comment}, p. 3;\n> {comment}\n> @waves]")
+    == outcome("> [@tides, p. 3; @waves]")
   check_left_alone(comment)
 }
 
