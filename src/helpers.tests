@@ -1,4 +1,6 @@
 // What the tests share. Each helper takes the style first, and then the manuscript.
+import server/scenarios { CommandResult, run_command }
+import ./main
 import ./references
 import ./style
 import ./typeset { Finished }
@@ -11,24 +13,52 @@ pub const library = `
    {"id": "late", "type": "book", "title": "Late", "author": [ANN], "editor": [JO], "issued": 2005},
    {"id": "undated", "type": "book", "title": "Drafts", "author": [ANN]},
    {"id": "ulla", "type": "article-journal", "title": "Kelp", "author": [{"family": "Berg", "given": "Ulla"}], "issued": 2001},
+   {"id": "bo", "title": "Kelp", "author": [{"family": "Berg", "given": "Bo"}], "issued": 2003},
+   {"id": "berg", "title": "Tides", "author": [{"family": "Berg", "given": "N."}]},
+   {"id": "cyrillic", "title": "Waves", "author": [{"family": "\u0412erg", "given": "Ann"}], "issued": 2001},
+
    {"id": "roe", "type": "book", "title": "Reefs", "author": [JO], "issued": {"date-parts": [[2004]]}},
+   {"id": "roe2", "title": "Shoals", "author": [JO], "issued": 2006},
+   {"id": "chapter", "title": "Bays", "author": [JO], "editor": [WU], "issued": 2014},
+   {"id": "jo", "title": "Dunes", "author": [{"family": "Smith", "given": "Jo"}], "issued": 2001},
+   {"id": "al", "title": "Cliffs", "author": [{"family": "Smith", "given": "Al"}], "issued": 2001},
+   {"id": "water", "type": "legislation", "title": "Water Act", "author": [{"literal": "Parliament"}], "issued": 1999},
+   {"id": "fish", "type": "legislation", "title": "Fisheries Act", "author": [{"literal": "Parliament"}], "issued": 2001},
    {"id": "dam", "title": "Dikes", "author": [ELS], "issued": 2001},
    {"id": "fog", "title": "Fog", "author": [LI]},
 
    {"id": "pair", "title": "Salt", "author": [ANN, JO], "issued": 2005},
    {"id": "swapped", "title": "Brine", "author": [JO, ANN], "issued": 2007},
+   {"id": "team", "title": "Sand", "author": [ANN, JO, WU], "issued": 2007},
+   {"id": "team2", "title": "Silt", "author": [ANN, JO, WU], "issued": 2008},
+   {"id": "other", "title": "Mud", "author": [ANN, WU, JO], "issued": 2009},
+   {"id": "lund", "title": "Salt", "author": [EVA, LI], "issued": 2005},
+   {"id": "okafor", "title": "Silt", "author": [{"family": "Okafor", "given": "Ada"}, EVA, LI], "issued": 2015},
    {"id": "many", "title": "Mist", "author": [{"family": "Lund"}, {"family": "Ng"}]},
 
    {"id": "coasts", "title": "Coasts", "editor": [JO], "issued": 2010},
    {"id": "capes", "title": "Capes", "author": [], "editor": [JO], "issued": 2012},
+   {"id": "atlas", "type": "book", "title": "Atlas", "editor": [ELS], "issued": 1999},
+   {"id": "atlas2", "type": "book", "title": "Atlas", "editor": [ELS], "issued": 2005},
+   {"id": "handbook", "type": "book", "title": "Handbook", "editor": [ELS], "issued": 2001},
    {"id": "log", "title": "Harbour Log", "translator": [JO], "issued": 1901},
+   {"id": "log2", "title": "Harbour Log", "issued": 1902},
+   {"id": "anon", "title": "Why?"},
    {"id": "tides2", "title": "Tides 2"},
-   {"id": "twin", "title": "tides."}]
+   {"id": "twin", "title": "tides."},
+   {"id": "bare"},
+
+   {"id": "letters", "type": "book", "title": "Letters", "author": [AL], "editor": [ELS], "issued": 2004},
+   {"id": "report", "type": "report", "title": "Dikes", "author": [AL], "page": "1-40", "issued": 2005},
+   {"id": "article", "type": "article-journal", "title": "Salt", "author": [AL], "issued": 2006}]
   `
+  .replace("AL", `{"family": "Ng", "given": "Al"}`)
   .replace("ANN", `{"family": "Berg", "given": "Ann"}`)
   .replace("ELS", `{"family": "Dam", "given": "Els"}`)
+  .replace("EVA", `{"family": "Lund", "given": "Eva"}`)
   .replace("JO", `{"family": "Roe", "given": "Jo"}`)
   .replace("LI", `{"family": "Ng", "given": "Li"}`)
+  .replace("WU", `{"family": "Wu", "given": "Li"}`)
 
 // Makes a whole style of these statements.
 pub fn with_bibliography(statements: Str) -> Text { "bibliography = title\n{statements}" }
@@ -57,3 +87,16 @@ pub fn notes_of(house: Str, source: Str, works: Str = library) -> List<Text> {
 pub fn warnings(house: Str, source: Str, works: Str = library) -> List<Text> {
   finish(house, source, works).warnings.map(warning => "{warning.line}: {warning.message}")
 }
+
+// Runs the real main on a simulated machine.
+pub fn cite(house: Str, source: Str, works: Str = library) -> CommandResult {
+  var result = CommandResult {}
+  files = [("s", house), ("r", works), ("m", source)]
+  scenarios.run(main.main, autostart: false, files: files.map(x => (x.0, x.1.bytes)), () => {
+    result = run_command("s r m")
+  })
+
+  result
+}
+
+pub fn refusal(stderr: Str) -> CommandResult { CommandResult { exit_code: 1, stderr } }

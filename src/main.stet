@@ -59,7 +59,7 @@ fn finish(options: Options) -> Finished {
   }
 }
 
-fn main() -> u8 {
+pub fn main() -> u8 {
   // The manuscript goes out as it was finished, and only after every warning about it has.
   claim before io.write_stdout(output) {
     last typeset.run returned done

@@ -1,37 +1,16 @@
 // These tests run the real main on a simulated machine.
 import server/scenarios { CommandResult, run_command }
+import ./helpers { cite, library, refusal }
 
 const house_style = `
   first = join(", ", author, italic(title), [[locator-label " "] locator])
   bibliography = [names(author, inverted: first) ". "] [italic(title) "."]
   `
 
-const library = `
-  [{"id": "berg", "title": "Tides", "author": [{"family": "Berg", "given": "N."}]},
-   {"id": "anon", "title": "Why?"},
-   {"id": "bare"}]
-  `
-
-fn cite(
-  manuscript: Str,
-  style_source: Str = house_style,
-  references_source: Str = library,
-) -> CommandResult {
-  var result = CommandResult {}
-  files = [("s", style_source), ("r", references_source), ("m", manuscript)]
-  scenarios.run(main, autostart: false, files: files.map(x => (x.0, x.1.bytes)), () => {
-    result = run_command("s r m")
-  })
-
-  result
-}
-
-fn refusal(stderr: Str) -> CommandResult { CommandResult { exit_code: 1, stderr } }
-
 test "a manuscript gets notes, and a bibliography of the works that it cites" with scenarios {
   expect cite(
-    "\u{feff}Seas rise [see @berg, 3-5; @anon].\n",
     "\u{feff}{house_style}",
+    "\u{feff}Seas rise [see @berg, 3-5; @anon].\n",
     "\u{feff}{library}",
   )
     == CommandResult {
@@ -51,42 +30,42 @@ test "a manuscript gets notes, and a bibliography of the works that it cites" wi
 }
 
 test "a known key outside brackets gets a warning" with scenarios {
-  expect cite("@berg and @someone\n") == CommandResult {
+  expect cite(house_style, "@berg and @someone\n") == CommandResult {
     stdout: "@berg and @someone\n",
     stderr: "m:1: warning: @berg isn't read as a citation, so it's left as it is\n",
   }
 }
 
 test "works that look alike get a warning, and the manuscript is still printed" with scenarios {
-  result = cite("[@berg]\n[@anon; @bare]", "first = \"Op. cit.\"\nbibliography = title | \"None\"")
+  result = cite("first = \"Op. cit.\"\nbibliography = title | \"None\"", "[@berg]\n[@anon; @bare]")
   expect result.exit_code == 0 and result.stdout.ends_with("Tides\n\nWhy?\n\nNone\n")
   expect result.stderr
     == "m:2: warning: @anon, @bare and @berg can't be told apart: each is cited as \"Op. cit.\"\n"
 }
 
 test "every unknown key is reported, and nothing is printed" with scenarios {
-  expect cite("[@x]\n[@berg; @y; @x]")
+  expect cite(house_style, "[@x]\n[@berg; @y; @x]")
     == refusal("m:1: error: @x isn't in the references\nm:2: error: @y isn't in the references\n")
 }
 
 test "a work that would print as nothing is refused" with scenarios {
-  expect cite("[@bare, 3]", "first = title \", \" locator\nbibliography = title") == refusal(
+  expect cite("first = title \", \" locator\nbibliography = title", "[@bare, 3]") == refusal(
     "m:1: error: the template 'first' prints nothing for @bare\nm:1: error: the template 'bibliography' prints nothing for @bare\n"
   )
 }
 
 test "a mistake in the manuscript says where it is" with scenarios {
-  expect cite("\n[@berg, @anon]")
+  expect cite(house_style, "\n[@berg, @anon]")
     == refusal("m:2: error: put a semicolon between the works in a citation\n")
 }
 
 test "a mistake in the style says where it is" with scenarios {
-  expect cite("", "first = titel")
+  expect cite("first = titel", "")
     == refusal("s:1:9: error: 'titel' isn't a field or an earlier definition\n")
 }
 
 test "a mistake in the references says where it is" with scenarios {
-  expect cite("", references_source: "[\{}]") == refusal("r: error: \"[0]\": needs an id\n")
+  expect cite(house_style, "", "[\{}]") == refusal("r: error: \"[0]\": needs an id\n")
 }
 
 test "a missing file or operand ends with 2" with scenarios {
@@ -107,7 +86,7 @@ fn example(name: Str) -> Text {
 
 test "the example styles print what the examples show" with scenarios {
   name = each("notes", "author-date")
-  expect cite(example("paper.md"), example("{name}.style"), example("references.json"))
+  expect cite(example("{name}.style"), example("paper.md"), example("references.json"))
     == CommandResult { stdout: example("{name}.out.md") }
 }
 
@@ -133,27 +112,22 @@ const notes_style = `
   bibliography = author ". " title "."
   `
 
-const berg_and_roe = `
-  [{"id": "a", "title": "Kelp", "author": [{"family": "Berg", "given": "Ann"}], "issued": {"date-parts": [[2001]]}},
-   {"id": "b", "title": "Tides", "author": [{"family": "Roe", "given": "Bo"}], "issued": {"date-parts": [[1999]]}}]
-  `
-
 test "indented code is printed as written, with a warning for a known key" with scenarios {
-  code = "    grep \"^[A-Z]\" names | sed \"s/[^a-z]//\"\n    ~~~~\n\n\tx = y[@b]"
+  code = "    grep \"^[A-Z]\" names | sed \"s/[^a-z]//\"\n    ~~~~\n\n\tx = y[@roe]"
   expect cite(
-    "1. We sampled kelp.\n\n    It was dried [@a].\n\nThen we ran:\n\n{code}\n\nIt worked [@a, p. 3].\n",
     notes_style,
-    berg_and_roe,
+    "1. We sampled kelp.\n\n    It was dried [@tides].\n\nThen we ran:\n\n{code}\n\nIt worked [@tides, p. 3].\n",
   )
     == CommandResult {
       stdout: "1. We sampled kelp.\n\n    It was dried.[^1]\n\nThen we ran:\n\n{code}\n\nIt worked.[^2]\n\n"
-        + "[^1]: Ann Berg, Kelp.\n\n[^2]: Berg, 3.\n\n# Bibliography\n\nAnn Berg. Kelp.\n",
-      stderr: "m:10: warning: @b isn't read as a citation, so it's left as it is\n",
+        + "[^1]: Ann Berg, Tides.\n\n[^2]: Berg, 3.\n\n# Bibliography\n\nAnn Berg. Tides.\n",
+      stderr: "m:10: warning: @roe isn't read as a citation, so it's left as it is\n",
     }
 }
 
 test "a pattern in indented code doesn't become a note" with scenarios {
-  expect cite("    grep \"^[A-Z]\"\n") == CommandResult { stdout: "    grep \"^[A-Z]\"\n" }
+  expect cite(house_style, "    grep \"^[A-Z]\"\n")
+    == CommandResult { stdout: "    grep \"^[A-Z]\"\n" }
 }
 
 const author_date_style = `
@@ -165,22 +139,17 @@ const author_date_style = `
   `
 
 test "a name that's typed with a Cyrillic letter gets a year letter" with scenarios {
-  works = berg_and_roe.replace("Roe", "\u{412}erg").replace("Bo", "Ann").replace("1999", "2001")
-  expect cite("One [@b]. Two [@a].\n", author_date_style, works) == CommandResult {
+  expect cite(author_date_style, "One [@cyrillic]. Two [@tides].\n") == CommandResult {
     stdout: "One (\u{412}erg, 2001b). Two (Berg, 2001a).\n\n# Bibliography\n\n"
-      + "Berg, A. (2001a). Kelp.\n\n\u{412}erg, A. (2001b). Tides.\n",
+      + "Berg, A. (2001a). Tides.\n\n\u{412}erg, A. (2001b). Waves.\n",
   }
 }
 
 test "a marker closes up over a quote's line break, but not over its blank line" with scenarios {
-  expect cite(
-    "> The sea is deep\n> [@a]. It is cold.\n>\n> [@b] says so too.\n",
-    notes_style,
-    berg_and_roe,
-  )
+  expect cite(notes_style, "> The sea is deep\n> [@tides]. It is cold.\n>\n> [@roe] says so too.\n")
     == CommandResult {
       stdout: "> The sea is deep.[^1] It is cold.\n>\n> [^2] says so too.\n\n"
-        + "[^1]: Ann Berg, Kelp.\n\n[^2]: Bo Roe, Tides.\n\n# Bibliography\n\nAnn Berg. Kelp.\n\nBo Roe. Tides.\n",
+        + "[^1]: Ann Berg, Tides.\n\n[^2]: Jo Roe, Reefs.\n\n# Bibliography\n\nAnn Berg. Tides.\n\nJo Roe. Reefs.\n",
     }
 }
 
@@ -190,40 +159,39 @@ test "a given name of two or three capitals is that many initials" with scenario
      {"id": "b", "title": "Tides", "author": [{"family": "Smith", "given": "JA"}], "issued": {"date-parts": [[2001]]}},
      {"id": "c", "title": "Reefs", "author": [{"family": "WEBB", "given": "IAN"}], "issued": {"date-parts": [[1999]]}}]
     `
-  expect cite("One [@a]. Two [@b]. Three [@c].\n", author_date_style, works) == CommandResult {
+  expect cite(author_date_style, "One [@a]. Two [@b]. Three [@c].\n", works) == CommandResult {
     stdout: "One (J. R. Smith, 2001). Two (J. A. Smith, 2001). Three (WEBB, 1999).\n\n# Bibliography\n\n"
       + "Smith, J. A. (2001). Tides.\n\nSmith, J. R. (2001). Kelp.\n\nWEBB, I. (1999). Reefs.\n",
   }
 }
 
 test "a volume and page gets no p. unless the author wrote one" with scenarios {
-  source = "One [@a, 2:45]. Two [@b, 2:45-47]. Three [@a, p. 2:45]. Four [@b, 45].\n"
-  expect cite(source, author_date_style, berg_and_roe) == CommandResult {
-    stdout: "One (Berg, 2001, 2:45). Two (Roe, 1999, 2:45–47). Three (Berg, 2001, p. 2:45). Four (Roe, 1999, p. 45).\n\n"
-      + "# Bibliography\n\nBerg, A. (2001). Kelp.\n\nRoe, B. (1999). Tides.\n",
+  source = "One [@tides, 2:45]. Two [@roe, 2:45-47]. Three [@tides, p. 2:45]. Four [@roe, 45].\n"
+  expect cite(author_date_style, source) == CommandResult {
+    stdout: "One (Berg, 2001, 2:45). Two (Roe, 2004, 2:45–47). Three (Berg, 2001, p. 2:45). Four (Roe, 2004, p. 45).\n\n"
+      + "# Bibliography\n\nBerg, A. (2001). Tides.\n\nRoe, J. (2004). Reefs.\n",
   }
 }
 
 test "a paragraph that begins with a citation and a colon doesn't define its note" with scenarios {
-  expect cite("One.\n\n[@a]:(b) two.\n", notes_style, berg_and_roe) == CommandResult {
-    stdout: "One.\n\n:[^1] (b) two.\n\n[^1]: Ann Berg, Kelp.\n\n# Bibliography\n\nAnn Berg. Kelp.\n",
+  expect cite(notes_style, "One.\n\n[@tides]:(b) two.\n") == CommandResult {
+    stdout: "One.\n\n:[^1] (b) two.\n\n[^1]: Ann Berg, Tides.\n\n# Bibliography\n\nAnn Berg. Tides.\n",
   }
 }
 
 test "a note that opens with a citation names that work" with scenarios {
-  expect cite("One [@a]. Two.^[[@b] disagrees with [@a, p. 3].]\n", notes_style, berg_and_roe)
+  expect cite(notes_style, "One [@tides]. Two.^[[@roe] disagrees with [@tides, p. 3].]\n")
     == CommandResult {
-      stdout: "One.[^1] Two.[^2]\n\n[^1]: Ann Berg, Kelp.\n\n[^2]: Bo Roe, Tides disagrees with Berg, 3.\n\n"
-        + "# Bibliography\n\nAnn Berg. Kelp.\n\nBo Roe. Tides.\n",
+      stdout: "One.[^1] Two.[^2]\n\n[^1]: Ann Berg, Tides.\n\n[^2]: Jo Roe, Reefs disagrees with Berg, 3.\n\n"
+        + "# Bibliography\n\nAnn Berg. Tides.\n\nJo Roe. Reefs.\n",
     }
 }
 
 test "a note that ends in an in-text citation gains nothing after it" with scenarios {
-  expect cite("One [@a]. Two.^[Others disagree [@b]]\n", author_date_style, berg_and_roe)
-    == CommandResult {
-      stdout: "One (Berg, 2001). Two.[^1]\n\n[^1]: Others disagree (Roe, 1999)\n\n"
-        + "# Bibliography\n\nBerg, A. (2001). Kelp.\n\nRoe, B. (1999). Tides.\n",
-    }
+  expect cite(author_date_style, "One [@tides]. Two.^[Others disagree [@roe]]\n") == CommandResult {
+    stdout: "One (Berg, 2001). Two.[^1]\n\n[^1]: Others disagree (Roe, 2004)\n\n"
+      + "# Bibliography\n\nBerg, A. (2001). Tides.\n\nRoe, J. (2004). Reefs.\n",
+  }
 }
 
 const narrative_style = `
@@ -237,46 +205,36 @@ const narrative_style = `
   bibliography = join(". ", author, year, title) "."
   `
 
-const shore_works = `
-  [{"id": "a", "title": "Kelp", "author": [{"family": "Berg", "given": "Ann"}], "issued": {"date-parts": [[2001]]}},
-   {"id": "b", "title": "Tides", "author": [{"family": "Roe", "given": "Bo"}], "issued": {"date-parts": [[1999]]}},
-   {"id": "d", "title": "Salt", "author": [{"family": "Lund", "given": "Eva"}, {"family": "Ng", "given": "Li"}], "issued": {"date-parts": [[2005]]}},
-   {"id": "c", "title": "Reefs", "author": [{"family": "Berg", "given": "Ann"}], "issued": {"date-parts": [[2001]]}},
-   {"id": "jo", "title": "Dunes", "author": [{"family": "Smith", "given": "Jo"}], "issued": {"date-parts": [[2001]]}},
-   {"id": "al", "title": "Cliffs", "author": [{"family": "Smith", "given": "Al"}], "issued": {"date-parts": [[2001]]}},
-   {"id": "e", "title": "Silt", "author": [{"family": "Okafor", "given": "Ada"}, {"family": "Lund", "given": "Eva"}, {"family": "Ng", "given": "Li"}], "issued": {"date-parts": [[2015]]}},
-   {"id": "anon", "title": "Almanac", "issued": {"date-parts": [[1900]]}}]
-  `
-
 test "narrative citations take locators and possessives" with scenarios {
-  source = "@a shows it, and @d [pp. 3-5] agree [@d]. @a's view and @b’s\n[ch. 2] differ. "
-    + "Roe [see -@b, 7; @a] knew.^[@\{d} did too.]\n"
-  expect cite(source, narrative_style, shore_works) == CommandResult {
+  source =
+    "@tides shows it, and @lund [pp. 3-5] agree [@lund]. @tides's view and @roe’s\n[ch. 2] differ. "
+      + "Roe [see -@roe, 7; @tides] knew.^[@\{lund} did too.]\n"
+  expect cite(narrative_style, source) == CommandResult {
     stdout: "Berg (2001) shows it, and Lund and Ng (2005, pp. 3–5) agree (Lund & Ng, 2005). "
-      + "Berg's (2001) view and Roe’s (1999, ch. 2) differ. Roe (see 1999, p. 7; Berg, "
+      + "Berg's (2001) view and Roe’s (2004, ch. 2) differ. Roe (see 2004, p. 7; Berg, "
       + "2001) knew.[^1]\n\n[^1]: Lund and Ng (2005) did too.\n\n"
-      + "# Bibliography\n\nAnn Berg. 2001. Kelp.\n\nEva Lund and Li Ng. 2005. Salt.\n\n"
-      + "Bo Roe. 1999. Tides.\n",
+      + "# Bibliography\n\nAnn Berg. 2001. Tides.\n\nEva Lund and Li Ng. 2005. Salt.\n\n"
+      + "Jo Roe. 2004. Reefs.\n",
   }
 }
 
 test "an address, a link and an unknown key are left as written" with scenarios {
-  source = "Write to ann@a.org or \\@a, not `@a`. @a [posted it](http://x.org/@b), and @a "
-    + "[@b] agrees with @a-2003 [p. 3].\n"
-  expect cite(source, narrative_style, shore_works) == CommandResult {
-    stdout: "Write to ann@a.org or \\@a, not `@a`. Berg (2001) [posted it](http://x.org/@b), "
-      + "and Berg (2001) (Roe, 1999) agrees with @a-2003 [p. 3].\n\n"
-      + "# Bibliography\n\nAnn Berg. 2001. Kelp.\n\nBo Roe. 1999. Tides.\n",
-    stderr: "m:1: warning: @b isn't read as a citation, so it's left as it is\nm:1: warning: "
-      + "@a-2003 isn't in the references, so it's left as it is\n",
+  source = "Write to ann@tides.org or \\@tides, not `@tides`. @tides [posted it](http://x.org/@roe), and @tides "
+    + "[@roe] agrees with @tides-2003 [p. 3].\n"
+  expect cite(narrative_style, source) == CommandResult {
+    stdout: "Write to ann@tides.org or \\@tides, not `@tides`. Berg (2001) [posted it](http://x.org/@roe), "
+      + "and Berg (2001) (Roe, 2004) agrees with @tides-2003 [p. 3].\n\n"
+      + "# Bibliography\n\nAnn Berg. 2001. Tides.\n\nJo Roe. 2004. Reefs.\n",
+    stderr: "m:1: warning: @roe isn't read as a citation, so it's left as it is\nm:1: warning: "
+      + "@tides-2003 isn't in the references, so it's left as it is\n",
   }
 }
 
 test "a typed name gets a warning where only initials tell works apart" with scenarios {
-  source = "@jo and @c differ [@a]. Smith [-@al] agrees.\n"
-  expect cite(source, narrative_style, shore_works) == CommandResult {
+  source = "@jo and @waves differ [@tides]. Smith [-@al] agrees.\n"
+  expect cite(narrative_style, source) == CommandResult {
     stdout: "J. Smith (2001) and Berg (2001b) differ (Berg, 2001a). Smith (2001) agrees.\n\n"
-      + "# Bibliography\n\nAnn Berg. 2001a. Kelp.\n\nAnn Berg. 2001b. Reefs.\n\nAl "
+      + "# Bibliography\n\nAnn Berg. 2001a. Tides.\n\nAnn Berg. 2001b. Waves.\n\nAl "
       + "Smith. 2001. Cliffs.\n\nJo Smith. 2001. Dunes.\n",
     stderr: "m:1: warning: @al and @jo can't be told apart: each is cited as \"Smith "
       + "(2001)\"\n",
@@ -285,12 +243,12 @@ test "a typed name gets a warning where only initials tell works apart" with sce
 
 test "a narrative citation counts for the same as above" with scenarios {
   house = narrative_style + "\nsame = \"ibid.\" [\", \" place]\n"
-  source = "@a [p. 3] shows it [@a, p. 4]. @a [p. 4] repeats it. @b doubts that page [@a, "
-    + "p. 4]. Berg [-@a, p. 4] insists.\n"
-  expect cite(source, house, shore_works) == CommandResult {
+  source = "@tides [p. 3] shows it [@tides, p. 4]. @tides [p. 4] repeats it. @roe doubts that page [@tides, "
+    + "p. 4]. Berg [-@tides, p. 4] insists.\n"
+  expect cite(house, source) == CommandResult {
     stdout: "Berg (2001, p. 3) shows it (ibid., p. 4). Berg (2001, p. 4) repeats it. Roe "
-      + "(1999) doubts that page (Berg, 2001, p. 4). Berg (2001, p. 4) insists.\n\n"
-      + "# Bibliography\n\nAnn Berg. 2001. Kelp.\n\nBo Roe. 1999. Tides.\n",
+      + "(2004) doubts that page (Berg, 2001, p. 4). Berg (2001, p. 4) insists.\n\n"
+      + "# Bibliography\n\nAnn Berg. 2001. Tides.\n\nJo Roe. 2004. Reefs.\n",
   }
 }
 
@@ -304,15 +262,15 @@ test "a style with notes gives a name its marker" with scenarios {
     remainder = join(", ", title, locator)
     bibliography = join(". ", author, year, title) "."
     `
-  source = "@a [p. 3] shows it [@a, p. 3]. So do @e. But @e's [9] data differ.^[@e [12] "
-    + "blame @b.] Berg [-@a, 5] agrees.\n"
-  expect cite(source, house, shore_works) == CommandResult {
+  source = "@tides [p. 3] shows it [@tides, p. 3]. So do @okafor. But @okafor's [9] data differ.^[@okafor [12] "
+    + "blame @roe.] Berg [-@tides, 5] agrees.\n"
+  expect cite(house, source) == CommandResult {
     stdout: "Berg[^1] shows it.[^2] So do Okafor et al.[^3] But Okafor et al.'s[^4] data "
-      + "differ.[^5] Berg[^6] agrees.\n\n[^1]: Ann Berg, Kelp, 3.\n\n[^2]: Ibid.\n\n"
+      + "differ.[^5] Berg[^6] agrees.\n\n[^1]: Ann Berg, Tides, 3.\n\n[^2]: Ibid.\n\n"
       + "[^3]: Ada Okafor, Eva Lund and Li Ng, Silt.\n\n[^4]: Ibid., 9.\n\n[^5]: Okafor "
-      + "et al. (Silt, 12) blame Roe (Bo Roe, Tides).\n\n[^6]: Berg, Kelp, 5.\n\n"
-      + "# Bibliography\n\nAnn Berg. 2001. Kelp.\n\nAda Okafor, Eva Lund and Li Ng. "
-      + "2015. Silt.\n\nBo Roe. 1999. Tides.\n",
+      + "et al. (Silt, 12) blame Roe (Jo Roe, Reefs).\n\n[^6]: Berg, Tides, 5.\n\n"
+      + "# Bibliography\n\nAnn Berg. 2001. Tides.\n\nAda Okafor, Eva Lund and Li Ng. "
+      + "2015. Silt.\n\nJo Roe. 2004. Reefs.\n",
   }
 }
 
@@ -327,13 +285,14 @@ test "a name may have no remainder" with scenarios {
     bibliography = join(". ", author, year, title) "."
     `
   source =
-    "@b says so, @b [12] insists, and so do @e. @a doubts it [@c, 5]. He is firm " + "[-@b].\n"
-  expect cite(source, house, shore_works) == CommandResult {
+    "@roe says so, @roe [12] insists, and so do @okafor. @tides doubts it [@waves, 5]. He is firm "
+      + "[-@roe].\n"
+  expect cite(house, source) == CommandResult {
     stdout: "Roe says so, Roe (12) insists, and so do Okafor et al. Berg doubts it (Berg, "
-      + "Reefs 5). He is firm (Roe).\n\n"
-      + "# Bibliography\n\nAnn Berg. 2001. Kelp.\n\nAnn Berg. 2001. Reefs.\n\nAda "
-      + "Okafor, Eva Lund and Li Ng. 2015. Silt.\n\nBo Roe. 1999. Tides.\n",
-    stderr: "m:1: warning: @a and @c can't be told apart: each is cited as \"Berg\"\n",
+      + "Waves 5). He is firm (Roe).\n\n"
+      + "# Bibliography\n\nAnn Berg. 2001. Tides.\n\nAnn Berg. 2001. Waves.\n\nAda "
+      + "Okafor, Eva Lund and Li Ng. 2015. Silt.\n\nJo Roe. 2004. Reefs.\n",
+    stderr: "m:1: warning: @tides and @waves can't be told apart: each is cited as \"Berg\"\n",
   }
 }
 
@@ -348,22 +307,22 @@ test "a remainder may be a number in brackets" with scenarios {
     remainder = join(", ", entry-number, place)
     bibliography = "(" entry-number ") " title "."
     `
-  source = "@b [p. 3] led, and others followed [@a; @b], as @d report.\n"
-  expect cite(source, house, shore_works) == CommandResult {
+  source = "@roe [p. 3] led, and others followed [@tides; @roe], as @lund report.\n"
+  expect cite(house, source) == CommandResult {
     stdout: "Roe \\[1, p. 3\\] led, and others followed \\[2; 1\\], as Lund and Ng \\[3\\] "
       + "report.\n\n"
-      + "# Bibliography\n\n(1) Tides.\n\n(2) Kelp.\n\n(3) Salt.\n",
+      + "# Bibliography\n\n(1) Reefs.\n\n(2) Tides.\n\n(3) Salt.\n",
   }
 }
 
 test "a narrative citation of a work with no name is refused" with scenarios {
-  source = "@a quotes @anon.\n"
-  expect cite(source, narrative_style, shore_works)
-    == refusal("m:1: error: the template 'narrative' prints nothing for @anon\n")
+  source = "@tides quotes @log.\n"
+  expect cite(narrative_style, source)
+    == refusal("m:1: error: the template 'narrative' prints nothing for @log\n")
 }
 
 test "a style with no narrative forms still refuses -@key" with scenarios {
-  expect cite("Berg [-@berg]") == refusal(
+  expect cite(house_style, "Berg [-@berg]") == refusal(
     "m:1: error: a citation that leaves out the author, as in [-@key], isn't supported\n"
   )
 }
@@ -381,32 +340,13 @@ const collapse_style = `
   collapse = ", "
   `
 
-const run_works = `
-  [{"id": "early", "title": "Early Days", "author": [{"family": "Berg", "given": "Ann"}], "issued": {"date-parts": [[1999]]}},
-   {"id": "tides", "title": "Tides", "author": [{"family": "Berg", "given": "Ann"}], "issued": {"date-parts": [[2001]]}},
-   {"id": "waves", "title": "Waves", "author": [{"family": "Berg", "given": "Ann"}], "issued": {"date-parts": [[2001]]}},
-   {"id": "roe", "title": "Reefs", "author": [{"family": "Roe", "given": "Jo"}], "issued": {"date-parts": [[2004]]}},
-   {"id": "roe2", "title": "Shoals", "author": [{"family": "Roe", "given": "Jo"}], "issued": {"date-parts": [[2006]]}},
-   {"id": "bo", "title": "Kelp", "author": [{"family": "Berg", "given": "Bo"}], "issued": {"date-parts": [[2003]]}},
-   {"id": "pair", "title": "Salt", "author": [{"family": "Berg", "given": "Ann"}, {"family": "Roe", "given": "Jo"}], "issued": {"date-parts": [[2005]]}},
-   {"id": "team", "title": "Sand", "author": [{"family": "Berg", "given": "Ann"}, {"family": "Roe", "given": "Jo"}, {"family": "Wu", "given": "Li"}], "issued": {"date-parts": [[2007]]}},
-   {"id": "team2", "title": "Silt", "author": [{"family": "Berg", "given": "Ann"}, {"family": "Roe", "given": "Jo"}, {"family": "Wu", "given": "Li"}], "issued": {"date-parts": [[2008]]}},
-   {"id": "other", "title": "Mud", "author": [{"family": "Berg", "given": "Ann"}, {"family": "Wu", "given": "Li"}, {"family": "Roe", "given": "Jo"}], "issued": {"date-parts": [[2009]]}},
-   {"id": "ed", "title": "Coasts", "editor": [{"family": "Roe", "given": "Jo"}], "issued": {"date-parts": [[2010]]}},
-   {"id": "ed2", "title": "Capes", "editor": [{"family": "Roe", "given": "Jo"}], "issued": {"date-parts": [[2012]]}},
-   {"id": "chapter", "title": "Bays", "author": [{"family": "Roe", "given": "Jo"}], "editor": [{"family": "Wu", "given": "Li"}], "issued": {"date-parts": [[2014]]}},
-   {"id": "log", "title": "Harbour Log", "issued": {"date-parts": [[1901]]}},
-   {"id": "log2", "title": "Harbour Log", "issued": {"date-parts": [[1902]]}},
-   {"id": "undated", "title": "Drafts", "author": [{"family": "Berg", "given": "Ann"}]}]
-  `
-
 test "neighbors by one author give the name once" with scenarios {
   source = "Many agree [@early; @tides; @waves; @roe; @roe2]. Some doubt it [@tides; @roe; "
     + "@early]. Others wait [@waves; @early] [@tides].\n"
-  expect cite(source, collapse_style, run_works) == CommandResult {
+  expect cite(collapse_style, source) == CommandResult {
     stdout: "Many agree (Berg, 1999, 2001a, 2001b; Roe, 2004, 2006). Some doubt it (Berg, 2001a; "
       + "Roe, 2004; Berg, 1999). Others wait (Berg, 2001b, 1999) (Berg, 2001a).\n\n"
-      + "# Bibliography\n\nBerg, Ann. 1999. Early Days.\n\nBerg, Ann. 2001a. Tides.\n\n"
+      + "# Bibliography\n\nBerg, Ann. 1999. Early.\n\nBerg, Ann. 2001a. Tides.\n\n"
       + "Berg, Ann. 2001b. Waves.\n\nRoe, Jo. 2004. Reefs.\n\nRoe, Jo. 2006. Shoals.\n",
   }
 }
@@ -414,20 +354,20 @@ test "neighbors by one author give the name once" with scenarios {
 test "a locator keeps 'between', and a prefix brings the name back" with scenarios {
   source =
     "One [@early, p. 3; @tides; @waves, pp. 7-9]. Two [see @early; but see @tides; " + "@waves].\n"
-  expect cite(source, collapse_style, run_works) == CommandResult {
+  expect cite(collapse_style, source) == CommandResult {
     stdout: "One (Berg, 1999, p. 3; 2001a, 2001b, pp. 7–9). Two (see Berg, 1999; but see Berg, "
       + "2001a, 2001b).\n\n"
-      + "# Bibliography\n\nBerg, Ann. 1999. Early Days.\n\nBerg, Ann. 2001a. Tides.\n\n"
+      + "# Bibliography\n\nBerg, Ann. 1999. Early.\n\nBerg, Ann. 2001a. Tides.\n\n"
       + "Berg, Ann. 2001b. Waves.\n",
   }
 }
 
 test "only the very same authors make a run" with scenarios {
   source = "One [@bo; @early; @pair]. Two [@team; @team2; @other].\n"
-  expect cite(source, collapse_style, run_works) == CommandResult {
+  expect cite(collapse_style, source) == CommandResult {
     stdout: "One (Berg, 2003; Berg, 1999; Berg and Roe, 2005). Two (Berg et al., 2007, 2008; "
       + "Berg et al., 2009).\n\n"
-      + "# Bibliography\n\nBerg, Ann. 1999. Early Days.\n\n"
+      + "# Bibliography\n\nBerg, Ann. 1999. Early.\n\n"
       + "Berg, Ann and Jo Roe. 2005. Salt.\n\nBerg, Ann, Jo Roe and Li Wu. 2007. Sand.\n\n"
       + "Berg, Ann, Jo Roe and Li Wu. 2008. Silt.\n\n"
       + "Berg, Ann, Li Wu and Jo Roe. 2009. Mud.\n\nBerg, Bo. 2003. Kelp.\n",
@@ -435,8 +375,8 @@ test "only the very same authors make a run" with scenarios {
 }
 
 test "edited works make runs among themselves" with scenarios {
-  source = "One [@ed; @ed2; @roe; @chapter]. Two [@log; @log2].\n"
-  expect cite(source, collapse_style, run_works) == CommandResult {
+  source = "One [@coasts; @capes; @roe; @chapter]. Two [@log; @log2].\n"
+  expect cite(collapse_style, source) == CommandResult {
     stdout: "One (Roe, 2010, 2012; Roe, 2004, 2014). Two (*Harbour Log*, 1901; *Harbour Log*, "
       + "1902).\n\n"
       + "# Bibliography\n\n1901\\. Harbour Log.\n\n1902\\. Harbour Log.\n\n"
@@ -449,19 +389,19 @@ test "a typed name and an author's note have runs too" with scenarios {
   house = collapse_style.replace(`collapse = ", "`, `collapse = " and "`)
   source = "Berg [-@early; @tides] says so, and so does Roe [-@roe; -@roe2].^[It is disputed "
     + "[see @roe; @roe2, p. 5].]\n"
-  expect cite(source, house, run_works) == CommandResult {
+  expect cite(house, source) == CommandResult {
     stdout: "Berg (1999 and 2001) says so, and so does Roe (2004 and 2006).[^1]\n\n[^1]: It is "
       + "disputed (see Roe, 2004 and 2006, p. 5).\n\n"
-      + "# Bibliography\n\nBerg, Ann. 1999. Early Days.\n\nBerg, Ann. 2001. Tides.\n\n"
+      + "# Bibliography\n\nBerg, Ann. 1999. Early.\n\nBerg, Ann. 2001. Tides.\n\n"
       + "Roe, Jo. 2004. Reefs.\n\nRoe, Jo. 2006. Shoals.\n",
   }
 }
 
 test "an undated work keeps its name" with scenarios {
   source = "It was known [@early; @tides; @undated, p. 3].\n"
-  expect cite(source, collapse_style, run_works) == CommandResult {
+  expect cite(collapse_style, source) == CommandResult {
     stdout: "It was known (Berg, 1999, 2001; Berg, p. 3).\n\n"
-      + "# Bibliography\n\nBerg, Ann. 1999. Early Days.\n\nBerg, Ann. 2001. Tides.\n\n"
+      + "# Bibliography\n\nBerg, Ann. 1999. Early.\n\nBerg, Ann. 2001. Tides.\n\n"
       + "Berg, Ann. Drafts.\n",
   }
 }
@@ -471,7 +411,7 @@ test "'collapse' is a mistake with notes, or without the narrative templates" wi
     collapse_style.replace("narrative = who\nremainder = join(\", \", year, place)\n", ""),
     collapse_style.replace("in-text", "notes"),
   )
-  result = cite("One [@early; @tides].\n", house, run_works)
+  result = cite(house, "One [@early; @tides].\n")
   expect result.exit_code == 1 and result.stdout == ""
   expect result.stderr.contains("error: a style with 'collapse' needs")
 }
@@ -495,25 +435,9 @@ const in_press_style = by_title_style.replace(
   `date = year | if type is article-journal { "in press" } else { "n.d." }`,
 )
 
-const mixed_works = `
-  [{"id": "early", "type": "book", "title": "Early", "author": [ANN], "issued": 1999},
-   {"id": "tides", "type": "book", "title": "Tides", "author": [ANN], "issued": 2001},
-   {"id": "late", "type": "book", "title": "Late", "author": [ANN], "issued": 2010},
-   {"id": "undated", "type": "book", "title": "Drafts", "author": [ANN]},
-   {"id": "ulla", "type": "article-journal", "title": "Kelp", "author": [{"given": "Ulla", "family": "Berg"}], "issued": 2001},
-   {"id": "roe", "type": "book", "title": "Reefs", "author": [{"given": "Jo", "family": "Roe"}], "issued": 2004},
-   {"id": "atlas", "type": "book", "title": "Atlas", "editor": [ELS], "issued": 1999},
-   {"id": "atlas2", "type": "book", "title": "Atlas", "editor": [ELS], "issued": 2005},
-   {"id": "handbook", "type": "book", "title": "Handbook", "editor": [ELS], "issued": 2001},
-   {"id": "water", "type": "legislation", "title": "Water Act", "author": [{"literal": "Parliament"}], "issued": 1999},
-   {"id": "fish", "type": "legislation", "title": "Fisheries Act", "author": [{"literal": "Parliament"}], "issued": 2001}]
-  `
-  .replace("ANN", `{"given": "Ann", "family": "Berg"}`)
-  .replace("ELS", `{"given": "Els", "family": "Dam"}`)
-
 test "works that are cited by title share a run only if they share the title" with scenarios {
   source = "One [@atlas; @handbook]. Two [@atlas; @atlas2; @handbook]. Three [@water; @fish].\n"
-  expect cite(source, by_title_style, mixed_works) == CommandResult {
+  expect cite(by_title_style, source) == CommandResult {
     stdout: "One (*Atlas*, 1999; *Handbook*, 2001). Two (*Atlas*, 1999, 2005; *Handbook*, 2001). "
       + "Three (Water Act, 1999; Fisheries Act, 2001).\n\n# Bibliography\n\nAtlas. 1999.\n\n"
       + "Atlas. 2005.\n\nFisheries Act. 2001.\n\nHandbook. 2001.\n\nWater Act. 1999.\n",
@@ -523,17 +447,17 @@ test "works that are cited by title share a run only if they share the title" wi
 test "a run ends where a name gains or loses an initial" with scenarios {
   source = "One [@early; @tides] [@ulla]. Two [@tides; @early; @late]. "
     + "Berg [-@early; @late; @tides] agrees.\n"
-  expect cite(source, in_press_style, mixed_works) == CommandResult {
-    stdout: "One (Berg, 1999; A. Berg, 2001) (U. Berg, 2001). Two (A. Berg, 2001; Berg, 1999, 2010). "
-      + "Berg (1999, 2010; A. Berg, 2001) agrees.\n\n"
-      + "# Bibliography\n\nEarly. 1999.\n\nKelp. 2001.\n\nLate. 2010.\n\nTides. 2001.\n",
+  expect cite(in_press_style, source) == CommandResult {
+    stdout: "One (Berg, 1999; A. Berg, 2001) (U. Berg, 2001). Two (A. Berg, 2001; Berg, 1999, 2005). "
+      + "Berg (1999, 2005; A. Berg, 2001) agrees.\n\n"
+      + "# Bibliography\n\nEarly. 1999.\n\nKelp. 2001.\n\nLate. 2005.\n\nTides. 2001.\n",
   }
 }
 
 test "an undated work is in no run" with scenarios {
   source = "One [@undated; @early; @tides]. Two [@undated, p. 3; @early]. "
     + "Three [see @early; @tides; but see @roe, p. 2; and also @early].\n"
-  expect cite(source, by_title_style, mixed_works) == CommandResult {
+  expect cite(by_title_style, source) == CommandResult {
     stdout: "One (Berg; Berg, 1999, 2001). Two (Berg, p. 3; Berg, 1999). Three (see Berg, 1999, "
       + "2001; but see Roe, 2004, p. 2; and also Berg, 1999).\n\n"
       + "# Bibliography\n\nDrafts.\n\nEarly. 1999.\n\nReefs. 2004.\n\nTides. 2001.\n",
@@ -542,7 +466,7 @@ test "an undated work is in no run" with scenarios {
 
 test "a remainder that fits two works is warned of, though their fallbacks differ" with scenarios {
   house = in_press_style.replace("narrative = who", "narrative = names(author, form: full)")
-  expect cite("One [@early; @tides] [@ulla].\n", house, mixed_works) == CommandResult {
+  expect cite(house, "One [@early; @tides] [@ulla].\n") == CommandResult {
     stdout: "One (Berg, 1999, 2001) (U. Berg, 2001).\n\n"
       + "# Bibliography\n\nEarly. 1999.\n\nKelp. 2001.\n\nTides. 2001.\n",
     stderr: "m:1: warning: @tides and @ulla can't be told apart: each is cited as \"Berg … 2001\"\n",
@@ -553,7 +477,7 @@ test "a no-break space in a citation does what a plain space does" with scenario
   source = "One [see\u{a0}@early, p. 3]. Two [@early,\u{a0}p. 3-5]. "
     + "Three [@early\u{202f};\u{a0}@tides;&nbsp;@roe]. Four [@early, p.&nbsp;3]. Five [@roe\u{a0}p. 7]. "
     + "Six [see\u{a0}also @roe, ch.&nbsp;2]. Berg [see\u{a0}-@early] agrees.\n"
-  expect cite(source, by_title_style, mixed_works) == CommandResult {
+  expect cite(by_title_style, source) == CommandResult {
     stdout: "One (see Berg, 1999, p. 3). Two (Berg, 1999, pp. 3–5). Three (Berg, 1999, 2001; Roe, 2004). "
       + "Four (Berg, 1999, p. 3). Five (Roe, 2004, p. 7). Six (see\u{a0}also Roe, 2004, ch.&nbsp;2). "
       + "Berg (see 1999) agrees.\n\n# Bibliography\n\nEarly. 1999.\n\nReefs. 2004.\n\nTides. 2001.\n",
@@ -571,7 +495,7 @@ test "a marker stays in its row, and below a rule or a comment" with scenarios {
     `
   source = "Study | Result\n:-- | --:\n[@early] | rose\n[@roe] | fell\n\n___\n[@tides] says so.\n\n"
     + "<!-- check -->\n[@roe, p. 2] agrees.\n\nSo P(a | b) is small\n[see\u{a0}@early, p. 3].\n"
-  expect cite(source, house, mixed_works) == CommandResult {
+  expect cite(house, source) == CommandResult {
     stdout: "Study | Result\n:-- | --:\n[^1] | rose\n[^2] | fell\n\n___\n[^3] says so.\n\n"
       + "<!-- check -->\n[^4] agrees.\n\nSo P(a | b) is small.[^5]\n\n[^1]: Ann Berg, Early.\n\n"
       + "[^2]: Jo Roe, Reefs.\n\n[^3]: Ann Berg, Tides.\n\n[^4]: Roe, Reefs, 2.\n\n"
@@ -582,7 +506,7 @@ test "a marker stays in its row, and below a rule or a comment" with scenarios {
 test "a narrative citation takes no locator from the next row" with scenarios {
   source = "Result | Study\n--- | ---\nrose | @early\n[none] | @roe\n\n"
     + "That P(a | b) is small, @early\n[p. 3] shows.\n"
-  expect cite(source, by_title_style, mixed_works) == CommandResult {
+  expect cite(by_title_style, source) == CommandResult {
     stdout: "Result | Study\n--- | ---\nrose | Berg (1999)\n[none] | Roe (2004)\n\n"
       + "That P(a | b) is small, Berg (1999, p. 3) shows.\n\n"
       + "# Bibliography\n\nEarly. 1999.\n\nReefs. 2004.\n",
@@ -594,25 +518,16 @@ test "comments and code in square brackets hold no citations" with scenarios {
     + "and stop [here <!-- @roe -->]."
   source = "One [@early; <!-- @roe; --> @tides]. Two [@early <!-- ; @roe -->]. "
     + "Three [@tides, p. 3<!-- check -->]. Four [see `f(a; @b)` in @early].\n\n{kept}\n"
-  expect cite(source, by_title_style, mixed_works) == CommandResult {
+  expect cite(by_title_style, source) == CommandResult {
     stdout: "One (Berg, 1999, 2001). Two (Berg, 1999). Three (Berg, 2001, p. 3). "
       + "Four (see `f(a; @b)` in Berg, 1999).\n\n{kept}\n\n"
       + "# Bibliography\n\nEarly. 1999.\n\nTides. 2001.\n",
   }
 }
 
-const loose_works = `
-  [{"id": "atlas", "type": "book", "title": "Atlas", "editor": [ELS], "issued": 1999},
-   {"id": "letters", "type": "book", "title": "Letters", "author": [AL], "editor": [ELS], "issued": 2004},
-   {"id": "report", "type": "report", "title": "Dikes", "author": [AL], "page": "1-40", "issued": 2005},
-   {"id": "article", "type": "article-journal", "title": "Salt", "author": [AL], "issued": 2006}]
-  `
-  .replace("AL", `{"given": "Al", "family": "Ng"}`)
-  .replace("ELS", `{"given": "Els", "family": "Dam"}`)
-
 test "the example styles put no work in a container that it doesn't have" with scenarios {
   source = "So [@atlas] [@letters] [@report] [@article]"
-  expect cite(source, example("notes.style"), loose_works) == CommandResult {
+  expect cite(example("notes.style"), source) == CommandResult {
     stdout: "So[^1][^2][^3][^4]\n\n[^1]: Els Dam, ed., *Atlas* (1999).\n\n"
       + "[^2]: Al Ng, *Letters*, ed. Els Dam (2004).\n\n[^3]: Al Ng, *Dikes* (2005).\n\n"
       + "[^4]: Al Ng, “Salt” (2006).\n\n# Bibliography\n\nDam, Els, ed. *Atlas*. 1999.\n\n"
@@ -620,7 +535,7 @@ test "the example styles put no work in a container that it doesn't have" with s
       + "Ng, Al. “Salt.” (2006).\n",
   }
 
-  expect cite(source, example("author-date.style"), loose_works) == CommandResult {
+  expect cite(example("author-date.style"), source) == CommandResult {
     stdout: "So (Dam, 1999) (Ng, 2004) (Ng, 2005) (Ng, 2006)\n\n# References\n\n"
       + "Dam, E. (Ed.) (1999). *Atlas*.\n\nNg, A. (2004). *Letters*.\n\n"
       + "Ng, A. (2005). *Dikes*.\n\nNg, A. (2006). *Salt*.\n",
