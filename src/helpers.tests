@@ -60,6 +60,35 @@ pub const library = `
   .replace("LI", `{"family": "Ng", "given": "Li"}`)
   .replace("WU", `{"family": "Wu", "given": "Li"}`)
 
+pub const notes_style = `
+  sort = author
+  first = join(", ", author, title, locator)
+  later = join(", ", names(author, form: family), locator)
+  bibliography = author ". " title "."
+  `
+
+pub const author_date_style = `
+  citations = in-text
+  sort = author, year, title
+  tell-apart = initials, year-letters
+  first = join(", ", names(author, form: family), year, [[locator-label " "] locator])
+  bibliography = names(author, form: initials, inverted: all) " (" year "). " title "."
+  `
+
+pub const by_title_style = `
+  citations = in-text
+  sort = title, year
+  tell-apart = initials, authors, year-letters
+  let who = if type is legislation { title } else { names(author, form: family, max: 2) | italic(title) }
+  let date = year
+  let place = [[locator-label " "] locator]
+  first = join(", ", who, date, place)
+  bibliography = join(". ", title, year) "."
+  narrative = who
+  remainder = join(", ", date, place)
+  collapse = ", "
+  `
+
 // Makes a whole style of these statements.
 pub fn with_bibliography(statements: Str) -> Text { "bibliography = title\n{statements}" }
 

@@ -1,6 +1,7 @@
 // Tests narrative citations and -@key, from the manuscript to the finished text.
+import server/scenarios { CommandResult }
 import ./audit
-import ./helpers { amended, finish, show, warnings }
+import ./helpers { amended, cite, finish, notes_style, refusal, show, warnings }
 import ./typeset { Finished, Refusal }
 
 const in_text = `
@@ -419,4 +420,137 @@ test "each row of a table is printed as it would be alone, and prose below it st
   line_break = if has_returns { "\r\n" } else { "\n" }
   expect unnumbered(house, lines.map(line => lead + line).join(line_break))
     == lines.map(line => unnumbered(house, lead + line)).join(line_break)
+}
+
+const narrative_style = `
+  citations = in-text
+  sort = author, year, title
+  tell-apart = initials, year-letters
+  let place = [[locator-label " "] locator]
+  first = join(", ", names(author, form: family, max: 2, last: " & ") | title, year, place)
+  narrative = names(author, form: family, max: 2)
+  remainder = join(", ", year, place)
+  bibliography = join(". ", author, year, title) "."
+  `
+
+test "narrative citations take locators and possessives" with scenarios {
+  source =
+    "@tides shows it, and @lund [pp. 3-5] agree [@lund]. @tides's view and @roe’s\n[ch. 2] differ. "
+      + "Roe [see -@roe, 7; @tides] knew.^[@\{lund} did too.]\n"
+  expect cite(narrative_style, source) == CommandResult {
+    stdout: "Berg (2001) shows it, and Lund and Ng (2005, pp. 3–5) agree (Lund & Ng, 2005). "
+      + "Berg's (2001) view and Roe’s (2004, ch. 2) differ. Roe (see 2004, p. 7; Berg, "
+      + "2001) knew.[^1]\n\n[^1]: Lund and Ng (2005) did too.\n\n"
+      + "# Bibliography\n\nAnn Berg. 2001. Tides.\n\nEva Lund and Li Ng. 2005. Salt.\n\n"
+      + "Jo Roe. 2004. Reefs.\n",
+  }
+}
+
+test "an address, a link and an unknown key are left as written" with scenarios {
+  source = "Write to ann@tides.org or \\@tides, not `@tides`. @tides [posted it](http://x.org/@roe), and @tides "
+    + "[@roe] agrees with @tides-2003 [p. 3].\n"
+  expect cite(narrative_style, source) == CommandResult {
+    stdout: "Write to ann@tides.org or \\@tides, not `@tides`. Berg (2001) [posted it](http://x.org/@roe), "
+      + "and Berg (2001) (Roe, 2004) agrees with @tides-2003 [p. 3].\n\n"
+      + "# Bibliography\n\nAnn Berg. 2001. Tides.\n\nJo Roe. 2004. Reefs.\n",
+    stderr: "m:1: warning: @roe isn't read as a citation, so it's left as it is\nm:1: warning: "
+      + "@tides-2003 isn't in the references, so it's left as it is\n",
+  }
+}
+
+test "a typed name gets a warning where only initials tell works apart" with scenarios {
+  source = "@jo and @waves differ [@tides]. Smith [-@al] agrees.\n"
+  expect cite(narrative_style, source) == CommandResult {
+    stdout: "J. Smith (2001) and Berg (2001b) differ (Berg, 2001a). Smith (2001) agrees.\n\n"
+      + "# Bibliography\n\nAnn Berg. 2001a. Tides.\n\nAnn Berg. 2001b. Waves.\n\nAl "
+      + "Smith. 2001. Cliffs.\n\nJo Smith. 2001. Dunes.\n",
+    stderr: "m:1: warning: @al and @jo can't be told apart: each is cited as \"Smith "
+      + "(2001)\"\n",
+  }
+}
+
+test "a narrative citation counts for the same as above" with scenarios {
+  house = narrative_style + "\nsame = \"ibid.\" [\", \" place]\n"
+  source = "@tides [p. 3] shows it [@tides, p. 4]. @tides [p. 4] repeats it. @roe doubts that page [@tides, "
+    + "p. 4]. Berg [-@tides, p. 4] insists.\n"
+  expect cite(house, source) == CommandResult {
+    stdout: "Berg (2001, p. 3) shows it (ibid., p. 4). Berg (2001, p. 4) repeats it. Roe "
+      + "(2004) doubts that page (Berg, 2001, p. 4). Berg (2001, p. 4) insists.\n\n"
+      + "# Bibliography\n\nAnn Berg. 2001. Tides.\n\nJo Roe. 2004. Reefs.\n",
+  }
+}
+
+test "a style with notes gives a name its marker" with scenarios {
+  house = `
+    sort = author
+    first = join(", ", author, title, locator)
+    later = join(", ", names(author, form: family, max: 2), title, locator)
+    same = "ibid." [", " locator]
+    narrative = names(author, form: family, max: 2)
+    remainder = join(", ", title, locator)
+    bibliography = join(". ", author, year, title) "."
+    `
+  source = "@tides [p. 3] shows it [@tides, p. 3]. So do @okafor. But @okafor's [9] data differ.^[@okafor [12] "
+    + "blame @roe.] Berg [-@tides, 5] agrees.\n"
+  expect cite(house, source) == CommandResult {
+    stdout: "Berg[^1] shows it.[^2] So do Okafor et al.[^3] But Okafor et al.'s[^4] data "
+      + "differ.[^5] Berg[^6] agrees.\n\n[^1]: Ann Berg, Tides, 3.\n\n[^2]: Ibid.\n\n"
+      + "[^3]: Ada Okafor, Eva Lund and Li Ng, Silt.\n\n[^4]: Ibid., 9.\n\n[^5]: Okafor "
+      + "et al. (Silt, 12) blame Roe (Jo Roe, Reefs).\n\n[^6]: Berg, Tides, 5.\n\n"
+      + "# Bibliography\n\nAnn Berg. 2001. Tides.\n\nAda Okafor, Eva Lund and Li Ng. "
+      + "2015. Silt.\n\nJo Roe. 2004. Reefs.\n",
+  }
+}
+
+test "a name may have no remainder" with scenarios {
+  house = `
+    citations = in-text
+    sort = author, title
+    tell-apart = extras
+    first = join(" ", names(author, form: family, max: 2) extra(", " title), locator)
+    narrative = names(author, form: family, max: 2)
+    remainder = locator
+    bibliography = join(". ", author, year, title) "."
+    `
+  source =
+    "@roe says so, @roe [12] insists, and so do @okafor. @tides doubts it [@waves, 5]. He is firm "
+      + "[-@roe].\n"
+  expect cite(house, source) == CommandResult {
+    stdout: "Roe says so, Roe (12) insists, and so do Okafor et al. Berg doubts it (Berg, "
+      + "Waves 5). He is firm (Roe).\n\n"
+      + "# Bibliography\n\nAnn Berg. 2001. Tides.\n\nAnn Berg. 2001. Waves.\n\nAda "
+      + "Okafor, Eva Lund and Li Ng. 2015. Silt.\n\nJo Roe. 2004. Reefs.\n",
+    stderr: "m:1: warning: @tides and @waves can't be told apart: each is cited as \"Berg\"\n",
+  }
+}
+
+test "a remainder may be a number in brackets" with scenarios {
+  house = `
+    citations = in-text
+    before = "["
+    after = "]"
+    let place = [[locator-label " "] locator]
+    first = join(", ", entry-number, place)
+    narrative = names(author, form: family, max: 2)
+    remainder = join(", ", entry-number, place)
+    bibliography = "(" entry-number ") " title "."
+    `
+  source = "@roe [p. 3] led, and others followed [@tides; @roe], as @lund report.\n"
+  expect cite(house, source) == CommandResult {
+    stdout: "Roe \\[1, p. 3\\] led, and others followed \\[2; 1\\], as Lund and Ng \\[3\\] "
+      + "report.\n\n"
+      + "# Bibliography\n\n(1) Reefs.\n\n(2) Tides.\n\n(3) Salt.\n",
+  }
+}
+
+test "a narrative citation of a work with no name is refused" with scenarios {
+  source = "@tides quotes @log.\n"
+  expect cite(narrative_style, source)
+    == refusal("m:1: error: the template 'narrative' prints nothing for @log\n")
+}
+
+test "a style with no narrative forms still refuses -@key" with scenarios {
+  expect cite(notes_style, "Berg [-@berg]") == refusal(
+    "m:1: error: a citation that leaves out the author, as in [-@key], isn't supported\n"
+  )
 }
