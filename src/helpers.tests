@@ -1,9 +1,13 @@
-// What the tests share. Each helper takes the style first, and then the manuscript.
+// What the tests share. A whole style comes before the manuscript, as on the command line.
 import server/scenarios { CommandResult, run_command }
+import ./citation { Citation }
+import ./layout { Rendered }
 import ./main
+import ./manuscript { Part, Placement }
+import ./prose { Piece }
 import ./references
 import ./style
-import ./typeset { Finished }
+import ./typeset { Finished, Refusal }
 
 // Only cited works are compared, so adding one here changes no other test.
 pub const library = `
@@ -89,6 +93,18 @@ pub const by_title_style = `
   collapse = ", "
   `
 
+pub const in_text = `
+  citations = in-text
+  first = join(", ", author | title, year, locator)
+  later = join(", ", names(author, form: family, max: 1) | title, year, locator)
+  same = "ibid." [", " locator]
+  narrative = names(author, form: family, max: 1)
+  remainder = join(", ", year, locator)
+  bibliography = title [" " year]
+  `
+
+pub const in_notes = in_text.replace("citations = in-text", "before = \"«\"\nafter = \"»\"")
+
 // Makes a whole style of these statements.
 pub fn with_bibliography(statements: Str) -> Text { "bibliography = title\n{statements}" }
 
@@ -129,3 +145,54 @@ pub fn cite(house: Str, source: Str, works: Str = library) -> CommandResult {
 }
 
 pub fn refusal(stderr: Str) -> CommandResult { CommandResult { exit_code: 1, stderr } }
+
+// Returns the finished text and the warnings, or else the errors, in a style that cites by title.
+pub fn outcome(source: Str, works: Str = library) -> List<Text> {
+  house = `
+    let place = [[locator-label " "] locator]
+    first = join(", ", title, place)
+    same = "ibid." [", " place]
+    narrative = title
+    remainder = place
+    bibliography = title
+    `
+  finished = finish(house, source, works) catch Refusal(refused) {
+    return refused.errors.map(error => error.message)
+  }
+
+  [finished.markdown] + finished.warnings.map(warning => warning.message)
+}
+
+// Shows each citation as <its keys@its note>, and each of the author's notes as (number: text).
+pub fn outline(source: Str, placement: Placement = :notes) -> Text {
+  parsed = manuscript.parse(source, placement)
+  outline_parts(parsed.parts, parsed.citations)
+}
+
+fn outline_parts(parts: [Part], citations: [Citation]) -> Text {
+  var text = ""
+  for part in parts {
+    match part {
+      :text(words) | :code(words) => text.add(words)
+      :citation(at, _) | :narrative(at, _, _) => {
+        keys = citations[at].mentions.map(mention => mention.key).join("+")
+        text.add(if citations[at].note is some(note) { "<{keys}@{note}>" } else { "<{keys}>" })
+      }
+      :note(number, inner, _) => text.add("({number}: {outline_parts(inner, citations)})")
+    }
+  }
+
+  text
+}
+
+// Lays out a manuscript in which every citation prints as "ibid.".
+pub fn with_ibids(source: Str, settings: Str = "", bibliography: [Str] = []) -> Text {
+  house = style.parse("first = title\nbibliography = title\n{settings}")
+  document = manuscript.parse(source, house.layout.placement)
+  citations = document.citations.map(_ => Rendered { pieces: as_pieces("ibid.") })
+  layout.assemble(house.layout, document, citations, bibliography.map(entry => as_pieces(entry)))
+}
+
+fn as_pieces(text: Str) -> List<Piece> { [Piece { text, origin: :style }] }
+
+pub fn body_of(source: Str) -> Text { with_ibids(source).cut_text("\n\n[^1]: ").0 }

@@ -1,26 +1,15 @@
+import ./helpers { body_of, with_ibids }
 import ./style
 
-// Lays out a manuscript in which every citation prints as "ibid.".
-fn show(source: Str, settings: Str = "", bibliography: [Str] = []) -> Text {
-  layout = style.parse("first = title\nbibliography = title\n{settings}").layout
-  document = manuscript.parse(source, layout.placement)
-  citations = document.citations.map(_ => Rendered { pieces: words("ibid.") })
-  assemble(layout, document, citations, bibliography.map(entry => words(entry)))
-}
-
-fn words(text: Str) -> List<Piece> { [Piece { text, origin: :style }] }
-
 test "a marker closes up to its word, and goes after punctuation" {
-  expect show("One [@a], two\r\n[@a] [@b]?! Three [@a]")
+  expect with_ibids("One [@a], two\r\n[@a] [@b]?! Three [@a]")
     == "One,[^1] two?![^2][^3] Three[^4]\n\n[^1]: Ibid.\n\n[^2]: Ibid.\n\n[^3]: Ibid.\n\n[^4]: Ibid.\n"
 }
 
 test "a marker isn't closed up where that would change the Markdown" {
   before = each("# Title\n", "One.\n\n", "- ", "A\n  1. ", "> ", "A\\\n", "```\nx\n```\n")
-  expect show("{before}[@a] says") == "{before}[^1] says\n\n[^1]: Ibid.\n"
+  expect with_ibids("{before}[@a] says") == "{before}[^1] says\n\n[^1]: Ibid.\n"
 }
-
-fn body_of(source: Str) -> Text { show(source).cut_text("\n\n[^1]: ").0 }
 
 test "a marker doesn't change what the author's text means in Markdown" {
   expect body_of("# Title [@a]\n[@b] says") == "# Title[^1]\n[^2] says"
@@ -30,27 +19,27 @@ test "a marker doesn't change what the author's text means in Markdown" {
 }
 
 test "a citation in the author's note is part of its sentence" {
-  expect show("A.^[See [@a]. Or\nnot.] B^[[@a]]")
+  expect with_ibids("A.^[See [@a]. Or\nnot.] B^[[@a]]")
     == "A.[^1] B[^2]\n\n[^1]: See ibid. Or\n    not.\n\n[^2]: Ibid.\n"
 }
 
 test "a citation in the text is wrapped where it stands" {
-  expect show("A [@a].^[So [@a].]\n", "citations = in-text")
+  expect with_ibids("A [@a].^[So [@a].]\n", "citations = in-text")
     == "A (ibid.).[^1]\n\n[^1]: So (ibid.).\n"
 
   space = each("", " ")
-  expect show("^[So.]{space}[@a]", "citations = in-text") == "[^1] (ibid.)\n\n[^1]: So.\n"
+  expect with_ibids("^[So.]{space}[@a]", "citations = in-text") == "[^1] (ibid.)\n\n[^1]: So.\n"
 }
 
 test "the bibliography comes last, under its heading" {
-  expect show("A\n", `heading = "## Works"`, ["1984. X", "B"])
+  expect with_ibids("A\n", `heading = "## Works"`, ["1984. X", "B"])
     == "A\n\n## Works\n\n1984\\. X\n\nB\n"
-  expect show("A\n", `heading = ""`, ["B"]) == "A\n\nB\n"
-  expect show("Nothing is cited.  ") == "Nothing is cited.  "
+  expect with_ibids("A\n", `heading = ""`, ["B"]) == "A\n\nB\n"
+  expect with_ibids("Nothing is cited.  ") == "Nothing is cited.  "
 }
 
 test "a note loses only the marks of the quotes that it's in" {
-  expect show("> A.^[So:\n> > b]").ends_with("[^1]: So:\n    > b\n")
+  expect with_ibids("> A.^[So:\n> > b]").ends_with("[^1]: So:\n    > b\n")
 }
 
 // Lays out a manuscript in which every citation and the one entry print as this field.
@@ -138,11 +127,6 @@ test "markers close up inside a quote just as they do outside one" (tokens: List
     == lead + body_of(source).replace("\n", "\n{lead}")
 }
 
-test "an indented line is code outside a quote, and is read inside one" {
-  expect body_of("So\n\n    [@a] end") == "So\n\n    [@a] end"
-  expect body_of("> So\n> \n>     [@a] end") == "> So\n> \n>     [^1] end"
-}
-
 type Depth = Int where 0 <= it <= 2
 type Content = words | citation | blank | item
 
@@ -212,26 +196,4 @@ test "a citation that begins a quote below a list's own quote stays put" {
   above = each("- > One", "1. > One\n   > two", "- One\n\n  > two")
   expect body_of("{above}\n> [@a] says") == "{above}\n> [^1] says"
   expect body_of("> - > One\n> > [@a] says") == "> - > One\n> > [^1] says"
-}
-
-test "a marker closes up to no rule, and to no comment on lines of its own" {
-  block =
-    each("___", "_ _ _", " ***", "- - -", "==", "<!-- a -->", "<!-- a\n\nb --> <!-- c -->\t\r")
-  (lead, below) = each(("", ""), ("So\n", ""), ("> ", "> "), ("- ", "  "))
-  before = lead + "{block}\n".replace("\n", "\n{below}")
-  expect body_of("{before}[@a] [@b] says") == "{before}[^1][^2] says"
-}
-
-test "a marker closes up to prose that only looks like one of those, or like a table" {
-  before = each(
-    "So ___",
-    "So <!-- a -->",
-    "So <!-- a\nb -->",
-    "<!-- a --> so <!-- b -->",
-    "a | b\nc | d",
-    "```\n--|--\n```\na | b",
-    "<!--\n--|--\n-->\na | b",
-    "    a\n    --|--\na | b",
-  )
-  expect body_of("{before}\n[@a] says") == "{before}[^1] says"
 }

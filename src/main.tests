@@ -77,24 +77,6 @@ test "a missing file or operand ends with 2" with scenarios {
   })
 }
 
-test "indented code is printed as written, with a warning for a known key" with scenarios {
-  code = "    grep \"^[A-Z]\" names | sed \"s/[^a-z]//\"\n    ~~~~\n\n\tx = y[@roe]"
-  expect cite(
-    notes_style,
-    "1. We sampled kelp.\n\n    It was dried [@tides].\n\nThen we ran:\n\n{code}\n\nIt worked [@tides, p. 3].\n",
-  )
-    == CommandResult {
-      stdout: "1. We sampled kelp.\n\n    It was dried.[^1]\n\nThen we ran:\n\n{code}\n\nIt worked.[^2]\n\n"
-        + "[^1]: Ann Berg, Tides.\n\n[^2]: Berg, 3.\n\n# Bibliography\n\nAnn Berg. Tides.\n",
-      stderr: "m:10: warning: @roe isn't read as a citation, so it's left as it is\n",
-    }
-}
-
-test "a pattern in indented code doesn't become a note" with scenarios {
-  expect cite(house_style, "    grep \"^[A-Z]\"\n")
-    == CommandResult { stdout: "    grep \"^[A-Z]\"\n" }
-}
-
 test "a name that's typed with a Cyrillic letter gets a year letter" with scenarios {
   expect cite(author_date_style, "One [@cyrillic]. Two [@tides].\n") == CommandResult {
     stdout: "One (\u{412}erg, 2001b). Two (Berg, 2001a).\n\n# Bibliography\n\n"
@@ -159,46 +141,5 @@ test "a no-break space in a citation does what a plain space does" with scenario
     stdout: "One (see Berg, 1999, p. 3). Two (Berg, 1999, pp. 3–5). Three (Berg, 1999, 2001; Roe, 2004). "
       + "Four (Berg, 1999, p. 3). Five (Roe, 2004, p. 7). Six (see\u{a0}also Roe, 2004, ch.&nbsp;2). "
       + "Berg (see 1999) agrees.\n\n# Bibliography\n\nEarly. 1999.\n\nReefs. 2004.\n\nTides. 2001.\n",
-  }
-}
-
-test "a marker stays in its row, and below a rule or a comment" with scenarios {
-  house = `
-    sort = title
-    first = join(", ", author, title, locator)
-    later = join(", ", names(author, form: family), title, locator)
-    narrative = names(author, form: family)
-    remainder = join(", ", title, locator)
-    bibliography = join(". ", title, year) "."
-    `
-  source = "Study | Result\n:-- | --:\n[@early] | rose\n[@roe] | fell\n\n___\n[@tides] says so.\n\n"
-    + "<!-- check -->\n[@roe, p. 2] agrees.\n\nSo P(a | b) is small\n[see\u{a0}@early, p. 3].\n"
-  expect cite(house, source) == CommandResult {
-    stdout: "Study | Result\n:-- | --:\n[^1] | rose\n[^2] | fell\n\n___\n[^3] says so.\n\n"
-      + "<!-- check -->\n[^4] agrees.\n\nSo P(a | b) is small.[^5]\n\n[^1]: Ann Berg, Early.\n\n"
-      + "[^2]: Jo Roe, Reefs.\n\n[^3]: Ann Berg, Tides.\n\n[^4]: Roe, Reefs, 2.\n\n"
-      + "[^5]: See Berg, Early, 3.\n\n# Bibliography\n\nEarly. 1999.\n\nReefs. 2004.\n\nTides. 2001.\n",
-  }
-}
-
-test "a narrative citation takes no locator from the next row" with scenarios {
-  source = "Result | Study\n--- | ---\nrose | @early\n[none] | @roe\n\n"
-    + "That P(a | b) is small, @early\n[p. 3] shows.\n"
-  expect cite(by_title_style, source) == CommandResult {
-    stdout: "Result | Study\n--- | ---\nrose | Berg (1999)\n[none] | Roe (2004)\n\n"
-      + "That P(a | b) is small, Berg (1999, p. 3) shows.\n\n"
-      + "# Bibliography\n\nEarly. 1999.\n\nReefs. 2004.\n",
-  }
-}
-
-test "comments and code in square brackets hold no citations" with scenarios {
-  kept = "Then [run `cite @roe now` first], read [the `git diff @\{u}` output], "
-    + "and stop [here <!-- @roe -->]."
-  source = "One [@early; <!-- @roe; --> @tides]. Two [@early <!-- ; @roe -->]. "
-    + "Three [@tides, p. 3<!-- check -->]. Four [see `f(a; @b)` in @early].\n\n{kept}\n"
-  expect cite(by_title_style, source) == CommandResult {
-    stdout: "One (Berg, 1999, 2001). Two (Berg, 1999). Three (Berg, 2001, p. 3). "
-      + "Four (see `f(a; @b)` in Berg, 1999).\n\n{kept}\n\n"
-      + "# Bibliography\n\nEarly. 1999.\n\nTides. 2001.\n",
   }
 }

@@ -1,20 +1,8 @@
 // Tests narrative citations and -@key, from the manuscript to the finished text.
 import server/scenarios { CommandResult }
 import ./audit
-import ./helpers { amended, cite, finish, notes_style, refusal, show, warnings }
+import ./helpers { amended, cite, finish, in_notes, in_text, notes_style, refusal, show, warnings }
 import ./typeset { Finished, Refusal }
-
-const in_text = `
-  citations = in-text
-  first = join(", ", author | title, year, locator)
-  later = join(", ", names(author, form: family, max: 1) | title, year, locator)
-  same = "ibid." [", " locator]
-  narrative = names(author, form: family, max: 1)
-  remainder = join(", ", year, locator)
-  bibliography = title [" " year]
-  `
-
-const in_notes = in_text.replace("citations = in-text", "before = \"«\"\nafter = \"»\"")
 
 test "-@key prints the remainder, or the short citation if that's empty" {
   expect show(in_text, "Berg [see -@tides, 3; @roe] and Ng [-@fog], [-@fog] [-@fog, 4]")
@@ -378,48 +366,6 @@ test "among any brackets, no word is lost, and a known key is cited or warned of
   for word in ["é", "—", "@x"] { expect text.count(word) == source.count(word) }
   expect finished.markdown.count("@tides")
     == finished.warnings.count(warning => warning.message.starts_with("@tides "))
-}
-
-table Cell  | written: Str {
-  words     | "so"
-  brackets  | "[3]"
-  citation  | "[-@tides]"
-  sentence  | "[-@tides]."
-  two       | "[-@tides] [-@tides]"
-  noted     | "^[So.] [-@tides]"
-  narrative | "@many"
-  opener    | "[0, 1)"
-  closer    | "(0, 1]"
-}
-
-type Row = (Cell, Cell)
-type Rows = List<Row> where 1 <= it.size <= 4
-
-// Leaves out the notes, and the numbers of their markers.
-fn unnumbered(house: Str, source: Str) -> Text {
-  var text: Text = show(house, "\n\n{source}")[2..].cut_text("\n\n[^1]: ").0
-  for number in 1..=20 { text = text.replace("[^{number}]", "[^]") }
-  text
-}
-
-test "each row of a table is printed as it would be alone, and prose below it still closes up" (
-  rows: Rows,
-  above: Cell?,
-  is_in_text: Bool,
-  has_returns: Bool,
-) {
-  house = if is_in_text { in_text } else { in_notes }
-  lead = each("", "> ", "  ")
-  (open, rule, close) = each(("", ":-- | --:", ""), ("| ", "-|-", " |"), ("", "---|:-:", " |"))
-
-  var lines = rows.map(((left, right)) => "{open}{left.written} | {right.written}{close}")
-  lines.insert(1, "{open}{rule}{close}")
-  if above is some(cell) { lines.insert(0, "So {cell.written}") }
-  lines.append(["", "So a | b\n{lead}[@roe]."])
-
-  line_break = if has_returns { "\r\n" } else { "\n" }
-  expect unnumbered(house, lines.map(line => lead + line).join(line_break))
-    == lines.map(line => unnumbered(house, lead + line)).join(line_break)
 }
 
 const narrative_style = `

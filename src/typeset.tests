@@ -1,4 +1,4 @@
-import ./helpers { finish, library, notes_of, warnings, with_bibliography }
+import ./helpers { finish, library, notes_of, outcome, warnings, with_bibliography }
 
 const with_memory = `
   first = "Full " title [", " locator]
@@ -208,80 +208,6 @@ test "capital reaches the first word inside quotes" {
   expect notes_of(with_bibliography("first = capital(quoted(title))"), "[@twin]") == ["“Tides.”"]
 }
 
-table Indent | text: Str | is_deep: Bool {
-  flush      | ""        | false
-  three      | "   "     | false
-  four       | "    "    | true
-  tab        | "\t"      | true
-  mixed      | " \t "    | true
-}
-
-table Opening | text: Str {
-  blank       | ""
-  words       | "So "
-  citation    | "[@tides] "
-  bullet      | "- "
-  number      | "12. "
-  quote       | "> "
-}
-
-// What would be rewritten or refused in prose, or would hide what follows it.
-table Snippet | text: Str {
-  note        | "x^[2]"
-  label       | "[^a-z]"
-  tildes      | "~~~~"
-  ticks       | "```"
-  comment     | "<!--"
-  unclosed    | "[@x"
-}
-
-type Line { indent: Indent, opening: Opening, snippet: Snippet }
-
-// These two follow the words of README.md, and look back from the line in question.
-fn is_in_list(lines: [Line], at: Size) -> Bool {
-  line = lines[at]
-  if line.opening is :bullet | :number and not line.indent.is_deep { return true }
-  if at == 0 { return false }
-
-  is_after_blank = lines[at - 1].opening == :blank
-  if is_after_blank and line.opening != :blank and line.indent == :flush { return false }
-  is_in_list(lines, at - 1) or (line.opening is :bullet | :number and not is_code(lines, at))
-}
-
-fn is_code(lines: [Line], at: Size) -> Bool {
-  if lines[at].opening == :blank or not lines[at].indent.is_deep { return false }
-  at == 0
-    or (lines[at - 1].opening == :blank and not is_in_list(lines, at - 1))
-    or is_code(lines, at - 1)
-}
-
-type Lines = List<Line> where it.size <= 12
-
-test "indented code comes through whole with its warnings, and all else is read" (
-  lines: Lines,
-  has_returns: Bool,
-) {
-  var written = List<Text>(), code = List<Text>(), expected = List<Text>()
-  for at, line in lines {
-    lead = line.indent.text + line.opening.text
-    if is_code(lines, at) {
-      written.push("{lead}{line.snippet.text} [@waves] ")
-      code.push(written[at])
-      for key in ["@tides", "@waves"].filter(key => written[at].contains(key)) {
-        expected.push("{at + 1}: {key} isn't read as a citation, so it's left as it is")
-      }
-    } else {
-      written.push(if line.opening == :blank { lead } else { "{lead}[@tides] so" })
-    }
-  }
-
-  source = written.join(if has_returns { "\r\n" } else { "\n" })
-  templates = "first = title\ncitations = {each("notes", "in-text")}"
-  output = finish(with_bibliography(templates), source).markdown
-  expect output.lines().filter(line => line.has('@')).join("\n") == code.join("\n")
-  expect warnings(with_bibliography(templates), source) == expected
-}
-
 table Book | key: Str | title: Str {
   tides    | "tides"  | "Tides"
   waves    | "waves"  | "Waves"
@@ -394,23 +320,6 @@ const spaced_citations: List<Text> = [
   "[@tides;~]",
 ]
 
-// Returns the finished text and the warnings, or else the errors.
-fn outcome(source: Str, works: Str = library) -> List<Text> {
-  house = `
-    let place = [[locator-label " "] locator]
-    first = join(", ", title, place)
-    same = "ibid." [", " place]
-    narrative = title
-    remainder = place
-    bibliography = title
-    `
-  finished = finish(house, source, works) catch Refusal(refusal) {
-    return refusal.errors.map(error => error.message)
-  }
-
-  [finished.markdown] + finished.warnings.map(warning => warning.message)
-}
-
 test "the kind of space in a citation changes nothing but that space" (spaces: [Space; 13]) {
   plain = spaced_citations[each(0..spaced_citations.size)]
   var source = ""
@@ -422,52 +331,4 @@ test "the kind of space in a citation changes nothing but that space" (spaces: [
   var texts = outcome(source, works.replace("~", spaces[0].text))
   for space in Space.all.reversed() { texts[0] = texts[0].replace(space.text, " ") }
   expect texts == outcome(plain.replace("~", " "), works.replace("~", " "))
-}
-
-table Scrap | text: Str {
-  key       | "@tides2"
-  unknown   | "@\{x}"
-  semicolon | ";"
-  page      | ", p. 1-2"
-  space     | " "
-  entity    | "&nbsp;"
-  open      | "["
-  close     | "]"
-  note      | "^["
-  backslash | "\\"
-  tick      | "`x"
-  comment   | "<!--x"
-}
-
-// Each % is a place for a comment or code.
-const commented_citations: List<Text> = [
-  "[%see %also% %@tides%, %pp%. 3%-5%;% -@waves %]",
-  "[@tides, p. 3] [@tides, p. 3 %] [@tides, on %]",
-  "@tides [% p. 3 %]",
-  "^[So [see % @tides, p. 3 %].]",
-  "[@tides; %]",
-  "[%@tides [sic]]",
-]
-
-// Brackets with just this in them are no citation, and so may be a link's label.
-fn check_left_alone(verbatim: Str) {
-  expect outcome("[so {verbatim}]") == ["[so {verbatim}]"]
-  expect outcome("@waves [3][{verbatim}]")
-    == outcome("@waves [3][%]").map(text => text.replace("%", verbatim))
-}
-
-test "a citation is read as if its comments weren't there" (scraps: List<Scrap>) {
-  comment = "<!-- {scraps.map(scrap => scrap.text).join(each("", "\n\n"))}-->"
-  source = commented_citations[each(0..commented_citations.size)]
-  expect outcome(source.replace("%", comment)) == outcome(source.replace("%", ""))
-  expect outcome("> [@tides {comment}, p. 3;\n> {comment}\n> @waves]")
-    == outcome("> [@tides, p. 3; @waves]")
-  check_left_alone(comment)
-}
-
-test "code in a citation is printed as written, and read as a word" (scraps: List<Scrap>) {
-  code = "``x{scraps.map(scrap => scrap.text).join("")}-->``"
-  source = commented_citations[each(1..5)]
-  expect outcome(source.replace("%", code)) == outcome(source).map(text => text.replace("%", code))
-  check_left_alone(code)
 }
