@@ -1,3 +1,6 @@
+import server/scenarios { CommandResult }
+import ./helpers { author_date_style, cite }
+
 test "a citation has mentions, each with a prefix, a key and a locator" {
   expect parse("see\n  also @berg:2001, ch. 2;@roe.") == [
     Mention { key: "berg:2001", prefix: "see also", locator: Locator { text: "ch. 2" } },
@@ -133,4 +136,12 @@ test "a hyphen that ends a prefix isn't taken from it" {
 
 test "backticks in keys in braces aren't code" {
   expect parse("@\{o`a}; @\{o`b}") == [Mention { key: "o`a" }, Mention { key: "o`b" }]
+}
+
+test "a volume and page gets no p. unless the author wrote one" with scenarios {
+  source = "One [@tides, 2:45]. Two [@roe, 2:45-47]. Three [@tides, p. 2:45]. Four [@roe, 45].\n"
+  expect cite(author_date_style, source) == CommandResult {
+    stdout: "One (Berg, 2001, 2:45). Two (Roe, 2004, 2:45–47). Three (Berg, 2001, p. 2:45). Four (Roe, 2004, p. 45).\n\n"
+      + "# Bibliography\n\nBerg, A. (2001). Tides.\n\nRoe, J. (2004). Reefs.\n",
+  }
 }

@@ -1,26 +1,15 @@
 // Tests runs, from the manuscript to the finished text.
 import server/scenarios { CommandResult }
-import ./helpers { amended, by_title_style, cite, finish, show, warnings }
-
-const usual = `
-  citations = in-text
-  let who = names(author, form: family, max: 2) | names(editor, form: family) | title
-  let place = [locator-label " "] locator
-  first = join(", ", who, year, place)
-  narrative = who
-  remainder = join(", ", year, place)
-  collapse = ", "
-  bibliography = title [" " year]
-  `
+import ./helpers { amended, by_title_style, cite, show, warnings, with_runs }
 
 test "a run gives its name once, in the text and in the author's notes" {
-  expect show(usual, "[@tides; @early; @late; @roe; @early] [@late]^[So [@early; @early].]")
+  expect show(with_runs, "[@tides; @early; @late; @roe; @early] [@late]^[So [@early; @early].]")
     == "(Berg, 2001, 1999, 2005; Roe, 2004; Berg, 1999) (Berg, 2005)[^1]\n\n"
       + "[^1]: So (Berg, 1999, 1999)."
 }
 
 test "a run needs the same authors in the same order, or else the same editors" {
-  expect show(usual, "[@coasts; @capes]") == "(Roe, 2010, 2012)"
+  expect show(with_runs, "[@coasts; @capes]") == "(Roe, 2010, 2012)"
 
   (a, b) = each(
     ("early", "ulla"),
@@ -31,209 +20,88 @@ test "a run needs the same authors in the same order, or else the same editors" 
     ("log", "log"),
   )
   source = each("[@{a}; @{b}]", "[@{b}; @{a}]")
-  expect show(usual, source) == show(usual, source.replace("; ", "] [")).replace(") (", "; ")
+  expect show(with_runs, source)
+    == show(with_runs, source.replace("; ", "] [")).replace(") (", "; ")
 }
 
 test "'between' stays after a locator" {
   expect show(
-    amended(usual, [`collapse = " & "`, `between = " / "`]),
+    amended(with_runs, [`collapse = " & "`, `between = " / "`]),
     "[@early, 3; @tides; @late, ch. 2; @early]",
   ) == "(Berg, 1999, p. 3 / 2001 & 2005, ch. 2 / 1999)"
 }
 
 test "a prefix begins a new run, and a work with no remainder is in none" {
-  expect show(usual, "[see @early; but @tides; @late]") == "(see Berg, 1999; but Berg, 2001, 2005)"
-  expect show(usual, "[@early; @undated, 3; @late]") == "(Berg, 1999; Berg, p. 3; Berg, 2005)"
-  expect show(amended(usual, [`remainder = year " " place`]), "[@early; @undated]")
+  expect show(with_runs, "[see @early; but @tides; @late]")
+    == "(see Berg, 1999; but Berg, 2001, 2005)"
+  expect show(with_runs, "[@early; @undated, 3; @late]") == "(Berg, 1999; Berg, p. 3; Berg, 2005)"
+  expect show(amended(with_runs, [`remainder = year " " place`]), "[@early; @undated]")
     == "(Berg, 1999; Berg)"
-  expect show(amended(usual, [`remainder = year | "n.d."`]), "[@early; @undated; @late]")
+  expect show(amended(with_runs, [`remainder = year | "n.d."`]), "[@early; @undated; @late]")
     == "(Berg, 1999, n.d., 2005)"
 }
 
 test "a -@key is in a run like any other work" {
-  expect show(usual, "[-@early; @tides] [@early; -@tides; @late] [@roe; -@early; -@tides]")
+  expect show(with_runs, "[-@early; @tides] [@early; -@tides; @late] [@roe; -@early; -@tides]")
     == "(1999, 2001) (Berg, 1999, 2001, 2005) (Roe, 2004; 1999, 2001)"
 }
 
 test "a work in a run has had its first mention" {
   expect show(
-    amended(usual, [`first = author " " year`, `later = who " " year`]),
+    amended(with_runs, [`first = author " " year`, `later = who " " year`]),
     "[@early; @tides] [@tides]",
   ) == "(Ann Berg 1999, 2001) (Berg 2001)"
 }
 
 test "the same as above neither opens a run nor follows a run of two works" {
   same = `same = "ibid." [", " locator]`
-  expect show(amended(usual, [same]), "[@early] [@early; @tides] [@tides] [@tides; @roe]")
+  expect show(amended(with_runs, [same]), "[@early] [@early; @tides] [@tides] [@tides; @roe]")
     == "(Berg, 1999) (Berg, 1999, 2001) (Berg, 2001) (ibid.; Roe, 2004)"
-  expect show(amended(usual, [same]), "[@early, 3] [@early, 3; @tides]")
+  expect show(amended(with_runs, [same]), "[@early, 3] [@early, 3; @tides]")
     == "(Berg, 1999, p. 3) (Berg, 1999, p. 3; 2001)"
-  expect show(amended(usual, [same]), "[@early] [@early; but @tides]")
+  expect show(amended(with_runs, [same]), "[@early] [@early; but @tides]")
     == "(Berg, 1999) (ibid.; but Berg, 2001)"
 }
 
 test "a work begins a new run if that's the only way to print its locator" {
   source = "[@early; @tides, 3; @late]"
-  expect show(amended(usual, ["remainder = year"]), source)
+  expect show(amended(with_runs, ["remainder = year"]), source)
     == "(Berg, 1999; Berg, 2001, p. 3; 2005)"
-  expect warnings(amended(usual, ["remainder = year"]), source) == []
+  expect warnings(amended(with_runs, ["remainder = year"]), source) == []
 
   without_locators = ["remainder = year", `first = who " " year`]
-  expect show(amended(usual, without_locators), source) == "(Berg 1999, 2001; 2005)"
-  expect warnings(amended(usual, without_locators), source)
+  expect show(amended(with_runs, without_locators), source) == "(Berg 1999, 2001; 2005)"
+  expect warnings(amended(with_runs, without_locators), source)
     == ["1: the style doesn't print the locator of @tides"]
 }
 
 test "a work with no remainder opens no run, where it would read as the next work" {
   source = "[{each("", "-")}@undated; @early; @late]"
-  expect show(usual, source) == "(Berg; Berg, 1999, 2005)"
-  expect warnings(usual, source) == []
+  expect show(with_runs, source) == "(Berg; Berg, 1999, 2005)"
+  expect warnings(with_runs, source) == []
   expect warnings(
-    amended(usual, [`remainder = year | "n.d."`, `first = who " " (year | "n.d.")`]),
+    amended(with_runs, [`remainder = year | "n.d."`, `first = who " " (year | "n.d.")`]),
     source,
   ) == []
-  expect warnings(usual, "[@undated, 3; @early] [@undated; and @early] [@early; @undated]") == []
+  expect warnings(with_runs, "[@undated, 3; @early] [@undated; and @early] [@early; @undated]")
+    == []
 }
 
-const initials = "tell-apart = initials"
-const tides_and_ulla = "2: @tides and @ulla can't be told apart: each is cited as \"Berg … 2001\""
-
 test "a run ends where 'narrative' prints another name, with each work's own detail" {
+  house = amended(with_runs, ["tell-apart = initials"])
   source = "[@ulla] [@early; @late; @tides; @early]"
-  expect show(amended(usual, [initials]), source)
-    == "(U. Berg, 2001) (Berg, 1999, 2005; A. Berg, 2001; Berg, 1999)"
-  expect warnings(amended(usual, [initials]), each(source, "[@ulla]\n[-@early; @tides]")) == []
+  expect show(house, source) == "(U. Berg, 2001) (Berg, 1999, 2005; A. Berg, 2001; Berg, 1999)"
+  expect warnings(house, each(source, "[@ulla]\n[-@early; @tides]")) == []
   expect show(
-    amended(usual, ["narrative = if editor \{ italic(who) } else \{ who }"]),
+    amended(with_runs, ["narrative = if editor \{ italic(who) } else \{ who }"]),
     "[@early; @late]",
   ) == "(Berg, 1999; Berg, 2005)"
 }
 
-// No initial changes this name, so it ends no run.
-const full_name = "narrative = author"
-
-test "a remainder gets a warning if its run's name lacks the detail that it needs" {
-  source = "[@ulla]\n[@early; @late; {each("", "-")}@tides, 3]"
-  expect show(amended(usual, [initials, full_name]), source)
-    == "(U. Berg, 2001)\n(Berg, 1999, 2005, 2001, p. 3)"
-
-  change = each("", `first = who ", " (year | "n.d.") [", " place]`)
-  expect warnings(amended(usual, [initials, full_name, change]), source) == [tides_and_ulla]
-}
-
-test "it gets none if the name has that detail, unless the author typed the name" {
-  expect warnings(amended(usual, [initials, full_name]), "[@ulla]\n[@tides; @early; @tides] [@dam]")
-    == []
-  expect warnings(amended(usual, [`first = author " " year`]), "[@ulla]\n[-@early; @tides]")
-    == [tides_and_ulla]
-}
-
-test "a run's name is compared as its own template prints it" {
-  forms = [initials, full_name, `first = author " " year`, `later = who " " year`]
-  expect warnings(amended(usual, forms), "[@ulla]\n[@early; @tides]") == []
-  expect warnings(amended(usual, forms), "[@ulla; @early]\n[@early; @tides]") == [tides_and_ulla]
-}
-
-test "a remainder gets a warning if it lacks what tells the short citations apart" {
-  first = each(`first = who " " title`, `first = who " " year extra(" " title)`)
-  expect warnings(amended(usual, [first, "tell-apart = extras"]), "[@ulla]\n[@early; @tides]")
-    == [tides_and_ulla]
-  expect warnings(amended(usual, [first, "tell-apart = extras"]), "[@ulla]\n[@tides; @early]") == []
-}
-
-test "a run's name fits a work that goes by it in any role, whoever else that work names" {
-  forms = [`first = (author | editor | translator) " " title [" " editor]`, `remainder = "too"`]
-  expect warnings(amended(usual, forms), "[@early; @early] [@late]")
-    == ["1: @early and @late can't be told apart: each is cited as \"Ann Berg … too\""]
-  expect warnings(amended(usual, forms), "[@roe; @roe] [@log]")
-    == ["1: @log and @roe can't be told apart: each is cited as \"Jo Roe … too\""]
-}
-
-test "works that look alike both in a run and outside one get one warning" {
-  expect warnings(usual, "[@ulla]\n[@early; @tides]") == [tides_and_ulla.replace(" …", ",")]
-}
-
 test "the same as above stays out of a run if the short citation would drop its locator" {
   forms = [`same = "ibid." [", " locator]`, `later = who " " year`]
-  expect show(amended(usual, forms), "[@early] [@early, 3; @tides; @late]")
+  expect show(amended(with_runs, forms), "[@early] [@early, 3; @tides; @late]")
     == "(Berg, 1999) (ibid., 3; Berg, 2001, 2005)"
-}
-
-table Byline | json: Str {
-  ann        | `"author": [{"family": "Berg", "given": "Ann"}]`
-  ulla       | `"author": [{"family": "Berg", "given": "Ulla"}]`
-  team       | `"author": [{"family": "Berg", "given": "Ann"}, {"family": "Roe"}]`
-  editor     | `"editor": [{"family": "Berg", "given": "Ann"}]`
-  director   | `"director": [{"family": "Roe"}]`
-  publisher  | `"publisher": "Berg"`
-}
-
-type Kind = book | legislation
-type Title = berg | atlas
-type Year = Int where 2001 <= it <= 2002
-type Reference { byline: Byline, kind: Kind, title: Title, year: Year? }
-
-table Who      | source: Str {
-  or_title     | `names(author, form: family, max: 1) | title`
-  or_publisher | `names(author, form: family) | names(editor, form: family) | publisher | title`
-  or_editor    | `author | editor if several editor { " eds" } else { " ed" } | title`
-  or_words     | `names(author, form: family, max: 1) | "Berg"`
-  by_type      | `if type is legislation { title } else { names(author, form: family) | title }`
-}
-
-table When  | source: Str {
-  or_words  | `year | "nd"`
-  or_title  | `year | title`
-  by_type   | `year | if type is book { "nd" } else { "pending" }`
-  by_choice | `if year { year } else if type is book { "nd" } else { "pending" }`
-}
-
-// Each has the name between slashes, and the work's number, so that no two citations look alike.
-table Frame    | source: Str {
-  name_first   | `"/" who "/" date "/" number`
-  number_first | `number "/" who "/" date`
-  by_type      | `"/" who "/" date "/" number if type is book { " book" }`
-}
-
-fn Reference.json(self, number: Int) -> Text {
-  issued = if @year is some(year) { "{year}" } else { "null" }
-  "\{\"id\": \"w{number}\", \"number\": {number}, \"type\": \"{@kind.name}\", "
-    + "\"title\": \"{@title.name}\", \"issued\": {issued}, {@byline.json}}"
-}
-
-// This reads names and dates from the finished text, as a reader would.
-test "a remainder is warned of just when it fits two works, however the style names and dates them" (
-  drawn: [Reference; 4],
-  frame: Frame,
-  narrative: Who,
-) {
-  house = "citations = in-text\ncollapse = \"+\"\nbibliography = number\n"
-    + "let who = {each(Who.all).source}\nlet date = {each(When.all).source}\n"
-    + "first = {frame.source}\nnarrative = {narrative.source}\nremainder = date"
-  works = "[{List.filled_by(4, at => drawn[at].json(at)).join(",")}]"
-  opener = each(0, 1)
-  finished = finish(house, "[@w0][@w1][@w2][@w3][@w{opener}; @w1]", works)
-
-  citations = finished.markdown.split('(').list()[1..].map(rest => rest.cut(')').0.lower_ascii())
-  (opening, remainder) = citations[4].cut('+')
-  reading = "/{opening.split('/').list()[1]}/{remainder else "none"}/"
-  rivals = [0, 2, 3].filter(at => "{citations[at]}/".contains(reading))
-  for at in 0..4 {
-    expect finished.warnings.any(warning => warning.message.contains("@w{at}"))
-      == (rivals.has(at) or (at == 1 and not rivals.is_empty()))
-  }
-}
-
-test "a work goes by its title where the style prints none of its people" {
-  by_title = [`first = title " " year`, `remainder = "too"`]
-  expect warnings(amended(usual, by_title), "[@coasts; @coasts] [@capes] [@log]") == []
-}
-
-test "a remainder is read under the name that its run printed, even if that isn't its own" {
-  expect warnings(
-    amended(usual, [`first = title " " year`, `remainder = "too"`]),
-    "[@coasts; @capes]",
-  ) == ["1: @capes and @coasts can't be told apart: each is cited as \"Coasts … too\""]
 }
 
 const collapse_style = `

@@ -1,3 +1,5 @@
+import server/scenarios { CommandResult }
+import ./helpers { author_date_style, cite }
 import ./style
 import ./work { Name, Value }
 
@@ -118,4 +120,11 @@ test "extras and then letters tell any works apart, wherever the year is" (
   }
 
   if works.size == 1 and date != "year" { expect printed == ["Berg"] }
+}
+
+test "a name that's typed with a Cyrillic letter gets a year letter" with scenarios {
+  expect cite(author_date_style, "One [@cyrillic]. Two [@tides].\n") == CommandResult {
+    stdout: "One (\u{412}erg, 2001b). Two (Berg, 2001a).\n\n# Bibliography\n\n"
+      + "Berg, A. (2001a). Tides.\n\n\u{412}erg, A. (2001b). Waves.\n",
+  }
 }

@@ -105,6 +105,23 @@ pub const in_text = `
 
 pub const in_notes = in_text.replace("citations = in-text", "before = \"«\"\nafter = \"»\"")
 
+pub const with_memory = `
+  first = "Full " title [", " locator]
+  later = title " (n " first-note ")" [" " locator]
+  bibliography = title
+  `
+
+pub const with_runs = `
+  citations = in-text
+  let who = names(author, form: family, max: 2) | names(editor, form: family) | title
+  let place = [locator-label " "] locator
+  first = join(", ", who, year, place)
+  narrative = who
+  remainder = join(", ", year, place)
+  collapse = ", "
+  bibliography = title [" " year]
+  `
+
 // Makes a whole style of these statements.
 pub fn with_bibliography(statements: Str) -> Text { "bibliography = title\n{statements}" }
 

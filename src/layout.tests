@@ -1,4 +1,5 @@
-import ./helpers { body_of, with_ibids }
+import server/scenarios { CommandResult }
+import ./helpers { body_of, cite, notes_style, with_ibids }
 import ./style
 
 test "a marker closes up to its word, and goes after punctuation" {
@@ -196,4 +197,18 @@ test "a citation that begins a quote below a list's own quote stays put" {
   above = each("- > One", "1. > One\n   > two", "- One\n\n  > two")
   expect body_of("{above}\n> [@a] says") == "{above}\n> [^1] says"
   expect body_of("> - > One\n> > [@a] says") == "> - > One\n> > [^1] says"
+}
+
+test "a marker closes up over a quote's line break, but not over its blank line" with scenarios {
+  expect cite(notes_style, "> The sea is deep\n> [@tides]. It is cold.\n>\n> [@roe] says so too.\n")
+    == CommandResult {
+      stdout: "> The sea is deep.[^1] It is cold.\n>\n> [^2] says so too.\n\n"
+        + "[^1]: Ann Berg, Tides.\n\n[^2]: Jo Roe, Reefs.\n\n# Bibliography\n\nAnn Berg. Tides.\n\nJo Roe. Reefs.\n",
+    }
+}
+
+test "a paragraph that begins with a citation and a colon doesn't define its note" with scenarios {
+  expect cite(notes_style, "One.\n\n[@tides]:(b) two.\n") == CommandResult {
+    stdout: "One.\n\n:[^1] (b) two.\n\n[^1]: Ann Berg, Tides.\n\n# Bibliography\n\nAnn Berg. Tides.\n",
+  }
 }

@@ -1,3 +1,6 @@
+import server/scenarios { CommandResult }
+import ./helpers { author_date_style, cite }
+
 const trio: List<Name> = [
   Name { family: "Okafor", given: "Ada" },
   Name { family: "Berg", given: "Nils" },
@@ -102,4 +105,16 @@ test "no initial is lost and none is made up, however they're written" (
 test "a given name that has more than capitals in it isn't split" {
   given = each("Jo", "JRr", "JR.", "J2", "J'R")
   expect show([Name { family: "Smith", given }], Format { form: :initials }) == "J. Smith"
+}
+
+test "a given name of two or three capitals is that many initials" with scenarios {
+  works = `
+    [{"id": "a", "title": "Kelp", "author": [{"family": "Smith", "given": "JR"}], "issued": {"date-parts": [[2001]]}},
+     {"id": "b", "title": "Tides", "author": [{"family": "Smith", "given": "JA"}], "issued": {"date-parts": [[2001]]}},
+     {"id": "c", "title": "Reefs", "author": [{"family": "WEBB", "given": "IAN"}], "issued": {"date-parts": [[1999]]}}]
+    `
+  expect cite(author_date_style, "One [@a]. Two [@b]. Three [@c].\n", works) == CommandResult {
+    stdout: "One (J. R. Smith, 2001). Two (J. A. Smith, 2001). Three (WEBB, 1999).\n\n# Bibliography\n\n"
+      + "Smith, J. A. (2001). Tides.\n\nSmith, J. R. (2001). Kelp.\n\nWEBB, I. (1999). Reefs.\n",
+  }
 }

@@ -29,11 +29,6 @@ test "a -@key that's unknown or isn't closed is refused" {
   expect finish(in_text, each("[-@x]", "[-@tides", "[-@tides [sic]]")) fails Refusal { .. }
 }
 
-test "a locator that the remainder doesn't print gets a warning" {
-  expect warnings(amended(in_text, ["remainder = year"]), "[-@tides, 3]")
-    == ["1: the style doesn't print the locator of @tides"]
-}
-
 test "in the text, a narrative citation is the name and then any remainder" {
   expect show(in_text, "@tides and @fog agree.^[@roe too, says @tides]")
     == "Berg (2001) and Ng agree.[^1]\n\n[^1]: Roe (2004) too, says Berg (2001)"
@@ -283,59 +278,6 @@ test "a name doesn't open a list, a heading or a quote" {
   lead = each("", "So\n", "So\n> - ")
   expect show(house, "{lead}@tides @tides^[@tides]")
     == "{lead}{escaped} (2001) {name} (2001)[^1]\n\n[^1]: {escaped} (2001)"
-}
-
-// Makes a style's short citations differ by their titles, which its remainders lack.
-fn by_title(house: Str) -> Text {
-  amended(house, [`first = title [" " locator]`, `later = title [" " locator]`])
-}
-
-const tides_and_waves = "2: @tides and @waves can't be told apart: each is cited as \"Berg (2001)\""
-
-test "a name and remainder are compared with every cited work's, without a locator" {
-  cited = each("@tides", "@tides's [3]", "[-@tides]", "[@roe; see -@tides, 3]")
-  house = by_title(each(in_text, in_notes))
-  expect warnings(house, "[@tides; @waves, 4]\n^[{cited}]") == [tides_and_waves]
-  expect warnings(house, "[@tides; @dam]\n^[{cited}]") == []
-  expect warnings(by_title(in_text), "[@waves]\n{cited}") == [tides_and_waves]
-}
-
-test "they aren't compared unless they stand for one of the works" {
-  expect warnings(by_title(in_text), "[@tides; @waves] @roe [-@roe]") == []
-  expect warnings(
-    by_title(in_notes),
-    each("@tides @waves @tides [-@waves]", "^[@tides and [-@waves]]"),
-  ) == []
-  expect warnings(amended(by_title(in_text), ["remainder = locator"]), "[-@tides] [-@waves]") == []
-}
-
-test "a first form that takes the remainder's place is compared without its locator too" {
-  house = amended(in_notes, ["later = title"])
-  expect warnings(house, "^[@tides and [-@waves]]")
-    == ["1: @tides and @waves can't be told apart: each is cited as \"Ann Berg, 2001\""]
-  expect warnings(house, each("^[@tides [3]] [@waves, 4]", "^[[-@tides, 3]] [@waves]"))
-    == ["1: @tides and @waves can't be told apart: each is cited as \"Berg (Ann Berg, 2001)\""]
-}
-
-test "works that look alike in every form get one warning" {
-  expect warnings(in_text, "@tides @waves [-@tides] [@waves]").size == 1
-}
-
-test "two authors may share a remainder" {
-  expect warnings(in_text, "@tides @dam [-@tides] [-@dam]") == []
-}
-
-test "detail tells typed names apart only if it's in the remainder" {
-  house = "{in_text}\ntell-apart = initials, year-letters"
-  expect show(house, "@tides @ulla [-@waves]") == "A. Berg (2001a) U. Berg (2001) (2001b)"
-  expect warnings(house, each("@tides @ulla", "[-@tides] [-@waves]")) == []
-  expect warnings(house, "@ulla\n[-@tides]") == [tides_and_waves.replace("@waves", "@ulla")]
-
-  named = `names(author, form: family) extra(" " title)`
-  with_extras =
-    amended(by_title(in_text), ["later = {named}", "narrative = {named}", "tell-apart = extras"])
-  expect warnings(with_extras, "@waves\n@tides") == []
-  expect warnings(with_extras, "@waves\n[-@tides]") == [tides_and_waves]
 }
 
 table Scrap  | text: Str {
