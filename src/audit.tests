@@ -1,7 +1,7 @@
 // Tests the warnings for works that can't be told apart.
 import server/scenarios { CommandResult }
 import ./helpers {
-  amended, finish, in_notes, in_text, notes_of, show, warnings, with_bibliography, with_runs,
+  amended, cite, finish, in_notes, in_text, notes_of, show, warnings, with_bibliography, with_runs,
 }
 
 test "works that share a short citation get one warning, even if it's never printed" {
@@ -237,5 +237,25 @@ test "a remainder is warned of just when it fits two works, however the style na
   for at in 0..4 {
     expect finished.warnings.any(warning => warning.message.contains("@w{at}"))
       == (rivals.has(at) or (at == 1 and not rivals.is_empty()))
+  }
+}
+
+test "a work that seems to be entered twice is warned of, though it gets letters" with scenarios {
+  house = `
+    citations = in-text
+    sort = author, year
+    tell-apart = year-letters
+    first = join(", ", names(author, form: family), year)
+    bibliography = join(". ", author, year, title) "."
+    `
+  works = `
+    [{"id": "berg", "type": "book", "title": "Tides", "author": [{"given": "Ann", "family": "Berg"}], "issued": {"date-parts": [[2001]]}},
+     {"id": "again", "type": "book", "title": "TIDES", "author": [{"given": "Ann", "family": "Berg"}], "issued": {"date-parts": [[2001]]}}]
+    `
+  source = "One [@again]. Two [@berg].\n"
+  expect cite(house, source, works) == CommandResult {
+    stdout: "One (Berg, 2001a). Two (Berg, 2001b).\n\n# Bibliography\n\n"
+      + "Ann Berg. 2001a. TIDES.\n\nAnn Berg. 2001b. Tides.\n",
+    stderr: "m:1: warning: @again and @berg may be one work: each is listed as \"Ann Berg. 2001. TIDES.\"\n",
   }
 }

@@ -1,6 +1,8 @@
 // Tests tables, rules and the other lines that nothing may join.
 import server/scenarios { CommandResult }
-import ./helpers { body_of, by_title_style, cite, in_notes, in_text, outline, show }
+import ./helpers {
+  body_of, by_title_style, cite, ibid_style, in_notes, in_text, outline, refusal, show,
+}
 import ./manuscript { Mistake, parse }
 
 test "a marker stays in its row, and below a rule or a comment" with scenarios {
@@ -105,4 +107,21 @@ test "each row of a table is printed as it would be alone, and prose below it st
   line_break = if has_returns { "\r\n" } else { "\n" }
   expect unnumbered(house, lines.map(line => lead + line).join(line_break))
     == lines.map(line => unnumbered(house, lead + line)).join(line_break)
+}
+
+test "a line such as #5 holds a marker back, but doesn't end code" with scenarios {
+  source = "Methods\n==\n[@tides] led.\n\n#5 rose\n[@roe] too.\n\n#5 ran `a\n[@roe]` once.\n\n"
+    + "^[Aside.]. So.\n\n- ^[Another.]. So.\n"
+  expect cite(ibid_style, source) == CommandResult {
+    stdout: "Methods\n==\n[^1] led.\n\n#5 rose\n[^2] too.\n\n#5 ran `a\n[@roe]` once.\n\n"
+      + ".[^3] So.\n\n- [^4]. So.\n\n[^1]: Ann Berg, Tides.\n\n[^2]: Jo Roe, Reefs.\n\n"
+      + "[^3]: Aside.\n\n[^4]: Another.\n\n# Bibliography\n\nAnn Berg. Tides.\n\n"
+      + "Jo Roe. Reefs.\n",
+  }
+}
+
+test "the command refuses a citation that runs from one row into the next" with scenarios {
+  source = "Result | Study\n--- | ---\nrose | [@tides;\n@roe] | fell\n"
+  expect cite(ibid_style, source)
+    == refusal("m:3: error: this citation isn't closed, or has a bracket in it\n")
 }

@@ -128,3 +128,52 @@ test "a name that's typed with a Cyrillic letter gets a year letter" with scenar
       + "Berg, A. (2001a). Tides.\n\n\u{412}erg, A. (2001b). Waves.\n",
   }
 }
+
+test "a work's detail shows in its citations and in its entry" with scenarios {
+  house = `
+    citations = in-text
+    sort = author, year
+    tell-apart = initials, given-names, authors, year-letters
+    first = join(", ", names(author, form: family, max: 2), year)
+    bibliography = join(". ", names(author, form: initials, inverted: all), year, title) "."
+    `
+  works = `
+    [{"id": "ann", "type": "book", "title": "Kelp", "author": [{"given": "Ann", "family": "Berg"}], "issued": {"date-parts": [[2001]]}},
+     {"id": "alf", "type": "book", "title": "Tides", "author": [{"given": "Alf", "family": "Berg"}], "issued": {"date-parts": [[2001]]}},
+     {"id": "bo", "type": "book", "title": "Reefs", "author": [{"given": "Bo", "family": "Berg"}], "issued": {"date-parts": [[2001]]}},
+     {"id": "salt", "type": "book", "title": "Salt", "author": [{"given": "Eva", "family": "Lund"}, {"given": "Li", "family": "Ng"}, {"given": "Jo", "family": "Roe"}], "issued": {"date-parts": [[2005]]}},
+     {"id": "silt", "type": "book", "title": "Silt", "author": [{"given": "Eva", "family": "Lund"}, {"given": "Al", "family": "Wu"}, {"given": "Jo", "family": "Roe"}], "issued": {"date-parts": [[2005]]}}]
+    `
+  source = "One [@ann; @alf; @bo]. Two [@silt; @salt].\n"
+  expect cite(house, source, works) == CommandResult {
+    stdout: "One (Ann Berg, 2001; Alf Berg, 2001; B. Berg, 2001). "
+      + "Two (Lund, Wu et al., 2005; Lund, Ng et al., 2005).\n\n# Bibliography\n\n"
+      + "Berg, Alf. 2001. Tides.\n\nBerg, Ann. 2001. Kelp.\n\nBerg, B. 2001. Reefs.\n\n"
+      + "Lund, E., Ng, L. and Roe, J. 2005. Salt.\n\n"
+      + "Lund, E., Wu, A. and Roe, J. 2005. Silt.\n",
+  }
+}
+
+test "an extra is printed only for the works that need it" with scenarios {
+  house = `
+    punctuation = inside-quotes
+    sort = author, year
+    tell-apart = extras, year-letters
+    first = join(", ", author, quoted(title), year, locator)
+    later = join(", ", names(author, form: family), quoted(title), extra(year), locator)
+    bibliography = join(". ", names(author, inverted: first), quoted(title), year) "."
+    `
+  works = `
+    [{"id": "old", "type": "book", "title": "Tides", "author": [{"given": "Ann", "family": "Berg"}], "issued": {"date-parts": [[1999]]}},
+     {"id": "new", "type": "book", "title": "Tides", "author": [{"given": "Ann", "family": "Berg"}], "issued": {"date-parts": [[2001]]}},
+     {"id": "roe", "type": "book", "title": "Reefs", "author": [{"given": "Jo", "family": "Roe"}], "issued": {"date-parts": [[2004]]}}]
+    `
+  source = "One [@new]. Two [@old, p. 3]. Three [@roe]. Four [@new, p. 5]. Five [@roe].\n"
+  expect cite(house, source, works) == CommandResult {
+    stdout: "One.[^1] Two.[^2] Three.[^3] Four.[^4] Five.[^5]\n\n"
+      + "[^1]: Ann Berg, “Tides,” 2001.\n\n[^2]: Ann Berg, “Tides,” 1999, 3.\n\n"
+      + "[^3]: Jo Roe, “Reefs,” 2004.\n\n[^4]: Berg, “Tides,” 2001, 5.\n\n"
+      + "[^5]: Roe, “Reefs.”\n\n# Bibliography\n\nBerg, Ann. “Tides.” 1999.\n\n"
+      + "Berg, Ann. “Tides.” 2001.\n\nRoe, Jo. “Reefs.” 2004.\n",
+  }
+}

@@ -122,6 +122,14 @@ pub const with_runs = `
   bibliography = title [" " year]
   `
 
+pub const ibid_style = `
+  sort = author
+  first = join(", ", author, title, locator)
+  later = join(", ", names(author, form: family) [" (n " first-note ")"], locator)
+  same = "ibid." [", " locator]
+  bibliography = join(". ", author, title) "."
+  `
+
 // Makes a whole style of these statements.
 pub fn with_bibliography(statements: Str) -> Text { "bibliography = title\n{statements}" }
 
@@ -212,4 +220,5 @@ pub fn with_ibids(source: Str, settings: Str = "", bibliography: [Str] = []) -> 
 
 fn as_pieces(text: Str) -> List<Piece> { [Piece { text, origin: :style }] }
 
+// Leaves out the notes of that.
 pub fn body_of(source: Str) -> Text { with_ibids(source).cut_text("\n\n[^1]: ").0 }

@@ -1,3 +1,5 @@
+import server/scenarios { CommandResult }
+import ./helpers { cite }
 import ./references
 import ./style
 
@@ -123,4 +125,28 @@ test "no kind of apostrophe counts" {
   mark = each("'ʼ’‘ʻʿʾ`´".char_list())
   expect sort("title", [titled("Oz"), titled("O{mark}b"), titled("Oa"), titled("{mark}A")])
     == "3210"
+}
+
+test "entries are numbered by descending dates of any kind" with scenarios {
+  house = `
+    citations = in-text
+    heading = "## Sources"
+    sort = descending year, descending month, title
+    first = entry-number
+    bibliography = "(" entry-number ") " title [" (" join(" ", day, month, year) ")"] "."
+    `
+  works = `
+    [{"id": "none", "type": "book", "title": "Drafts"},
+     {"id": "plato", "type": "book", "title": "Republic", "issued": {"date-parts": [[-380]]}},
+     {"id": "ten", "type": "book", "title": "Report 10", "issued": {"date-parts": [[2001, 4]]}},
+     {"id": "nine", "type": "book", "title": "Report 9", "issued": {"date-parts": [[2001, 4]]}},
+     {"id": "dec", "type": "book", "title": "Survey", "issued": {"date-parts": [[2001, 12, 3]]}},
+     {"id": "about", "type": "book", "title": "Almanac", "issued": {"literal": "c. 1850"}}]
+    `
+  source = "One [@none; @plato; @ten]. Two [@nine; @dec; @about].\n"
+  expect cite(house, source, works) == CommandResult {
+    stdout: "One (6; 5; 3). Two (2; 1; 4).\n\n## Sources\n\n(1) Survey (3 December 2001).\n\n"
+      + "(2) Report 9 (April 2001).\n\n(3) Report 10 (April 2001).\n\n"
+      + "(4) Almanac (c. 1850).\n\n(5) Republic (380 BCE).\n\n(6) Drafts.\n",
+  }
 }

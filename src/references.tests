@@ -1,3 +1,6 @@
+import server/scenarios { CommandResult }
+import ./helpers { cite }
+
 fn read_one(members: Str) -> Work {
   works = read(`[{"id": "a", ` + members + `}]`)
   works.get("a") else panic("the work is missing")
@@ -105,4 +108,23 @@ test "a season reads the same however it's written, and never replaces a month" 
     == read_one("\"issued\": \{\"date-parts\": [[2001, {at + each(13, 21)}]]}").values
   expect date_of("\{\"date-parts\": [[2001, 5]], \"season\": {season}}") == "2001/May"
   expect date_of(`{"date-parts": [[2001]], "season": "Michaelmas"}`) == "2001/Michaelmas"
+}
+
+test "particles, suffixes, tags and entities reach the finished text" with scenarios {
+  house = `
+    citations = in-text
+    sort = author
+    first = join(" ", names(author, form: family), year)
+    bibliography = join(". ", names(author, inverted: first), italic(title) [" (" publisher ")"], year) "."
+    `
+  works = `
+    [{"id": "dam", "type": "book", "title": "Salt &amp; <i>Fucus</i> Beds", "issued": {"date-parts": [[1990]]}, "author": [{"given": "Els", "family": "Dam", "non-dropping-particle": "van"}], "publisher": "<i> </i>"},
+     {"id": "roe", "type": "book", "title": "CO<sub>2</sub> Levels", "issued": {"date-parts": [[1991]]}, "author": [{"given": "Jo", "family": "Roe", "suffix": "Jr."}], "publisher": "Delta"}]
+    `
+  source = "One [@dam; @roe].\n"
+  expect cite(house, source, works) == CommandResult {
+    stdout: "One (van Dam 1990; Roe 1991).\n\n# Bibliography\n\n"
+      + "Roe, Jo, Jr. *CO<sub>2</sub> Levels* (Delta). 1991.\n\n"
+      + "van Dam, Els. *Salt &* Fucus *Beds*. 1990.\n",
+  }
 }
