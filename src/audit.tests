@@ -259,3 +259,17 @@ test "a work that seems to be entered twice is warned of, though it gets letters
     stderr: "m:1: warning: @again and @berg may be one work: each is listed as \"Ann Berg. 2001. TIDES.\"\n",
   }
 }
+
+test "a first mention that prints just what the short citation would is compared as that" {
+  by_title = `first = if type is book { who } else { title } " " year`
+  house = amended(with_runs, [initials, full_name, by_title, `later = who " " year`])
+  source = "[@ulla]\n[@early; @tides]"
+  expect warnings(house, source) == [tides_and_ulla]
+  expect warnings(amended(house, [`later = who ", " year`]), source) == []
+}
+
+test "a warning quotes the name of the work that's listed first, but a run as it was printed" {
+  house = amended(with_runs, [`first = who " " title`, "remainder = publisher", "sort = title"])
+  expect warnings(house, "@waves [@tides]")[0].ends_with(`"Berg (Sea Press)"`)
+  expect warnings(house, "[@waves; @waves] [@tides]")[0].ends_with(`"Berg … SEA PRESS"`)
+}

@@ -125,3 +125,21 @@ test "the command refuses a citation that runs from one row into the next" with 
   expect cite(ibid_style, source)
     == refusal("m:3: error: this citation isn't closed, or has a bracket in it\n")
 }
+
+test "a heading in a list item ends code, but doesn't hold a marker back" {
+  expect outline("- # O`Neill\n  [@a] O`Neill") == "- # O`Neill\n  <a@1> O`Neill"
+  expect body_of("- # So\n  [@a] says") == "- # So[^1] says"
+}
+
+test "only code stops at a list item or a heading" {
+  lead = each("- ", "# ", "| ")
+  expect outline("`a\n{lead}[@a]`") == "`a\n{lead}<a@1>`"
+  expect outline("[see\n{lead}@a] ^[a\n{lead}b]") == "<a@1> (2: a\n{lead}b)"
+}
+
+test "code and a link's label may run from row to row, but a key in braces may not" {
+  header = "a | b\n-|-\n"
+  expect outline("{header}` | [@a]\nc | `") == "{header}` | [@a]\nc | `"
+  expect show(in_text, "{header}@tides [3][c\nd]") == "{header}Berg (2001) [3][c\nd]"
+  expect show(in_text, "{header}@\{tides\n}") == "{header}@\{tides\n}"
+}

@@ -145,3 +145,11 @@ test "a volume and page gets no p. unless the author wrote one" with scenarios {
       + "# Bibliography\n\nBerg, A. (2001). Tides.\n\nRoe, J. (2004). Reefs.\n",
   }
 }
+
+test "within a citation, a key in braces may have an escaped bracket" {
+  expect parse(`@{a\];b}; @c`) == [Mention { key: `a\];b` }, Mention { key: "c" }]
+}
+
+test "a brace that's opened in a bare key doesn't hide the code after it" {
+  expect parse("@a@\{x `y} @b`") == [Mention { key: "a@\{x", locator: Locator { text: "`y} @b`" } }]
+}

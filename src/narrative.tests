@@ -442,3 +442,11 @@ test "a style with no narrative forms still refuses -@key" with scenarios {
     "m:1: error: a citation that leaves out the author, as in [-@key], isn't supported\n"
   )
 }
+
+test "a name loses its period to one on the next line, even where the markers don't meet" {
+  expect show(in_notes, "# By @many\n[@tides].").starts_with("# By Lund et al[^1]\n.[^2]\n")
+}
+
+test "brackets with any @ in them aren't a link's label" {
+  expect show(in_text, "@tides [3][ann@x.org]") == "Berg (2001, 3)[ann@x.org]"
+}
