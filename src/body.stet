@@ -1,4 +1,5 @@
 // The running text of a manuscript, as the markers of its notes are set into it.
+import ./blocks
 import ./margin
 
 const marks_before_marker = ascii_set(".,;:!?")
@@ -217,7 +218,7 @@ pub fn is_gap_in_paragraph(text: Str) -> Bool {
 // The space may have a line break in it, if that's within a paragraph.
 fn can_close(before: Str, space: Str) -> Bool {
   (_, some(lead)) = space.cut('\n') else return true
-  not lead.has('\n') and margin.goes_on_with_paragraph(before, lead)
+  not lead.has('\n') and blocks.goes_on_with_paragraph(before, lead)
 }
 
 // Whether the text ends in a backslash, or in the marks that open a list item, heading or quote.

@@ -1,6 +1,5 @@
 // A citation, as an author writes it: [see @berg2001, pp. 3-5; @roe1999].
 import unicode
-import ./margin
 import ./phrase
 import ./prose
 
@@ -89,30 +88,6 @@ pub fn loose_keys(mentions: [Mention]) -> List<Text> {
   }
 
   keys
-}
-
-// Returns what's between the brackets that open at `at`, if they're closed in their paragraph and
-// any others inside them are escaped, or are in code or comments.
-pub fn brackets_at(source: Str, at: Size) -> Str? {
-  claim if result is some(inside) { source.bytes[at..].starts_with(['['] + inside.bytes + [']']) }
-
-  if not source[at..].starts_with("[") { return none }
-
-  var end = at + 1, comment_end = end
-  while end < source.size and source[end] is not '[' | ']' {
-    (token, size) = phrase.token_at(source, end)
-    if token == :fence { return none }
-    if token == :comment {
-      if margin.leaves_paragraph(source[comment_end..end]) { return none }
-      comment_end = end + size
-    }
-
-    end += size
-  }
-
-  is_closed =
-    source[end..].starts_with("]") and not margin.leaves_paragraph(source[comment_end..end])
-  if is_closed { source[at + 1..end] } else { none }
 }
 
 // Reads what's between a pair of brackets. Returns none if it isn't meant as a citation.

@@ -1,6 +1,7 @@
 // Finds the citations and the author's own notes in a Markdown manuscript.
 import scan
-import ./blocks { Blocks }
+import ./blocks { Blocks, Inline, Span }
+import ./brackets
 import ./citation { Citation, Locator, Mention }
 import ./margin
 import ./narrative
@@ -33,7 +34,6 @@ pub data Mistake { line: Int, message: Text }
 
 // The links in a stretch of the source that ends at `end`. They're in order, and don't overlap.
 type Links { spans: List<Span> = [], end: Size = 0 }
-type Span { start: Size, end: Size }
 
 type Reader {
   source: Str,
@@ -42,7 +42,6 @@ type Reader {
   lines: scan.LineIndex,
   blocks: Blocks,
   at: Size = 0,
-  is_in_list: Bool = false,
   links: Links = Links {},
   note_count: Int = 0,
   citations: List<Citation> = [],
@@ -103,6 +102,7 @@ fn Reader.read_parts(edit self, note: Int?) -> List<Part> {
 
   first = @at
   var parts = List<Part>(), text_start = @at, open_brackets = 0
+  var citation_spans = List<Span>()  // A comment in one of a note's citations may have blank lines.
   while @at < @source.size {
     invariant @source == old @source and first <= text_start <= @at <= @source.size
     invariant as_written(parts) == @source.bytes[first..text_start]
@@ -111,6 +111,7 @@ fn Reader.read_parts(edit self, note: Int?) -> List<Part> {
     if @read_part(note) is some(part) {
       if text_start < start { parts.push(:text(@source[text_start..start])) }
       parts.push(part)
+      if note is not none { citation_spans.push(Span { start, end: @at }) }
       text_start = @at
       continue
     }
@@ -122,10 +123,9 @@ fn Reader.read_parts(edit self, note: Int?) -> List<Part> {
       }
       ']' if open_brackets > 0 => open_brackets -= 1
       ']' if note is not none => {
-        if text_start < start { parts.push(:text(@source[text_start..start])) }
-        has_blank_line = parts.any(part => part is :text(text) and margin.has_blank_line(text))
-        if has_blank_line or @blocks.crosses_rows(first, start) { break }
+        if not @blocks.holds(:note, first, start, skipped: citation_spans) { break }
 
+        if text_start < start { parts.push(:text(@source[text_start..start])) }
         @at += 1
         return parts
       }
@@ -159,12 +159,8 @@ fn Reader.read_part(edit self, note: Int?) -> Part? {
   claim if succeeds { was_read(result, @source, old @at, @at) }
 
   if @at == 0 or @source[@at - 1] == '\n' {
-    if note is none {
-      if @read_code() is some(code) { return code }
-      @follow_lists()
-    }
-
-    @blocks.begin_line(@at)
+    if note is none and @read_code() is some(code) { return code }
+    @blocks.begin_line(@at, is_in_note: note is not none)
   }
 
   rest = @source.bytes[@at..]
@@ -199,40 +195,16 @@ spec fn was_read(found: Part?, source: [u8], from: Int, to: Int) -> Bool {
   from < to <= source.size and source_of(part) == source[from..to]
 }
 
-// A list runs from an item's mark until a blank line is followed by an unindented line that isn't
-// an item.
-fn Reader.follow_lists(edit self) {
-  if margin.is_item(margin.line_from(@source, @at)) {
-    @is_in_list = true
-  } else if @is_in_list and not @source[@at].is_space() and follows_blank_line(@source, @at) {
-    @is_in_list = false
-  }
-}
-
 // Reads indented code, if this line begins any. Its keys are recorded, since an author may have
 // indented a paragraph without meaning it as code.
 fn Reader.read_code(edit self) -> Part? {
   claim @source == old @source
   claim was_read(result, @source, old @at, @at)
 
-  if @is_in_list or not follows_blank_line(@source, @at) { return none }
-
   start = @at
-  @at += indented_size(@source[start..])
+  @at += @blocks.indented_code_size(start)
   for at in start..@at { @record_loose_key(at) }
   if @at > start { :code(@source[start..@at]) } else { none }
-}
-
-// Returns the size of the indented lines that the text begins with, up to the last one's break.
-fn indented_size(text: Str) -> Size {
-  var size = 0, line_start = 0
-  for line in text.split('\n') {
-    if not margin.is_deep(line) { break }
-    size = line_start + line.trim_suffix("\r").size
-    line_start += line.size + 1
-  }
-
-  size
 }
 
 fn Reader.read_citation(edit self, note: Int?) -> Part? {
@@ -247,17 +219,13 @@ fn Reader.read_citation(edit self, note: Int?) -> Part? {
       and citation.parse(@source[old @at + 1..@at - 1], @has_narrative()) == @citations[at].mentions
   }
 
-  inside = citation.brackets_at(@source, @at) else return @unclosed_bracket()
-  end = @at + inside.size + 2
-  if @blocks.crosses_rows(@at, end) { return @unclosed_bracket() }
+  found = brackets.find(@source, @at, @blocks, :citation, from: @at) else return @unclosed_bracket()
+  if found.has_address { return none }
 
-  is_link = @source[end..].starts_with("(")
-  if is_link { return none }
-
-  parsed = citation.parse(inside, @has_narrative()) catch e { fail @mistake(@at, e.message) }
+  parsed = citation.parse(found.inside, @has_narrative()) catch e { fail @mistake(@at, e.message) }
   @record_citation(try parsed, note)
-  @at = end
-  :citation(@citations.size - 1, proof_only(inside.bytes))
+  @at = found.end
+  :citation(@citations.size - 1, proof_only(found.inside.bytes))
 }
 
 // A bracket that isn't closed in its paragraph or row is text, unless it plainly opens a citation.
@@ -276,32 +244,27 @@ fn Reader.read_narrative(edit self, note: Int?) -> Part? {
   claim @source == old @source
   claim was_read(result, @source, old @at, @at)
 
-  (key, key_size) = try @narrative_key(note)
+  (key, key_end) = try @narrative_key(note)
   if not (@narrative_keys is some(known) and known.has(key)) { return none }
 
   start = @at
-  key_end = start + 1 + key_size
   possessive = narrative.leading_possessive(@source[key_end..])
   name_end = key_end + possessive.size
-  (locator, end) = match narrative.locator_after(@source, name_end) {
-    some(found) if not @blocks.crosses_rows(name_end, found.1) => found
-    else => (Locator {}, name_end)
-  }
+  (locator, end) = narrative.locator_after(@source, name_end, @blocks) else (Locator {}, name_end)
 
   @record_citation([Mention { key, locator, naming: :narrative }], note)
   @at = end
   :narrative(@citations.size - 1, possessive, proof_only(@source.bytes[start..@at]))
 }
 
-// Returns the key after the @ that comes next, and its size, if that may be a narrative citation.
+// Returns the key after the @ that comes next, and its end, if that may be a narrative citation.
 fn Reader.narrative_key(self, note: Int?) -> (Text, Size)? {
   if not @has_narrative() or @links.cover(@at) { return none }
 
   begins_note = note is not none and @source[..@at].ends_with("^[")
   if not (begins_note or narrative.may_follow(@source[..@at])) { return none }
 
-  (key, size) = try narrative.leading_key(@source[@at + 1..])
-  if @blocks.crosses_rows(@at, @at + size) { none } else { (key, size) }
+  narrative.key_at(@source, @at, @blocks)
 }
 
 // Records the citation that comes next.
@@ -335,7 +298,7 @@ fn find_links(source: [u8], from: Size) -> Links {
   var spans = List<Span>(), at = from + 1
   while at < source.size and not (brackets.is_empty() and parentheses.is_empty()) {
     match source[at..] {
-      ['\n', ..] if margin.is_blank(margin.line_from(source, at + 1)) => break
+      ['\n', ..] if Inline.link.stops_at(margin.line_from(source, at + 1)) => break
       ['[', ..] => brackets.push(if source[at - 1] == '^' { none } else { at })
       [']', '(', ..] => {
         parentheses.push(brackets.pop() else none)
@@ -359,9 +322,4 @@ fn find_links(source: [u8], from: Size) -> Links {
 
 fn Links.cover(self, at: Size) -> Bool {
   @spans.get(@spans.partition_point(span => span.end <= at)) is some(next) and next.start <= at
-}
-
-// The first line counts as following one.
-fn follows_blank_line(source: [u8], line_start: Size) -> Bool {
-  line_start == 0 or margin.line_before(source, line_start - 1).trim().is_empty()
 }

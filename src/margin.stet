@@ -2,7 +2,6 @@
 
 const quote_marks = ascii_set(" \t>")
 const indent_marks = ascii_set(" \t")
-const table_rule_marks = ascii_set(" \t|:-")
 const digits = ascii_set("0123456789")
 
 // Returns the line's indentation and the marks of its quotes.
@@ -15,38 +14,14 @@ pub fn whole(line: [u8]) -> [u8] {
   line[..end]
 }
 
-fn list_mark_size(text: [u8]) -> Size? {
+// Whether the margin has a list item's mark.
+pub fn opens_item(line: [u8]) -> Bool { whole(line) != quotes(line) }
+
+pub fn list_mark_size(text: [u8]) -> Size? {
   if text is ['-' | '*' | '+', ' ' | '\t', ..] { return 1 }
 
   end = text.skip(0, digits)
   if end > 0 and text[end..] is ['.' | ')', ' ' | '\t', ..] { end + 1 } else { none }
-}
-
-// Whether the line opens a list item that isn't in a quote. A rule such as "* * *" doesn't.
-pub fn is_item(line: [u8]) -> Bool {
-  text = line.trim_start()
-  list_mark_size(text) is not none and not is_rule(text)
-}
-
-// Whether the text is a rule across the page, or the one below a heading.
-fn is_rule(text: [u8]) -> Bool {
-  mark = text.first() else return false
-  mark is '-' | '*' | '_' | '='
-    and text.all(byte => byte == mark or byte.is_space())
-    and (mark == '=' or text.count(byte => byte == mark) >= 3)
-}
-
-// Whether the line is like ":-- | --:", and so makes a table of those around it.
-pub fn is_table_rule(line: [u8]) -> Bool {
-  text = line[quotes(line).size..].trim()
-  if text.skip(0, table_rule_marks) < text.size or not (text.has('|') or text.has(':')) {
-    return false
-  }
-
-  text.trim_chars("|").split('|').all(cell => {
-    dashes = cell.trim().trim_chars(":")
-    not dashes.is_empty() and dashes.all(byte => byte == '-')
-  })
 }
 
 // Whether the line has text that's indented by four spaces or a tab.
@@ -62,7 +37,7 @@ pub fn quote_depth(margin: [u8]) -> Size { margin.count(byte => byte == '>') }
 
 // Whether `margin` opens no quote that the margin above isn't in. One that begins two columns
 // further left has come out of a list item, and so is another quote.
-fn is_in_quotes_of(margin: [u8], above: [u8]) -> Bool {
+pub fn is_in_quotes_of(margin: [u8], above: [u8]) -> Bool {
   indents = margin.split('>').list()
   indents_above = above.split('>').list()
   if indents.size > indents_above.size { return false }
@@ -72,23 +47,6 @@ fn is_in_quotes_of(margin: [u8], above: [u8]) -> Bool {
   }
 
   true
-}
-
-// Whether a line with the margin `lead` would go on with a paragraph that the text ends in. Only a
-// paragraph's first line has to have the marks of all its quotes.
-pub fn goes_on_with_paragraph(text: Str, lead: [u8]) -> Bool {
-  var start = line_start(text), line = text.bytes[start..]
-  while is_prose(line) {
-    if is_in_quotes_of(lead, whole(line)) { return true }
-    if start == 0 or whole(line) != quotes(line) { return false }
-
-    end = start - 1
-    start = line_start(text[..end])
-    line = text.bytes[start..end]
-    if is_blank(line) { return false }
-  }
-
-  false
 }
 
 pub fn line_start(text: Str) -> Size {
@@ -102,12 +60,6 @@ pub fn line_before(source: [u8], at: Size) -> [u8] {
 
 // Returns the rest of the line.
 pub fn line_from(source: [u8], at: Size) -> [u8] { source[at..].cut('\n').0 }
-
-fn is_prose(line: [u8]) -> Bool {
-  text = line[quotes(line).size..].trim()
-  not ["#", "```", "~~~", "|", "---", "==="].any(start => text.starts_with(start))
-    and not is_rule(line[whole(line).size..])
-}
 
 // Takes the marks of up to `depth` quotes off each line but the first.
 pub fn unquote(text: Str, depth: Size) -> Text {
@@ -126,12 +78,6 @@ pub fn unquote(text: Str, depth: Size) -> Text {
 pub fn has_blank_line(text: [u8]) -> Bool {
   lines = text.split('\n').list()
   lines.size > 2 and lines[1..lines.size - 1].any(line => is_blank(line))
-}
-
-// Whether the text runs over a blank line, or over the rule of a table.
-pub fn leaves_paragraph(text: [u8]) -> Bool {
-  (_, some(below)) = text.cut('\n') else return false
-  has_blank_line(text) or below.split('\n').any(line => is_table_rule(line))
 }
 
 pub fn width(margin: [u8]) -> Int { margin.size + 3 * margin.count(byte => byte == '\t') }

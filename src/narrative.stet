@@ -1,5 +1,7 @@
 // A narrative citation, as an author writes it in a sentence: @berg's [p. 3].
 import unicode
+import ./blocks { Blocks }
+import ./brackets
 import ./citation { Locator }
 import ./margin
 import ./phrase
@@ -11,14 +13,15 @@ pub fn may_follow(before: Str) -> Bool {
   last.is_space() or last is '(' | '*' | '—' or prose.is_quotation_mark(last)
 }
 
-// Returns the key that the text begins with, and its size as it's written.
-pub fn leading_key(text: Str) -> (Text, Size)? {
-  claim if result is some((_, size)) { size <= text.size }
+// Returns the key after the @ at `at`, and where it ends.
+pub fn key_at(source: Str, at: Size, blocks: Blocks) -> (Text, Size)? {
+  claim if result is some((_, end)) { at < end <= source.size }
 
+  text = source[at + 1..]
   if phrase.braced_size(text) is some(size) {
-    if margin.has_blank_line(text[..size]) { return none }
+    if not blocks.holds(:braced_key, at, at + 1 + size) { return none }
     key = phrase.with_plain_spaces(margin.unquote(text[1..size - 1], depth: size))
-    return if key.is_empty() { none } else { (key, size) }
+    return if key.is_empty() { none } else { (key, at + 1 + size) }
   }
 
   var end = word_size(text)
@@ -30,7 +33,7 @@ pub fn leading_key(text: Str) -> (Text, Size)? {
     end += 1 + size
   }
 
-  (text[..end], end)
+  (text[..end], at + 1 + end)
 }
 
 // Returns the possessive that the text begins with, or else nothing.
@@ -45,16 +48,14 @@ pub fn leading_possessive(text: Str) -> Str {
   ""
 }
 
-// Returns the locator that comes next in the paragraph, and where its brackets end.
-pub fn locator_after(source: Str, from: Size) -> (Locator, Size)? {
+// Returns the locator that comes next in the block, and where its brackets end.
+pub fn locator_after(source: Str, from: Size, blocks: Blocks) -> (Locator, Size)? {
   claim if result is some((_, end)) { from <= end <= source.size }
 
-  start = skip_space(source, from)
-  inside = try citation.brackets_at(source, start)
-  end = start + inside.size + 2
-  is_note_label = inside.starts_with("^")
-  if is_note_label or completes_link(source, end) { return none }
-  (try citation.parse_lone_locator(inside), end)
+  found = try brackets.find(source, skip_space(source, from), blocks, :citation, from)
+  is_note_label = found.inside.starts_with("^")
+  if is_note_label or found.has_address or is_link_label(source, found.end, blocks) { return none }
+  (try citation.parse_lone_locator(found.inside), found.end)
 }
 
 // It goes past a line break and the marks of quotes, but only within the paragraph.
@@ -62,7 +63,7 @@ fn skip_space(source: Str, from: Size) -> Size {
   end = from + space_size(source[from..])
   below = source[end..].strip_prefix("\n") else return end
   lead = margin.quotes(below)
-  if not margin.goes_on_with_paragraph(source[..end], lead) { return end }
+  if not blocks.goes_on_with_paragraph(source[..end], lead) { return end }
   end + 1 + lead.size + space_size(below[lead.size..])
 }
 
@@ -70,12 +71,10 @@ fn space_size(text: Str) -> Size {
   unicode.split_prefix_where(text, char => char.is_space() and char != '\n').0.size
 }
 
-// Whether what begins at `at` makes a link of the brackets before it, as "(address)" and "[label]"
-// do.
-fn completes_link(source: Str, at: Size) -> Bool {
-  label = citation.brackets_at(source, at) else return source[at..].starts_with("(")
-  not phrase.shape(phrase.as_one_line(label)).has('@')
-    and not source[at + label.size + 2..].starts_with("(")
+// Whether there's a "[label]" here, which makes a link of the brackets before it.
+fn is_link_label(source: Str, at: Size, blocks: Blocks) -> Bool {
+  label = brackets.find(source, at, blocks, :link_label, from: at) else return false
+  not label.has_address and not phrase.shape(phrase.as_one_line(label.inside)).has('@')
 }
 
 fn word_size(text: Str) -> Size {

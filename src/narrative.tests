@@ -117,6 +117,13 @@ test "a prefix or a locator holds no narrative citation" {
   expect warnings(in_text, source) == ["1: @tides isn't read as a citation, so it's left as it is"]
 }
 
+// Returns the key that the text begins with, and its size as it's written.
+fn leading_key(text: Str) -> (Text, Size)? {
+  source = "@{text}"
+  (key, end) = try key_at(source, 0, Blocks(source))
+  (key, end - 1)
+}
+
 test "a bare key is words with single marks between them" {
   key = each("a", "_1", "a-b.c:d/2_x", "müller", "mu\u{308}ller", "李2001")
   after = each("", ".", "--b", "..b", ":/b", "-", " b", "'s", "+b", ")", "—b", "*")

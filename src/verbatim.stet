@@ -1,4 +1,5 @@
 // Escapes, comments and code, in which nothing is a citation.
+import ./blocks
 import ./margin
 
 pub type Token = text | comment | code | fence
@@ -52,7 +53,7 @@ fn is_fence(source: [u8], at: Size, marks: [u8]) -> Bool {
 fn fenced_size(rest: [u8], marks: [u8], opening: [u8]) -> Size? {
   claim if result is some(size) { size <= rest.size }
 
-  opens_item = margin.quotes(opening) != opening
+  opens_item = margin.opens_item(opening)
   var end = (try rest.find('\n')) + 1
   while end < rest.size {
     (line, _) = rest[end..].cut('\n')
@@ -81,26 +82,9 @@ fn code_span_size(source: [u8], start: Size, marks: [u8]) -> Size {
     size = run_size(source[at + gap..])
     at += gap + size
     if size == marks.size {
-      return if leaves_its_block(source, start, at) { marks.size } else { at - start }
+      return if blocks.holds_code(source, start, at) { at - start } else { marks.size }
     }
   }
 
   marks.size
-}
-
-// Whether the text runs on past the end of a paragraph, a list item, a heading or a table's row.
-fn leaves_its_block(source: [u8], start: Size, end: Size) -> Bool {
-  (_, some(below)) = source[start..end].cut('\n') else return false
-  is_one_line_block(margin.line_before(source, start))
-    or below.split('\n').any(
-      line => margin.is_blank(line)
-        or margin.is_table_rule(line)
-        or is_one_line_block(line)
-        or margin.whole(line) != margin.quotes(line)
-    )
-}
-
-fn is_one_line_block(line: [u8]) -> Bool {
-  text = line[margin.whole(line).size..]
-  ["# ", "##", "|"].any(start => text.starts_with(start))
 }
