@@ -1,5 +1,6 @@
 // The running text of a manuscript, as the markers of its notes are set into it.
 import ./blocks
+import ./manuscript { Part }
 import ./margin
 
 const marks_before_marker = ascii_set(".,;:!?")
@@ -103,10 +104,10 @@ pub fn Body.add_code(edit self, code: Str) {
   claim @so_far() == (old self).so_far() + code.bytes
 
   @written.add(replace(edit @markers, "") + code)
-  @fixed_end = @written.size
+  @end_block()
 }
 
-pub fn Body.begin_block(edit self) {
+pub fn Body.end_block(edit self) {
   claim @so_far() == (old self).so_far()
 
   @fixed_end = @written.size
@@ -118,8 +119,7 @@ pub fn Body.add_text_before_citation(edit self, text: Str) {
   claim is_all_space(text)
     or count_angles(@written) == count_angles(old @written) + count_angles(text)
 
-  is_gap = not @markers.is_empty() and space_start(text) == 0
-  if is_gap and can_close(@written, text) { return }
+  if not @markers.is_empty() and closes_up(@written, text) { return }
 
   @add_text(text)
 }
@@ -159,7 +159,7 @@ pub fn Body.add_citation_marker(edit self, number: Int) {
   kept = space_start(@written)
   is_fixed = @fixed_end > 0 and kept <= @fixed_end
   if not is_fixed
-      and can_close(@written[..kept], @written[kept..])
+      and closes_up(@written[..kept], @written[kept..])
       and not needs_its_space(@written[..kept]) {
     proof spaces_do_not_count(@written.bytes[..kept], @written.bytes[kept..])
     @written.truncate(kept)
@@ -184,18 +184,19 @@ pub fn Body.add_note_marker(edit self, number: Int, is_before_colon: Bool) {
   claim @so_far() == (old self).so_far() + marker(number).bytes
 
   @markers.add(marker(number))
-  waits = is_at_line_start(@written) or (is_before_colon and @is_marker_first_in_line())
+  waits = ends_in_indent(@written) or (is_before_colon and @is_marker_first_in_line())
   if not waits { @written.add(replace(edit @markers, "")) }
 }
 
 // Returns the size of the punctuation that a marker moves after. It stops one short where it would
 // split an image's "![", or meet a parenthesis and be read as a link.
-pub fn leading_marks_size(text: Str) -> Size {
+fn leading_marks_size(text: Str) -> Size {
   end = text.skip(0, marks_before_marker)
   if end > 0 and text.bytes[end - 1..] is ['!', '[', ..] | [_, '(', ..] { end - 1 } else { end }
 }
 
-fn is_at_line_start(body: [u8]) -> Bool {
+// Whether the last line has nothing but spaces, and so no mark of a quote or a list either.
+fn ends_in_indent(body: [u8]) -> Bool {
   last = body.find_last_where(byte => byte is not ' ' | '\t') else return true
   body[last] == '\n'
 }
@@ -210,15 +211,32 @@ fn space_start(text: Str) -> Size {
   text[..end].trim_end().size
 }
 
-// Whether the text is only space, with no blank line in it.
-pub fn is_gap_in_paragraph(text: Str) -> Bool {
-  space_start(text) == 0 and not margin.has_blank_line(text)
+// Whether the text is only space, with at most one line break.
+fn is_gap(text: Str) -> Bool { space_start(text) == 0 and text.count("\n") <= 1 }
+
+// Returns the text whose punctuation goes before a marker that these parts follow, once the markers
+// of any more citations have gathered. A name needs this before it's written, and `closes_up` goes
+// by what has been written, so here every gap is taken to close, even one that leaves its block.
+pub fn text_before_markers(parts: [Part]) -> Str? {
+  for at in 0..parts.size {
+    match parts[at..] {
+      [:citation(_, _), ..] => {}
+      [:text(text), :citation(_, _), ..] if is_gap(text) => {}
+      [:text(text), ..] if leading_marks_size(text) > 0 => return text
+      else => return none
+    }
+  }
+
+  none
 }
 
-// The space may have a line break in it, if that's within a paragraph.
-fn can_close(before: Str, space: Str) -> Bool {
-  (_, some(lead)) = space.cut('\n') else return true
-  not lead.has('\n') and blocks.goes_on_with_paragraph(before, lead)
+// Whether a marker closes up to `before` over `gap`, which may have a line break in it if that's
+// within a paragraph.
+fn closes_up(before: Str, gap: Str) -> Bool {
+  if not is_gap(gap) { return false }
+
+  (_, some(lead)) = gap.cut('\n') else return true
+  blocks.goes_on_with_paragraph(before, lead)
 }
 
 // Whether the text ends in a backslash, or in the marks that open a list item, heading or quote.

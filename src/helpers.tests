@@ -199,6 +199,7 @@ fn outline_parts(parts: [Part], citations: [Citation]) -> Text {
   for part in parts {
     match part {
       :text(words) | :code(words) => text.add(words)
+      :boundary => {}
       :citation(at, _) | :narrative(at, _, _) => {
         keys = citations[at].mentions.map(mention => mention.key).join("+")
         text.add(if citations[at].note is some(note) { "<{keys}@{note}>" } else { "<{keys}>" })

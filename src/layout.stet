@@ -69,7 +69,6 @@ fn Layout.running_text(self, document: Manuscript, citations: [Rendered]) -> Tex
     text = @in_place(position, document, citations)
     next = document.parts.get(position + 1)
     follows_name = document.parts.get(position - 1) is some(:narrative(_, _, _))
-    if document.opens_block(part) { running.begin_block() }
 
     spec before = running.so_far()
     match part {
@@ -85,10 +84,11 @@ fn Layout.running_text(self, document: Manuscript, citations: [Rendered]) -> Tex
       :narrative(_, _, _) => running.add_text(text)
       :text(_) if @placement == :notes and follows_name and text.starts_with("(") =>
         running.add_text_without_link(text)
-      :text(_) if @placement == :notes and next is some(after) and may_close_up(after, document) =>
+      :text(_) if @placement == :notes and next is some(:citation(_, _)) =>
         running.add_text_before_citation(text)
       :text(_) => running.add_text(text)
       :code(_) => running.add_code(text)
+      :boundary => running.end_block()
     }
 
     prove body.read_the_same(running.so_far(), before + text.bytes)
@@ -97,16 +97,13 @@ fn Layout.running_text(self, document: Manuscript, citations: [Rendered]) -> Tex
   running.into_text()
 }
 
-fn may_close_up(part: Part, document: Manuscript) -> Bool {
-  part is :citation(_, _) and not document.opens_block(part)
-}
-
 // Returns what stands for a part in the running text.
 fn Layout.in_place(self, position: Int, document: Manuscript, citations: [Rendered]) -> Text {
   claim if document.parts[position] is :text(text) | :code(text) { result == text }
 
   match document.parts[position] {
     :text(text) | :code(text) => text
+    :boundary => ""
     :note(number, _, _) => body.marker(number)
     :citation(at, _) => match document.citations[at].note {
       some(number) => body.marker(number)
@@ -125,7 +122,7 @@ fn Layout.in_running_sentence(
   position: Size,
   citations: [Rendered],
 ) -> Text {
-  @finish(@in_sentence(document.parts, position, document, citations, is_in_note: false))
+  @finish(@in_sentence(document.parts, position, citations, is_in_note: false))
 }
 
 // Returns what a narrative citation puts in the author's sentence, apart from any marker.
@@ -133,7 +130,6 @@ fn Layout.in_sentence(
   self,
   parts: [Part],
   position: Size,
-  document: Manuscript,
   citations: [Rendered],
   is_in_note: Bool,
 ) -> List<Piece> {
@@ -143,13 +139,12 @@ fn Layout.in_sentence(
 
   var name = prose.tidy(citations[at].name, @moves_into_quotes)
   if not possessive.is_empty() { name.push(Piece { text: possessive, origin: :manuscript }) }
-  if prose.shows_nothing(remainder)
-      and is_period_next(parts[position + 1..], document, has_marker) {
+  if prose.shows_nothing(remainder) and is_period_next(parts[position + 1..], has_marker) {
     prose.drop_last_period(edit name)
   }
 
   words = @with_remainder(name, remainder)
-  if not is_at_line_start(parts[..position]) { return words }
+  if not ends_in_margin(parts[..position]) { return words }
 
   markdown = @finish(words)
   escaped = prose.as_paragraph(markdown)
@@ -157,32 +152,21 @@ fn Layout.in_sentence(
 }
 
 // Whether the last line of these parts has nothing but the marks of quotes and lists.
-fn is_at_line_start(parts: [Part]) -> Bool {
+fn ends_in_margin(parts: [Part]) -> Bool {
   some(:text(text)) = parts.last() else return parts.is_empty()
   start = margin.line_start(text)
   line = text.bytes[start..]
   (start > 0 or parts.size == 1) and margin.whole(line) == line
 }
 
-// Whether the author's period is the first thing to be printed of these parts. After a marker, that
-// depends on the markers moving past it, along with those of any citations that close up.
-fn is_period_next(parts: [Part], document: Manuscript, is_after_marker: Bool) -> Bool {
-  for at, part in parts {
-    if is_after_marker and part is :citation(_, _) { continue }
-    :text(text) = part else return false
+// Whether the author's period is the first thing to be printed of these parts.
+fn is_period_next(parts: [Part], is_after_marker: Bool) -> Bool {
+  next = if is_after_marker { body.text_before_markers(parts) } else { first_text(parts) }
+  next is some(text) and prose.leading_mark(text) is some(".")
+}
 
-    is_period = prose.leading_mark(text) is some(".")
-    if not is_after_marker { return is_period }
-    if parts.get(at + 1) is some(next)
-        and may_close_up(next, document)
-        and body.is_gap_in_paragraph(text) {
-      continue
-    }
-
-    return is_period and body.leading_marks_size(text) > 0
-  }
-
-  false
+fn first_text(parts: [Part]) -> Str? {
+  if parts is [:text(text), ..] { text } else { none }
 }
 
 pub fn Layout.with_remainder(self, take name: List<Piece>, remainder: [Piece]) -> List<Piece> {
@@ -197,9 +181,8 @@ pub fn Layout.with_remainder(self, take name: List<Piece>, remainder: [Piece]) -
 
 fn Layout.note_for(self, part: Part, document: Manuscript, citations: [Rendered]) -> Text? {
   (number, text) = match part {
-    :text(_) | :code(_) => return none
-    :note(number, parts, quote_depth) =>
-      (number, @authors_note(parts, quote_depth, document, citations))
+    :text(_) | :code(_) | :boundary => return none
+    :note(number, parts, quote_depth) => (number, @authors_note(parts, quote_depth, citations))
     :citation(at, _) | :narrative(at, _, _) =>
       (try document.citations[at].note, @paragraph(as_sentence(@wrap(citations[at].pieces))))
   }
@@ -218,13 +201,7 @@ pub fn Layout.list(self, bibliography: [List<Piece>]) -> Text {
 
 fn Layout.paragraph(self, pieces: [Piece]) -> Text { prose.as_paragraph(@finish(pieces).trim()) }
 
-fn Layout.authors_note(
-  self,
-  parts: [Part],
-  quote_depth: Size,
-  document: Manuscript,
-  citations: [Rendered],
-) -> Text {
+fn Layout.authors_note(self, parts: [Part], quote_depth: Size, citations: [Rendered]) -> Text {
   // The note is trimmed first, since a citation that opens or ends it is printed as a sentence.
   start = if parts.first() is some(first) and is_gap(first, quote_depth) { 1 } else { 0 }
   end = if parts[start..].last() is some(last) and is_gap(last, quote_depth) {
@@ -258,10 +235,10 @@ fn Layout.authors_note(
         )
       }
       :narrative(_, _, _) => {
-        words = @in_sentence(trimmed, at, document, citations, is_in_note: true)
+        words = @in_sentence(trimmed, at, citations, is_in_note: true)
         pieces.append(if at == 0 { as_sentence(words) } else { words })
       }
-      :note(_, _, _) | :code(_) => panic("the manuscript's reader puts no note or code in a note")
+      :note(_, _, _) | :code(_) | :boundary => panic("a note has only text and citations")
     }
   }
 

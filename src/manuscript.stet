@@ -13,6 +13,7 @@ pub type Placement = notes | in_text
 pub type Part =
   | text(Text)
   | code(Text)  // indented lines, without the last one's line break
+  | boundary  // before a [@key] or a note that begins a table's row, or the line below a comment
   | citation(at: Size, inside: ProofOnly<List<u8>>)  // its position in `citations`, and its source
   | narrative(at: Size, possessive: Text, written: ProofOnly<List<u8>>)
   | note(number: Int, parts: List<Part>, quote_depth: Size)  // how many quotes its lines are in
@@ -26,8 +27,6 @@ pub data Manuscript {
   parts: List<Part>,
   citations: List<Citation>,  // in reading order
   loose_keys: List<LooseKey>,
-  // the notes whose markers begin a table's row, or the line below a comment
-  block_openers: Set<Int>,
 }
 
 pub data Mistake { line: Int, message: Text }
@@ -46,7 +45,6 @@ type Reader {
   note_count: Int = 0,
   citations: List<Citation> = [],
   loose_keys: List<LooseKey> = [],
-  block_openers: Set<Int> = Set(),
 }
 
 // `narrative_keys` has the keys of the references, or is none if the style has no narrative forms.
@@ -63,21 +61,7 @@ pub fn parse(source: Str, placement: Placement, narrative_keys: Set<Text>? = non
   }
 
   parts = reader.read_parts(note: none)
-  Manuscript {
-    parts,
-    citations: reader.citations,
-    loose_keys: reader.loose_keys,
-    block_openers: reader.block_openers,
-  }
-}
-
-// Whether the part has a marker that has to stay on its own line.
-pub fn Manuscript.opens_block(self, part: Part) -> Bool {
-  match part {
-    :citation(at, _) => @citations[at].note is some(number) and @block_openers.has(number)
-    :note(number, _, _) => @block_openers.has(number)
-    :text(_) | :code(_) | :narrative(_, _, _) => false
-  }
+  Manuscript { parts, citations: reader.citations, loose_keys: reader.loose_keys }
 }
 
 spec fn as_written(parts: [Part]) -> [u8] { parts.flat_map(part => source_of(part)) }
@@ -85,6 +69,7 @@ spec fn as_written(parts: [Part]) -> [u8] { parts.flat_map(part => source_of(par
 spec fn source_of(part: Part) -> [u8] {
   match part {
     :text(text) | :code(text) => text.bytes
+    :boundary => []
     :citation(_, inside) => ['['] + inside + [']']
     :narrative(_, _, written) => written
     :note(_, inner, _) => ['^', '['] + as_written(inner) + [']']
@@ -110,6 +95,7 @@ fn Reader.read_parts(edit self, note: Int?) -> List<Part> {
     start = @at
     if @read_part(note) is some(part) {
       if text_start < start { parts.push(:text(@source[text_start..start])) }
+      if part is not :narrative(_, _, _) and @blocks.begins_block(start) { parts.push(:boundary) }
       parts.push(part)
       if note is not none { citation_spans.push(Span { start, end: @at }) }
       text_start = @at
@@ -280,7 +266,6 @@ fn Reader.record_citation(edit self, take mentions: List<Mention>, note: Int?) {
 // Returns the number of the note that comes next.
 fn Reader.add_note(edit self) -> Int {
   @note_count += 1
-  if @blocks.begins_block(@at) { @block_openers.add(@note_count) }
   @note_count
 }
 

@@ -45,6 +45,7 @@ fn after_parts(parts: [Part], source: Str) -> Text {
   for part in parts {
     rest = match part {
       :text(words) | :code(words) => after_prefix(words, rest)
+      :boundary => rest
       :note(_, inner, _) => after_prefix("]", after_parts(inner, after_prefix("^[", rest)))
       :narrative(_, _, _) => panic("a narrative citation was read with no keys")
       :citation(_, _) => {
