@@ -1,43 +1,17 @@
-// Looks over what was printed, for anything that an editor should be warned of.
-import unicode
+// Warns of works that a reader couldn't tell apart.
 import ./citation { Locator, Mention, Naming }
 import ./clash { Sighting }
 import ./entry { Entry }
-import ./manuscript { LooseKey }
 import ./prose { Piece }
 import ./spelling { Spelling }
 import ./style { Style }
 import ./template { Template }
-import ./work { Work }
-
-// Something to tell the editor about a line of the manuscript.
-pub data Remark { line: Int, message: Text }
-
-// `stands_alone` says that a wording tells the reader by itself what's cited. An introduction is
-// `first`, where it's printed after a name in place of the remainder. A collapsed mention is a
-// remainder that goes by the name of its run.
-pub table Wording | stands_alone: Bool {
-  whole           | true
-  same_as_above   | false
-  remainder       | false
-  introduction    | true
-  collapsed       | false
-}
+import ./remark
+import ./printing
 
 // What a reader takes a collapsed mention for: the name that its run's first work printed, in that
 // `spelling`, and its own remainder without a locator.
 pub data Reading { spelling: Spelling, name: List<Piece>, remainder: List<Piece> }
-
-// What the style printed for one mention. Only a narrative citation has a `name`, and only a
-// collapsed mention has a `reading`.
-pub data Printed {
-  mention: Mention,
-  line: Int,
-  pieces: List<Piece>,
-  wording: Wording,
-  name: List<Piece> = [],
-  reading: Reading? = none,
-}
 
 // A text that stands for the work with this key. A warning quotes the `excerpt`, if it has one.
 type Sample { key: Text, line: Int, pieces: List<Piece>, excerpt: List<Piece>? = none }
@@ -45,7 +19,11 @@ type Sample { key: Text, line: Int, pieces: List<Piece>, excerpt: List<Piece>? =
 // Compares every work's short citation, and every mention as it was printed, with all the others.
 // A short citation counts even if it's never used, since a reader may take another's to mean it.
 // A remainder is compared only together with its name.
-pub fn look_alikes(entries: [Entry], style: Style, citations: [List<Printed>]) -> List<Remark> {
+pub fn look_alikes(
+  entries: [Entry],
+  style: Style,
+  citations: [List<printing.Printed>],
+) -> List<remark.Remark> {
   claim warns_of_look_alikes(result, entries, style.later, citations)
   claim warns_of_shared_names(result, entries, style, citations)
   claim warns_of_shared_runs(result, entries, style, citations)
@@ -83,9 +61,9 @@ pub fn look_alikes(entries: [Entry], style: Style, citations: [List<Printed>]) -
 fn name_samples(
   entries: [Entry],
   style: Style,
-  citations: [List<Printed>],
+  citations: [List<printing.Printed>],
   naming: Naming,
-  wording: Wording,
+  wording: printing.Wording,
 ) -> List<Sample> {
   claim every a in entries {
     every b in entries {
@@ -113,7 +91,11 @@ fn name_samples(
 }
 
 // Does the same for each collapsed mention, with the others' names spelled as its run's is.
-fn run_samples(entries: [Entry], style: Style, citations: [List<Printed>]) -> List<Sample> {
+fn run_samples(
+  entries: [Entry],
+  style: Style,
+  citations: [List<printing.Printed>],
+) -> List<Sample> {
   claim every mentions in citations {
     every printed in mentions { covers_reading(result, printed, entries, style) }
   }
@@ -144,7 +126,7 @@ fn spelled_samples(
   entries: [Entry],
   style: Style,
   spelling: Spelling,
-  collapsed: [Printed],
+  collapsed: [printing.Printed],
 ) -> List<Sample> {
   claim every printed in collapsed {
     if printed.reading?.spelling == spelling { covers_reading(result, printed, entries, style) }
@@ -180,7 +162,7 @@ fn run_sample(key: Str, line: Int, reading: Reading, style: Style) -> Sample {
 // Whether there's a sample for this mention, if it's collapsed, and for each work that it fits.
 spec fn covers_reading(
   samples: [Sample],
-  printed: Printed,
+  printed: printing.Printed,
   entries: [Entry],
   style: Style,
 ) -> Bool {
@@ -199,7 +181,11 @@ fn run_excerpt(name: [Piece], remainder: [Piece]) -> List<Piece> {
 }
 
 // Returns the line on which each work is first cited in this way.
-fn first_lines(citations: [List<Printed>], naming: Naming, wording: Wording) -> Map<Text, Int> {
+fn first_lines(
+  citations: [List<printing.Printed>],
+  naming: Naming,
+  wording: printing.Wording,
+) -> Map<Text, Int> {
   claim every key: Text {
     result.has(key) == is_cited_as(key, naming, wording, citations)
   }
@@ -217,7 +203,12 @@ fn first_lines(citations: [List<Printed>], naming: Naming, wording: Wording) -> 
 }
 
 // A name that the author typed has none of the detail that was added to tell works apart.
-fn name_and_remainder(cited: Entry, style: Style, naming: Naming, wording: Wording) -> List<Piece> {
+fn name_and_remainder(
+  cited: Entry,
+  style: Style,
+  naming: Naming,
+  wording: printing.Wording,
+) -> List<Piece> {
   forms = style.narrative_forms()
   name = if naming == :typed {
     Entry { ..cited, detail: template.Detail {} }.print(forms.name)
@@ -237,13 +228,13 @@ fn name_and_remainder(cited: Entry, style: Style, naming: Naming, wording: Wordi
 // Whether each work that a name and remainder stand for is named in a warning with any other that
 // they fit, however that one is cited.
 pub spec fn warns_of_shared_names(
-  warnings: [Remark],
+  warnings: [remark.Remark],
   entries: [Entry],
   style: Style,
-  citations: [List<Printed>],
+  citations: [List<printing.Printed>],
 ) -> Bool {
   every naming: Naming {
-    every wording: Wording {
+    every wording: printing.Wording {
       every a in entries {
         every b in entries {
           if a.work.id != b.work.id
@@ -258,7 +249,13 @@ pub spec fn warns_of_shared_names(
   }
 }
 
-spec fn read_alike(a: Entry, b: Entry, style: Style, naming: Naming, wording: Wording) -> Bool {
+spec fn read_alike(
+  a: Entry,
+  b: Entry,
+  style: Style,
+  naming: Naming,
+  wording: printing.Wording,
+) -> Bool {
   prose.look(name_and_remainder(a, style, naming, wording))
     == prose.look(name_and_remainder(b, style, naming, wording))
 }
@@ -266,8 +263,8 @@ spec fn read_alike(a: Entry, b: Entry, style: Style, naming: Naming, wording: Wo
 spec fn is_cited_as(
   key: Text,
   naming: Naming,
-  wording: Wording,
-  citations: [List<Printed>],
+  wording: printing.Wording,
+  citations: [List<printing.Printed>],
 ) -> Bool {
   any mentions in citations {
     any printed in mentions {
@@ -279,10 +276,10 @@ spec fn is_cited_as(
 // Whether each collapsed work is named in a warning with any other that its run's name and its
 // remainder fit.
 pub spec fn warns_of_shared_runs(
-  warnings: [Remark],
+  warnings: [remark.Remark],
   entries: [Entry],
   style: Style,
-  citations: [List<Printed>],
+  citations: [List<printing.Printed>],
 ) -> Bool {
   every mentions in citations {
     every printed in mentions {
@@ -311,10 +308,10 @@ spec fn has_sample(samples: [Sample], key: Text, look: Text) -> Bool {
 
 // Whether any two different works that appear the same are named together in a warning.
 pub spec fn warns_of_look_alikes(
-  warnings: [Remark],
+  warnings: [remark.Remark],
   entries: [Entry],
   short: Template,
-  citations: [List<Printed>],
+  citations: [List<printing.Printed>],
 ) -> Bool {
   every a: Sighting {
     every b: Sighting {
@@ -334,7 +331,7 @@ spec fn appears_as(
   look: Text,
   entries: [Entry],
   short: Template,
-  citations: [List<Printed>],
+  citations: [List<printing.Printed>],
 ) -> Bool {
   (any cited in entries {
     cited.work.id == key and prose.look(cited.print(short)) == look
@@ -348,7 +345,7 @@ spec fn appears_as(
     }
 }
 
-spec fn names_both(warnings: [Remark], a: Text, b: Text) -> Bool {
+spec fn names_both(warnings: [remark.Remark], a: Text, b: Text) -> Bool {
   any warning in warnings {
     names_key(warning.message, a) and names_key(warning.message, b)
   }
@@ -361,7 +358,7 @@ spec fn names_key(message: [u8], key: [u8]) -> Bool {
 }
 
 // Finds works whose entries differ only in what the program has added, such as their numbers.
-pub fn duplicates(entries: [Entry], bibliography: Template) -> List<Remark> {
+pub fn duplicates(entries: [Entry], bibliography: Template) -> List<remark.Remark> {
   samples = entries.map(cited => {
     pieces = template.render(bibliography, template.Context { work: cited.work })
     Sample { key: cited.work.id, line: cited.line, pieces }
@@ -372,7 +369,7 @@ pub fn duplicates(entries: [Entry], bibliography: Template) -> List<Remark> {
 
 // Makes one remark for each set of works, however many looks they share. It's on the line where
 // the last of them takes that look.
-fn report_clashes(samples: [Sample], complaint: Str) -> List<Remark> {
+fn report_clashes(samples: [Sample], complaint: Str) -> List<remark.Remark> {
   claim every a in samples {
     every b in samples {
       if a.key != b.key and prose.look(a.pieces) == prose.look(b.pieces) {
@@ -391,7 +388,7 @@ fn report_clashes(samples: [Sample], complaint: Str) -> List<Remark> {
   sightings = samples.map(sample => Sighting { key: sample.key, look: prose.look(sample.pieces) })
   positions = List.filled_by(samples.size, at => at).group_by(at => sightings[at].look)
 
-  var remarks = List<Remark>(), reported = Set<List<Text>>()
+  var remarks = List<remark.Remark>(), reported = Set<List<Text>>()
   clashes = clash.find(sightings)
   prove every look, keys in clashes {
     keys.keys()[0] != keys.keys()[1]
@@ -432,7 +429,7 @@ fn report_clashes(samples: [Sample], complaint: Str) -> List<Remark> {
     first = samples[positions[look][0]]
     text = prose.plain(prose.tidy(first.excerpt else first.pieces, false))
     message = about_keys(sorted_keys, "{complaint} \"{text}\"")
-    remarks.push(Remark { line, message })
+    remarks.push(remark.Remark { line, message })
     prove every key in keys { names_key(remarks[remarks.size - 1].message, key) }
   }
 
@@ -455,67 +452,4 @@ fn about_keys(keys: [Text], predicate: Str) -> Text {
   }
 
   sentence
-}
-
-// A reader who meets "2001b" has to be able to find it in the bibliography.
-pub fn unlisted_letters(entries: [Entry], bibliography: Template) -> List<Remark> {
-  entries.filter_map(cited => {
-    if cited.detail.letter.is_empty() { return none }
-    if cited.print(bibliography) != cited.print_with_letter(bibliography, "") { return none }
-
-    Remark {
-      line: cited.line,
-      message: "the bibliography doesn't print the year letter of @{cited.work.id}",
-    }
-  })
-}
-
-pub spec fn shows_locator(printed: Printed) -> Bool {
-  any piece in printed.pieces { piece.origin == :manuscript }
-}
-
-pub fn loses_locator(pieces: [Piece], locator: Locator) -> Bool {
-  not locator.text.is_empty() and not pieces.any(piece => piece.origin == :manuscript)
-}
-
-pub fn lost_locators(citations: [List<Printed>]) -> List<Remark> {
-  citations.flat_map(mentions => mentions.filter_map(printed => {
-    if printed.wording == :same_as_above
-        or not loses_locator(printed.pieces, printed.mention.locator) {
-      return none
-    }
-
-    Remark {
-      line: printed.line,
-      message: "the style doesn't print the locator of @{printed.mention.key}",
-    }
-  }))
-}
-
-pub fn loose_keys(found: [LooseKey], works: Map<Text, Work>) -> List<Remark> {
-  found.filter_map(loose => {
-    // A known key such as a&b is longer than what a narrative citation would read of it.
-    known = known_start(loose.key, works)
-    if loose.unknown is some(key) and not (known is some(longer) and longer.size > key.size) {
-      return Remark {
-        line: loose.line,
-        message: "@{key} isn't in the references, so it's left as it is",
-      }
-    }
-
-    key = try known
-    Remark { line: loose.line, message: "@{key} isn't read as a citation, so it's left as it is" }
-  })
-}
-
-// Returns the longest known key that the text begins with, if it doesn't end inside a word.
-fn known_start(written: Str, works: Map<Text, Work>) -> Text? {
-  if works.has(written) { return written }
-
-  for (at, char) in unicode.char_indices(written).list().reversed() {
-    is_in_word = unicode.is_letter(char) or char.is_digit()
-    if not is_in_word and works.has(written[..at]) { return written[..at] }
-  }
-
-  none
 }

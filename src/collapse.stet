@@ -1,18 +1,19 @@
 // Gives a name once for a run of works by the same people, as in "Berg, 1999, 2001".
-import ./audit { Printed, Reading }
+import ./audit { Reading }
 import ./entry { Entry }
 import ./prose { Piece }
 import ./spelling { Spelling }
 import ./style { Style }
 import ./template { Detail }
 import ./work
+import ./printing
 
 // `citations` has each mention as it's printed outside a run.
 pub fn runs(
   style: Style,
-  take citations: List<List<Printed>>,
+  take citations: List<List<printing.Printed>>,
   entries: [Entry],
-) -> List<List<Printed>> {
+) -> List<List<printing.Printed>> {
   claim if style.layout.collapse is none { result == old citations }
   claim result.size == (old citations).size
   claim every at, row in result { keeps_every_work(row, (old citations)[at]) }
@@ -25,11 +26,11 @@ pub fn runs(
 
 // Whether each mention has its place, its prefix and any locator that it printed alone. Only one
 // that's collapsed or was "same as above" may have changed, and none becomes "same as above".
-spec fn keeps_every_work(row: [Printed], alone: [Printed]) -> Bool {
+spec fn keeps_every_work(row: [printing.Printed], alone: [printing.Printed]) -> Bool {
   row.size == alone.size and every at, printed in row {
     printed.mention == alone[at].mention
-      and (audit.shows_locator(printed)
-        or not audit.shows_locator(alone[at])
+      and (printing.shows_locator(printed)
+        or not printing.shows_locator(alone[at])
         or printed.mention.locator.text.is_empty())
       and (printed == alone[at]
         or (printed.wording == :collapsed and printed.reading is not none)
@@ -37,7 +38,11 @@ spec fn keeps_every_work(row: [Printed], alone: [Printed]) -> Bool {
   }
 }
 
-fn in_citation(style: Style, mentions: [Printed], entries: Map<Text, Entry>) -> List<Printed> {
+fn in_citation(
+  style: Style,
+  mentions: [printing.Printed],
+  entries: Map<Text, Entry>,
+) -> List<printing.Printed> {
   claim keeps_every_work(result, mentions)
 
   // A mention that changes prints its own work's remainder or short citation, with its own locator.
@@ -91,7 +96,7 @@ fn in_citation(style: Style, mentions: [Printed], entries: Map<Text, Entry>) -> 
     }
   }
 
-  var row = List<Printed>()
+  var row = List<printing.Printed>()
   for at, printed in mentions {
     invariant row.size == at and every index, done in row {
       (done.wording != :collapsed
@@ -106,12 +111,12 @@ fn in_citation(style: Style, mentions: [Printed], entries: Map<Text, Entry>) -> 
       pieces = cited.print(style.narrative_forms().remainder, printed.mention.locator)
       previous = row[at - 1]
       reading = reading_after(style, previous, entries[previous.mention.key], cited)
-      row.push(Printed { ..printed, pieces, wording: :collapsed, reading })
+      row.push(printing.Printed { ..printed, pieces, wording: :collapsed, reading })
     } else if printed.wording == :same_as_above
         and continues_run(style, mentions, at + 1, entries) {
       // "Ibid., 2001" would give no name, and would read as a page of the work above.
       pieces = cited.print(style.later, printed.mention.locator)
-      row.push(Printed { ..printed, pieces, wording: :whole })
+      row.push(printing.Printed { ..printed, pieces, wording: :whole })
     } else {
       row.push(printed)
     }
@@ -121,7 +126,7 @@ fn in_citation(style: Style, mentions: [Printed], entries: Map<Text, Entry>) -> 
 }
 
 // Returns how `cited` reads when it's collapsed after `before`, which is a mention of `previous`.
-fn reading_after(style: Style, before: Printed, previous: Entry, cited: Entry) -> Reading {
+fn reading_after(style: Style, before: printing.Printed, previous: Entry, cited: Entry) -> Reading {
   remainder = cited.print(style.narrative_forms().remainder)
   if before.reading is some(inherited) { return Reading { ..inherited, remainder } }
 
@@ -130,14 +135,19 @@ fn reading_after(style: Style, before: Printed, previous: Entry, cited: Entry) -
 }
 
 // Returns how a run's first mention prints its name. One that the author typed has no detail.
-fn spelling_of(style: Style, printed: Printed, cited: Entry) -> Spelling {
+fn spelling_of(style: Style, printed: printing.Printed, cited: Entry) -> Spelling {
   if printed.wording == :remainder { return Spelling(:narrative, Detail {}) }
 
   is_short = printed.pieces == cited.print(style.later, printed.mention.locator)
   Spelling(if is_short { :later } else { :first }, cited.detail)
 }
 
-fn continues_run(style: Style, mentions: [Printed], at: Int, entries: Map<Text, Entry>) -> Bool {
+fn continues_run(
+  style: Style,
+  mentions: [printing.Printed],
+  at: Int,
+  entries: Map<Text, Entry>,
+) -> Bool {
   if not 0 < at < mentions.size { return false }
 
   mention = mentions[at].mention
@@ -161,10 +171,10 @@ fn have_same_name(style: Style, a: Entry, b: Entry) -> Bool {
 }
 
 // "Same as above" gives way to the short citation only if that keeps the page.
-fn can_open_run(style: Style, printed: Printed, cited: Entry) -> Bool {
+fn can_open_run(style: Style, printed: printing.Printed, cited: Entry) -> Bool {
   locator = printed.mention.locator
   printed.wording != :same_as_above
-    or not audit.loses_locator(cited.print(style.later, locator), locator)
+    or not printing.loses_locator(cited.print(style.later, locator), locator)
 }
 
 fn has_remainder(style: Style, cited: Entry) -> Bool {
@@ -172,7 +182,7 @@ fn has_remainder(style: Style, cited: Entry) -> Bool {
 }
 
 // Whether the remainder has the locator, if the mention does outside a run.
-fn keeps_locator(alone: Printed, remainder: [Piece]) -> Bool {
+fn keeps_locator(alone: printing.Printed, remainder: [Piece]) -> Bool {
   locator = alone.mention.locator
-  audit.loses_locator(alone.pieces, locator) or not audit.loses_locator(remainder, locator)
+  printing.loses_locator(alone.pieces, locator) or not printing.loses_locator(remainder, locator)
 }

@@ -1,4 +1,3 @@
-// Tests the warnings for keys that aren't read and locators that aren't printed.
 import ./helpers { amended, finish, in_text, warnings, with_bibliography, with_memory }
 import ./typeset { Refusal }
 
@@ -33,4 +32,13 @@ test "an escaped key, an address and a longer key get no warning" {
     with_memory,
     each(`[@tides, \@waves]`, "[@tides, to ann@waves.org]", "@wavesb and @waves2"),
   ) == []
+}
+
+test "a letter that the bibliography doesn't print gets a warning" {
+  house =
+    with_bibliography(`first = publisher " n.d." ["-" letter]` + "\ntell-apart = year-letters")
+  expect warnings(house, "[@waves] [@tides]") == [
+    "1: the bibliography doesn't print the year letter of @waves",
+    "1: the bibliography doesn't print the year letter of @tides",
+  ]
 }

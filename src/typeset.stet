@@ -1,6 +1,6 @@
 // Runs a style over a manuscript's citations.
 import unicode
-import ./audit { Printed, Remark }
+import ./audit
 import ./citation { Citation, Locator, Mention }
 import ./collapse
 import ./distinguish
@@ -13,11 +13,14 @@ import ./prose { Piece }
 import ./style { Style }
 import ./template { Template }
 import ./work { Work }
+import ./remark
+import ./printing
+import ./omissions
 
-pub data Finished { markdown: Text, warnings: List<Remark> }
+pub data Finished { markdown: Text, warnings: List<remark.Remark> }
 
 // The manuscript can't be finished until these are put right.
-pub data Refusal { errors: List<Remark> }
+pub data Refusal { errors: List<remark.Remark> }
 
 pub fn run(style: Style, works: Map<Text, Work>, source: Str) -> Finished {
   proved require work.is_keyed_by_id(works)
@@ -49,7 +52,7 @@ pub fn run(style: Style, works: Map<Text, Work>, source: Str) -> Finished {
     style.layout.placement,
     narrative_keys(style, works),
   ) catch e {
-    fail Refusal { errors: [Remark { line: e.line, message: e.message }] }
+    fail Refusal { errors: [remark.Remark { line: e.line, message: e.message }] }
   }
 
   entries = list_entries(style, works, document.citations)
@@ -58,9 +61,9 @@ pub fn run(style: Style, works: Map<Text, Work>, source: Str) -> Finished {
 
   var warnings = audit.look_alikes(entries, style, printed)
   warnings.append(audit.duplicates(entries, style.bibliography))
-  warnings.append(audit.unlisted_letters(entries, style.bibliography))
-  warnings.append(audit.lost_locators(printed))
-  warnings.append(audit.loose_keys(document.loose_keys, works))
+  warnings.append(omissions.unlisted_letters(entries, style.bibliography))
+  warnings.append(omissions.lost_locators(printed))
+  warnings.append(omissions.loose_keys(document.loose_keys, works))
   warnings.sort_by(warning => warning.line)
   Finished { markdown: lay_out(style, document, printed, entries), warnings }
 }
@@ -69,7 +72,12 @@ fn narrative_keys(style: Style, works: Map<Text, Work>) -> Set<Text>? {
   if style.narrative is none { none } else { Set.of(works.keys()) }
 }
 
-fn lay_out(style: Style, document: Manuscript, printed: [List<Printed>], entries: [Entry]) -> Text {
+fn lay_out(
+  style: Style,
+  document: Manuscript,
+  printed: [List<printing.Printed>],
+  entries: [Entry],
+) -> Text {
   claim if not entries.is_empty() {
     result.bytes.ends_with(
       style.layout.list(entries.map(cited => cited.print(style.bibliography))).bytes + ['\n']
@@ -145,7 +153,7 @@ fn cited_works(citations: [Citation], works: Map<Text, Work>) -> List<Entry> {
 
   claim if are_all_known { succeeds }
 
-  var entries = List<Entry>(), errors = List<Remark>(), seen = Set<Text>()
+  var entries = List<Entry>(), errors = List<remark.Remark>(), seen = Set<Text>()
   for at, found in citations {
     invariant every key: Text { seen.has(key) == is_cited(key, citations[..at]) }
     invariant if errors.is_empty() {
@@ -184,7 +192,10 @@ fn cited_works(citations: [Citation], works: Map<Text, Work>) -> List<Entry> {
       if works.get(mention.key) is some(cited) {
         entries.push(Entry { work: cited, line: found.line, first_note: found.note })
       } else {
-        errors.push(Remark { line: found.line, message: "@{mention.key} isn't in the references" })
+        errors.push(remark.Remark {
+          line: found.line,
+          message: "@{mention.key} isn't in the references",
+        })
       }
     }
   }
@@ -202,15 +213,15 @@ fn refuse_blanks(style: Style, entries: [Entry]) {
   if not errors.is_empty() { fail Refusal { errors } }
 }
 
-fn blanks(name: Str, form: Template, entries: [Entry]) -> List<Remark> {
+fn blanks(name: Str, form: Template, entries: [Entry]) -> List<remark.Remark> {
   entries.filter_map(cited => {
     if is_blank(cited.print(form)) { blank_error(name, cited.work.id, cited.line) } else { none }
   })
 }
 
 // A work needs a name only if it's in a narrative citation.
-fn refuse_blank_names(citations: [List<Printed>]) {
-  var errors = List<Remark>(), seen = Set<Text>()
+fn refuse_blank_names(citations: [List<printing.Printed>]) {
+  var errors = List<remark.Remark>(), seen = Set<Text>()
   for mentions in citations {
     for printed in mentions {
       key = printed.mention.key
@@ -228,11 +239,15 @@ fn is_blank(pieces: [Piece]) -> Bool {
   not (has_words or template.shows_field(pieces))
 }
 
-fn blank_error(name: Str, key: Str, line: Int) -> Remark {
-  Remark { line, message: "the template '{name}' prints nothing for @{key}" }
+fn blank_error(name: Str, key: Str, line: Int) -> remark.Remark {
+  remark.Remark { line, message: "the template '{name}' prints nothing for @{key}" }
 }
 
-fn print_citations(style: Style, citations: [Citation], entries: [Entry]) -> List<List<Printed>> {
+fn print_citations(
+  style: Style,
+  citations: [Citation],
+  entries: [Entry],
+) -> List<List<printing.Printed>> {
   claim result.size == citations.size
   claim every at, row in result {
     row.size == citations[at].mentions.size and every index, printed in row {
@@ -276,9 +291,9 @@ fn print_citations(style: Style, citations: [Citation], entries: [Entry]) -> Lis
   }
 
   forms = history.forms(citations)
-  var printed = List<List<Printed>>()
+  var printed = List<List<printing.Printed>>()
   for at, found in citations {
-    var row = List<Printed>()
+    var row = List<printing.Printed>()
     for index, mention in found.mentions {
       cited = entries[positions[mention.key]]
       var next = if follows_name(mention, found) {
@@ -299,22 +314,22 @@ fn print_citations(style: Style, citations: [Citation], entries: [Entry]) -> Lis
 
 // Whether a reader who looks above finds the work that the author cited, and either the same page
 // there or a locator here. That has to name a place, if the one above has a locator at all.
-spec fn leads_to_what_was_cited(same: Printed, citations: [Citation], at: Int) -> Bool {
+spec fn leads_to_what_was_cited(same: printing.Printed, citations: [Citation], at: Int) -> Bool {
   if not history.above_names_only(citations, at, same.mention.key) { return false }
 
   above = citations[at - 1].mentions
   locator = same.mention.locator
   (every each in above { each.locator.is_same_as(locator) })
-    or (audit.shows_locator(same)
+    or (printing.shows_locator(same)
       and (locator.names_a_place() or every each in above { each.locator.text.is_empty() }))
 }
 
-spec fn names_the_work(printed: Printed, cited: Entry, style: Style) -> Bool {
+spec fn names_the_work(printed: printing.Printed, cited: Entry, style: Style) -> Bool {
   printed.pieces == cited.print(style.first, printed.mention.locator)
     or printed.pieces == cited.print(style.later, printed.mention.locator)
 }
 
-spec fn completes_the_name(printed: Printed, cited: Entry, style: Style) -> Bool {
+spec fn completes_the_name(printed: printing.Printed, cited: Entry, style: Style) -> Bool {
   locator = printed.mention.locator
   if printed.wording == :introduction { return printed.pieces == cited.print(style.first, locator) }
   style.narrative is some(forms) and printed.pieces == cited.print(forms.remainder, locator)
@@ -331,14 +346,14 @@ fn print_after_name(
   form: Form,
   mention: Mention,
   line: Int,
-) -> Printed {
+) -> printing.Printed {
   claim result.mention == mention and result.wording != :same_as_above
   claim if result.wording == :whole { names_the_work(result, cited, style) }
   claim if result.wording != :whole { completes_the_name(result, cited, style) }
 
   if form == :first and style.layout.placement == :notes {
     first = cited.print(style.first, mention.locator)
-    return Printed { mention, line, pieces: first, wording: :introduction }
+    return printing.Printed { mention, line, pieces: first, wording: :introduction }
   }
 
   pieces = cited.print(style.narrative_forms().remainder, mention.locator)
@@ -346,17 +361,23 @@ fn print_after_name(
     return print_mention(style, cited, :later, mention, line)
   }
 
-  Printed { mention, line, pieces, wording: :remainder }
+  printing.Printed { mention, line, pieces, wording: :remainder }
 }
 
-fn print_mention(style: Style, cited: Entry, form: Form, mention: Mention, line: Int) -> Printed {
+fn print_mention(
+  style: Style,
+  cited: Entry,
+  form: Form,
+  mention: Mention,
+  line: Int,
+) -> printing.Printed {
   claim result.mention == mention and result.wording is :whole | :same_as_above
   claim if result.wording == :same_as_above { form is :same_work | :same_place }
   claim if result.wording == :whole { names_the_work(result, cited, style) }
   claim if result.wording == :same_as_above
       and form == :same_work
       and not mention.locator.text.is_empty() {
-    audit.shows_locator(result)
+    printing.shows_locator(result)
   }
 
   // The only locator that "same as above" can print is this mention's own.
@@ -373,7 +394,7 @@ fn print_mention(style: Style, cited: Entry, form: Form, mention: Mention, line:
   }
 
   if same is some(pieces) {
-    return Printed { mention, line, pieces, wording: :same_as_above }
+    return printing.Printed { mention, line, pieces, wording: :same_as_above }
   }
 
   named = if form == :first {
@@ -382,17 +403,17 @@ fn print_mention(style: Style, cited: Entry, form: Form, mention: Mention, line:
     cited.print(style.later, mention.locator)
   }
 
-  Printed { mention, line, pieces: named, wording: :whole }
+  printing.Printed { mention, line, pieces: named, wording: :whole }
 }
 
 // Returns none if the style has no such form for this work, or has one that would lose the locator
 // and so point to the page above.
 fn print_same(style: Style, cited: Entry, locator: Locator) -> List<Piece>? {
   pieces = cited.print(try style.same, locator)
-  if pieces.is_empty() or audit.loses_locator(pieces, locator) { none } else { pieces }
+  if pieces.is_empty() or printing.loses_locator(pieces, locator) { none } else { pieces }
 }
 
-fn join_mentions(mentions: [Printed], settings: Layout) -> List<Piece> {
+fn join_mentions(mentions: [printing.Printed], settings: Layout) -> List<Piece> {
   var pieces = List<Piece>()
   for at, printed in mentions {
     prefix = printed.mention.prefix
@@ -411,7 +432,7 @@ fn join_mentions(mentions: [Printed], settings: Layout) -> List<Piece> {
 }
 
 // After a locator, the next remainder could be taken for one more page.
-fn separator(previous: Printed, next: Printed, settings: Layout) -> Text {
+fn separator(previous: printing.Printed, next: printing.Printed, settings: Layout) -> Text {
   if next.wording == :collapsed and previous.mention.locator.text.is_empty() {
     settings.collapse else panic("only a style with 'collapse' has runs")
   } else {

@@ -45,13 +45,6 @@ test "letters follow the bibliography, and not the order of citation" {
     == ["SEA PRESS n.d.-b.", "Sea Press n.d.-a."]
 }
 
-test "a letter that the bibliography doesn't print gets a warning" {
-  expect warnings(lettered, "[@waves] [@tides]") == [
-    "1: the bibliography doesn't print the year letter of @waves",
-    "1: the bibliography doesn't print the year letter of @tides",
-  ]
-}
-
 test "a work can be cited by the style's fallbacks alone" {
   templates =
     "first = (author | \"Anon.\") \" \" (year | \"n.d.\" [\"-\" letter])\ntell-apart = year-letters"
