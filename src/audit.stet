@@ -1,13 +1,13 @@
 // Warns of works that a reader couldn't tell apart.
-import ./citation { Locator, Mention, Naming }
+import ./citation { Naming }
 import ./clash { Sighting }
 import ./entry { Entry }
+import ./printing { Printed, Wording }
 import ./prose { Piece }
+import ./remark { Remark }
 import ./spelling { Spelling }
 import ./style { Style }
 import ./template { Template }
-import ./remark
-import ./printing
 
 // What a reader takes a collapsed mention for: the name that its run's first work printed, in that
 // `spelling`, and its own remainder without a locator.
@@ -19,11 +19,7 @@ type Sample { key: Text, line: Int, pieces: List<Piece>, excerpt: List<Piece>? =
 // Compares every work's short citation, and every mention as it was printed, with all the others.
 // A short citation counts even if it's never used, since a reader may take another's to mean it.
 // A remainder is compared only together with its name.
-pub fn look_alikes(
-  entries: [Entry],
-  style: Style,
-  citations: [List<printing.Printed>],
-) -> List<remark.Remark> {
+pub fn look_alikes(entries: [Entry], style: Style, citations: [List<Printed>]) -> List<Remark> {
   claim warns_of_look_alikes(result, entries, style.later, citations)
   claim warns_of_shared_names(result, entries, style, citations)
   claim warns_of_shared_runs(result, entries, style, citations)
@@ -61,9 +57,9 @@ pub fn look_alikes(
 fn name_samples(
   entries: [Entry],
   style: Style,
-  citations: [List<printing.Printed>],
+  citations: [List<Printed>],
   naming: Naming,
-  wording: printing.Wording,
+  wording: Wording,
 ) -> List<Sample> {
   claim every a in entries {
     every b in entries {
@@ -91,11 +87,7 @@ fn name_samples(
 }
 
 // Does the same for each collapsed mention, with the others' names spelled as its run's is.
-fn run_samples(
-  entries: [Entry],
-  style: Style,
-  citations: [List<printing.Printed>],
-) -> List<Sample> {
+fn run_samples(entries: [Entry], style: Style, citations: [List<Printed>]) -> List<Sample> {
   claim every mentions in citations {
     every printed in mentions { covers_reading(result, printed, entries, style) }
   }
@@ -126,7 +118,7 @@ fn spelled_samples(
   entries: [Entry],
   style: Style,
   spelling: Spelling,
-  collapsed: [printing.Printed],
+  collapsed: [Printed],
 ) -> List<Sample> {
   claim every printed in collapsed {
     if printed.reading?.spelling == spelling { covers_reading(result, printed, entries, style) }
@@ -146,7 +138,7 @@ fn spelled_samples(
 }
 
 fn reading_of(cited: Entry, style: Style, spelling: Spelling) -> Reading {
-  remainder = cited.print(style.narrative_forms().remainder)
+  remainder = style.remainder_of(cited)
   Reading { spelling, name: spelling.name(cited.work, style), remainder }
 }
 
@@ -162,7 +154,7 @@ fn run_sample(key: Str, line: Int, reading: Reading, style: Style) -> Sample {
 // Whether there's a sample for this mention, if it's collapsed, and for each work that it fits.
 spec fn covers_reading(
   samples: [Sample],
-  printed: printing.Printed,
+  printed: Printed,
   entries: [Entry],
   style: Style,
 ) -> Bool {
@@ -181,11 +173,7 @@ fn run_excerpt(name: [Piece], remainder: [Piece]) -> List<Piece> {
 }
 
 // Returns the line on which each work is first cited in this way.
-fn first_lines(
-  citations: [List<printing.Printed>],
-  naming: Naming,
-  wording: printing.Wording,
-) -> Map<Text, Int> {
+fn first_lines(citations: [List<Printed>], naming: Naming, wording: Wording) -> Map<Text, Int> {
   claim every key: Text {
     result.has(key) == is_cited_as(key, naming, wording, citations)
   }
@@ -203,13 +191,8 @@ fn first_lines(
 }
 
 // A name that the author typed has none of the detail that was added to tell works apart.
-fn name_and_remainder(
-  cited: Entry,
-  style: Style,
-  naming: Naming,
-  wording: printing.Wording,
-) -> List<Piece> {
-  forms = style.narrative_forms()
+fn name_and_remainder(cited: Entry, style: Style, naming: Naming, wording: Wording) -> List<Piece> {
+  forms = style.narrative_templates()
   name = if naming == :typed {
     Entry { ..cited, detail: template.Detail {} }.print(forms.name)
   } else {
@@ -228,13 +211,13 @@ fn name_and_remainder(
 // Whether each work that a name and remainder stand for is named in a warning with any other that
 // they fit, however that one is cited.
 pub spec fn warns_of_shared_names(
-  warnings: [remark.Remark],
+  warnings: [Remark],
   entries: [Entry],
   style: Style,
-  citations: [List<printing.Printed>],
+  citations: [List<Printed>],
 ) -> Bool {
   every naming: Naming {
-    every wording: printing.Wording {
+    every wording: Wording {
       every a in entries {
         every b in entries {
           if a.work.id != b.work.id
@@ -249,13 +232,7 @@ pub spec fn warns_of_shared_names(
   }
 }
 
-spec fn read_alike(
-  a: Entry,
-  b: Entry,
-  style: Style,
-  naming: Naming,
-  wording: printing.Wording,
-) -> Bool {
+spec fn read_alike(a: Entry, b: Entry, style: Style, naming: Naming, wording: Wording) -> Bool {
   prose.look(name_and_remainder(a, style, naming, wording))
     == prose.look(name_and_remainder(b, style, naming, wording))
 }
@@ -263,8 +240,8 @@ spec fn read_alike(
 spec fn is_cited_as(
   key: Text,
   naming: Naming,
-  wording: printing.Wording,
-  citations: [List<printing.Printed>],
+  wording: Wording,
+  citations: [List<Printed>],
 ) -> Bool {
   any mentions in citations {
     any printed in mentions {
@@ -276,10 +253,10 @@ spec fn is_cited_as(
 // Whether each collapsed work is named in a warning with any other that its run's name and its
 // remainder fit.
 pub spec fn warns_of_shared_runs(
-  warnings: [remark.Remark],
+  warnings: [Remark],
   entries: [Entry],
   style: Style,
-  citations: [List<printing.Printed>],
+  citations: [List<Printed>],
 ) -> Bool {
   every mentions in citations {
     every printed in mentions {
@@ -308,10 +285,10 @@ spec fn has_sample(samples: [Sample], key: Text, look: Text) -> Bool {
 
 // Whether any two different works that appear the same are named together in a warning.
 pub spec fn warns_of_look_alikes(
-  warnings: [remark.Remark],
+  warnings: [Remark],
   entries: [Entry],
   short: Template,
-  citations: [List<printing.Printed>],
+  citations: [List<Printed>],
 ) -> Bool {
   every a: Sighting {
     every b: Sighting {
@@ -331,7 +308,7 @@ spec fn appears_as(
   look: Text,
   entries: [Entry],
   short: Template,
-  citations: [List<printing.Printed>],
+  citations: [List<Printed>],
 ) -> Bool {
   (any cited in entries {
     cited.work.id == key and prose.look(cited.print(short)) == look
@@ -345,7 +322,7 @@ spec fn appears_as(
     }
 }
 
-spec fn names_both(warnings: [remark.Remark], a: Text, b: Text) -> Bool {
+spec fn names_both(warnings: [Remark], a: Text, b: Text) -> Bool {
   any warning in warnings {
     names_key(warning.message, a) and names_key(warning.message, b)
   }
@@ -358,7 +335,7 @@ spec fn names_key(message: [u8], key: [u8]) -> Bool {
 }
 
 // Finds works whose entries differ only in what the program has added, such as their numbers.
-pub fn duplicates(entries: [Entry], bibliography: Template) -> List<remark.Remark> {
+pub fn duplicates(entries: [Entry], bibliography: Template) -> List<Remark> {
   samples = entries.map(cited => {
     pieces = template.render(bibliography, template.Context { work: cited.work })
     Sample { key: cited.work.id, line: cited.line, pieces }
@@ -369,7 +346,7 @@ pub fn duplicates(entries: [Entry], bibliography: Template) -> List<remark.Remar
 
 // Makes one remark for each set of works, however many looks they share. It's on the line where
 // the last of them takes that look.
-fn report_clashes(samples: [Sample], complaint: Str) -> List<remark.Remark> {
+fn report_clashes(samples: [Sample], complaint: Str) -> List<Remark> {
   claim every a in samples {
     every b in samples {
       if a.key != b.key and prose.look(a.pieces) == prose.look(b.pieces) {
@@ -388,7 +365,7 @@ fn report_clashes(samples: [Sample], complaint: Str) -> List<remark.Remark> {
   sightings = samples.map(sample => Sighting { key: sample.key, look: prose.look(sample.pieces) })
   positions = List.filled_by(samples.size, at => at).group_by(at => sightings[at].look)
 
-  var remarks = List<remark.Remark>(), reported = Set<List<Text>>()
+  var remarks = List<Remark>(), reported = Set<List<Text>>()
   clashes = clash.find(sightings)
   prove every look, keys in clashes {
     keys.keys()[0] != keys.keys()[1]
@@ -429,7 +406,7 @@ fn report_clashes(samples: [Sample], complaint: Str) -> List<remark.Remark> {
     first = samples[positions[look][0]]
     text = prose.plain(prose.tidy(first.excerpt else first.pieces, false))
     message = about_keys(sorted_keys, "{complaint} \"{text}\"")
-    remarks.push(remark.Remark { line, message })
+    remarks.push(Remark { line, message })
     prove every key in keys { names_key(remarks[remarks.size - 1].message, key) }
   }
 

@@ -1,19 +1,19 @@
 // Gives a name once for a run of works by the same people, as in "Berg, 1999, 2001".
 import ./audit { Reading }
 import ./entry { Entry }
+import ./printing { Printed }
 import ./prose { Piece }
 import ./spelling { Spelling }
 import ./style { Style }
 import ./template { Detail }
 import ./work
-import ./printing
 
 // `citations` has each mention as it's printed outside a run.
 pub fn runs(
   style: Style,
-  take citations: List<List<printing.Printed>>,
+  take citations: List<List<Printed>>,
   entries: [Entry],
-) -> List<List<printing.Printed>> {
+) -> List<List<Printed>> {
   claim if style.layout.collapse is none { result == old citations }
   claim result.size == (old citations).size
   claim every at, row in result { keeps_every_work(row, (old citations)[at]) }
@@ -26,7 +26,7 @@ pub fn runs(
 
 // Whether each mention has its place, its prefix and any locator that it printed alone. Only one
 // that's collapsed or was "same as above" may have changed, and none becomes "same as above".
-spec fn keeps_every_work(row: [printing.Printed], alone: [printing.Printed]) -> Bool {
+spec fn keeps_every_work(row: [Printed], alone: [Printed]) -> Bool {
   row.size == alone.size and every at, printed in row {
     printed.mention == alone[at].mention
       and (printing.shows_locator(printed)
@@ -38,11 +38,7 @@ spec fn keeps_every_work(row: [printing.Printed], alone: [printing.Printed]) -> 
   }
 }
 
-fn in_citation(
-  style: Style,
-  mentions: [printing.Printed],
-  entries: Map<Text, Entry>,
-) -> List<printing.Printed> {
+fn in_citation(style: Style, mentions: [Printed], entries: Map<Text, Entry>) -> List<Printed> {
   claim keeps_every_work(result, mentions)
 
   // A mention that changes prints its own work's remainder or short citation, with its own locator.
@@ -51,7 +47,7 @@ fn in_citation(
       or (entries.get(printed.mention.key) is some(cited)
         and printed.pieces
           == if printed.wording == :collapsed {
-            cited.print(style.narrative_forms().remainder, printed.mention.locator)
+            style.remainder_of(cited, printed.mention.locator)
           } else {
             cited.print(style.later, printed.mention.locator)
           })
@@ -76,10 +72,10 @@ fn in_citation(
       at > 0
         and entries.get(printed.mention.key) is some(cited)
         and entries.get(result[at - 1].mention.key) is some(previous)
-        and style.layout.finish(cited.print(style.narrative_forms().name))
-          == style.layout.finish(previous.print(style.narrative_forms().name))
-        and not prose.shows_nothing(cited.print(style.narrative_forms().remainder))
-        and not prose.shows_nothing(previous.print(style.narrative_forms().remainder))
+        and style.layout.finish(style.name_of(cited))
+          == style.layout.finish(style.name_of(previous))
+        and not prose.shows_nothing(style.remainder_of(cited))
+        and not prose.shows_nothing(style.remainder_of(previous))
     }
   }
 
@@ -90,13 +86,13 @@ fn in_citation(
         and printed.reading is some(reading)
         and entries.get(printed.mention.key) is some(cited)
         and entries.get(result[at - 1].mention.key) is some(previous)
-        and reading.remainder == cited.print(style.narrative_forms().remainder)
+        and reading.remainder == style.remainder_of(cited)
         and reading.name
           == (result[at - 1].reading?.name else reading.spelling.name(previous.work, style))
     }
   }
 
-  var row = List<printing.Printed>()
+  var row = List<Printed>()
   for at, printed in mentions {
     invariant row.size == at and every index, done in row {
       (done.wording != :collapsed
@@ -108,15 +104,15 @@ fn in_citation(
 
     cited = entries[printed.mention.key]
     if continues_run(style, mentions, at, entries) {
-      pieces = cited.print(style.narrative_forms().remainder, printed.mention.locator)
+      pieces = style.remainder_of(cited, printed.mention.locator)
       previous = row[at - 1]
       reading = reading_after(style, previous, entries[previous.mention.key], cited)
-      row.push(printing.Printed { ..printed, pieces, wording: :collapsed, reading })
+      row.push(Printed { ..printed, pieces, wording: :collapsed, reading })
     } else if printed.wording == :same_as_above
         and continues_run(style, mentions, at + 1, entries) {
       // "Ibid., 2001" would give no name, and would read as a page of the work above.
       pieces = cited.print(style.later, printed.mention.locator)
-      row.push(printing.Printed { ..printed, pieces, wording: :whole })
+      row.push(Printed { ..printed, pieces, wording: :whole })
     } else {
       row.push(printed)
     }
@@ -126,8 +122,8 @@ fn in_citation(
 }
 
 // Returns how `cited` reads when it's collapsed after `before`, which is a mention of `previous`.
-fn reading_after(style: Style, before: printing.Printed, previous: Entry, cited: Entry) -> Reading {
-  remainder = cited.print(style.narrative_forms().remainder)
+fn reading_after(style: Style, before: Printed, previous: Entry, cited: Entry) -> Reading {
+  remainder = style.remainder_of(cited)
   if before.reading is some(inherited) { return Reading { ..inherited, remainder } }
 
   spelling = spelling_of(style, before, previous)
@@ -135,54 +131,48 @@ fn reading_after(style: Style, before: printing.Printed, previous: Entry, cited:
 }
 
 // Returns how a run's first mention prints its name. One that the author typed has no detail.
-fn spelling_of(style: Style, printed: printing.Printed, cited: Entry) -> Spelling {
+fn spelling_of(style: Style, printed: Printed, cited: Entry) -> Spelling {
   if printed.wording == :remainder { return Spelling(:narrative, Detail {}) }
 
   is_short = printed.pieces == cited.print(style.later, printed.mention.locator)
   Spelling(if is_short { :later } else { :first }, cited.detail)
 }
 
-fn continues_run(
-  style: Style,
-  mentions: [printing.Printed],
-  at: Int,
-  entries: Map<Text, Entry>,
-) -> Bool {
+fn continues_run(style: Style, mentions: [Printed], at: Int, entries: Map<Text, Entry>) -> Bool {
   if not 0 < at < mentions.size { return false }
 
   mention = mentions[at].mention
   cited = entries[mention.key]
   previous = entries[mentions[at - 1].mention.key]
-  remainder = style.narrative_forms().remainder
   mention.prefix.is_empty()
     and work.have_same_byline(previous.work, cited.work)
     and have_same_name(style, previous, cited)
     and has_remainder(style, previous)
     and has_remainder(style, cited)
-    and keeps_locator(mentions[at], cited.print(remainder, mention.locator))
+    and keeps_locator(mentions[at], style.remainder_of(cited, mention.locator))
     and can_open_run(style, mentions[at - 1], previous)
 }
 
 // Different pieces may print the same, but finishing a long list of names is slow.
 fn have_same_name(style: Style, a: Entry, b: Entry) -> Bool {
-  name = a.print(style.narrative_forms().name)
-  other = b.print(style.narrative_forms().name)
+  name = style.name_of(a)
+  other = style.name_of(b)
   name == other or style.layout.finish(name) == style.layout.finish(other)
 }
 
 // "Same as above" gives way to the short citation only if that keeps the page.
-fn can_open_run(style: Style, printed: printing.Printed, cited: Entry) -> Bool {
+fn can_open_run(style: Style, printed: Printed, cited: Entry) -> Bool {
   locator = printed.mention.locator
   printed.wording != :same_as_above
     or not printing.loses_locator(cited.print(style.later, locator), locator)
 }
 
 fn has_remainder(style: Style, cited: Entry) -> Bool {
-  not prose.shows_nothing(cited.print(style.narrative_forms().remainder))
+  not prose.shows_nothing(style.remainder_of(cited))
 }
 
 // Whether the remainder has the locator, if the mention does outside a run.
-fn keeps_locator(alone: printing.Printed, remainder: [Piece]) -> Bool {
+fn keeps_locator(alone: Printed, remainder: [Piece]) -> Bool {
   locator = alone.mention.locator
   printing.loses_locator(alone.pieces, locator) or not printing.loses_locator(remainder, locator)
 }

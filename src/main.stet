@@ -6,9 +6,9 @@ import io
 import json
 import scan
 import ./references
+import ./remark { Remark }
 import ./style
 import ./typeset { Finished }
-import ./remark
 
 // Prints a Markdown manuscript with its citations finished, followed by its notes and bibliography.
 data Options {
@@ -26,7 +26,7 @@ type Mistakes { lines: List<Text> }
 
 fn read_text(file: cli.File) -> Text { io.read_text(file.path()).trim_prefix("\u{feff}") }
 
-fn describe(file: cli.File, severity: Str, remark: remark.Remark) -> Text {
+fn describe(file: cli.File, severity: Str, remark: Remark) -> Text {
   "{file.text()}:{remark.line}: {severity}: {remark.message}"
 }
 

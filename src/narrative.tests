@@ -1,8 +1,8 @@
 // Tests narrative citations and -@key, from the manuscript to the finished text.
 import server/scenarios { CommandResult }
 import ./helpers { amended, cite, finish, in_notes, in_text, notes_style, refusal, show, warnings }
+import ./remark { Remark }
 import ./typeset { Finished, Refusal }
-import ./remark
 
 test "-@key prints the remainder, or the short citation if that's empty" {
   expect show(in_text, "Berg [see -@tides, 3; @roe] and Ng [-@fog], [-@fog] [-@fog, 4]")
@@ -152,9 +152,7 @@ test "a work with no name is refused only if it's in a narrative citation" {
   house = amended(each(in_text, in_notes), [`narrative = year ","`])
   expect warnings(house, "@tides [@fog] [-@fog]") == []
   expect finish(house, "[@fog]\n{each("@fog", "^[@fog]")}\n@fog") fails Refusal {
-    errors: [
-      remark.Remark { line: 2, message: "the template 'narrative' prints nothing for @fog" },
-    ],
+    errors: [Remark { line: 2, message: "the template 'narrative' prints nothing for @fog" }],
   }
 }
 

@@ -1,7 +1,7 @@
 // What the style printed for each mention.
 import ./audit
-import ./citation
-import ./prose
+import ./citation { Locator, Mention }
+import ./prose { Piece }
 
 // `stands_alone` says that a wording tells the reader by itself what's cited. An introduction is
 // `first`, where it's printed after a name in place of the remainder. A collapsed mention is a
@@ -17,11 +17,11 @@ pub table Wording | stands_alone: Bool {
 // What the style printed for one mention. Only a narrative citation has a `name`, and only a
 // collapsed mention has a `reading`.
 pub data Printed {
-  mention: citation.Mention,
+  mention: Mention,
   line: Int,
-  pieces: List<prose.Piece>,
+  pieces: List<Piece>,
   wording: Wording,
-  name: List<prose.Piece> = [],
+  name: List<Piece> = [],
   reading: audit.Reading? = none,
 }
 
@@ -29,6 +29,6 @@ pub spec fn shows_locator(printed: Printed) -> Bool {
   any piece in printed.pieces { piece.origin == :manuscript }
 }
 
-pub fn loses_locator(pieces: [prose.Piece], locator: citation.Locator) -> Bool {
+pub fn loses_locator(pieces: [Piece], locator: Locator) -> Bool {
   not locator.text.is_empty() and not pieces.any(piece => piece.origin == :manuscript)
 }

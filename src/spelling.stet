@@ -24,7 +24,7 @@ pub fn Spelling.name(self, cited: Work, style: Style) -> List<Piece> {
   form = match @source {
     :first => style.first
     :later => style.later
-    :narrative => style.narrative_forms().name
+    :narrative => style.narrative_templates().name
   }
 
   detail = Detail {

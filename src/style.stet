@@ -1,8 +1,11 @@
 // A journal's style, and the reader for the file that it's written in.
+import ./citation { Locator }
 import ./distinguish { Step }
+import ./entry { Entry }
 import ./layout { Layout }
 import ./manuscript { Placement }
 import ./order { SortKey }
+import ./prose { Piece }
 import ./syntax { Parser }
 import ./template { Template }
 
@@ -20,8 +23,21 @@ pub data Style {
   steps: List<Step>,  // the ways to tell works apart, in the order to try them
 }
 
-pub fn Style.narrative_forms(self) -> read Narrative {
+pub fn Style.narrative_templates(self) -> read Narrative {
   @narrative else panic("without these templates, no narrative citation or -@key is read")
+}
+
+// Prints the work's name as it stands in a sentence, with its own detail.
+pub fn Style.name_of(self, cited: Entry) -> List<Piece> {
+  claim @narrative is some(templates) and result == cited.print(templates.name)
+
+  cited.print(@narrative_templates().name)
+}
+
+pub fn Style.remainder_of(self, cited: Entry, locator: Locator = Locator {}) -> List<Piece> {
+  claim @narrative is some(templates) and result == cited.print(templates.remainder, locator)
+
+  cited.print(@narrative_templates().remainder, locator)
 }
 
 // A style whose statements haven't all been read yet.

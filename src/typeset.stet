@@ -8,19 +8,19 @@ import ./entry { Entry }
 import ./history { Form }
 import ./layout { Layout, Rendered }
 import ./manuscript { Manuscript }
+import ./omissions
 import ./order
+import ./printing { Printed }
 import ./prose { Piece }
+import ./remark { Remark }
 import ./style { Style }
 import ./template { Template }
 import ./work { Work }
-import ./remark
-import ./printing
-import ./omissions
 
-pub data Finished { markdown: Text, warnings: List<remark.Remark> }
+pub data Finished { markdown: Text, warnings: List<Remark> }
 
 // The manuscript can't be finished until these are put right.
-pub data Refusal { errors: List<remark.Remark> }
+pub data Refusal { errors: List<Remark> }
 
 pub fn run(style: Style, works: Map<Text, Work>, source: Str) -> Finished {
   proved require work.is_keyed_by_id(works)
@@ -52,7 +52,7 @@ pub fn run(style: Style, works: Map<Text, Work>, source: Str) -> Finished {
     style.layout.placement,
     narrative_keys(style, works),
   ) catch e {
-    fail Refusal { errors: [remark.Remark { line: e.line, message: e.message }] }
+    fail Refusal { errors: [Remark { line: e.line, message: e.message }] }
   }
 
   entries = list_entries(style, works, document.citations)
@@ -72,12 +72,7 @@ fn narrative_keys(style: Style, works: Map<Text, Work>) -> Set<Text>? {
   if style.narrative is none { none } else { Set.of(works.keys()) }
 }
 
-fn lay_out(
-  style: Style,
-  document: Manuscript,
-  printed: [List<printing.Printed>],
-  entries: [Entry],
-) -> Text {
+fn lay_out(style: Style, document: Manuscript, printed: [List<Printed>], entries: [Entry]) -> Text {
   claim if not entries.is_empty() {
     result.bytes.ends_with(
       style.layout.list(entries.map(cited => cited.print(style.bibliography))).bytes + ['\n']
@@ -153,7 +148,7 @@ fn cited_works(citations: [Citation], works: Map<Text, Work>) -> List<Entry> {
 
   claim if are_all_known { succeeds }
 
-  var entries = List<Entry>(), errors = List<remark.Remark>(), seen = Set<Text>()
+  var entries = List<Entry>(), errors = List<Remark>(), seen = Set<Text>()
   for at, found in citations {
     invariant every key: Text { seen.has(key) == is_cited(key, citations[..at]) }
     invariant if errors.is_empty() {
@@ -192,10 +187,7 @@ fn cited_works(citations: [Citation], works: Map<Text, Work>) -> List<Entry> {
       if works.get(mention.key) is some(cited) {
         entries.push(Entry { work: cited, line: found.line, first_note: found.note })
       } else {
-        errors.push(remark.Remark {
-          line: found.line,
-          message: "@{mention.key} isn't in the references",
-        })
+        errors.push(Remark { line: found.line, message: "@{mention.key} isn't in the references" })
       }
     }
   }
@@ -213,15 +205,15 @@ fn refuse_blanks(style: Style, entries: [Entry]) {
   if not errors.is_empty() { fail Refusal { errors } }
 }
 
-fn blanks(name: Str, form: Template, entries: [Entry]) -> List<remark.Remark> {
+fn blanks(name: Str, form: Template, entries: [Entry]) -> List<Remark> {
   entries.filter_map(cited => {
     if is_blank(cited.print(form)) { blank_error(name, cited.work.id, cited.line) } else { none }
   })
 }
 
 // A work needs a name only if it's in a narrative citation.
-fn refuse_blank_names(citations: [List<printing.Printed>]) {
-  var errors = List<remark.Remark>(), seen = Set<Text>()
+fn refuse_blank_names(citations: [List<Printed>]) {
+  var errors = List<Remark>(), seen = Set<Text>()
   for mentions in citations {
     for printed in mentions {
       key = printed.mention.key
@@ -239,15 +231,11 @@ fn is_blank(pieces: [Piece]) -> Bool {
   not (has_words or template.shows_field(pieces))
 }
 
-fn blank_error(name: Str, key: Str, line: Int) -> remark.Remark {
-  remark.Remark { line, message: "the template '{name}' prints nothing for @{key}" }
+fn blank_error(name: Str, key: Str, line: Int) -> Remark {
+  Remark { line, message: "the template '{name}' prints nothing for @{key}" }
 }
 
-fn print_citations(
-  style: Style,
-  citations: [Citation],
-  entries: [Entry],
-) -> List<List<printing.Printed>> {
+fn print_citations(style: Style, citations: [Citation], entries: [Entry]) -> List<List<Printed>> {
   claim result.size == citations.size
   claim every at, row in result {
     row.size == citations[at].mentions.size and every index, printed in row {
@@ -291,9 +279,9 @@ fn print_citations(
   }
 
   forms = history.forms(citations)
-  var printed = List<List<printing.Printed>>()
+  var printed = List<List<Printed>>()
   for at, found in citations {
-    var row = List<printing.Printed>()
+    var row = List<Printed>()
     for index, mention in found.mentions {
       cited = entries[positions[mention.key]]
       var next = if follows_name(mention, found) {
@@ -302,7 +290,7 @@ fn print_citations(
         print_mention(style, cited, forms[at][index], mention, found.line)
       }
 
-      if mention.naming == :narrative { next.name = cited.print(style.narrative_forms().name) }
+      if mention.naming == :narrative { next.name = style.name_of(cited) }
       row.push(next)
     }
 
@@ -314,7 +302,7 @@ fn print_citations(
 
 // Whether a reader who looks above finds the work that the author cited, and either the same page
 // there or a locator here. That has to name a place, if the one above has a locator at all.
-spec fn leads_to_what_was_cited(same: printing.Printed, citations: [Citation], at: Int) -> Bool {
+spec fn leads_to_what_was_cited(same: Printed, citations: [Citation], at: Int) -> Bool {
   if not history.above_names_only(citations, at, same.mention.key) { return false }
 
   above = citations[at - 1].mentions
@@ -324,12 +312,12 @@ spec fn leads_to_what_was_cited(same: printing.Printed, citations: [Citation], a
       and (locator.names_a_place() or every each in above { each.locator.text.is_empty() }))
 }
 
-spec fn names_the_work(printed: printing.Printed, cited: Entry, style: Style) -> Bool {
+spec fn names_the_work(printed: Printed, cited: Entry, style: Style) -> Bool {
   printed.pieces == cited.print(style.first, printed.mention.locator)
     or printed.pieces == cited.print(style.later, printed.mention.locator)
 }
 
-spec fn completes_the_name(printed: printing.Printed, cited: Entry, style: Style) -> Bool {
+spec fn completes_the_name(printed: Printed, cited: Entry, style: Style) -> Bool {
   locator = printed.mention.locator
   if printed.wording == :introduction { return printed.pieces == cited.print(style.first, locator) }
   style.narrative is some(forms) and printed.pieces == cited.print(forms.remainder, locator)
@@ -346,31 +334,25 @@ fn print_after_name(
   form: Form,
   mention: Mention,
   line: Int,
-) -> printing.Printed {
+) -> Printed {
   claim result.mention == mention and result.wording != :same_as_above
   claim if result.wording == :whole { names_the_work(result, cited, style) }
   claim if result.wording != :whole { completes_the_name(result, cited, style) }
 
   if form == :first and style.layout.placement == :notes {
     first = cited.print(style.first, mention.locator)
-    return printing.Printed { mention, line, pieces: first, wording: :introduction }
+    return Printed { mention, line, pieces: first, wording: :introduction }
   }
 
-  pieces = cited.print(style.narrative_forms().remainder, mention.locator)
+  pieces = style.remainder_of(cited, mention.locator)
   if mention.naming == :typed and prose.shows_nothing(pieces) {
     return print_mention(style, cited, :later, mention, line)
   }
 
-  printing.Printed { mention, line, pieces, wording: :remainder }
+  Printed { mention, line, pieces, wording: :remainder }
 }
 
-fn print_mention(
-  style: Style,
-  cited: Entry,
-  form: Form,
-  mention: Mention,
-  line: Int,
-) -> printing.Printed {
+fn print_mention(style: Style, cited: Entry, form: Form, mention: Mention, line: Int) -> Printed {
   claim result.mention == mention and result.wording is :whole | :same_as_above
   claim if result.wording == :same_as_above { form is :same_work | :same_place }
   claim if result.wording == :whole { names_the_work(result, cited, style) }
@@ -394,7 +376,7 @@ fn print_mention(
   }
 
   if same is some(pieces) {
-    return printing.Printed { mention, line, pieces, wording: :same_as_above }
+    return Printed { mention, line, pieces, wording: :same_as_above }
   }
 
   named = if form == :first {
@@ -403,7 +385,7 @@ fn print_mention(
     cited.print(style.later, mention.locator)
   }
 
-  printing.Printed { mention, line, pieces: named, wording: :whole }
+  Printed { mention, line, pieces: named, wording: :whole }
 }
 
 // Returns none if the style has no such form for this work, or has one that would lose the locator
@@ -413,7 +395,7 @@ fn print_same(style: Style, cited: Entry, locator: Locator) -> List<Piece>? {
   if pieces.is_empty() or printing.loses_locator(pieces, locator) { none } else { pieces }
 }
 
-fn join_mentions(mentions: [printing.Printed], settings: Layout) -> List<Piece> {
+fn join_mentions(mentions: [Printed], settings: Layout) -> List<Piece> {
   var pieces = List<Piece>()
   for at, printed in mentions {
     prefix = printed.mention.prefix
@@ -432,7 +414,7 @@ fn join_mentions(mentions: [printing.Printed], settings: Layout) -> List<Piece> 
 }
 
 // After a locator, the next remainder could be taken for one more page.
-fn separator(previous: printing.Printed, next: printing.Printed, settings: Layout) -> Text {
+fn separator(previous: Printed, next: Printed, settings: Layout) -> Text {
   if next.wording == :collapsed and previous.mention.locator.text.is_empty() {
     settings.collapse else panic("only a style with 'collapse' has runs")
   } else {
