@@ -1,17 +1,12 @@
 // Warns of works that a reader couldn't tell apart.
-import ./citation { Naming }
 import ./clash { Sighting }
 import ./entry { Entry }
-import ./printing { Printed, Wording }
+import ./printing { Printed }
 import ./prose { Piece }
+import ./reading { Pattern, Reading, reading_of }
 import ./remark { Remark }
-import ./spelling { Spelling }
 import ./style { Style }
 import ./template { Template }
-
-// What a reader takes a collapsed mention for: the name that its run's first work printed, in that
-// `spelling`, and its own remainder without a locator.
-pub data Reading { spelling: Spelling, name: List<Piece>, remainder: List<Piece> }
 
 // A text that stands for the work with this key. A warning quotes the `excerpt`, if it has one.
 type Sample { key: Text, line: Int, pieces: List<Piece>, excerpt: List<Piece>? = none }
@@ -21,8 +16,7 @@ type Sample { key: Text, line: Int, pieces: List<Piece>, excerpt: List<Piece>? =
 // A remainder is compared only together with its name.
 pub fn look_alikes(entries: [Entry], style: Style, citations: [List<Printed>]) -> List<Remark> {
   claim warns_of_look_alikes(result, entries, style.later, citations)
-  claim warns_of_shared_names(result, entries, style, citations)
-  claim warns_of_shared_runs(result, entries, style, citations)
+  claim warns_of_shared_readings(result, entries, style, citations)
 
   shorts = entries.map(cited => Sample {
     key: cited.work.id,
@@ -31,19 +25,15 @@ pub fn look_alikes(entries: [Entry], style: Style, citations: [List<Printed>]) -
   })
 
   named = citations.flat_map(mentions => mentions.filter_map(printed => {
-    if not printed.wording.stands_alone { return none }
+    if not printed.wording.stands_alone() { return none }
     Sample { key: printed.mention.key, line: printed.line, pieces: printed.pieces }
   }))
 
-  after_names = Naming.all.flat_map(
-    naming => name_samples(entries, style, citations, naming, :remainder)
-      + name_samples(entries, style, citations, naming, :introduction)
-  )
-  samples = shorts + named + after_names + run_samples(entries, style, citations)
+  samples = shorts + named + reading_samples(entries, style, citations)
 
   prove every mentions in citations {
     every printed in mentions {
-      not printed.wording.stands_alone or any sample in samples {
+      not printed.wording.stands_alone() or any sample in samples {
         sample.key == printed.mention.key and sample.pieces == printed.pieces
       }
     }
@@ -52,117 +42,74 @@ pub fn look_alikes(entries: [Entry], style: Style, citations: [List<Printed>]) -
   report_clashes(samples, "can't be told apart: each is cited as")
 }
 
-// Returns the name and remainder of each work that's cited by them in this way, and of each other
-// work whose own would look like one of those.
-fn name_samples(
+// Returns each name and remainder that stands for a work, and those of the other works that it
+// fits.
+fn reading_samples(entries: [Entry], style: Style, citations: [List<Printed>]) -> List<Sample> {
+  claim every seen: Reading {
+    if is_read_as(seen, citations) { covers(result, seen, entries, style) }
+  }
+
+  lines = first_lines(citations)
+  patterns = Set.of(lines.keys().map(seen => seen.pattern)).keys()
+  patterns
+    .sorted_by(pattern => precedence(pattern))
+    .flat_map(pattern => pattern_samples(entries, style, pattern, lines))
+}
+
+// A warning quotes the first sample that it's about, so a name in a sentence goes before a run's.
+fn precedence(pattern: Pattern) -> (Bool, Bool, Bool) {
+  is_run = pattern.sequel == :remainder_in_run
+  (is_run, pattern.spelling == :narrative, pattern.sequel == :introduction)
+}
+
+fn pattern_samples(
   entries: [Entry],
   style: Style,
-  citations: [List<Printed>],
-  naming: Naming,
-  wording: Wording,
+  pattern: Pattern,
+  lines: Map<Reading, Int>,
 ) -> List<Sample> {
-  claim every a in entries {
-    every b in entries {
-      if is_cited_as(a.work.id, naming, wording, citations)
-          and read_alike(a, b, style, naming, wording) {
-        any sample in result {
-          sample.key == b.work.id and sample.pieces == name_and_remainder(b, style, naming, wording)
-        }
-      }
-    }
+  claim every seen: Reading {
+    if lines.has(seen) and seen.pattern == pattern { covers(result, seen, entries, style) }
   }
 
-  lines = first_lines(citations, naming, wording)
-  if lines.is_empty() { return [] }
+  used = lines.keys().filter(seen => seen.pattern == pattern)
+  unused = List
+    .filled_by(entries.size, at => Reading { pattern, named: at, cited: at })
+    .filter(seen => not lines.has(seen))
 
-  samples = entries.map(cited => Sample {
-    key: cited.work.id,
-    line: lines.get(cited.work.id) else cited.line,
-    pieces: name_and_remainder(cited, style, naming, wording),
+  // A warning quotes a run as it was printed, and any other name as the first work listed has it.
+  var readings = used + unused
+  if pattern.sequel != :remainder_in_run { readings.sort_by_int(seen => seen.cited) }
+
+  samples =
+    readings.map(seen => (lines.has(seen), sample_of(seen, lines.get(seen), entries, style)))
+  in_use = Set.of(samples.filter_map(((is_used, sample)) => if is_used {
+    prose.look(sample.pieces)
+  } else {
+    none
+  }))
+
+  samples.filter_map(((is_used, sample)) => if is_used or in_use.has(prose.look(sample.pieces)) {
+    sample
+  } else {
+    none
   })
-
-  in_use =
-    Set.of(samples.filter(sample => lines.has(sample.key)).map(sample => prose.look(sample.pieces)))
-  samples.filter(sample => in_use.has(prose.look(sample.pieces)))
 }
 
-// Does the same for each collapsed mention, with the others' names spelled as its run's is.
-fn run_samples(entries: [Entry], style: Style, citations: [List<Printed>]) -> List<Sample> {
-  claim every mentions in citations {
-    every printed in mentions { covers_reading(result, printed, entries, style) }
-  }
-
-  collapsed = citations.flat_map(mentions => mentions.filter(each => each.reading is not none))
-  var samples = List<Sample>(), spellings = Set<Spelling>()
-  for at, printed in collapsed {
-    invariant every done in collapsed[..at] {
-      done.reading is some(seen) and spellings.has(seen.spelling)
-    }
-
-    invariant every each in collapsed {
-      if each.reading is some(seen) and spellings.has(seen.spelling) {
-        covers_reading(samples, each, entries, style)
-      }
-    }
-
-    reading = printed.reading else panic("the others were filtered out")
-    if spellings.add(reading.spelling) {
-      samples.append(spelled_samples(entries, style, reading.spelling, collapsed))
-    }
-  }
-
-  samples
-}
-
-fn spelled_samples(
-  entries: [Entry],
-  style: Style,
-  spelling: Spelling,
-  collapsed: [Printed],
-) -> List<Sample> {
-  claim every printed in collapsed {
-    if printed.reading?.spelling == spelling { covers_reading(result, printed, entries, style) }
-  }
-
-  readings = collapsed.filter_map(printed => {
-    reading = try printed.reading
-    if reading.spelling != spelling { return none }
-    run_sample(printed.mention.key, printed.line, reading, style)
-  })
-
-  in_use = Set.of(readings.map(sample => prose.look(sample.pieces)))
-  others = entries.map(
-    cited => run_sample(cited.work.id, cited.line, reading_of(cited, style, spelling), style)
-  )
-  readings + others.filter(sample => in_use.has(prose.look(sample.pieces)))
-}
-
-fn reading_of(cited: Entry, style: Style, spelling: Spelling) -> Reading {
-  remainder = style.remainder_of(cited)
-  Reading { spelling, name: spelling.name(cited.work, style), remainder }
-}
-
-fn run_sample(key: Str, line: Int, reading: Reading, style: Style) -> Sample {
+// One that isn't in the manuscript has no `line`, and takes that of its work's first citation.
+fn sample_of(seen: Reading, line: Int?, entries: [Entry], style: Style) -> Sample {
+  cited = entries[seen.cited]
+  name = seen.pattern.print_name(entries[seen.named], style)
+  sequel = seen.pattern.print_sequel(cited, style)
   Sample {
-    key,
-    line,
-    pieces: style.layout.with_remainder(reading.name, reading.remainder),
-    excerpt: run_excerpt(reading.name, reading.remainder),
-  }
-}
-
-// Whether there's a sample for this mention, if it's collapsed, and for each work that it fits.
-spec fn covers_reading(
-  samples: [Sample],
-  printed: Printed,
-  entries: [Entry],
-  style: Style,
-) -> Bool {
-  reading = printed.reading else return true
-  has_sample(samples, printed.mention.key, look_in_run(reading, style)) and every other in entries {
-    if fits(reading, other, style) {
-      has_sample(samples, other.work.id, look_in_run(reading, style))
-    }
+    key: cited.work.id,
+    line: line else cited.line,
+    excerpt: if seen.pattern.sequel == :remainder_in_run {
+      run_excerpt(name, sequel)
+    } else {
+      none
+    },
+    pieces: style.layout.with_remainder(name, sequel),
   }
 }
 
@@ -172,111 +119,69 @@ fn run_excerpt(name: [Piece], remainder: [Piece]) -> List<Piece> {
   name[..=last] + [Piece { text: " … ", origin: :style }] + remainder
 }
 
-// Returns the line on which each work is first cited in this way.
-fn first_lines(citations: [List<Printed>], naming: Naming, wording: Wording) -> Map<Text, Int> {
-  claim every key: Text {
-    result.has(key) == is_cited_as(key, naming, wording, citations)
-  }
+// Returns the line on which each reading first appears.
+fn first_lines(citations: [List<Printed>]) -> Map<Reading, Int> {
+  claim every seen: Reading { result.has(seen) == is_read_as(seen, citations) }
 
-  var lines = Map<Text, Int>()
+  var lines = Map<Reading, Int>()
   for mentions in citations {
     for printed in mentions {
-      if printed.wording == wording and printed.mention.naming == naming {
-        _ = lines.get_or_insert(printed.mention.key, printed.line)
-      }
+      if reading_of(printed) is some(seen) { _ = lines.get_or_insert(seen, printed.line) }
     }
   }
 
   lines
 }
 
-// A name that the author typed has none of the detail that was added to tell works apart.
-fn name_and_remainder(cited: Entry, style: Style, naming: Naming, wording: Wording) -> List<Piece> {
-  forms = style.narrative_templates()
-  name = if naming == :typed {
-    Entry { ..cited, detail: template.Detail {} }.print(forms.name)
-  } else {
-    cited.print(forms.name)
-  }
-
-  rest = if wording == :introduction {
-    cited.print(style.first)
-  } else {
-    cited.print(forms.remainder)
-  }
-
-  style.layout.with_remainder(name, rest)
-}
-
 // Whether each work that a name and remainder stand for is named in a warning with any other that
 // they fit, however that one is cited.
-pub spec fn warns_of_shared_names(
+pub spec fn warns_of_shared_readings(
   warnings: [Remark],
   entries: [Entry],
   style: Style,
   citations: [List<Printed>],
 ) -> Bool {
-  every naming: Naming {
-    every wording: Wording {
-      every a in entries {
-        every b in entries {
-          if a.work.id != b.work.id
-              and wording is :remainder | :introduction
-              and is_cited_as(a.work.id, naming, wording, citations)
-              and read_alike(a, b, style, naming, wording) {
-            names_both(warnings, a.work.id, b.work.id)
-          }
-        }
+  every seen: Reading {
+    every other in entries {
+      if is_read_as(seen, citations)
+          and entries.get(seen.cited) is some(cited)
+          and cited.work.id != other.work.id
+          and fits(seen, other, entries, style) {
+        names_both(warnings, cited.work.id, other.work.id)
       }
     }
   }
 }
 
-spec fn read_alike(a: Entry, b: Entry, style: Style, naming: Naming, wording: Wording) -> Bool {
-  prose.look(name_and_remainder(a, style, naming, wording))
-    == prose.look(name_and_remainder(b, style, naming, wording))
-}
-
-spec fn is_cited_as(
-  key: Text,
-  naming: Naming,
-  wording: Wording,
-  citations: [List<Printed>],
-) -> Bool {
+spec fn is_read_as(seen: Reading, citations: [List<Printed>]) -> Bool {
   any mentions in citations {
-    any printed in mentions {
-      printed.wording == wording and printed.mention.naming == naming and printed.mention.key == key
-    }
+    any printed in mentions { reading_of(printed) == seen }
   }
 }
 
-// Whether each collapsed work is named in a warning with any other that its run's name and its
-// remainder fit.
-pub spec fn warns_of_shared_runs(
-  warnings: [Remark],
-  entries: [Entry],
-  style: Style,
-  citations: [List<Printed>],
-) -> Bool {
-  every mentions in citations {
-    every printed in mentions {
-      every other in entries {
-        if other.work.id != printed.mention.key
-            and printed.reading is some(reading)
-            and fits(reading, other, style) {
-          names_both(warnings, printed.mention.key, other.work.id)
-        }
-      }
+spec fn fits(seen: Reading, other: Entry, entries: [Entry], style: Style) -> Bool {
+  entries.get(seen.named) is some(named)
+    and entries.get(seen.cited) is some(cited)
+    and look_in(seen.pattern, named, cited, style) == look_in(seen.pattern, other, other, style)
+}
+
+spec fn look_in(pattern: Pattern, named: Entry, cited: Entry, style: Style) -> Text {
+  prose.look(
+    style.layout.with_remainder(
+      pattern.print_name(named, style),
+      pattern.print_sequel(cited, style),
+    )
+  )
+}
+
+// Whether the reading's own work and each work that it fits have a sample with its look.
+spec fn covers(samples: [Sample], seen: Reading, entries: [Entry], style: Style) -> Bool {
+  every other in entries {
+    if entries.get(seen.cited) is some(cited) and fits(seen, other, entries, style) {
+      has_sample(samples, cited.work.id, look_in(seen.pattern, other, other, style))
+        and has_sample(samples, other.work.id, look_in(seen.pattern, other, other, style))
     }
   }
-}
-
-spec fn fits(reading: Reading, cited: Entry, style: Style) -> Bool {
-  look_in_run(reading_of(cited, style, reading.spelling), style) == look_in_run(reading, style)
-}
-
-spec fn look_in_run(reading: Reading, style: Style) -> Text {
-  prose.look(style.layout.with_remainder(reading.name, reading.remainder))
 }
 
 spec fn has_sample(samples: [Sample], key: Text, look: Text) -> Bool {
@@ -315,7 +220,7 @@ spec fn appears_as(
   })
     or any mentions in citations {
       any printed in mentions {
-        printed.wording.stands_alone
+        printed.wording.stands_alone()
           and printed.mention.key == key
           and prose.look(printed.pieces) == look
       }

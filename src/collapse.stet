@@ -1,11 +1,9 @@
 // Gives a name once for a run of works by the same people, as in "Berg, 1999, 2001".
-import ./audit { Reading }
 import ./entry { Entry }
-import ./printing { Printed }
+import ./printing { Printed, Wording }
 import ./prose { Piece }
-import ./spelling { Spelling }
+import ./reading { FixedDetail, reading_of }
 import ./style { Style }
-import ./template { Detail }
 import ./work
 
 // `citations` has each mention as it's printed outside a run.
@@ -20,8 +18,7 @@ pub fn runs(
 
   if style.layout.collapse is none { return citations }
 
-  by_key = Map.of(entries, cited => (cited.work.id, cited))
-  citations.map(mentions => in_citation(style, mentions, by_key))
+  citations.map(mentions => in_citation(style, mentions, entries))
 }
 
 // Whether each mention has its place, its prefix and any locator that it printed alone. Only one
@@ -29,24 +26,25 @@ pub fn runs(
 spec fn keeps_every_work(row: [Printed], alone: [Printed]) -> Bool {
   row.size == alone.size and every at, printed in row {
     printed.mention == alone[at].mention
-      and (printing.shows_locator(printed)
-        or not printing.shows_locator(alone[at])
+      and printed.entry == alone[at].entry
+      and (printing.shows_locator(printed.pieces)
+        or not printing.shows_locator(alone[at].pieces)
         or printed.mention.locator.text.is_empty())
       and (printed == alone[at]
-        or (printed.wording == :collapsed and printed.reading is not none)
-        or (printed.wording == :whole and alone[at].wording == :same_as_above))
+        or printed.wording is :collapsed(_, _)
+        or (printed.wording == :later and alone[at].wording == :same_as_above))
   }
 }
 
-fn in_citation(style: Style, mentions: [Printed], entries: Map<Text, Entry>) -> List<Printed> {
+fn in_citation(style: Style, mentions: [Printed], entries: [Entry]) -> List<Printed> {
   claim keeps_every_work(result, mentions)
 
   // A mention that changes prints its own work's remainder or short citation, with its own locator.
   claim every at, printed in result {
     printed == mentions[at]
-      or (entries.get(printed.mention.key) is some(cited)
+      or (entries.get(printed.entry) is some(cited)
         and printed.pieces
-          == if printed.wording == :collapsed {
+          == if printed.wording is :collapsed(_, _) {
             style.remainder_of(cited, printed.mention.locator)
           } else {
             cited.print(style.later, printed.mention.locator)
@@ -55,12 +53,12 @@ fn in_citation(style: Style, mentions: [Printed], entries: Map<Text, Entry>) -> 
 
   // No work is put under other people's name, or after a "same as above" that gives no name.
   claim every at, printed in result {
-    if printed.wording == :collapsed and mentions[at].wording != :collapsed {
+    if printed.wording is :collapsed(_, _) and mentions[at].wording is not :collapsed(_, _) {
       at > 0
         and result[at - 1].wording != :same_as_above
         and printed.mention.prefix.is_empty()
-        and entries.get(printed.mention.key) is some(cited)
-        and entries.get(result[at - 1].mention.key) is some(previous)
+        and entries.get(printed.entry) is some(cited)
+        and entries.get(result[at - 1].entry) is some(previous)
         and work.are_by_same_people(previous.work, cited.work)
     }
   }
@@ -68,10 +66,10 @@ fn in_citation(style: Style, mentions: [Printed], entries: Map<Text, Entry>) -> 
   // A work's name is left out only if it's the name of the work before, and so of the whole run.
   // Both have a remainder to see, or they would read as one work.
   claim every at, printed in result {
-    if printed.wording == :collapsed and mentions[at].wording != :collapsed {
+    if printed.wording is :collapsed(_, _) and mentions[at].wording is not :collapsed(_, _) {
       at > 0
-        and entries.get(printed.mention.key) is some(cited)
-        and entries.get(result[at - 1].mention.key) is some(previous)
+        and entries.get(printed.entry) is some(cited)
+        and entries.get(result[at - 1].entry) is some(previous)
         and style.layout.finish(style.name_of(cited))
           == style.layout.finish(style.name_of(previous))
         and not prose.shows_nothing(style.remainder_of(cited))
@@ -79,40 +77,37 @@ fn in_citation(style: Style, mentions: [Printed], entries: Map<Text, Entry>) -> 
     }
   }
 
-  // It's read as its own remainder, under the name of the work that opens its run.
+  // It goes by the name of the work that opens its run.
   claim every at, printed in result {
-    if printed.wording == :collapsed and mentions[at].wording != :collapsed {
+    if printed.wording is :collapsed(opener, _) and mentions[at].wording is not :collapsed(_, _) {
       at > 0
-        and printed.reading is some(reading)
-        and entries.get(printed.mention.key) is some(cited)
-        and entries.get(result[at - 1].mention.key) is some(previous)
-        and reading.remainder == style.remainder_of(cited)
-        and reading.name
-          == (result[at - 1].reading?.name else reading.spelling.name(previous.work, style))
+        and if result[at - 1].wording is :collapsed(_, _) {
+          printed.wording == result[at - 1].wording
+        } else {
+          opener == result[at - 1].entry
+        }
     }
   }
 
   var row = List<Printed>()
   for at, printed in mentions {
     invariant row.size == at and every index, done in row {
-      (done.wording != :collapsed
-          or mentions[index].wording == :collapsed
+      (done.wording is not :collapsed(_, _)
+          or mentions[index].wording is :collapsed(_, _)
           or continues_run(style, mentions, index, entries))
         and (done.wording != :same_as_above
           or not continues_run(style, mentions, index + 1, entries))
     }
 
-    cited = entries[printed.mention.key]
+    cited = entries[printed.entry]
     if continues_run(style, mentions, at, entries) {
       pieces = style.remainder_of(cited, printed.mention.locator)
-      previous = row[at - 1]
-      reading = reading_after(style, previous, entries[previous.mention.key], cited)
-      row.push(Printed { ..printed, pieces, wording: :collapsed, reading })
+      row.push(Printed { ..printed, pieces, wording: collapsed_after(style, row[at - 1], entries) })
     } else if printed.wording == :same_as_above
         and continues_run(style, mentions, at + 1, entries) {
       // "Ibid., 2001" would give no name, and would read as a page of the work above.
       pieces = cited.print(style.later, printed.mention.locator)
-      row.push(Printed { ..printed, pieces, wording: :whole })
+      row.push(Printed { ..printed, pieces, wording: :later })
     } else {
       row.push(printed)
     }
@@ -121,29 +116,25 @@ fn in_citation(style: Style, mentions: [Printed], entries: Map<Text, Entry>) -> 
   row
 }
 
-// Returns how `cited` reads when it's collapsed after `before`, which is a mention of `previous`.
-fn reading_after(style: Style, before: Printed, previous: Entry, cited: Entry) -> Reading {
-  remainder = style.remainder_of(cited)
-  if before.reading is some(inherited) { return Reading { ..inherited, remainder } }
+// Returns the wording of a mention that goes by the same name as the one before it.
+fn collapsed_after(style: Style, before: Printed, entries: [Entry]) -> Wording {
+  if reading_of(before) is some(seen) { return :collapsed(seen.named, seen.pattern.spelling) }
 
-  spelling = spelling_of(style, before, previous)
-  Reading { spelling, name: spelling.name(previous.work, style), remainder }
+  // A reader can't see which template was used. So a first mention that prints just what `later`
+  // would is taken for a short citation, and is compared with the other works' short names.
+  opener = entries[before.entry]
+  is_long =
+    before.wording == :first and before.pieces != opener.print(style.later, before.mention.locator)
+  detail = FixedDetail(opener.detail)
+  :collapsed(before.entry, if is_long { :first(detail) } else { :later(detail) })
 }
 
-// Returns how a run's first mention prints its name. One that the author typed has no detail.
-fn spelling_of(style: Style, printed: Printed, cited: Entry) -> Spelling {
-  if printed.wording == :remainder { return Spelling(:narrative, Detail {}) }
-
-  is_short = printed.pieces == cited.print(style.later, printed.mention.locator)
-  Spelling(if is_short { :later } else { :first }, cited.detail)
-}
-
-fn continues_run(style: Style, mentions: [Printed], at: Int, entries: Map<Text, Entry>) -> Bool {
+fn continues_run(style: Style, mentions: [Printed], at: Int, entries: [Entry]) -> Bool {
   if not 0 < at < mentions.size { return false }
 
   mention = mentions[at].mention
-  cited = entries[mention.key]
-  previous = entries[mentions[at - 1].mention.key]
+  cited = entries[mentions[at].entry]
+  previous = entries[mentions[at - 1].entry]
   mention.prefix.is_empty()
     and work.have_same_byline(previous.work, cited.work)
     and have_same_name(style, previous, cited)

@@ -15,14 +15,18 @@ pub data Entry {
 }
 
 pub fn Entry.print(self, form: Template, locator: Locator = Locator {}) -> List<Piece> {
-  @print_with_letter(form, @detail.letter, locator)
+  @print_with_detail(form, @detail, locator)
 }
 
 // Prints the entry as if it had this year letter.
-pub fn Entry.print_with_letter(
+pub fn Entry.print_with_letter(self, form: Template, letter: Str) -> List<Piece> {
+  @print_with_detail(form, Detail { ..@detail, letter })
+}
+
+pub fn Entry.print_with_detail(
   self,
   form: Template,
-  letter: Str,
+  take detail: Detail,
   locator: Locator = Locator {},
 ) -> List<Piece> {
   template.render(form, Context {
@@ -30,6 +34,6 @@ pub fn Entry.print_with_letter(
     locator,
     first_note: @first_note,
     entry_number: @number,
-    detail: Detail { ..@detail, letter },
+    detail,
   })
 }

@@ -1,32 +1,27 @@
 // What the style printed for each mention.
-import ./audit
 import ./citation { Locator, Mention }
 import ./prose { Piece }
+import ./reading { Spelling }
 
-// `stands_alone` says that a wording tells the reader by itself what's cited. An introduction is
-// `first`, where it's printed after a name in place of the remainder. A collapsed mention is a
-// remainder that goes by the name of its run.
-pub table Wording | stands_alone: Bool {
-  whole           | true
-  same_as_above   | false
-  remainder       | false
-  introduction    | true
-  collapsed       | false
-}
+// Which of the style's templates a mention was printed by, and in what role. A collapsed mention is
+// a remainder that goes by the name of its run, whose first work is at `opener` in the
+// bibliography.
+pub type Wording =
+  | first
+  | later
+  | same_as_above
+  | remainder     // after a name in the sentence
+  | introduction  // `first`, in place of such a remainder
+  | collapsed(opener: Size, spelling: Spelling)
 
-// What the style printed for one mention. Only a narrative citation has a `name`, and only a
-// collapsed mention has a `reading`.
-pub data Printed {
-  mention: Mention,
-  line: Int,
-  pieces: List<Piece>,
-  wording: Wording,
-  name: List<Piece> = [],
-  reading: audit.Reading? = none,
-}
+// Whether it tells the reader by itself what's cited.
+pub fn Wording.stands_alone(self) -> Bool { self is :first | :later | :introduction }
 
-pub spec fn shows_locator(printed: Printed) -> Bool {
-  any piece in printed.pieces { piece.origin == :manuscript }
+// `entry` is the position of the mention's work in the bibliography.
+pub data Printed { mention: Mention, entry: Size, line: Int, pieces: List<Piece>, wording: Wording }
+
+pub spec fn shows_locator(pieces: [Piece]) -> Bool {
+  any piece in pieces { piece.origin == :manuscript }
 }
 
 pub fn loses_locator(pieces: [Piece], locator: Locator) -> Bool {

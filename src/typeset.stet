@@ -10,7 +10,7 @@ import ./layout { Layout, Rendered }
 import ./manuscript { Manuscript }
 import ./omissions
 import ./order
-import ./printing { Printed }
+import ./printing { Printed, Wording }
 import ./prose { Piece }
 import ./remark { Remark }
 import ./style { Style }
@@ -34,14 +34,9 @@ pub fn run(style: Style, works: Map<Text, Work>, source: Str) -> Finished {
     audit.warns_of_look_alikes(result.warnings, listed, style.later, mentioned)
   }
 
-  // Nor does a name with its remainder fit two cited works without one.
+  // Nor does a name with its remainder, in a sentence or in a run, fit two cited works without one.
   claim if succeeds {
-    audit.warns_of_shared_names(result.warnings, listed, style, mentioned)
-  }
-
-  // Nor does a remainder in a run.
-  claim if succeeds {
-    audit.warns_of_shared_runs(result.warnings, listed, style, mentioned)
+    audit.warns_of_shared_readings(result.warnings, listed, style, mentioned)
   }
 
   // What's laid out is just what the claims of those four functions are about.
@@ -57,7 +52,7 @@ pub fn run(style: Style, works: Map<Text, Work>, source: Str) -> Finished {
 
   entries = list_entries(style, works, document.citations)
   printed = collapse.runs(style, print_citations(style, document.citations, entries), entries)
-  refuse_blank_names(printed)
+  refuse_blank_names(style, printed, entries)
 
   var warnings = audit.look_alikes(entries, style, printed)
   warnings.append(audit.duplicates(entries, style.bibliography))
@@ -80,12 +75,24 @@ fn lay_out(style: Style, document: Manuscript, printed: [List<Printed>], entries
   }
 
   citations = printed.map(mentions => Rendered {
-    name: mentions.flat_map(each => each.name),
+    name: mentions.flat_map(each => name_in_sentence(style, each, entries)),
     pieces: join_mentions(mentions, style.layout),
   })
 
   bibliography = entries.map(cited => cited.print(style.bibliography))
   layout.assemble(style.layout, document, citations, bibliography)
+}
+
+// Only a narrative citation prints a name apart from the rest.
+fn name_in_sentence(style: Style, printed: Printed, entries: [Entry]) -> List<Piece> {
+  // It has the name of the work that it cites, with that work's detail.
+  claim if printed.mention.naming == :narrative {
+    entries.get(printed.entry) is some(cited)
+      and style.narrative is some(templates)
+      and result == cited.print(templates.name)
+  }
+
+  if printed.mention.naming == :narrative { style.name_of(entries[printed.entry]) } else { [] }
 }
 
 // Returns the bibliography's entries, with the detail that tells them apart.
@@ -212,12 +219,14 @@ fn blanks(name: Str, form: Template, entries: [Entry]) -> List<Remark> {
 }
 
 // A work needs a name only if it's in a narrative citation.
-fn refuse_blank_names(citations: [List<Printed>]) {
+fn refuse_blank_names(style: Style, citations: [List<Printed>], entries: [Entry]) {
   var errors = List<Remark>(), seen = Set<Text>()
   for mentions in citations {
     for printed in mentions {
       key = printed.mention.key
-      if printed.mention.naming == :narrative and seen.add(key) and is_blank(printed.name) {
+      if printed.mention.naming == :narrative
+          and seen.add(key)
+          and is_blank(name_in_sentence(style, printed, entries)) {
         errors.push(blank_error("narrative", key, printed.line))
       }
     }
@@ -240,32 +249,18 @@ fn print_citations(style: Style, citations: [Citation], entries: [Entry]) -> Lis
   claim every at, row in result {
     row.size == citations[at].mentions.size and every index, printed in row {
       printed.mention == citations[at].mentions[index]
-        and if printed.wording == :same_as_above {
-          index == 0
+        and entries.get(printed.entry) is some(cited)
+        and cited.work.id == printed.mention.key
+        and match printed.wording {
+          :same_as_above => index == 0
             and not follows_name(printed.mention, citations[at])
             and leads_to_what_was_cited(printed, citations, at)
-        } else {
-          any cited in entries {
-            cited.work.id == printed.mention.key
-              and if printed.wording == :whole {
-                names_the_work(printed, cited, style)
-              } else {
-                follows_name(printed.mention, citations[at])
-                  and completes_the_name(printed, cited, style)
-              }
-          }
+          :first | :later =>
+            is_worded_as(printed.wording, printed.pieces, printed.mention, cited, style)
+          :remainder | :introduction => follows_name(printed.mention, citations[at])
+            and is_worded_as(printed.wording, printed.pieces, printed.mention, cited, style)
+          :collapsed(_, _) => false
         }
-    }
-  }
-
-  // A narrative citation has the name of the work that it cites, with that work's detail.
-  claim every row in result {
-    every printed in row {
-      printed.mention.naming != :narrative or any cited in entries {
-        cited.work.id == printed.mention.key
-          and style.narrative is some(templates)
-          and printed.name == cited.print(templates.name)
-      }
     }
   }
 
@@ -283,15 +278,14 @@ fn print_citations(style: Style, citations: [Citation], entries: [Entry]) -> Lis
   for at, found in citations {
     var row = List<Printed>()
     for index, mention in found.mentions {
-      cited = entries[positions[mention.key]]
-      var next = if follows_name(mention, found) {
-        print_after_name(style, cited, forms[at][index], mention, found.line)
+      entry = positions[mention.key]
+      (wording, pieces) = if follows_name(mention, found) {
+        print_after_name(style, entries[entry], forms[at][index], mention)
       } else {
-        print_mention(style, cited, forms[at][index], mention, found.line)
+        print_mention(style, entries[entry], forms[at][index], mention)
       }
 
-      if mention.naming == :narrative { next.name = style.name_of(cited) }
-      row.push(next)
+      row.push(Printed { mention, entry, line: found.line, pieces, wording })
     }
 
     printed.push(row)
@@ -308,19 +302,26 @@ spec fn leads_to_what_was_cited(same: Printed, citations: [Citation], at: Int) -
   above = citations[at - 1].mentions
   locator = same.mention.locator
   (every each in above { each.locator.is_same_as(locator) })
-    or (printing.shows_locator(same)
+    or (printing.shows_locator(same.pieces)
       and (locator.names_a_place() or every each in above { each.locator.text.is_empty() }))
 }
 
-spec fn names_the_work(printed: Printed, cited: Entry, style: Style) -> Bool {
-  printed.pieces == cited.print(style.first, printed.mention.locator)
-    or printed.pieces == cited.print(style.later, printed.mention.locator)
-}
-
-spec fn completes_the_name(printed: Printed, cited: Entry, style: Style) -> Bool {
-  locator = printed.mention.locator
-  if printed.wording == :introduction { return printed.pieces == cited.print(style.first, locator) }
-  style.narrative is some(forms) and printed.pieces == cited.print(forms.remainder, locator)
+// Whether the pieces are what that wording's template prints for the work, with the mention's
+// locator.
+spec fn is_worded_as(
+  wording: Wording,
+  pieces: [Piece],
+  mention: Mention,
+  cited: Entry,
+  style: Style,
+) -> Bool {
+  match wording {
+    :first | :introduction => pieces == cited.print(style.first, mention.locator)
+    :later => pieces == cited.print(style.later, mention.locator)
+    :remainder => style.narrative is some(templates)
+      and pieces == cited.print(templates.remainder, mention.locator)
+    :same_as_above | :collapsed(_, _) => false
+  }
 }
 
 // Whether the mention is printed in a sentence that has the work's name already.
@@ -333,59 +334,52 @@ fn print_after_name(
   cited: Entry,
   form: Form,
   mention: Mention,
-  line: Int,
-) -> Printed {
-  claim result.mention == mention and result.wording != :same_as_above
-  claim if result.wording == :whole { names_the_work(result, cited, style) }
-  claim if result.wording != :whole { completes_the_name(result, cited, style) }
+) -> (Wording, List<Piece>) {
+  claim is_worded_as(result.0, result.1, mention, cited, style)
 
   if form == :first and style.layout.placement == :notes {
-    first = cited.print(style.first, mention.locator)
-    return Printed { mention, line, pieces: first, wording: :introduction }
+    return (:introduction, cited.print(style.first, mention.locator))
   }
 
   pieces = style.remainder_of(cited, mention.locator)
   if mention.naming == :typed and prose.shows_nothing(pieces) {
-    return print_mention(style, cited, :later, mention, line)
+    return print_mention(style, cited, :later, mention)
   }
 
-  Printed { mention, line, pieces, wording: :remainder }
+  (:remainder, pieces)
 }
 
-fn print_mention(style: Style, cited: Entry, form: Form, mention: Mention, line: Int) -> Printed {
-  claim result.mention == mention and result.wording is :whole | :same_as_above
-  claim if result.wording == :same_as_above { form is :same_work | :same_place }
-  claim if result.wording == :whole { names_the_work(result, cited, style) }
-  claim if result.wording == :same_as_above
+fn print_mention(
+  style: Style,
+  cited: Entry,
+  form: Form,
+  mention: Mention,
+) -> (Wording, List<Piece>) {
+  claim result.0 is :first | :later | :same_as_above
+  claim if result.0 == :same_as_above { form is :same_work | :same_place }
+  claim if result.0 != :same_as_above { is_worded_as(result.0, result.1, mention, cited, style) }
+  claim if result.0 == :same_as_above
       and form == :same_work
       and not mention.locator.text.is_empty() {
-    printing.shows_locator(result)
+    printing.shows_locator(result.1)
   }
 
   // The only locator that "same as above" can print is this mention's own.
-  claim if result.wording == :same_as_above {
+  claim if result.0 == :same_as_above {
     style.same is some(same)
-      and result.pieces
+      and result.1
         == cited.print(same, if form == :same_work { mention.locator } else { Locator {} })
   }
 
   same = match form {
-    :first | :later => none
+    :first => return (:first, cited.print(style.first, mention.locator))
+    :later => none
     :same_work => print_same(style, cited, mention.locator)
     :same_place => print_same(style, cited, Locator {})
   }
 
-  if same is some(pieces) {
-    return Printed { mention, line, pieces, wording: :same_as_above }
-  }
-
-  named = if form == :first {
-    cited.print(style.first, mention.locator)
-  } else {
-    cited.print(style.later, mention.locator)
-  }
-
-  Printed { mention, line, pieces: named, wording: :whole }
+  if take same is some(pieces) { return (:same_as_above, pieces) }
+  (:later, cited.print(style.later, mention.locator))
 }
 
 // Returns none if the style has no such form for this work, or has one that would lose the locator
@@ -415,7 +409,7 @@ fn join_mentions(mentions: [Printed], settings: Layout) -> List<Piece> {
 
 // After a locator, the next remainder could be taken for one more page.
 fn separator(previous: Printed, next: Printed, settings: Layout) -> Text {
-  if next.wording == :collapsed and previous.mention.locator.text.is_empty() {
+  if next.wording is :collapsed(_, _) and previous.mention.locator.text.is_empty() {
     settings.collapse else panic("only a style with 'collapse' has runs")
   } else {
     settings.between
