@@ -14,15 +14,17 @@ test "other things in brackets aren't citations" {
   expect parse(each("sic", "", "ann@example.org", "5 @ 3", `\@berg`)) is none
 }
 
+fn locator_of(text: Str) -> Locator { parse_locator(Phrase(text)) }
+
 test "pages are recognized however they're written" {
-  expect parse_locator(each("3", "p. 3", "p.3", "p.\u{a0}3", "page 3"))
+  expect locator_of(each("3", "p. 3", "p.3", "p.\u{a0}3", "page 3"))
     == Locator { label: "p.", text: "3" }
-  expect parse_locator(each("3-5", "pp. 3--5", "p. 3–5")) == Locator { label: "pp.", text: "3–5" }
-  expect parse_locator("3, 9").label == "pp." and parse_locator("3, my italics").label == "p."
-  expect parse_locator("p. xii") == Locator { label: "p.", text: "xii" }
-  expect parse_locator("2nd ed.") == Locator { text: "2nd ed." }
-  expect parse_locator("p.m. edition") == Locator { text: "p.m. edition" }
-  expect parse_locator("para. 3") == Locator { text: "para. 3" }
+  expect locator_of(each("3-5", "pp. 3--5", "p. 3–5")) == Locator { label: "pp.", text: "3–5" }
+  expect locator_of("3, 9").label == "pp." and locator_of("3, my italics").label == "p."
+  expect locator_of("p. xii") == Locator { label: "p.", text: "xii" }
+  expect locator_of("2nd ed.") == Locator { text: "2nd ed." }
+  expect locator_of("p.m. edition") == Locator { text: "p.m. edition" }
+  expect locator_of("para. 3") == Locator { text: "para. 3" }
 }
 
 test "a malformed citation is refused" {
@@ -33,8 +35,8 @@ test "a malformed citation is refused" {
 
 test "the author's dashes and dots in a locator are left alone" {
   text = each("3---a slip", "3 -- or so", "3, on `--force`")
-  expect parse_locator(text) == Locator { label: "p.", text }
-  expect parse_locator("pp. xii--xv").text == "xii–xv"
+  expect locator_of(text) == Locator { label: "p.", text }
+  expect locator_of("pp. xii--xv").text == "xii–xv"
   expect parse("@a... or so") == [Mention { key: "a", locator: Locator { text: "... or so" } }]
 }
 
@@ -54,12 +56,12 @@ test "braces hold any key that doesn't have a closing brace" (codes: List<u8>) {
 test "what follows the pages isn't taken for more pages" {
   text =
     each("3, https://x.org/2020-01-02/a--b", "3, ISBN 0-19-852663-6", "3, table 2-1", "3, 2nd ed.")
-  expect parse_locator("p. {text}") == Locator { label: "p.", text }
+  expect locator_of("p. {text}") == Locator { label: "p.", text }
 }
 
 test "the word 'page' is a label only before a page's number" {
   text = each("page proofs", "pages unnumbered")
-  expect parse_locator(text) == Locator { text }
+  expect locator_of(text) == Locator { text }
 }
 
 table Pages | written: Str             | label: Str | printed: Str {
@@ -86,7 +88,7 @@ test "pages are tidied, and whatever follows them is the author's" (
 ) {
   rest =
     asides.map(((aside, has_comma)) => "{if has_comma { "," } else { "" }} {aside.text}").join("")
-  expect parse_locator("{cited.written}{rest}")
+  expect locator_of("{cited.written}{rest}")
     == Locator { label: cited.label, text: "{cited.printed}{rest}" }
 }
 
@@ -110,11 +112,11 @@ test "a number is called a page only if it could be one, or the author says so" 
   rest = if aside is some(added) { " {added.text}" } else { "" }
   written = "{number}{sequel.written}{rest}"
   text = "{number}{sequel.printed}{rest}"
-  expect parse_locator(written) == Locator { label: sequel.label, text }
-  expect parse_locator(written).names_a_place()
-  expect parse_locator("pp. {written}") == Locator { label: "pp.", text }
+  expect locator_of(written) == Locator { label: sequel.label, text }
+  expect locator_of(written).names_a_place()
+  expect locator_of("pp. {written}") == Locator { label: "pp.", text }
   if sequel.label.is_empty() {
-    expect parse_locator("{each("p.", "page")} {written}") == Locator { label: "p.", text }
+    expect locator_of("{each("p.", "page")} {written}") == Locator { label: "p.", text }
   }
 }
 

@@ -3,6 +3,7 @@ import scan
 import ./blocks { Blocks, Inline, Span }
 import ./brackets
 import ./citation { Citation, Locator, Mention }
+import ./keys
 import ./margin
 import ./narrative
 import ./verbatim
@@ -134,7 +135,7 @@ fn Reader.read_parts(edit self, note: Int?) -> List<Part> {
 }
 
 fn Reader.record_loose_key(edit self, at: Size, unknown: Text? = none) {
-  if citation.loose_key_at(@source, at) is some(key) {
+  if keys.loose_at(@source, at) is some(key) {
     @loose_keys.push(LooseKey { key, line: @lines.line_at(at), unknown })
   }
 }

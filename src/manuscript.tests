@@ -80,7 +80,13 @@ fn code_size(text: [u8]) -> Size {
   runs = text.chunks_by(byte => byte == '`').map(run => copy run)
   closer = runs[1..].find(runs[0]) else return runs[0].size
   size = runs[..closer + 2].sum(run => run.size)
-  if margin.has_blank_line(text[..size]) { runs[0].size } else { size }
+  if has_blank_line(text[..size]) { runs[0].size } else { size }
+}
+
+// The first and last lines don't count, since the text may have only part of them.
+fn has_blank_line(text: [u8]) -> Bool {
+  lines = text.split('\n').list()
+  lines.size > 2 and lines[1..lines.size - 1].any(line => margin.is_blank(line))
 }
 
 fn after_prefix(prefix: Str, text: Str) -> Text {

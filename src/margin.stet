@@ -74,11 +74,9 @@ pub fn unquote(text: Str, depth: Size) -> Text {
   lines.join("\n")
 }
 
-// The first and last lines don't count, since the text may have only part of them.
-pub fn has_blank_line(text: [u8]) -> Bool {
-  lines = text.split('\n').list()
-  lines.size > 2 and lines[1..lines.size - 1].any(line => is_blank(line))
-}
+// Takes the marks of every quote off each line but the first. No line has more than the text's
+// size.
+pub fn unquote_all(text: Str) -> Text { unquote(text, depth: text.size) }
 
 pub fn width(margin: [u8]) -> Int { margin.size + 3 * margin.count(byte => byte == '\t') }
 

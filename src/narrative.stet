@@ -3,6 +3,7 @@ import unicode
 import ./blocks { Blocks }
 import ./brackets
 import ./citation { Locator }
+import ./keys
 import ./margin
 import ./phrase
 import ./prose
@@ -18,9 +19,9 @@ pub fn key_at(source: Str, at: Size, blocks: Blocks) -> (Text, Size)? {
   claim if result is some((_, end)) { at < end <= source.size }
 
   text = source[at + 1..]
-  if phrase.braced_size(text) is some(size) {
+  if keys.braced_size(text, stops_at_bracket: true) is some(size) {
     if not blocks.holds(:braced_key, at, at + 1 + size) { return none }
-    key = phrase.with_plain_spaces(margin.unquote(text[1..size - 1], depth: size))
+    key = phrase.with_plain_spaces(margin.unquote_all(text[1..size - 1]))
     return if key.is_empty() { none } else { (key, at + 1 + size) }
   }
 
@@ -74,7 +75,7 @@ fn space_size(text: Str) -> Size {
 // Whether there's a "[label]" here, which makes a link of the brackets before it.
 fn is_link_label(source: Str, at: Size, blocks: Blocks) -> Bool {
   label = brackets.find(source, at, blocks, :link_label, from: at) else return false
-  not label.has_address and not phrase.shape(phrase.as_one_line(label.inside)).has('@')
+  not label.has_address and not citation.may_be_meant(label.inside)
 }
 
 fn word_size(text: Str) -> Size {

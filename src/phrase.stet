@@ -1,26 +1,81 @@
 // What an author writes between a citation's brackets. It's printed as typed, but read by its
 // shape.
+import ./keys
 import ./margin
 import ./prose
 import ./verbatim { Token }
 
-const brace_ends = ascii_set("}[]")
 const plain_spaces = ascii_set_where(byte => byte.is_space())
 
 // This stands for code, since it's no part of a key or a page, and no key begins after it.
 const code_filler = "]"
 
-// Returns the size of the key in braces that the text begins with.
-pub fn braced_size(text: [u8]) -> Size? {
-  if not text.starts_with("\{") { return none }
+// `shape` has a byte for each of the text's. In it every space is plain, and code means nothing.
+pub type Phrase { pub readonly text: Text, pub readonly shape: Text }
 
-  end = try text.find_in(brace_ends)
-  if text[end] == '}' { end + 1 } else { none }
+pub fn Phrase.new(line: Str) -> Phrase {
+  Phrase { text: line, shape: blot_out_spaces(blot_out(line, :code, code_filler)) }
+}
+
+// Reads what's between a pair of brackets, which may have comments and line breaks.
+pub fn read(written: Str) -> Phrase { Phrase(as_one_line(written)) }
+
+fn Phrase.slice(self, start: Size, end: Size) -> Phrase {
+  Phrase { text: @text[start..end], shape: @shape[start..end] }
+}
+
+pub fn Phrase.trim(take self) -> Phrase {
+  size = @shape.trim().size
+  if size == @shape.size { return self }
+
+  start = @shape.size - @shape.trim_start().size
+  @slice(start, start + size)
+}
+
+// A space at the end of the prefix stands for any kind. It's left, since it may be several bytes.
+pub fn Phrase.strip_prefix(self, prefix: Str) -> Phrase? {
+  if @shape.starts_with(prefix) { @slice(prefix.trim_end().size, @text.size) } else { none }
+}
+
+pub fn Phrase.strip_hyphen(self) -> Phrase? {
+  if @shape.ends_with("-") { @slice(0, @text.size - 1) } else { none }
+}
+
+// Splits at each semicolon that isn't in code, an `&nbsp;` or the braces of a key. Each part is
+// read afresh, so that nothing that's left open in one reaches into the next.
+pub fn Phrase.split_mentions(take self) -> List<Phrase> {
+  var parts = List<Phrase>(), start = 0, at = 0
+  while at < @shape.size {
+    if @shape[at] == ';' {
+      parts.push(Phrase(@text[start..at]))
+      start = at + 1
+    } else if @shape[at] == '@' {
+      at += keys.braced_size(@shape.bytes[at + 1..], stops_at_bracket: false) else 0
+    }
+
+    at += 1
+  }
+
+  parts.push(if start == 0 { self } else { Phrase(@text[start..]) })
+  parts
+}
+
+pub fn Phrase.has_key(self) -> Bool { keys.find(@shape) is not none }
+
+// Returns what's before the first key's @, the key, and the rest. That's read afresh, since a brace
+// that a bare key opens may have hidden code in it.
+pub fn Phrase.cut_at_key(self) -> (Phrase, Text, Phrase)? {
+  at = try keys.find(@shape)
+  (key, size) = keys.leading(@shape[at + 1..])
+  (@slice(0, at), with_plain_spaces(key), Phrase(@text[at + 1 + size..]))
 }
 
 // A key in braces is taken whole, since it may have a backtick.
 pub fn token_at(text: [u8], at: Size) -> (Token, Size) {
-  if text[at] == '@' and braced_size(text[at + 1..]) is some(size) { return (:text, size + 1) }
+  if text[at] == '@' and keys.braced_size(text[at + 1..], stops_at_bracket: true) is some(size) {
+    return (:text, size + 1)
+  }
+
   verbatim.token_at(text, at)
 }
 
@@ -41,8 +96,8 @@ fn blot_out(text: Str, unwanted: Token, filler: Str) -> Text {
 }
 
 // Drops the comments, and unwraps the rest. Only in code do plain spaces still come together.
-pub fn as_one_line(written: Str) -> Text {
-  unquoted = margin.unquote(blot_out(written, :comment, ""), depth: written.size)
+fn as_one_line(written: Str) -> Text {
+  unquoted = margin.unquote_all(blot_out(written, :comment, ""))
   text = unquoted.split('\n').map(line => line.trim()).join(" ")
 
   var words = List<Str>(), start = 0
@@ -54,9 +109,6 @@ pub fn as_one_line(written: Str) -> Text {
 
   words.join(" ")
 }
-
-// Returns a text of the same size, in which every space is plain and code means nothing.
-pub fn shape(line: Str) -> Text { blot_out_spaces(blot_out(line, :code, code_filler)) }
 
 // Puts a plain space in place of each byte of any space.
 fn blot_out_spaces(text: Str) -> Text {
@@ -76,15 +128,10 @@ fn blot_out_spaces(text: Str) -> Text {
   plain
 }
 
-pub fn trim(text: Str) -> Str {
-  plain = blot_out_spaces(text)
-  start = text.size - plain.trim_start().size
-  text[start..start + plain.trim().size]
-}
-
 // Returns the words with one plain space between them.
 pub fn with_plain_spaces(text: Str) -> Text { blot_out_spaces(text).words().list().join(" ") }
 
-expect trim("\u{a0}a&nbsp;b &nbsp;") == "a&nbsp;b" and trim("&nbsp;") == ""
+expect Phrase("\u{a0}a&nbsp;b &nbsp;").trim().text == "a&nbsp;b"
+expect Phrase("&nbsp;").trim().text == ""
 expect with_plain_spaces(`a&nbsp;\&nbsp;\\&nbsp;b`) == `a \&nbsp;\\ b`
 expect as_one_line(" a  <!-- b -->\n> `c  d\r\n> e`\tf ") == "a `c  d e` f"
