@@ -1,10 +1,12 @@
 // Warns of works that a reader couldn't tell apart.
 import ./clash { Sighting }
 import ./entry { Entry }
+import ./likeness
 import ./printing { Printed }
-import ./prose { Piece }
+import ./punctuation
 import ./reading { Pattern, Reading, reading_of }
 import ./remark { Remark }
+import ./rich_text { Piece }
 import ./style { Style }
 import ./template { Template }
 
@@ -84,12 +86,12 @@ fn pattern_samples(
   samples =
     readings.map(seen => (lines.has(seen), sample_of(seen, lines.get(seen), entries, style)))
   in_use = Set.of(samples.filter_map(((is_used, sample)) => if is_used {
-    prose.look(sample.pieces)
+    likeness.look(sample.pieces)
   } else {
     none
   }))
 
-  samples.filter_map(((is_used, sample)) => if is_used or in_use.has(prose.look(sample.pieces)) {
+  samples.filter_map(((is_used, sample)) => if is_used or in_use.has(likeness.look(sample.pieces)) {
     sample
   } else {
     none
@@ -166,7 +168,7 @@ spec fn fits(seen: Reading, other: Entry, entries: [Entry], style: Style) -> Boo
 }
 
 spec fn look_in(pattern: Pattern, named: Entry, cited: Entry, style: Style) -> Text {
-  prose.look(
+  likeness.look(
     style.layout.with_remainder(
       pattern.print_name(named, style),
       pattern.print_sequel(cited, style),
@@ -185,7 +187,7 @@ spec fn covers(samples: [Sample], seen: Reading, entries: [Entry], style: Style)
 }
 
 spec fn has_sample(samples: [Sample], key: Text, look: Text) -> Bool {
-  any sample in samples { sample.key == key and prose.look(sample.pieces) == look }
+  any sample in samples { sample.key == key and likeness.look(sample.pieces) == look }
 }
 
 // Whether any two different works that appear the same are named together in a warning.
@@ -216,13 +218,13 @@ spec fn appears_as(
   citations: [List<Printed>],
 ) -> Bool {
   (any cited in entries {
-    cited.work.id == key and prose.look(cited.print(short)) == look
+    cited.work.id == key and likeness.look(cited.print(short)) == look
   })
     or any mentions in citations {
       any printed in mentions {
         printed.wording.stands_alone()
           and printed.mention.key == key
-          and prose.look(printed.pieces) == look
+          and likeness.look(printed.pieces) == look
       }
     }
 }
@@ -254,7 +256,7 @@ pub fn duplicates(entries: [Entry], bibliography: Template) -> List<Remark> {
 fn report_clashes(samples: [Sample], complaint: Str) -> List<Remark> {
   claim every a in samples {
     every b in samples {
-      if a.key != b.key and prose.look(a.pieces) == prose.look(b.pieces) {
+      if a.key != b.key and likeness.look(a.pieces) == likeness.look(b.pieces) {
         names_both(result, a.key, b.key)
       }
     }
@@ -263,11 +265,12 @@ fn report_clashes(samples: [Sample], complaint: Str) -> List<Remark> {
   // There's no warning unless there's a clash.
   claim result.is_empty() or any a in samples {
     any b in samples {
-      a.key != b.key and prose.look(a.pieces) == prose.look(b.pieces)
+      a.key != b.key and likeness.look(a.pieces) == likeness.look(b.pieces)
     }
   }
 
-  sightings = samples.map(sample => Sighting { key: sample.key, look: prose.look(sample.pieces) })
+  sightings =
+    samples.map(sample => Sighting { key: sample.key, look: likeness.look(sample.pieces) })
   positions = List.filled_by(samples.size, at => at).group_by(at => sightings[at].look)
 
   var remarks = List<Remark>(), reported = Set<List<Text>>()
@@ -309,7 +312,7 @@ fn report_clashes(samples: [Sample], complaint: Str) -> List<Remark> {
     }
 
     first = samples[positions[look][0]]
-    text = prose.plain(prose.tidy(first.excerpt else first.pieces, false))
+    text = rich_text.plain(punctuation.tidy(first.excerpt else first.pieces, false))
     message = about_keys(sorted_keys, "{complaint} \"{text}\"")
     remarks.push(Remark { line, message })
     prove every key in keys { names_key(remarks[remarks.size - 1].message, key) }

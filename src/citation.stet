@@ -1,8 +1,9 @@
 // A citation, as an author writes it: [see @berg2001, pp. 3-5; @roe1999].
 import unicode
+import ./characters
 import ./keys
 import ./phrase { Phrase }
-import ./prose
+import ./punctuation
 
 // `label` is "p." or "pp." if the locator is a page or pages, and is empty otherwise.
 pub data Locator { label: Text = "", text: Text = "" }
@@ -82,7 +83,7 @@ fn parse_mention(written: Phrase, allows_typed_names: Bool) -> Mention {
   before_hyphen = before.strip_hyphen()
   if before_hyphen is some(prefix) {
     if not allows_typed_names { fail Mistake.author_left_out }
-    if prose.last_char(prefix.shape) is not ' ' | ',' { fail Mistake.joined_hyphen }
+    if characters.last_char(prefix.shape) is not ' ' | ',' { fail Mistake.joined_hyphen }
   }
 
   if rest.has_key() { fail Mistake.two_keys }
@@ -97,7 +98,9 @@ fn parse_mention(written: Phrase, allows_typed_names: Bool) -> Mention {
 
 // A colon, a period or a comma may set a locator off from its key. Only a comma may follow a space.
 fn without_separator(take rest: Phrase) -> Phrase {
-  if rest.strip_prefix(prose.leading_mark(rest.text) else ":") is some(locator) { return locator }
+  if rest.strip_prefix(punctuation.leading_mark(rest.text) else ":") is some(locator) {
+    return locator
+  }
 
   trimmed = rest.trim()
   trimmed.strip_prefix(",") else trimmed
@@ -107,7 +110,7 @@ fn without_separator(take rest: Phrase) -> Phrase {
 fn parse_locator(take written: Phrase) -> Locator {
   whole = written.trim()
   text = whole.text
-  if not prose.is_visible(text) { return Locator {} }
+  if not characters.is_visible(text) { return Locator {} }
 
   // An abbreviation such as p.c. or p.m. isn't a page.
   if text.bytes is ['p', '.', 'a'..='z', '.', ..] { return Locator { text } }
@@ -116,7 +119,7 @@ fn parse_locator(take written: Phrase) -> Locator {
     after_label = whole.strip_prefix(label) else continue
     rest = after_label.trim()
     is_label = if label.ends_with(".") {
-      prose.is_visible(rest.text)
+      characters.is_visible(rest.text)
     } else {
       page_list_size(rest) > 0
     }
@@ -141,7 +144,7 @@ fn is_ordinal(text: Str) -> Bool {
 fn pages(written: Phrase, is_plural: Bool) -> Locator {
   text = written.text
   end = page_list_size(written)
-  dashed = prose.with_range_dashes(text[..end])
+  dashed = punctuation.with_range_dashes(text[..end])
   after_first = Phrase(dashed[dashed.skip(0, digits)..]).shape
   has_more = after_first.starts_with("–")
     or (after_first.strip_prefix(", ") is some(next) and next.trim_start().skip(0, digits) > 0)

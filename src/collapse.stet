@@ -1,8 +1,8 @@
 // Gives a name once for a run of works by the same people, as in "Berg, 1999, 2001".
 import ./entry { Entry }
 import ./printing { Printed, Wording }
-import ./prose { Piece }
 import ./reading { FixedDetail, reading_of }
+import ./rich_text { Piece }
 import ./style { Style }
 import ./work
 
@@ -72,8 +72,8 @@ fn in_citation(style: Style, mentions: [Printed], entries: [Entry]) -> List<Prin
         and entries.get(result[at - 1].entry) is some(previous)
         and style.layout.finish(style.name_of(cited))
           == style.layout.finish(style.name_of(previous))
-        and not prose.shows_nothing(style.remainder_of(cited))
-        and not prose.shows_nothing(style.remainder_of(previous))
+        and not rich_text.shows_nothing(style.remainder_of(cited))
+        and not rich_text.shows_nothing(style.remainder_of(previous))
     }
   }
 
@@ -159,7 +159,7 @@ fn can_open_run(style: Style, printed: Printed, cited: Entry) -> Bool {
 }
 
 fn has_remainder(style: Style, cited: Entry) -> Bool {
-  not prose.shows_nothing(style.remainder_of(cited))
+  not rich_text.shows_nothing(style.remainder_of(cited))
 }
 
 // Whether the remainder has the locator, if the mention does outside a run.

@@ -1,8 +1,8 @@
 // Reruns a style's short citation with more and more detail, until different works look different.
 import ./entry { Entry }
 import ./letters
+import ./likeness
 import ./names
-import ./prose
 import ./template { Detail, Template }
 import ./work { Work }
 
@@ -146,7 +146,7 @@ fn add_letters(edit entries: List<Entry>, short: Template) {
 
 // Returns how the entry's short citation would look if it had this letter.
 fn look_with(cited: Entry, letter: Str, short: Template) -> Text {
-  prose.look(cited.print_with_letter(short, letter))
+  likeness.look(cited.print_with_letter(short, letter))
 }
 
 fn longest_list(cited: Entry) -> Size {
@@ -249,5 +249,5 @@ fn look_alikes(entries: [Entry], short: Template) -> List<Group> {
 }
 
 fn split(entries: [Entry], group: Group, short: Template) -> List<Group> {
-  group.group_by(position => prose.look(entries[position].print(short))).values()
+  group.group_by(position => likeness.look(entries[position].print(short))).values()
 }

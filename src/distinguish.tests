@@ -2,6 +2,7 @@ import server/scenarios { CommandResult }
 import ./helpers { author_date_style, cite }
 import ./style
 import ./work { Name, Value }
+import ./rich_text
 
 // Makes an entry from a line such as "Ann Berg, Bo Lund/2001/Tides".
 fn entry_of(line: Str) -> Entry {
@@ -30,7 +31,7 @@ fn shorts(steps: Str, lines: [Str], source: Str = templates) -> List<Text> {
   parsed = style.parse("{source}\ntell-apart = {steps}")
   var entries = lines.map(line => entry_of(line))
   tell_apart(edit entries, parsed.later, parsed.steps)
-  entries.map(cited => prose.plain(cited.print(parsed.later)))
+  entries.map(cited => rich_text.plain(cited.print(parsed.later)))
 }
 
 test "each work gets only the detail that it needs" {

@@ -1,6 +1,6 @@
 // A work that the manuscript cites, with what has been worked out about it.
 import ./citation { Locator }
-import ./prose { Piece }
+import ./rich_text { Piece }
 import ./template { Context, Detail, Template }
 import ./work { Work }
 

@@ -4,8 +4,8 @@ import ./citation { Citation }
 import ./layout { Rendered }
 import ./main
 import ./manuscript { Part, Placement }
-import ./prose { Piece }
 import ./references
+import ./rich_text { Piece }
 import ./style
 import ./typeset { Finished, Refusal }
 

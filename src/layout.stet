@@ -2,7 +2,9 @@
 import ./body { Body }
 import ./manuscript { Manuscript, Part, Placement }
 import ./margin
-import ./prose { Piece }
+import ./markdown
+import ./punctuation
+import ./rich_text { Piece }
 
 // How citations and the bibliography are set into the manuscript.
 pub data Layout {
@@ -137,18 +139,18 @@ fn Layout.in_sentence(
   has_marker = @placement == :notes and not is_in_note
   remainder: [Piece] = if has_marker { [] } else { citations[at].pieces }
 
-  var name = prose.tidy(citations[at].name, @moves_into_quotes)
+  var name = punctuation.tidy(citations[at].name, @moves_into_quotes)
   if not possessive.is_empty() { name.push(Piece { text: possessive, origin: :manuscript }) }
-  if prose.shows_nothing(remainder) and is_period_next(parts[position + 1..], has_marker) {
-    prose.drop_last_period(edit name)
+  if rich_text.shows_nothing(remainder) and is_period_next(parts[position + 1..], has_marker) {
+    punctuation.drop_last_period(edit name)
   }
 
   words = @with_remainder(name, remainder)
   if not ends_in_margin(parts[..position]) { return words }
 
-  markdown = @finish(words)
-  escaped = prose.as_paragraph(markdown)
-  if escaped == markdown { words } else { [Piece { text: escaped, origin: :manuscript }] }
+  unescaped = @finish(words)
+  escaped = markdown.as_paragraph(unescaped)
+  if escaped == unescaped { words } else { [Piece { text: escaped, origin: :manuscript }] }
 }
 
 // Whether the last line of these parts has nothing but the marks of quotes and lists.
@@ -162,7 +164,7 @@ fn ends_in_margin(parts: [Part]) -> Bool {
 // Whether the author's period is the first thing to be printed of these parts.
 fn is_period_next(parts: [Part], is_after_marker: Bool) -> Bool {
   next = if is_after_marker { body.text_before_markers(parts) } else { first_text(parts) }
-  next is some(text) and prose.leading_mark(text) is some(".")
+  next is some(text) and punctuation.leading_mark(text) is some(".")
 }
 
 fn first_text(parts: [Part]) -> Str? {
@@ -170,7 +172,7 @@ fn first_text(parts: [Part]) -> Str? {
 }
 
 pub fn Layout.with_remainder(self, take name: List<Piece>, remainder: [Piece]) -> List<Piece> {
-  if prose.shows_nothing(remainder) { return name }
+  if rich_text.shows_nothing(remainder) { return name }
 
   (before, after): (Str, Str) = if @placement == :notes { ("(", ")") } else { (@before, @after) }
   name.push(Piece { text: " {before}", origin: :style })
@@ -199,7 +201,7 @@ pub fn Layout.list(self, bibliography: [List<Piece>]) -> Text {
   text
 }
 
-fn Layout.paragraph(self, pieces: [Piece]) -> Text { prose.as_paragraph(@finish(pieces).trim()) }
+fn Layout.paragraph(self, pieces: [Piece]) -> Text { markdown.as_paragraph(@finish(pieces).trim()) }
 
 fn Layout.authors_note(self, parts: [Part], quote_depth: Size, citations: [Rendered]) -> Text {
   // The note is trimmed first, since a citation that opens or ends it is printed as a sentence.
@@ -217,7 +219,7 @@ fn Layout.authors_note(self, parts: [Part], quote_depth: Size, citations: [Rende
     match part {
       // The first mark is offered to `tidy`, so that "see ibid." doesn't get a second period.
       :text(text) => {
-        mark = if at > 0 { prose.leading_mark(text) else "" } else { "" }
+        mark = if at > 0 { punctuation.leading_mark(text) else "" } else { "" }
         pieces.push(Piece { text: mark, origin: :style })
         pieces.push(Piece { text: text[mark.size..], origin: :manuscript })
       }
@@ -262,14 +264,14 @@ fn Layout.wrap(self, pieces: [Piece]) -> List<Piece> {
 
 // A field keeps its own case, since it may be a name such as bell hooks.
 fn as_sentence(take pieces: List<Piece>) -> List<Piece> {
-  if edit pieces.first_where(piece => prose.begins_sentence(piece.text)) is some(first)
+  if edit pieces.first_where(piece => punctuation.begins_sentence(piece.text)) is some(first)
       and first.origin != :field {
-    first.text = prose.capitalize(first.text)
+    first.text = punctuation.capitalize(first.text)
   }
 
   pieces
 }
 
 pub fn Layout.finish(self, pieces: [Piece]) -> Text {
-  prose.markdown(prose.tidy(pieces, @moves_into_quotes))
+  markdown.write(punctuation.tidy(pieces, @moves_into_quotes))
 }

@@ -1,6 +1,7 @@
 import server/scenarios { CommandResult }
 import ./helpers { body_of, cite, notes_style, with_ibids }
 import ./style
+import ./tags
 
 test "a marker closes up to its word, and goes after punctuation" {
   expect with_ibids("One [@a], two\r\n[@a] [@b]?! Three [@a]")
@@ -47,7 +48,7 @@ test "a note loses only the marks of the quotes that it's in" {
 fn show_field(text: Str, source: Str, settings: Str = "") -> Text {
   layout = style.parse("first = title\nbibliography = title\n{settings}").layout
   document = manuscript.parse(source, layout.placement)
-  pieces = prose.from_field(text)
+  pieces = tags.from_field(text)
   assemble(layout, document, document.citations.map(_ => Rendered { pieces }), [pieces])
 }
 

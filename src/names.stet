@@ -1,6 +1,7 @@
 // Prints a list of names.
 import unicode
-import ./prose { Piece }
+import ./characters
+import ./rich_text { Piece }
 import ./work { Name }
 
 // How much of a name is printed, from least to most.
@@ -103,7 +104,7 @@ fn is_all_capitals(text: Str) -> Bool {
 fn Format.initials(self, given: Str) -> Text {
   mark = @initial.trim_end()
   var text = ""
-  hyphenated = unicode.split_where(given, c => prose.is_dash(c)).join("-")
+  hyphenated = unicode.split_where(given, c => characters.is_dash(c)).join("-")
   for word in unicode.words(hyphenated.replace(".-", "-").replace(".", " ")) {
     letters = word.split('-').filter_map(part => first_letter(part))
     if not letters.is_empty() { text.add(letters.join("{mark}-") + @initial) }

@@ -8,7 +8,7 @@ const trio: List<Name> = [
 ]
 
 fn show(names: [Name], format: Format, detail: Detail = Detail {}) -> Text {
-  prose.plain(render(names, format, detail))
+  rich_text.plain(render(names, format, detail))
 }
 
 test "names are joined as the format says" {

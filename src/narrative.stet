@@ -2,16 +2,16 @@
 import unicode
 import ./blocks { Blocks }
 import ./brackets
+import ./characters
 import ./citation { Locator }
 import ./keys
 import ./margin
 import ./phrase
-import ./prose
 
 // Whether an @ after this text may begin a narrative citation.
 pub fn may_follow(before: Str) -> Bool {
-  last = prose.last_char(before)
-  last.is_space() or last is '(' | '*' | '—' or prose.is_quotation_mark(last)
+  last = characters.last_char(before)
+  last.is_space() or last is '(' | '*' | '—' or characters.is_quotation_mark(last)
 }
 
 // Returns the key after the @ at `at`, and where it ends.

@@ -1,8 +1,8 @@
 // Puts the bibliography in order.
 import text_search
 import unicode
+import ./characters
 import ./entry { Entry }
-import ./prose
 import ./template { Context, Template }
 import ./work { Work }
 
@@ -140,7 +140,7 @@ fn collation_key(text: Str) -> Text {
   var spaced = ""
   folded = text_search.fold(text)
   for (at, char) in unicode.char_indices(folded) {
-    if prose.is_quote(char)
+    if characters.is_quote(char)
         or unicode.is_default_ignorable(char)
         or is_thousands_comma(folded, at) {
       continue

@@ -1,8 +1,8 @@
 // What an author writes between a citation's brackets. It's printed as typed, but read by its
 // shape.
+import ./characters
 import ./keys
 import ./margin
-import ./prose
 import ./verbatim { Token }
 
 const plain_spaces = ascii_set_where(byte => byte.is_space())
@@ -116,8 +116,8 @@ fn blot_out_spaces(text: Str) -> Text {
   while text[plain.size..].chars.first() is some(char) {
     if char.is_space() {
       plain.add(" ".repeat(char.utf8_size()))
-    } else if not is_escaped and text[plain.size..].starts_with(prose.space_entity) {
-      plain.add(" ".repeat(prose.space_entity.size))
+    } else if not is_escaped and text[plain.size..].starts_with(characters.space_entity) {
+      plain.add(" ".repeat(characters.space_entity.size))
     } else {
       plain.push_char(char)
     }

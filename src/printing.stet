@@ -1,7 +1,7 @@
 // What the style printed for each mention.
 import ./citation { Locator, Mention }
-import ./prose { Piece }
 import ./reading { Spelling }
+import ./rich_text { Piece }
 
 // Which of the style's templates a mention was printed by, and in what role. A collapsed mention is
 // a remainder that goes by the name of its run, whose first work is at `opener` in the

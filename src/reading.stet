@@ -3,7 +3,7 @@
 import ./entry { Entry }
 import ./names
 import ./printing { Printed }
-import ./prose { Piece }
+import ./rich_text { Piece }
 import ./style { Style }
 import ./template { Context, Detail }
 

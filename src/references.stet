@@ -3,7 +3,9 @@ import html
 import json
 import unicode
 import ./phrase
-import ./prose
+import ./punctuation
+import ./rich_text
+import ./tags
 import ./work { DateField, Name, Value, Work }
 
 pub data DuplicateId { id: Text }
@@ -42,7 +44,11 @@ fn read_work(entry: json.Node) -> Work {
     text = read_text(entry.at(field))
     if text.is_empty() { continue }
     found.values[field] = Value {
-      text: if field == "page" { prose.with_range_dashes(text.replace("--", "–")) } else { text },
+      text: if field == "page" {
+        punctuation.with_range_dashes(text.replace("--", "–"))
+      } else {
+        text
+      },
     }
   }
 
@@ -70,7 +76,7 @@ fn read_raw(node: json.Node) -> Text {
 // A text that has nothing to see becomes empty.
 fn as_line(text: Str) -> Text {
   line = text.words().list().join(" ")
-  if prose.from_field(line).is_empty() { "" } else { line }
+  if tags.from_field(line).is_empty() { "" } else { line }
 }
 
 // Markdown would decode any entity that was left, and some publishers encode theirs twice.
@@ -99,7 +105,9 @@ fn decode_entities(text: Str) -> Text {
 }
 
 // A name is printed in parts and initials, which have no place for its tags.
-fn read_name_part(node: json.Node) -> Text { prose.plain(prose.from_field(read_text(node))).trim() }
+fn read_name_part(node: json.Node) -> Text {
+  rich_text.plain(tags.from_field(read_text(node))).trim()
+}
 
 fn read_name(node: json.Node) -> Name {
   literal = read_name_part(node.at("literal"))

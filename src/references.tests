@@ -86,7 +86,7 @@ test "every field and every part of a name reads as it's meant to be seen" (
   parts = ["family", "given", "dropping-particle", "suffix"].map(part => "\"{part}\": {written}")
   found =
     read_one("\"title\": {written}, \"author\": [\{{parts.join(",")}}, \{\"literal\": {written}}]")
-  expect prose.plain(prose.from_field(found.values["title"].text)) == seen
+  expect rich_text.plain(tags.from_field(found.values["title"].text)) == seen
   expect found.names["author"]
     == [Name { family: seen, given: seen, particle: seen, suffix: seen }, Name { family: seen }]
 }

@@ -5,7 +5,7 @@ import ./entry { Entry }
 import ./layout { Layout }
 import ./manuscript { Placement }
 import ./order { SortKey }
-import ./prose { Piece }
+import ./rich_text { Piece }
 import ./syntax { Parser }
 import ./template { Template }
 

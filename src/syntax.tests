@@ -1,4 +1,4 @@
-import ./prose
+import ./markdown
 import ./work { Name, Value, Work }
 
 const book = Work {
@@ -17,7 +17,7 @@ fn show(source: Str) -> Text {
   var parser = Parser.new(indented)
   parsed = parser.template() catch scan.ParseError(e) { return "{e.column - 1}: {e.message}" }
   expect parser.is_at_end()
-  prose.markdown(template.render(parsed, template.Context { work: book }))
+  markdown.write(template.render(parsed, template.Context { work: book }))
 }
 
 test "sequences, groups, fallbacks and effects" {

@@ -1,8 +1,11 @@
 // Templates, and what they print for a work.
 import unicode
+import ./characters
 import ./citation { Locator }
 import ./names
-import ./prose { Piece }
+import ./punctuation
+import ./rich_text { Piece }
+import ./tags
 import ./work { Value, Work }
 
 pub type Template =
@@ -56,7 +59,7 @@ pub fn render(template: Template, context: Context) -> List<Piece> {
   claim if template is :group(inner) and fields_are_empty(inner, context) { result.is_empty() }
 
   // Whatever the data, a reader never finds a group's punctuation around nothing.
-  claim if template is :group(_) { result.is_empty() or prose.has_visible_field(result) }
+  claim if template is :group(_) { result.is_empty() or rich_text.has_visible_field(result) }
 
   match template {
     :literal(text) => if text.is_empty() { [] } else { [Piece { text, origin: :style }] }
@@ -150,7 +153,7 @@ spec fn fields_are_empty(template: Template, context: Context) -> Bool {
 spec fn field_is_empty(field: Field, context: Context) -> Bool {
   match field {
     :value(name) => not context.work.values.has(name)
-      or prose.from_field(context.work.values[name].text).is_empty()
+      or tags.from_field(context.work.values[name].text).is_empty()
     :names(role, _) => not context.work.names.has(role) or context.work.names[role].is_empty()
     :fact(fact) => fact_text(fact, context).is_empty()
   }
@@ -161,7 +164,7 @@ spec fn is_all_style(pieces: [Piece]) -> Bool {
 }
 
 pub fn shows_field(pieces: [Piece]) -> Bool {
-  pieces.any(piece => piece.origin is :field | :manuscript and prose.is_visible(piece.text))
+  pieces.any(piece => piece.origin is :field | :manuscript and characters.is_visible(piece.text))
 }
 
 // Whether, for this work, a template has a field that it makes no provision for being empty.
@@ -227,10 +230,10 @@ fn render_field(field: Field, context: Context) -> List<Piece> {
 }
 
 fn render_value(name: Str, value: Value, context: Context) -> List<Piece> {
-  var pieces = prose.from_field(value.text)
+  var pieces = tags.from_field(value.text)
   if pieces.is_empty() { return [] }
   if context.is_sorting {
-    return [Piece { text: value.sort_text else prose.plain(pieces), origin: :field }]
+    return [Piece { text: value.sort_text else rich_text.plain(pieces), origin: :field }]
   }
 
   letter = context.detail.letter
@@ -275,8 +278,8 @@ fn apply(effect: Effect, take pieces: List<Piece>) -> List<Piece> {
     :italic => for edit piece in pieces { piece.is_italic = not piece.is_italic }
     :bold => for edit piece in pieces { piece.is_bold = true }
     :upper => for edit piece in pieces { piece.text = unicode.upper(piece.text) }
-    :capital => if pieces.find_where(piece => prose.begins_sentence(piece.text)) is some(at) {
-      pieces[at].text = prose.capitalize(pieces[at].text)
+    :capital => if pieces.find_where(piece => punctuation.begins_sentence(piece.text)) is some(at) {
+      pieces[at].text = punctuation.capitalize(pieces[at].text)
     }
     :quoted(open, close) => {
       pieces.insert(0, Piece { text: open, origin: :style })

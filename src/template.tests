@@ -1,3 +1,4 @@
+import ./markdown
 import ./work { Name }
 
 const book = Work {
@@ -11,7 +12,7 @@ const book = Work {
   names: Map.of_pairs([("editor", [Name { family: "Berg" }, Name { family: "Roe" }])]),
 }
 
-fn show(template: Template) -> Text { prose.markdown(render(template, Context { work: book })) }
+fn show(template: Template) -> Text { markdown.write(render(template, Context { work: book })) }
 
 fn value(name: Str) -> Template { :field(:value(name)) }
 

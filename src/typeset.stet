@@ -11,8 +11,8 @@ import ./manuscript { Manuscript }
 import ./omissions
 import ./order
 import ./printing { Printed, Wording }
-import ./prose { Piece }
 import ./remark { Remark }
+import ./rich_text { Piece }
 import ./style { Style }
 import ./template { Template }
 import ./work { Work }
@@ -236,7 +236,7 @@ fn refuse_blank_names(style: Style, citations: [List<Printed>], entries: [Entry]
 }
 
 fn is_blank(pieces: [Piece]) -> Bool {
-  has_words = prose.plain(pieces).chars.any(char => unicode.is_letter(char))
+  has_words = rich_text.plain(pieces).chars.any(char => unicode.is_letter(char))
   not (has_words or template.shows_field(pieces))
 }
 
@@ -342,7 +342,7 @@ fn print_after_name(
   }
 
   pieces = style.remainder_of(cited, mention.locator)
-  if mention.naming == :typed and prose.shows_nothing(pieces) {
+  if mention.naming == :typed and rich_text.shows_nothing(pieces) {
     return print_mention(style, cited, :later, mention)
   }
 
