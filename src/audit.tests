@@ -15,7 +15,7 @@ test "a work that's never cited is in nobody's way" {
   expect warnings(with_bibliography("first = publisher"), "[@tides] [@tides]") == []
 }
 
-test "a locator or a first form that makes two works look alike gets a warning" {
+test "a locator or a first mention that makes two works look alike gets a warning" {
   expect warnings(with_bibliography("first = title [\" \" locator]"), "[@tides, 2] [@tides2]")
     == ["1: @tides and @tides2 can't be told apart: each is cited as \"Tides 2\""]
   expect warnings(with_bibliography("first = publisher\nlater = title"), "[@tides] [@waves]").size
@@ -80,7 +80,7 @@ test "a name and remainder aren't compared unless they stand for one of the work
     == []
 }
 
-test "a first form that takes the remainder's place is compared without its locator too" {
+test "a first mention that takes the remainder's place is compared without its locator too" {
   house = amended(in_notes, ["later = title"])
   expect warnings(house, "^[@tides and [-@waves]]")
     == ["1: @tides and @waves can't be told apart: each is cited as \"Ann Berg, 2001\""]
@@ -88,7 +88,7 @@ test "a first form that takes the remainder's place is compared without its loca
     == ["1: @tides and @waves can't be told apart: each is cited as \"Berg (Ann Berg, 2001)\""]
 }
 
-test "works that look alike in every form get one warning" {
+test "works that look alike in every wording get one warning" {
   expect warnings(in_text, "@tides @waves [-@tides] [@waves]").size == 1
 }
 
@@ -137,9 +137,9 @@ test "it gets none if the name has that detail, unless the author typed the name
 }
 
 test "a run's name is compared as its own template prints it" {
-  forms = [initials, full_name, `first = author " " year`, `later = who " " year`]
-  expect warnings(amended(with_runs, forms), "[@ulla]\n[@early; @tides]") == []
-  expect warnings(amended(with_runs, forms), "[@ulla; @early]\n[@early; @tides]")
+  templates = [initials, full_name, `first = author " " year`, `later = who " " year`]
+  expect warnings(amended(with_runs, templates), "[@ulla]\n[@early; @tides]") == []
+  expect warnings(amended(with_runs, templates), "[@ulla; @early]\n[@early; @tides]")
     == [tides_and_ulla]
 }
 
@@ -152,10 +152,10 @@ test "a remainder gets a warning if it lacks what tells the short citations apar
 }
 
 test "a run's name fits a work that goes by it in any role, whoever else that work names" {
-  forms = [`first = (author | editor | translator) " " title [" " editor]`, `remainder = "too"`]
-  expect warnings(amended(with_runs, forms), "[@early; @early] [@late]")
+  templates = [`first = (author | editor | translator) " " title [" " editor]`, `remainder = "too"`]
+  expect warnings(amended(with_runs, templates), "[@early; @early] [@late]")
     == ["1: @early and @late can't be told apart: each is cited as \"Ann Berg … too\""]
-  expect warnings(amended(with_runs, forms), "[@roe; @roe] [@log]")
+  expect warnings(amended(with_runs, templates), "[@roe; @roe] [@log]")
     == ["1: @log and @roe can't be told apart: each is cited as \"Jo Roe … too\""]
 }
 

@@ -99,8 +99,8 @@ test "a run ends where 'narrative' prints another name, with each work's own det
 }
 
 test "the same as above stays out of a run if the short citation would drop its locator" {
-  forms = [`same = "ibid." [", " locator]`, `later = who " " year`]
-  expect show(amended(with_runs, forms), "[@early] [@early, 3; @tides; @late]")
+  templates = [`same = "ibid." [", " locator]`, `later = who " " year`]
+  expect show(amended(with_runs, templates), "[@early] [@early, 3; @tides; @late]")
     == "(Berg, 1999) (ibid., 3; Berg, 2001, 2005)"
 }
 

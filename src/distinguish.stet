@@ -26,22 +26,22 @@ type Group = List<Size>
 // The entries have to be in bibliography order, which their year letters follow.
 pub fn tell_apart(edit entries: List<Entry>, short: Template, steps: [Step]) {
   claim differ_only_in_detail(entries, old entries)
-  claim if not steps.has(:year_letters) { differ_only_in_wording(entries, old entries) }
+  claim if not steps.has(:year_letters) { differ_only_in_names_and_extras(entries, old entries) }
   claim if ends_with_letters(steps) { letters_follow_order(entries, short) }
 
   // Wherever the letters come among the steps, they're given to the entries in this order.
   claim if steps.has(:year_letters) { add_letters called }
-  claim before add_letters(given, form) {
-    differ_only_in_detail(given, old entries) and identical(form, short)
+  claim before add_letters(given, compared) {
+    differ_only_in_detail(given, old entries) and identical(compared, short)
   }
 
   letters_at = steps.find(:year_letters) else steps.size
-  add_wording(edit entries, short, steps[..letters_at], from: 0)
+  add_names_and_extras(edit entries, short, steps[..letters_at], from: 0)
   if letters_at == steps.size { return }
 
   if steps[..letters_at].has(:extras) { show_years(edit entries, short) }
   add_letters(edit entries, short)
-  add_wording(edit entries, short, steps, from: letters_at + 1)
+  add_names_and_extras(edit entries, short, steps, from: letters_at + 1)
 }
 
 pub spec fn ends_with_letters(steps: [Step]) -> Bool {
@@ -69,14 +69,14 @@ spec fn differ_only_in_detail(now: [Entry], was: [Entry]) -> Bool {
   }
 }
 
-spec fn differ_only_in_wording(now: [Entry], was: [Entry]) -> Bool {
+spec fn differ_only_in_names_and_extras(now: [Entry], was: [Entry]) -> Bool {
   differ_only_in_detail(now, was)
     and every at in 0..now.size { now[at].detail.letter == was[at].detail.letter }
 }
 
-// Takes the steps from position `from` on, which add names and extras.
-fn add_wording(edit entries: List<Entry>, short: Template, steps: [Step], from: Size) {
-  claim differ_only_in_wording(entries, old entries)
+// Takes the steps from position `from` on.
+fn add_names_and_extras(edit entries: List<Entry>, short: Template, steps: [Step], from: Size) {
+  claim differ_only_in_names_and_extras(entries, old entries)
   claim if from >= steps.size { identical(entries, old entries) }
 
   for at in from..steps.size {
@@ -91,7 +91,7 @@ fn add_wording(edit entries: List<Entry>, short: Template, steps: [Step], from: 
 // A year that's an extra doesn't help works of the same year until it has a letter. This shows the
 // extras of those that still look alike, if that's the only way for a letter to be seen.
 fn show_years(edit entries: List<Entry>, short: Template) {
-  claim differ_only_in_wording(entries, old entries)
+  claim differ_only_in_names_and_extras(entries, old entries)
 
   for group in look_alikes(entries, short) {
     for position in group {
@@ -184,7 +184,7 @@ fn moves(step: Step, earlier: [Step], name_count: Size) -> List<Move> {
 
 // Tries each move on the works that still look alike.
 fn refine(edit entries: List<Entry>, group: Group, moves_to_try: [Move], short: Template) {
-  claim differ_only_in_wording(entries, old entries)
+  claim differ_only_in_names_and_extras(entries, old entries)
 
   var unresolved: List<Group> = [group]
   for move in moves_to_try {
@@ -194,7 +194,7 @@ fn refine(edit entries: List<Entry>, group: Group, moves_to_try: [Move], short: 
 
 // Keeps the move only if it splits the group. Returns the groups that are left.
 fn try_move(edit entries: List<Entry>, group: Group, move: Move, short: Template) -> List<Group> {
-  claim differ_only_in_wording(entries, old entries)
+  claim differ_only_in_names_and_extras(entries, old entries)
 
   if not could_help(entries, group, move) { return [group] }
 

@@ -1,14 +1,14 @@
-// The memory of earlier citations, which decides the form that each mention takes.
+// The memory of earlier citations, which says how each mention stands to those before it.
 import ./citation { Citation }
 
-pub type Form =
+pub type Occurrence =
   | first
   | later
   | same_work   // "same as above", with a new locator
   | same_place  // "same as above", with nothing to add
 
-// Returns a form for each mention of each citation.
-pub fn forms(citations: [Citation]) -> List<List<Form>> {
+// Returns an occurrence for each mention of each citation.
+pub fn occurrences(citations: [Citation]) -> List<List<Occurrence>> {
   claim result.size == citations.size
   claim every at in 0..citations.size { result[at].size == citations[at].mentions.size }
 
@@ -45,20 +45,20 @@ pub fn forms(citations: [Citation]) -> List<List<Form>> {
     }
   }
 
-  var seen = Set<Text>(), all_forms = List<List<Form>>()
+  var seen = Set<Text>(), rows = List<List<Occurrence>>()
   for at, found in citations {
-    var row = List<Form>()
+    var row = List<Occurrence>()
     for index, mention in found.mentions {
       is_new = seen.add(mention.key)
       row.push(
-        if is_new { :first } else if index == 0 { repeat_form(citations, at) } else { :later }
+        if is_new { :first } else if index == 0 { recurrence(citations, at) } else { :later }
       )
     }
 
-    all_forms.push(row)
+    rows.push(row)
   }
 
-  all_forms
+  rows
 }
 
 // Whether the citation before this one names just that work. If it's not in the same note, or in
@@ -85,8 +85,8 @@ spec fn names_only(found: Citation, key: Text) -> Bool {
   found.mentions.size > 0 and every mention in found.mentions { mention.key == key }
 }
 
-// Returns the form for the opening mention of a citation, when its work has been cited before.
-fn repeat_form(citations: [Citation], at: Size) -> Form {
+// Classes the opening mention of a citation, when its work has been cited before.
+fn recurrence(citations: [Citation], at: Size) -> Occurrence {
   require at < citations.size and citations[at].mentions.size > 0
 
   spec opening = citations[at].mentions[0]

@@ -3,8 +3,8 @@ import ./helpers { cite, ibid_style }
 import ./manuscript { Placement }
 
 fn show(source: Str, placement: Placement = :notes) -> Text {
-  rows = forms(manuscript.parse(source, placement).citations)
-  rows.map(row => row.map(form => form.name).join("+")).join(" ")
+  rows = occurrences(manuscript.parse(source, placement).citations)
+  rows.map(row => row.map(occurrence => occurrence.name).join("+")).join(" ")
 }
 
 test "a work is new once, and then it's the same as above or a later mention" {

@@ -48,7 +48,7 @@ type Reader {
   loose_keys: List<LooseKey> = [],
 }
 
-// `narrative_keys` has the keys of the references, or is none if the style has no narrative forms.
+// `narrative_keys` has the keys of the references, or is none if the style has no `narrative`.
 pub fn parse(source: Str, placement: Placement, narrative_keys: Set<Text>? = none) -> Manuscript {
   // Every byte that the author wrote is in just one part, and the parts are in order.
   claim if succeeds { as_written(result.parts) == source.bytes }

@@ -8,7 +8,7 @@ import ./work { Name }
 pub type Form = family | initials | full
 
 // Which names have the family name first.
-pub type Inversion = no_name | first_name | all_names
+pub type Inversion = no_name | leading_name | all_names
 
 pub type Count = Int where it >= 1
 
@@ -49,7 +49,7 @@ pub fn render(names: [Name], format: Format, detail: Detail) -> List<Piece> {
     }
 
     form = fuller(format.form, detail.forms.get(at) else :family)
-    is_inverted = format.inverted == :all_names or (format.inverted == :first_name and at == 0)
+    is_inverted = format.inverted == :all_names or (format.inverted == :leading_name and at == 0)
     pieces.push(Piece { text: format.spell(name, form, is_inverted), origin: :field })
   }
 

@@ -14,7 +14,7 @@ fn show(names: [Name], format: Format, detail: Detail = Detail {}) -> Text {
 test "names are joined as the format says" {
   expect show([], Format {}) == ""
   expect show(trio, Format {}) == "Ada Okafor, Nils Berg and WHO"
-  expect show(trio, Format { inverted: :first_name, last: ", and " })
+  expect show(trio, Format { inverted: :leading_name, last: ", and " })
     == "Okafor, Ada, Nils Berg, and WHO"
   expect show(trio, Format { inverted: :all_names, form: :initials })
     == "Okafor, A., Berg, N. and WHO"

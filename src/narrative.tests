@@ -20,7 +20,7 @@ test "the - is ignored in a citation that makes a note" {
   expect finish(in_notes, source) == finish(in_notes, source.replace("-@", "@"))
 }
 
-test "in the author's note, -@key prints the first form and then the remainder" {
+test "in the author's note, -@key prints the first mention and then the remainder" {
   expect show(in_notes, "^[[see -@tides] and Berg [-@tides, 3]]")
     == "[^1]\n\n[^1]: See Ann Berg, 2001 and Berg 2001, 3»"
 }

@@ -66,7 +66,7 @@ pub fn FixedDetail.new(detail: Detail) -> FixedDetail {
 // A name in a sentence is all that `narrative` prints. A run's has to be picked out of a whole
 // citation, and is without the letter and the numbers that belong to the run's first work alone.
 pub fn Pattern.print_name(self, named: Entry, style: Style) -> List<Piece> {
-  source = match @spelling {
+  chosen = match @spelling {
     :typed | :narrative => style.narrative_templates().name
     :first(_) => style.first
     :later(_) => style.later
@@ -82,9 +82,9 @@ pub fn Pattern.print_name(self, named: Entry, style: Style) -> List<Piece> {
   }
 
   if @sequel == :remainder_in_run {
-    template.render_name(source, Context { work: named.work, detail })
+    template.render_name(chosen, Context { work: named.work, detail })
   } else {
-    named.print_with_detail(source, detail)
+    named.print_with_detail(chosen, detail)
   }
 }
 

@@ -93,13 +93,10 @@ pub fn render(template: Template, context: Context) -> List<Piece> {
 // `editor ", ed."`, so a date's fallback is never taken for part of the name.
 pub fn render_name(template: Template, context: Context) -> List<Piece> {
   match template {
-    :sequence(parts) | :join(_, parts) if count_fields(template, _ => true) > 1 => first_name(
-      parts,
-      context,
-      field => field is :names(_, _),
-    )
-      else first_name(parts, context, _ => true)
-      else []
+    :sequence(parts) | :join(_, parts) if count_fields(template, _ => true) > 1 => {
+      people = name_among(parts, context, field => field is :names(_, _))
+      people else name_among(parts, context, _ => true) else []
+    }
     :fallback(preferred, _) if shows_field(render(preferred, context)) =>
       render_name(preferred, context)
     :fallback(_, inner) | :group(inner) | :extra(inner) => if render(template, context).is_empty() {
@@ -114,7 +111,8 @@ pub fn render_name(template: Template, context: Context) -> List<Piece> {
   }
 }
 
-fn first_name(parts: [Template], context: Context, is_wanted: fn(Field) -> Bool) -> List<Piece>? {
+// Returns the name in the earliest part that has a wanted field and prints one.
+fn name_among(parts: [Template], context: Context, is_wanted: fn(Field) -> Bool) -> List<Piece>? {
   for part in parts {
     if count_fields(part, is_wanted) == 0 { continue }
 

@@ -5,7 +5,7 @@ import ./citation { Citation, Locator, Mention }
 import ./collapse
 import ./distinguish
 import ./entry { Entry }
-import ./history { Form }
+import ./history { Occurrence }
 import ./layout { Layout, Rendered }
 import ./manuscript { Manuscript }
 import ./omissions
@@ -212,9 +212,9 @@ fn refuse_blanks(style: Style, entries: [Entry]) {
   if not errors.is_empty() { fail Refusal { errors } }
 }
 
-fn blanks(name: Str, form: Template, entries: [Entry]) -> List<Remark> {
+fn blanks(name: Str, checked: Template, entries: [Entry]) -> List<Remark> {
   entries.filter_map(cited => {
-    if is_blank(cited.print(form)) { blank_error(name, cited.work.id, cited.line) } else { none }
+    if is_blank(cited.print(checked)) { blank_error(name, cited.work.id, cited.line) } else { none }
   })
 }
 
@@ -273,16 +273,16 @@ fn print_citations(style: Style, citations: [Citation], entries: [Entry]) -> Lis
     positions[cited.work.id] = at
   }
 
-  forms = history.forms(citations)
+  occurrences = history.occurrences(citations)
   var printed = List<List<Printed>>()
   for at, found in citations {
     var row = List<Printed>()
     for index, mention in found.mentions {
       entry = positions[mention.key]
       (wording, pieces) = if follows_name(mention, found) {
-        print_after_name(style, entries[entry], forms[at][index], mention)
+        print_after_name(style, entries[entry], occurrences[at][index], mention)
       } else {
-        print_mention(style, entries[entry], forms[at][index], mention)
+        print_mention(style, entries[entry], occurrences[at][index], mention)
       }
 
       row.push(Printed { mention, entry, line: found.line, pieces, wording })
@@ -332,12 +332,12 @@ fn follows_name(mention: Mention, found: Citation) -> Bool {
 fn print_after_name(
   style: Style,
   cited: Entry,
-  form: Form,
+  occurrence: Occurrence,
   mention: Mention,
 ) -> (Wording, List<Piece>) {
   claim is_worded_as(result.0, result.1, mention, cited, style)
 
-  if form == :first and style.layout.placement == :notes {
+  if occurrence == :first and style.layout.placement == :notes {
     return (:introduction, cited.print(style.first, mention.locator))
   }
 
@@ -352,14 +352,14 @@ fn print_after_name(
 fn print_mention(
   style: Style,
   cited: Entry,
-  form: Form,
+  occurrence: Occurrence,
   mention: Mention,
 ) -> (Wording, List<Piece>) {
   claim result.0 is :first | :later | :same_as_above
-  claim if result.0 == :same_as_above { form is :same_work | :same_place }
+  claim if result.0 == :same_as_above { occurrence is :same_work | :same_place }
   claim if result.0 != :same_as_above { is_worded_as(result.0, result.1, mention, cited, style) }
   claim if result.0 == :same_as_above
-      and form == :same_work
+      and occurrence == :same_work
       and not mention.locator.text.is_empty() {
     printing.shows_locator(result.1)
   }
@@ -368,10 +368,10 @@ fn print_mention(
   claim if result.0 == :same_as_above {
     style.same is some(same)
       and result.1
-        == cited.print(same, if form == :same_work { mention.locator } else { Locator {} })
+        == cited.print(same, if occurrence == :same_work { mention.locator } else { Locator {} })
   }
 
-  same = match form {
+  same = match occurrence {
     :first => return (:first, cited.print(style.first, mention.locator))
     :later => none
     :same_work => print_same(style, cited, mention.locator)
@@ -382,7 +382,7 @@ fn print_mention(
   (:later, cited.print(style.later, mention.locator))
 }
 
-// Returns none if the style has no such form for this work, or has one that would lose the locator
+// Returns none if the style has no `same` for this work, or has one that would lose the locator
 // and so point to the page above.
 fn print_same(style: Style, cited: Entry, locator: Locator) -> List<Piece>? {
   pieces = cited.print(try style.same, locator)

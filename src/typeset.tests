@@ -54,7 +54,7 @@ test "a work can be cited by the style's fallbacks alone" {
 
 test "a field with nothing to see leaves no punctuation" {
   blank = each("<i> </i>", "<i></i>", `<b><sup>\u00a0</sup></b>\u200b`, `\u0001`, " ")
-  form = each(
+  source = each(
     `title [" (" publisher ")"]`,
     `title [" (" year ")"]`,
     `join(", ", title, publisher, year)`,
@@ -64,7 +64,7 @@ test "a field with nothing to see leaves no punctuation" {
 
   works =
     "[\{\"id\": \"u\", \"title\": \"U\", \"publisher\": \"{blank}\", \"issued\": \"{blank}\"}]"
-  finished = finish("first = {form}\nbibliography = {form}", "[@u]", works)
+  finished = finish("first = {source}\nbibliography = {source}", "[@u]", works)
   expect finished.markdown == "[^1]\n\n[^1]: U.\n\n# Bibliography\n\nU\n"
 }
 
