@@ -117,9 +117,13 @@ pub fn Inline.stops_at(self, line: [u8]) -> Bool {
 
 // The last line goes on after the text, so it isn't blank even if this much of it is.
 fn Inline.stops_in(self, text: [u8]) -> Bool {
-  var lines = text.split('\n').list()
-  if lines.size > 1 and margin.is_blank(lines[lines.size - 1]) { lines.truncate(lines.size - 1) }
-  lines[1..].any(line => @stops_at(line))
+  var below = text.cut('\n').1 else return false
+  while below.cut('\n') is (line, some(rest)) {
+    if @stops_at(line) { return true }
+    below = rest
+  }
+
+  @stops_at(below) and not margin.is_blank(below)
 }
 
 // Whether a line with the margin `lead` would go on with a paragraph that the text ends in. Only a
@@ -141,16 +145,14 @@ pub fn goes_on_with_paragraph(text: Str, lead: [u8]) -> Bool {
 
 // This looks for an opening only after a quote's marks, so an item such as "- #5" is a paragraph.
 fn may_be_other_block(line: [u8]) -> Bool {
-  opening_of(line[margin.quotes(line).size..].trim()) is not none
+  text = line[margin.quotes(line).size..].trim()
+  Opening.all.any(opening => text.starts_with(opening.marks))
     or is_rule(line[margin.whole(line).size..])
 }
 
 fn is_one_line_block(line: [u8]) -> Bool {
-  opening_of(line[margin.whole(line).size..]) is some(opening) and opening.is_one_line_block
-}
-
-fn opening_of(text: [u8]) -> Opening? {
-  Opening.all.first_where(opening => text.starts_with(opening.marks))
+  text = line[margin.whole(line).size..]
+  Opening.all.any(opening => opening.is_one_line_block and text.starts_with(opening.marks))
 }
 
 // Whether the line opens a list item that isn't in a quote. A rule such as "* * *" doesn't.

@@ -188,10 +188,13 @@ fn Reader.read_code(edit self) -> Part? {
   claim @source == old @source
   claim was_read(result, @source, old @at, @at)
 
+  size = @blocks.indented_code_size(@at)
+  if size == 0 { return none }
+
   start = @at
-  @at += @blocks.indented_code_size(start)
+  @at += size
   for at in start..@at { @record_loose_key(at) }
-  if @at > start { :code(@source[start..@at]) } else { none }
+  :code(@source[start..@at])
 }
 
 fn Reader.read_citation(edit self, note: Int?) -> Part? {
