@@ -11,7 +11,14 @@ import ./style { Style }
 import ./template { Template }
 
 // A text that stands for the work with this key. A warning quotes the `excerpt`, if it has one.
-type Sample { key: Text, line: Int, pieces: List<Piece>, excerpt: List<Piece>? = none }
+// The samples of a pattern are sorted by their works' `position` in the bibliography.
+type Sample {
+  key: Text,
+  line: Int,
+  pieces: List<Piece>,
+  excerpt: List<Piece>? = none,
+  position: Size = 0,
+}
 
 // Compares every work's short citation, and every mention as it was printed, with all the others.
 // A short citation counts even if it's never used, since a reader may take another's to mean it.
@@ -52,10 +59,20 @@ fn reading_samples(entries: [Entry], style: Style, citations: [List<Printed>]) -
   }
 
   lines = first_lines(citations)
-  patterns = Set.of(lines.keys().map(seen => seen.pattern)).keys()
-  patterns
-    .sorted_by(pattern => precedence(pattern))
-    .flat_map(pattern => pattern_samples(entries, style, pattern, lines))
+  var patterns = Set.of(lines.map((seen, _) => seen.pattern)).keys()
+  patterns.sort_by(pattern => precedence(pattern))
+  prove every seen, _ in lines { patterns.has(seen.pattern) }
+
+  var samples = List<Sample>()
+  for at, pattern in patterns {
+    invariant every seen, _ in lines {
+      if patterns[..at].has(seen.pattern) { covers(samples, seen, entries, style) }
+    }
+
+    samples.append(pattern_samples(entries, style, pattern, lines))
+  }
+
+  samples
 }
 
 // A warning quotes the first sample that it's about, so a name in a sentence goes before a run's.
@@ -74,43 +91,49 @@ fn pattern_samples(
     if lines.has(seen) and seen.pattern == pattern { covers(result, seen, entries, style) }
   }
 
-  used = lines.keys().filter(seen => seen.pattern == pattern)
-  unused = List
-    .filled_by(entries.size, at => Reading { pattern, named: at, cited: at })
-    .filter(seen => not lines.has(seen))
+  var samples = lines.filter_map((seen, line) => {
+    if seen.pattern == pattern { sample_of(seen, line, entries, style) } else { none }
+  })
+
+  in_use = Set.of(samples.map(sample => likeness.look(sample.pieces)))
+  for at, other in entries {
+    invariant every seen, _ in lines {
+      if seen.pattern == pattern { has_own_sample(samples, seen, entries, style) }
+    }
+
+    invariant every done in entries[..at] {
+      if in_use.has(look_in(pattern, done, done, style)) {
+        has_sample(samples, done.work.id, look_in(pattern, done, done, style))
+      }
+    }
+
+    own = Reading { pattern: copy pattern, named: at, cited: at }
+    if lines.has(own) { continue }
+
+    sample = sample_of(own, other.line, entries, style)
+    if in_use.has(likeness.look(sample.pieces)) { samples.push(sample) }
+  }
 
   // A warning quotes a run as it was printed, and any other name as the first work listed has it.
-  var readings = used + unused
-  if pattern.sequel != :remainder_in_run { readings.sort_by_int(seen => seen.cited) }
+  if pattern.sequel != :remainder_in_run { samples.sort_by_int(sample => sample.position) }
 
-  samples =
-    readings.map(seen => (lines.has(seen), sample_of(seen, lines.get(seen), entries, style)))
-  in_use = Set.of(samples.filter_map(((is_used, sample)) => if is_used {
-    likeness.look(sample.pieces)
-  } else {
-    none
-  }))
-
-  samples.filter_map(((is_used, sample)) => if is_used or in_use.has(likeness.look(sample.pieces)) {
-    sample
-  } else {
-    none
-  })
+  samples
 }
 
-// One that isn't in the manuscript has no `line`, and takes that of its work's first citation.
-fn sample_of(seen: Reading, line: Int?, entries: [Entry], style: Style) -> Sample {
-  cited = entries[seen.cited]
+fn sample_of(seen: Reading, line: Int, entries: [Entry], style: Style) -> Sample {
+  claim entries.get(seen.named) is some(named)
+    and entries.get(seen.cited) is some(cited)
+    and result.key == cited.work.id
+    and likeness.look(result.pieces) == look_in(seen.pattern, named, cited, style)
+
   name = seen.pattern.print_name(entries[seen.named], style)
-  sequel = seen.pattern.print_sequel(cited, style)
+  sequel = seen.pattern.print_sequel(entries[seen.cited], style)
+  is_run = seen.pattern.sequel == :remainder_in_run
   Sample {
-    key: cited.work.id,
-    line: line else cited.line,
-    excerpt: if seen.pattern.sequel == :remainder_in_run {
-      run_excerpt(name, sequel)
-    } else {
-      none
-    },
+    key: entries[seen.cited].work.id,
+    position: seen.cited,
+    line,
+    excerpt: if is_run { run_excerpt(name, sequel) } else { none },
     pieces: style.layout.with_remainder(name, sequel),
   }
 }
@@ -168,6 +191,8 @@ spec fn fits(seen: Reading, other: Entry, entries: [Entry], style: Style) -> Boo
 }
 
 spec fn look_in(pattern: Pattern, named: Entry, cited: Entry, style: Style) -> Text {
+  opaque
+
   likeness.look(
     style.layout.with_remainder(
       pattern.print_name(named, style),
@@ -184,6 +209,12 @@ spec fn covers(samples: [Sample], seen: Reading, entries: [Entry], style: Style)
         and has_sample(samples, other.work.id, look_in(seen.pattern, other, other, style))
     }
   }
+}
+
+spec fn has_own_sample(samples: [Sample], seen: Reading, entries: [Entry], style: Style) -> Bool {
+  entries.get(seen.named) is some(named)
+    and entries.get(seen.cited) is some(cited)
+    and has_sample(samples, cited.work.id, look_in(seen.pattern, named, cited, style))
 }
 
 spec fn has_sample(samples: [Sample], key: Text, look: Text) -> Bool {

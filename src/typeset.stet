@@ -39,6 +39,13 @@ pub fn run(style: Style, works: Map<Text, Work>, source: Str) -> Finished {
     audit.warns_of_shared_readings(result.warnings, listed, style, mentioned)
   }
 
+  // The work that a mention is compared and printed as is the one that the author cited.
+  claim if succeeds {
+    every row in mentioned {
+      every each in row { listed.get(each.entry)?.work.id == each.mention.key }
+    }
+  }
+
   // What's laid out is just what the claims of those four functions are about.
   claim if succeeds { result.markdown == lay_out(style, parsed, mentioned, listed) }
 
