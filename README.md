@@ -1,15 +1,58 @@
 # cite
 
-Prints a manuscript's citations in a journal's own style. An editor writes templates for first
-mentions, later mentions and the bibliography. `cite` runs them over the citations in order, and
-where two works look alike, it adds initials, more authors or year letters, as the style directs.
+`cite` is for a journal's editors, who have to print every author's citations in the journal's own style.
+You write that style once, as templates for first mentions, later mentions and the bibliography. `cite` runs
+them over a Markdown manuscript, and prints it with finished citations or notes and a sorted bibliography.
+Where two works would look alike, it adds initials, more authors or year letters, as the style directs.
 
-    stet build -o tmp/cite
-    tmp/cite examples/notes.style examples/references.json examples/paper.md
+## Running it
 
-That prints [examples/notes.out.md](examples/notes.out.md): the manuscript in Markdown, then its
-notes, then the sorted bibliography. [author-date.style](examples/author-date.style) turns the same
-paper into [author-date.out.md](examples/author-date.out.md).
+Build the command at the top of this project. Then give it a style, the references in CSL-JSON, and the
+manuscript. This example cites two works of 2001 by different Bergs.
+
+```sh
+stet build -o tmp/cite
+
+cat > tmp/journal.style <<'END'
+citations = in-text
+sort = author, year
+tell-apart = initials, year-letters
+first = join(", ", names(author, form: family), year, [locator-label " "] locator)
+bibliography = join(". ", names(author, inverted: first), year, italic(title)) "."
+END
+
+cat > tmp/references.json <<'END'
+[{"id": "tides", "title": "Tides", "issued": {"date-parts": [[2001]]},
+  "author": [{"given": "Ulla", "family": "Berg"}]},
+ {"id": "kelp", "title": "Kelp", "issued": {"date-parts": [[2001]]},
+  "author": [{"given": "Ann", "family": "Berg"}]}]
+END
+
+cat > tmp/paper.md <<'END'
+The sea rose [@tides, p. 3], and the kelp died [@kelp].
+END
+
+tmp/cite tmp/journal.style tmp/references.json tmp/paper.md
+```
+
+Both would be "Berg, 2001", so each gets an initial:
+
+```markdown
+The sea rose (U. Berg, 2001, p. 3), and the kelp died (A. Berg, 2001).
+
+# Bibliography
+
+Berg, Ann. 2001. *Kelp*.
+
+Berg, Ulla. 2001. *Tides*.
+```
+
+There are two fuller styles to start from. [notes.style](examples/notes.style) turns
+[paper.md](examples/paper.md) into [notes.out.md](examples/notes.out.md), which has footnotes, and
+[author-date.style](examples/author-date.style) turns it into [author-date.out.md](examples/author-date.out.md).
+Read [Limits](#limits) before you rely on the output. The last section says
+[what's proved and what's only tested](#whats-proved-and-whats-only-tested), and [NOTES.md](NOTES.md) has the
+finer rules.
 
 Warnings and errors go to standard error. The exit code is 0 if the manuscript was finished, even
 with warnings, 1 for a mistake in one of the files, 2 if one can't be read or the command line is
@@ -26,9 +69,9 @@ words of a prefix or a locator, it's printed as typed. A citation is read as if 
 and they aren't printed. Code in a prefix or a locator is printed as written, and its `@`, `;` and brackets
 mean nothing. Brackets with an `@` only in code or comments aren't a citation.
 
-Code is printed as written, whether it's in backticks, fenced or indented. Outside a list, a line that's
-indented by four spaces or a tab is code if it starts the manuscript, or follows a blank line or another
-line of such code. A list runs from an item's mark until a blank line is followed by an unindented line
+Code in backticks or a fence is printed as written. Outside lists and block quotes, so is a line that's
+indented by four spaces or a tab, if it starts the manuscript, or follows a blank line or another
+such line. A list runs from an item's mark until a blank line is followed by an unindented line
 that isn't an item.
 
 A table, with or without outer bars, runs from the line above its rule, such as `:-- | --:`, to the next
@@ -43,8 +86,9 @@ with accents. They're printed and sorted as they were typed.
 
 ## Narrative citations
 
-If the style has the templates `narrative` and `remainder`, a work can be part of a sentence. Without
-them, a bare `@key` is left as it is, with a warning if it's known, and `[-@key]` is refused.
+A work can be part of a sentence, if the style has a `narrative` template for its name, and a `remainder`
+for the rest of its citation. Without them, a bare `@key` is left as it is, with a warning if it's known,
+and `[-@key]` is refused.
 
 | Written | In an in-text style | In a style with notes | In that style's author's notes |
 |-|-|-|-|
@@ -63,8 +107,9 @@ them, a bare `@key` is left as it is, with a warning if it's known, and `[-@key]
 - A marker's note is what `[@key]` would give. In the author's notes of a style with notes, a work's first
   mention has `first` in place of the remainder.
 - Both forms count as citations, but "same as above" never replaces a name or a remainder.
-- Where a name and remainder stand for a work, there's a warning if they'd fit another cited work too.
-  For `-@key`, the name is taken with no added detail, since the author typed "Smith" and not "J. Smith".
+- Where a name and remainder stand for a work, there's a warning if, locators aside, they'd fit another cited
+  work too. For `-@key`, the name is taken with no added detail, since the author typed "Smith" and not
+  "J. Smith".
 - A narrative citation is refused if `narrative` prints only punctuation for its work.
 
 ## Giving a name once
@@ -90,7 +135,7 @@ No work is moved to make a run.
   "(Berg; Berg, 1999)".
 - A run opens with the short citation in place of "same as above". If that would drop its locator, "same as
   above" stays, and is in no run.
-- There's a warning if a run's name and one of its remainders fit another cited work too.
+- There's a warning if a run's name and one of its remainders, locators aside, fit another cited work too.
 
 ## Styles
 
@@ -235,64 +280,100 @@ The likeliest come first. None gets a warning or an error, unless it says so.
 - Every cited work is compared again for each kind of detail that a run's name has. With 20,000 works that
   takes a second or two, but minutes if they're by teams of a dozen who all have one family name.
 
-## What's proved, and what's tested
+## What's proved, and what's only tested
 
-These are proved whenever the command finishes a manuscript. The numbers are those of the rules in
-[NOTES.md](NOTES.md). The proofs share two gaps, which are only tested: finding the citations among other
-brackets, comments and code, with their keys, prefixes and locators; and setting what the style prints for
-each mention into the text or a note.
+What's proved holds for every manuscript that the command finishes. What's tested has been tried on
+examples and generated inputs. `stet prove --thorough` checks the first, and
+`stet test --thorough --scripts` the second.
 
-1. **Look-alikes.** A warning names both keys, before the manuscript is printed, if:
-   - two cited works look alike in their short citations, or in any mention other than "same as above" or
-     a remainder;
-   - the name and remainder of a narrative citation or a `-@key`, without the locator, look like another
-     cited work's. That includes a `first` that's printed in place of the remainder;
-   - a remainder in a run, under the name of the run's first work, looks like another cited work's.
+The proofs cover the middle of the job, and both ends are only tested. One end is reading: the style, the
+references, and which parts of the manuscript are citations, with their keys, prefixes and locators. The other
+is setting what the style prints for each mention into the text or a note. Many of the limits above lie there.
 
-   Which texts look alike is only tested, and so is that tidying their punctuation can't make them alike.
-   It's also only tested that the name and remainder that are compared are those that the reader sees,
-   with no added detail in a typed name. That includes picking a run's name out of its first citation.
-2. **Year letters.** Works that still look alike at the `year-letters` step get a, b, c in bibliography
-   order, except for a letter that wouldn't show in the short citation. No other step changes a letter.
-   If it's the style's last step, then of two works that only their letters tell apart, the one listed
-   first has the earlier letter. How a template prints the letter is only tested.
-3. **Groups.** A group whose fields are all empty prints nothing, and one that prints anything has a
-   visible character from a field or the locator. It's only tested which tags and invisible characters
-   don't count, that a group prints when it should, and that a fallback's last option vanishes too.
-4. **"Same as above"** is printed only when the preceding citation, of any form, names that one work. At
-   the start of a note, the whole of the note just before has to. It then has the same locator as the
-   citation above, or prints its own. If the one above has a locator, a new one has to name a place.
-   That locators count as the same when only their spaces differ is only tested.
-   Telling a place, such as "ch. 2", from a remark, such as "my italics", is only tested. So is the numbering
-   of the notes, and that the form is used wherever it may be, and never where a remainder is due.
-5. **The bibliography** has each cited work once and no other, numbered from 1, and the output ends
-   with a paragraph for each in that order. No work comes after one that it should precede by the
-   style's sort keys. Turning a name, a title or a date into a value to sort by is only tested, and so
-   are the order of ties and the words of an entry.
-6. **The author's words.** Splitting the manuscript into text, code, citations and notes loses nothing.
-   Spaces and `>` aside, the running text keeps its words in order and its punctuation in order, and gains
-   only the citations and markers, in their places. Adding a text or a marker drops a `>` only from the
-   start of a line.
-   It's only tested that spaces and a quote's `>` change just where NOTES.md says, and never in code, and
-   that punctuation trades places with nothing but a marker. So are the warning for a key that's left, and
-   printing the author's notes, prefixes, locators and possessives, and a name's last period.
+The numbers below are those of the rules in [NOTES.md](NOTES.md).
 
-**Runs** (rule 8). Collapsing drops and moves no mention, loses no locator that was printed before, and
-changes nothing if the style has no `collapse`. A work is collapsed only if it has no prefix, and follows
-one with the same authors, or editors, that isn't "same as above". `narrative` prints the same for both,
-and both have a remainder.
+### Look-alikes (rule 1)
+
+It's proved that a warning names both works, before the manuscript is printed, in each of these cases:
+
+- Two cited works look alike in their short citations, or in any mention but "same as above" or a remainder.
+- The name and remainder of a narrative citation or a `-@key`, without the locator, look like another cited
+  work's. The same goes for a `first` that takes the remainder's place.
+- A remainder in a run, without its locator and under the name of the run's first work, looks like another
+  cited work's.
+
+Which texts look alike is only tested, and so is that tidying their punctuation can't make them alike. It's
+also only tested that the name and remainder being compared are those that the reader sees. That includes
+leaving the detail off a typed name, and picking a run's name out of its first citation.
+
+### Year letters (rule 2)
+
+It's proved that works which still look alike at the `year-letters` step get a, b, c in bibliography order,
+and that no other step changes a letter. A letter that wouldn't show in the short citation isn't given. If
+that step is the style's last, then of two works that only their letters tell apart, the one listed first has
+the earlier letter.
+
+How a template prints the letter is only tested.
+
+### Groups (rule 3)
+
+It's proved that a group whose fields are all empty prints nothing, and that one which prints anything has a
+visible character from a field or the locator.
+
+It's only tested which tags and characters count as invisible, that a group prints when it should, and that
+a fallback's last option vanishes too.
+
+### "Same as above" (rule 4)
+
+It's proved that this is printed only when the preceding citation names that one work. At the start of a
+note, the whole of the note before has to. The two citations then have the same locator, or this one prints
+its own, which names a place if the one above has a locator.
+
+It's only tested that spaces don't make locators differ, and that a place, such as "ch. 2", is told from a
+remark, such as "my italics". So is the numbering of the notes, and that "same as above" is used wherever it
+may be, and never where a remainder is due.
+
+### The bibliography (rule 5)
+
+It's proved that the bibliography has each cited work once and no other, numbered from 1. No work comes after
+one that it should precede by the style's sort keys, and the output ends with a paragraph for each, in that
+order.
+
+Turning a name, a title or a date into a value to sort by is only tested. So are the order of ties and the
+words of an entry.
+
+### The author's words (rule 6)
+
+It's proved that splitting the manuscript into text, code, citations and notes loses nothing. Spaces and `>`
+aside, the running text keeps its words in order and its punctuation in order, and gains only the citations
+and markers, in their places. Adding a text or a marker drops a `>` only from the start of a line.
+
+It's only tested that spaces and a quote's `>` change just where NOTES.md says, and never in code, and that
+punctuation trades places with nothing but a marker. So are the warning for a key that's left, the printing
+of the author's notes, prefixes, locators and possessives, and a name's last period.
+
+### Runs (rule 8)
+
+It's proved that collapsing drops and moves no mention, loses no locator that was printed before, and changes
+nothing if the style has no `collapse`. A work is collapsed only if it has no prefix, and follows one with the
+same authors, or editors, that isn't "same as above". `narrative` prints the same for both, and both have a
+remainder.
+
 It's only tested that works collapse wherever they should, that each name and remainder is printed from the
 right reference and with its detail, and that prefixes and separators are printed.
 
-Everything else is only tested: the readers of styles and references, names, the search for the detail
-that tells works apart, the other warnings, and the Markdown for emphasis.
-So is rule 7, that a note prints just the works that were cited in it: [src/typeset.tests](src/typeset.tests)
-compares notes, in both kinds of style, with what their author wrote. So are rules 9 and 10, on
-spaces, comments, code and tables: generated citations have to give what they would with plain spaces and no
-comments, and each row of a generated table what it would alone. The example styles are tried with every
-choice among ten fields.
-[src/rules.tests](src/rules.tests) generates styles, references and manuscripts, and checks the finished
-text against rules 1 to 6. Its styles vary in where citations go, in their first and later forms, and
-in their steps and sort keys. It also rewrites some citations as `@key` or `-@key`, or adds `collapse`, and
-checks the text and the warnings against a model. [test/large.py](test/large.py) runs 20,000 works and
-100,000 citations, which take about a second.
+### Everything else
+
+The rest is only tested. That includes names, the search for the detail that tells works apart, the other
+warnings, the Markdown for emphasis, and rules 7, 9 and 10. The tests are filed by subject, and share their
+references and helpers through [helpers.tests](src/helpers.tests). These are the broadest:
+
+- [rules.tests](src/rules.tests) generates styles, references and manuscripts, and checks the finished text
+  against rules 1 to 6. It checks narrative citations and runs against a model.
+- [notes.tests](src/notes.tests) compares generated notes with what their author wrote and cited.
+- [phrase.tests](src/phrase.tests) and [verbatim.tests](src/verbatim.tests) check that a citation gives what it
+  would with plain spaces and no comments, and that code is left alone.
+- [blocks.tests](src/blocks.tests) checks that each row of a generated table gives what it would alone.
+- [examples.tests](src/examples.tests) tries the example styles with every choice among ten fields, and runs
+  the example at the top of this page.
+- [large.py](test/large.py) runs 20,000 works and 100,000 citations, which take about a second.

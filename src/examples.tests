@@ -18,6 +18,15 @@ test "the example styles print what the examples show" with scenarios {
     == CommandResult { stdout: example("{name}.out.md") }
 }
 
+const readme: [u8] = embed "../README.md"
+
+test "the example in README.md prints what it shows" with scenarios {
+  page = readme.utf8() else panic("README.md isn't UTF-8")
+  files = page.split_text("<<'END'\n").list()[1..].map(rest => "{rest.cut_text("END\n").0}")
+  shown = page.cut_text("```markdown\n").1 else panic("README.md shows no output")
+  expect cite(files[0], files[2], files[1]) == CommandResult { stdout: shown.cut_text("```").0 }
+}
+
 test "a damaged file is reported or used, and never crashes the program" (
   which: u8,
   position: u16,
