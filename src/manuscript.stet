@@ -8,6 +8,9 @@ import ./margin
 import ./narrative
 import ./verbatim
 
+// Within a line, these mean nothing to the reader.
+const ordinary = ascii_set_where(byte => byte.is_letter() or byte == ' ')
+
 // Where a style puts a citation that the author wrote in the running text.
 pub type Placement = notes | in_text
 
@@ -123,6 +126,7 @@ fn Reader.read_parts(edit self, note: Int?) -> List<Part> {
     size =
       verbatim.opaque_size(@source, start) else fail @mistake(start, "this code fence isn't closed")
     @at += size
+    if @source[@at - 1] != '\n' { @at = @source.bytes.skip(@at, ordinary) }
   }
 
   if note is not none {
