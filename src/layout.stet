@@ -72,7 +72,13 @@ fn Layout.running_text(self, document: Manuscript, citations: [Rendered]) -> Tex
     next = document.parts.get(position + 1)
     follows_name = document.parts.get(position - 1) is some(:narrative(_, _, _))
 
+    // This step spares the prover a long search.
     spec before = running.so_far()
+    prove body.read_the_same(
+      before + text.bytes,
+      range_list(0, position + 1).flat_map(at => @in_place(at, document, citations).bytes),
+    )
+
     match part {
       :note(number, _, _) => running.add_note_marker(
         number,
